@@ -1,0 +1,47 @@
+# Notes
+
+## Open questions
+The brief is silent on these. Each has the answer that the app gives today.
+
+1. **Who is a member?** Anyone can create an account, but only as an observer. A secretary makes them a member, or invites them as one. The app can't tell if one person has two accounts, so that check is the secretary's.
+2. **Who is "everyone"?** Everyone with an account can read the rounds. A visitor who isn't signed in can't.
+3. **How is a tie broken?** By the latest earlier round for that seat in which the tied candidates differed, and then by a lot that's drawn and published when voting opens.
+4. **What if a sitting member changes jobs?** The secretary records it. If it would put the new employer over the cap, it's refused until one of that employer's members has resigned. The app never picks who goes.
+5. **What if nobody can take a seat?** It stays empty. The cap is never relaxed, and nobody is seated without a vote.
+
+## Rules that must always hold
+- A recount never unseats a sitting member. Someone leaves their seat only when their own resignation is recorded.
+- No employer ever holds more seats than the cap.
+- In every round, the ballots that are counted and those with no choices left add up to the number cast.
+- Each member has one ballot in an election, and only they can cast, change or take it back.
+- No ballot is added, changed or removed once voting has closed, and voting never reopens.
+- Nobody can read another person's ballot in the app, and no votes are shown before the count.
+- Once voting opens, the seats, the cap, the list of candidates and the lot are fixed.
+- No seat has two holders, and someone who has resigned or withdrawn is never seated again.
+- Only a secretary changes an election, and the record of what they did after opening it is never rewritten.
+
+## Who may do what
+Each role can also do what those above it can.
+
+| Role | May |
+|-|-|
+| Visitor | Read how the count works, create an account, sign in |
+| Observer | Read each election that has opened: its candidates, council, rounds and record |
+| Member | Vote, read their own ballot, and see who voted once the count is done |
+| Secretary | Prepare, open and close an election. Record resignations, withdrawals and changes of employer. Invite people, see their addresses, and give or take away a vote |
+| Admin | Appoint secretaries and admins |
+
+## Other rules
+- An election has 1 to 25 seats and up to 60 candidates. Its cap is from 1 to the number of seats.
+- Only secretaries see a draft, and only a draft can be deleted. It needs one candidate to open, and may have fewer candidates than seats.
+- A candidate is a name on a list, and needs no account. No two in an election have the same name.
+- Names of candidates and employers match whatever their capitals and spacing. "Acme" and "Acme Inc" are different employers.
+- A candidate with no employer is independent, and the cap doesn't apply to them.
+- A ballot ranks one or more candidates, each once. It never counts for someone whom it doesn't rank.
+- Whoever is a member while voting is open may vote. A ballot still counts if its member later loses their vote or is disabled.
+- A deadline is optional, and can be moved until it passes. Voting closes when it passes, and the secretary then starts the count. The secretary may also close the vote early.
+- Each seat's count starts afresh from all the ballots. A candidate wins with more than half of the ballots that still have a choice.
+- One candidate is dropped in each round, even if several have no votes. Being dropped for one seat doesn't rule them out for the next.
+- A resignation is recounted at once, and can't be undone. Two resignations are recounted in the order that they're recorded.
+- Empty seats are counted again after each resignation and each change of employer, lowest number first.
+- A candidate who holds no seat may withdraw, during the vote or after it. Ballots that rank them pass to their next choice.
