@@ -1,0 +1,25 @@
+// The first screen, which lists the elections.
+import ../../src/account
+import ../../src/elections
+import ./layout { Field, Layout }
+
+view Home() at "/" in Layout {
+  live summaries = await Server.elections.list()
+  live may_manage = await Server.account.is_staff()
+
+  <header>
+    <h1>"Elections"</h1>
+    <button on.click={Server.sign_out("/")}>"Sign out"</button>
+  </header>
+  <ul class="list">
+    for summary in @summaries { <li>{summary.details.title}</li> }
+  </ul>
+  if @may_manage {
+    <form on.submit={_ = await Server.elections.create(form)}>
+      <Field label="Title" name="title" required/>
+      <Field label="Seats" name="seats" type="number" value="5" required/>
+      <Field label="Most seats for one employer" name="cap" type="number" value="2" required/>
+      <button class="primary">"Create draft"</button>
+    </form>
+  }
+}
