@@ -1,11 +1,28 @@
 // Who may see and do what. Queries and mutations get their rows from these functions, and don't
 // test the user themselves.
+import calls
 import server/backend { User }
 import ./election { Election }
 import ./roles { Role }
 import ./state { State }
 
-pub fn may_manage(user: User) -> Bool { user.role >= Role.staff.rank() }
+pub fn may_vote(user: User) -> Bool { user.role >= Role.member.rank() }
+pub fn may_manage(user: User) -> Bool { user.role >= Role.secretary.rank() }
+
+// ## People
+
+// The roles that someone of this rank may give to others.
+pub fn roles_to_give(rank: Int) -> List<Role> {
+  Role.all.filter(role => role.rank() < rank or rank >= Role.admin.rank())
+}
+
+pub fn check_may_give(rank: Int, role: Role) {
+  if not roles_to_give(rank).has(role) {
+    fail calls.forbidden("Only an admin can appoint a secretary or an admin.")
+  }
+}
+
+// ## Elections
 
 // The elections that the user may see, with their ids, newest first.
 pub fn elections(db: State, user: User) -> List<(Text, Election)> {

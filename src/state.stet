@@ -25,8 +25,7 @@ pub const store_options: saved_state.Options = saved_state.Options {
   members: members.Options {
     token_transport: :cookie,
     names: :confirmed_emails,
-    // So that an admin who leaves can be removed by another. Any admin can then demote or disable
-    // the rest, so say that in your README.
+    // This lets an admin who leaves be removed by another.
     top_role: Role.admin.rank(),
   },
 }
@@ -34,7 +33,7 @@ pub const store_options: saved_state.Options = saved_state.Options {
 pub State is saved_state.Stored {
   keeps_members = true
   keeps_jobs = true
-  staff_role = Role.staff.rank()  // The lowest rank for an export that takes `Staff`.
+  staff_role = Role.secretary.rank()  // The lowest rank for an export that takes `Staff`.
 
   // This runs after every change, whichever mutation, job or sign-up made it. If a rule is broken,
   // nothing is saved.
@@ -43,11 +42,14 @@ pub State is saved_state.Stored {
 
     only_own_name = names.all_changes(before.names, (member_id, _, _) => member_id == tx.user_id)
     tx.guard_rule(
-      "only staff can set someone else's name",
-      only_own_name or tx.role >= Role.staff.rank(),
+      "only a secretary can set someone else's name",
+      only_own_name or tx.role >= Role.secretary.rank(),
     )
 
     is_untouched = elections.all_changes(before.elections, (_, _, _) => false)
-    tx.guard_rule("only staff change an election", is_untouched or tx.role >= Role.staff.rank())
+    tx.guard_rule(
+      "only a secretary changes an election",
+      is_untouched or tx.role >= Role.secretary.rank(),
+    )
   }
 }

@@ -10,14 +10,14 @@ fn is_allowed(user_id: Str, role: Int = 0, make_edit: fn(edit State)) -> Bool {
   tx.broken_rule is none  // It's an Error, whose text() is the rule's message, or else its name.
 }
 
-test "only staff can set someone else's name" {
+test "only a secretary can set someone else's name" {
   expect is_allowed("ann", current => current.names.put("ann", "Ann"))
   expect not is_allowed("bo", current => current.names.put("ann", "Ann"))
-  expect is_allowed("bo", Role.staff.rank(), current => current.names.put("ann", "Ann"))
+  expect is_allowed("bo", Role.secretary.rank(), current => current.names.put("ann", "Ann"))
 }
 
-test "only staff change an election" {
+test "only a secretary changes an election" {
   election = Election { title: "2027", seats: 5, cap: 2 }
-  expect is_allowed("bo", Role.staff.rank(), current => current.elections.put("1", election))
+  expect is_allowed("bo", Role.secretary.rank(), current => current.elections.put("1", election))
   expect not is_allowed("ann", current => current.elections.put("1", election))
 }

@@ -1,20 +1,19 @@
 // The first screen, which lists the elections.
 import ../../src/account
 import ../../src/elections
-import ./layout { Field, Layout }
+import ./layout { Field, Shell }
 
-view Home() at "/" in Layout {
+view Home() at "/" in Shell {
   live summaries = await Server.elections.list()
-  live may_manage = await Server.account.is_staff()
+  live me = await Server.account.me()
 
   <header>
     <h1>"Elections"</h1>
-    <button on.click={Server.sign_out("/")}>"Sign out"</button>
   </header>
   <ul class="list">
     for summary in @summaries { <li>{summary.details.title}</li> }
   </ul>
-  if @may_manage {
+  if @me.may_manage {
     <form on.submit={_ = await Server.elections.create(form)}>
       <Field label="Title" name="title" required/>
       <Field label="Seats" name="seats" type="number" value="5" required/>
