@@ -17,20 +17,49 @@ pub data Round { votes: Map<Int, Int>, exhausted: Int, outcome: Outcome }
 
 pub fn Round.counted(self) -> Int { @votes.values().sum() }
 
-// Whom a ballot counts for, out of the candidates that `votes` has.
-pub fn top_choice(ranking: [Int], votes: Map<Int, Int>) -> Int? {
-  ranking.first_where(candidate => votes.has(candidate))
+// Whom a ballot counts for, if it has a choice left.
+pub fn top_choice(ranking: [Int], running: Set<Int>) -> Int? {
+  ranking.first_where(candidate => running.has(candidate))
 }
 
 // Counts the ballots, dropping one candidate in each round, until somebody wins.
 pub fn run(ballots: [Ranking], candidates: [Int]) -> List<Round> {
-  var running: List<Int> = copy candidates, rounds = List<Round>()
+  claim terminates
+  claim every round in result { round.counted() + round.exhausted == ballots.size }
+  claim every round in result { has_true_figures(round.votes, ballots) }
+  claim every round in result { is_fair(round.outcome, round.votes) }
+  claim result.size > 0 and result[result.size - 1].outcome is not :dropped(_, _)
+  claim every candidate: Int { result[0].votes.has(candidate) == candidates.has(candidate) }
+  claim every i in 1..result.size { follows(result[i - 1], result[i].votes) }
+
+  // Nobody wins without a vote, and no seat is left empty while a ballot ranks someone for it.
+  claim if winner(result) is some(elected) {
+    candidates.has(elected) and is_ranked(elected, ballots)
+  } else {
+    every candidate in candidates { not is_ranked(candidate, ballots) }
+  }
+
+  var running = Set.of(candidates), rounds = List<Round>()
   loop {
+    decreases running.size
+    invariant every candidate in running { candidates.has(candidate) }
+    invariant every round in rounds { round.counted() + round.exhausted == ballots.size }
+    invariant every i in 1..rounds.size { follows(rounds[i - 1], rounds[i].votes) }
+    invariant if rounds.last() is some(previous) {
+      previous.outcome is :dropped(gone, _)
+        and every it: Int { running.has(it) == (previous.votes.has(it) and it != gone) }
+        and every it: Int { candidates.has(it) == rounds[0].votes.has(it) }
+        and any it in running { is_ranked(it, ballots) }
+    } else {
+      every it: Int { candidates.has(it) == running.has(it) }
+    }
+
     (votes, exhausted) = tally(ballots, running)
     outcome = decide(votes, rounds)
+    proof leaves_a_choice(ballots, votes, outcome)
     rounds.push(Round { votes, exhausted, outcome })
     :dropped(loser, _) = outcome else return rounds
-    running.retain(candidate => candidate != loser)
+    running.swap_remove(loser)
   }
 }
 
@@ -39,11 +68,27 @@ pub fn winner(rounds: [Round]) -> Int? {
 }
 
 // Returns each candidate's votes, and how many ballots rank none of them.
-fn tally(ballots: [Ranking], running: [Int]) -> (Map<Int, Int>, Int) {
+fn tally(ballots: [Ranking], running: Set<Int>) -> (Map<Int, Int>, Int) {
+  claim result.0.values().sum() + result.1 == ballots.size
+  claim every candidate: Int { result.0.has(candidate) == running.has(candidate) }
+  claim has_true_figures(result.0, ballots)
+
   var votes = Map<Int, Int>(), exhausted = 0
-  for candidate in running { votes[candidate] = 0 }
-  for ranking in ballots {
-    if top_choice(ranking, votes) is some(candidate) {
+  for candidate in running {
+    invariant every it: Int { votes.has(it) == (running.has(it) and not _rest.has(it)) }
+    invariant votes.values().sum() == 0 and every _, received in votes { received == 0 }
+
+    votes[candidate] = 0
+  }
+
+  for done, ranking in ballots {
+    invariant votes.values().sum() + exhausted == done
+    invariant every it: Int { votes.has(it) == running.has(it) }
+    invariant every it, received in votes {
+      received == ballots[..done].count(ballot => top_choice(ballot, running) == it)
+    }
+
+    if top_choice(ranking, running) is some(candidate) {
       votes.get_or_insert(candidate, 0) += 1
     } else {
       exhausted += 1
@@ -54,8 +99,10 @@ fn tally(ballots: [Ranking], running: [Int]) -> (Map<Int, Int>, Int) {
 }
 
 fn decide(votes: Map<Int, Int>, earlier: [Round]) -> Outcome {
+  claim is_fair(result, votes)
+
   counted = votes.values().sum()
-  if counted == 0 { return :no_votes }
+  if counted <= 0 { return :no_votes }
   for candidate, received in votes {
     if received > counted - received { return :elected(candidate) }
   }
@@ -67,9 +114,15 @@ fn decide(votes: Map<Int, Int>, earlier: [Round]) -> Outcome {
 // A tie for last place goes against whoever was behind in the latest round that tells them apart,
 // and then against whoever was drawn last.
 fn weakest(votes: Map<Int, Int>, earlier: [Round]) -> (Int, Reason) {
+  claim votes.get(result.0) is some(fewest) and every _, received in votes { fewest <= received }
+
   var tied = with_fewest(votes.keys(), votes)
   if tied is [only] { return (only, :fewest_votes) }
   for index, round in reverse earlier {
+    invariant every it in tied {
+      votes.get(it) is some(fewest) and every _, received in votes { fewest <= received }
+    }
+
     tied = with_fewest(tied, round.votes)
     if tied is [only] { return (only, :earlier_round(index + 1)) }
   }
@@ -80,4 +133,47 @@ fn weakest(votes: Map<Int, Int>, earlier: [Round]) -> (Int, Reason) {
 fn with_fewest(candidates: [Int], votes: Map<Int, Int>) -> List<Int> {
   fewest = candidates.map(candidate => votes.get(candidate) else 0).min()
   candidates.filter(candidate => fewest == (votes.get(candidate) else 0))
+}
+
+// ## What the claims mean
+
+// Each candidate has just the ballots that rank them above everyone else who is running.
+spec fn has_true_figures(votes: Map<Int, Int>, ballots: [Ranking]) -> Bool {
+  every candidate, received in votes {
+    received == ballots.count(ranking => ranking.first_where(it => votes.has(it)) == candidate)
+  }
+}
+
+// It takes more than half of the counted ballots to win. Only if nobody has that is a candidate
+// dropped, and then it's one with the fewest votes.
+spec fn is_fair(outcome: Outcome, votes: Map<Int, Int>) -> Bool {
+  counted = votes.values().sum()
+  match outcome {
+    :elected(candidate) => votes.get(candidate) is some(most) and most * 2 > counted
+    :dropped(candidate, _) => counted > 0
+      and votes.get(candidate) is some(fewest)
+      and every _, received in votes { fewest <= received and received * 2 <= counted }
+    :no_votes => counted <= 0
+  }
+}
+
+// A round has the candidates of the one before it, apart from the one who was dropped.
+spec fn follows(previous: Round, votes: Map<Int, Int>) -> Bool {
+  previous.outcome is :dropped(loser, _) and every candidate: Int {
+    votes.has(candidate) == (previous.votes.has(candidate) and candidate != loser)
+  }
+}
+
+pub spec fn is_ranked(candidate: Int, ballots: [Ranking]) -> Bool {
+  any ranking in ballots { ranking.has(candidate) }
+}
+
+// Whoever is dropped had at most half of the votes, so somebody else had the rest.
+proof fn leaves_a_choice(ballots: [Ranking], votes: Map<Int, Int>, outcome: Outcome) {
+  require has_true_figures(votes, ballots), is_fair(outcome, votes)
+  claim match outcome {
+    :elected(candidate) => is_ranked(candidate, ballots)
+    :dropped(loser, _) => any other, _ in votes { other != loser and is_ranked(other, ballots) }
+    :no_votes => every candidate, _ in votes { not is_ranked(candidate, ballots) }
+  }
 }
