@@ -1,0 +1,169 @@
+// The council's seats, and how the empty ones are filled. The first count and every recount are the
+// same function, since at first every seat is empty.
+import ./runoff { Ranking, Round }
+
+// A form shows the message that follows each `where`.
+pub type SeatCount = Int where 1 <= it <= 25, "Enter a number from 1 to 25."
+
+// Two spellings are the same employer if they have the same `match_key`.
+pub data Employer { name: Text, match_key: Text }
+
+// Seats are numbered from 1.
+pub type Status = available | sitting(seat: Int) | resigned | withdrawn
+
+pub data Candidate {
+  key id: Text,
+  name: Text,
+  employer: Employer?,  // It's none for someone who is independent, whom no cap applies to.
+  statement: Text = "",
+  status: Status = :available,
+}
+
+// `cap` is the most seats that one employer's people may hold. Ballots and rounds name a candidate
+// by their number, which is their place in `candidates`.
+pub data Council { seats: SeatCount, cap: SeatCount, candidates: List<Candidate> = [] }
+
+// Why a candidate was left out of a count.
+pub type Skip = has_seat | resigned | withdrawn | at_cap(employer: Text)
+
+// One count for one seat.
+pub data Count { seat: Int, skipped: Map<Int, Skip>, rounds: List<Round> }
+
+pub fn Count.winner(self) -> Int? { runoff.winner(@rounds) }
+
+pub fn Candidate.is_sitting(self) -> Bool { @status is :sitting(_) }
+
+pub fn Candidate.works_for(self, match_key: Str) -> Bool {
+  @employer is some(employer) and employer.match_key == match_key
+}
+
+pub fn Council.holder(self, seat: Int) -> Candidate? {
+  @candidates.first_where(candidate => candidate.status == :sitting(seat))
+}
+
+pub fn Council.seats_held(self, match_key: Str) -> Int {
+  @candidates.count(candidate => candidate.is_sitting() and candidate.works_for(match_key))
+}
+
+pub fn Council.is_at_cap(self, employer: Employer) -> Bool {
+  @seats_held(employer.match_key) >= @cap
+}
+
+// Returns why this candidate can't take a seat now, or none if they can.
+pub fn Council.reason_to_skip(self, candidate: Candidate) -> Skip? {
+  match candidate.status {
+    :sitting(_) => :has_seat
+    :resigned => :resigned
+    :withdrawn => :withdrawn
+    :available => if candidate.employer is some(employer) and @is_at_cap(employer) {
+      :at_cap(employer.name)
+    } else {
+      none
+    }
+  }
+}
+
+// Fills the empty seats one at a time, and returns the counts that it took.
+pub fn Council.fill_empty_seats(edit self, ballots: [Ranking]) -> List<Count> {
+  claim only_seats_people(old self, self)
+  claim if (old self).is_within_cap() { @is_within_cap() }
+  claim if (old self).has_one_to_a_seat() { @has_one_to_a_seat() }
+  claim every count in result { count.adds_up_to(ballots.size) }
+
+  // Whoever is seated has won a count for that seat.
+  claim every number, member in @candidates {
+    if member.status is :sitting(seat) and not (old self).candidates[number].is_sitting() {
+      any count in result { count.seat == seat and count.winner() == number }
+    }
+  }
+
+  // A seat stays empty only if no ballot ranks anyone who could take it.
+  claim (every seat in 1..=@seats { @is_taken(seat) }) or @has_nobody_left(ballots)
+
+  var counts = List<Count>()
+  for seat in 1..=@seats {
+    if @is_taken(seat) { continue }
+    count = @count_for(seat, ballots)
+    counts.push(count)
+
+    // If nobody wins this seat, the same count would fail for the rest.
+    winner = count.winner() else break
+    @candidates[winner].status = :sitting(seat)
+  }
+
+  counts
+}
+
+fn Council.is_taken(self, seat: Int) -> Bool {
+  @candidates.any(candidate => candidate.status == :sitting(seat))
+}
+
+fn Council.count_for(self, seat: Int, ballots: [Ranking]) -> Count {
+  claim result.seat == seat and result.adds_up_to(ballots.size)
+  claim if result.winner() is some(winner) {
+    0 <= winner < @candidates.size and @may_be_seated(@candidates[winner])
+  } else {
+    @has_nobody_left(ballots)
+  }
+
+  var running = List<Int>(), skipped = Map<Int, Skip>()
+  for number, candidate in @candidates {
+    invariant every it in running { 0 <= it < number and @may_be_seated(@candidates[it]) }
+    invariant every it in 0..number {
+      if @may_be_seated(@candidates[it]) { running.has(it) }
+    }
+
+    if @reason_to_skip(candidate) is some(reason) {
+      skipped[number] = reason
+    } else {
+      running.push(number)
+    }
+  }
+
+  Count { seat, skipped, rounds: runoff.run(ballots, running) }
+}
+
+// ## What has to stay true
+
+pub fn Count.adds_up_to(self, ballots_cast: Int) -> Bool {
+  @rounds.all(round => round.counted() + round.exhausted == ballots_cast)
+}
+
+pub fn Council.is_within_cap(self) -> Bool {
+  @candidates.all(member => {
+    not member.is_sitting()
+      or (member.employer is not some(employer) or @seats_held(employer.match_key) <= @cap)
+  })
+}
+
+// Each member holds one of the council's seats, and has it to themselves.
+pub fn Council.has_one_to_a_seat(self) -> Bool {
+  every i, member in @candidates {
+    member.status is not :sitting(seat)
+      or (1 <= seat <= @seats
+        and every j, other in @candidates { i == j or other.status != member.status })
+  }
+}
+
+// All that has changed is that some candidates who were available now have seats.
+pub spec fn only_seats_people(before: Council, after: Council) -> Bool {
+  after.seats == before.seats
+    and after.cap == before.cap
+    and after.candidates.size == before.candidates.size
+    and every i, was in before.candidates {
+      now = after.candidates[i]
+      now == Candidate { ..was, status: now.status }
+        and (now.status == was.status or (was.status is :available and now.is_sitting()))
+    }
+}
+
+spec fn Council.may_be_seated(self, candidate: Candidate) -> Bool {
+  candidate.status is :available
+    and if candidate.employer is some(employer) { @seats_held(employer.match_key) < @cap }
+}
+
+spec fn Council.has_nobody_left(self, ballots: [Ranking]) -> Bool {
+  every number, candidate in @candidates {
+    not (@may_be_seated(candidate) and runoff.is_ranked(number, ballots))
+  }
+}
