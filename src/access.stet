@@ -1,7 +1,7 @@
 // Who may see and do what. Queries and mutations get their rows from these functions, and don't
 // test the user themselves.
 import calls
-import server/backend { User }
+import server/backend { Staff, User }
 import ./election { Election }
 import ./roles { Role }
 import ./state { State }
@@ -28,3 +28,15 @@ pub fn check_may_give(rank: Int, role: Role) {
 pub fn elections(db: State, user: User) -> List<(Text, Election)> {
   db.elections.all().reversed().to_list().filter(_ => may_manage(user))
 }
+
+pub fn election(db: State, user: User, id: Str) -> Election {
+  if db.elections.get(id) is some(found) and may_manage(user) { return found }
+  fail no_such_election()
+}
+
+// An election whose details and candidates may still be changed.
+pub fn draft(db: State, _: Staff, id: Str) -> Election {
+  db.elections.get(id) else fail no_such_election()
+}
+
+fn no_such_election() -> calls.CallError { calls.not_found("There's no such election.") }

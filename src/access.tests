@@ -42,7 +42,10 @@ fn set_up_users(name: Str) -> Customer {
   Customer {
     people: [user],
     staff: [copy admin, copy clerk],  // They may see every user's data.
-    staff_only: ["/_calls/people/*", "/_calls/elections/create"],
+    staff_only: [
+      "/_calls/people/*", "/_calls/elections/create", "/_calls/elections/update",
+      "/_calls/elections/delete", "/_calls/candidates/*",
+    ],
     refused: [(signed_out, "/_calls/account/me")],
     leavers: [(leaver, admin.new_call(Server.people.set_disabled(leaver_id, true)))],
   }

@@ -1,27 +1,55 @@
-// Listing elections, and starting one.
-import calls
+// Reading elections, and preparing a draft of one.
+import calls { Edit, Seen }
 import server/backend { Staff, Tx, User }
+import ../share/council { Council, SeatCount }
 import ./access
-import ./election { Election, SeatCount, Title }
+import ./election { Election, Title }
 import ./state { State }
 
-pub data Details { title: Title, seats: SeatCount = 5, cap: SeatCount = 2 }
-pub data Summary { key id: Text, details: Details }
+pub data Overview { key id: Text, title: Title, council: Council }
 
-export query list(user: User, db: State) -> List<Summary> {
-  access.elections(db, user).map(((id, saved)) => Summary {
-    id,
-    details: Details { title: saved.title, seats: saved.seats, cap: saved.cap },
-  })
+// What the secretary fills in.
+pub data Details { title: Title, seats: SeatCount = 5, cap: SeatCount = 2 }
+
+fn overview(id: Str, saved: Election) -> Overview {
+  Overview { id, title: saved.title, council: saved.council }
+}
+
+export query list(user: User, db: State) -> List<Overview> {
+  access.elections(db, user).map(((id, saved)) => overview(id, saved))
+}
+
+export query one(user: User, db: State, id: Text) -> Overview {
+  overview(id, access.election(db, user, id))
 }
 
 export mutation create(_: Staff, edit db: State, edit tx: Tx, details: Details) -> Text {
+  details.check_cap()
   Details { title, seats, cap } = details
-  if cap > seats {
+  id = tx.new_id()
+  db.elections.insert(id, Election { title, council: Council { seats, cap } })
+  id
+}
+
+export mutation update(staff: Staff, edit db: State, id: Text, change: Edit<Details>) -> Details {
+  var draft = access.draft(db, staff, id)
+  details =
+    change.over(Details { title: draft.title, seats: draft.council.seats, cap: draft.council.cap })
+  details.check_cap()
+  draft.title = details.title
+  draft.council.seats = details.seats
+  draft.council.cap = details.cap
+  db.elections.put(id, draft)
+  details
+}
+
+export mutation delete(staff: Staff, edit db: State, id: Text, seen: Seen<Council>) {
+  seen.check_unchanged(access.draft(db, staff, id).council)
+  db.elections.remove(id)
+}
+
+fn Details.check_cap(self) {
+  if @cap > @seats {
     fail calls.invalid("The cap can't be more than the seats.", field: "cap")
   }
-
-  id = tx.new_id()
-  db.elections.insert(id, Election { title, seats, cap })
-  id
 }

@@ -1,6 +1,8 @@
 // These tests break each rule in `State.rules` on purpose. The mutations never do, so nothing else
 // would notice if a rule were weakened or removed.
 
+import ../share/council { Council }
+
 // Returns whether the rules let `user_id` make this edit.
 fn is_allowed(user_id: Str, role: Int = 0, make_edit: fn(edit State)) -> Bool {
   before = State {}
@@ -17,7 +19,7 @@ test "only a secretary can set someone else's name" {
 }
 
 test "only a secretary changes an election" {
-  election = Election { title: "2027", seats: 5, cap: 2 }
+  election = Election { title: "2027", council: Council { seats: 5, cap: 2 } }
   expect is_allowed("bo", Role.secretary.rank(), current => current.elections.put("1", election))
   expect not is_allowed("ann", current => current.elections.put("1", election))
 }

@@ -11,7 +11,7 @@ view Home() at "/" in Shell {
     <h1>"Elections"</h1>
   </header>
   <ul class="list">
-    for summary in @summaries { <li>{summary.details.title}</li> }
+    for summary in @summaries { <li>{summary.title}</li> }
   </ul>
   if @me.may_manage {
     <form on.submit={_ = await Server.elections.create(form)}>

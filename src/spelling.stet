@@ -1,0 +1,29 @@
+// Deciding when two names are the same. The cap depends on this, since an employer that counted as
+// two could hold twice the seats.
+import unicode
+import ../share/council { Employer }
+
+// Names have the same key if they differ only in capitals, spacing or invisible characters.
+pub fn match_key(name: Str) -> Text {
+  var visible = ""
+  for char in name.chars {
+    is_space = "{char}".is_blank()
+    if not is_space and not unicode.is_default_ignorable(char) { visible.push_char(char) }
+  }
+
+  unicode.name_key(visible)
+}
+
+// A blank means that the candidate is independent.
+pub fn employer_named(name: Str) -> Employer? {
+  employer = Employer { name: unicode.trim(name), match_key: match_key(name) }
+  if employer.match_key.is_empty() { none } else { employer }
+}
+
+expect match_key(each("Red Hat", " red  HAT ", "RedHat", "Red\u{a0}Hat", "Red\u{200b}Hat"))
+  == "redhat"
+
+expect match_key("SOCIÉTÉ") == match_key("Socie\u{301}te\u{301}")
+expect match_key("Acme") != match_key("Acme Inc")
+expect employer_named(each("", " ", "\u{a0}")) is none
+expect employer_named(" Acme ")?.name == "Acme"
