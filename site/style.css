@@ -20,6 +20,13 @@
 .top { align-items: start }
 .actions { justify-content: end; flex-wrap: nowrap }
 
+/* A candidate */
+.person { display: flex; align-items: center; gap: 0.625rem; width: 100%; min-width: 0 }
+.who { display: grid; flex: 1; min-width: 0; line-height: 1.3; overflow-wrap: anywhere }
+.who small { color: var(--muted-foreground) }
+.profile { display: grid; gap: 0.375rem; width: 100%; min-width: 0 }
+.statement { color: var(--muted-foreground); white-space: pre-line; overflow-wrap: anywhere }
+
 /* Signing in */
 .sign-in { width: 100%; max-width: 24rem; margin-inline: auto }
 .signed-out { visibility: hidden }

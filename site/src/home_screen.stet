@@ -1,24 +1,46 @@
 // The first screen, which lists the elections.
+import icons { Icon }
 import ../../src/account
-import ../../src/elections
-import ./layout { Field, Shell }
+import ../../src/elections { Overview }
+import ./details_form { NewElectionDialog }
+import ./election_header { terms }
+import ./layout { Shell }
 
 view Home() at "/" in Shell {
-  live summaries = await Server.elections.list()
+  live elections = await Server.elections.list()
   live me = await Server.account.me()
+  var is_adding = false
 
+  <title>"Elections"</title>
   <header>
     <h1>"Elections"</h1>
+    if @me.may_manage {
+      <button on.click={@is_adding = true}><Icon name={icons.plus}/>"New election"</button>
+    }
   </header>
-  <ul class="list">
-    for summary in @summaries { <li>{summary.title}</li> }
-  </ul>
-  if @me.may_manage {
-    <form on.submit={_ = await Server.elections.create(form)}>
-      <Field label="Title" name="title" required/>
-      <Field label="Seats" name="seats" type="number" value="5" required/>
-      <Field label="Most seats for one employer" name="cap" type="number" value="2" required/>
-      <button class="primary">"Create draft"</button>
-    </form>
+  if not @me.may_vote {
+    <p class="alert">
+      "You're an observer, so you can read every count. To vote, ask the secretary to make you a member."
+    </p>
   }
+  if @elections.is_empty() {
+    <p class="empty">
+      if @me.may_manage {
+        "There are no elections yet. Start one, list its candidates, and then open the vote."
+      } else {
+        "There are no elections yet. One will appear here when the secretary opens the vote."
+      }
+    </p>
+  }
+  for election in @elections { <ElectionCard election={election}/> }
+  if @is_adding { <NewElectionDialog on.close={@is_adding = false}/> }
+}
+
+view ElectionCard(election: Overview) {
+  <article class="card stack election">
+    <hgroup>
+      <h2><a href="/elections/{election.id}">{election.title}</a></h2>
+      <p>{terms(election.council)}</p>
+    </hgroup>
+  </article>
 }

@@ -1,0 +1,82 @@
+// A draft, where a secretary lists the candidates.
+import calls
+import icons { Icon }
+import router
+import widgets/dialog
+import ../../share/council { Candidate }
+import ../../src/candidates
+import ../../src/elections { Overview }
+import ./candidate_form { CandidateDialog, NewCandidateForm }
+import ./details_form { DetailsDialog }
+import ./election_header { ElectionHeader }
+import ./employers { CandidatesByEmployer }
+import ./person { CandidateProfile }
+
+pub view DraftElection(election: Overview) {
+  live decision = calls.deciding_on(election.council)
+  var is_editing = false
+
+  action delete() {
+    skip if running
+
+    detail = "Its list of candidates will be lost."
+    if await dialog.confirm("Delete this draft?", detail, accept: "Delete", is_destructive: true) {
+      await Server.elections.delete(election.id, @decision.seen)
+      router.replace("/")
+    }
+  }
+
+  <ElectionHeader election={election}>
+    <button class="ghost" on.click={delete()}>"Delete draft"</button>
+    <button on.click={@is_editing = true}>"Edit details"</button>
+  </ElectionHeader>
+  <div class="columns top">
+    <section class="wide card stack">
+      <h2>"Candidates"</h2>
+      if election.council.candidates.is_empty() {
+        <p class="empty">"Nobody is listed yet. Only secretaries see this until voting opens."</p>
+      }
+      <ul class="list candidates" tabindex="-1">
+        for candidate in election.council.candidates {
+          <DraftRow election={election} candidate={candidate}/>
+        }
+      </ul>
+    </section>
+    <div class="stack">
+      <NewCandidateForm election={election}/>
+      if not election.council.candidates.is_empty() {
+        <CandidatesByEmployer council={election.council}/>
+      }
+    </div>
+  </div>
+  if @is_editing {
+    <DetailsDialog election={election} on.close={@is_editing = false}/>
+  }
+}
+
+view DraftRow(election: Overview, candidate: Candidate) {
+  live decision = calls.deciding_on(candidate)
+  var is_editing = false
+
+  action remove() {
+    skip if running
+
+    if await dialog.confirm("Remove {candidate.name}?", accept: "Remove", is_destructive: true) {
+      await Server.candidates.remove(election.id, @decision.seen)
+    }
+  }
+
+  <li>
+    <CandidateProfile candidate={candidate}>
+      <button class="ghost icon" aria-label="Edit {candidate.name}" on.click={@is_editing = true}>
+        <Icon name={icons.pencil}/>
+      </button>
+      <button class="ghost icon" aria-label="Remove {candidate.name}" on.click={remove()}>
+        <Icon name={icons.trash_2}/>
+      </button>
+    </CandidateProfile>
+    if @is_editing {
+      <CandidateDialog election={election} candidate={candidate} on.close={@is_editing = false}/>
+    }
+  </li>
+}

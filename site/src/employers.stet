@@ -1,0 +1,45 @@
+// How each employer stands against the cap.
+import locale
+import ../../share/council { Council, Employer }
+
+// Each employer comes once, as it's first spelled, in alphabetical order.
+pub fn listed_in(council: Council) -> List<Employer> {
+  var found = List<Employer>()
+  for candidate in council.candidates {
+    employer = candidate.employer else continue
+    if not found.any(other => other.match_key == employer.match_key) { found.push(employer) }
+  }
+
+  locale.sort_by(edit found, employer => copy employer.name)
+  found
+}
+
+// Shows the secretary and the voters which candidates share a cap.
+pub view CandidatesByEmployer(council: Council) {
+  live independents = council.candidates.count(candidate => candidate.employer is none)
+
+  <section class="card stack" aria-label="Employers">
+    <h2>"Employers"</h2>
+    <ul class="list employers">
+      for employer in listed_in(council) key employer.match_key {
+        running = council.candidates.count(candidate => {
+          candidate.works_for(employer.match_key) and candidate.status is not :withdrawn
+        })
+        <li>
+          <div>{employer.name} <small>{running.with_noun("candidate", "candidates")}</small></div>
+          if running > council.cap {
+            <span class="badge warning">"Only {council.cap} can sit"</span>
+          }
+        </li>
+      }
+      if @independents > 0 {
+        <li>
+          <div>
+            "Independent" <small>{@independents.with_noun("candidate", "candidates")}</small>
+          </div>
+          <span class="badge">"No cap"</span>
+        </li>
+      }
+    </ul>
+  </section>
+}
