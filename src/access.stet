@@ -24,19 +24,35 @@ pub fn check_may_give(rank: Int, role: Role) {
 
 // ## Elections
 
+fn may_see(user: User, election: Election) -> Bool {
+  election.stage is not :draft or may_manage(user)
+}
+
 // The elections that the user may see, with their ids, newest first.
 pub fn elections(db: State, user: User) -> List<(Text, Election)> {
-  db.elections.all().reversed().to_list().filter(_ => may_manage(user))
+  db.elections.all().reversed().to_list().filter(((_, election)) => may_see(user, election))
 }
 
 pub fn election(db: State, user: User, id: Str) -> Election {
-  if db.elections.get(id) is some(found) and may_manage(user) { return found }
+  if db.elections.get(id) is some(found) and may_see(user, found) { return found }
   fail no_such_election()
 }
 
 // An election whose details and candidates may still be changed.
 pub fn draft(db: State, _: Staff, id: Str) -> Election {
-  db.elections.get(id) else fail no_such_election()
+  found = db.elections.get(id) else fail no_such_election()
+  if found.stage is not :draft {
+    fail calls.invalid("Voting has already opened, so this election is no longer a draft.")
+  }
+
+  found
+}
+
+// An election that's past being a draft, for a secretary to add to its record.
+pub fn opened(db: State, _: Staff, id: Str) -> Election {
+  found = db.elections.get(id) else fail no_such_election()
+  if found.stage is :draft { fail calls.invalid("Voting hasn't opened yet.") }
+  found
 }
 
 fn no_such_election() -> calls.CallError { calls.not_found("There's no such election.") }

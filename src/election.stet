@@ -1,8 +1,56 @@
 // An election, as it's saved.
-import ../share/council { Council }
+import server/saved_state { Tx }
+import ../share/council { Council, Count }
 
 // A form shows the message that follows each `where`.
 pub type Title = Text
   where not it.is_blank() and it.char_count() <= 100, "Enter a title of up to 100 characters."
 
-pub data Election { title: Title, council: Council }
+pub type Stage = draft | voting | counted
+
+// What a secretary has done. A candidate is given by their number, and an employer by its name.
+pub type Event = opened(deadline: Moment?) | moved_deadline(deadline: Moment?)
+
+// `counts` are those that the event led to.
+pub data Entry { at: Moment, secretary_id: Text, event: Event, counts: List<Count> = [] }
+
+// When voting opens, the council's candidates are put in the order of the lot.
+pub data Election {
+  title: Title,
+  council: Council,
+  stage: Stage = :draft,
+  deadline: Moment? = none,
+  record: List<Entry> = [],
+}
+
+pub fn Election.takes_ballots(self, now: Moment) -> Bool {
+  @stage is :voting and (@deadline is not some(deadline) or now < deadline)
+}
+
+pub fn Election.add_to_record(edit self, tx: Tx, event: Event, counts: List<Count> = []) {
+  @record.push(Entry { at: tx.now, secretary_id: tx.user_id, event, counts })
+}
+
+// ## How an election may change once it has opened
+// `State.rules` holds every change to these.
+
+pub fn stays_closed(before: Election, after: Election, now: Moment) -> Bool {
+  after.stage is not :draft
+    and (before.stage is not :counted or after.stage is :counted)
+    and (before.takes_ballots(now) or not after.takes_ballots(now))
+}
+
+pub fn keeps_terms(before: Election, after: Election) -> Bool {
+  (was, now) = (before.council, after.council)
+  now.seats == was.seats
+    and now.cap == was.cap
+    and now.candidates.size == was.candidates.size
+    and every i, listed in was.candidates {
+      now.candidates[i].id == listed.id and now.candidates[i].name == listed.name
+    }
+}
+
+pub fn keeps_record(before: Election, after: Election) -> Bool {
+  after.record.size >= before.record.size
+    and every i, entry in before.record { after.record[i] == entry }
+}

@@ -1,26 +1,35 @@
 // Reading elections, and preparing a draft of one.
 import calls { Edit, Seen }
-import server/backend { Staff, Tx, User }
+import server/backend { Now, Staff, Tx, User }
 import ../share/council { Council, SeatCount }
 import ./access
 import ./election { Election, Title }
 import ./state { State }
 
-pub data Overview { key id: Text, title: Title, council: Council }
+// An election is `uncounted` between its deadline and the count.
+pub type Phase = draft | open | uncounted | counted
+
+pub data Overview { key id: Text, title: Title, phase: Phase, deadline: Moment?, council: Council }
 
 // What the secretary fills in.
 pub data Details { title: Title, seats: SeatCount = 5, cap: SeatCount = 2 }
 
-fn overview(id: Str, saved: Election) -> Overview {
-  Overview { id, title: saved.title, council: saved.council }
+fn overview(id: Str, saved: Election, now: Moment) -> Overview {
+  phase: Phase = match saved.stage {
+    :draft => :draft
+    :voting => if saved.takes_ballots(now) { :open } else { :uncounted }
+    :counted => :counted
+  }
+
+  Overview { id, title: saved.title, phase, deadline: saved.deadline, council: saved.council }
 }
 
-export query list(user: User, db: State) -> List<Overview> {
-  access.elections(db, user).map(((id, saved)) => overview(id, saved))
+export query list(user: User, db: State, now: Now) -> List<Overview> {
+  access.elections(db, user).map(((id, saved)) => overview(id, saved, now))
 }
 
-export query one(user: User, db: State, id: Text) -> Overview {
-  overview(id, access.election(db, user, id))
+export query one(user: User, db: State, now: Now, id: Text) -> Overview {
+  overview(id, access.election(db, user, id), now)
 }
 
 export mutation create(_: Staff, edit db: State, edit tx: Tx, details: Details) -> Text {

@@ -46,10 +46,25 @@ pub State is saved_state.Stored {
       only_own_name or tx.role >= Role.secretary.rank(),
     )
 
-    is_untouched = elections.all_changes(before.elections, (_, _, _) => false)
-    tx.guard_rule(
-      "only a secretary changes an election",
-      is_untouched or tx.role >= Role.secretary.rank(),
-    )
+    by_secretary =
+      elections.all_changes(before.elections, (_, _, _) => { tx.role >= Role.secretary.rank() })
+    tx.guard_rule("only a secretary changes an election", by_secretary)
+
+    stays_closed = all_opened(before, after, (was, now) => election.stays_closed(was, now, tx.now))
+    tx.guard_rule("voting never reopens", stays_closed)
+
+    keeps_terms = all_opened(before, after, election.keeps_terms)
+    tx.guard_rule("the seats, the cap, the candidates and the lot are fixed", keeps_terms)
+
+    keeps_record = all_opened(before, after, election.keeps_record)
+    tx.guard_rule("the record is never rewritten", keeps_record)
   }
+}
+
+// Tests each change to an election that had opened. Deleting one never passes.
+fn all_opened(before: State, after: State, rule: fn(Election, Election) -> Bool) -> Bool {
+  after.elections.all_changes(before.elections, (_, old_row, new_row) => {
+    was = old_row else return true
+    was.stage is :draft or (new_row is some(now) and rule(was, now))
+  })
 }

@@ -1,25 +1,69 @@
-// These tests break each rule in `State.rules` on purpose. The mutations never do, so nothing else
-// would notice if a rule were weakened or removed.
+// These tests break each rule on purpose. The mutations never do, so nothing else would notice if
+// a rule were weakened or removed.
+import ../share/council { council_of }
+import ./election { Entry, Stage }
 
-import ../share/council { Council }
+const now = Moment.epoch() + 100h
 
-// Returns whether the rules let `user_id` make this edit.
-fn is_allowed(user_id: Str, role: Int = 0, make_edit: fn(edit State)) -> Bool {
-  before = State {}
-  var after = copy before, tx = saved_state.fake_tx(user_id, Moment.epoch(), role)
+// There's one election, for two seats with a cap of one.
+fn sample(stage: Stage, deadline: Moment? = none) -> State {
+  council = council_of(2, 1, ["Acme", "Acme", "Birch", "Cedar"])
+  var row = Election { title: "2027", council, stage, deadline }
+  if stage is not :draft {
+    row.record.push(Entry { at: Moment.epoch(), secretary_id: "sam", event: :opened(deadline) })
+  }
+
+  var state = State {}
+  state.elections.insert("e", row)
+  state
+}
+
+// Returns the name of the first rule that the edit breaks, or "" if it's allowed.
+fn broken_rule(before: State, user_id: Str, role: Role, make_edit: fn(edit State)) -> Text {
+  var after = copy before, tx = saved_state.fake_tx(user_id, now, role.rank())
   make_edit(edit after)
   saved_state.run_rules(before, after, edit tx)
-  tx.broken_rule is none  // It's an Error, whose text() is the rule's message, or else its name.
+  if tx.broken_rule is some(rule) { "{rule.text()}" } else { "" }
+}
+
+// The same, for a secretary's edit of the election.
+fn broken_by(before: State, make_edit: fn(edit Election)) -> Text {
+  broken_rule(before, "sam", :secretary, state => _ = state.elections.update("e", make_edit))
 }
 
 test "only a secretary can set someone else's name" {
-  expect is_allowed("ann", current => current.names.put("ann", "Ann"))
-  expect not is_allowed("bo", current => current.names.put("ann", "Ann"))
-  expect is_allowed("bo", Role.secretary.rank(), current => current.names.put("ann", "Ann"))
+  expect broken_rule(State {}, "ann", :observer, it => it.names.put("ann", "Ann")) == ""
+  expect broken_rule(State {}, "sam", :secretary, it => it.names.put("ann", "Ann")) == ""
+  expect broken_rule(State {}, "bo", :member, it => it.names.put("ann", "Ann")) != ""
 }
 
 test "only a secretary changes an election" {
-  election = Election { title: "2027", council: Council { seats: 5, cap: 2 } }
-  expect is_allowed("bo", Role.secretary.rank(), current => current.elections.put("1", election))
-  expect not is_allowed("ann", current => current.elections.put("1", election))
+  expect broken_rule(sample(:draft), "sam", :secretary, it => it.elections.remove("e")) == ""
+  expect broken_rule(sample(:draft), "ann", :member, it => it.elections.remove("e"))
+    == "only a secretary changes an election"
+}
+
+test "voting never reopens" {
+  rule = "voting never reopens"
+  expect broken_by(sample(:voting, now + 1ms), it => it.deadline = none) == ""
+  expect broken_by(sample(:voting, now), it => it.deadline = none) == rule
+  expect broken_by(sample(:voting), it => it.stage = :draft) == rule
+  expect broken_by(sample(:counted, each(none, some(now))), it => it.stage = :voting) == rule
+  expect broken_rule(sample(:voting), "sam", :secretary, it => it.elections.remove("e")) == rule
+}
+
+test "the seats, the cap, the candidates and the lot are fixed once voting opens" {
+  rule = "the seats, the cap, the candidates and the lot are fixed"
+  expect broken_by(sample(:draft), it => it.council.cap = 2) == ""
+  expect broken_by(sample(:voting), it => it.council.cap = 2) == rule
+  expect broken_by(sample(:voting), it => it.council.seats = 3) == rule
+  expect broken_by(sample(:voting), it => it.council.candidates.truncate(3)) == rule
+  expect broken_by(sample(:voting), it => it.council.candidates.swap(0, 1)) == rule
+  expect broken_by(sample(:voting), it => it.council.candidates[0].name = "Another") == rule
+}
+
+test "the record is never rewritten" {
+  rule = "the record is never rewritten"
+  expect broken_by(sample(:voting), it => it.record.clear()) == rule
+  expect broken_by(sample(:voting), it => it.record[0].secretary_id = "ann") == rule
 }

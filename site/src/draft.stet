@@ -6,15 +6,18 @@ import widgets/dialog
 import ../../share/council { Candidate }
 import ../../src/candidates
 import ../../src/elections { Overview }
+import ../../src/voting
 import ./candidate_form { CandidateDialog, NewCandidateForm }
 import ./details_form { DetailsDialog }
 import ./election_header { ElectionHeader }
 import ./employers { CandidatesByEmployer }
 import ./person { CandidateProfile }
+import ./voting_dialogs { OpeningDialog }
 
 pub view DraftElection(election: Overview) {
   live decision = calls.deciding_on(election.council)
   var is_editing = false
+  var is_opening = false
 
   action delete() {
     skip if running
@@ -29,6 +32,13 @@ pub view DraftElection(election: Overview) {
   <ElectionHeader election={election}>
     <button class="ghost" on.click={delete()}>"Delete draft"</button>
     <button on.click={@is_editing = true}>"Edit details"</button>
+    <button
+      class="primary"
+      disabled={election.council.candidates.is_empty()}
+      on.click={@is_opening = true}
+    >
+      "Open voting"
+    </button>
   </ElectionHeader>
   <div class="columns top">
     <section class="wide card stack">
@@ -51,6 +61,13 @@ pub view DraftElection(election: Overview) {
   </div>
   if @is_editing {
     <DetailsDialog election={election} on.close={@is_editing = false}/>
+  }
+  if @is_opening {
+    <OpeningDialog
+      council={election.council}
+      on.open={await Server.voting.open(election.id, @decision.seen, value)}
+      on.close={@is_opening = false}
+    />
   }
 }
 

@@ -1,17 +1,26 @@
 // The top of each of an election's screens.
 import ../../share/council { Council }
-import ../../src/elections { Overview }
+import ../../src/elections { Overview, Phase }
 
 // The children are the screen's buttons.
 pub view ElectionHeader(election: Overview, children: view()) {
   <title>{election.title}</title>
   <header>
     <hgroup>
-      <h1>{election.title}</h1>
+      <div class="row"><h1>{election.title}</h1> <PhaseBadge phase={election.phase}/></div>
       <p>{terms(election.council)}</p>
     </hgroup>
     <div class="row">children()</div>
   </header>
+}
+
+pub view PhaseBadge(phase: Phase) {
+  match phase {
+    :draft => <span class="badge">"Draft"</span>
+    :open => <span class="badge success">"Voting is open"</span>
+    :uncounted => <span class="badge warning">"Waiting for the count"</span>
+    :counted => <span class="badge primary">"Counted"</span>
+  }
 }
 
 pub fn terms(council: Council) -> Text {

@@ -1,10 +1,16 @@
 // An election's first screen.
+import ../../src/account
 import ../../src/elections
 import ./draft { DraftElection }
 import ./layout { Shell }
+import ./poll { Poll }
 
 view ElectionScreen(id: Text) at "/elections/{id}" in Shell {
   live election = await Server.elections.one(id)
+  live me = await Server.account.me()
 
-  <DraftElection election={@election}/>
+  match @election.phase {
+    :draft => <DraftElection election={@election}/>
+    else => <Poll election={@election} me={@me}/>
+  }
 }

@@ -3,7 +3,7 @@ import icons { Icon }
 import ../../src/account
 import ../../src/elections { Overview }
 import ./details_form { NewElectionDialog }
-import ./election_header { terms }
+import ./election_header { PhaseBadge, terms }
 import ./layout { Shell }
 
 view Home() at "/" in Shell {
@@ -39,7 +39,10 @@ view Home() at "/" in Shell {
 view ElectionCard(election: Overview) {
   <article class="card stack election">
     <hgroup>
-      <h2><a href="/elections/{election.id}">{election.title}</a></h2>
+      <div class="row">
+        <h2><a href="/elections/{election.id}">{election.title}</a></h2>
+        <PhaseBadge phase={election.phase}/>
+      </div>
       <p>{terms(election.council)}</p>
     </hgroup>
   </article>

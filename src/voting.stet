@@ -1,0 +1,63 @@
+// How a secretary opens and closes the vote.
+import calls { Edit, Seen }
+import random
+import server/backend { After, Staff, Tx }
+import ../share/council { Council }
+import ./access
+import ./state { State }
+
+// Drawing the lot needs a random number, which a transaction can't get. So this returns `After`,
+// and Opening's `save` is the transaction. `seen` is the list that the secretary has checked.
+export mutation open(
+  _: Staff,
+  id: Text,
+  seen: Seen<Council>,
+  deadline: Moment?,
+) -> After<Opening, ()> {
+  After(Opening { id, seen, deadline, seed: Random.below(Int.max_value()) })
+}
+
+data Opening { id: Text, seen: Seen<Council>, deadline: Moment?, seed: Int }
+
+Opening is backend.Change {
+  fn save(self, staff: Staff, edit db: State, edit tx: Tx) {
+    var election = access.draft(db, staff, @id)
+    @seen.check_unchanged(election.council)
+    if election.council.candidates.is_empty() { fail calls.invalid("Add a candidate first.") }
+    check_deadline(@deadline, tx.now)
+
+    var lot = random.new(@seed)
+    lot.shuffle(edit election.council.candidates)
+    election.stage = :voting
+    election.deadline = @deadline
+    election.add_to_record(tx, :opened(@deadline))
+    db.elections.put(@id, election)
+  }
+}
+
+export mutation move_deadline(
+  staff: Staff,
+  edit db: State,
+  edit tx: Tx,
+  id: Text,
+  change: Edit<Moment?>,
+) -> Moment? {
+  var election = access.opened(db, staff, id)
+  if not election.takes_ballots(tx.now) {
+    fail calls.invalid("Voting has closed, and can't be opened again.")
+  }
+
+  deadline = change.over(election.deadline)
+  if deadline == election.deadline { return deadline }
+  check_deadline(deadline, tx.now)
+  election.deadline = deadline
+  election.add_to_record(tx, :moved_deadline(deadline))
+  db.elections.put(id, election)
+  deadline
+}
+
+fn check_deadline(deadline: Moment?, now: Moment) {
+  if deadline is some(moment) and moment <= now {
+    fail calls.invalid("That time has already passed.")
+  }
+}
