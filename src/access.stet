@@ -2,6 +2,8 @@
 // test the user themselves.
 import calls
 import server/backend { Staff, User }
+import server/private_rows
+import ../share/runoff { Ranking }
 import ./election { Election }
 import ./roles { Role }
 import ./state { State }
@@ -56,3 +58,40 @@ pub fn opened(db: State, _: Staff, id: Str) -> Election {
 }
 
 fn no_such_election() -> calls.CallError { calls.not_found("There's no such election.") }
+
+// ## Ballots
+
+// The rules would all hold if every ballot were refused, so this claims exactly when one is taken.
+pub fn to_vote_in(db: State, user: User, id: Str, now: Moment) -> Election {
+  claim succeeds
+    == (user.role >= Role.member.rank()
+      and db.elections.row(id) is some(saved)
+      and saved.stage is :voting
+      and if saved.deadline is some(deadline) { now < deadline })
+
+  found = election(db, user, id)
+  if not may_vote(user) {
+    fail calls.forbidden("Only members can vote. Ask the secretary to make you one.")
+  }
+
+  if found.stage is :draft { fail calls.invalid("Voting hasn't opened yet.") }
+  if not found.takes_ballots(now) {
+    fail calls.invalid("Voting has closed, so ballots can no longer be cast or changed.")
+  }
+
+  found
+}
+
+// The user's own ranking, which is empty if they haven't voted.
+pub fn own_ranking(db: State, user: User, election_id: Str) -> Ranking {
+  stored = db.ballots.get((election_id, user.id)) else return []
+  ballot = stored.read(private_rows.read_as(user.id)) else panic("a ballot is under its owner's id")
+  ballot.ranking
+}
+
+pub fn has_voted(db: State, user: User, election_id: Str) -> Bool {
+  db.ballots.has((election_id, user.id))
+}
+
+// Whoever may see an election may see how many have voted in it.
+pub fn ballots_cast(db: State, election_id: Str) -> Int { db.ballots.count_under(election_id) }

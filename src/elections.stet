@@ -9,27 +9,43 @@ import ./state { State }
 // An election is `uncounted` between its deadline and the count.
 pub type Phase = draft | open | uncounted | counted
 
-pub data Overview { key id: Text, title: Title, phase: Phase, deadline: Moment?, council: Council }
+pub data Overview {
+  key id: Text,
+  title: Title,
+  phase: Phase,
+  deadline: Moment?,
+  council: Council,
+  ballots_cast: Int,
+  has_voted: Bool,
+}
 
 // What the secretary fills in.
 pub data Details { title: Title, seats: SeatCount = 5, cap: SeatCount = 2 }
 
-fn overview(id: Str, saved: Election, now: Moment) -> Overview {
+fn overview(db: State, user: User, id: Str, saved: Election, now: Moment) -> Overview {
   phase: Phase = match saved.stage {
     :draft => :draft
     :voting => if saved.takes_ballots(now) { :open } else { :uncounted }
     :counted => :counted
   }
 
-  Overview { id, title: saved.title, phase, deadline: saved.deadline, council: saved.council }
+  Overview {
+    id,
+    title: saved.title,
+    phase,
+    deadline: saved.deadline,
+    council: saved.council,
+    ballots_cast: access.ballots_cast(db, id),
+    has_voted: access.has_voted(db, user, id),
+  }
 }
 
 export query list(user: User, db: State, now: Now) -> List<Overview> {
-  access.elections(db, user).map(((id, saved)) => overview(id, saved, now))
+  access.elections(db, user).map(((id, saved)) => overview(db, user, id, saved, now))
 }
 
 export query one(user: User, db: State, now: Now, id: Text) -> Overview {
-  overview(id, access.election(db, user, id), now)
+  overview(db, user, id, access.election(db, user, id), now)
 }
 
 export mutation create(_: Staff, edit db: State, edit tx: Tx, details: Details) -> Text {

@@ -3,9 +3,11 @@ import calls { Seen }
 import server/scenarios { TestClient }
 import ../share/council { Candidate, Council, SeatCount }
 import ../share/nominee { Nominee }
+import ../share/runoff { Ranking }
+import ./ballots
+import ./candidates
 import ./elections { Details }
 import ./people { invited }
-import ./candidates
 import ./voting
 
 pub data Scene { secretary: TestClient, id: Text }
@@ -43,3 +45,18 @@ pub fn Scene.council(self) -> Council { @secretary.send(Server.elections.one(@id
 pub fn Scene.candidate(self, name: Str) -> Candidate {
   copy (@council().candidates.first_where(it => it.name == name) else panic("not listed"))
 }
+
+// The numbers that the lot gave these candidates.
+pub fn Scene.ranking(self, names: [Str]) -> Ranking {
+  listed = @council().candidates
+  names.map(name => listed.find_where(it => it.name == name) else panic("not listed"))
+}
+
+pub fn Scene.vote(self, member: TestClient, names: [Str]) {
+  seen = Seen.of(member.send(Server.ballots.mine(@id)))
+  member.send(Server.ballots.cast(@id, seen, @ranking(names)))
+}
+
+pub fn Scene.ballots_cast(self) -> Int { @secretary.send(Server.elections.one(@id)).ballots_cast }
+
+pub fn member(name: Str) -> TestClient { invited(name).0 }

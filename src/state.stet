@@ -1,8 +1,10 @@
 // What the server saves, and the rules that it follows. Rows are held in memory, and each change is
 // synced to a log on disk before the reply is sent.
 import server/members
+import server/private_rows { Private }
 import server/saved_state
 import server/store
+import ../share/runoff { Ranking }
 import ./election { Election }
 import ./roles { Role }
 
@@ -10,10 +12,15 @@ import ./roles { Role }
 pub type UserName = Text
   where not it.is_blank() and it.char_count() <= 100, "Enter a name of up to 100 characters."
 
+pub data Ballot { ranking: Ranking }
+
 pub type State {
   // By user id. Show these to others, and not email addresses.
   pub names: store.Table<Text, UserName> = store.Table(),
   pub elections: store.Table<Text, Election> = store.Table(),  // by id
+
+  // The key is the election and the member, so there's no room for a member's second ballot.
+  pub ballots: store.Table<(Text, Text), Private<Ballot>> = store.Table(),
 }
 
 pub State is store.Tables
@@ -38,7 +45,7 @@ pub State is saved_state.Stored {
   // This runs after every change, whichever mutation, job or sign-up made it. If a rule is broken,
   // nothing is saved.
   fn rules(before: State, after: State, edit tx: saved_state.Tx) {
-    State { names, elections } = after
+    State { names, elections, ballots } = after
 
     only_own_name = names.all_changes(before.names, (member_id, _, _) => member_id == tx.user_id)
     tx.guard_rule(
@@ -58,7 +65,25 @@ pub State is saved_state.Stored {
 
     keeps_record = all_opened(before, after, election.keeps_record)
     tx.guard_rule("the record is never rewritten", keeps_record)
+
+    own_ballot = ballots.all_changes(before.ballots, ((_, member_id), _, ballot) => {
+      member_id == tx.user_id
+        and tx.role >= Role.member.rank()
+        and (ballot is none or ballot?.owner == member_id)
+    })
+
+    tx.guard_rule("each member has one ballot, which only they can change", own_ballot)
+
+    in_time = ballots.all_changes(before.ballots, ((election_id, _), _, _) => {
+      before.takes_ballots(election_id, tx.now) and after.takes_ballots(election_id, tx.now)
+    })
+
+    tx.guard_rule("ballots only change while voting is open", in_time)
   }
+}
+
+fn State.takes_ballots(self, election_id: Str, now: Moment) -> Bool {
+  @elections.get(election_id) is some(found) and found.takes_ballots(now)
 }
 
 // Tests each change to an election that had opened. Deleting one never passes.

@@ -67,3 +67,26 @@ test "the record is never rewritten" {
   expect broken_by(sample(:voting), it => it.record.clear()) == rule
   expect broken_by(sample(:voting), it => it.record[0].secretary_id = "ann") == rule
 }
+
+fn put_ballot(edit state: State, key: Str, owner: Str) {
+  state.ballots.put(("e", key), Private(owner, Ballot { ranking: [0] }))
+}
+
+test "each member has one ballot, which only they can change" {
+  rule = "each member has one ballot, which only they can change"
+  var before = sample(:voting)
+  put_ballot(edit before, "bo", "bo")
+  expect broken_rule(before, "ann", :member, it => put_ballot(edit it, "ann", "ann")) == ""
+  expect broken_rule(before, "ann", :observer, it => put_ballot(edit it, "ann", "ann")) == rule
+  expect broken_rule(before, "ann", :member, it => put_ballot(edit it, "ann-2", "ann")) == rule
+  expect broken_rule(before, "ann", :member, it => put_ballot(edit it, "ann", "bo")) == rule
+  expect broken_rule(before, "sam", :admin, it => it.ballots.remove(("e", "bo"))) == rule
+}
+
+test "ballots only change while voting is open" {
+  rule = "ballots only change while voting is open"
+  var before = each(sample(:draft), sample(:voting, now), sample(:counted))
+  put_ballot(edit before, "bo", "bo")
+  expect broken_rule(before, "ann", :member, it => put_ballot(edit it, "ann", "ann")) == rule
+  expect broken_rule(before, "bo", :member, it => it.ballots.remove(("e", "bo"))) == rule
+}
