@@ -27,6 +27,13 @@
 .profile { display: grid; gap: 0.375rem; width: 100%; min-width: 0 }
 .statement { color: var(--muted-foreground); white-space: pre-line; overflow-wrap: anywhere }
 
+/* The ballot */
+.facts { --gap: 0.25rem 1.5rem; color: var(--muted-foreground) }
+.facts > span { display: inline-flex; align-items: center; gap: 0.4rem }
+.paper { position: sticky; top: 5rem; border-top: 3px solid var(--primary) }
+.place { flex: none; width: 1.5rem; text-align: center; font: 600 1.2rem var(--font-heading); color: var(--primary-text) }
+.ranked .avatar { display: none }
+
 /* Signing in */
 .sign-in { width: 100%; max-width: 24rem; margin-inline: auto }
 .signed-out { visibility: hidden }

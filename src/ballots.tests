@@ -1,4 +1,5 @@
 import tasks
+import test_tabs { BrowserTab, css }
 import server/scenarios { anonymous, kill, start, wait }
 import ./account { joined }
 import ./main { play }
@@ -82,5 +83,97 @@ test "a ballot is saved once, even if the server crashes or its disk fails" {
     kill()
     start([])
     expect ann.send(Server.ballots.mine(scene.id)) == [2, 0] and scene.ballots_cast() == 1
+  })
+}
+
+// ## Through the page
+
+fn ranked(tab: BrowserTab) -> List<Text> { tab.texts(css(".ranked .who strong")) }
+
+test "a member ranks candidates, reorders them and casts their ballot" with test_tabs {
+  play(() => {
+    (scene, ann) = (opened(), member("ann"))
+    tab = ann.open_tab("/")
+    tab.click("Vote now")
+    expect tab.is_disabled("Cast ballot") and tab.is_visible("0 ballots cast")
+    for name in ["Cleo", "Ada", "Eva", "Dev"] { tab.click("Rank {name}") }
+    tab.click("Remove Ada")
+    tab.press_in("Move Dev", "space")
+    tab.press("arrowup")
+    tab.press("space")
+    expect ranked(tab) == ["Cleo", "Dev", "Eva"] and tab.texts(css(".place")) == ["1", "2", "3"]
+    expect tab.has_text(css(".candidates li", showing: "Dev"), "Your 2nd choice")
+    expect tab.is_visible("Not cast yet.") and scene.ballots_cast() == 0
+
+    tab.click("Cast ballot")
+    expect ann.send(Server.ballots.mine(scene.id)) == scene.ranking(["Cleo", "Dev", "Eva"])
+    expect tab.is_visible("1 ballot cast")
+    tab.click("Elections")
+    expect tab.is_visible("You've voted")
+  })
+}
+
+test "a member changes their mind, undoes that, and takes their ballot back" with test_tabs {
+  play(() => {
+    (scene, ann) = (opened(), member("ann"))
+    scene.vote(ann, ["Ada"])
+    tab = ann.open_tab(scene.address())
+    tab.click("Rank Ben")
+    tab.click("Replace my ballot")
+    tab.click("Remove Ada")
+    expect tab.is_visible("These changes aren't cast yet. Your earlier ballot still stands.")
+    tab.click("Undo changes")
+    expect ranked(tab) == ["Ada", "Ben"]
+
+    tab.click("Take back my ballot")
+    tab.click("Take it back")
+    expect tab.is_visible("You haven't voted.") and scene.ballots_cast() == 0
+  })
+}
+
+test "a ballot is cast once, whatever the network does" with test_tabs {
+  play(() => {
+    (scene, ann) = (opened(), member("ann"))
+    tab = ann.open_tab(scene.address())
+    tab.click("Rank Eva")
+    tab.set_network(each(:lost_request(1), :lost_reply(1), :repeat(5s)))
+    tab.click("Cast ballot")
+    wait(45s)
+    expect tab.is_visible("Cast. You can change it until voting closes.")
+    expect scene.ballots_cast() == 1
+  })
+}
+
+test "a slow request doesn't undo a newer ballot from another device" with test_tabs {
+  play(() => {
+    (scene, ann) = (opened(), member("ann"))
+    laptop = ann.open_tab(scene.address())
+    laptop.click("Rank Ada")
+    laptop.set_network(:late_request(5s))
+    laptop.click("Cast ballot")
+    scene.vote(ann, ["Ben"])
+    wait(20s)
+    expect laptop.has_text(css("body"), "Your ballot was changed on another device.")
+    expect ann.send(Server.ballots.mine(scene.id)) == scene.ranking(["Ben"])
+  })
+}
+
+test "a member whose ballot arrives after the deadline is told that it wasn't taken"
+    with test_tabs {
+  play(() => {
+    (scene, ann) = (opened(deadline: Clock.now() + 10m), member("ann"))
+    tab = ann.open_tab(scene.address())
+    tab.click("Rank Ada")
+    wait(10m)
+    tab.click("Cast ballot")
+    expect tab.has_text(css("body"), "Voting has closed, so ballots can no longer be cast")
+    expect scene.ballots_cast() == 0
+  })
+}
+
+test "an observer isn't offered a ballot" with test_tabs {
+  play(() => {
+    tab = joined("mal").open_tab(opened().address())
+    expect tab.has_text(css("main"), "Only members can vote.") and not tab.is_visible("Rank Ada")
   })
 }

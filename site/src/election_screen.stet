@@ -1,5 +1,6 @@
 // An election's first screen.
 import ../../src/account
+import ../../src/ballots
 import ../../src/elections
 import ./draft { DraftElection }
 import ./layout { Shell }
@@ -8,9 +9,10 @@ import ./poll { Poll }
 view ElectionScreen(id: Text) at "/elections/{id}" in Shell {
   live election = await Server.elections.one(id)
   live me = await Server.account.me()
+  live my_ranking = await Server.ballots.mine(id)
 
   match @election.phase {
     :draft => <DraftElection election={@election}/>
-    else => <Poll election={@election} me={@me}/>
+    else => <Poll election={@election} me={@me} my_ranking={@my_ranking}/>
   }
 }

@@ -5,6 +5,7 @@ import ../../src/elections { Overview }
 import ./details_form { NewElectionDialog }
 import ./election_header { PhaseBadge, terms }
 import ./layout { Shell }
+import ./poll { PollFacts }
 
 view Home() at "/" in Shell {
   live elections = await Server.elections.list()
@@ -32,11 +33,13 @@ view Home() at "/" in Shell {
       }
     </p>
   }
-  for election in @elections { <ElectionCard election={election}/> }
+  for election in @elections {
+    <ElectionCard election={election} may_vote={@me.may_vote}/>
+  }
   if @is_adding { <NewElectionDialog on.close={@is_adding = false}/> }
 }
 
-view ElectionCard(election: Overview) {
+view ElectionCard(election: Overview, may_vote: Bool) {
   <article class="card stack election">
     <hgroup>
       <div class="row">
@@ -45,5 +48,16 @@ view ElectionCard(election: Overview) {
       </div>
       <p>{terms(election.council)}</p>
     </hgroup>
+    if election.phase is :open or election.phase is :uncounted { <PollFacts election={election}/> }
+    if election.phase is :open and may_vote {
+      <div class="row">
+        if election.has_voted {
+          <a class="button" href="/elections/{election.id}">"Review your ballot"</a>
+          <span class="status success">"You've voted"</span>
+        } else {
+          <a class="button primary" href="/elections/{election.id}">"Vote now"</a>
+        }
+      </div>
+    }
   </article>
 }

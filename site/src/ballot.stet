@@ -1,0 +1,173 @@
+// Where a member ranks the candidates.
+import calls
+import icons { Icon }
+import extra/sortable { Sortable }
+import widgets/dialog
+import widgets/toasts
+import ../../share/council { Candidate }
+import ../../share/runoff { Ranking }
+import ../../src/ballots
+import ../../src/elections { Overview }
+import ./person { CandidateLine, CandidateProfile }
+
+// The rankings that haven't been cast, by election. They last through a look at another screen, and
+// are never stored on the device.
+var unsent = Map<Text, Ranking>()
+
+// `saved` is the ballot that the server has, and is empty if there's none.
+pub view Ballot(election: Overview, saved: Ranking) {
+  live ranking = @unsent.get(election.id) else saved
+
+  <div class="columns top">
+    <section class="wide card stack">
+      <hgroup>
+        <h2>"Candidates"</h2>
+        <p>"Rank your favorite first, and then as many others as you'd be glad to see seated."</p>
+      </hgroup>
+      <ul class="list candidates">
+        for number, candidate in election.council.candidates {
+          <Choice
+            candidate={candidate}
+            place={@ranking.find(number)}
+            next_place={@ranking.size}
+            on.rank={@unsent[election.id] = @ranking + [number]}
+          />
+        }
+      </ul>
+    </section>
+    <BallotPaper
+      election={election}
+      saved={saved}
+      ranking={@ranking}
+      on.change={@unsent[election.id] = value}
+    />
+  </div>
+}
+
+// Places on the ballot count from 0.
+view Choice(candidate: Candidate, place: Size?, next_place: Size, on.rank) {
+  <li tabindex="-1">
+    <CandidateProfile candidate={candidate}>
+      if candidate.status is :withdrawn {
+        <span class="badge">"Withdrawn"</span>
+      } else if place is some(index) {
+        <span class="badge primary">"Your {ordinal(index + 1)} choice"</span>
+      } else {
+        <button class="small" aria-label="Rank {candidate.name}" on.click={on.rank()}>
+          "Rank {ordinal(next_place + 1)}"
+        </button>
+      }
+    </CandidateProfile>
+  </li>
+}
+
+view BallotPaper(election: Overview, saved: Ranking, ranking: Ranking, on.change: Ranking) {
+  live decision = calls.deciding_on(saved)
+  live is_changed = ranking != saved
+
+  fn cast() {
+    sent = copy ranking
+    await Server.ballots.cast(election.id, @decision.seen, sent)
+
+    // They may have gone on ranking while that was being sent.
+    @unsent.retain((id, latest) => id != election.id or latest != sent)
+    toasts.show("Your ballot has been cast.", kind: :success)
+  }
+
+  fn take_back() {
+    detail = "It won't be counted unless you cast another."
+    if await dialog.confirm("Take back your ballot?", detail, accept: "Take it back") {
+      await Server.ballots.take_back(election.id, @decision.seen)
+      @unsent.swap_remove(election.id)
+    }
+  }
+
+  <section class="card stack paper" aria-label="Your ballot">
+    <h2>"Your ballot"</h2>
+    if ranking.is_empty() {
+      <p class="empty">"Press Rank beside a candidate to begin."</p>
+    } else {
+      <RankedList
+        candidates={election.council.candidates}
+        ranking={ranking}
+        on.change={on.change(value)}
+      />
+    }
+    <p
+      role="status"
+      class="status"
+      class.success={not saved.is_empty() and not @is_changed}
+      class.warning={@is_changed}
+    >
+      {progress(has_voted: not saved.is_empty(), is_changed: @is_changed)}
+    </p>
+    <div class="row">
+      if @is_changed or saved.is_empty() {
+        <button class="primary" disabled={ranking.is_empty()} on.click={await cast()}>
+          if saved.is_empty() { "Cast ballot" } else { "Replace my ballot" }
+        </button>
+      }
+      if @is_changed {
+        <button class="ghost" on.click={@unsent.swap_remove(election.id)}>"Undo changes"</button>
+      } else if not saved.is_empty() {
+        <button on.click={await take_back()}>"Take back my ballot"</button>
+      }
+    </div>
+    <small class="muted">
+      "This ballot is counted for every seat, and again if someone resigns, so later choices matter. Nobody else can read it in this app."
+    </small>
+  </section>
+}
+
+table progress(has_voted: Bool, is_changed: Bool) -> Str {
+  false | false => "You haven't voted."
+  false | true  => "Not cast yet."
+  true  | false => "Cast. You can change it until voting closes."
+  true  | true  => "These changes aren't cast yet. Your earlier ballot still stands."
+}
+
+view RankedList(candidates: List<Candidate>, ranking: Ranking, on.change: Ranking) {
+  fn move(step: sortable.Move<Int>) {
+    var moved = copy ranking
+    step.apply(edit moved, number => number)
+    on.change(moved)
+  }
+
+  <Sortable
+    class="ranked"
+    items={ranking}
+    id={number => number}
+    name={number => copy candidates[number].name}
+    label="Your ranking"
+    on.move={move(value)}
+  >
+    view row(number) {
+      <span class="place">"{(ranking.find(number) else 0) + 1}"</span>
+      <CandidateLine candidate={candidates[number]}>
+        if candidates[number].status is :withdrawn { <span class="badge">"Withdrawn"</span> }
+        <button
+          class="ghost icon small"
+          aria-label="Remove {candidates[number].name}"
+          on.click={on.change(ranking.filter(other => other != number))}
+        >
+          <Icon name={icons.x}/>
+        </button>
+      </CandidateLine>
+    }
+  </Sortable>
+}
+
+pub fn ordinal(number: Int) -> Text {
+  suffix = match number % 10 {
+    _ if 11 <= number % 100 <= 13 => "th"
+    1 => "st"
+    2 => "nd"
+    3 => "rd"
+    else => "th"
+  }
+
+  "{number}{suffix}"
+}
+
+expect [1, 2, 3, 4, 11, 12, 13, 21, 52].map(ordinal).join(" ")
+  == "1st 2nd 3rd 4th 11th 12th 13th 21st 52nd"
