@@ -34,6 +34,26 @@
 .place { flex: none; width: 1.5rem; text-align: center; font: 600 1.2rem var(--font-heading); color: var(--primary-text) }
 .ranked .avatar { display: none }
 
+/* The council */
+.seats {
+  display: grid; grid-template-columns: repeat(auto-fill, minmax(min(11.5rem, 100%), 1fr)); gap: 0.75rem;
+  margin: 0; padding: 0; list-style: none;
+}
+.seat {
+  position: relative; display: grid; justify-items: center; align-content: start; gap: 0.2rem; padding: 1rem;
+  text-align: center; overflow-wrap: anywhere;
+  background: var(--card); border: 1px solid var(--border); border-top: 3px solid var(--primary); border-radius: var(--radius);
+}
+.seat.vacant { border: 1px dashed var(--input); background: none; color: var(--muted-foreground) }
+.seat .avatar, .seat .chair { width: 3.5rem; height: 3.5rem; margin-block: 0.4rem; font-size: 1.3rem }
+.seat .chair { padding: 0.6rem }
+.seat strong { font: 600 1.15rem var(--font-heading) }
+.seat small { color: var(--muted-foreground) }
+.eyebrow { font-size: 0.75rem; font-weight: 600; letter-spacing: 0.06em; text-transform: uppercase; color: var(--muted-foreground) }
+.dots { display: flex; flex-wrap: wrap; justify-content: end; gap: 0.25rem; max-width: 8rem }
+.dots i { width: 0.8rem; height: 0.8rem; border: 1.5px solid var(--primary); border-radius: 50% }
+.dots .held { background: var(--primary) }
+
 /* Signing in */
 .sign-in { width: 100%; max-width: 24rem; margin-inline: auto }
 .signed-out { visibility: hidden }

@@ -3,6 +3,7 @@
 import calls
 import server/backend { Staff, User }
 import server/private_rows
+import ../share/council { Council, Count }
 import ../share/runoff { Ranking }
 import ./election { Election }
 import ./roles { Role }
@@ -95,3 +96,16 @@ pub fn has_voted(db: State, user: User, election_id: Str) -> Bool {
 
 // Whoever may see an election may see how many have voted in it.
 pub fn ballots_cast(db: State, election_id: Str) -> Int { db.ballots.count_under(election_id) }
+
+// Fills the council's empty seats from the election's ballots. This is the only code that reads
+// other people's ballots, and it gives out nothing but the counts.
+pub fn count_ballots(db: State, _: Staff, election_id: Str, edit council: Council) -> List<Count> {
+  require db.elections.get(election_id)?.stage == :counted
+
+  rankings = db.ballots.all().under(election_id).values().map(stored => {
+    ballot = stored.read(private_rows.read_as(stored.owner)) else panic("its owner can read it")
+    copy ballot.ranking
+  })
+
+  council.fill_empty_seats(rankings)
+}

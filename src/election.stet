@@ -9,7 +9,7 @@ pub type Title = Text
 pub type Stage = draft | voting | counted
 
 // What a secretary has done. A candidate is given by their number, and an employer by its name.
-pub type Event = opened(deadline: Moment?) | moved_deadline(deadline: Moment?)
+pub type Event = opened(deadline: Moment?) | moved_deadline(deadline: Moment?) | closed
 
 // `counts` are those that the event led to.
 pub data Entry { at: Moment, secretary_id: Text, event: Event, counts: List<Count> = [] }
@@ -29,6 +29,13 @@ pub fn Election.takes_ballots(self, now: Moment) -> Bool {
 
 pub fn Election.add_to_record(edit self, tx: Tx, event: Event, counts: List<Count> = []) {
   @record.push(Entry { at: tx.now, secretary_id: tx.user_id, event, counts })
+}
+
+// Nothing is counted before the vote has closed, and each round since accounts for every ballot.
+pub fn Election.counts_add_up_to(self, ballots_cast: Int) -> Bool {
+  @record.all(entry => {
+    entry.counts.all(count => @stage is :counted and count.adds_up_to(ballots_cast))
+  })
 }
 
 // ## How an election may change once it has opened

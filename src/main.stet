@@ -18,7 +18,7 @@ import ./routes
 import ./state { database }
 
 // No other code can look inside a saved ballot.
-claim never uses private_rows.read_as except [access.own_ranking]
+claim never uses private_rows.read_as except [access.own_ranking, access.count_ballots]
 
 fn main() {
   system.private_file_modes()  // so that this machine's other users can't read what it saves

@@ -60,3 +60,35 @@ pub fn Scene.vote(self, member: TestClient, names: [Str]) {
 pub fn Scene.ballots_cast(self) -> Int { @secretary.send(Server.elections.one(@id)).ballots_cast }
 
 pub fn member(name: Str) -> TestClient { invited(name).0 }
+
+pub fn Scene.close(self) { @secretary.send(Server.voting.close(@id)) }
+
+// Who is in each seat.
+pub fn Scene.holders(self) -> List<Text> {
+  council = @council()
+  List.filled_by(council.seats, index => council.holder(index + 1)?.name else "empty")
+}
+
+// Nine members vote for two seats, with a cap of one. Worked by hand:
+// - Seat 1: Ada 4, Cleo 2, Dev 2, Eva 1, Ben 0. Ben is dropped, and then Eva, whose ballot goes to
+//   Dev. Cleo is dropped with 2, and her ballots have no choices left. Ada wins, with 4 of 7.
+// - Seat 2: Ben is skipped, since he works with Ada. Cleo has 5 of 8, and wins.
+// The members are returned in the order of `papers`.
+pub fn voted() -> (Scene, List<TestClient>) {
+  papers: List<List<Str>> = [
+    ["Ada", "Ben", "Cleo"],
+    ["Ada", "Ben", "Cleo"],
+    ["Ada", "Ben", "Cleo", "Eva"],
+    ["Ada", "Ben"],
+    ["Cleo"],
+    ["Cleo"],
+    ["Dev", "Ben"],
+    ["Dev"],
+    ["Eva", "Dev"],
+  ]
+
+  scene = opened()
+  members = List.filled_by(papers.size, index => member("voter{index + 1}"))
+  for index, names in papers { scene.vote(members[index], names) }
+  (scene, members)
+}

@@ -80,6 +80,30 @@ pub State is saved_state.Stored {
 
     tx.guard_rule("ballots only change while voting is open", in_time)
   }
+
+  // These run after every change too, and a release tests them on the rows that it starts with.
+  fn invariants(before: State, after: State, edit checks: saved_state.Checks) {
+    State { elections, ballots, .. } = after
+
+    within_cap = elections.all_changes(before.elections, (_, _, row) => {
+      row is not some(saved) or saved.council.is_within_cap()
+    })
+
+    checks.guard_rule("no employer holds more seats than the cap", within_cap)
+
+    one_to_a_seat = elections.all_changes(before.elections, (_, _, row) => {
+      row is not some(saved) or saved.council.has_one_to_a_seat()
+    })
+
+    checks.guard_rule("each member has one of the seats to themselves", one_to_a_seat)
+
+    // The ballots can't break this later, since they're fixed before anything is counted.
+    adds_up = elections.all_changes(before.elections, (id, _, row) => {
+      row is not some(saved) or saved.counts_add_up_to(ballots.count_under(id))
+    })
+
+    checks.guard_rule("every round adds up to the ballots cast", adds_up)
+  }
 }
 
 fn State.takes_ballots(self, election_id: Str, now: Moment) -> Bool {

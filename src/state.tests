@@ -1,6 +1,7 @@
 // These tests break each rule on purpose. The mutations never do, so nothing else would notice if
 // a rule were weakened or removed.
-import ../share/council { council_of }
+import ../share/council { Count, council_of }
+import ../share/runoff { Round }
 import ./election { Entry, Stage }
 
 const now = Moment.epoch() + 100h
@@ -89,4 +90,41 @@ test "ballots only change while voting is open" {
   put_ballot(edit before, "bo", "bo")
   expect broken_rule(before, "ann", :member, it => put_ballot(edit it, "ann", "ann")) == rule
   expect broken_rule(before, "bo", :member, it => it.ballots.remove(("e", "bo"))) == rule
+}
+
+test "no employer holds more seats than the cap" {
+  var before = sample(:counted)
+  _ = before.elections.update("e", it => it.council.candidates[0].status = :sitting(1))
+  expect broken_by(before, it => it.council.candidates[2].status = :sitting(2)) == ""
+  expect broken_by(before, it => it.council.candidates[1].status = :sitting(2))
+    == "no employer holds more seats than the cap"
+}
+
+test "each member has one of the seats to themselves" {
+  var before = sample(:counted)
+  _ = before.elections.update("e", it => it.council.candidates[0].status = :sitting(1))
+  seat = each(0, 1, 3)
+  expect broken_by(before, it => it.council.candidates[2].status = :sitting(seat))
+    == "each member has one of the seats to themselves"
+}
+
+// Records a count in which one candidate has one vote.
+fn add_count(edit saved: Election, exhausted: Int) {
+  round = Round { votes: Map.of([0], it => (it, 1)), exhausted, outcome: :elected(0) }
+  counts: List<Count> = [Count { seat: 1, skipped: Map(), rounds: [round] }]
+  saved.record.push(Entry { at: now, secretary_id: "sam", event: :closed, counts })
+}
+
+test "every round adds up to the ballots cast, and none comes before the close" {
+  rule = "every round adds up to the ballots cast"
+  var closed = sample(:counted), open = sample(:voting)
+  for id in ["ann", "bo"] {
+    put_ballot(edit closed, id, id)
+    put_ballot(edit open, id, id)
+  }
+
+  expect broken_by(closed, it => add_count(edit it, exhausted: 1)) == ""
+  expect broken_by(closed, it => add_count(edit it, exhausted: 0)) == rule
+  expect broken_by(closed, it => add_count(edit it, exhausted: 2)) == rule
+  expect broken_by(open, it => add_count(edit it, exhausted: 1)) == rule
 }

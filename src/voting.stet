@@ -56,6 +56,19 @@ export mutation move_deadline(
   deadline
 }
 
+// Closes the vote, unless its deadline already has, and fills the seats.
+export mutation close(staff: Staff, edit db: State, edit tx: Tx, id: Text) {
+  var election = access.opened(db, staff, id)
+  if election.stage is :counted { fail calls.invalid("The ballots have already been counted.") }
+
+  // The ballots can't be read until the election is saved as closed.
+  election.stage = :counted
+  db.elections.put(id, election)
+  counts = access.count_ballots(db, staff, id, edit election.council)
+  election.add_to_record(tx, :closed, counts: counts)
+  db.elections.put(id, election)
+}
+
 fn check_deadline(deadline: Moment?, now: Moment) {
   if deadline is some(moment) and moment <= now {
     fail calls.invalid("That time has already passed.")

@@ -1,11 +1,14 @@
+import tasks
 import test_tabs { css }
-import server/scenarios { wait }
+import server/scenarios { becomes_true, wait }
 import ../share/nominee { Nominee }
 import ./account { joined }
 import ./elections { Details }
 import ./main { play }
-import ./scene { drafted, opened }
+import ./people { invited }
+import ./scene { Scene, drafted, member, opened, slate, voted }
 import ./candidates
+import ./ballots
 
 with scenarios
 
@@ -79,5 +82,104 @@ test "a deadline that has passed can't be moved" {
     moving = Server.voting.move_deadline(scene.id, Edit.of(some(deadline), none))
     expect scene.secretary.send(moving) fails e
       and e.message == "Voting has closed, and can't be opened again."
+  })
+}
+
+// ## Closing
+
+test "closing the vote fills the seats, and a member who is watching sees them" with test_tabs {
+  play(() => {
+    (scene, members) = voted()
+    (office, tab) =
+      (scene.secretary.open_tab(scene.address()), members[0].open_tab(scene.address()))
+    expect not tab.is_visible("Close voting")
+    office.click("Close voting")
+    expect office.has_text(css("dialog"), "from the 9 ballots cast")
+    office.click("Close and count")
+
+    expect becomes_true(15s, () => tab.texts(css(".seat strong")) == ["Ada", "Cleo"])
+    expect tab.texts(css(".bench li")).map(row => row[2..]).sorted()
+      == ["Ben ACME Employer at the cap", "Dev Independent Eligible", "Eva Cedar Eligible"]
+    expect tab.texts(css(".employers li")).map(row => row.lower_ascii()) == [
+      "acme 1 of 1 allowed at the cap",
+      "birch 1 of 1 allowed at the cap",
+      "cedar 0 of 1 allowed",
+    ]
+    expect tab.count(css(".dots .held")) == 2
+    tab.click("Elections")
+    expect tab.texts(css(".seat strong")) == ["Ada", "Cleo"]
+  })
+}
+
+test "after a deadline the secretary counts, and with no ballots the seats stay empty"
+    with test_tabs {
+  play(() => {
+    scene = opened(deadline: Clock.now() + 1h)
+    wait(1h)
+    tab = scene.secretary.open_tab(scene.address())
+    expect tab.is_visible("Waiting for the count")
+    tab.click("Count the ballots")
+    expect tab.texts(css(".seat strong")) == ["Empty", "Empty"]
+  })
+}
+
+test "only a secretary closes the vote, once, and no ballot changes afterward" {
+  play(() => {
+    (scene, ann) = (opened(), member("ann"))
+    scene.vote(ann, ["Eva"])
+    expect ann.send(Server.voting.close(scene.id)) fails e and e.kind is :forbidden
+    scene.close()
+    expect scene.close() fails e and e.message == "The ballots have already been counted."
+    expect scene.vote(ann, ["Ada"]) fails e and e.message.starts_with("Voting has closed")
+    expect ann.send(Server.ballots.take_back(scene.id, Seen.of(scene.ranking(["Eva"])))) fails e
+      and e.message.starts_with("Voting has closed")
+    expect scene.holders() == ["Eva", "empty"]
+  })
+}
+
+test "a ballot that races the close is either counted or refused" {
+  play(() => {
+    (scene, ann) = (opened(), member("ann"))
+    casting = Server.ballots.cast(scene.id, Seen.of([]), scene.ranking(["Eva"]))
+    simulate(only: [], () => {
+      replies = tasks.map_index(2, i => {
+        if i == 0 {
+          ann.post_call(casting)
+        } else {
+          scene.secretary.post_call(Server.voting.close(scene.id))
+        }
+      })
+
+      expect replies[1].status() == 200
+      expect replies[0].status() == 200 or replies[0].contains("Voting has closed")
+      expect scene.holders()[0] == if replies[0].status() == 200 { "Eva" } else { "empty" }
+    })
+  })
+}
+
+test "a ballot still counts after its member has lost their vote" {
+  play(() => {
+    (scene, (ann, ann_id)) = (opened(), invited("ann"))
+    scene.vote(ann, ["Dev"])
+    scene.secretary.send(Server.people.set_role(ann_id, :observer))
+    scene.secretary.send(Server.people.set_disabled(ann_id, true))
+    scene.close()
+    expect scene.holders() == ["Dev", "empty"]
+  })
+}
+
+test "one election's ballots aren't counted in another" {
+  play(() => {
+    (first, ann) = (opened(), member("ann"))
+    first.vote(ann, ["Dev"])
+    id = first.secretary.send(Server.elections.create(Details { title: "2028", seats: 1, cap: 1 }))
+    for (name, _) in slate {
+      first.secretary.send(Server.candidates.add(id, Nominee { name }))
+    }
+
+    second = Scene { ..first, id }
+    second.open()
+    second.close()
+    expect second.ballots_cast() == 0 and second.holders() == ["empty"]
   })
 }

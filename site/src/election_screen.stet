@@ -2,6 +2,7 @@
 import ../../src/account
 import ../../src/ballots
 import ../../src/elections
+import ./council_overview { CouncilOverview }
 import ./draft { DraftElection }
 import ./layout { Shell }
 import ./poll { Poll }
@@ -13,6 +14,7 @@ view ElectionScreen(id: Text) at "/elections/{id}" in Shell {
 
   match @election.phase {
     :draft => <DraftElection election={@election}/>
-    else => <Poll election={@election} me={@me} my_ranking={@my_ranking}/>
+    :counted => <CouncilOverview election={@election}/>
+    :open | :uncounted => <Poll election={@election} me={@me} my_ranking={@my_ranking}/>
   }
 }

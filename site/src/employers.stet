@@ -43,3 +43,30 @@ pub view CandidatesByEmployer(council: Council) {
     </ul>
   </section>
 }
+
+// Shows how close each employer is to the cap, with a dot for each seat that it may hold.
+pub view SeatsByEmployer(council: Council) {
+  live independents = council.candidates.count(it => it.is_sitting() and it.employer is none)
+
+  <section class="card stack" aria-label="Seats by employer">
+    <h2>"Seats by employer"</h2>
+    <ul class="list employers">
+      for employer in listed_in(council) key employer.match_key {
+        held = council.seats_held(employer.match_key)
+        <li>
+          <div>{employer.name} <small>"{held} of {council.cap} allowed"</small></div>
+          if council.is_at_cap(employer) { <span class="badge warning">"At the cap"</span> }
+          <span class="dots" aria-hidden="true">
+            for dot in 0..council.cap { <i class.held={dot < held}></i> }
+          </span>
+        </li>
+      }
+      if @independents > 0 {
+        <li>
+          <div>"Independent" <small>{@independents.with_noun("seat", "seats")}</small></div>
+          <span class="badge">"No cap"</span>
+        </li>
+      }
+    </ul>
+  </section>
+}

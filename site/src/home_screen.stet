@@ -2,6 +2,7 @@
 import icons { Icon }
 import ../../src/account
 import ../../src/elections { Overview }
+import ./council_overview { SeatList }
 import ./details_form { NewElectionDialog }
 import ./election_header { PhaseBadge, terms }
 import ./layout { Shell }
@@ -49,6 +50,7 @@ view ElectionCard(election: Overview, may_vote: Bool) {
       <p>{terms(election.council)}</p>
     </hgroup>
     if election.phase is :open or election.phase is :uncounted { <PollFacts election={election}/> }
+    if election.phase is :counted { <SeatList council={election.council}/> }
     if election.phase is :open and may_vote {
       <div class="row">
         if election.has_voted {

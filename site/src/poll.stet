@@ -1,9 +1,11 @@
 // An election between its opening and its count.
 import icons { Icon }
 import locale
+import widgets/dialog
 import ../../share/runoff { Ranking }
 import ../../src/account { Me }
 import ../../src/elections { Overview }
+import ../../src/voting
 import ./ballot { Ballot }
 import ./election_header { ElectionHeader }
 import ./voting_dialogs { DeadlineDialog }
@@ -11,9 +13,26 @@ import ./voting_dialogs { DeadlineDialog }
 pub view Poll(election: Overview, me: Me, my_ranking: Ranking) {
   var is_moving_deadline = false
 
+  action close() {
+    skip if running
+
+    if await dialog.confirm(
+      "Close the vote and count it?",
+      warning(election),
+      accept: "Close and count",
+    ) {
+      await Server.voting.close(election.id)
+    }
+  }
+
   <ElectionHeader election={election}>
     if me.may_manage and election.phase is :open {
       <button on.click={@is_moving_deadline = true}>"Change deadline"</button>
+      <button on.click={close()}>"Close voting"</button>
+    } else if me.may_manage {
+      <button class="primary" on.click={await Server.voting.close(election.id)}>
+        "Count the ballots"
+      </button>
     }
   </ElectionHeader>
   <PollFacts election={election}/>
@@ -31,6 +50,16 @@ pub view Poll(election: Overview, me: Me, my_ranking: Ranking) {
   if @is_moving_deadline {
     <DeadlineDialog election={election} on.close={@is_moving_deadline = false}/>
   }
+}
+
+fn warning(election: Overview) -> Text {
+  var text =
+    "The seats will be filled from the {election.ballots_cast.with_noun("ballot", "ballots")} cast."
+  if election.deadline is some(deadline) {
+    text.add(" Members were told that they have until {locale.date_time(deadline)}.")
+  }
+
+  "{text} Voting can't be opened again."
 }
 
 pub view PollFacts(election: Overview) {

@@ -1,0 +1,85 @@
+// Who sits on the council now, and who could fill a vacancy.
+import avatar { Avatar }
+import icons { Icon }
+import locale
+import ../../share/council { Candidate, Council }
+import ../../src/elections { Overview }
+import ./election_header { ElectionHeader }
+import ./employers { SeatsByEmployer }
+import ./person { CandidateLine, employer_of }
+
+pub view CouncilOverview(election: Overview) {
+  live council = election.council
+
+  <ElectionHeader election={election}/>
+  <SeatList council={@council}/>
+  if @council.candidates.count(it => it.is_sitting()) < @council.seats {
+    <p class="alert warning">
+      "A seat stays empty when no ballot ranks anyone who could take it. It's counted again after each resignation or change of employer."
+    </p>
+  }
+  <div class="columns top">
+    <Bench council={@council}/>
+    <SeatsByEmployer council={@council}/>
+  </div>
+}
+
+pub view SeatList(council: Council) {
+  <ol class="seats" aria-label="Seats">
+    for seat in 1..=council.seats {
+      holder = council.holder(seat)
+      <li class="seat" class.vacant={holder is none}>
+        <span class="eyebrow">"Seat {seat}"</span>
+        if holder is some(member) {
+          <Avatar name={member.name} aria-hidden="true"/>
+          <strong>{member.name}</strong>
+          <small>{employer_of(member)}</small>
+        } else {
+          <Icon name={icons.armchair} class="chair"/>
+          <strong>"Empty"</strong>
+        }
+      </li>
+    }
+  </ol>
+}
+
+// The candidates who hold no seat. They're in alphabetical order, so that none looks next in line.
+view Bench(council: Council) {
+  <section class="wide card stack">
+    <hgroup>
+      <h2>"Other candidates"</h2>
+      <p>"If a member resigns, the same ballots are counted again for that seat alone."</p>
+    </hgroup>
+    if council.candidates.all(it => it.is_sitting()) {
+      <p class="empty">"Every candidate has a seat."</p>
+    }
+    <ul class="list bench">
+      for candidate in by_name(council.candidates) if not candidate.is_sitting() {
+        <li>
+          <CandidateLine candidate={candidate}>
+            <Standing council={council} candidate={candidate}/>
+          </CandidateLine>
+        </li>
+      }
+    </ul>
+  </section>
+}
+
+pub view Standing(council: Council, candidate: Candidate) {
+  match candidate.status {
+    :sitting(seat) => <span class="badge primary">"Seat {seat}"</span>
+    :resigned => <span class="badge">"Resigned"</span>
+    :withdrawn => <span class="badge">"Withdrawn"</span>
+    :available => if council.reason_to_skip(candidate) is none {
+      <span class="badge success">"Eligible"</span>
+    } else {
+      <span class="badge warning">"Employer at the cap"</span>
+    }
+  }
+}
+
+pub fn by_name(candidates: [Candidate]) -> List<Candidate> {
+  var sorted: List<Candidate> = copy candidates
+  locale.sort_by(edit sorted, candidate => copy candidate.name)
+  sorted
+}
