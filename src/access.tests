@@ -44,7 +44,7 @@ fn set_up_users(name: Str) -> Customer {
     staff: [copy admin, copy clerk],  // They may see every user's data.
     staff_only: [
       "/_calls/people/*", "/_calls/elections/create", "/_calls/elections/update",
-      "/_calls/elections/delete", "/_calls/candidates/*", "/_calls/voting/*",
+      "/_calls/elections/delete", "/_calls/candidates/*", "/_calls/voting/*", "/_calls/vacancies/*",
     ],
     refused: [(signed_out, "/_calls/account/me")],
     leavers: [(leaver, admin.new_call(Server.people.set_disabled(leaver_id, true)))],

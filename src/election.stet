@@ -9,7 +9,13 @@ pub type Title = Text
 pub type Stage = draft | voting | counted
 
 // What a secretary has done. A candidate is given by their number, and an employer by its name.
-pub type Event = opened(deadline: Moment?) | moved_deadline(deadline: Moment?) | closed
+pub type Event =
+  | opened(deadline: Moment?)
+  | moved_deadline(deadline: Moment?)
+  | closed
+  | resigned(candidate: Int, seat: Int)
+  | withdrew(candidate: Int)
+  | changed_employer(candidate: Int, from: Text?, to: Text?)
 
 // `counts` are those that the event led to.
 pub data Entry { at: Moment, secretary_id: Text, event: Event, counts: List<Count> = [] }
@@ -61,3 +67,27 @@ pub fn keeps_record(before: Election, after: Election) -> Bool {
   after.record.size >= before.record.size
     and every i, entry in before.record { after.record[i] == entry }
 }
+
+// A member keeps their seat, unless this change records their own resignation. Whoever has stepped
+// down stays so.
+pub fn keeps_members(before: Election, after: Election) -> Bool {
+  event = after.entry_since(before)?.event
+  every number, was in before.council.candidates {
+    status = after.council.candidates.get(number)?.status
+    was.status is :available
+      or status == was.status
+      or (was.status is :sitting(seat) and status == :resigned and event == :resigned(number, seat))
+  }
+}
+
+pub fn seats_only_winners(before: Election, after: Election) -> Bool {
+  every number, member in after.council.candidates {
+    member.status is not :sitting(seat)
+      or before.council.candidates.get(number)?.status == member.status
+      or (after.entry_since(before) is some(entry)
+        and entry.counts.any(count => count.seat == seat and count.winner() == number))
+  }
+}
+
+// What a change has added to the record, if anything.
+fn Election.entry_since(self, before: Election) -> read Entry? { @record.get(before.record.size) }

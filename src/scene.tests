@@ -1,13 +1,14 @@
 // The election that most scenes begin with.
-import calls { Seen }
+import calls { Edit, Seen }
 import server/scenarios { TestClient }
 import ../share/council { Candidate, Council, SeatCount }
-import ../share/nominee { Nominee }
+import ../share/nominee { EmployerName, Nominee }
 import ../share/runoff { Ranking }
 import ./ballots
 import ./candidates
 import ./elections { Details }
 import ./people { invited }
+import ./vacancies
 import ./voting
 
 pub data Scene { secretary: TestClient, id: Text }
@@ -91,4 +92,25 @@ pub fn voted() -> (Scene, List<TestClient>) {
   members = List.filled_by(papers.size, index => member("voter{index + 1}"))
   for index, names in papers { scene.vote(members[index], names) }
   (scene, members)
+}
+
+pub fn Scene.resign(self, name: Str) {
+  @secretary.send(Server.vacancies.resign(@id, Seen.of(@candidate(name))))
+}
+
+pub fn Scene.withdraw(self, name: Str) {
+  @secretary.send(Server.vacancies.withdraw(@id, Seen.of(@candidate(name))))
+}
+
+pub fn Scene.hire(self, name: Str, employer: EmployerName) {
+  candidate = @candidate(name)
+  change: Edit<EmployerName> = Edit.of(candidate.employer?.name else "", employer)
+  _ = @secretary.send(Server.vacancies.change_employer(@id, candidate.id, change))
+}
+
+// Ada of Acme has the first seat, and Cleo of Birch the second.
+pub fn counted() -> Scene {
+  (scene, _) = voted()
+  scene.close()
+  scene
 }

@@ -66,6 +66,12 @@ pub State is saved_state.Stored {
     keeps_record = all_opened(before, after, election.keeps_record)
     tx.guard_rule("the record is never rewritten", keeps_record)
 
+    keeps_members = all_opened(before, after, election.keeps_members)
+    tx.guard_rule("a recount never unseats a member, or brings one back", keeps_members)
+
+    only_winners = all_opened(before, after, election.seats_only_winners)
+    tx.guard_rule("nobody takes a seat without winning a count for it", only_winners)
+
     own_ballot = ballots.all_changes(before.ballots, ((_, member_id), _, ballot) => {
       member_id == tx.user_id
         and tx.role >= Role.member.rank()

@@ -1,8 +1,8 @@
 // These tests break each rule on purpose. The mutations never do, so nothing else would notice if
 // a rule were weakened or removed.
-import ../share/council { Count, council_of }
+import ../share/council { Count, Status, council_of }
 import ../share/runoff { Round }
-import ./election { Entry, Stage }
+import ./election { Entry, Event, Stage }
 
 const now = Moment.epoch() + 100h
 
@@ -92,20 +92,54 @@ test "ballots only change while voting is open" {
   expect broken_rule(before, "bo", :member, it => it.ballots.remove(("e", "bo"))) == rule
 }
 
+// Candidate 0, of Acme, has the first seat.
+fn with_one_member() -> State {
+  var state = sample(:counted)
+  _ = state.elections.update("e", it => it.council.candidates[0].status = :sitting(1))
+  state
+}
+
+// Seats a candidate, with a count that says that they won.
+fn seat_winner(edit saved: Election, number: Int, seat: Int) {
+  round = Round { votes: Map(), exhausted: 0, outcome: :elected(number) }
+  counts: List<Count> = [Count { seat, skipped: Map(), rounds: [round] }]
+  saved.council.candidates[number].status = :sitting(seat)
+  saved.record.push(Entry { at: now, secretary_id: "sam", event: :closed, counts })
+}
+
 test "no employer holds more seats than the cap" {
-  var before = sample(:counted)
-  _ = before.elections.update("e", it => it.council.candidates[0].status = :sitting(1))
-  expect broken_by(before, it => it.council.candidates[2].status = :sitting(2)) == ""
-  expect broken_by(before, it => it.council.candidates[1].status = :sitting(2))
+  expect broken_by(with_one_member(), it => seat_winner(edit it, 2, seat: 2)) == ""
+  expect broken_by(with_one_member(), it => seat_winner(edit it, 1, seat: 2))
     == "no employer holds more seats than the cap"
 }
 
 test "each member has one of the seats to themselves" {
-  var before = sample(:counted)
-  _ = before.elections.update("e", it => it.council.candidates[0].status = :sitting(1))
   seat = each(0, 1, 3)
-  expect broken_by(before, it => it.council.candidates[2].status = :sitting(seat))
+  expect broken_by(with_one_member(), it => seat_winner(edit it, 2, seat))
     == "each member has one of the seats to themselves"
+}
+
+test "nobody takes a seat without winning a count for it" {
+  expect broken_by(with_one_member(), it => it.council.candidates[2].status = :sitting(2))
+    == "nobody takes a seat without winning a count for it"
+}
+
+fn step_down(edit saved: Election, recorded: Event) {
+  saved.council.candidates[0].status = :resigned
+  saved.record.push(Entry { at: now, secretary_id: "sam", event: recorded })
+}
+
+test "a recount never unseats a member, or brings one back" {
+  rule = "a recount never unseats a member, or brings one back"
+  expect broken_by(with_one_member(), it => step_down(edit it, :resigned(0, 1))) == ""
+  expect broken_by(with_one_member(), it => step_down(edit it, :resigned(2, 1))) == rule
+
+  status: Status = each(:available, :resigned, :withdrawn, :sitting(2))
+  expect broken_by(with_one_member(), it => it.council.candidates[0].status = status) == rule
+
+  var resigned = with_one_member()
+  _ = resigned.elections.update("e", it => step_down(edit it, :resigned(0, 1)))
+  expect broken_by(resigned, it => seat_winner(edit it, 0, seat: 1)) == rule
 }
 
 // Records a count in which one candidate has one vote.

@@ -1,0 +1,110 @@
+import tasks
+import server/scenarios { kill, start }
+import ./main { play }
+import ./scene { Scene, counted, member, opened }
+
+with scenarios
+
+test "a vacancy isn't filled by someone whose employer is still at the cap" {
+  play(() => {
+    scene = counted()
+    scene.resign("Cleo")
+
+    // Ben is skipped. Dev and Eva have 2 each, so the lot decides.
+    first_drawn = scene.council().candidates.first_where(it => it.name == "Dev" or it.name == "Eva")
+    expect scene.holders() == ["Ada", first_drawn?.name else never]
+  })
+}
+
+test "a resignation frees its employer's place, even after a restart" {
+  play(() => {
+    scene = counted()
+    kill()
+    start([])
+    scene.resign("Ada")
+    expect scene.holders() == ["Ben", "Cleo"]
+  })
+}
+
+test "nobody who has resigned or withdrawn is seated, even if the seat stays empty" {
+  play(() => {
+    scene = counted()
+    scene.withdraw("Dev")
+    scene.resign("Cleo")
+    expect scene.holders() == ["Ada", "Eva"]
+    scene.resign("Eva")
+    expect scene.holders() == ["Ada", "empty"]
+    scene.resign("Ada")
+    expect scene.holders() == ["Ben", "empty"]
+  })
+}
+
+test "a ballot for someone who withdraws during the vote passes to its next choice" {
+  play(() => {
+    scene = opened()
+    scene.vote(member("ann"), ["Ada", "Ben"])
+    scene.withdraw("Ada")
+    expect scene.resign("Ben") fails e and e.message == "Ben doesn't hold a seat."
+    scene.close()
+    expect scene.holders() == ["Ben", "empty"]
+  })
+}
+
+test "a member can't move to an employer that's at the cap until someone resigns" {
+  play(() => {
+    scene = counted()
+    expect scene.hire("Cleo", "acme") fails e and e.message.starts_with("That would put acme over")
+    expect scene.candidate("Cleo").employer?.name == "Birch"
+    scene.withdraw("Ben")
+    scene.resign("Ada")
+    scene.hire("Cleo", "Acme")
+    expect scene.holders() == ["Dev", "Cleo"]
+  })
+}
+
+test "a change of employer fills an empty seat, and never one that's taken" {
+  play(() => {
+    scene = opened()
+    scene.vote(member("ann"), ["Ada", "Ben"])
+    scene.hire("Eva", "Birch")
+    scene.close()
+    expect scene.holders() == ["Ada", "empty"]
+    scene.hire("Ada", "")
+    expect scene.holders() == ["Ada", "Ben"]
+
+    scene.hire("Ada", "Delta")
+    expect scene.holders() == ["Ada", "Ben"]
+  })
+}
+
+test "a withdrawal from a page that's behind doesn't remove someone who has since been seated" {
+  play(() => {
+    scene = counted()
+    ben = Seen.of(scene.candidate("Ben"))
+    scene.resign("Ada")
+    expect scene.secretary.send(Server.vacancies.withdraw(scene.id, ben)) fails e
+      and e.message == "Ben holds a seat. Record a resignation instead."
+    expect scene.withdraw("Ada") fails e and e.message == "Ada has already stepped down."
+  })
+}
+
+test "a resignation that's recorded twice at once doesn't unseat the successor" {
+  play(() => {
+    scene = counted()
+    resigning = Server.vacancies.resign(scene.id, Seen.of(scene.candidate("Ada")))
+    simulate(only: [], () => {
+      replies = tasks.map_index(2, _ => scene.secretary.post_call(resigning))
+      expect replies.count(reply => reply.status() == 200) == 1
+      expect scene.holders() == ["Ben", "Cleo"]
+    })
+  })
+}
+
+test "a member can't record anything" {
+  play(() => {
+    scene = Scene { ..counted(), secretary: member("ann") }
+    expect scene.resign("Ada") fails e and e.kind is :forbidden
+    expect scene.withdraw("Dev") fails e and e.kind is :forbidden
+    expect scene.hire("Ben", "") fails e and e.kind is :forbidden
+  })
+}
