@@ -41,6 +41,10 @@ pub fn Council.holder(self, seat: Int) -> Candidate? {
   @candidates.first_where(candidate => candidate.status == :sitting(seat))
 }
 
+pub fn Council.has_empty_seat(self) -> Bool {
+  @candidates.count(candidate => candidate.is_sitting()) < @seats
+}
+
 pub fn Council.seats_held(self, match_key: Str) -> Int {
   @candidates.count(candidate => candidate.is_sitting() and candidate.works_for(match_key))
 }

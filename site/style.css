@@ -20,7 +20,17 @@
 .top { align-items: start }
 .actions { justify-content: end; flex-wrap: nowrap }
 
+.sections { display: flex; gap: 1.5rem; border-bottom: 1px solid var(--border); overflow-x: auto }
+.sections a {
+  padding-block: 0.6rem; border-bottom: 2px solid transparent;
+  font-weight: 500; color: var(--muted-foreground); text-decoration: none;
+}
+.sections a:hover { color: var(--foreground) }
+.sections a[aria-current] { border-color: var(--primary); color: var(--foreground) }
+
 /* A candidate */
+.candidates > li { flex-wrap: nowrap; align-items: start }
+.lot { flex: none; width: 1.25rem; padding-top: 0.4rem; color: var(--muted-foreground); font-variant-numeric: tabular-nums }
 .person { display: flex; align-items: center; gap: 0.625rem; width: 100%; min-width: 0 }
 .who { display: grid; flex: 1; min-width: 0; line-height: 1.3; overflow-wrap: anywhere }
 .who small { color: var(--muted-foreground) }
@@ -49,6 +59,7 @@
 .seat .chair { padding: 0.6rem }
 .seat strong { font: 600 1.15rem var(--font-heading) }
 .seat small { color: var(--muted-foreground) }
+.seat > button { margin-top: 0.5rem }
 .eyebrow { font-size: 0.75rem; font-weight: 600; letter-spacing: 0.06em; text-transform: uppercase; color: var(--muted-foreground) }
 .dots { display: flex; flex-wrap: wrap; justify-content: end; gap: 0.25rem; max-width: 8rem }
 .dots i { width: 0.8rem; height: 0.8rem; border: 1.5px solid var(--primary); border-radius: 50% }

@@ -95,7 +95,7 @@ pub fn voted() -> (Scene, List<TestClient>) {
 }
 
 pub fn Scene.resign(self, name: Str) {
-  @secretary.send(Server.vacancies.resign(@id, Seen.of(@candidate(name))))
+  _ = @secretary.send(Server.vacancies.resign(@id, Seen.of(@candidate(name))))
 }
 
 pub fn Scene.withdraw(self, name: Str) {

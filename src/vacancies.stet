@@ -9,7 +9,14 @@ import ./election { Election, Event }
 import ./spelling
 import ./state { State }
 
-export mutation resign(staff: Staff, edit db: State, edit tx: Tx, id: Text, seen: Seen<Candidate>) {
+// Returns the name of whoever takes the seat.
+export mutation resign(
+  staff: Staff,
+  edit db: State,
+  edit tx: Tx,
+  id: Text,
+  seen: Seen<Candidate>,
+) -> Text? {
   var election = access.opened(db, staff, id)
   number = candidates.find(election.council.candidates, seen.value.id)
   member = election.council.candidates[number]
@@ -19,6 +26,7 @@ export mutation resign(staff: Staff, edit db: State, edit tx: Tx, id: Text, seen
   election.council.candidates[number].status = :resigned
   recount_after(:resigned(number, seat), edit election, db, staff, tx, id)
   db.elections.put(id, election)
+  election.council.holder(seat)?.name
 }
 
 // This can't make anyone eligible, so there's nothing to recount.

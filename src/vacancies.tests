@@ -1,5 +1,6 @@
 import tasks
-import server/scenarios { kill, start }
+import test_tabs { css }
+import server/scenarios { kill, start, wait }
 import ./main { play }
 import ./scene { Scene, counted, member, opened }
 
@@ -106,5 +107,72 @@ test "a member can't record anything" {
     expect scene.resign("Ada") fails e and e.kind is :forbidden
     expect scene.withdraw("Dev") fails e and e.kind is :forbidden
     expect scene.hire("Ben", "") fails e and e.kind is :forbidden
+  })
+}
+
+// ## Through the page
+
+test "a secretary records resignations until a seat stays empty" with test_tabs {
+  play(() => {
+    scene = counted()
+    tab = scene.secretary.open_tab(scene.address())
+    tab.click("Update Ada")
+    tab.click("Record resignation")
+    tab.click("Record and recount")
+    expect tab.is_visible("Ben takes seat 1.") and tab.texts(css(".seat strong")) == ["Ben", "Cleo"]
+    expect tab.has_text(css(".bench li", showing: "Ada"), "Resigned")
+
+    scene.withdraw("Dev")
+    scene.withdraw("Eva")
+    tab.click("Update Ben")
+    tab.click("Record resignation")
+    tab.click("Record and recount")
+    expect tab.is_visible("Seat 1 stays empty.")
+    expect tab.texts(css(".seat strong")) == ["Empty", "Cleo"]
+  })
+}
+
+test "a question that's left open doesn't unseat whoever has the seat by then" with test_tabs {
+  play(() => {
+    scene = counted()
+    tab = scene.secretary.open_tab(scene.address())
+    tab.click("Update Ada")
+    tab.click("Record resignation")
+    scene.resign("Ada")
+    wait(20s)
+    if tab.is_visible("Record and recount") { tab.click("Record and recount") }
+    expect scene.holders() == ["Ben", "Cleo"]
+  })
+}
+
+test "a secretary records a withdrawal and a new job, and is told about the cap" with test_tabs {
+  play(() => {
+    scene = counted()
+    tab = scene.secretary.open_tab(scene.address())
+    tab.click("Candidates")
+    expect tab.texts(css(".candidates .who strong"))
+      == scene.council().candidates.map(it => copy it.name)
+    tab.click("Update Dev")
+    tab.click("Record withdrawal")
+    tab.click("Record it")
+    expect tab.has_text(css(".candidates li", showing: "Dev"), "Withdrawn")
+
+    tab.click("Update Cleo")
+    tab.click("Change employer")
+    tab.type("Employer", "Acme")
+    tab.click("Record it")
+    expect tab.has_text(css("dialog"), "That would put Acme over the cap.")
+    tab.type("Employer", "Cedar")
+    tab.click("Record it")
+    expect tab.has_text(css(".candidates li", showing: "Eva"), "Employer at the cap")
+  })
+}
+
+test "a member isn't offered the secretary's buttons" with test_tabs {
+  play(() => {
+    tab = member("ann").open_tab(counted().address())
+    expect tab.is_visible("Ada") and not tab.is_visible("Update Ada")
+    tab.click("Candidates")
+    expect tab.is_visible("Ada") and not tab.is_visible("Update Ada")
   })
 }

@@ -4,16 +4,17 @@ import icons { Icon }
 import locale
 import ../../share/council { Candidate, Council }
 import ../../src/elections { Overview }
+import ./candidate_actions { CandidateActions }
 import ./election_header { ElectionHeader }
 import ./employers { SeatsByEmployer }
 import ./person { CandidateLine, employer_of }
 
-pub view CouncilOverview(election: Overview) {
+pub view CouncilOverview(election: Overview, may_manage: Bool) {
   live council = election.council
 
   <ElectionHeader election={election}/>
-  <SeatList council={@council}/>
-  if @council.candidates.count(it => it.is_sitting()) < @council.seats {
+  <SeatList election={election} may_manage={may_manage}/>
+  if @council.has_empty_seat() {
     <p class="alert warning">
       "A seat stays empty when no ballot ranks anyone who could take it. It's counted again after each resignation or change of employer."
     </p>
@@ -24,16 +25,19 @@ pub view CouncilOverview(election: Overview) {
   </div>
 }
 
-pub view SeatList(council: Council) {
+pub view SeatList(election: Overview, may_manage: Bool = false) {
   <ol class="seats" aria-label="Seats">
-    for seat in 1..=council.seats {
-      holder = council.holder(seat)
+    for seat in 1..=election.council.seats {
+      holder = election.council.holder(seat)
       <li class="seat" class.vacant={holder is none}>
         <span class="eyebrow">"Seat {seat}"</span>
         if holder is some(member) {
           <Avatar name={member.name} aria-hidden="true"/>
           <strong>{member.name}</strong>
           <small>{employer_of(member)}</small>
+          if may_manage {
+            <CandidateActions key={member.id} election={election} candidate={member}/>
+          }
         } else {
           <Icon name={icons.armchair} class="chair"/>
           <strong>"Empty"</strong>

@@ -1,4 +1,5 @@
 // The top of each of an election's screens.
+import router
 import ../../share/council { Council }
 import ../../src/elections { Overview, Phase }
 
@@ -12,6 +13,23 @@ pub view ElectionHeader(election: Overview, children: view()) {
     </hgroup>
     <div class="row">children()</div>
   </header>
+  if election.phase is not :draft { <Sections election={election}/> }
+}
+
+view Sections(election: Overview) {
+  live section = router.segments().get(2) else ""
+
+  <nav class="sections" aria-label="This election">
+    <a href="/elections/{election.id}" aria-current={if @section == "" { "page" }}>
+      if election.phase is :counted { "Council" } else { "Ballot" }
+    </a>
+    <a
+      href="/elections/{election.id}/candidates"
+      aria-current={if @section == "candidates" { "page" }}
+    >
+      "Candidates"
+    </a>
+  </nav>
 }
 
 pub view PhaseBadge(phase: Phase) {

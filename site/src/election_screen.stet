@@ -14,7 +14,7 @@ view ElectionScreen(id: Text) at "/elections/{id}" in Shell {
 
   match @election.phase {
     :draft => <DraftElection election={@election}/>
-    :counted => <CouncilOverview election={@election}/>
+    :counted => <CouncilOverview election={@election} may_manage={@me.may_manage}/>
     :open | :uncounted => <Poll election={@election} me={@me} my_ranking={@my_ranking}/>
   }
 }

@@ -50,7 +50,7 @@ view ElectionCard(election: Overview, may_vote: Bool) {
       <p>{terms(election.council)}</p>
     </hgroup>
     if election.phase is :open or election.phase is :uncounted { <PollFacts election={election}/> }
-    if election.phase is :counted { <SeatList council={election.council}/> }
+    if election.phase is :counted { <SeatList election={election}/> }
     if election.phase is :open and may_vote {
       <div class="row">
         if election.has_voted {

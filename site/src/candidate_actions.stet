@@ -1,0 +1,91 @@
+// What a secretary records about a candidate once voting has opened.
+import calls
+import editing { Draft }
+import icons { Icon }
+import widgets/dialog
+import widgets/menus
+import widgets/toasts
+import ../../share/council { Candidate }
+import ../../share/nominee { EmployerName }
+import ../../src/elections { Overview }
+import ../../src/vacancies
+import ./candidate_form { EmployerField }
+import ./layout { FormButtons }
+
+pub view CandidateActions(election: Overview, candidate: Candidate) {
+  live decision = calls.deciding_on(candidate)
+  var is_editing = false
+
+  action resign(seat: Int) {
+    skip if running
+
+    question = "Record {candidate.name}'s resignation?"
+    detail =
+      "Seat {seat} will be recounted at once from the original ballots. This can't be undone."
+    if await dialog.confirm(question, detail, accept: "Record and recount", is_destructive: true) {
+      successor = await Server.vacancies.resign(election.id, @decision.seen)
+      toasts.show(
+        if successor is some(name) {
+          "{name} takes seat {seat}."
+        } else {
+          "Seat {seat} stays empty."
+        }
+      )
+    }
+  }
+
+  action withdraw() {
+    skip if running
+
+    question = "Record {candidate.name}'s withdrawal?"
+    detail = "They'll be skipped in every count from now on. This can't be undone."
+    if await dialog.confirm(question, detail, accept: "Record it", is_destructive: true) {
+      await Server.vacancies.withdraw(election.id, @decision.seen)
+    }
+  }
+
+  if candidate.is_sitting() or candidate.status is :available {
+    <menus.Menu class="small" aria-label="Update {candidate.name}">
+      view label() { "Update" <Icon name={icons.chevron_down}/> }
+      if candidate.status is :sitting(seat) {
+        <menus.MenuItem on.click={resign(seat)}>"Record resignation"</menus.MenuItem>
+      } else {
+        <menus.MenuItem on.click={withdraw()}>"Record withdrawal"</menus.MenuItem>
+      }
+      <menus.MenuItem on.click={@is_editing = true}>"Change employer"</menus.MenuItem>
+    </menus.Menu>
+  }
+  if @is_editing {
+    <EmployerDialog election={election} candidate={candidate} on.close={@is_editing = false}/>
+  }
+}
+
+view EmployerDialog(election: Overview, candidate: Candidate, on.close) {
+  live saved: EmployerName = candidate.employer?.name else ""
+  var draft = Draft.of(@saved)
+
+  <dialog.Dialog aria-label="Change of employer" on.close={on.close()}>
+    <form
+      edits={edit @draft}
+      key={candidate.id}
+      on.submit={
+        await Server.vacancies.change_employer(election.id, candidate.id, form)
+        on.close()
+      }
+    >
+      <h2>"Where does {candidate.name} work now?"</h2>
+      <EmployerField
+        council={election.council}
+        text={@draft.text()}
+        on.input={editing.enter(edit @draft, value)}
+      />
+      <p class="muted">"The change goes on the record, and applies to every count from now on."</p>
+      if election.phase is :counted and election.council.has_empty_seat() {
+        <p class="alert warning">
+          "A seat is empty, and will be recounted at once. Whoever wins it keeps it."
+        </p>
+      }
+      <FormButtons submit="Record it" on.cancel={on.close()}/>
+    </form>
+  </dialog.Dialog>
+}

@@ -1,0 +1,43 @@
+// Everyone who stood in an election, in the order of the lot.
+import ../../src/account
+import ../../src/elections
+import ./candidate_actions { CandidateActions }
+import ./council_overview { Standing }
+import ./election_header { ElectionHeader }
+import ./employers { CandidatesByEmployer }
+import ./layout { Shell }
+import ./person { CandidateProfile }
+
+view CandidatesScreen(id: Text) at "/elections/{id}/candidates" in Shell {
+  live election = await Server.elections.one(id)
+  live me = await Server.account.me()
+  live has_opened = @election.phase is not :draft
+
+  <ElectionHeader election={@election}/>
+  <div class="columns top">
+    <section class="wide card stack">
+      <hgroup>
+        <h2>"Candidates"</h2>
+        if @has_opened {
+          <p>"They're in the order of the lot, which breaks a tie if nothing else does."</p>
+        }
+      </hgroup>
+      <ol class="list candidates">
+        for number, candidate in @election.council.candidates {
+          <li tabindex="-1">
+            <span class="lot">"{number + 1}"</span>
+            <CandidateProfile candidate={candidate}>
+              if @election.phase is :counted or candidate.status is :withdrawn {
+                <Standing council={@election.council} candidate={candidate}/>
+              }
+              if @me.may_manage and @has_opened {
+                <CandidateActions election={@election} candidate={candidate}/>
+              }
+            </CandidateProfile>
+          </li>
+        }
+      </ol>
+    </section>
+    <CandidatesByEmployer council={@election.council}/>
+  </div>
+}
