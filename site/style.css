@@ -65,6 +65,52 @@
 .dots i { width: 0.8rem; height: 0.8rem; border: 1.5px solid var(--primary); border-radius: 50% }
 .dots .held { background: var(--primary) }
 
+/* The counts */
+.counts { display: grid; grid-template-columns: 14rem minmax(0, 1fr); gap: 1.5rem; align-items: start }
+.count { min-width: 0 }
+.count-list { display: grid; gap: 0.125rem }
+.count-list h3 { margin: 0.75rem 0.6rem 0.25rem; font-family: var(--font-sans) }
+.count-list h3:first-child { margin-top: 0 }
+.count-list a {
+  display: flex; align-items: baseline; gap: 0.6rem; padding: 0.45rem 0.6rem;
+  border-radius: var(--radius); color: inherit; text-decoration: none;
+}
+.count-list a small { flex: none; color: var(--muted-foreground) }
+.count-list a:hover { background: var(--muted) }
+.count-list a[aria-current] { background: color-mix(in srgb, var(--primary) 12%, transparent); font-weight: 600 }
+.skipped { margin: 0; padding: 0 }
+.story { display: grid; gap: 0.25rem; padding: 0.75rem 1rem; background: var(--muted); border-radius: var(--radius) }
+.rounds tr:has(.total) { font-weight: 600 }
+
+/* A round's bars */
+.bars { display: grid; margin: 0; padding: 0; list-style: none }
+.bars li {
+  --bar: var(--primary);
+  display: grid; grid-template-columns: minmax(6rem, 11rem) minmax(0, 1fr) 4rem; align-items: center; gap: 0.75rem;
+  min-height: 2.1rem; line-height: 1.2; overflow-wrap: anywhere;
+}
+.bars .winner { --bar: light-dark(#15803d, #4ade80); font-weight: 600 }
+.bars .loser { --bar: light-dark(#c2410c, #fb923c) }
+.bars .loser > :first-child { color: var(--bar) }
+.bars .spent { --bar: var(--muted-foreground); margin-top: 0.25rem; border-top: 1px solid var(--border) }
+.bars .out, .bars .spent { color: var(--muted-foreground) }
+.track { position: relative; display: flex; align-items: center; align-self: stretch }
+.track i { height: 1.25rem; background: var(--bar); transition: width 300ms; print-color-adjust: exact }
+.track .gained { opacity: 0.45 }
+.bars li:not(.spent) .track::after, .needed::before { content: ""; border-inline-start: 2px dotted var(--foreground) }
+.track::after { position: absolute; inset-block: 0; inset-inline-start: min(var(--majority), 100%) }
+.needed::before { margin-inline-end: 0.5rem }
+.figure { display: flex; align-items: baseline; gap: 0.3rem; font-variant-numeric: tabular-nums }
+.figure strong { min-width: 2ch; text-align: end }
+.sums { font-size: 0.875rem; color: var(--muted-foreground) }
+
+@media (prefers-reduced-motion) { .track i { transition: none } }
+
+@media (max-width: 46rem) {
+  .counts { grid-template-columns: minmax(0, 1fr) }
+  .bars li { grid-template-columns: 6.5rem minmax(0, 1fr) 3.25rem; gap: 0.5rem }
+}
+
 /* Signing in */
 .sign-in { width: 100%; max-width: 24rem; margin-inline: auto }
 .signed-out { visibility: hidden }

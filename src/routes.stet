@@ -7,6 +7,7 @@ import ./ballots
 import ./candidates
 import ./elections
 import ./people
+import ./record
 import ./reset
 import ./state { database }
 import ./vacancies
@@ -26,6 +27,7 @@ pub fn add(edit router: backend.Router) {
   candidates.add_routes(edit router)
   elections.add_routes(edit router)
   people.add_routes(edit router)
+  record.add_routes(edit router)
   reset.add_routes(edit router)
   vacancies.add_routes(edit router)
   voting.add_routes(edit router)

@@ -9,6 +9,7 @@ import ./election_screen
 import ./home_screen
 import ./people_screen
 import ./reset_screens
+import ./rounds_screen
 import ./sign_in { SignInForm }
 
 // The page's settings, which an ordinary app leaves as they are.

@@ -17,19 +17,26 @@ pub view ElectionHeader(election: Overview, children: view()) {
 }
 
 view Sections(election: Overview) {
-  live section = router.segments().get(2) else ""
-
   <nav class="sections" aria-label="This election">
-    <a href="/elections/{election.id}" aria-current={if @section == "" { "page" }}>
-      if election.phase is :counted { "Council" } else { "Ballot" }
-    </a>
-    <a
-      href="/elections/{election.id}/candidates"
-      aria-current={if @section == "candidates" { "page" }}
-    >
-      "Candidates"
-    </a>
+    if election.phase is :counted {
+      <Section id={election.id} path="">"Council"</Section>
+      <Section id={election.id} path="rounds">"Rounds"</Section>
+    } else {
+      <Section id={election.id} path="">"Ballot"</Section>
+    }
+    <Section id={election.id} path="candidates">"Candidates"</Section>
   </nav>
+}
+
+view Section(id: Str, path: Str, children: view()) {
+  live is_open = (router.segments().get(2) else "") == path
+
+  <a
+    href={if path.is_empty() { "/elections/{id}" } else { "/elections/{id}/{path}" }}
+    aria-current={if @is_open { "page" }}
+  >
+    children()
+  </a>
 }
 
 pub view PhaseBadge(phase: Phase) {

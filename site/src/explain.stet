@@ -1,0 +1,74 @@
+// Puts a count into words.
+import locale
+import ../../share/council { Council, Count, Skip }
+import ../../share/runoff { Ranking, Reason, Round }
+import ./ballot { ordinal }
+
+pub fn name_of(council: Council, number: Int) -> Text { copy council.candidates[number].name }
+
+pub fn headline(council: Council, count: Count) -> Text {
+  winner = count.winner() else return "Seat {count.seat} stays empty"
+  "{name_of(council, winner)} wins seat {count.seat}"
+}
+
+pub fn skip(reason: Skip) -> Text {
+  match reason {
+    :has_seat => "already seated"
+    :resigned => "resigned"
+    :withdrawn => "withdrawn"
+    :at_cap(employer) => "{employer} is at the cap"
+  }
+}
+
+pub fn outcome(council: Council, round: Round) -> Text {
+  match round.outcome {
+    :elected(winner) => {
+      counted = round.counted().with_noun("counted ballot", "counted ballots")
+      "{name_of(council, winner)} wins, with {votes_for(round, winner)} of {counted}."
+    }
+    :dropped(loser, reason) => "Nobody has a majority. {drop(council, round, loser, reason)}"
+    :no_votes if round.votes.is_empty() => "No candidate can take this seat, so it stays empty."
+    :no_votes => "No ballot ranks anyone who can take this seat, so it stays empty."
+  }
+}
+
+fn drop(council: Council, round: Round, loser: Int, reason: Reason) -> Text {
+  name = name_of(council, loser)
+  tied = round.votes.keys().filter(number => votes_for(round, number) == votes_for(round, loser))
+  tie = "{locale.list(tied.map(number => name_of(council, number)))} are tied for last."
+  match reason {
+    :fewest_votes => "{name} has the fewest votes, and is dropped."
+    :earlier_round(number) =>
+      "{tie} Going back to round {number}, {name} was behind, and is dropped."
+    :lot => "{tie} No earlier round settles it, so {name} is dropped by the lot."
+  }
+}
+
+// Where the ballots of whoever was dropped in `previous` have gone.
+pub fn transfer(council: Council, previous: Round, round: Round) -> Text {
+  :dropped(loser, _) = previous.outcome else panic("only a drop leads to another round")
+  if votes_for(previous, loser) == 0 {
+    return "{name_of(council, loser)} had no ballots to pass on."
+  }
+
+  var parts = List<Text>()
+  for number, votes in round.votes {
+    gained = votes - votes_for(previous, number)
+    if gained > 0 { parts.push("{gained} to {name_of(council, number)}") }
+  }
+
+  spent = round.exhausted - previous.exhausted
+  if spent > 0 { parts.push("{spent} with no choices left") }
+  "{name_of(council, loser)}'s ballots were passed on: {locale.list(parts)}."
+}
+
+pub fn own_ballot(council: Council, round: Round, ranking: Ranking) -> Text {
+  choice = runoff.top_choice(ranking, Set.of(round.votes.keys()))
+    else return "In this round, your ballot has no choices left."
+  place = ranking.find(choice) else panic("it came from the ranking")
+  "In this round, your ballot counts for {name_of(council, choice)}, your {ordinal(place + 1)} choice."
+}
+
+pub fn votes_for(round: Round, number: Int) -> Int {
+  round.votes.get(number) else panic("that candidate isn't in this round")
+}

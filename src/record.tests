@@ -1,0 +1,114 @@
+import test_tabs { BrowserTab, css }
+import server/scenarios
+import ./account { joined }
+import ./main { play }
+import ./scene { counted, member, opened, voted }
+
+with scenarios
+
+fn bars(tab: BrowserTab) -> List<Text> { tab.texts(css(".bars li")) }
+fn story(tab: BrowserTab) -> List<Text> { tab.texts(css(".story p")) }
+
+test "an observer reads each round for the first seat" with test_tabs {
+  play(() => {
+    tab = joined("olga").open_tab(counted().address())
+    tab.click("Rounds")
+    expect tab.is_visible("Ada wins seat 1") and not tab.is_visible("Follow my ballot")
+    expect bars(tab) == ["Ada 4", "Dev 2", "Cleo 2", "Eva 1", "Ben 0", "No choices left 0"]
+    expect story(tab) == ["Nobody has a majority. Ben has the fewest votes, and is dropped."]
+    expect tab.is_visible("5 needed to win")
+    tab.click("Next round")
+    expect story(tab)[0] == "Ben had no ballots to pass on."
+    tab.click("Next round")
+    expect story(tab)[0] == "Eva's ballots were passed on: 1 to Dev."
+    expect tab.attribute(css(".bars li:nth-child(2) .kept"), "style")?.contains("22.2") == true
+    expect tab.attribute(css(".bars li:nth-child(2) .gained"), "style")?.contains("11.1") == true
+
+    tab.click("Round 4")
+    expect bars(tab) == [
+      "Ada 4",
+      "Dev 3",
+      "Cleo Dropped in round 3",
+      "Eva Dropped in round 2",
+      "Ben Dropped in round 1",
+      "No choices left 2 +2",
+    ]
+    expect story(tab) == [
+      "Cleo's ballots were passed on: 2 with no choices left.",
+      "Ada wins, with 4 of 7 counted ballots.",
+    ]
+    expect tab.is_visible("7 counted + 2 with no choices left = 9 cast")
+    expect tab.is_visible("4 needed to win") and tab.is_disabled("Next round")
+    expect tab.attribute(css(".bars"), "style")?.contains("44.4") == true
+    expect tab.texts(css(".rounds tbody tr")).filter(row => not row.is_empty()) == [
+      "Ada 4 4 4 4",
+      "Dev 2 2 3 3",
+      "Cleo 2 2 2 –",
+      "Eva 1 1 – –",
+      "Ben 0 – – –",
+      "No choices left 0 0 0 2",
+      "Total 9 9 9 9",
+    ]
+  })
+}
+
+test "a member sees who was skipped, and follows their own ballot" with test_tabs {
+  play(() => {
+    (scene, members) = voted()
+    scene.close()
+    tab = members[0].open_tab("{scene.address()}/rounds?count=2")
+    expect tab.texts(css(".skipped li")).sorted()
+      == ["Ada: already seated", "Ben: ACME is at the cap"]
+    expect story(tab) == ["Cleo wins, with 5 of 8 counted ballots."]
+    tab.click("Follow my ballot")
+    expect story(tab)[1] == "In this round, your ballot counts for Cleo, your 3rd choice."
+
+    spent = members[3].open_tab("{scene.address()}/rounds?count=2")
+    spent.click("Follow my ballot")
+    expect story(spent)[1] == "In this round, your ballot has no choices left."
+  })
+}
+
+test "each recount is listed after the first count, which stays as it was" with test_tabs {
+  play(() => {
+    scene = counted()
+    scene.resign("Ada")
+    tab = scene.secretary.open_tab("{scene.address()}/rounds")
+    expect tab.texts(css(".count-list > *"))
+      == ["First count", "Seat 1 Ada", "Seat 2 Cleo", "After Ada resigned", "Seat 1 Ben"]
+    tab.click("Round 4")
+    tab.click(css(".count-list a", showing: "Ben"))
+    expect tab.texts(css(".skipped li")).sorted() == ["Ada: resigned", "Cleo: already seated"]
+    expect bars(tab) == ["Ben 4", "Dev 2", "Eva 1", "No choices left 2"]
+
+    tab.visit("{scene.address()}/rounds?count={each(0, 4)}")
+    expect tab.is_visible("There's no such count. Choose one from the list.")
+  })
+}
+
+test "a tie is explained" with test_tabs {
+  play(() => {
+    scene = counted()
+    scene.resign("Cleo")
+    tab = scene.secretary.open_tab("{scene.address()}/rounds?count=3")
+    listed = scene.council().candidates.map(it => copy it.name)
+    tied = listed.filter(name => name == "Dev" or name == "Eva")
+    expect story(tab) == [
+      "Nobody has a majority. {tied[0]} and {tied[1]} are tied for last. No earlier round settles it, so {tied[1]} is dropped by the lot.",
+    ]
+  })
+}
+
+test "no votes are shown before the count, and an empty seat is explained after it" with test_tabs {
+  play(() => {
+    scene = opened()
+    scene.vote(member("ann"), ["Ada", "Ben"])
+    tab = scene.secretary.open_tab("{scene.address()}/rounds?count=2")
+    expect tab.is_visible("Nothing is counted until voting has closed.")
+    scene.close()
+    tab.reload()
+    expect tab.is_visible("Seat 2 stays empty")
+    expect story(tab) == ["No ballot ranks anyone who can take this seat, so it stays empty."]
+    expect tab.is_visible("0 counted + 1 with no choices left = 1 cast")
+  })
+}
