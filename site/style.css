@@ -17,6 +17,7 @@
 
 /* Layout */
 .tight { --gap: 0.375rem }
+.centered { text-align: center }
 .top { align-items: start }
 .actions { justify-content: end; flex-wrap: nowrap }
 
@@ -110,6 +111,27 @@
   .counts { grid-template-columns: minmax(0, 1fr) }
   .bars li { grid-template-columns: 6.5rem minmax(0, 1fr) 3.25rem; gap: 0.5rem }
 }
+
+/* The record */
+.timeline { margin: 0; padding: 0; list-style: none }
+.timeline li {
+  position: relative; display: grid; justify-items: start; gap: 0.15rem;
+  margin-inline-start: 0.4rem; padding-block-end: 1.25rem; padding-inline-start: 1.25rem;
+  border-inline-start: 2px solid var(--border); overflow-wrap: anywhere;
+}
+.timeline li:last-child { padding-block-end: 0; border-color: transparent }
+.timeline li::before {
+  content: ""; position: absolute; inset-inline-start: calc(-0.4rem - 1px); top: 0;
+  width: 0.8rem; height: 0.8rem; border-radius: 50%; background: var(--primary);
+}
+.timeline strong { margin-top: -0.35rem }
+.timeline small { color: var(--muted-foreground) }
+.voters { columns: 9rem; margin: 0; padding: 0; list-style: none; line-height: 1.7; overflow-wrap: anywhere }
+
+/* How the count works */
+.steps { display: grid; gap: 1.25rem }
+.steps li::marker { font: 600 1.2rem var(--font-heading); color: var(--primary-text) }
+.steps p { color: var(--muted-foreground) }
 
 /* Signing in */
 .sign-in { width: 100%; max-width: 24rem; margin-inline: auto }

@@ -97,6 +97,12 @@ pub fn has_voted(db: State, user: User, election_id: Str) -> Bool {
 // Whoever may see an election may see how many have voted in it.
 pub fn ballots_cast(db: State, election_id: Str) -> Int { db.ballots.count_under(election_id) }
 
+// Members may check who voted once the count is done. Until then, nobody can be pressed for it.
+pub fn voter_ids(db: State, user: User, election_id: Str) -> List<Text>? {
+  if election(db, user, election_id).stage is not :counted or not may_vote(user) { return none }
+  db.ballots.all().under(election_id).keys().map(((_, member_id)) => copy member_id)
+}
+
 // Fills the council's empty seats from the election's ballots. This is the only code that reads
 // other people's ballots, and it gives out nothing but the counts.
 pub fn count_ballots(db: State, _: Staff, election_id: Str, edit council: Council) -> List<Count> {

@@ -29,3 +29,8 @@ export query entries(user: User, db: State, id: Text) -> List<Entry> {
 
   shown
 }
+
+// The names of those who voted, or none if the user may not see them.
+export query voters(user: User, db: State, id: Text) -> List<Text>? {
+  access.voter_ids(db, user, id).map(ids => ids.map(it => account.name_of(db, it)).sorted())
+}

@@ -1,8 +1,11 @@
-import test_tabs { BrowserTab, css }
+import calls { Edit }
+import test_tabs { BrowserTab, css, open_tab }
 import server/scenarios
 import ./account { joined }
 import ./main { play }
 import ./scene { counted, member, opened, voted }
+import ./elections
+import ./voting
 
 with scenarios
 
@@ -110,5 +113,57 @@ test "no votes are shown before the count, and an empty seat is explained after 
     expect tab.is_visible("Seat 2 stays empty")
     expect story(tab) == ["No ballot ranks anyone who can take this seat, so it stays empty."]
     expect tab.is_visible("0 counted + 1 with no choices left = 1 cast")
+  })
+}
+
+// ## The record
+
+test "the record lists what was done, newest first, and links to each count" with test_tabs {
+  play(() => {
+    scene = opened(deadline: Clock.now() + 24h)
+    scene.vote(member("ann"), ["Ada", "Ben", "Cleo"])
+    deadline = scene.secretary.send(Server.elections.one(scene.id)).deadline
+    _ = scene.secretary.send(Server.voting.move_deadline(scene.id, Edit.of(deadline, none)))
+    scene.withdraw("Eva")
+    scene.close()
+    scene.hire("Dev", "Delta")
+    scene.resign("Cleo")
+
+    tab = joined("olga").open_tab(scene.address())
+    tab.click("Record")
+    expect tab.texts(css(".timeline strong")) == [
+      "Cleo resigned from seat 2",
+      "Dev's employer changed from none to Delta",
+      "Voting closed, and the ballots were counted",
+      "Eva withdrew",
+      "The deadline was removed",
+      "Voting opened, until Mar 2, 2027, 9:00 AM",
+    ]
+    expect tab.texts(css(".timeline small"))[0] == "Mar 1, 2027, 9:00 AM · recorded by sam"
+    expect tab.texts(css(".timeline a"))
+      == ["Seat 2 stays empty", "Ada wins seat 1", "Cleo wins seat 2"]
+    tab.click("Seat 2 stays empty")
+    expect tab.address() == "{scene.address()}/rounds?count=3"
+  })
+}
+
+test "members see who voted, but only after the count" with test_tabs {
+  play(() => {
+    (scene, ann) = (opened(), member("ann"))
+    scene.vote(member("cy"), ["Ada"])
+    scene.vote(member("bo"), ["Ben"])
+    expect scene.secretary.send(Server.record.voters(scene.id)) is none
+    scene.close()
+    expect ann.open_tab("{scene.address()}/record").texts(css(".voters li")) == ["bo", "cy"]
+    expect joined("olga").send(Server.record.voters(scene.id)) is none
+  })
+}
+
+test "a visitor can read how the count works, but no election" with test_tabs {
+  play(() => {
+    tab = open_tab("{opened().address()}/record")
+    expect tab.is_visible("Sign in")
+    tab.click("How the count works")
+    expect tab.is_visible("A vacancy is recounted")
   })
 }

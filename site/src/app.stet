@@ -8,8 +8,10 @@ import ./candidates_screen
 import ./election_screen
 import ./home_screen
 import ./people_screen
+import ./record_screen
 import ./reset_screens
 import ./rounds_screen
+import ./rules_screen
 import ./sign_in { SignInForm }
 
 // The page's settings, which an ordinary app leaves as they are.
@@ -21,6 +23,7 @@ view ErrorPage(error: CallError) at else in Lobby {
   // If a session has just ended, the layout is already offering a sign-in.
   if error.kind is :signed_out and not Server.session_ended {
     <SignInForm/>
+    <a class="centered" href="/rules">"How the count works"</a>
   } else {
     <h1>{error.message}</h1>
     <a href="/">"Go to the elections"</a>

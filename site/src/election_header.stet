@@ -25,6 +25,7 @@ view Sections(election: Overview) {
       <Section id={election.id} path="">"Ballot"</Section>
     }
     <Section id={election.id} path="candidates">"Candidates"</Section>
+    <Section id={election.id} path="record">"Record"</Section>
   </nav>
 }
 

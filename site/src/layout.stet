@@ -48,6 +48,7 @@ pub view Shell(children: view()) in Layout {
             <Icon name={icons.users}/>"People"
           </a>
         }
+        <a href="/rules"><Icon name={icons.book_open}/>"How it works"</a>
       </nav>
       <div class="row">
         <a class="account" href="/account" aria-label="Your account">

@@ -1,0 +1,76 @@
+// What the secretaries have done in an election, and who voted in it.
+import locale
+import ../../share/council { Council }
+import ../../src/elections { Overview }
+import ../../src/record { Entry, Event }
+import ./election_header { ElectionHeader }
+import ./explain { headline, name_of }
+import ./layout { Shell }
+
+view RecordScreen(id: Text) at "/elections/{id}/record" in Shell {
+  live election = await Server.elections.one(id)
+  live entries = await Server.record.entries(id)
+  live voters = await Server.record.voters(id)
+
+  <ElectionHeader election={@election}/>
+  <div class="columns top">
+    <section class="wide card stack">
+      <hgroup>
+        <h2>"Record"</h2>
+        <p>"Everything that a secretary has done since voting opened. It can't be edited."</p>
+      </hgroup>
+      <ol class="timeline">
+        for i, entry in reverse @entries key i { <EntryItem election={@election} entry={entry}/> }
+      </ol>
+    </section>
+    <Voters names={@voters} ballots_cast={@election.ballots_cast}/>
+  </div>
+}
+
+view EntryItem(election: Overview, entry: Entry) {
+  <li>
+    <strong>{describe(election.council, entry.event)}</strong>
+    <small>"{locale.date_time(entry.at)} · recorded by {entry.secretary}"</small>
+    for i, count in entry.counts key i {
+      <a href="/elections/{election.id}/rounds?count={entry.first_count + i}">
+        {headline(election.council, count)}
+      </a>
+    }
+  </li>
+}
+
+fn describe(council: Council, event: Event) -> Text {
+  match event {
+    :opened(none) => "Voting opened"
+    :opened(some(deadline)) => "Voting opened, until {locale.date_time(deadline)}"
+    :moved_deadline(none) => "The deadline was removed"
+    :moved_deadline(some(deadline)) => "The deadline was moved to {locale.date_time(deadline)}"
+    :closed => "Voting closed, and the ballots were counted"
+    :resigned(number, seat) => "{name_of(council, number)} resigned from seat {seat}"
+    :withdrew(number) => "{name_of(council, number)} withdrew"
+    :changed_employer(number, from, to) =>
+      "{name_of(council, number)}'s employer changed from {from else "none"} to {to else "none"}"
+  }
+}
+
+view Voters(names: List<Text>?, ballots_cast: Int) {
+  <section class="card stack" aria-label="Who voted">
+    <hgroup>
+      <h2>"Who voted"</h2>
+      <p>"{ballots_cast.with_noun("ballot", "ballots")} cast"</p>
+    </hgroup>
+    if names is some(listed) {
+      <ul class="voters">
+        for i, name in alphabetical(listed) key i { <li>{name}</li> }
+      </ul>
+    } else {
+      <p class="muted">"Members can see the names once the ballots have been counted."</p>
+    }
+  </section>
+}
+
+fn alphabetical(names: [Text]) -> List<Text> {
+  var sorted: List<Text> = copy names
+  locale.sort_by(edit sorted, name => copy name)
+  sorted
+}
