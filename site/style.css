@@ -9,7 +9,7 @@
 
 /* The frame */
 .account { display: flex; align-items: center; gap: 0.5rem; color: inherit; text-decoration: none }
-.lobby { padding-top: 10vh }
+.lobby { max-width: 32rem; padding-top: 10vh }
 .lobby .brand {
   display: flex; justify-content: center; align-items: center; gap: 0.5rem;
   font: 600 1.5rem var(--font-heading); text-decoration: none;
@@ -17,10 +17,16 @@
 
 /* Layout */
 .tight { --gap: 0.375rem }
-.centered { text-align: center }
+.with-aside { display: grid; grid-template-columns: minmax(0, 1fr) 23rem; gap: 1.25rem; align-items: start }
+@media (max-width: 56rem) { .with-aside { grid-template-columns: minmax(0, 1fr) } }
 .top { align-items: start }
 .actions { justify-content: end; flex-wrap: nowrap }
 
+
+/* An election */
+.election h2, .count h2 { font: 600 1.4rem var(--font-heading) }
+.election h2 a { color: inherit; text-decoration: none }
+.election h2 a:hover { text-decoration: underline }
 .sections { display: flex; gap: 1.5rem; border-bottom: 1px solid var(--border); overflow-x: auto }
 .sections a {
   padding-block: 0.6rem; border-bottom: 2px solid transparent;
@@ -36,22 +42,25 @@
 .who { display: grid; flex: 1; min-width: 0; line-height: 1.3; overflow-wrap: anywhere }
 .who small { color: var(--muted-foreground) }
 .profile { display: grid; gap: 0.375rem; width: 100%; min-width: 0 }
-.statement { color: var(--muted-foreground); white-space: pre-line; overflow-wrap: anywhere }
+.statement { margin-inline-start: 2.625rem; color: var(--muted-foreground); white-space: pre-line; overflow-wrap: anywhere }
 
 /* The ballot */
 .facts { --gap: 0.25rem 1.5rem; color: var(--muted-foreground) }
 .facts > span { display: inline-flex; align-items: center; gap: 0.4rem }
-.paper { position: sticky; top: 5rem; border-top: 3px solid var(--primary) }
+.paper { position: sticky; top: 5rem; scroll-margin-top: 5rem; border-top: 3px solid var(--primary) }
+.reminder { position: sticky; bottom: 4.5rem; width: 100%; box-shadow: 0 2px 12px #0004 }
+@media (width > 56rem) { .reminder { display: none } }
 .place { flex: none; width: 1.5rem; text-align: center; font: 600 1.2rem var(--font-heading); color: var(--primary-text) }
 .ranked .avatar { display: none }
 
 /* The council */
 .seats {
-  display: grid; grid-template-columns: repeat(auto-fill, minmax(min(11.5rem, 100%), 1fr)); gap: 0.75rem;
+  display: grid; grid-template-columns: repeat(auto-fit, minmax(9.5rem, 1fr)); gap: 0.75rem;
   margin: 0; padding: 0; list-style: none;
 }
+main > .seats { margin-bottom: 1.25rem }
 .seat {
-  position: relative; display: grid; justify-items: center; align-content: start; gap: 0.2rem; padding: 1rem;
+  display: flex; flex-direction: column; align-items: center; gap: 0.2rem; padding: 1rem;
   text-align: center; overflow-wrap: anywhere;
   background: var(--card); border: 1px solid var(--border); border-top: 3px solid var(--primary); border-radius: var(--radius);
 }
@@ -60,7 +69,9 @@
 .seat .chair { padding: 0.6rem }
 .seat strong { font: 600 1.15rem var(--font-heading) }
 .seat small { color: var(--muted-foreground) }
-.seat > button { margin-top: 0.5rem }
+.seat-footer { display: grid; justify-items: center; gap: 0.6rem; margin-top: auto; padding-top: 0.4rem; font-size: 0.875rem }
+.seat-footer dialog { text-align: start }
+.employers > li { align-items: center }
 .eyebrow { font-size: 0.75rem; font-weight: 600; letter-spacing: 0.06em; text-transform: uppercase; color: var(--muted-foreground) }
 .dots { display: flex; flex-wrap: wrap; justify-content: end; gap: 0.25rem; max-width: 8rem }
 .dots i { width: 0.8rem; height: 0.8rem; border: 1.5px solid var(--primary); border-radius: 50% }
@@ -79,15 +90,16 @@
 .count-list a small { flex: none; color: var(--muted-foreground) }
 .count-list a:hover { background: var(--muted) }
 .count-list a[aria-current] { background: color-mix(in srgb, var(--primary) 12%, transparent); font-weight: 600 }
-.skipped { margin: 0; padding: 0 }
+.skipped .badge { white-space: normal }
+.story p { margin: 0; max-width: none }
 .story { display: grid; gap: 0.25rem; padding: 0.75rem 1rem; background: var(--muted); border-radius: var(--radius) }
 .rounds tr:has(.total) { font-weight: 600 }
 
 /* A round's bars */
 .bars { display: grid; margin: 0; padding: 0; list-style: none }
 .bars li {
-  --bar: var(--primary);
-  display: grid; grid-template-columns: minmax(6rem, 11rem) minmax(0, 1fr) 4rem; align-items: center; gap: 0.75rem;
+  --bar: light-dark(var(--primary), var(--primary-text));
+  display: grid; grid-template-columns: 11rem 3.5rem minmax(0, 1fr); align-items: center; gap: 0.75rem;
   min-height: 2.1rem; line-height: 1.2; overflow-wrap: anywhere;
 }
 .bars .winner { --bar: light-dark(#15803d, #4ade80); font-weight: 600 }
@@ -95,11 +107,12 @@
 .bars .loser > :first-child { color: var(--bar) }
 .bars .spent { --bar: var(--muted-foreground); margin-top: 0.25rem; border-top: 1px solid var(--border) }
 .bars .out, .bars .spent { color: var(--muted-foreground) }
+.bars .out small { grid-column: span 2 }
 .track { position: relative; display: flex; align-items: center; align-self: stretch }
 .track i { height: 1.25rem; background: var(--bar); transition: width 300ms; print-color-adjust: exact }
 .track .gained { opacity: 0.45 }
 .bars li:not(.spent) .track::after, .needed::before { content: ""; border-inline-start: 2px dotted var(--foreground) }
-.track::after { position: absolute; inset-block: 0; inset-inline-start: min(var(--majority), 100%) }
+.track::after { position: absolute; inset-block: 0; inset-inline-start: var(--majority) }
 .needed::before { margin-inline-end: 0.5rem }
 .figure { display: flex; align-items: baseline; gap: 0.3rem; font-variant-numeric: tabular-nums }
 .figure strong { min-width: 2ch; text-align: end }
@@ -109,7 +122,7 @@
 
 @media (max-width: 46rem) {
   .counts { grid-template-columns: minmax(0, 1fr) }
-  .bars li { grid-template-columns: 6.5rem minmax(0, 1fr) 3.25rem; gap: 0.5rem }
+  .bars li { grid-template-columns: 6.5rem 3rem minmax(0, 1fr); gap: 0.5rem }
 }
 
 /* The record */
@@ -129,11 +142,14 @@
 .voters { columns: 9rem; margin: 0; padding: 0; list-style: none; line-height: 1.7; overflow-wrap: anywhere }
 
 /* How the count works */
-.steps { display: grid; gap: 1.25rem }
+.steps { display: grid; gap: 1.25rem; max-width: 42rem; margin: 0 }
 .steps li::marker { font: 600 1.2rem var(--font-heading); color: var(--primary-text) }
 .steps p { color: var(--muted-foreground) }
 
 /* Signing in */
+.lobby:has(.welcome) { max-width: 68rem; padding-top: 6vh }
+.welcome { display: grid; grid-template-columns: 24rem minmax(0, 1fr); gap: 3rem; align-items: start; margin-top: 2.5rem }
+@media (max-width: 56rem) { .welcome { grid-template-columns: minmax(0, 1fr) } }
 .sign-in { width: 100%; max-width: 24rem; margin-inline: auto }
 .signed-out { visibility: hidden }
 .sign-in-again { width: 26rem; border: 0; background: none; box-shadow: none }

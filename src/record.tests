@@ -10,6 +10,7 @@ import ./voting
 with scenarios
 
 fn bars(tab: BrowserTab) -> List<Text> { tab.texts(css(".bars li")) }
+fn style(tab: BrowserTab, selector: Str) -> Text { tab.attribute(css(selector), "style") else "" }
 fn story(tab: BrowserTab) -> List<Text> { tab.texts(css(".story p")) }
 
 test "an observer reads each round for the first seat" with test_tabs {
@@ -24,8 +25,10 @@ test "an observer reads each round for the first seat" with test_tabs {
     expect story(tab)[0] == "Ben had no ballots to pass on."
     tab.click("Next round")
     expect story(tab)[0] == "Eva's ballots were passed on: 1 to Dev."
-    expect tab.attribute(css(".bars li:nth-child(2) .kept"), "style")?.contains("22.2") == true
-    expect tab.attribute(css(".bars li:nth-child(2) .gained"), "style")?.contains("11.1") == true
+
+    // A full bar is 5 votes, which is what it took to win the first round.
+    expect style(tab, ".bars li:nth-child(2) .kept").contains("width: 40%")
+    expect style(tab, ".bars li:nth-child(2) .gained").contains("width: 20%")
 
     tab.click("Round 4")
     expect bars(tab) == [
@@ -42,7 +45,7 @@ test "an observer reads each round for the first seat" with test_tabs {
     ]
     expect tab.is_visible("7 counted + 2 with no choices left = 9 cast")
     expect tab.is_visible("4 needed to win") and tab.is_disabled("Next round")
-    expect tab.attribute(css(".bars"), "style")?.contains("44.4") == true
+    expect style(tab, ".bars").contains("--majority: 80")
     expect tab.texts(css(".rounds tbody tr")).filter(row => not row.is_empty()) == [
       "Ada 4 4 4 4",
       "Dev 2 2 3 3",
@@ -60,7 +63,7 @@ test "a member sees who was skipped, and follows their own ballot" with test_tab
     (scene, members) = voted()
     scene.close()
     tab = members[0].open_tab("{scene.address()}/rounds?count=2")
-    expect tab.texts(css(".skipped li")).sorted()
+    expect tab.texts(css(".skipped .badge")).sorted()
       == ["Ada: already seated", "Ben: ACME is at the cap"]
     expect story(tab) == ["Cleo wins, with 5 of 8 counted ballots."]
     tab.click("Follow my ballot")
@@ -81,7 +84,7 @@ test "each recount is listed after the first count, which stays as it was" with 
       == ["First count", "Seat 1 Ada", "Seat 2 Cleo", "After Ada resigned", "Seat 1 Ben"]
     tab.click("Round 4")
     tab.click(css(".count-list a", showing: "Ben"))
-    expect tab.texts(css(".skipped li")).sorted() == ["Ada: resigned", "Cleo: already seated"]
+    expect tab.texts(css(".skipped .badge")).sorted() == ["Ada: resigned", "Cleo: already seated"]
     expect bars(tab) == ["Ben 4", "Dev 2", "Eva 1", "No choices left 2"]
 
     tab.visit("{scene.address()}/rounds?count={each(0, 4)}")
@@ -162,8 +165,7 @@ test "members see who voted, but only after the count" with test_tabs {
 test "a visitor can read how the count works, but no election" with test_tabs {
   play(() => {
     tab = open_tab("{opened().address()}/record")
-    expect tab.is_visible("Sign in")
-    tab.click("How the count works")
-    expect tab.is_visible("A vacancy is recounted")
+    expect tab.is_visible("Sign in") and tab.is_visible("A vacancy is recounted")
+    expect not tab.has_text(css("body"), "Council 2027")
   })
 }

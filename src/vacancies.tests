@@ -121,6 +121,8 @@ test "a secretary records resignations until a seat stays empty" with test_tabs 
     tab.click("Record and recount")
     expect tab.is_visible("Ben takes seat 1.") and tab.texts(css(".seat strong")) == ["Ben", "Cleo"]
     expect tab.has_text(css(".bench li", showing: "Ada"), "Resigned")
+    expect tab.texts(css(".seat a")) == ["Won in a recount", "Won in round 1"]
+    expect tab.attribute("Won in a recount", "href") == "{scene.address()}/rounds?count=3"
 
     scene.withdraw("Dev")
     scene.withdraw("Eva")
@@ -129,6 +131,8 @@ test "a secretary records resignations until a seat stays empty" with test_tabs 
     tab.click("Record and recount")
     expect tab.is_visible("Seat 1 stays empty.")
     expect tab.texts(css(".seat strong")) == ["Empty", "Cleo"]
+    tab.click("See why")
+    expect tab.is_visible("No candidate can take this seat, so it stays empty.")
   })
 }
 

@@ -18,8 +18,8 @@ var unsent = Map<Text, Ranking>()
 pub view Ballot(election: Overview, saved: Ranking) {
   live ranking = @unsent.get(election.id) else saved
 
-  <div class="columns top">
-    <section class="wide card stack">
+  <div class="with-aside">
+    <section class="card stack">
       <hgroup>
         <h2>"Candidates"</h2>
         <p>"Rank your favorite first, and then as many others as you'd be glad to see seated."</p>
@@ -34,6 +34,10 @@ pub view Ballot(election: Overview, saved: Ranking) {
           />
         }
       </ul>
+      // On a phone the ballot is out of sight, and ranking could be mistaken for voting.
+      if @ranking != saved {
+        <a class="button primary reminder" href="#ballot">"Not cast yet: go to your ballot"</a>
+      }
     </section>
     <BallotPaper
       election={election}
@@ -82,7 +86,7 @@ view BallotPaper(election: Overview, saved: Ranking, ranking: Ranking, on.change
     }
   }
 
-  <section class="card stack paper" aria-label="Your ballot">
+  <section id="ballot" class="card stack paper" aria-label="Your ballot">
     <h2>"Your ballot"</h2>
     if ranking.is_empty() {
       <p class="empty">"Press Rank beside a candidate to begin."</p>

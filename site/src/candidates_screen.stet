@@ -14,8 +14,8 @@ view CandidatesScreen(id: Text) at "/elections/{id}/candidates" in Shell {
   live has_opened = @election.phase is not :draft
 
   <ElectionHeader election={@election}/>
-  <div class="columns top">
-    <section class="wide card stack">
+  <div class="with-aside">
+    <section class="card stack">
       <hgroup>
         <h2>"Candidates"</h2>
         if @has_opened {

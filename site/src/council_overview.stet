@@ -4,55 +4,79 @@ import icons { Icon }
 import locale
 import ../../share/council { Candidate, Council }
 import ../../src/elections { Overview }
+import ../../src/record { Entry }
 import ./candidate_actions { CandidateActions }
 import ./election_header { ElectionHeader }
 import ./employers { SeatsByEmployer }
 import ./person { CandidateLine, employer_of }
 
-pub view CouncilOverview(election: Overview, may_manage: Bool) {
+pub view CouncilOverview(election: Overview, entries: List<Entry>, may_manage: Bool) {
   live council = election.council
 
   <ElectionHeader election={election}/>
-  <SeatList election={election} may_manage={may_manage}/>
+  <SeatList council={@council}>
+    view footer(seat, holder) {
+      <LatestCount id={election.id} entries={entries} seat={seat}/>
+      if may_manage and holder is some(member) {
+        <CandidateActions key={member.id} election={election} candidate={member}/>
+      }
+    }
+  </SeatList>
   if @council.has_empty_seat() {
     <p class="alert warning">
       "A seat stays empty when no ballot ranks anyone who could take it. It's counted again after each resignation or change of employer."
     </p>
   }
-  <div class="columns top">
+  <div class="with-aside">
     <Bench council={@council}/>
     <SeatsByEmployer council={@council}/>
   </div>
 }
 
-pub view SeatList(election: Overview, may_manage: Bool = false) {
+// `footer` draws whatever goes under a seat's holder.
+pub view SeatList(council: Council, footer: view(Int, Candidate?)) {
   <ol class="seats" aria-label="Seats">
-    for seat in 1..=election.council.seats {
-      holder = election.council.holder(seat)
+    for seat in 1..=council.seats {
+      holder = council.holder(seat)
       <li class="seat" class.vacant={holder is none}>
         <span class="eyebrow">"Seat {seat}"</span>
         if holder is some(member) {
           <Avatar name={member.name} aria-hidden="true"/>
           <strong>{member.name}</strong>
           <small>{employer_of(member)}</small>
-          if may_manage {
-            <CandidateActions key={member.id} election={election} candidate={member}/>
-          }
         } else {
           <Icon name={icons.armchair} class="chair"/>
           <strong>"Empty"</strong>
         }
+        <div class="seat-footer">footer(seat, holder)</div>
       </li>
     }
   </ol>
 }
 
+// Links to the latest count for a seat, if there has been one.
+view LatestCount(id: Str, entries: List<Entry>, seat: Int) {
+  entry = entries.last_where(it => it.counts.any(count => count.seat == seat)) else return
+  place = entry.counts.find_where(count => count.seat == seat) else panic("it was just found")
+  count = entry.counts[place]
+
+  <a href="/elections/{id}/rounds?count={entry.first_count + place}">
+    if count.winner() is none {
+      "See why"
+    } else if entry.event is :closed {
+      "Won in round {count.rounds.size}"
+    } else {
+      "Won in a recount"
+    }
+  </a>
+}
+
 // The candidates who hold no seat. They're in alphabetical order, so that none looks next in line.
 view Bench(council: Council) {
-  <section class="wide card stack">
+  <section class="card stack">
     <hgroup>
       <h2>"Other candidates"</h2>
-      <p>"If a member resigns, the same ballots are counted again for that seat alone."</p>
+      <p>"If a member resigns, the same ballots are counted again for that seat."</p>
     </hgroup>
     if council.candidates.all(it => it.is_sitting()) {
       <p class="empty">"Every candidate has a seat."</p>

@@ -40,8 +40,8 @@ pub view DraftElection(election: Overview) {
       "Open voting"
     </button>
   </ElectionHeader>
-  <div class="columns top">
-    <section class="wide card stack">
+  <div class="with-aside">
+    <section class="card stack">
       <h2>"Candidates"</h2>
       if election.council.candidates.is_empty() {
         <p class="empty">"Nobody is listed yet. Only secretaries see this until voting opens."</p>

@@ -22,9 +22,7 @@ pub view CandidatesByEmployer(council: Council) {
     <h2>"Employers"</h2>
     <ul class="list employers">
       for employer in listed_in(council) key employer.match_key {
-        running = council.candidates.count(candidate => {
-          candidate.works_for(employer.match_key) and candidate.status is not :withdrawn
-        })
+        running = council.candidates.count(it => it.works_for(employer.match_key))
         <li>
           <div>{employer.name} <small>{running.with_noun("candidate", "candidates")}</small></div>
           if running > council.cap {

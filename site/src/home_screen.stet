@@ -42,24 +42,35 @@ view Home() at "/" in Shell {
 
 view ElectionCard(election: Overview, may_vote: Bool) {
   <article class="card stack election">
-    <hgroup>
-      <div class="row">
-        <h2><a href="/elections/{election.id}">{election.title}</a></h2>
-        <PhaseBadge phase={election.phase}/>
-      </div>
-      <p>{terms(election.council)}</p>
-    </hgroup>
-    if election.phase is :open or election.phase is :uncounted { <PollFacts election={election}/> }
-    if election.phase is :counted { <SeatList election={election}/> }
-    if election.phase is :open and may_vote {
-      <div class="row">
-        if election.has_voted {
-          <a class="button" href="/elections/{election.id}">"Review your ballot"</a>
-          <span class="status success">"You've voted"</span>
-        } else {
-          <a class="button primary" href="/elections/{election.id}">"Vote now"</a>
-        }
-      </div>
+    <div class="row">
+      <hgroup>
+        <div class="row">
+          <h2><a href="/elections/{election.id}">{election.title}</a></h2>
+          <PhaseBadge phase={election.phase}/>
+        </div>
+        <p>{terms(election.council)}</p>
+      </hgroup>
+      <div class="row end"><NextStep election={election} may_vote={may_vote}/></div>
+    </div>
+    match election.phase {
+      :draft => {}
+      :open | :uncounted => <PollFacts election={election}/>
+      :counted => <SeatList council={election.council}/>
     }
   </article>
+}
+
+view NextStep(election: Overview, may_vote: Bool) {
+  live address: Href = "/elections/{election.id}"
+
+  match election.phase {
+    :draft => <a class="button" href={@address}>"Continue"</a>
+    :open if election.has_voted => {
+      <span class="status success">"You've voted"</span>
+      if may_vote { <a class="button" href={@address}>"Review your ballot"</a> }
+    }
+    :open if may_vote => <a class="button primary" href={@address}>"Vote now"</a>
+    :open | :uncounted => <a class="button" href="{@address}/candidates">"See the candidates"</a>
+    :counted => <a class="button" href="{@address}/rounds">"Read the rounds"</a>
+  }
 }

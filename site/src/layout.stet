@@ -21,8 +21,8 @@ pub view Layout(children: view()) {
   if Server.session_ended { <title>"Sign in again"</title> }
 }
 
-// Goes around the screens that a visitor can open.
-pub view Lobby(children: view()) in Layout {
+// The frame of a screen that a visitor can open.
+pub view Lobby(children: view()) {
   <main class="flow narrow lobby">
     <Brand/>
     children()
@@ -48,7 +48,9 @@ pub view Shell(children: view()) in Layout {
             <Icon name={icons.users}/>"People"
           </a>
         }
-        <a href="/rules"><Icon name={icons.book_open}/>"How it works"</a>
+        <a href="/rules" aria-current={if @section == "rules" { "page" }}>
+          <Icon name={icons.book_open}/>"How it works"
+        </a>
       </nav>
       <div class="row">
         <a class="account" href="/account" aria-label="Your account">

@@ -63,12 +63,12 @@ fn warning(election: Overview) -> Text {
 }
 
 pub view PollFacts(election: Overview) {
-  <p class="row facts">
+  <div class="row facts">
     <span><Icon name={icons.clock}/>{closing_time(election)}</span>
     <span>
       <Icon name={icons.inbox}/>"{election.ballots_cast.with_noun("ballot", "ballots")} cast"
     </span>
-  </p>
+  </div>
 }
 
 fn closing_time(election: Overview) -> Text {

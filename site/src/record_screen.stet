@@ -13,11 +13,11 @@ view RecordScreen(id: Text) at "/elections/{id}/record" in Shell {
   live voters = await Server.record.voters(id)
 
   <ElectionHeader election={@election}/>
-  <div class="columns top">
-    <section class="wide card stack">
+  <div class="with-aside">
+    <section class="card stack">
       <hgroup>
         <h2>"Record"</h2>
-        <p>"Everything that a secretary has done since voting opened. It can't be edited."</p>
+        <p>"What has happened in this election since voting opened. Nobody can edit it."</p>
       </hgroup>
       <ol class="timeline">
         for i, entry in reverse @entries key i { <EntryItem election={@election} entry={entry}/> }

@@ -1,5 +1,6 @@
 // One round of a count, as a bar for each candidate.
 import ../../share/council { Council, Count }
+import ../../share/runoff { Round }
 import ./explain
 
 // Those who lasted longest come first, so each candidate keeps their row from round to round.
@@ -10,13 +11,14 @@ pub fn finishing_order(count: Count) -> List<Int> {
   })
 }
 
-// `index` counts the rounds from 0. A full bar is all of the ballots that were cast.
+// `index` counts the rounds from 0.
 pub view RoundChart(council: Council, count: Count, index: Size, ballots_cast: Int) {
   live round = count.rounds[index]
   live previous = count.rounds[max(index, 1) - 1]
-  live needed = @round.counted() / 2 + 1
+  live needed = majority(@round)
+  live scale = full_scale(count)
 
-  <ul class="bars" style.--majority="{share(@needed, ballots_cast)}%">
+  <ul class="bars" style.--majority="{share(@needed, @scale)}%">
     for number in finishing_order(count) {
       name = explain.name_of(council, number)
       if @round.votes.get(number) is some(votes) {
@@ -28,7 +30,7 @@ pub view RoundChart(council: Council, count: Count, index: Size, ballots_cast: I
             label={name}
             votes={votes}
             earlier={explain.votes_for(@previous, number)}
-            total={ballots_cast}
+            scale={@scale}
           />
         </li>
       } else {
@@ -43,31 +45,38 @@ pub view RoundChart(council: Council, count: Count, index: Size, ballots_cast: I
         label="No choices left"
         votes={@round.exhausted}
         earlier={@previous.exhausted}
-        total={ballots_cast}
+        scale={@scale}
       />
     </li>
   </ul>
-  <p class="row sums">
+  <div class="row sums">
     <span class="sum">
       "{@round.counted()} counted + {@round.exhausted} with no choices left = {ballots_cast} cast"
     </span>
     if @round.counted() > 0 { <span class="needed end">"{@needed} needed to win"</span> }
-  </p>
+  </div>
 }
 
 // What has been gained since the round before is drawn in a lighter color.
-view Bar(label: Str, votes: Int, earlier: Int, total: Int) {
+view Bar(label: Str, votes: Int, earlier: Int, scale: Int) {
   <span>{label}</span>
-  <span class="track" aria-hidden="true">
-    <i class="kept" style.width="{share(earlier, total)}%"></i>
-    <i class="gained" style.width="{share(votes - earlier, total)}%"></i>
-  </span>
   <span class="figure">
     <strong>"{votes}"</strong>
     if votes > earlier { <small>"+{votes - earlier}"</small> }
   </span>
+  <span class="track" aria-hidden="true">
+    <i class="kept" style.width="{share(earlier, scale)}%"></i>
+    <i class="gained" style.width="{share(votes - earlier, scale)}%"></i>
+  </span>
 }
 
-fn share(part: Int, whole: Int) -> F64 {
-  if whole == 0 { 0.0 } else { 100.0 * F64(part) / F64(whole) }
+fn majority(round: Round) -> Int { round.counted() / 2 + 1 }
+
+// A full bar is the largest figure in any round, so that the rounds can be compared.
+fn full_scale(count: Count) -> Int {
+  figures =
+    count.rounds.flat_map(round => round.votes.values() + [round.exhausted, majority(round)])
+  figures.max() else panic("a count has a round")
 }
+
+fn share(part: Int, whole: Int) -> F64 { 100.0 * F64(part) / F64(whole) }

@@ -11,9 +11,9 @@ data Line { id: Text, label: Text, figures: List<Int> }
 Line is fields.Fields
 
 pub view RoundTable(council: Council, count: Count) {
-  live columns = [data_table.column("label", "Candidate", sortable: false)]
+  live columns = [data_table.column("label", "Candidate", sortable: false, width: 180)]
     + List.filled_by(count.rounds.size, index => {
-      data_table.column("{index}", "Round {index + 1}", numeric: true, has_data: false)
+      data_table.column("{index}", "Round {index + 1}", width: 80, numeric: true, has_data: false)
     })
 
   live table = data_table.table(lines(council, count), line => line.id, @columns, is_paged: false)

@@ -126,12 +126,13 @@ view CountDetail(election: Overview, count: Count, my_ranking: Ranking) {
 
 view Skipped(council: Council, count: Count) {
   if count.skipped.size > 0 {
-    <ul class="row tight skipped" aria-label="Skipped in this count">
+    <div class="row tight skipped">
+      <span class="muted">"Skipped"</span>
       for number, reason in count.skipped {
-        <li class="badge" class.warning={reason is :at_cap(_)}>
+        <span class="badge" class.warning={reason is :at_cap(_)}>
           "{explain.name_of(council, number)}: {explain.skip(reason)}"
-        </li>
+        </span>
       }
-    </ul>
+    </div>
   }
 }

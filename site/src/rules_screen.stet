@@ -1,9 +1,13 @@
-// How the count works. It needs no account.
-import ./layout { Lobby }
+// How the count works. Visitors read the same steps beside the sign-in form.
+import ./layout { Shell }
 
-view RulesScreen() at "/rules" in Lobby {
+view RulesScreen() at "/rules" in Shell {
   <title>"How the count works"</title>
   <h1>"How the count works"</h1>
+  <Steps/>
+}
+
+pub view Steps() {
   <ol class="steps">
     <Step title="Members rank the candidates">
       "Each member has one ballot, and ranks as many candidates as they like. They can change it until voting closes."
@@ -24,7 +28,6 @@ view RulesScreen() at "/rules" in Lobby {
       "When a member resigns, the original ballots are counted again for that seat. The other members keep theirs, and the cap still applies. If no ballot ranks anyone who can take the seat, it stays empty."
     </Step>
   </ol>
-  <a class="button" href="/">"Go to the elections"</a>
 }
 
 view Step(title: Str, children: view()) {
