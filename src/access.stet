@@ -52,7 +52,7 @@ pub fn draft(db: State, _: Staff, id: Str) -> Election {
 }
 
 // An election that's past being a draft, for a secretary to add to its record.
-pub fn opened(db: State, _: Staff, id: Str) -> Election {
+pub fn published(db: State, _: Staff, id: Str) -> Election {
   found = db.elections.get(id) else fail no_such_election()
   if found.stage is :draft { fail calls.invalid("Voting hasn't opened yet.") }
   found

@@ -20,7 +20,15 @@ pub const slate: [(Str, Str)] = [
 
 // Sam is the secretary.
 pub fn drafted(seats: SeatCount = 2, cap: SeatCount = 1, listed: [(Str, Str)] = slate) -> Scene {
-  (secretary, _) = invited("sam", :secretary)
+  new_draft(invited("sam", :secretary).0, seats, cap, listed)
+}
+
+pub fn new_draft(
+  secretary: TestClient,
+  seats: SeatCount = 2,
+  cap: SeatCount = 1,
+  listed: [(Str, Str)] = slate,
+) -> Scene {
   id = secretary.send(Server.elections.create(Details { title: "Council 2027", seats, cap }))
   for (name, employer) in listed {
     secretary.send(Server.candidates.add(id, Nominee { name, employer }))
@@ -56,6 +64,10 @@ pub fn Scene.ranking(self, names: [Str]) -> Ranking {
 pub fn Scene.vote(self, member: TestClient, names: [Str]) {
   seen = Seen.of(member.send(Server.ballots.mine(@id)))
   member.send(Server.ballots.cast(@id, seen, @ranking(names)))
+}
+
+pub fn Scene.take_back(self, member: TestClient) {
+  member.send(Server.ballots.take_back(@id, Seen.of(member.send(Server.ballots.mine(@id)))))
 }
 
 pub fn Scene.ballots_cast(self) -> Int { @secretary.send(Server.elections.one(@id)).ballots_cast }

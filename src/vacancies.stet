@@ -17,7 +17,7 @@ export mutation resign(
   id: Text,
   seen: Seen<Candidate>,
 ) -> Text? {
-  var election = access.opened(db, staff, id)
+  var election = access.published(db, staff, id)
   number = candidates.find(election.council.candidates, seen.value.id)
   member = election.council.candidates[number]
   :sitting(seat) = member.status else fail calls.invalid("{member.name} doesn't hold a seat.")
@@ -37,7 +37,7 @@ export mutation withdraw(
   id: Text,
   seen: Seen<Candidate>,
 ) {
-  var election = access.opened(db, staff, id)
+  var election = access.published(db, staff, id)
   number = candidates.find(election.council.candidates, seen.value.id)
   candidate = election.council.candidates[number]
   match candidate.status {
@@ -60,7 +60,7 @@ export mutation change_employer(
   candidate_id: Text,
   change: Edit<EmployerName>,
 ) -> EmployerName {
-  var election = access.opened(db, staff, id)
+  var election = access.published(db, staff, id)
   number = candidates.find(election.council.candidates, candidate_id)
   former = copy election.council.candidates[number].employer
   employer = spelling.employer_named(change.over(former?.name else ""))

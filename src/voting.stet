@@ -42,7 +42,7 @@ export mutation move_deadline(
   id: Text,
   change: Edit<Moment?>,
 ) -> Moment? {
-  var election = access.opened(db, staff, id)
+  var election = access.published(db, staff, id)
   if not election.takes_ballots(tx.now) {
     fail calls.invalid("Voting has closed, and can't be opened again.")
   }
@@ -58,7 +58,7 @@ export mutation move_deadline(
 
 // Closes the vote, unless its deadline already has, and fills the seats.
 export mutation close(staff: Staff, edit db: State, edit tx: Tx, id: Text) {
-  var election = access.opened(db, staff, id)
+  var election = access.published(db, staff, id)
   if election.stage is :counted { fail calls.invalid("The ballots have already been counted.") }
 
   // The ballots can't be read until the election is saved as closed.

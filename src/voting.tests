@@ -6,7 +6,7 @@ import ./account { joined }
 import ./elections { Details }
 import ./main { play }
 import ./people { invited }
-import ./scene { Scene, drafted, member, opened, slate, voted }
+import ./scene { drafted, member, new_draft, opened, voted }
 import ./candidates
 import ./ballots
 
@@ -172,12 +172,7 @@ test "one election's ballots aren't counted in another" {
   play(() => {
     (first, ann) = (opened(), member("ann"))
     first.vote(ann, ["Dev"])
-    id = first.secretary.send(Server.elections.create(Details { title: "2028", seats: 1, cap: 1 }))
-    for (name, _) in slate {
-      first.secretary.send(Server.candidates.add(id, Nominee { name }))
-    }
-
-    second = Scene { ..first, id }
+    second = new_draft(first.secretary, seats: 1)
     second.open()
     second.close()
     expect second.ballots_cast() == 0 and second.holders() == ["empty"]
