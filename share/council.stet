@@ -46,6 +46,10 @@ pub fn Council.has_empty_seat(self) -> Bool {
 }
 
 pub fn Council.seats_held(self, match_key: Str) -> Int {
+  // The count and the rule about the cap both call this, so only this claim would notice a slip.
+  claim result
+    == @candidates.count(it => it.status is :sitting(_) and it.employer?.match_key == match_key)
+
   @candidates.count(candidate => candidate.is_sitting() and candidate.works_for(match_key))
 }
 
@@ -72,7 +76,7 @@ pub fn Council.fill_empty_seats(edit self, ballots: [Ranking]) -> List<Count> {
   claim only_seats_people(old self, self)
   claim if (old self).is_within_cap() { @is_within_cap() }
   claim if (old self).has_one_to_a_seat() { @has_one_to_a_seat() }
-  claim every count in result { count.adds_up_to(ballots.size) }
+  claim every count in result { count.accounts_for(ballots.size) }
 
   // Whoever is seated has won a count for that seat.
   claim every number, member in @candidates {
@@ -103,7 +107,11 @@ fn Council.is_taken(self, seat: Int) -> Bool {
 }
 
 fn Council.count_for(self, seat: Int, ballots: [Ranking]) -> Count {
-  claim result.seat == seat and result.adds_up_to(ballots.size)
+  claim result.seat == seat and result.accounts_for(ballots.size)
+  claim every number, candidate in @candidates {
+    result.rounds[0].votes.has(number) == @may_be_seated(candidate)
+  }
+
   claim if result.winner() is some(winner) {
     0 <= winner < @candidates.size and @may_be_seated(@candidates[winner])
   } else {
@@ -129,8 +137,8 @@ fn Council.count_for(self, seat: Int, ballots: [Ranking]) -> Count {
 
 // ## What has to stay true
 
-pub fn Count.adds_up_to(self, ballots_cast: Int) -> Bool {
-  @rounds.all(round => round.counted() + round.exhausted == ballots_cast)
+spec fn Count.accounts_for(self, ballots_cast: Int) -> Bool {
+  every round in @rounds { round.votes.values().sum() + round.exhausted == ballots_cast }
 }
 
 pub fn Council.is_within_cap(self) -> Bool {

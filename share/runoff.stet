@@ -25,7 +25,7 @@ pub fn top_choice(ranking: [Int], running: Set<Int>) -> Int? {
 // Counts the ballots, dropping one candidate in each round, until somebody wins.
 pub fn run(ballots: [Ranking], candidates: [Int]) -> List<Round> {
   claim terminates
-  claim every round in result { round.counted() + round.exhausted == ballots.size }
+  claim every round in result { round.votes.values().sum() + round.exhausted == ballots.size }
   claim every round in result { has_true_figures(round.votes, ballots) }
   claim every round in result { is_fair(round.outcome, round.votes) }
   claim result.size > 0 and result[result.size - 1].outcome is not :dropped(_, _)
@@ -43,7 +43,7 @@ pub fn run(ballots: [Ranking], candidates: [Int]) -> List<Round> {
   loop {
     decreases running.size
     invariant every candidate in running { candidates.has(candidate) }
-    invariant every round in rounds { round.counted() + round.exhausted == ballots.size }
+    invariant every round in rounds { round.votes.values().sum() + round.exhausted == ballots.size }
     invariant every i in 1..rounds.size { follows(rounds[i - 1], rounds[i].votes) }
     invariant if rounds.last() is some(previous) {
       previous.outcome is :dropped(gone, _)

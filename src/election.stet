@@ -37,11 +37,22 @@ pub fn Election.add_to_record(edit self, tx: Tx, event: Event, counts: List<Coun
   @record.push(Entry { at: tx.now, secretary_id: tx.user_id, event, counts })
 }
 
-// Nothing is counted before the vote has closed, and each round since accounts for every ballot.
-pub fn Election.counts_add_up_to(self, ballots_cast: Int) -> Bool {
-  @record.all(entry => {
-    entry.counts.all(count => @stage is :counted and count.adds_up_to(ballots_cast))
-  })
+// ## What's always true of an election
+
+pub fn Election.waits_for_the_close(self) -> Bool {
+  @stage is :counted
+    or (@record.all(entry => entry.counts.is_empty())
+      and not @council.candidates.any(candidate => candidate.is_sitting()))
+}
+
+pub fn Election.adds_up_to(self, ballots_cast: Int) -> Bool {
+  for entry in @record {
+    for count in entry.counts {
+      if count.rounds.any(it => it.counted() + it.exhausted != ballots_cast) { return false }
+    }
+  }
+
+  true
 }
 
 // ## How an election may change once it has opened

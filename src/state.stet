@@ -2,7 +2,7 @@
 // synced to a log on disk before the reply is sent.
 import server/members
 import server/private_rows { Private }
-import server/saved_state
+import server/saved_state { Tx }
 import server/store
 import ../share/runoff { Ranking }
 import ./election { Election }
@@ -43,73 +43,97 @@ pub State is saved_state.Stored {
   staff_role = Role.secretary.rank()  // The lowest rank for an export that takes `Staff`.
 
   // This runs after every change, whichever mutation, job or sign-up made it. If a rule is broken,
-  // nothing is saved.
-  fn rules(before: State, after: State, edit tx: saved_state.Tx) {
+  // nothing is saved. Each `proved require` also shows that no mutation breaks its rule.
+  fn rules(before: State, after: State, edit tx: Tx) {
     State { names, elections, ballots } = after
+    is_secretary = tx.role >= Role.secretary.rank()
 
     only_own_name = names.all_changes(before.names, (member_id, _, _) => member_id == tx.user_id)
-    tx.guard_rule(
-      "only a secretary can set someone else's name",
-      only_own_name or tx.role >= Role.secretary.rank(),
-    )
+    tx.guard_rule("only a secretary can set someone else's name", only_own_name or is_secretary)
 
-    by_secretary =
-      elections.all_changes(before.elections, (_, _, _) => { tx.role >= Role.secretary.rank() })
-    tx.guard_rule("only a secretary changes an election", by_secretary)
+    by_secretary = elections.all_changes(before.elections, (_, _, _) => is_secretary)
+    kept_by_secretary = tx.keeps_rule("only a secretary changes an election", by_secretary)
+    proved require kept_by_secretary
 
-    stays_closed = all_opened(before, after, (was, now) => election.stays_closed(was, now, tx.now))
-    tx.guard_rule("voting never reopens", stays_closed)
+    closed = all_opened(before, after, (was, now) => election.stays_closed(was, now, tx.now))
+    kept_closed = tx.keeps_rule("voting never reopens", closed)
+    proved require kept_closed
 
-    keeps_terms = all_opened(before, after, election.keeps_terms)
-    tx.guard_rule("the seats, the cap, the candidates and the lot are fixed", keeps_terms)
+    terms = all_opened(before, after, election.keeps_terms)
+    kept_terms = tx.keeps_rule("the seats, the cap, the candidates and the lot are fixed", terms)
+    proved require kept_terms
 
-    keeps_record = all_opened(before, after, election.keeps_record)
-    tx.guard_rule("the record is never rewritten", keeps_record)
+    record = all_opened(before, after, election.keeps_record)
+    kept_record = tx.keeps_rule("the record is never rewritten", record)
+    proved require kept_record
 
-    keeps_members = all_opened(before, after, election.keeps_members)
-    tx.guard_rule("a recount never unseats a member, or brings one back", keeps_members)
+    sitting = all_opened(before, after, election.keeps_members)
+    kept_sitting = tx.keeps_rule("a recount never unseats a member, or brings one back", sitting)
+    proved require kept_sitting
 
-    only_winners = all_opened(before, after, election.seats_only_winners)
-    tx.guard_rule("nobody takes a seat without winning a count for it", only_winners)
+    winners = all_opened(before, after, election.seats_only_winners)
+    kept_winners = tx.keeps_rule("nobody takes a seat without winning a count for it", winners)
+    proved require kept_winners
 
-    own_ballot = ballots.all_changes(before.ballots, ((_, member_id), _, ballot) => {
+    own = ballots.all_changes(before.ballots, ((_, member_id), _, ballot) => {
       member_id == tx.user_id
         and tx.role >= Role.member.rank()
         and (ballot is none or ballot?.owner == member_id)
     })
 
-    tx.guard_rule("each member has one ballot, which only they can change", own_ballot)
+    kept_own = tx.keeps_rule("each member has one ballot, which only they can change", own)
+    proved require kept_own
 
     in_time = ballots.all_changes(before.ballots, ((election_id, _), _, _) => {
       before.takes_ballots(election_id, tx.now) and after.takes_ballots(election_id, tx.now)
     })
 
-    tx.guard_rule("ballots only change while voting is open", in_time)
+    kept_in_time = tx.keeps_rule("ballots only change while voting is open", in_time)
+    proved require kept_in_time
+
+    // No mutation breaks the cap, shares a seat or counts early.
+    if not tx.skips_proof {
+      proved require if before.is_valid() { after.is_valid() }
+    }
   }
 
   // These run after every change too, and a release tests them on the rows that it starts with.
   fn invariants(before: State, after: State, edit checks: saved_state.Checks) {
-    State { elections, ballots, .. } = after
-
-    within_cap = elections.all_changes(before.elections, (_, _, row) => {
-      row is not some(saved) or saved.council.is_within_cap()
-    })
-
+    within_cap = all_saved(before, after, (_, saved) => saved.council.is_within_cap())
     checks.guard_rule("no employer holds more seats than the cap", within_cap)
 
-    one_to_a_seat = elections.all_changes(before.elections, (_, _, row) => {
-      row is not some(saved) or saved.council.has_one_to_a_seat()
-    })
-
+    one_to_a_seat = all_saved(before, after, (_, saved) => saved.council.has_one_to_a_seat())
     checks.guard_rule("each member has one of the seats to themselves", one_to_a_seat)
 
-    // The ballots can't break this later, since they're fixed before anything is counted.
-    adds_up = elections.all_changes(before.elections, (id, _, row) => {
-      row is not some(saved) or saved.counts_add_up_to(ballots.count_under(id))
-    })
+    waits = all_saved(before, after, (_, saved) => saved.waits_for_the_close())
+    checks.guard_rule("nothing is counted before the close", waits)
 
+    // A count is proved to add up to the ballots that it's given. This checks that it was given all
+    // of them. They can't change afterward, so only a change to the election has to be tested.
+    adds_up =
+      all_saved(before, after, (id, saved) => saved.adds_up_to(after.ballots.count_under(id)))
     checks.guard_rule("every round adds up to the ballots cast", adds_up)
   }
+}
+
+// The first three invariants, for every election at once.
+spec fn State.is_valid(self) -> Bool {
+  every id: Text {
+    if @elections.row(id) is some(saved) {
+      saved.council.is_within_cap()
+        and saved.council.has_one_to_a_seat()
+        and saved.waits_for_the_close()
+    }
+  }
+}
+
+pub proof fn new_state_is_valid() { claim State {}.is_valid() }
+
+// Tests each election that a change has added or edited.
+fn all_saved(before: State, after: State, rule: fn(Text, Election) -> Bool) -> Bool {
+  after.elections.all_changes(before.elections, (id, _, row) => {
+    row is not some(saved) or rule(id, saved)
+  })
 }
 
 fn State.takes_ballots(self, election_id: Str, now: Moment) -> Bool {

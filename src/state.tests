@@ -160,5 +160,8 @@ test "every round adds up to the ballots cast, and none comes before the close" 
   expect broken_by(closed, it => add_count(edit it, exhausted: 1)) == ""
   expect broken_by(closed, it => add_count(edit it, exhausted: 0)) == rule
   expect broken_by(closed, it => add_count(edit it, exhausted: 2)) == rule
-  expect broken_by(open, it => add_count(edit it, exhausted: 1)) == rule
+  expect broken_by(open, it => add_count(edit it, exhausted: 1))
+    == "nothing is counted before the close"
+  expect broken_by(sample(:draft), it => it.council.candidates[0].status = :sitting(1))
+    == "nothing is counted before the close"
 }
