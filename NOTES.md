@@ -39,7 +39,7 @@ Each role can also do what those above it can.
 - A candidate with no employer is independent, and the cap doesn't apply to them.
 - A ballot ranks one or more candidates, each once. It never counts for someone whom it doesn't rank.
 - Whoever is a member while voting is open may vote. A ballot still counts if its member later loses their vote or is disabled.
-- A deadline is optional, and can be moved until it passes. Voting closes when it passes, and the secretary then starts the count. The secretary may also close the vote early.
+- A deadline is optional, is at most a year away, and can be moved until it passes. Voting closes when it passes, and the secretary then starts the count. The secretary may also close the vote early.
 - Each seat's count starts afresh from all the ballots. A candidate wins with more than half of the ballots that still have a choice.
 - One candidate is dropped in each round, even if several have no votes. Being dropped for one seat doesn't rule them out for the next.
 - A resignation is recounted at once, and can't be undone. Two resignations are recounted in the order that they're recorded.

@@ -44,6 +44,9 @@ test "a secretary lists candidates, and sees which of them share a cap" with tes
       "Independent 1 candidate No cap",
     ]
 
+    add_candidate(tab, "Eva", "x".repeat(101))
+    expect tab.has_text(css("form"), "Keep the employer to 100 characters.")
+
     tab.click("Edit Ben")
     tab.type(css("dialog [role=combobox]"), "bi")
     tab.click(css("[role=option]", text: "Birch"))

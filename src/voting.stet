@@ -70,7 +70,9 @@ export mutation close(staff: Staff, edit db: State, edit tx: Tx, id: Text) {
 }
 
 fn check_deadline(deadline: Moment?, now: Moment) {
-  if deadline is some(moment) and moment <= now {
-    fail calls.invalid("That time has already passed.")
-  }
+  moment = deadline else return
+  if moment <= now { fail calls.invalid("That time has already passed.") }
+
+  // A mistyped year would stay on the record for good.
+  if moment > now + 24h * 366 { fail calls.invalid("Choose a deadline within a year.") }
 }

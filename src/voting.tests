@@ -20,6 +20,9 @@ test "a secretary opens the vote with a deadline, and then moves it" with test_t
     tab.type("Deadline", "2027-02-01T12:00")
     tab.click("Open the vote")
     expect tab.is_visible("That time has already passed.")
+    tab.type("Deadline", "2072-03-15T12:00")
+    tab.click("Open the vote")
+    expect tab.is_visible("Choose a deadline within a year.")
     tab.type("Deadline", "2027-03-15T12:00")
     tab.click("Open the vote")
     expect tab.is_visible("Voting is open") and tab.is_visible("Closes Mar 15, 2027, 12:00 PM")
