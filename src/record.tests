@@ -3,7 +3,7 @@ import test_tabs { BrowserTab, css, open_tab }
 import server/scenarios
 import ./account { joined }
 import ./main { play }
-import ./scene { counted, member, opened, voted }
+import ./scene { counted, drafted, member, opened, voted }
 import ./elections
 import ./voting
 
@@ -68,6 +68,7 @@ test "a member sees who was skipped, and follows their own ballot" with test_tab
     expect story(tab) == ["Cleo wins, with 5 of 8 counted ballots."]
     tab.click("Follow my ballot")
     expect story(tab)[1] == "In this round, your ballot counts for Cleo, your 3rd choice."
+    expect story(tab)[2] == "You ranked Ada, then Ben, then Cleo."
 
     spent = members[3].open_tab("{scene.address()}/rounds?count=2")
     spent.click("Follow my ballot")
@@ -92,7 +93,23 @@ test "each recount is listed after the first count, which stays as it was" with 
   })
 }
 
-test "a tie is explained" with test_tabs {
+test "a tie that an earlier round settles is explained" with test_tabs {
+  play(() => {
+    scene = drafted(seats: 1, listed: [("Ada", ""), ("Ben", ""), ("Cleo", "")])
+    scene.open()
+    papers: List<List<Str>> = [["Ada"], ["Ada"], ["Ada"], ["Ben"], ["Ben"], ["Cleo", "Ben"]]
+    for index, names in papers { scene.vote(member("voter{index}"), names) }
+    scene.close()
+    tab = scene.secretary.open_tab("{scene.address()}/rounds")
+    tab.click("Round 2")
+    expect story(tab)[1].ends_with("Going back to round 1, Ben was behind, and is dropped.")
+    expect tab.texts(css(".bars .loser")) == ["Ben 3 +1"]
+    tab.click("Round 3")
+    expect tab.texts(css(".bars .winner")) == ["Ada 3"]
+  })
+}
+
+test "a tie that the lot settles is explained" with test_tabs {
   play(() => {
     scene = counted()
     scene.resign("Cleo")

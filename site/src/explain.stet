@@ -62,6 +62,10 @@ pub fn transfer(council: Council, previous: Round, round: Round) -> Text {
   "{name_of(council, loser)}'s ballots were passed on: {locale.list(parts)}."
 }
 
+pub fn own_ranking(council: Council, ranking: Ranking) -> Text {
+  "You ranked {ranking.map(number => name_of(council, number)).join(", then ")}."
+}
+
 pub fn own_ballot(council: Council, round: Round, ranking: Ranking) -> Text {
   choice = runoff.top_choice(ranking, Set.of(round.votes.keys()))
     else return "In this round, your ballot has no choices left."

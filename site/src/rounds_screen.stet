@@ -106,6 +106,7 @@ view CountDetail(election: Overview, count: Count, my_ranking: Ranking) {
           <p><strong>{explain.outcome(@council, round)}</strong></p>
           if @is_following and not my_ranking.is_empty() {
             <p class="primary">{explain.own_ballot(@council, round, my_ranking)}</p>
+            <p class="muted">{explain.own_ranking(@council, my_ranking)}</p>
           }
         </div>
       </tabs.Panel>
