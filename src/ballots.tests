@@ -98,6 +98,7 @@ test "a member ranks candidates, reorders them and casts their ballot" with test
     expect tab.is_disabled("Cast ballot") and tab.is_visible("0 ballots cast")
     for name in ["Cleo", "Ada", "Eva", "Dev"] { tab.click("Rank {name}") }
     tab.click("Remove Ada")
+    expect tab.texts(css(".candidates button")) == ["Rank 4th", "Rank 4th"]
     tab.press_in("Move Dev", "space")
     tab.press("arrowup")
     tab.press("space")

@@ -48,6 +48,8 @@ test "someone who joins has no vote until a secretary gives them one" with scena
     expect ann.send(Server.people.set_role(id_of(signed_in("admin"), "ann"), :member)) fails e
       and e.kind is :forbidden
 
+    // Someone who is only invited can't vote yet.
+    signed_in("admin").send(Server.people.invite("bo", "bo@example.com", :member))
     office.reload()
     expect office.is_visible("2 people can vote. 1 observer can't.")
     office.click("Give ann@example.com a vote")

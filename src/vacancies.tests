@@ -123,6 +123,8 @@ test "a secretary records resignations until a seat stays empty" with test_tabs 
     expect tab.has_text(css(".bench li", showing: "Ada"), "Resigned")
     expect tab.texts(css(".seat a")) == ["Won in a recount", "Won in round 1"]
     expect tab.attribute("Won in a recount", "href") == "{scene.address()}/rounds?count=3"
+    expect tab.attribute("Won in round 1", "href") == "{scene.address()}/rounds?count=2"
+    expect not tab.has_text(css("main"), "A seat stays empty")
 
     scene.withdraw("Dev")
     scene.withdraw("Eva")
@@ -131,6 +133,7 @@ test "a secretary records resignations until a seat stays empty" with test_tabs 
     tab.click("Record and recount")
     expect tab.is_visible("Seat 1 stays empty.")
     expect tab.texts(css(".seat strong")) == ["Empty", "Cleo"]
+    expect tab.has_text(css("main"), "A seat stays empty")
     tab.click("See why")
     expect tab.is_visible("No candidate can take this seat, so it stays empty.")
   })
@@ -156,6 +159,7 @@ test "a secretary records a withdrawal and a new job, and is told about the cap"
     tab.click("Candidates")
     expect tab.texts(css(".candidates .who strong"))
       == scene.council().candidates.map(it => copy it.name)
+    expect tab.texts(css(".lot")) == ["1", "2", "3", "4", "5"]
     tab.click("Update Dev")
     tab.click("Record withdrawal")
     tab.click("Record it")
@@ -178,5 +182,16 @@ test "a member isn't offered the secretary's buttons" with test_tabs {
     expect tab.is_visible("Ada") and not tab.is_visible("Update Ada")
     tab.click("Candidates")
     expect tab.is_visible("Ada") and not tab.is_visible("Update Ada")
+  })
+}
+
+test "an independent's seat is shown apart from the employers' seats" with test_tabs {
+  play(() => {
+    scene = counted()
+    scene.withdraw("Eva")
+    scene.resign("Cleo")
+    tab = scene.secretary.open_tab(scene.address())
+    expect tab.texts(css(".employers li"))[1..]
+      == ["Birch 0 of 1 allowed", "Cedar 0 of 1 allowed", "Independent 1 seat No cap"]
   })
 }

@@ -181,3 +181,16 @@ test "one election's ballots aren't counted in another" {
     expect second.ballots_cast() == 0 and second.holders() == ["empty"]
   })
 }
+
+test "a secretary is warned of too few candidates, and of closing early" with test_tabs {
+  play(() => {
+    scene = drafted(seats: 6)
+    tab = scene.secretary.open_tab(scene.address())
+    tab.click("Open voting")
+    expect tab.is_visible("There are fewer candidates than seats, so some will stay empty.")
+    tab.type("Deadline", "2027-03-15T12:00")
+    tab.click("Open the vote")
+    tab.click("Close voting")
+    expect tab.has_text(css("dialog"), "Members were told that they have until Mar 15, 2027")
+  })
+}
