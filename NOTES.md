@@ -38,6 +38,7 @@ Each role can also do what those above it can.
 - Names of candidates and employers match whatever their capitals and spacing. "Acme" and "Acme Inc" are different employers.
 - A candidate with no employer is independent, and the cap doesn't apply to them.
 - A ballot ranks one or more candidates, each once. It never counts for someone whom it doesn't rank.
+- Everyone who can see an election sees how many ballots have been cast, even while voting is open.
 - Whoever is a member while voting is open may vote. A ballot still counts if its member later loses their vote or is disabled.
 - A deadline is optional, is at most a year away, and can be moved until it passes. Voting closes when it passes, and the secretary then starts the count. The secretary may also close the vote early.
 - Each seat's count starts afresh from all the ballots. A candidate wins with more than half of the ballots that still have a choice.
@@ -45,3 +46,4 @@ Each role can also do what those above it can.
 - A resignation is recounted at once, and can't be undone. Two resignations are recounted in the order that they're recorded.
 - Empty seats are counted again after each resignation and each change of employer, lowest number first.
 - A candidate who holds no seat may withdraw, during the vote or after it. Ballots that rank them pass to their next choice.
+- Anyone can change the name that they go by. The record and the list of voters show their current one.
