@@ -56,7 +56,9 @@ test "a member can't move to an employer that's at the cap until someone resigns
     scene = counted()
     expect scene.hire("Cleo", "acme") fails e and e.message.starts_with("That would put acme over")
     expect scene.candidate("Cleo").employer?.name == "Birch"
-    scene.withdraw("Ben")
+
+    // With these two gone, Dev takes Ada's seat whatever the lot was, and Acme has none.
+    for name in ["Ben", "Eva"] { scene.withdraw(name) }
     scene.resign("Ada")
     scene.hire("Cleo", "Acme")
     expect scene.holders() == ["Dev", "Cleo"]
