@@ -16,6 +16,7 @@ Open http://127.0.0.1:8081 and sign in as that admin. Under People, invite the m
 For any ballots and candidates (share/runoff.stet and share/council.stet):
 - In every round, the counted ballots and those with no choices left add up to the ballots that the count was given. Each ballot counts for its highest choice who is still running.
 - It takes more than half of the counted ballots to win. Until someone has that, one candidate with the fewest votes is dropped in each round.
+- A tie for last place goes against whoever was behind in the latest round that tells them apart, and then against whoever was drawn last. The reason that's given for each drop is the true one.
 - A count skips just those who are seated, have stepped down, or work for an employer that's at the cap. A seat stays empty only if no ballot ranks anyone else.
 
 For every mutation, including any that's added later (src/state.stet). These are checked again on each save:
@@ -28,8 +29,7 @@ The compiler also checks that just two functions can look inside a saved ballot:
 
 ## What's checked or only tested
 - That each saved round adds up to all of the election's saved ballots is checked on every save.
-- Which of several tied candidates is dropped is only tested, against a separate count "by hand".
-- So are drawing the lot, deciding that two spellings are one employer, saving a ballot as it was ranked, and starting a recount after a resignation.
+- Drawing the lot, deciding that two spellings are one employer, saving a ballot as it was ranked, and starting a recount after a resignation are only tested.
 - That no reply gives away a ballot or a draft is tested, by playing a scene twice with different secrets.
 - Nothing about the page is proved. Its tests read back the figures, and cover stale screens, lost replies, races and restarts.
 

@@ -28,6 +28,7 @@ pub fn run(ballots: [Ranking], candidates: [Int]) -> List<Round> {
   claim every round in result { round.votes.values().sum() + round.exhausted == ballots.size }
   claim every round in result { has_true_figures(round.votes, ballots) }
   claim every round in result { is_fair(round.outcome, round.votes) }
+  claim every i, round in result { settles_ties(round.outcome, round.votes, result[..i]) }
   claim result.size > 0 and result[result.size - 1].outcome is not :dropped(_, _)
   claim every candidate: Int { result[0].votes.has(candidate) == candidates.has(candidate) }
   claim every i in 1..result.size { follows(result[i - 1], result[i].votes) }
@@ -45,6 +46,7 @@ pub fn run(ballots: [Ranking], candidates: [Int]) -> List<Round> {
     invariant every candidate in running { candidates.has(candidate) }
     invariant every round in rounds { round.votes.values().sum() + round.exhausted == ballots.size }
     invariant every i in 1..rounds.size { follows(rounds[i - 1], rounds[i].votes) }
+    invariant every i, round in rounds { settles_ties(round.outcome, round.votes, rounds[..i]) }
     invariant if rounds.last() is some(previous) {
       previous.outcome is :dropped(gone, _)
         and every it: Int { running.has(it) == (previous.votes.has(it) and it != gone) }
@@ -99,7 +101,7 @@ fn tally(ballots: [Ranking], running: Set<Int>) -> (Map<Int, Int>, Int) {
 }
 
 fn decide(votes: Map<Int, Int>, earlier: [Round]) -> Outcome {
-  claim is_fair(result, votes)
+  claim is_fair(result, votes) and settles_ties(result, votes, earlier)
 
   counted = votes.values().sum()
   if counted <= 0 { return :no_votes }
@@ -115,6 +117,8 @@ fn decide(votes: Map<Int, Int>, earlier: [Round]) -> Outcome {
 // and then against whoever was drawn last.
 fn weakest(votes: Map<Int, Int>, earlier: [Round]) -> (Int, Reason) {
   claim votes.get(result.0) is some(fewest) and every _, received in votes { fewest <= received }
+  claim loses_every_tie(result.0, votes, earlier)
+  claim is_true_reason(result.1, result.0, votes, earlier)
 
   var tied = with_fewest(votes.keys(), votes)
   if tied is [only] { return (only, :fewest_votes) }
@@ -123,8 +127,21 @@ fn weakest(votes: Map<Int, Int>, earlier: [Round]) -> (Int, Reason) {
       votes.get(it) is some(fewest) and every _, received in votes { fewest <= received }
     }
 
+    invariant tied.size != 1 and tied.all_distinct(it => it)
+    invariant every it in tied {
+      every rival: Int {
+        tied.has(rival) == is_level(rival, it, votes, earlier, index)
+      }
+    }
+
+    invariant every it in tied { is_never_ahead(it, votes, earlier, index) }
+
     tied = with_fewest(tied, round.votes)
     if tied is [only] { return (only, :earlier_round(index + 1)) }
+  }
+
+  prove if tied.size > 1 {
+    tied[0] != tied[1] and tied.has(tied[0]) and tied.has(tied[1])
   }
 
   (tied.max() else panic("a round with votes has a candidate"), :lot)
@@ -157,6 +174,57 @@ spec fn is_fair(outcome: Outcome, votes: Map<Int, Int>) -> Bool {
   }
 }
 
+// Whoever is dropped is the one whom the tie-break picks, and the reason that's given is true.
+spec fn settles_ties(outcome: Outcome, votes: Map<Int, Int>, earlier: [Round]) -> Bool {
+  if outcome is :dropped(loser, reason) {
+    loses_every_tie(loser, votes, earlier) and is_true_reason(reason, loser, votes, earlier)
+  }
+}
+
+// Against each rival who is tied with them, the loser was behind in the latest round in which the
+// two differed. If they never did, the loser was drawn later.
+spec fn loses_every_tie(loser: Int, votes: Map<Int, Int>, earlier: [Round]) -> Bool {
+  is_never_ahead(loser, votes, earlier, 0) and every rival, _ in votes {
+    if is_level(rival, loser, votes, earlier, 0) { rival <= loser }
+  }
+}
+
+// Going back as far as `earlier[since]`, the loser isn't ahead where a tie with a rival first ends.
+spec fn is_never_ahead(loser: Int, votes: Map<Int, Int>, earlier: [Round], since: Size) -> Bool {
+  every rival, _ in votes {
+    every i in since..earlier.size {
+      if is_level(rival, loser, votes, earlier, i + 1) {
+        earlier[i].votes_of(loser) <= earlier[i].votes_of(rival)
+      }
+    }
+  }
+}
+
+// The reason names the step that told the loser apart from the last of their rivals.
+spec fn is_true_reason(reason: Reason, loser: Int, votes: Map<Int, Int>, earlier: [Round]) -> Bool {
+  match reason {
+    :fewest_votes => not is_tied(loser, votes, earlier, earlier.size)
+    :earlier_round(number) => 1 <= number <= earlier.size
+      and is_tied(loser, votes, earlier, number)
+      and not is_tied(loser, votes, earlier, number - 1)
+    :lot => is_tied(loser, votes, earlier, 0)
+  }
+}
+
+spec fn is_tied(loser: Int, votes: Map<Int, Int>, earlier: [Round], since: Size) -> Bool {
+  any rival, _ in votes {
+    rival != loser and is_level(rival, loser, votes, earlier, since)
+  }
+}
+
+// The two have the same votes now, and have had in every round from `earlier[since]` on.
+spec fn is_level(a: Int, b: Int, votes: Map<Int, Int>, earlier: [Round], since: Size) -> Bool {
+  votes.get(a) == votes.get(b)
+    and every i in since..earlier.size { earlier[i].votes_of(a) == earlier[i].votes_of(b) }
+}
+
+spec fn Round.votes_of(self, candidate: Int) -> Int { @votes.get(candidate) else 0 }
+
 // A round has the candidates of the one before it, apart from the one who was dropped.
 spec fn follows(previous: Round, votes: Map<Int, Int>) -> Bool {
   previous.outcome is :dropped(loser, _) and every candidate: Int {
@@ -166,6 +234,18 @@ spec fn follows(previous: Round, votes: Map<Int, Int>) -> Bool {
 
 pub spec fn is_ranked(candidate: Int, ballots: [Ranking]) -> Bool {
   any ranking in ballots { ranking.has(candidate) }
+}
+
+// The claims leave the count no choice: just one candidate can be dropped, for just one reason.
+pub proof fn drop_is_settled(votes: Map<Int, Int>, earlier: [Round], one: Outcome, other: Outcome) {
+  require one is :dropped(_, _), is_fair(one, votes), settles_ties(one, votes, earlier)
+  require other is :dropped(_, _), is_fair(other, votes), settles_ties(other, votes, earlier)
+  claim one == other
+
+  if one is :dropped(a, _) and other is :dropped(b, _) {
+    prove every since in 0..=earlier.size { is_level(a, b, votes, earlier, since) }
+    prove a == b
+  }
 }
 
 // Whoever is dropped had at most half of the votes, so somebody else had the rest.

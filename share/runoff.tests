@@ -42,6 +42,12 @@ test "a tie that no round breaks goes against whoever was drawn last" {
   expect outcomes([(1, [0]), (1, [1])], each([0, 1], [1, 0])) == [:dropped(1, :lot), :elected(0)]
 }
 
+test "the lot only chooses among those whom the earlier rounds left tied" {
+  // Candidates 1, 2 and 3 have 4 votes each in the second round, but 3 was ahead in the first.
+  piles: List<(Int, Ranking)> = [(6, [0]), (3, [1]), (3, [2]), (4, [3]), (1, [4, 1]), (1, [4, 2])]
+  expect outcomes(piles, [0, 1, 2, 3, 4])[..2] == [:dropped(4, :fewest_votes), :dropped(2, :lot)]
+}
+
 test "a ballot passes over anyone who isn't running" {
   expect outcomes([(2, [0, 2]), (1, [1])], [1, 2]) == [:elected(2)]
 }
