@@ -17,7 +17,8 @@ For any ballots and candidates (share/runoff.stet and share/council.stet):
 - In every round, the counted ballots and those with no choices left add up to the ballots that the count was given. Each ballot counts for its highest choice who is still running.
 - It takes more than half of the counted ballots to win. Until someone has that, one candidate with the fewest votes is dropped in each round.
 - A tie for last place goes against whoever was behind in the latest round that tells them apart, and then against whoever was drawn last. The reason that's given for each drop is the true one.
-- A count skips just those who are seated, have stepped down, or work for an employer that's at the cap. A seat stays empty only if no ballot ranks anyone else.
+- The empty seats are counted for in order, each with the winners before it seated.
+- A count skips just those who are seated, have stepped down, or work for an employer that's at the cap, and gives the true reason for each. A seat stays empty only if no ballot ranks anyone else.
 
 For every mutation, including any that's added later (src/state.stet). These are checked again on each save:
 - Nobody loses their seat unless their own resignation is recorded, and nobody takes one without a recorded count that names them as its winner.

@@ -73,6 +73,7 @@ pub fn Council.reason_to_skip(self, candidate: Candidate) -> Skip? {
 
 // Fills the empty seats one at a time, and returns the counts that it took.
 pub fn Council.fill_empty_seats(edit self, ballots: [Ranking]) -> List<Count> {
+  claim (old self).calls_for(result, ballots) and self == (old self).after_counts(result)
   claim only_seats_people(old self, self)
   claim if (old self).is_within_cap() { @is_within_cap() }
   claim if (old self).has_one_to_a_seat() { @has_one_to_a_seat() }
@@ -86,10 +87,17 @@ pub fn Council.fill_empty_seats(edit self, ballots: [Ranking]) -> List<Count> {
   }
 
   // A seat stays empty only if no ballot ranks anyone who could take it.
-  claim (every seat in 1..=@seats { @is_taken(seat) }) or @has_nobody_left(ballots)
+  claim @is_full() or @has_nobody_left(ballots)
 
   var counts = List<Count>()
   for seat in 1..=@seats {
+    invariant every earlier in 1..seat { @has_holder(earlier) }
+    invariant self == (old self).after_counts(counts)
+    invariant every count in counts { count.winner() is not none }
+    invariant every i, count in counts {
+      (old self).after_counts(counts[..i]).counts_next(count, ballots)
+    }
+
     if @is_taken(seat) { continue }
     count = @count_for(seat, ballots)
     counts.push(count)
@@ -108,9 +116,7 @@ fn Council.is_taken(self, seat: Int) -> Bool {
 
 fn Council.count_for(self, seat: Int, ballots: [Ranking]) -> Count {
   claim result.seat == seat and result.accounts_for(ballots.size)
-  claim every number, candidate in @candidates {
-    result.rounds[0].votes.has(number) == @may_be_seated(candidate)
-  }
+  claim runoff.is_runoff(result.rounds, ballots) and @has_true_skips(result)
 
   claim if result.winner() is some(winner) {
     0 <= winner < @candidates.size and @may_be_seated(@candidates[winner])
@@ -122,7 +128,11 @@ fn Council.count_for(self, seat: Int, ballots: [Ranking]) -> Count {
   for number, candidate in @candidates {
     invariant every it in running { 0 <= it < number and @may_be_seated(@candidates[it]) }
     invariant every it in 0..number {
-      if @may_be_seated(@candidates[it]) { running.has(it) }
+      if @may_be_seated(@candidates[it]) { running.has(it) } else { skipped.has(it) }
+    }
+
+    invariant every it, reason in skipped {
+      0 <= it < number and @is_true_skip(reason, @candidates[it])
     }
 
     if @reason_to_skip(candidate) is some(reason) {
@@ -133,6 +143,75 @@ fn Council.count_for(self, seat: Int, ballots: [Ranking]) -> Count {
   }
 
   Count { seat, skipped, rounds: runoff.run(ballots, running) }
+}
+
+// ## What a count has to be
+
+// These are the counts that this council needs: one for each empty seat, until one has no winner.
+pub spec fn Council.calls_for(self, counts: [Count], ballots: [Ranking]) -> Bool {
+  (every i, count in counts { @after_counts(counts[..i]).counts_next(count, ballots) })
+    and (every i in 1..counts.size { counts[i - 1].winner() is not none })
+    and (counts.last() is some(last) and last.winner() is none or @after_counts(counts).is_full())
+}
+
+// The council once each count's winner has their seat.
+pub spec fn Council.after_counts(self, counts: [Count]) -> Council {
+  last = counts.last() else return self
+  council = @after_counts(counts[..counts.size - 1])
+  if last.rounds.last()?.outcome is some(:elected(winner)) {
+    council.with_status(winner, :sitting(last.seat))
+  } else {
+    council
+  }
+}
+
+pub spec fn Council.with_status(self, number: Int, status: Status) -> Council {
+  var council = self
+  if 0 <= number < @candidates.size { council.candidates[number].status = status }
+  council
+}
+
+// This is the count of the ballots for the lowest seat that's empty.
+spec fn Council.counts_next(self, count: Count, ballots: [Ranking]) -> Bool {
+  1 <= count.seat <= @seats
+    and (every seat in 1..=count.seat { @has_holder(seat) == (seat < count.seat) })
+    and runoff.is_runoff(count.rounds, ballots)
+    and @has_true_skips(count)
+}
+
+// Everyone who may be seated is running. Everyone else is listed as skipped, for a true reason.
+spec fn Council.has_true_skips(self, count: Count) -> Bool {
+  count.rounds.size > 0
+    and (every number: Int {
+      count.rounds[0].votes.has(number)
+        == (0 <= number < @candidates.size and @may_be_seated(@candidates[number]))
+    })
+    and (every number, candidate in @candidates {
+      @may_be_seated(candidate) or count.skipped.has(number)
+    })
+    and every number, reason in count.skipped {
+      0 <= number < @candidates.size and @is_true_skip(reason, @candidates[number])
+    }
+}
+
+spec fn Council.is_true_skip(self, reason: Skip, candidate: Candidate) -> Bool {
+  match reason {
+    :has_seat => candidate.status is :sitting(_)
+    :resigned => candidate.status is :resigned
+    :withdrawn => candidate.status is :withdrawn
+    :at_cap(name) => candidate.status is :available
+      and candidate.employer is some(employer)
+      and employer.name == name
+      and @seats_held(employer.match_key) >= @cap
+  }
+}
+
+spec fn Council.has_holder(self, seat: Int) -> Bool {
+  any member in @candidates { member.status == :sitting(seat) }
+}
+
+pub spec fn Council.is_full(self) -> Bool {
+  every seat in 1..=@seats { @has_holder(seat) }
 }
 
 // ## What has to stay true

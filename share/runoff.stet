@@ -25,13 +25,8 @@ pub fn top_choice(ranking: [Int], running: Set<Int>) -> Int? {
 // Counts the ballots, dropping one candidate in each round, until somebody wins.
 pub fn run(ballots: [Ranking], candidates: [Int]) -> List<Round> {
   claim terminates
-  claim every round in result { round.votes.values().sum() + round.exhausted == ballots.size }
-  claim every round in result { has_true_figures(round.votes, ballots) }
-  claim every round in result { is_fair(round.outcome, round.votes) }
-  claim every i, round in result { settles_ties(round.outcome, round.votes, result[..i]) }
-  claim result.size > 0 and result[result.size - 1].outcome is not :dropped(_, _)
+  claim is_runoff(result, ballots)
   claim every candidate: Int { result[0].votes.has(candidate) == candidates.has(candidate) }
-  claim every i in 1..result.size { follows(result[i - 1], result[i].votes) }
 
   // Nobody wins without a vote, and no seat is left empty while a ballot ranks someone for it.
   claim if winner(result) is some(elected) {
@@ -153,6 +148,17 @@ fn with_fewest(candidates: [Int], votes: Map<Int, Int>) -> List<Int> {
 }
 
 // ## What the claims mean
+
+// These are the rounds of these ballots, for whoever is running in the first.
+pub spec fn is_runoff(rounds: [Round], ballots: [Ranking]) -> Bool {
+  rounds.size > 0
+    and rounds[rounds.size - 1].outcome is not :dropped(_, _)
+    and (every round in rounds { round.votes.values().sum() + round.exhausted == ballots.size })
+    and (every round in rounds { has_true_figures(round.votes, ballots) })
+    and (every round in rounds { is_fair(round.outcome, round.votes) })
+    and (every i, round in rounds { settles_ties(round.outcome, round.votes, rounds[..i]) })
+    and every i in 1..rounds.size { follows(rounds[i - 1], rounds[i].votes) }
+}
 
 // Each candidate has just the ballots that rank them above everyone else who is running.
 spec fn has_true_figures(votes: Map<Int, Int>, ballots: [Ranking]) -> Bool {
