@@ -19,6 +19,7 @@ The brief is silent on these. Each has the answer that the app gives today.
 - Once voting opens, the seats, the cap, the list of candidates and the lot are fixed.
 - No seat has two holders, and someone who has resigned or withdrawn is never seated again.
 - Only a secretary changes an election, and the record of what they did after opening it is never rewritten.
+- An election opens with nothing decided. After that, whatever could decide a seat is on the record, and each entry is true.
 
 ## Who may do what
 Each role can also do what those above it can.

@@ -25,6 +25,7 @@ For every mutation, including any that's added later (src/state.stet). These are
 - No employer goes over the cap, and no seat has two holders.
 - Each account has one ballot in an election, which only it can change, and only while it's a member's. No ballot changes after voting closes, and voting never reopens.
 - Only a secretary changes an election. Once it opens, its seats, cap, list of candidates and lot are fixed, and its record only grows.
+- An election opens with nothing decided. After that, each close, move of the deadline, change of employer, withdrawal and resignation is on the record. Each entry is true of its change, and has its time and its secretary.
 
 The compiler also checks that just two functions can look inside a saved ballot: the one that shows a member their own, and the one that counts.
 

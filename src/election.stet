@@ -45,6 +45,14 @@ pub fn Election.waits_for_the_close(self) -> Bool {
       and not @council.candidates.any(candidate => candidate.is_sitting()))
 }
 
+pub fn Election.has_no_past_as_draft(self) -> Bool {
+  @stage is not :draft or (@record.is_empty() and @has_everyone_available())
+}
+
+fn Election.has_everyone_available(self) -> Bool {
+  @council.candidates.all(candidate => candidate.status is :available)
+}
+
 pub fn Election.adds_up_to(self, ballots_cast: Int) -> Bool {
   for entry in @record {
     for count in entry.counts {
@@ -55,8 +63,17 @@ pub fn Election.adds_up_to(self, ballots_cast: Int) -> Bool {
   true
 }
 
-// ## How an election may change once it has opened
+// ## How an election may open, and then change
 // `State.rules` holds every change to these.
+
+// The rules below start from this, so without it an election could begin with any result.
+pub fn Election.has_just_opened(self, tx: Tx) -> Bool {
+  @stage is :voting
+    and @has_everyone_available()
+    and @record is [entry]
+    and entry.is_signed_by(tx)
+    and entry.event == :opened(@deadline)
+}
 
 pub fn stays_closed(before: Election, after: Election, now: Moment) -> Bool {
   after.stage is not :draft
@@ -70,13 +87,51 @@ pub fn keeps_terms(before: Election, after: Election) -> Bool {
     and now.cap == was.cap
     and now.candidates.size == was.candidates.size
     and every i, listed in was.candidates {
-      now.candidates[i].id == listed.id and now.candidates[i].name == listed.name
+      kept = now.candidates[i]
+      kept.id == listed.id and kept.name == listed.name and kept.statement == listed.statement
     }
 }
 
 pub fn keeps_record(before: Election, after: Election) -> Bool {
   after.record.size >= before.record.size
     and every i, entry in before.record { after.record[i] == entry }
+}
+
+// Whatever could decide a seat is on the record. `keeps_members` and `seats_only_winners` cover the
+// seats themselves.
+pub fn records_each_change(before: Election, after: Election) -> Bool {
+  event = after.entry_since(before)?.event
+  (after.stage == before.stage or event == :closed)
+    and (after.deadline == before.deadline or event == :moved_deadline(after.deadline))
+    and every number, was in before.council.candidates {
+      after.council.candidates.get(number) is some(now)
+        and (now.employer == was.employer
+          or event == :changed_employer(number, was.employer?.name, now.employer?.name))
+        and (was.status is not :available
+          or now.status is :available | :sitting(_)
+          or (now.status is :withdrawn and event == :withdrew(number)))
+    }
+}
+
+// A change adds one entry at most, which says what happened, when, and who did it.
+pub fn records_only_the_truth(before: Election, after: Election, tx: Tx) -> Bool {
+  entry = after.entry_since(before) else return true
+  if after.record.size != before.record.size + 1 or not entry.is_signed_by(tx) { return false }
+
+  (was, now) = (before.council.candidates, after.council.candidates)
+  match entry.event {
+    :opened(_) => false
+    :moved_deadline(deadline) => after.deadline == deadline and after.takes_ballots(tx.now)
+    :closed => before.stage is :voting and after.stage is :counted
+    :resigned(number, seat) =>
+      was.get(number)?.status == :sitting(seat) and now.get(number)?.status == :resigned
+    :withdrew(number) =>
+      was.get(number)?.status == :available and now.get(number)?.status == :withdrawn
+    :changed_employer(number, from, to) => was.get(number) is some(earlier)
+      and now.get(number) is some(later)
+      and earlier.employer?.name == from
+      and later.employer?.name == to
+  }
 }
 
 // A member keeps their seat, unless this change records their own resignation. Whoever has stepped
@@ -102,3 +157,5 @@ pub fn seats_only_winners(before: Election, after: Election) -> Bool {
 
 // What a change has added to the record, if anything.
 fn Election.entry_since(self, before: Election) -> read Entry? { @record.get(before.record.size) }
+
+fn Entry.is_signed_by(self, tx: Tx) -> Bool { @at == tx.now and @secretary_id == tx.user_id }

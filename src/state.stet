@@ -75,6 +75,21 @@ pub State is saved_state.Stored {
     kept_winners = tx.keeps_rule("nobody takes a seat without winning a count for it", winners)
     proved require kept_winners
 
+    recorded = all_opened(before, after, election.records_each_change)
+    kept_recorded = tx.keeps_rule("whatever could decide a seat is on the record", recorded)
+    proved require kept_recorded
+
+    truth = all_opened(before, after, (was, now) => election.records_only_the_truth(was, now, tx))
+    kept_truth = tx.keeps_rule("a new entry in the record is true", truth)
+    proved require kept_truth
+
+    opens_afresh = elections.all_changes(before.elections, (_, was, row) => {
+      is_opening = was is none or was?.stage == :draft
+      row is not some(now) or now.stage is :draft or not is_opening or now.has_just_opened(tx)
+    })
+
+    tx.guard_rule("an election opens with nothing decided", opens_afresh)
+
     own = ballots.all_changes(before.ballots, ((_, member_id), _, ballot) => {
       member_id == tx.user_id
         and tx.role >= Role.member.rank()
@@ -91,8 +106,9 @@ pub State is saved_state.Stored {
     kept_in_time = tx.keeps_rule("ballots only change while voting is open", in_time)
     proved require kept_in_time
 
-    // No mutation breaks the cap, shares a seat or counts early.
+    // No mutation breaks the cap, shares a seat, counts early or opens an election with a past.
     if not tx.skips_proof {
+      proved require if before.is_valid() { opens_afresh }
       proved require if before.is_valid() { after.is_valid() }
     }
   }
@@ -108,6 +124,9 @@ pub State is saved_state.Stored {
     waits = all_saved(before, after, (_, saved) => saved.waits_for_the_close())
     checks.guard_rule("nothing is counted before the close", waits)
 
+    no_past = all_saved(before, after, (_, saved) => saved.has_no_past_as_draft())
+    checks.guard_rule("a draft has no record, and nobody in it has stepped down", no_past)
+
     // A count is proved to add up to the ballots that it's given. This checks that it was given all
     // of them. They can't change afterward, so only a change to the election has to be tested.
     adds_up =
@@ -116,13 +135,14 @@ pub State is saved_state.Stored {
   }
 }
 
-// The first three invariants, for every election at once.
+// The first four invariants, for every election at once.
 spec fn State.is_valid(self) -> Bool {
   every id: Text {
     if @elections.row(id) is some(saved) {
       saved.council.is_within_cap()
         and saved.council.has_one_to_a_seat()
         and saved.waits_for_the_close()
+        and saved.has_no_past_as_draft()
     }
   }
 }

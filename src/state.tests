@@ -32,6 +32,16 @@ fn broken_by(before: State, make_edit: fn(edit Election)) -> Text {
   broken_rule(before, "sam", :secretary, state => _ = state.elections.update("e", make_edit))
 }
 
+// Adds an entry to the record, as Sam would now.
+fn record(edit saved: Election, event: Event, counts: List<Count> = []) {
+  saved.record.push(Entry { at: now, secretary_id: "sam", event, counts })
+}
+
+fn move_deadline(edit saved: Election, deadline: Moment?) {
+  saved.deadline = deadline
+  record(edit saved, :moved_deadline(deadline))
+}
+
 test "only a secretary can set someone else's name" {
   expect broken_rule(State {}, "ann", :observer, it => it.names.put("ann", "Ann")) == ""
   expect broken_rule(State {}, "sam", :secretary, it => it.names.put("ann", "Ann")) == ""
@@ -46,8 +56,8 @@ test "only a secretary changes an election" {
 
 test "voting never reopens" {
   rule = "voting never reopens"
-  expect broken_by(sample(:voting, now + 1ms), it => it.deadline = none) == ""
-  expect broken_by(sample(:voting, now), it => it.deadline = none) == rule
+  expect broken_by(sample(:voting, now + 1ms), it => move_deadline(edit it, none)) == ""
+  expect broken_by(sample(:voting, now), it => move_deadline(edit it, none)) == rule
   expect broken_by(sample(:voting), it => it.stage = :draft) == rule
   expect broken_by(sample(:counted, each(none, some(now))), it => it.stage = :voting) == rule
   expect broken_rule(sample(:voting), "sam", :secretary, it => it.elections.remove("e")) == rule
@@ -61,12 +71,105 @@ test "the seats, the cap, the candidates and the lot are fixed once voting opens
   expect broken_by(sample(:voting), it => it.council.candidates.truncate(3)) == rule
   expect broken_by(sample(:voting), it => it.council.candidates.swap(0, 1)) == rule
   expect broken_by(sample(:voting), it => it.council.candidates[0].name = "Another") == rule
+  expect broken_by(sample(:voting), it => it.council.candidates[0].statement = "Other") == rule
 }
 
 test "the record is never rewritten" {
   rule = "the record is never rewritten"
   expect broken_by(sample(:voting), it => it.record.clear()) == rule
   expect broken_by(sample(:voting), it => it.record[0].secretary_id = "ann") == rule
+}
+
+// Each of these changes candidate 3, of Cedar, and records `recorded`.
+
+fn set_status(edit saved: Election, status: Status, recorded: Event?) {
+  saved.council.candidates[3].status = status
+  if recorded is some(event) { record(edit saved, event) }
+}
+
+fn leave_cedar(edit saved: Election, recorded: Event?, counts: List<Count> = []) {
+  saved.council.candidates[3].employer = none
+  if recorded is some(event) { record(edit saved, event, counts: counts) }
+}
+
+const left_cedar: Event = :changed_employer(3, "Cedar", none)
+
+test "whatever could decide a seat is on the record" {
+  rule = "whatever could decide a seat is on the record"
+  before = sample(each(:voting, :counted))
+  expect broken_by(before, it => set_status(edit it, :withdrawn, :withdrew(3))) == ""
+  expect broken_by(before, it => set_status(edit it, :withdrawn, none)) == rule
+  expect broken_by(before, it => set_status(edit it, :withdrawn, :withdrew(2))) == rule
+  expect broken_by(before, it => set_status(edit it, :resigned, none)) == rule
+  expect broken_by(before, it => set_status(edit it, :resigned, :withdrew(3))) == rule
+
+  expect broken_by(before, it => leave_cedar(edit it, left_cedar)) == ""
+  expect broken_by(before, it => leave_cedar(edit it, none)) == rule
+  expect broken_by(before, it => leave_cedar(edit it, :changed_employer(3, "Cedar", "Oak"))) == rule
+
+  expect broken_by(before, it => it.deadline = now + 1h) == rule
+  expect broken_by(sample(:voting), it => it.stage = :counted) == rule
+}
+
+test "a new entry in the record is true" {
+  rule = "a new entry in the record is true"
+  lies: List<Event> = [
+    :opened(none),
+    :moved_deadline(now + 1h),
+    :closed,
+    :resigned(0, 1),
+    :withdrew(3),
+    :withdrew(4),
+    :changed_employer(3, "Cedar", "Oak"),
+    :changed_employer(3, "Oak", "Cedar"),
+  ]
+  for lie in lies {
+    expect broken_by(each(sample(:voting), with_one_member()), it => record(edit it, lie)) == rule
+  }
+
+  expect broken_by(sample(:voting), it => move_deadline(edit it, now - 1h)) == rule
+}
+
+test "a change adds one entry at most, with the secretary's own name and the time" {
+  mistake = each(0..3)
+  broken = broken_by(sample(:voting), it => {
+    move_deadline(edit it, now + 1h)
+    match mistake {
+      0 => it.record[1].secretary_id = "ann"
+      1 => it.record[1].at = now - 1h
+      else => record(edit it, :withdrew(3))
+    }
+  })
+
+  expect broken == "a new entry in the record is true"
+}
+
+// Opens a draft properly, and then makes one more edit.
+fn broken_by_opening(make_edit: fn(edit Election)) -> Text {
+  broken_by(sample(:draft), it => {
+    it.stage = :voting
+    record(edit it, :opened(none))
+    make_edit(edit it)
+  })
+}
+
+test "an election opens with nothing decided" {
+  rule = "an election opens with nothing decided"
+  expect broken_by_opening(it => it.council.candidates.swap(0, 1)) == ""
+  expect broken_by_opening(it => it.stage = :counted) == rule
+  expect broken_by_opening(it => it.deadline = now + 1h) == rule
+  expect broken_by_opening(it => set_status(edit it, :withdrawn, none)) == rule
+  expect broken_by_opening(it => it.record[0].secretary_id = "ann") == rule
+  expect broken_by_opening(it => record(edit it, :closed)) == rule
+
+  rigged = with_one_member().elections.get("e") else never
+  expect broken_rule(State {}, "sam", :secretary, it => it.elections.put("e", rigged)) == rule
+}
+
+test "a draft has no record, and nobody in it has stepped down" {
+  rule = "a draft has no record, and nobody in it has stepped down"
+  expect broken_by(sample(:draft), it => set_status(edit it, :withdrawn, none)) == rule
+  expect broken_by(sample(:draft), it => record(edit it, :closed)) == rule
 }
 
 fn put_ballot(edit state: State, key: Str, owner: Str) {
@@ -99,12 +202,12 @@ fn with_one_member() -> State {
   state
 }
 
-// Seats a candidate, with a count that says that they won.
+// Seats a candidate after a change of employer, with a count that says that they won.
 fn seat_winner(edit saved: Election, number: Int, seat: Int) {
   round = Round { votes: Map(), exhausted: 0, outcome: :elected(number) }
   counts: List<Count> = [Count { seat, skipped: Map(), rounds: [round] }]
   saved.council.candidates[number].status = :sitting(seat)
-  saved.record.push(Entry { at: now, secretary_id: "sam", event: :closed, counts })
+  leave_cedar(edit saved, left_cedar, counts: counts)
 }
 
 test "no employer holds more seats than the cap" {
@@ -126,7 +229,7 @@ test "nobody takes a seat without winning a count for it" {
 
 fn step_down(edit saved: Election, recorded: Event) {
   saved.council.candidates[0].status = :resigned
-  saved.record.push(Entry { at: now, secretary_id: "sam", event: recorded })
+  record(edit saved, recorded)
 }
 
 test "a recount never unseats a member, or brings one back" {
@@ -146,7 +249,7 @@ test "a recount never unseats a member, or brings one back" {
 fn add_count(edit saved: Election, exhausted: Int) {
   round = Round { votes: Map.of([0], it => (it, 1)), exhausted, outcome: :elected(0) }
   counts: List<Count> = [Count { seat: 1, skipped: Map(), rounds: [round] }]
-  saved.record.push(Entry { at: now, secretary_id: "sam", event: :closed, counts })
+  leave_cedar(edit saved, left_cedar, counts: counts)
 }
 
 test "every round adds up to the ballots cast, and none comes before the close" {
