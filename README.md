@@ -23,14 +23,17 @@ For any ballots and candidates (share/runoff.stet and share/council.stet):
 For every mutation, including any that's added later (src/state.stet). These are checked again on each save:
 - Nobody loses their seat unless their own resignation is recorded, and nobody takes one without a recorded count that names them as its winner.
 - No employer goes over the cap, and no seat has two holders.
+- Each saved round adds up to the number of the election's saved ballots.
 - Each account has one ballot in an election, which only it can change, and only while it's a member's. No ballot changes after voting closes, and voting never reopens.
 - Only a secretary changes an election. Once it opens, its seats, cap, list of candidates and lot are fixed, and its record only grows.
 - An election opens with nothing decided. After that, each close, move of the deadline, change of employer, withdrawal and resignation is on the record. Each entry is true of its change, and has its time and its secretary.
 
+These are proved for every mutation too, but aren't checked again, since that would mean reading the ballots (src/saved_counts.stet):
+- Every count that's saved is the count of all of that election's saved ballots, by the rules above, and the council is just as those counts leave it.
+
 The compiler also checks that just two functions can look inside a saved ballot: the one that shows a member their own, and the one that counts.
 
 ## What's checked or only tested
-- That each saved round adds up to all of the election's saved ballots is checked on every save.
 - Drawing the lot, deciding that two spellings are one employer, saving a ballot as it was ranked, and starting a recount after a resignation are only tested.
 - That no reply gives away a ballot or a draft is tested, by playing a scene twice with different secrets.
 - Nothing about the page is proved. Its tests read back the figures, and cover stale screens, lost replies, races and restarts.

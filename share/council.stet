@@ -149,6 +149,7 @@ fn Council.count_for(self, seat: Int, ballots: [Ranking]) -> Count {
 
 // These are the counts that this council needs: one for each empty seat, until one has no winner.
 pub spec fn Council.calls_for(self, counts: [Count], ballots: [Ranking]) -> Bool {
+  opaque
   (every i, count in counts { @after_counts(counts[..i]).counts_next(count, ballots) })
     and (every i in 1..counts.size { counts[i - 1].winner() is not none })
     and (counts.last() is some(last) and last.winner() is none or @after_counts(counts).is_full())
@@ -168,6 +169,12 @@ pub spec fn Council.after_counts(self, counts: [Count]) -> Council {
 pub spec fn Council.with_status(self, number: Int, status: Status) -> Council {
   var council = self
   if 0 <= number < @candidates.size { council.candidates[number].status = status }
+  council
+}
+
+pub spec fn Council.with_employer(self, number: Int, employer: Employer?) -> Council {
+  var council = self
+  if 0 <= number < @candidates.size { council.candidates[number].employer = employer }
   council
 }
 
@@ -216,7 +223,7 @@ pub spec fn Council.is_full(self) -> Bool {
 
 // ## What has to stay true
 
-spec fn Count.accounts_for(self, ballots_cast: Int) -> Bool {
+pub spec fn Count.accounts_for(self, ballots_cast: Int) -> Bool {
   every round in @rounds { round.votes.values().sum() + round.exhausted == ballots_cast }
 }
 

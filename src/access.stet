@@ -2,12 +2,13 @@
 // test the user themselves.
 import calls
 import server/backend { Staff, User }
-import server/private_rows
+import server/private_rows { Private }
 import ../share/council { Council, Count }
 import ../share/runoff { Ranking }
 import ./election { Election }
 import ./roles { Role }
-import ./state { State }
+import ./saved_counts
+import ./state { Ballot, State }
 
 pub fn may_vote(user: User) -> Bool { user.role >= Role.member.rank() }
 pub fn may_manage(user: User) -> Bool { user.role >= Role.secretary.rank() }
@@ -107,11 +108,38 @@ pub fn voter_ids(db: State, user: User, election_id: Str) -> List<Text>? {
 // other people's ballots, and it gives out nothing but the counts.
 pub fn count_ballots(db: State, _: Staff, election_id: Str, edit council: Council) -> List<Count> {
   require db.elections.get(election_id)?.stage == :counted
+  claim (old council).calls_for(result, saved_counts.rankings(db, election_id))
+  claim council == (old council).after_counts(result)
+  claim every count in result { count.accounts_for(db.ballots.count_in(:under(election_id))) }
 
-  rankings = db.ballots.all().under(election_id).values().map(stored => {
+  rankings = ballot_rows(db, election_id).map(((_, stored)) => {
     ballot = stored.read(private_rows.read_as(stored.owner)) else panic("its owner can read it")
     copy ballot.ranking
   })
 
+  prove rankings == saved_counts.rankings(db, election_id)
   council.fill_empty_seats(rankings)
+}
+
+fn ballot_rows(db: State, election_id: Str) -> List<((Text, Text), Private<Ballot>)> {
+  claim identical(result, saved_counts.ballot_rows(db, election_id))
+  claim result.size == db.ballots.count_in(:under(election_id))
+
+  rows = db.ballots.all().under(election_id).to_list()
+
+  // Both lists are in the order of their keys, so it's enough that they have the same rows.
+  spec wanted = saved_counts.ballot_rows(db, election_id)
+  prove db.ballots.entries().strictly_sorted((a, b) => a.0 < b.0)
+  prove wanted.strictly_sorted((a, b) => a.0 < b.0)
+  prove rows.strictly_sorted((a, b) => a.0 < b.0)
+  prove every row in rows {
+    any other in wanted { identical(row, other) }
+  }
+
+  prove every row in wanted {
+    any other in rows { identical(row, other) }
+  }
+
+  proof same_members_sorted(rows, wanted, (a, b) => a.0 < b.0)
+  rows
 }

@@ -7,6 +7,7 @@ import server/store
 import ../share/runoff { Ranking }
 import ./election { Election }
 import ./roles { Role }
+import ./saved_counts
 
 // A form shows the message that follows each `where`.
 pub type UserName = Text
@@ -106,10 +107,13 @@ pub State is saved_state.Stored {
     kept_in_time = tx.keeps_rule("ballots only change while voting is open", in_time)
     proved require kept_in_time
 
-    // No mutation breaks the cap, shares a seat, counts early or opens an election with a past.
+    // No mutation breaks an invariant, or opens an election with a past.
     if not tx.skips_proof {
       proved require if before.is_valid() { opens_afresh }
       proved require if before.is_valid() { after.is_valid() }
+
+      // Every count that's saved is the count of that election's saved ballots.
+      proved require saved_counts.are_of_saved_ballots(before, after)
     }
   }
 
@@ -127,15 +131,14 @@ pub State is saved_state.Stored {
     no_past = all_saved(before, after, (_, saved) => saved.has_no_past_as_draft())
     checks.guard_rule("a draft has no record, and nobody in it has stepped down", no_past)
 
-    // A count is proved to add up to the ballots that it's given. This checks that it was given all
-    // of them. They can't change afterward, so only a change to the election has to be tested.
+    // Ballots can't change after a count, so only a change to the election has to be tested.
     adds_up =
       all_saved(before, after, (id, saved) => saved.adds_up_to(after.ballots.count_under(id)))
     checks.guard_rule("every round adds up to the ballots cast", adds_up)
   }
 }
 
-// The first four invariants, for every election at once.
+// The invariants, for every election at once.
 spec fn State.is_valid(self) -> Bool {
   every id: Text {
     if @elections.row(id) is some(saved) {
@@ -143,6 +146,9 @@ spec fn State.is_valid(self) -> Bool {
         and saved.council.has_one_to_a_seat()
         and saved.waits_for_the_close()
         and saved.has_no_past_as_draft()
+        and every entry in saved.record {
+          every count in entry.counts { count.accounts_for(@ballots.count_in(:under(id))) }
+        }
     }
   }
 }

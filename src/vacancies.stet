@@ -23,7 +23,9 @@ export mutation resign(
   :sitting(seat) = member.status else fail calls.invalid("{member.name} doesn't hold a seat.")
   seen.check_unchanged(member)
 
+  spec was = election.council
   election.council.candidates[number].status = :resigned
+  prove identical(election.council, was.with_status(number, :resigned))
   recount_after(:resigned(number, seat), edit election, db, staff, tx, id)
   db.elections.put(id, election)
   election.council.holder(seat)?.name
@@ -67,7 +69,9 @@ export mutation change_employer(
   name: EmployerName = employer?.name else ""
   if employer == former { return name }
 
+  spec was = election.council
   election.council.candidates[number].employer = employer
+  prove identical(election.council, was.with_employer(number, employer))
   if not election.council.is_within_cap() {
     fail calls.invalid(
       "That would put {name} over the cap. One of the members who work there has to resign first."

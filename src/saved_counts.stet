@@ -1,0 +1,48 @@
+// How an election's saved counts follow from its saved ballots. `State.rules` has this proved for
+// every mutation. None of it is ever built, so it costs no time and shows nobody a ballot.
+import server/private_rows { Private }
+import ../share/council { Council }
+import ../share/runoff { Ranking }
+import ./election { Election, Event }
+import ./state { Ballot, State }
+
+// The rows of an election's ballots, in the order of their keys.
+pub spec fn ballot_rows(db: State, election_id: Str) -> [((Text, Text), Private<Ballot>)] {
+  db.ballots.entries().filter(row => row.0.0 == election_id)
+}
+
+pub spec fn rankings(db: State, election_id: Str) -> [Ranking] {
+  ballot_rows(db, election_id).map(row => ranking_in(row.1))
+}
+
+pub spec fn ranking_in(stored: Private<Ballot>) -> Ranking {
+  if stored.read(private_rows.read_as(stored.owner)) is some(ballot) { ballot.ranking } else { [] }
+}
+
+// Whatever counts a change records are those of that election's saved ballots, and the council is
+// just as they leave it.
+pub spec fn are_of_saved_ballots(before: State, after: State) -> Bool {
+  every id: Text {
+    if before.elections.row(id) is some(was)
+        and was.stage is not :draft
+        and after.elections.row(id) is some(now)
+        and now.record.get(was.record.size) is some(entry)
+        and not entry.counts.is_empty() {
+      council = after_event(was.council, entry.event, now.council)
+      council.calls_for(entry.counts, rankings(after, id))
+        and now.council == council.after_counts(entry.counts)
+    }
+  }
+}
+
+// The council between an event and its recount. The record has only an employer's name, so a new
+// employer is taken from the council that's saved.
+spec fn after_event(council: Council, event: Event, saved: Council) -> Council {
+  match event {
+    :opened(_) | :moved_deadline(_) | :closed => council
+    :resigned(number, _) => council.with_status(number, :resigned)
+    :withdrew(number) => council.with_status(number, :withdrawn)
+    :changed_employer(number, _, _) =>
+      council.with_employer(number, saved.candidates.get(number)?.employer)
+  }
+}
