@@ -14,6 +14,7 @@ The brief is silent on these. Each has the answer that the app gives today.
 - No employer ever holds more seats than the cap.
 - In every round, the ballots that are counted and those with no choices left add up to the number cast.
 - Every count is of all of that election's saved ballots, and nobody takes a seat in any other way.
+- Once the ballots are counted, no seat is empty while a ballot ranks someone who could take it.
 - Each member has one ballot in an election, and only they can cast, change or take it back.
 - No ballot is added, changed or removed once voting has closed, and voting never reopens.
 - Nobody can read another person's ballot in the app, and no votes are shown before the count.

@@ -30,6 +30,7 @@ For every mutation, including any that's added later (src/state.stet). These are
 
 These are proved for every mutation too, but aren't checked again, since that would mean reading the ballots (src/saved_counts.stet):
 - Every count that's saved is the count of all of that election's saved ballots, by the rules above, and the council is just as those counts leave it.
+- Once the ballots are counted, a seat is only ever saved as empty if no ballot ranks anyone who could take it.
 
 The compiler also checks that just two functions can look inside a saved ballot: the one that shows a member their own, and the one that counts.
 

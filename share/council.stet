@@ -255,7 +255,7 @@ pub spec fn only_seats_people(before: Council, after: Council) -> Bool {
     }
 }
 
-spec fn Council.may_be_seated(self, candidate: Candidate) -> Bool {
+pub spec fn Council.may_be_seated(self, candidate: Candidate) -> Bool {
   candidate.status is :available
     and if candidate.employer is some(employer) { @seats_held(employer.match_key) < @cap }
 }

@@ -110,6 +110,7 @@ pub fn count_ballots(db: State, _: Staff, election_id: Str, edit council: Counci
   require db.elections.get(election_id)?.stage == :counted
   claim (old council).calls_for(result, saved_counts.rankings(db, election_id))
   claim council == (old council).after_counts(result)
+  claim council.is_full() or saved_counts.has_nobody_left(council, db, election_id)
   claim every count in result { count.accounts_for(db.ballots.count_in(:under(election_id))) }
 
   rankings = ballot_rows(db, election_id).map(((_, stored)) => {

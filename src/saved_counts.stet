@@ -46,3 +46,23 @@ spec fn after_event(council: Council, event: Event, saved: Council) -> Council {
       council.with_employer(number, saved.candidates.get(number)?.employer)
   }
 }
+
+// Once the ballots are counted, a seat is empty only if none of them ranks anyone who could take
+// it.
+pub spec fn leave_no_seat_to_take(db: State) -> Bool {
+  every id: Text {
+    if db.elections.row(id) is some(saved) and saved.stage is :counted {
+      saved.council.is_full() or has_nobody_left(saved.council, db, id)
+    }
+  }
+}
+
+pub spec fn has_nobody_left(council: Council, db: State, election_id: Str) -> Bool {
+  every member_id: Text {
+    if db.ballots.row((election_id, member_id)) is some(stored) {
+      every number, candidate in council.candidates {
+        not (council.may_be_seated(candidate) and ranking_in(stored).has(number))
+      }
+    }
+  }
+}

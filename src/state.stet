@@ -114,6 +114,11 @@ pub State is saved_state.Stored {
 
       // Every count that's saved is the count of that election's saved ballots.
       proved require saved_counts.are_of_saved_ballots(before, after)
+
+      // No close, resignation or other change leaves a seat empty that someone could take.
+      proved require if saved_counts.leave_no_seat_to_take(before) {
+        saved_counts.leave_no_seat_to_take(after)
+      }
     }
   }
 
@@ -153,7 +158,9 @@ spec fn State.is_valid(self) -> Bool {
   }
 }
 
-pub proof fn new_state_is_valid() { claim State {}.is_valid() }
+pub proof fn new_state_is_valid() {
+  claim State {}.is_valid() and saved_counts.leave_no_seat_to_take(State {})
+}
 
 // Tests each election that a change has added or edited.
 fn all_saved(before: State, after: State, rule: fn(Text, Election) -> Bool) -> Bool {
