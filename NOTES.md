@@ -11,7 +11,7 @@ The brief is silent on these. Each has the answer that the app gives today.
 
 ## Rules that must always hold
 - A recount never unseats a sitting member. Someone leaves their seat only when their own resignation is recorded.
-- No employer ever holds more seats than the cap.
+- No employer ever holds more seats than the cap, going by the names that people read.
 - In every round, the ballots that are counted and those with no choices left add up to the number cast.
 - Every count is of all of that election's saved ballots, and nobody takes a seat in any other way.
 - Once the ballots are counted, no seat is empty while a ballot ranks someone who could take it.

@@ -22,7 +22,7 @@ For any ballots and candidates (share/runoff.stet and share/council.stet):
 
 For every mutation, including any that's added later (src/state.stet). These are checked again on each save:
 - Nobody loses their seat unless their own resignation is recorded, and nobody takes one without a recorded count that names them as its winner.
-- No employer goes over the cap, and no seat has two holders.
+- No employer goes over the cap, and no seat has two holders. The key that the cap goes by is always the one for the employer's name that people read.
 - Each saved round adds up to the number of the election's saved ballots.
 - Each account has one ballot in an election, which only it can change, and only while it's a member's. No ballot changes after voting closes, and voting never reopens.
 - Only a secretary changes an election. Once it opens, its seats, cap, list of candidates and lot are fixed, and its record only grows.

@@ -4,7 +4,8 @@ import ./runoff { Few, ballots_of, count_by_hand, without_repeats }
 pub fn council_of(seats: SeatCount, cap: SeatCount, employers: [Str]) -> Council {
   var council = Council { seats, cap }
   for number, name in employers {
-    employer: Employer? = if name.is_empty() { none } else { Employer { name, match_key: name } }
+    match_key = name.lower_ascii()
+    employer: Employer? = if name.is_empty() { none } else { Employer { name, match_key } }
     council.candidates.push(Candidate { id: "c{number}", name: "Candidate {number}", employer })
   }
 

@@ -1,6 +1,7 @@
 // An election, as it's saved.
 import server/saved_state { Tx }
 import ../share/council { Council, Count }
+import ./spelling
 
 // A form shows the message that follows each `where`.
 pub type Title = Text
@@ -43,6 +44,12 @@ pub fn Election.waits_for_the_close(self) -> Bool {
   @stage is :counted
     or (@record.all(entry => entry.counts.is_empty())
       and not @council.candidates.any(candidate => candidate.is_sitting()))
+}
+
+pub fn Election.has_true_keys(self) -> Bool {
+  @council.candidates.filter_map(candidate => copy candidate.employer).all(employer => {
+    not employer.match_key.is_empty() and employer.match_key == spelling.match_key(employer.name)
+  })
 }
 
 pub fn Election.has_no_past_as_draft(self) -> Bool {

@@ -16,8 +16,18 @@ pub fn match_key(name: Str) -> Text {
 
 // A blank means that the candidate is independent.
 pub fn employer_named(name: Str) -> Employer? {
-  employer = Employer { name: unicode.trim(name), match_key: match_key(name) }
+  claim if result is some(employer) { has_true_key(employer) }
+
+  shown: Text = unicode.trim(name)
+  employer = Employer { name: shown, match_key: match_key(shown) }
   if employer.match_key.is_empty() { none } else { employer }
+}
+
+// The cap goes by the keys, and people read the names, so each key has to be its name's.
+pub spec fn has_true_key(employer: Employer) -> Bool {
+  opaque
+  not employer.match_key.is_empty()
+    and if match_key(employer.name) returns key { employer.match_key == key }
 }
 
 expect match_key(each("Red Hat", " red  HAT ", "RedHat", "Red\u{a0}Hat", "Red\u{200b}Hat"))

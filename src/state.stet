@@ -8,6 +8,7 @@ import ../share/runoff { Ranking }
 import ./election { Election }
 import ./roles { Role }
 import ./saved_counts
+import ./spelling
 
 // A form shows the message that follows each `where`.
 pub type UserName = Text
@@ -127,6 +128,9 @@ pub State is saved_state.Stored {
     within_cap = all_saved(before, after, (_, saved) => saved.council.is_within_cap())
     checks.guard_rule("no employer holds more seats than the cap", within_cap)
 
+    true_keys = all_saved(before, after, (_, saved) => saved.has_true_keys())
+    checks.guard_rule("the cap goes by the employer's name that people read", true_keys)
+
     one_to_a_seat = all_saved(before, after, (_, saved) => saved.council.has_one_to_a_seat())
     checks.guard_rule("each member has one of the seats to themselves", one_to_a_seat)
 
@@ -148,6 +152,9 @@ spec fn State.is_valid(self) -> Bool {
   every id: Text {
     if @elections.row(id) is some(saved) {
       saved.council.is_within_cap()
+        and (every candidate in saved.council.candidates {
+          if candidate.employer is some(employer) { spelling.has_true_key(employer) }
+        })
         and saved.council.has_one_to_a_seat()
         and saved.waits_for_the_close()
         and saved.has_no_past_as_draft()

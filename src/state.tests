@@ -1,6 +1,6 @@
 // These tests break each rule on purpose. The mutations never do, so nothing else would notice if
 // a rule were weakened or removed.
-import ../share/council { Count, Status, council_of }
+import ../share/council { Count, Employer, Status, council_of }
 import ../share/runoff { Round }
 import ./election { Entry, Event, Stage }
 
@@ -214,6 +214,19 @@ test "no employer holds more seats than the cap" {
   expect broken_by(with_one_member(), it => seat_winner(edit it, 2, seat: 2)) == ""
   expect broken_by(with_one_member(), it => seat_winner(edit it, 1, seat: 2))
     == "no employer holds more seats than the cap"
+}
+
+test "the cap goes by the employer's name that people read" {
+  rule = "the cap goes by the employer's name that people read"
+  before = sample(:draft)
+  expect broken_by(before, it => set_employer(edit it, "AC ME", match_key: "acme")) == ""
+  expect broken_by(before, it => set_employer(edit it, "Acme", match_key: "acme2")) == rule
+  expect broken_by(before, it => set_employer(edit it, "Birch", match_key: "acme")) == rule
+  expect broken_by(before, it => set_employer(edit it, "", match_key: "")) == rule
+}
+
+fn set_employer(edit saved: Election, name: Str, match_key: Str) {
+  saved.council.candidates[1].employer = Employer { name, match_key }
 }
 
 test "each member has one of the seats to themselves" {
