@@ -1,5 +1,6 @@
 // An election, as it's saved.
 import server/saved_state { Tx }
+import server/store
 import ../share/council { Council, Count }
 import ./spelling
 
@@ -29,6 +30,34 @@ pub data Election {
   deadline: Moment? = none,
   record: List<Entry> = [],
 }
+
+// An employer's key is saved, so whenever `spelling.match_key` changes, this needs a new version.
+pub Election is store.Row {
+  version = 2
+
+  fn upgrade(take earlier: ElectionV1) -> Election {
+    ElectionV1 { title, council, stage, deadline, record } = take earlier
+    var election = Election { title, council, stage, deadline, record }
+    for edit candidate in election.council.candidates {
+      if edit candidate.employer is some(employer) {
+        employer.match_key = spelling.match_key(employer.name)
+      }
+    }
+
+    election
+  }
+}
+
+// Its keys told the Turkish İ and ı apart from i.
+data ElectionV1 {
+  title: Title,
+  council: Council,
+  stage: Stage = :draft,
+  deadline: Moment? = none,
+  record: List<Entry> = [],
+}
+
+pub ElectionV1 is store.Row
 
 pub fn Election.takes_ballots(self, now: Moment) -> Bool {
   @stage is :voting and (@deadline is not some(deadline) or now < deadline)

@@ -11,7 +11,8 @@ pub fn match_key(name: Str) -> Text {
     if not is_space and not unicode.is_default_ignorable(char) { visible.push_char(char) }
   }
 
-  unicode.name_key(visible)
+  // In Turkish the capital of i is İ, and that of ı is I. `name_key` doesn't know, so all become i.
+  unicode.name_key(visible).replace("i\u{307}", "i").replace("ı", "i")
 }
 
 // A blank means that the candidate is independent.
@@ -34,6 +35,17 @@ expect match_key(each("Red Hat", " red  HAT ", "RedHat", "Red\u{a0}Hat", "Red\u{
   == "redhat"
 
 expect match_key("SOCIÉTÉ") == match_key("Socie\u{301}te\u{301}")
+expect match_key(each("Arçelik", "ARÇELİK", "ARÇELIK")) == "arçelik"
+expect match_key("İş Bankası") == match_key(each("İŞ BANKASI", "iş bankası"))
 expect match_key("Acme") != match_key("Acme Inc")
 expect employer_named(each("", " ", "\u{a0}")) is none
 expect employer_named(" Acme ")?.name == "Acme"
+
+test "every letter has the key of its capital, and every kind of space is ignored" {
+  for code in 0..0x2_0000 {
+    char = Char.of(code) else continue
+    name = "a{char}z"
+    expect match_key(unicode.upper(name)) == match_key(name)
+    if char.is_space() { expect match_key(name) == "az" }
+  }
+}

@@ -2,7 +2,7 @@ import tasks
 import test_tabs { css }
 import server/scenarios { kill, start, wait }
 import ./main { play }
-import ./scene { Scene, counted, member, opened }
+import ./scene { Scene, counted, drafted, member, opened }
 
 with scenarios
 
@@ -62,6 +62,16 @@ test "a member can't move to an employer that's at the cap until someone resigns
     scene.resign("Ada")
     scene.hire("Cleo", "Acme")
     expect scene.holders() == ["Dev", "Cleo"]
+  })
+}
+
+test "an employer doesn't get a second seat by being written in Turkish capitals" {
+  play(() => {
+    scene = drafted(listed: [("Ada", "Arçelik"), ("Ben", "ARÇELİK"), ("Cleo", "Birch")])
+    scene.open()
+    scene.vote(member("ann"), ["Ada", "Ben", "Cleo"])
+    scene.close()
+    expect scene.holders() == ["Ada", "Cleo"]
   })
 }
 
