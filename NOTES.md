@@ -16,6 +16,7 @@ The brief is silent on these. Each has the answer that the app gives today.
 - Every count is of all of that election's saved ballots, and nobody takes a seat in any other way.
 - Once the ballots are counted, no seat is empty while a ballot ranks someone who could take it.
 - Each member has one ballot in an election, and only they can cast, change or take it back.
+- A ballot ranks one or more candidates, each once, and is saved as its member sent it. It never counts for someone whom it doesn't rank.
 - No ballot is added, changed or removed once voting has closed, and voting never reopens.
 - Nobody can read another person's ballot in the app, and no votes are shown before the count.
 - Once voting opens, the seats, the cap, the list of candidates and the lot are fixed.
@@ -40,7 +41,6 @@ Each role can also do what those above it can.
 - A candidate is a name on a list, and needs no account. No two in an election have the same name.
 - Names of candidates and employers match whatever their capitals and spacing. "Acme" and "Acme Inc" are different employers.
 - A candidate with no employer is independent, and the cap doesn't apply to them.
-- A ballot ranks one or more candidates, each once. It never counts for someone whom it doesn't rank.
 - Everyone who can see an election sees how many ballots have been cast, even while voting is open.
 - Whoever is a member while voting is open may vote. A ballot still counts if its member later loses their vote or is disabled.
 - A deadline is optional, is at most a year away, and can be moved until it passes. Voting closes when it passes, and the secretary then starts the count. The secretary may also close the vote early.

@@ -28,14 +28,18 @@ For every mutation, including any that's added later (src/state.stet). These are
 - Only a secretary changes an election. Once it opens, its seats, cap, list of candidates and lot are fixed, and its record only grows.
 - An election opens with nothing decided. After that, each close, move of the deadline, change of employer, withdrawal and resignation is on the record. Each entry is true of its change, and has its time and its secretary.
 
-These are proved for every mutation too, but aren't checked again, since that would mean reading the ballots (src/saved_counts.stet):
+These are proved for every mutation too, but aren't checked again, since that would mean reading the ballots (src/ballots.stet and src/saved_counts.stet):
+- Every saved ballot ranks one or more of its election's candidates, each once.
 - Every count that's saved is the count of all of that election's saved ballots, by the rules above, and the council is just as those counts leave it.
 - Once the ballots are counted, a seat is only ever saved as empty if no ballot ranks anyone who could take it.
 
-The compiler also checks that just two functions can look inside a saved ballot: the one that shows a member their own, and the one that counts.
+For the calls that exist today:
+- A member's valid ballot is accepted while voting is open, unless they've changed it on another device. It's saved just as they ranked it, and shown back to them so.
+
+The compiler also checks that just two functions can look inside a saved ballot: the one that shows a member their own, and the one that counts. Only `cast` can make one.
 
 ## What's checked or only tested
-- Drawing the lot, deciding that two spellings are one employer, saving a ballot as it was ranked, and starting a recount after a resignation are only tested.
+- Drawing the lot, and deciding that two spellings are one employer, are only tested.
 - That no reply gives away a ballot or a draft is tested, by playing a scene twice with different secrets.
 - Nothing about the page is proved. Its tests read back the figures, and cover stale screens, lost replies, races and restarts.
 

@@ -65,11 +65,7 @@ fn no_such_election() -> calls.CallError { calls.not_found("There's no such elec
 
 // The rules would all hold if every ballot were refused, so this claims exactly when one is taken.
 pub fn to_vote_in(db: State, user: User, id: Str, now: Moment) -> Election {
-  claim succeeds
-    == (user.role >= Role.member.rank()
-      and db.elections.row(id) is some(saved)
-      and saved.stage is :voting
-      and if saved.deadline is some(deadline) { now < deadline })
+  claim succeeds == may_vote_in(db, user, id, now)
 
   found = election(db, user, id)
   if not may_vote(user) {
@@ -82,6 +78,13 @@ pub fn to_vote_in(db: State, user: User, id: Str, now: Moment) -> Election {
   }
 
   found
+}
+
+pub spec fn may_vote_in(db: State, user: User, id: Str, now: Moment) -> Bool {
+  user.role >= Role.member.rank()
+    and db.elections.row(id) is some(saved)
+    and saved.stage is :voting
+    and if saved.deadline is some(deadline) { now < deadline }
 }
 
 // The user's own ranking, which is empty if they haven't voted.

@@ -13,12 +13,16 @@ import server/http
 import server/private_rows
 import server/saved_state
 import ./access
+import ./ballots
 import ./people
 import ./routes
 import ./state { database }
 
 // No other code can look inside a saved ballot.
 claim never uses private_rows.read_as except [access.own_ranking, access.count_ballots]
+
+// No other code can make a ballot, whether to save it or to compare it with a saved one.
+claim never uses private_rows.Private.new except [ballots.cast]
 
 fn main() {
   system.private_file_modes()  // so that this machine's other users can't read what it saves

@@ -5,6 +5,7 @@ import server/private_rows { Private }
 import server/saved_state { Tx }
 import server/store
 import ../share/runoff { Ranking }
+import ./ballots { are_well_formed }
 import ./election { Election }
 import ./roles { Role }
 import ./saved_counts
@@ -113,6 +114,9 @@ pub State is saved_state.Stored {
       proved require if before.is_valid() { opens_afresh }
       proved require if before.is_valid() { after.is_valid() }
 
+      // Every saved ballot ranks one or more of its election's candidates, each once.
+      proved require if are_well_formed(before) { are_well_formed(after) }
+
       // Every count that's saved is the count of that election's saved ballots.
       proved require saved_counts.are_of_saved_ballots(before, after)
 
@@ -166,7 +170,8 @@ spec fn State.is_valid(self) -> Bool {
 }
 
 pub proof fn new_state_is_valid() {
-  claim State {}.is_valid() and saved_counts.leave_no_seat_to_take(State {})
+  claim State {}.is_valid() and are_well_formed(State {})
+  claim saved_counts.leave_no_seat_to_take(State {})
 }
 
 // Tests each election that a change has added or edited.
