@@ -35,6 +35,8 @@ These are proved for every mutation too, but aren't checked again, since that wo
 
 For the calls that exist today:
 - A member's valid ballot is accepted while voting is open, unless they've changed it on another device. It's saved just as they ranked it, and shown back to them so.
+- A secretary can always close an open vote, and record that a member has resigned or that a candidate with no seat has withdrawn, unless their page is out of date. It's that person who steps down.
+- The vote opens with the seats, the cap and the candidates that the secretary saw.
 
 The compiler also checks that just two functions can look inside a saved ballot: the one that shows a member their own, and the one that counts. Only `cast` can make one.
 

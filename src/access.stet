@@ -21,6 +21,10 @@ pub fn roles_to_give(rank: Int) -> List<Role> {
 }
 
 pub fn check_may_give(rank: Int, role: Role) {
+  // A secretary gives or takes away a vote, and only an admin appoints a secretary or an admin.
+  claim if rank == Role.secretary.rank() { succeeds == (role is :observer | :member) }
+  claim if rank == Role.admin.rank() { succeeds }
+
   if not roles_to_give(rank).has(role) {
     fail calls.forbidden("Only an admin can appoint a secretary or an admin.")
   }

@@ -12,6 +12,12 @@ pub table Role.rank(self) -> Int {
   :admin     => 30
 }
 
+// The store's rules compare these too, so they wouldn't notice if the ranks were out of order. A
+// new account has rank 0.
+pub proof fn ranks_are_in_order() {
+  claim 0 == Role.observer.rank() < Role.member.rank() < Role.secretary.rank() < Role.admin.rank()
+}
+
 pub fn with_rank(rank: Int) -> Role {
   Role.all.filter(role => role.rank() <= rank).max_by(role => role.rank()) else :observer
 }

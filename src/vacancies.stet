@@ -17,6 +17,11 @@ export mutation resign(
   id: Text,
   seen: Seen<Candidate>,
 ) -> Text? {
+  // Any sitting member can resign, and it's they who leave.
+  claim succeeds
+    == (candidate_in(old db, id, seen.value.id) == seen.value and seen.value.status is :sitting(_))
+  claim if succeeds { candidate_in(db, id, seen.value.id)?.status == :resigned }
+
   var election = access.published(db, staff, id)
   number = candidates.find(election.council.candidates, seen.value.id)
   member = election.council.candidates[number]
@@ -39,6 +44,10 @@ export mutation withdraw(
   id: Text,
   seen: Seen<Candidate>,
 ) {
+  claim succeeds
+    == (candidate_in(old db, id, seen.value.id) == seen.value and seen.value.status is :available)
+  claim if succeeds { candidate_in(db, id, seen.value.id)?.status == :withdrawn }
+
   var election = access.published(db, staff, id)
   number = candidates.find(election.council.candidates, seen.value.id)
   candidate = election.council.candidates[number]
@@ -62,6 +71,10 @@ export mutation change_employer(
   candidate_id: Text,
   change: Edit<EmployerName>,
 ) -> EmployerName {
+  claim if succeeds {
+    candidate_in(db, id, candidate_id) is some(hired) and (hired.employer?.name else "") == result
+  }
+
   var election = access.published(db, staff, id)
   number = candidates.find(election.council.candidates, candidate_id)
   former = copy election.council.candidates[number].employer
@@ -89,4 +102,11 @@ fn recount_after(event: Event, edit election: Election, db: State, staff: Staff,
   if election.stage is not :counted { return election.add_to_record(tx, event) }
   counts = access.count_ballots(db, staff, id, edit election.council)
   election.add_to_record(tx, event, counts: counts)
+}
+
+// A candidate in an election that has opened.
+spec fn candidate_in(db: State, id: Str, candidate_id: Str) -> Candidate? {
+  saved = try db.elections.row(id)
+  if saved.stage is :draft { return none }
+  saved.council.candidates.first_where(candidate => candidate.id == candidate_id)
 }

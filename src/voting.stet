@@ -21,6 +21,16 @@ data Opening { id: Text, seen: Seen<Council>, deadline: Moment?, seed: Int }
 
 Opening is backend.Change {
   fn save(self, staff: Staff, edit db: State, edit tx: Tx) {
+    // The vote opens on the terms that the secretary saw. The lot only puts the candidates in
+    // order.
+    claim if succeeds {
+      db.elections.row(@id) is some(opened)
+        and opened.stage is :voting
+        and opened.deadline == @deadline
+        and opened.council == Council { ..@seen.value, candidates: opened.council.candidates }
+        and is_permutation(opened.council.candidates, @seen.value.candidates)
+    }
+
     var election = access.draft(db, staff, @id)
     @seen.check_unchanged(election.council)
     if election.council.candidates.is_empty() { fail calls.invalid("Add a candidate first.") }
@@ -58,6 +68,9 @@ export mutation move_deadline(
 
 // Closes the vote, unless its deadline already has, and fills the seats.
 export mutation close(staff: Staff, edit db: State, edit tx: Tx, id: Text) {
+  claim succeeds == ((old db).elections.row(id)?.stage == :voting)
+  claim if succeeds { db.elections.row(id)?.stage == :counted }
+
   var election = access.published(db, staff, id)
   if election.stage is :counted { fail calls.invalid("The ballots have already been counted.") }
 

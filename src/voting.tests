@@ -76,6 +76,18 @@ test "the lot isn't the order in which the secretary listed the candidates" {
   })
 }
 
+test "the same list isn't drawn in the same order twice, so a secretary can't foresee the lot" {
+  play(() => {
+    names = List.filled_by(12, number => "Candidate {number}")
+    listed = names.map(name => (name[..], ""))
+    first = drafted(listed: listed)
+    second = new_draft(first.secretary, listed: listed)
+    first.open()
+    second.open()
+    expect first.ranking(listed.map(it => it.0)) != second.ranking(listed.map(it => it.0))
+  })
+}
+
 test "a deadline that has passed can't be moved" {
   play(() => {
     deadline = Clock.now() + 1h
