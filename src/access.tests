@@ -1,15 +1,19 @@
-import calls { Seen }
+import calls { Edit, Seen }
 import server/access_test { Customer }
 import server/scenarios { Reply, TestClient, anonymous }
 import server/two_worlds
-import ../share/nominee { Nominee }
+import ../share/council { Council }
+import ../share/nominee { EmployerName, Nominee }
 import ../share/runoff { Ranking }
 import ./account { joined, signed_in }
 import ./ballots
 import ./candidates
+import ./elections { Details }
 import ./main { play }
 import ./people { invited }
 import ./scene { Scene, drafted, member, new_draft, opened }
+import ./vacancies
+import ./voting
 
 with scenarios
 
@@ -37,9 +41,11 @@ test "nobody else can tell how a member has voted while voting is open" {
     play,
     worlds => {
       (scene, ann, bo) = (opened(), member("ann"), member("bo"))
+      admin = signed_in("admin")
+      outsiders = [copy scene.secretary, copy admin, copy bo, anonymous()]
       _ = worlds.secretly_either(
         owner: ann,
-        outsiders: [copy scene.secretary, signed_in("admin"), copy bo, anonymous()],
+        outsiders: outsiders,
         () => ann.post_call(Server.ballots.cast(scene.id, Seen.of([]), [0, 1])),
         () => ann.post_call(Server.ballots.cast(scene.id, Seen.of([]), [4])),
       )
@@ -49,6 +55,12 @@ test "nobody else can tell how a member has voted while voting is open" {
       scene.take_back(bo)
       scene.hire("Ada", "Delta")
       scene.withdraw("Eva")
+      for outsider in outsiders {
+        try_to_edit(outsider, scene.id, scene.council())
+        _ = outsider.post_call(Server.vacancies.resign(scene.id, Seen.of(scene.candidate("Ada"))))
+      }
+
+      for staff in [copy scene.secretary, admin] { hold_another_election(staff) }
     },
     except: ["POST /_calls/voting/close"],
   )
@@ -58,15 +70,27 @@ test "the count doesn't tell which of two members cast which ballot" {
   set_time_limit(5m)
   two_worlds.run(play, worlds => {
     (scene, ann, bo) = (opened(), member("ann"), member("bo"))
+    outsiders = [copy scene.secretary, member("cy")]
     _ = worlds.secretly_either(
       owner: ann,
-      outsiders: [copy scene.secretary, member("cy")],
+      outsiders: outsiders,
       () => vote_in_turn(scene, ann, bo, [0, 1], [2, 3]),
       () => vote_in_turn(scene, ann, bo, [2, 3], [0, 1]),
     )
+    for outsider in outsiders {
+      _ = outsider.post_call(Server.ballots.take_back(scene.id, Seen.of([0, 1])))
+      scene.take_back(outsider)
+    }
+
     scene.close()
     scene.resign(scene.holders()[0])
     scene.hire("Ada", "Delta")
+    for outsider in outsiders {
+      try_to_edit(outsider, scene.id, scene.council())
+      try_to_run(outsider, scene.id, scene.council())
+    }
+
+    hold_another_election(scene.secretary)
   })
 }
 
@@ -84,10 +108,16 @@ fn vote_in_turn(
 test "only secretaries can tell who is listed in a draft" {
   set_time_limit(5m)
   two_worlds.run(play, worlds => {
-    scene = drafted()
-    _ = worlds.secretly(owner: scene.secretary, outsiders: [member("ann"), anonymous()], () => {
+    (scene, outsiders) = (drafted(), [member("ann"), anonymous()])
+    guess = scene.council()  // This is only right in the world where Zed isn't added.
+    _ = worlds.secretly(owner: scene.secretary, outsiders: outsiders, () => {
       scene.secretary.post_call(Server.candidates.add(scene.id, Nominee { name: "Zed" }))
     })
+
+    for outsider in outsiders {
+      try_to_edit(outsider, scene.id, guess)
+      try_to_run(outsider, scene.id, guess)
+    }
   })
 }
 
@@ -95,13 +125,57 @@ test "only secretaries can tell what a member's email address is" {
   set_time_limit(5m)
   two_worlds.run(play, worlds => {
     (admin, (bo, _)) = (signed_in("admin"), invited("bo"))
+    (scene, outsiders) = (drafted(), [bo, anonymous()])
     _ = worlds.secretly_either(
       owner: admin,
-      outsiders: [bo, anonymous()],
+      outsiders: outsiders,
       () => admin.post_call(Server.people.invite("Ann", "ann@example.com", :member)),
       () => admin.post_call(Server.people.invite("Ann", "amy@example.com", :member)),
     )
+
+    for outsider in outsiders {
+      _ = outsider.post_call(Server.people.invite("Ann", "ann@example.com", :member))
+      try_to_edit(outsider, scene.id, scene.council())
+      try_to_run(outsider, scene.id, scene.council())
+    }
   })
+}
+
+// two_worlds can't make up these writes, since their arguments have to agree with what's saved. So
+// an outsider sends them, with a guess at the council, and it compares the replies.
+
+fn try_to_edit(outsider: TestClient, id: Text, guess: Council) {
+  details = Details { title: "Council 2027", seats: guess.seats, cap: guess.cap }
+  _ = outsider.post_call(Server.elections.update(id, Edit.of(details, Details {
+    ..details,
+    cap: 2,
+  })))
+
+  listed = guess.candidates[0]
+  renaming = Edit.of(Nominee.of(listed), Nominee { name: "Zed" })
+  _ = outsider.post_call(Server.candidates.update(id, listed.id, renaming))
+}
+
+fn try_to_run(outsider: TestClient, id: Text, guess: Council) {
+  listed = guess.candidates[0]
+  hiring: Edit<EmployerName> = Edit.of(Nominee.of(listed).employer, "Delta")
+  _ = outsider.post_call(Server.voting.open(id, Seen.of(guess), none))
+  _ = outsider.post_call(Server.voting.move_deadline(id, Edit.of(none, some(Clock.now() + 1h))))
+  _ = outsider.post_call(Server.vacancies.withdraw(id, Seen.of(listed)))
+  _ = outsider.post_call(Server.vacancies.change_employer(id, listed.id, hiring))
+  _ = outsider.post_call(Server.voting.close(id))
+  _ = outsider.post_call(Server.vacancies.resign(id, Seen.of(listed)))
+}
+
+// The secret's own election is past most of those writes, so this lets each of them succeed.
+fn hold_another_election(staff: TestClient) {
+  scene = new_draft(staff, listed: [("Ada", "Acme"), ("Ben", "")])
+  try_to_edit(staff, scene.id, scene.council())
+  scene.open()
+  scene.vote(staff, ["Zed", "Ben"])
+  scene.withdraw("Ben")
+  scene.close()
+  scene.resign("Zed")
 }
 
 const for_secretaries: List<Text> = [
