@@ -37,12 +37,14 @@ For the calls that exist today:
 - A member's valid ballot is accepted while voting is open, unless they've changed it on another device. It's saved just as they ranked it, and shown back to them so.
 - A secretary can always close an open vote, and record that a member has resigned or that a candidate with no seat has withdrawn, unless their page is out of date. It's that person who steps down.
 - The vote opens with the seats, the cap and the candidates that the secretary saw.
+- No query about elections, and no refusal of a ballot, depends on what another member's ballot says, apart from through the counts that have been saved (src/secrecy.stet).
+- To anyone below a secretary, each query about a draft answers as if there were no such election, and the list has no drafts.
 
 The compiler also checks that just two functions can look inside a saved ballot: the one that shows a member their own, and the one that counts. Only `cast` can make one.
 
 ## What's checked or only tested
 - Drawing the lot, and deciding that two spellings are one employer, are only tested.
-- That no reply gives away a ballot or a draft is tested, by playing a scene twice with different secrets.
+- That the other calls give away no ballot or draft, and that none gives away an email address, is tested by playing a scene twice with different secrets.
 - Nothing about the page is proved. Its tests read back the figures, and cover stale screens, lost replies, races and restarts.
 
 ## What it doesn't do

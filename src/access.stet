@@ -3,6 +3,7 @@
 import calls
 import server/backend { Staff, User }
 import server/private_rows { Private }
+import server/store
 import ../share/council { Council, Count }
 import ../share/runoff { Ranking }
 import ./election { Election }
@@ -107,8 +108,25 @@ pub fn ballots_cast(db: State, election_id: Str) -> Int { db.ballots.count_under
 
 // Members may check who voted once the count is done. Until then, nobody can be pressed for it.
 pub fn voter_ids(db: State, user: User, election_id: Str) -> List<Text>? {
+  claim if succeeds {
+    (result is not none)
+      == (db.elections.row(election_id)?.stage == :counted and user.role >= Role.member.rank())
+  }
+
   if election(db, user, election_id).stage is not :counted or not may_vote(user) { return none }
-  db.ballots.all().under(election_id).keys().map(((_, member_id)) => copy member_id)
+  voters_in(db.ballots, election_id)
+}
+
+pub fn voters_in(
+  ballots: store.Table<(Text, Text), Private<Ballot>>,
+  election_id: Str,
+) -> List<Text> {
+  claim result.strictly_sorted((a, b) => a < b)
+  claim every member_id: Text {
+    result.has(member_id) == ballots.has((election_id, member_id))
+  }
+
+  ballots.all().under(election_id).keys().map(((_, member_id)) => copy member_id)
 }
 
 // Fills the council's empty seats from the election's ballots. This is the only code that reads

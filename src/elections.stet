@@ -4,6 +4,7 @@ import server/backend { Now, Staff, Tx, User }
 import ../share/council { Council, SeatCount }
 import ./access
 import ./election { Election, Title }
+import ./roles { Role }
 import ./state { State }
 
 // An election is `uncounted` between its deadline and the count.
@@ -41,6 +42,12 @@ fn overview(db: State, user: User, id: Str, saved: Election, now: Moment) -> Ove
 }
 
 export query list(user: User, db: State, now: Now) -> List<Overview> {
+  claim if succeeds and user.role < Role.secretary.rank() {
+    every shown in result {
+      db.elections.row(shown.id) is some(saved) and saved.stage is not :draft
+    }
+  }
+
   access.elections(db, user).map(((id, saved)) => overview(db, user, id, saved, now))
 }
 

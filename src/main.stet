@@ -16,6 +16,7 @@ import ./access
 import ./ballots
 import ./people
 import ./routes
+import ./secrecy
 import ./state { database }
 
 // No other code can look inside a saved ballot.

@@ -13,12 +13,17 @@ pub data Entry { at: Moment, secretary: Text, event: Event, counts: List<Count>,
 
 // Oldest first.
 export query entries(user: User, db: State, id: Text) -> List<Entry> {
+  record = access.election(db, user, id).record
+  as_shown(record, record.map(saved => account.name_of(db, saved.secretary_id)))
+}
+
+// This isn't given the tables, so that src/secrecy.stet needn't look inside its loop.
+fn as_shown(record: [election.Entry], secretaries: [Text]) -> List<Entry> {
   var shown = List<Entry>(), first_count = 1
-  for saved in access.election(db, user, id).record {
-    secretary = account.name_of(db, saved.secretary_id)
+  for index, saved in record {
     shown.push(Entry {
       at: saved.at,
-      secretary,
+      secretary: secretaries[index],
       event: saved.event,
       counts: saved.counts,
       first_count,
@@ -32,5 +37,6 @@ export query entries(user: User, db: State, id: Text) -> List<Entry> {
 
 // The names of those who voted, or none if the user may not see them.
 export query voters(user: User, db: State, id: Text) -> List<Text>? {
-  access.voter_ids(db, user, id).map(ids => ids.map(it => account.name_of(db, it)).sorted())
+  ids = try access.voter_ids(db, user, id)
+  ids.map(it => account.name_of(db, it)).sorted()
 }
