@@ -93,6 +93,16 @@ test "each recount is listed after the first count, which stays as it was" with 
   })
 }
 
+test "someone who has withdrawn is shown as skipped for that" with test_tabs {
+  play(() => {
+    (scene, _) = voted()
+    scene.withdraw("Eva")
+    scene.close()
+    tab = scene.secretary.open_tab("{scene.address()}/rounds")
+    expect tab.texts(css(".skipped .badge")) == ["Eva: withdrawn"]
+  })
+}
+
 test "a tie that an earlier round settles is explained" with test_tabs {
   play(() => {
     scene = drafted(seats: 1, listed: [("Ada", ""), ("Ben", ""), ("Cleo", "")])

@@ -1,0 +1,130 @@
+// Plays generated elections on the real server and on paper, and compares them after each step.
+import server/scenarios { TestClient, kill, start }
+import ../share/runoff { Ranking, count_by_hand }
+import ./main { play }
+import ./scene { Scene, member, opened, slate }
+
+type Voter = Int where 0 <= it <= 2
+type Number = Int where 0 <= it <= 4  // A candidate's place in the lot.
+type Firm = Int where 0 <= it <= 3
+type Choices = List<Number> where it.size <= 5
+
+type Step =
+  | vote(Voter, Choices)
+  | take_back(Voter)
+  | withdraw(Number)
+  | resign(Number)
+  | hire(Number, Firm)
+  | crash
+
+type Steps = List<Step> where it.size <= 8
+
+const firms: [Str] = ["", "acme", "birch", "cedar"]
+
+// There are two seats, with a cap of one.
+data Paper {
+  employers: List<Text>,
+  ballots: Map<Int, Ranking> = Map(),
+  seats: List<Int?> = [none, none],
+  gone: List<Int> = [],
+  is_closed: Bool = false,
+}
+
+fn Paper.has_seated_colleague(self, number: Int, employer: Str) -> Bool {
+  employer != ""
+    and @seats.any(it => it is some(other) and other != number and @employers[other] == employer)
+}
+
+fn Paper.is_free(self, number: Int) -> Bool { not @seats.has(number) and not @gone.has(number) }
+
+// Returns whether the step is allowed.
+fn Paper.take_step(edit self, step: Step) -> Bool {
+  match step {
+    :vote(voter, choices) => {
+      if @is_closed
+          or choices.is_empty()
+          or choices.any(it => choices.count(other => other == it) > 1) {
+        return false
+      }
+
+      @ballots[voter] = choices.map(it => Int(it))
+    }
+    :take_back(voter) => {
+      if @is_closed { return false }
+      _ = @ballots.swap_remove(voter)
+    }
+    :withdraw(number) => {
+      if not @is_free(number) { return false }
+      @gone.push(number)
+    }
+    :resign(number) => {
+      seat = @seats.find(number) else return false
+      @seats[seat] = none
+      @gone.push(number)
+    }
+    :hire(number, firm) => {
+      if @seats.has(number) and @has_seated_colleague(number, firms[firm]) { return false }
+      @employers[number] = firms[firm]
+    }
+    :crash => {}
+  }
+
+  @fill_seats()
+  true
+}
+
+fn Paper.fill_seats(edit self) {
+  for seat in 0..2 {
+    if not @is_closed or @seats[seat] is not none { continue }
+    eligible =
+      [0, 1, 2, 3, 4].filter(it => @is_free(it) and not @has_seated_colleague(it, @employers[it]))
+    @seats[seat] = count_by_hand(@ballots.values(), eligible).1
+  }
+}
+
+// Returns whether the server accepted the step. It has to refuse one in words, and not with a 500.
+fn send(step: Step, scene: Scene, voters: [TestClient], names: [Text]) -> Bool {
+  {
+    match step {
+      :vote(voter, choices) => scene.vote(voters[voter], choices.map(it => names[it][..]))
+      :take_back(voter) => scene.take_back(voters[voter])
+      :withdraw(number) => scene.withdraw(names[number])
+      :resign(number) => scene.resign(names[number])
+      :hire(number, firm) => scene.hire(names[number], firms[firm])
+      :crash => {
+        kill()
+        start([])
+      }
+    }
+  } catch e {
+    expect e.kind is :invalid
+    return false
+  }
+
+  true
+}
+
+test "the server agrees with an election on paper" (while_open: Steps, after_close: Steps)
+    with scenarios {
+  set_time_limit(5m)
+  play(() => {
+    (scene, voters) = (opened(), [member("ann"), member("bo"), member("cy")])
+    listed = scene.council().candidates
+    names = listed.map(it => copy it.name)
+    var paper = Paper { employers: listed.map(it => (it.employer?.name else "").lower_ascii()) }
+
+    // Without these ballots, the seats would often be empty.
+    first_votes: List<Step> = [:vote(0, [0, 1, 2, 3, 4]), :vote(1, [3, 1, 4])]
+    for steps in [first_votes + while_open, [Step.crash] + after_close] {
+      for step in steps {
+        expect send(step, scene, voters, names) == paper.take_step(step)
+        expect scene.holders()
+          == paper.seats.map(it => it.map(number => copy names[number]) else "empty")
+        expect scene.ballots_cast() == paper.ballots.size
+      }
+
+      if not paper.is_closed { scene.close() }
+      paper.is_closed = true
+    }
+  })
+}
