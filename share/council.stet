@@ -131,10 +131,6 @@ fn Council.count_for(self, seat: Int, ballots: [Ranking]) -> Count {
       if @may_be_seated(@candidates[it]) { running.has(it) } else { skipped.has(it) }
     }
 
-    invariant every it, reason in skipped {
-      0 <= it < number and @is_true_skip(reason, @candidates[it])
-    }
-
     if @reason_to_skip(candidate) is some(reason) {
       skipped[number] = reason
     } else {

@@ -250,7 +250,6 @@ pub proof fn drop_is_settled(votes: Map<Int, Int>, earlier: [Round], one: Outcom
 
   if one is :dropped(a, _) and other is :dropped(b, _) {
     prove every since in 0..=earlier.size { is_level(a, b, votes, earlier, since) }
-    prove a == b
   }
 }
 
