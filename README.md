@@ -16,14 +16,14 @@ Open http://127.0.0.1:8081 and sign in as that admin. Under People, invite the m
 For any ballots and candidates (share/runoff.stet and share/council.stet):
 - In every round, the counted ballots and those with no choices left add up to the ballots that the count was given. Each ballot counts for its highest choice who is still running.
 - It takes more than half of the counted ballots to win. Until someone has that, one candidate with the fewest votes is dropped in each round.
-- A tie for last place goes against whoever was behind in the latest round that tells them apart, and then against whoever was drawn last. The reason that's given for each drop is the true one.
+- A tie for last place goes against whoever was behind in the latest round that tells them apart, and then against whoever was drawn last. The reason that's saved for each drop is the true one.
 - The empty seats are counted for in order, each with the winners before it seated.
-- A count skips just those who are seated, have stepped down, or work for an employer that's at the cap, and gives the true reason for each. A seat stays empty only if no ballot ranks anyone else.
+- A count skips just those who are seated, have stepped down, or work for an employer that's at the cap, and saves the true reason for each.
 
 For every mutation, including any that's added later (src/state.stet). These are checked again on each save:
-- Nobody loses their seat unless their own resignation is recorded, and nobody takes one without a recorded count that names them as its winner.
-- No employer goes over the cap, and no seat has two holders. The key that the cap goes by is always the one for the employer's name that people read.
-- Each saved round adds up to the number of the election's saved ballots.
+- Nobody loses their seat unless their own resignation is recorded, and nobody takes one without a recorded count that names them as its winner. Nobody who has stepped down is seated again.
+- No employer goes over the cap, and no seat has two holders. The cap goes by a key, which is always worked out from the employer's name that people read.
+- Each saved round adds up to the number of the election's saved ballots, and nothing is counted before the close.
 - Each account has one ballot in an election, which only it can change, and only while it's a member's. No ballot changes after voting closes, and voting never reopens.
 - Only a secretary changes an election. Once it opens, its seats, cap, list of candidates and lot are fixed, and its record only grows.
 - An election opens with nothing decided. After that, each close, move of the deadline, change of employer, withdrawal and resignation is on the record. Each entry is true of its change, and has its time and its secretary.
@@ -34,31 +34,40 @@ These are proved for every mutation too, but aren't checked again, since that wo
 - Once the ballots are counted, a seat is only ever saved as empty if no ballot ranks anyone who could take it.
 
 For the calls that exist today:
-- A member's valid ballot is accepted while voting is open, unless they've changed it on another device. It's saved just as they ranked it, and shown back to them so.
-- A secretary can always close an open vote, and record that a member has resigned or that a candidate with no seat has withdrawn, unless their page is out of date. It's that person who steps down.
+- A member's valid ballot isn't refused while voting is open, unless they've changed it on another device. It's saved just as they ranked it, and is sent back to them so.
+- A secretary isn't refused when they close the vote, or record that a member has resigned or that a candidate with no seat has withdrawn, unless their page is out of date. It's that person who steps down.
 - The vote opens with the seats, the cap and the candidates that the secretary saw.
-- No query about elections, and no refusal of a ballot, depends on what another member's ballot says, apart from through the counts that have been saved (src/secrecy.stet).
+- No query about elections, and no refusal of a ballot, depends on what another member's ballot says, except through the counts that have been saved (src/secrecy.stet).
 - To anyone below a secretary, each query about a draft answers as if there were no such election, and the list has no drafts.
 
-The compiler also checks that just two functions can look inside a saved ballot: the one that shows a member their own, and the one that counts. Only `cast` can make one.
+The compiler also checks that just two functions can look inside a saved ballot as the server runs: the one that shows a member their own, and the one that counts. Only `cast` can make one.
+
+## Where the proofs stop
+- They take Stet's store and sign-in on trust, including who the caller is. They say nothing of a call that panics, or of how long a reply takes.
+- They cover this build's changes, starting from an empty store. Of the rows that another release saved, a start checks only `State.invariants`: the cap and its keys, the seats, each round's total, and that nothing was decided early.
+- The store can't see a request, so it's only of `cast` that a ballot is proved to be the one that was sent. A new query isn't proved to keep secrets until it's listed in src/secrecy.stet.
 
 ## What's checked or only tested
-- Drawing the lot, and deciding that two spellings are one employer, are only tested.
+- Which spellings get the same key, and that the lot is random, are only tested.
+- So are when a change of employer or of the deadline is accepted, a draft's limits, giving roles, and sending the record as it was saved. src/model.tests compares generated elections with the same ones on paper.
+- That only a secretary sets someone else's name is checked on each save.
 - That the other calls give away no ballot or draft, and that none gives away an email address, is tested by playing a scene twice with different secrets.
-- Nothing about the page is proved. Its tests read back the figures, and cover stale screens, lost replies, races and restarts.
+- Nothing about the page is proved, including the words that it gives for a drop or a skip. Its tests read those and the figures back, and cover stale screens, lost replies, races and restarts.
 
 ## What it doesn't do
 - Ballots aren't anonymous to whoever runs the server, since each is saved with its member's id. And if very few people vote, the rounds can show how they voted.
-- It trusts the secretary about who is a member, where candidates work and who has resigned. Any admin can demote or disable the other admins.
+- It trusts the secretary about who is a member, where candidates work and who has resigned. Names that only look alike, as with a Cyrillic А for an A, are different employers. Any admin can demote or disable the other admins.
 - It sends no mail about an election, so announce the vote yourselves.
 
 ## The code
 - share/ has the count, as plain functions. Start at runoff.stet, and then read council.stet.
-- src/ is the server. state.stet and election.stet have the data and its rules, and access.stet says who may see and do what.
+- src/ is the server. state.stet and election.stet have the data and its rules, saved_counts.stet ties the counts to the ballots, and access.stet says who may see and do what.
 - site/ is the page, which starts in site/src/app.stet. It uses Stet's look, data_table, sortable, combobox, dialog, menus, tabs, toasts and icons. An election's sections are links and not widgets/tabs, so that each has an address. The bars are drawn by hand, since there's no part for charts.
 
 ## Putting it online
 Stet's pages are experimental, and `stet doc KNOWN.pages` lists their known bugs.
+
+Back up before you deploy over a release that saved version 1 of `Election`, since that one can't read version 2. The upgrade works out the employers' keys again. If that shows a council to be over its cap, the new release won't start until a resignation has been recorded on the old one.
 
 After you change a saved type, run `stet accept`. For a hosting service, run `stet release --verify --target x86_64-linux-gnu` and then `stet deploy docker`, which adds a Dockerfile and out/backup. Ship everything in out/, and give it these settings. `stet doc DEPLOY BACKUPS` has the rest.
 - HOST=0.0.0.0 serves other machines, and PORT is 8080 by default. HOSTS lists the names that people call it by, separated by commas, such as notes.example.com or a router's nas.lan or nas.fritz.box. The server refuses any other, apart from an address or a local name such as localhost.
