@@ -120,6 +120,13 @@ pub fn Scene.hire(self, name: Str, employer: EmployerName) {
   _ = @secretary.send(Server.vacancies.change_employer(@id, candidate.id, change))
 }
 
+// One member resigns, so that another can join their employer.
+pub fn Scene.make_room(self, leaver: Str, joiner: Str) {
+  employer = Nominee.of(@candidate(leaver)).employer
+  @resign(leaver)
+  @hire(joiner, employer)
+}
+
 // Ada of Acme has the first seat, and Cleo of Birch the second.
 pub fn counted() -> Scene {
   (scene, _) = voted()

@@ -65,6 +65,17 @@ test "a member can't move to an employer that's at the cap until someone resigns
   })
 }
 
+test "the place that a member gives up for a new colleague doesn't go to a third" {
+  play(() => {
+    scene = counted()
+    scene.withdraw("Eva")
+
+    // Ben would win this recount, if Cleo didn't count against Acme's cap.
+    scene.make_room("Ada", joiner: "Cleo")
+    expect scene.holders() == ["Dev", "Cleo"] and scene.candidate("Cleo").employer?.name == "Acme"
+  })
+}
+
 test "an employer doesn't get a second seat by being written in Turkish capitals" {
   play(() => {
     scene = drafted(listed: [("Ada", "Arçelik"), ("Ben", "ARÇELİK"), ("Cleo", "Birch")])
