@@ -6,6 +6,7 @@ import ./scene { Scene, member, opened, slate }
 
 type Voter = Int where 0 <= it <= 2
 type Number = Int where 0 <= it <= 4  // A candidate's place in the lot.
+type Seat = Int where 0 <= it <= 1
 type Firm = Int where 0 <= it <= 3
 type Choices = List<Number> where it.size <= 5
 
@@ -15,6 +16,7 @@ type Step =
   | withdraw(Number)
   | resign(Number)
   | hire(Number, Firm)
+  | make_room(Seat)  // Its holder resigns, and the other seat's holder joins their employer.
   | crash
 
 type Steps = List<Step> where it.size <= 8
@@ -66,6 +68,13 @@ fn Paper.take_step(edit self, step: Step) -> Bool {
       if @seats.has(number) and @has_seated_colleague(number, firms[firm]) { return false }
       @employers[number] = firms[firm]
     }
+    :make_room(seat) => {
+      (some(leaver), some(joiner)) = (@seats[seat], @seats[1 - seat]) else return false
+      if @employers[leaver] == "" { return false }
+      @employers[joiner] = @employers[leaver]
+      @seats[seat] = none
+      @gone.push(leaver)
+    }
     :crash => {}
   }
 
@@ -91,6 +100,11 @@ fn send(step: Step, scene: Scene, voters: [TestClient], names: [Text]) -> Bool {
       :withdraw(number) => scene.withdraw(names[number])
       :resign(number) => scene.resign(names[number])
       :hire(number, firm) => scene.hire(names[number], firms[firm])
+      :make_room(seat) => {
+        holders = scene.holders()
+        if holders.has("empty") { return false }
+        scene.make_room(holders[seat], joiner: holders[1 - seat])
+      }
       :crash => {
         kill()
         start([])
