@@ -6,7 +6,7 @@ The brief is silent on these. Each has the answer that the app gives today.
 1. **Who is a member?** Anyone can create an account, but only as an observer. A secretary makes them a member, or invites them as one. The app can't tell if one person has two accounts, so that check is the secretary's.
 2. **Who is "everyone"?** Everyone with an account can read the rounds. A visitor who isn't signed in can't.
 3. **How is a tie broken?** By the latest earlier round for that seat in which the tied candidates differed, and then by a lot that's drawn and published when voting opens.
-4. **What if a sitting member changes jobs?** The secretary records it. If it would put the new employer over the cap, it's refused until one of that employer's members has resigned. The app never picks who goes.
+4. **What if a sitting member changes jobs?** The secretary records it. If it would put the new employer over the cap, it's refused, and they or one of that employer's members has to resign. The app never picks who goes. If it's the latter, the secretary names the newcomer in that resignation, so that the recount counts them at their new employer.
 5. **What if nobody can take a seat?** It stays empty. The cap is never relaxed, and nobody is seated without a vote.
 
 ## Rules that must always hold

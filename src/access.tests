@@ -164,17 +164,19 @@ fn try_to_run(outsider: TestClient, id: Text, guess: Council) {
   _ = outsider.post_call(Server.vacancies.withdraw(id, Seen.of(listed)))
   _ = outsider.post_call(Server.vacancies.change_employer(id, listed.id, hiring))
   _ = outsider.post_call(Server.voting.close(id))
+  _ = outsider.post_call(Server.vacancies.make_room(id, Seen.of(listed), guess.candidates[1].id))
   _ = outsider.post_call(Server.vacancies.resign(id, Seen.of(listed)))
 }
 
 // The secret's own election is past most of those writes, so this lets each of them succeed.
 fn hold_another_election(staff: TestClient) {
-  scene = new_draft(staff, listed: [("Ada", "Acme"), ("Ben", "")])
+  scene = new_draft(staff, listed: [("Ada", "Acme"), ("Ben", ""), ("Cleo", "Birch")])
   try_to_edit(staff, scene.id, scene.council())
   scene.open()
-  scene.vote(staff, ["Zed", "Ben"])
+  scene.vote(staff, ["Zed", "Ben", "Cleo"])
   scene.withdraw("Ben")
   scene.close()
+  scene.make_room("Cleo", joiner: "Zed")
   scene.resign("Zed")
 }
 

@@ -1,7 +1,7 @@
 // An election, as it's saved.
 import server/saved_state { Tx }
 import server/store
-import ../share/council { Council, Count }
+import ../share/council { Candidate, Council, Count }
 import ./spelling
 
 // A form shows the message that follows each `where`.
@@ -18,6 +18,8 @@ pub type Event =
   | resigned(candidate: Int, seat: Int)
   | withdrew(candidate: Int)
   | changed_employer(candidate: Int, from: Text?, to: Text?)
+  // The candidate resigned, and another member joined their employer before the recount.
+  | made_room(candidate: Int, seat: Int, joiner: Int, from: Text?, to: Text?)
 
 // `counts` are those that the event led to.
 pub data Entry { at: Moment, secretary_id: Text, event: Event, counts: List<Count> = [] }
@@ -142,7 +144,7 @@ pub fn records_each_change(before: Election, after: Election) -> Bool {
     and every number, was in before.council.candidates {
       after.council.candidates.get(number) is some(now)
         and (now.employer == was.employer
-          or event == :changed_employer(number, was.employer?.name, now.employer?.name))
+          or employer_change_in(event) == (number, was.employer?.name, now.employer?.name))
         and (was.status is not :available
           or now.status is :available | :sitting(_)
           or (now.status is :withdrawn and event == :withdrew(number)))
@@ -159,15 +161,25 @@ pub fn records_only_the_truth(before: Election, after: Election, tx: Tx) -> Bool
     :opened(_) => false
     :moved_deadline(deadline) => after.deadline == deadline and after.takes_ballots(tx.now)
     :closed => before.stage is :voting and after.stage is :counted
-    :resigned(number, seat) =>
-      was.get(number)?.status == :sitting(seat) and now.get(number)?.status == :resigned
+    :resigned(number, seat) => has_resigned(was, now, number, seat)
     :withdrew(number) =>
       was.get(number)?.status == :available and now.get(number)?.status == :withdrawn
-    :changed_employer(number, from, to) => was.get(number) is some(earlier)
-      and now.get(number) is some(later)
-      and earlier.employer?.name == from
-      and later.employer?.name == to
+    :changed_employer(number, from, to) => has_moved(was, now, number, from, to)
+    :made_room(number, seat, joiner, from, to) => has_resigned(was, now, number, seat)
+      and has_moved(was, now, joiner, from, to)
+      and was.get(number)?.employer?.name == to
   }
+}
+
+fn has_resigned(was: [Candidate], now: [Candidate], number: Int, seat: Int) -> Bool {
+  was.get(number)?.status == :sitting(seat) and now.get(number)?.status == :resigned
+}
+
+fn has_moved(was: [Candidate], now: [Candidate], number: Int, from: Text?, to: Text?) -> Bool {
+  was.get(number) is some(earlier)
+    and now.get(number) is some(later)
+    and earlier.employer?.name == from
+    and later.employer?.name == to
 }
 
 // A member keeps their seat, unless this change records their own resignation. Whoever has stepped
@@ -178,7 +190,9 @@ pub fn keeps_members(before: Election, after: Election) -> Bool {
     status = after.council.candidates.get(number)?.status
     was.status is :available
       or status == was.status
-      or (was.status is :sitting(seat) and status == :resigned and event == :resigned(number, seat))
+      or (was.status is :sitting(seat)
+        and status == :resigned
+        and resignation_in(event) == (number, seat))
   }
 }
 
@@ -193,5 +207,21 @@ pub fn seats_only_winners(before: Election, after: Election) -> Bool {
 
 // What a change has added to the record, if anything.
 fn Election.entry_since(self, before: Election) -> read Entry? { @record.get(before.record.size) }
+
+// Who resigned, and from which seat.
+fn resignation_in(event: Event?) -> (Int, Int)? {
+  match try event {
+    :resigned(number, seat) | :made_room(number, seat, _, _, _) => (number, seat)
+    else => none
+  }
+}
+
+// Whose employer changed, from which and to which.
+fn employer_change_in(event: Event?) -> (Int, Text?, Text?)? {
+  match try event {
+    :changed_employer(number, from, to) | :made_room(_, _, number, from, to) => (number, from, to)
+    else => none
+  }
+}
 
 fn Entry.is_signed_by(self, tx: Tx) -> Bool { @at == tx.now and @secretary_id == tx.user_id }

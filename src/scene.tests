@@ -122,9 +122,8 @@ pub fn Scene.hire(self, name: Str, employer: EmployerName) {
 
 // One member resigns, so that another can join their employer.
 pub fn Scene.make_room(self, leaver: Str, joiner: Str) {
-  employer = Nominee.of(@candidate(leaver)).employer
-  @resign(leaver)
-  @hire(joiner, employer)
+  seen = Seen.of(@candidate(leaver))
+  _ = @secretary.send(Server.vacancies.make_room(@id, seen, @candidate(joiner).id))
 }
 
 // Ada of Acme has the first seat, and Cleo of Birch the second.

@@ -258,6 +258,28 @@ test "a recount never unseats a member, or brings one back" {
   expect broken_by(resigned, it => seat_winner(edit it, 0, seat: 1)) == rule
 }
 
+// Candidate 0 resigns, and candidate 2, of Birch, joins Acme.
+fn make_room(edit saved: Election, recorded: Event) {
+  saved.council.candidates[2].employer = copy saved.council.candidates[0].employer
+  step_down(edit saved, recorded)
+}
+
+test "both halves of making room are on the record, and true" {
+  truth: Event = :made_room(0, 1, 2, "Birch", "Acme")
+  before = with_one_member()
+  expect broken_by(before, it => make_room(edit it, truth)) == ""
+  expect broken_by(
+    before,
+    it => make_room(edit it, each(:resigned(0, 1), :made_room(0, 1, 3, "Birch", "Acme"))),
+  ) == "whatever could decide a seat is on the record"
+  expect broken_by(before, it => make_room(edit it, :made_room(1, 1, 2, "Birch", "Acme")))
+    == "a recount never unseats a member, or brings one back"
+
+  rule = "a new entry in the record is true"
+  expect broken_by(before, it => step_down(edit it, truth)) == rule
+  expect broken_by(before, it => leave_cedar(edit it, :made_room(0, 1, 3, "Cedar", none))) == rule
+}
+
 // Records a count in which one candidate has one vote.
 fn add_count(edit saved: Election, exhausted: Int) {
   round = Round { votes: Map.of([0], it => (it, 1)), exhausted, outcome: :elected(0) }

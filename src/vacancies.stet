@@ -1,7 +1,7 @@
 // What happens to candidates once voting has opened, and the recounts that follow.
 import calls { Edit, Seen }
 import server/backend { Staff, Tx }
-import ../share/council { Candidate }
+import ../share/council { Candidate, Council }
 import ../share/nominee { EmployerName }
 import ./access
 import ./candidates
@@ -23,10 +23,8 @@ export mutation resign(
   claim if succeeds { candidate_in(db, id, seen.value.id)?.status == :resigned }
 
   var election = access.published(db, staff, id)
-  number = candidates.find(election.council.candidates, seen.value.id)
-  member = election.council.candidates[number]
-  :sitting(seat) = member.status else fail calls.invalid("{member.name} doesn't hold a seat.")
-  seen.check_unchanged(member)
+  (number, seat) = find_member(election.council, seen.value.id)
+  seen.check_unchanged(election.council.candidates[number])
 
   spec was = election.council
   election.council.candidates[number].status = :resigned
@@ -34,6 +32,66 @@ export mutation resign(
   recount_after(:resigned(number, seat), edit election, db, staff, tx, id)
   db.elections.put(id, election)
   election.council.holder(seat)?.name
+}
+
+// Records that one member resigns and that another joins their employer. These have to be one
+// change, since a recount between them could give the employer's free place to somebody else.
+export mutation make_room(
+  staff: Staff,
+  edit db: State,
+  edit tx: Tx,
+  id: Text,
+  seen: Seen<Candidate>,
+  joiner_id: Text,
+) -> Text? {
+  claim succeeds
+    == (candidate_in(old db, id, seen.value.id) == seen.value
+      and seen.value.status is :sitting(_)
+      and seen.value.employer is some(employer)
+      and candidate_in(old db, id, joiner_id) is some(joiner)
+      and joiner.status is :sitting(_)
+      and joiner.employer?.match_key != employer.match_key)
+
+  claim if succeeds { candidate_in(db, id, seen.value.id)?.status == :resigned }
+  claim if succeeds {
+    candidate_in(old db, id, joiner_id) is some(joiner)
+      and candidate_in(db, id, joiner_id) == Candidate { ..joiner, employer: seen.value.employer }
+  }
+
+  var election = access.published(db, staff, id)
+  (number, seat) = find_member(election.council, seen.value.id)
+  seen.check_unchanged(election.council.candidates[number])
+  employer = seen.value.employer else fail calls.invalid("{seen.value.name} has no employer.")
+
+  (joiner_number, _) = find_member(election.council, joiner_id)
+  joiner = copy election.council.candidates[joiner_number]
+  if joiner.works_for(employer.match_key) {
+    fail calls.invalid("{joiner.name} already works for {employer.name}.")
+  }
+
+  spec was = election.council
+  election.council.candidates[number].status = :resigned
+  election.council.candidates[joiner_number].employer = employer
+  spec uncounted = election.council
+  prove if was.is_within_cap() { uncounted.is_within_cap() }
+
+  event: Event = :made_room(number, seat, joiner_number, joiner.employer?.name, employer.name)
+  recount_after(event, edit election, db, staff, tx, id)
+  spec joined = election.council.candidates.get(joiner_number)?.employer
+  prove identical(
+    uncounted,
+    was.with_status(number, :resigned).with_employer(joiner_number, joined),
+  )
+  db.elections.put(id, election)
+  election.council.holder(seat)?.name
+}
+
+// Returns a sitting member's number and seat.
+fn find_member(council: Council, candidate_id: Str) -> (Size, Int) {
+  number = candidates.find(council.candidates, candidate_id)
+  member = council.candidates[number]
+  :sitting(seat) = member.status else fail calls.invalid("{member.name} doesn't hold a seat.")
+  (number, seat)
 }
 
 // This can't make anyone eligible, so there's nothing to recount.
@@ -86,8 +144,9 @@ export mutation change_employer(
   election.council.candidates[number].employer = employer
   prove identical(election.council, was.with_employer(number, employer))
   if not election.council.is_within_cap() {
+    mover = election.council.candidates[number].name
     fail calls.invalid(
-      "That would put {name} over the cap. One of the members who work there has to resign first."
+      "That would put {name} over the cap, so {mover} or a member who works there has to resign. If it's one who works there, say in their resignation that {mover} is joining {name}."
     )
   }
 

@@ -76,6 +76,23 @@ test "the place that a member gives up for a new colleague doesn't go to a third
   })
 }
 
+test "room is only made by a member who has an employer, for a member who works elsewhere" {
+  play(() => {
+    scene = counted()
+    expect scene.make_room("Ada", joiner: "Dev") fails e and e.message == "Dev doesn't hold a seat."
+    expect scene.make_room("Ben", joiner: "Cleo") fails e
+      and e.message == "Ben doesn't hold a seat."
+    expect scene.make_room("Ada", joiner: "Ada") fails e
+      and e.message == "Ada already works for Acme."
+
+    (ada, cleo) = (Seen.of(scene.candidate("Ada")), scene.candidate("Cleo").id)
+    scene.hire("Ada", "")
+    expect scene.make_room("Ada", joiner: "Cleo") fails e and e.message == "Ada has no employer."
+    expect scene.secretary.send(Server.vacancies.make_room(scene.id, ada, cleo)) fails e
+      and e.code == "changed_elsewhere"
+  })
+}
+
 test "an employer doesn't get a second seat by being written in Turkish capitals" {
   play(() => {
     scene = drafted(listed: [("Ada", "Arçelik"), ("Ben", "ARÇELİK"), ("Cleo", "Birch")])
@@ -130,6 +147,7 @@ test "a member can't record anything" {
     expect scene.resign("Ada") fails e and e.kind is :forbidden
     expect scene.withdraw("Dev") fails e and e.kind is :forbidden
     expect scene.hire("Ben", "") fails e and e.kind is :forbidden
+    expect scene.make_room("Ada", joiner: "Cleo") fails e and e.kind is :forbidden
   })
 }
 
@@ -159,6 +177,27 @@ test "a secretary records resignations until a seat stays empty" with test_tabs 
     expect tab.has_text(css("main"), "A seat stays empty")
     tab.click("See why")
     expect tab.is_visible("No candidate can take this seat, so it stays empty.")
+  })
+}
+
+test "a secretary says in a resignation who is joining that member's employer" with test_tabs {
+  play(() => {
+    scene = counted()
+    scene.withdraw("Eva")
+    tab = scene.secretary.open_tab(scene.address())
+    tab.click("Update Ada")
+    tab.click("Record resignation")
+    expect tab.texts(css("option")) == ["No", "Yes, Cleo"]
+    tab.type("Is another member joining Acme?", "Yes, Cleo")
+    tab.click("Record and recount")
+    expect tab.is_visible("Dev takes seat 1.")
+    expect tab.texts(css(".seat small")) == ["Independent", "Acme"]
+
+    tab.click("Record")
+    expect tab.texts(css(".timeline strong"))[0]
+      == "Ada resigned from seat 1, and Cleo's employer changed from Birch to Acme"
+    tab.click("Dev wins seat 1")
+    expect tab.is_visible("After Ada resigned") and tab.is_visible("Ben: ACME is at the cap")
   })
 }
 
@@ -192,7 +231,7 @@ test "a secretary records a withdrawal and a new job, and is told about the cap"
     tab.click("Change employer")
     tab.type("Employer", "Acme")
     tab.click("Record it")
-    expect tab.has_text(css("dialog"), "That would put Acme over the cap.")
+    expect tab.has_text(css("dialog"), "That would put Acme over the cap, so Cleo or a member")
     tab.type("Employer", "Cedar")
     tab.click("Record it")
     expect tab.has_text(css(".candidates li", showing: "Eva"), "Employer at the cap")

@@ -50,6 +50,10 @@ fn describe(council: Council, event: Event) -> Text {
     :withdrew(number) => "{name_of(council, number)} withdrew"
     :changed_employer(number, from, to) =>
       "{name_of(council, number)}'s employer changed from {from else "none"} to {to else "none"}"
+    :made_room(number, seat, joiner, from, to) => {
+      resignation = describe(council, :resigned(number, seat))
+      "{resignation}, and {describe(council, :changed_employer(joiner, from, to))}"
+    }
   }
 }
 

@@ -68,7 +68,8 @@ view CountList(election: Overview, entries: List<Entry>, selected: Int) {
 
 fn occasion(council: Council, event: Event) -> Text {
   match event {
-    :resigned(number, _) => "After {explain.name_of(council, number)} resigned"
+    :resigned(number, _) | :made_room(number, _, _, _, _) =>
+      "After {explain.name_of(council, number)} resigned"
     :changed_employer(number, _, _) => "After {explain.name_of(council, number)} changed employer"
     else => "First count"
   }
