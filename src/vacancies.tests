@@ -103,6 +103,18 @@ test "an employer doesn't get a second seat by being written in Turkish capitals
   })
 }
 
+test "nor by being typed on another keyboard" {
+  play(() => {
+    // A phone curls the apostrophe. On a Russian keyboard, С is on the same key as C.
+    (one, other) = each(("O'Reilly", "O’Reilly"), ("1C", "1\u{421}"), ("Acme Inc", "Acme, Inc."))
+    scene = drafted(listed: [("Ada", one), ("Ben", other), ("Cleo", "Birch")])
+    scene.open()
+    scene.vote(member("ann"), ["Ada", "Ben", "Cleo"])
+    scene.close()
+    expect scene.holders() == ["Ada", "Cleo"]
+  })
+}
+
 test "a change of employer fills an empty seat, and never one that's taken" {
   play(() => {
     scene = opened()
