@@ -39,7 +39,7 @@ Each role can also do what those above it can.
 - An election has 1 to 25 seats and up to 60 candidates. Its cap is from 1 to the number of seats.
 - Only secretaries see a draft, and only a draft can be deleted. It needs one candidate to open, and may have fewer candidates than seats.
 - A candidate is a name on a list, and needs no account. No two in an election have the same name.
-- Names of candidates and employers match whatever their capitals and spacing. For the sake of Turkish capitals, i, ı, I and İ count as one letter. "Acme" and "Acme Inc" are different employers.
+- Names of candidates and employers match whatever their capitals, spacing, punctuation and symbols, apart from + and #. A Cyrillic or Greek letter counts as the Latin one that it looks like, and i, ı, I and İ count as one letter.
 - A candidate with no employer is independent, and the cap doesn't apply to them.
 - Everyone who can see an election sees how many ballots have been cast, even while voting is open.
 - Whoever is a member while voting is open may vote. A ballot still counts if its member later loses their vote or is disabled.

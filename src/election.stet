@@ -35,10 +35,10 @@ pub data Election {
 
 // An employer's key is saved, so whenever `spelling.match_key` changes, this needs a new version.
 pub Election is store.Row {
-  version = 2
+  version = 3
 
-  fn upgrade(take earlier: ElectionV1) -> Election {
-    ElectionV1 { title, council, stage, deadline, record } = take earlier
+  fn upgrade(take earlier: ElectionV2) -> Election {
+    ElectionV2 { title, council, stage, deadline, record } = take earlier
     var election = Election { title, council, stage, deadline, record }
     for edit candidate in election.council.candidates {
       if edit candidate.employer is some(employer) {
@@ -47,6 +47,25 @@ pub Election is store.Row {
     }
 
     election
+  }
+}
+
+// Its keys told names apart by their punctuation and by look-alike letters.
+data ElectionV2 {
+  title: Title,
+  council: Council,
+  stage: Stage = :draft,
+  deadline: Moment? = none,
+  record: List<Entry> = [],
+}
+
+pub ElectionV2 is store.Row {
+  version = 2
+
+  // The next upgrade works out the keys again.
+  fn upgrade(take earlier: ElectionV1) -> ElectionV2 {
+    ElectionV1 { title, council, stage, deadline, record } = take earlier
+    ElectionV2 { title, council, stage, deadline, record }
   }
 }
 

@@ -3,16 +3,64 @@
 import unicode
 import ../share/council { Employer }
 
-// Names have the same key if they differ only in capitals, spacing or invisible characters.
+// Names have the same key if they have the same letters and numbers, whatever their capitals,
+// spacing and punctuation, and whichever keyboard they came from.
 pub fn match_key(name: Str) -> Text {
-  var visible = ""
-  for char in name.chars {
-    is_space = "{char}".is_blank()
-    if not is_space and not unicode.is_default_ignorable(char) { visible.push_char(char) }
-  }
+  // Punctuation goes first, or ´ would become an accent. A letter's plain form can have more of it.
+  var spelled = keep(unicode.nfkd(keep(name, is_spelling)), is_spelling)
+
+  // A name such as ∞ has only its symbols to go by.
+  if spelled.is_empty() { spelled = keep(name, is_visible) }
+
+  var key = ""
+  for char in unicode.fold_full(spelled).chars { key.push_char(as_latin(char)) }
 
   // In Turkish the capital of i is İ, and that of ı is I. `name_key` doesn't know, so all become i.
-  unicode.name_key(visible).replace("i\u{307}", "i").replace("ı", "i")
+  unicode.name_key(key.replace("ı", "i").replace("i\u{307}", "i"))
+}
+
+fn keep(name: Str, is_kept: fn(Char) -> Bool) -> Text {
+  var kept = ""
+  for char in name.chars {
+    if is_kept(char) { kept.push_char(char) }
+  }
+
+  kept
+}
+
+fn is_visible(char: Char) -> Bool {
+  not "{char}".is_blank() and not unicode.is_default_ignorable(char)
+}
+
+fn is_spelling(char: Char) -> Bool {
+  match char {
+    '+' | '#' | '＋' | '＃' => true  // C, C++ and C# are different names.
+    '\u{2b9}'..='\u{2bf}' => false   // Unicode calls these apostrophes letters.
+    else =>
+      is_visible(char) and (unicode.is_word_char(char) or unicode.category(char) is :other_number)
+  }
+}
+
+// The Cyrillic and Greek letters that look like a Latin one, in either case.
+table as_latin(letter: Char) -> Char {
+  'а' or 'α' => 'a'
+  'в' or 'β' => 'b'
+  'с'        => 'c'
+  'е' or 'ε' => 'e'
+  'н' or 'η' => 'h'
+  'і' or 'ι' => 'i'
+  'ј'        => 'j'
+  'к' or 'κ' => 'k'
+  'м' or 'μ' => 'm'
+  'ν'        => 'n'
+  'о' or 'ο' => 'o'
+  'р' or 'ρ' => 'p'
+  'ѕ'        => 's'
+  'т' or 'τ' => 't'
+  'х' or 'χ' => 'x'
+  'у' or 'υ' => 'y'
+  'ζ'        => 'z'
+  else       => letter
 }
 
 // A blank means that the candidate is independent.
