@@ -115,6 +115,17 @@ test "nor by being typed on another keyboard" {
   })
 }
 
+test "candidates who are entered as Independent don't share a cap" {
+  play(() => {
+    word = each("Independent", " independent", "None")
+    scene = drafted(listed: [("Ada", word), ("Ben", word), ("Cleo", "Birch")])
+    scene.open()
+    scene.vote(member("ann"), ["Ada", "Ben", "Cleo"])
+    scene.close()
+    expect scene.holders() == ["Ada", "Ben"]
+  })
+}
+
 test "a change of employer fills an empty seat, and never one that's taken" {
   play(() => {
     scene = opened()
