@@ -280,3 +280,17 @@ test "an independent's seat is shown apart from the employers' seats" with test_
       == ["Birch 0 of 1 allowed", "Cedar 0 of 1 allowed", "Independent 1 seat No cap"]
   })
 }
+
+test "whatever the page calls a candidate's employer, typing that gives the same one"
+    with test_tabs {
+  play(() => {
+    scene = opened()
+    tab = scene.secretary.open_tab("{scene.address()}/candidates")
+    (listed, shown) = (scene.council().candidates, tab.texts(css(".candidates .who small")))
+    expect shown.size == listed.size
+    for number, candidate in listed {
+      scene.hire("Eva", shown[number])
+      expect scene.candidate("Eva").employer == candidate.employer
+    }
+  })
+}
