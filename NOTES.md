@@ -40,7 +40,7 @@ Each role can also do what those above it can.
 - Only secretaries see a draft, and only a draft can be deleted. It needs one candidate to open, and may have fewer candidates than seats.
 - A candidate is a name on a list, and needs no account. No two in an election have the same name.
 - Names of candidates and employers match whatever their capitals, spacing, punctuation and symbols, apart from + and #. A Cyrillic or Greek letter counts as the Latin one that it looks like, and i, ı, I and İ count as one letter.
-- A candidate with no employer is independent, and the cap doesn't apply to them.
+- A candidate with no employer is independent, and the cap doesn't apply to them. Entering "Independent" or "None" is the same as leaving the employer blank.
 - Everyone who can see an election sees how many ballots have been cast, even while voting is open.
 - Whoever is a member while voting is open may vote. A ballot still counts if its member later loses their vote or is disabled.
 - A deadline is optional, is at most a year away, and can be moved until it passes. Voting closes when it passes, and the secretary then starts the count. The secretary may also close the vote early.

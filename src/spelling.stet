@@ -63,13 +63,13 @@ table as_latin(letter: Char) -> Char {
   else       => letter
 }
 
-// A blank means that the candidate is independent.
+// A blank means that the candidate is independent, and so do the page's own words for that.
 pub fn employer_named(name: Str) -> Employer? {
   claim if result is some(employer) { has_true_key(employer) }
 
   shown: Text = unicode.trim(name)
   employer = Employer { name: shown, match_key: match_key(shown) }
-  if employer.match_key.is_empty() { none } else { employer }
+  if employer.match_key is "" | "independent" | "none" { none } else { employer }
 }
 
 // The cap goes by the keys, and people read the names, so each key has to be its name's.
@@ -87,6 +87,7 @@ expect match_key(each("Arçelik", "ARÇELİK", "ARÇELIK")) == "arçelik"
 expect match_key("İş Bankası") == match_key(each("İŞ BANKASI", "iş bankası"))
 expect match_key("Acme") != match_key("Acme Inc")
 expect employer_named(each("", " ", "\u{a0}")) is none
+expect employer_named("The Independent") is not none
 expect employer_named(" Acme ")?.name == "Acme"
 
 test "every letter has the key of its capital, and every kind of space is ignored" {
