@@ -1,5 +1,5 @@
 import tasks
-import test_tabs { css }
+import test_tabs { BrowserTab, css }
 import server/scenarios { kill, start, wait }
 import ./main { play }
 import ./scene { Scene, counted, drafted, member, opened }
@@ -201,6 +201,35 @@ test "a secretary records resignations until a seat stays empty" with test_tabs 
     tab.click("See why")
     expect tab.is_visible("No candidate can take this seat, so it stays empty.")
   })
+}
+
+test "an empty seat doesn't say that it was won" with test_tabs {
+  play(() => {
+    scene = opened()
+    scene.vote(member("ann"), ["Ada", "Cleo"])
+    scene.close()
+    for name in ["Ada", "Cleo"] { scene.resign(name) }
+    tab = scene.secretary.open_tab(scene.address())
+    expect tab.texts(css(".seat")) == ["Seat 1 Empty See why", "Seat 2 Empty See why"]
+  })
+}
+
+test "a secretary is told who was seated, even if it's in another seat" with test_tabs {
+  play(() => {
+    scene = opened()
+    scene.vote(member("ann"), ["Cleo", "Ada", "Ben"])
+    scene.close()
+    scene.resign("Cleo")
+    tab = scene.secretary.open_tab(scene.address())
+    record_resignation(tab, "Ada")
+    expect tab.is_visible("Ben takes seat 1. Seat 2 stays empty.")
+  })
+}
+
+fn record_resignation(tab: BrowserTab, name: Str) {
+  tab.click("Update {name}")
+  tab.click("Record resignation")
+  tab.click("Record and recount")
 }
 
 test "a secretary says in a resignation who is joining that member's employer" with test_tabs {
