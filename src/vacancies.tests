@@ -2,6 +2,7 @@ import tasks
 import test_tabs { BrowserTab, css }
 import server/scenarios { kill, start, wait }
 import ./main { play }
+import ./record
 import ./scene { Scene, counted, drafted, member, opened }
 
 with scenarios
@@ -223,6 +224,38 @@ test "a secretary is told who was seated, even if it's in another seat" with tes
     tab = scene.secretary.open_tab(scene.address())
     record_resignation(tab, "Ada")
     expect tab.is_visible("Ben takes seat 1. Seat 2 stays empty.")
+  })
+}
+
+test "in whatever order members resign, the page agrees with the council" with test_tabs {
+  set_time_limit(5m)
+  play(() => {
+    scene = opened(seats: 3)
+    scene.vote(member("ann"), ["Cleo", "Ada", "Dev", "Ben"])
+    scene.close()
+    for _ in 0..3 {
+      before = scene.holders()
+      leaver =
+        before.filter(name => name != "empty")[each(0..before.count(name => name != "empty"))]
+      tab = scene.secretary.open_tab(scene.address())
+      record_resignation(tab, leaver)
+
+      counts = scene.secretary.send(Server.record.entries(scene.id)).flat_map(it => copy it.counts)
+      council = scene.council()
+      for index, holder in scene.holders() {
+        is_new = holder != "empty" and holder != before[index]
+        expect tab.has_text(css("body"), "{holder} takes seat {index + 1}.") == is_new
+
+        // A seat links to the count that its holder won, or to one that nobody did.
+        link = tab.attribute(css(".seat:nth-child({index + 1}) a"), "href") else never
+        number = link.cut('=').1?.to_int() else never
+        expect (counts[number - 1].winner().map(it => copy council.candidates[it].name)
+            else "empty")
+          == holder
+      }
+
+      tab.close()
+    }
   })
 }
 
