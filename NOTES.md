@@ -47,6 +47,6 @@ Each role can also do what those above it can.
 - Each seat's count starts afresh from all the ballots. A candidate wins with more than half of the ballots that still have a choice.
 - One candidate is dropped in each round, even if several have no votes. Being dropped for one seat doesn't rule them out for the next.
 - A resignation is recounted at once, and can't be undone. Two resignations are recounted in the order that they're recorded.
-- Empty seats are counted again after each resignation and each change of employer, lowest number first.
+- Empty seats are counted again after each resignation and each change of employer, lowest number first. So a successor may take a lower seat than the one that was just given up.
 - A candidate who holds no seat may withdraw, during the vote or after it. Ballots that rank them pass to their next choice.
 - Anyone can change the name that they go by. The record and the list of voters show their current one.

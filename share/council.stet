@@ -174,6 +174,10 @@ pub spec fn Council.with_employer(self, number: Int, employer: Employer?) -> Cou
   council
 }
 
+pub spec fn Council.with_room_made(self, leaver: Int, joiner: Int) -> Council {
+  @with_status(leaver, :resigned).with_employer(joiner, @candidates.get(leaver)?.employer)
+}
+
 // This is the count of the ballots for the lowest seat that's empty.
 spec fn Council.counts_next(self, count: Count, ballots: [Ranking]) -> Bool {
   1 <= count.seat <= @seats

@@ -44,8 +44,7 @@ spec fn after_event(council: Council, event: Event, saved: Council) -> Council {
     :withdrew(number) => council.with_status(number, :withdrawn)
     :changed_employer(number, _, _) =>
       council.with_employer(number, saved.candidates.get(number)?.employer)
-    :made_room(number, _, joiner, _, _) => council.with_status(number, :resigned)
-      .with_employer(joiner, saved.candidates.get(joiner)?.employer)
+    :made_room(number, _, joiner, _, _) => council.with_room_made(number, joiner)
   }
 }
 

@@ -9,14 +9,16 @@ import ./election { Election, Event }
 import ./spelling
 import ./state { State }
 
-// Returns the name of whoever takes the seat.
+pub data Successor { seat: Int, name: Text }
+
+// Returns whoever the recount seats. It starts from the lowest empty seat, which may be another.
 export mutation resign(
   staff: Staff,
   edit db: State,
   edit tx: Tx,
   id: Text,
   seen: Seen<Candidate>,
-) -> Text? {
+) -> List<Successor> {
   // Any sitting member can resign, and it's they who leave.
   claim succeeds
     == (candidate_in(old db, id, seen.value.id) == seen.value and seen.value.status is :sitting(_))
@@ -31,7 +33,7 @@ export mutation resign(
   prove identical(election.council, was.with_status(number, :resigned))
   recount_after(:resigned(number, seat), edit election, db, staff, tx, id)
   db.elections.put(id, election)
-  election.council.holder(seat)?.name
+  successors(election)
 }
 
 // Records that one member resigns and that another joins their employer. These have to be one
@@ -43,7 +45,7 @@ export mutation make_room(
   id: Text,
   seen: Seen<Candidate>,
   joiner_id: Text,
-) -> Text? {
+) -> List<Successor> {
   claim succeeds
     == (candidate_in(old db, id, seen.value.id) == seen.value
       and seen.value.status is :sitting(_)
@@ -72,18 +74,21 @@ export mutation make_room(
   spec was = election.council
   election.council.candidates[number].status = :resigned
   election.council.candidates[joiner_number].employer = employer
-  spec uncounted = election.council
-  prove if was.is_within_cap() { uncounted.is_within_cap() }
+  prove identical(election.council, was.with_room_made(number, joiner_number))
+  prove if was.is_within_cap() { election.council.is_within_cap() }
 
   event: Event = :made_room(number, seat, joiner_number, joiner.employer?.name, employer.name)
   recount_after(event, edit election, db, staff, tx, id)
-  spec joined = election.council.candidates.get(joiner_number)?.employer
-  prove identical(
-    uncounted,
-    was.with_status(number, :resigned).with_employer(joiner_number, joined),
-  )
   db.elections.put(id, election)
-  election.council.holder(seat)?.name
+  successors(election)
+}
+
+// The winners of the counts in the record's latest entry.
+fn successors(election: Election) -> List<Successor> {
+  entry = election.record.last() else panic("the resignation has been recorded")
+  entry.counts.filter_map(count => {
+    Successor { seat: count.seat, name: election.council.candidates[try count.winner()].name }
+  })
 }
 
 // Returns a sitting member's number and seat.

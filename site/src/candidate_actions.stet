@@ -18,15 +18,15 @@ pub view CandidateActions(election: Overview, candidate: Candidate) {
   var is_resigning = false
 
   fn resign(seat: Int, joiner_id: Text?) {
-    successor = if joiner_id is some(joiner) {
+    successors = if joiner_id is some(joiner) {
       await Server.vacancies.make_room(election.id, @decision.seen, joiner)
     } else {
       await Server.vacancies.resign(election.id, @decision.seen)
     }
 
-    toasts.show(
-      if successor is some(name) { "{name} takes seat {seat}." } else { "Seat {seat} stays empty." }
-    )
+    var news = successors.map(it => "{it.name} takes seat {it.seat}.")
+    if not successors.any(it => it.seat == seat) { news.push("Seat {seat} stays empty.") }
+    toasts.show(news.join(" "))
   }
 
   action withdraw() {

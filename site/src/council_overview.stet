@@ -2,7 +2,7 @@
 import avatar { Avatar }
 import icons { Icon }
 import locale
-import ../../share/council { Candidate, Council }
+import ../../share/council { Candidate, Council, Count }
 import ../../src/elections { Overview }
 import ../../src/record { Entry }
 import ./candidate_actions { CandidateActions }
@@ -16,7 +16,7 @@ pub view CouncilOverview(election: Overview, entries: List<Entry>, may_manage: B
   <ElectionHeader election={election}/>
   <SeatList council={@council}>
     view footer(seat, holder) {
-      <LatestCount id={election.id} entries={entries} seat={seat}/>
+      <DecidingCount id={election.id} entries={entries} seat={seat} is_empty={holder is none}/>
       if may_manage and holder is some(member) {
         <CandidateActions key={member.id} election={election} candidate={member}/>
       }
@@ -54,10 +54,15 @@ pub view SeatList(council: Council, footer: view(Int, Candidate?)) {
   </ol>
 }
 
-// Links to the latest count for a seat, if there has been one.
-view LatestCount(id: Str, entries: List<Entry>, seat: Int) {
-  entry = entries.last_where(it => it.counts.any(count => count.seat == seat)) else return
-  place = entry.counts.find_where(count => count.seat == seat) else panic("it was just found")
+// Links to the count that left a seat as it is. Counting stops at the first seat that nobody wins,
+// so that one count explains every empty seat.
+view DecidingCount(id: Str, entries: List<Entry>, seat: Int, is_empty: Bool) {
+  fn decides(count: Count) -> Bool {
+    if is_empty { count.winner() is none } else { count.seat == seat }
+  }
+
+  entry = entries.last_where(it => it.counts.any(count => decides(count))) else return
+  place = entry.counts.find_where(count => decides(count)) else panic("it was just found")
   count = entry.counts[place]
 
   <a href="/elections/{id}/rounds?count={entry.first_count + place}">
