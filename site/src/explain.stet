@@ -20,28 +20,52 @@ pub fn skip(reason: Skip) -> Text {
   }
 }
 
-pub fn outcome(council: Council, round: Round) -> Text {
+pub fn outcome(council: Council, round: Round, earlier: [Round]) -> Text {
   match round.outcome {
     :elected(winner) => {
       counted = round.counted().with_noun("counted ballot", "counted ballots")
       "{name_of(council, winner)} wins, with {votes_for(round, winner)} of {counted}."
     }
-    :dropped(loser, reason) => "Nobody has a majority. {drop(council, round, loser, reason)}"
+    :dropped(loser, reason) =>
+      "Nobody has a majority. {drop(council, round, earlier, loser, reason)}"
     :no_votes if round.votes.is_empty() => "No candidate can take this seat, so it stays empty."
     :no_votes => "No ballot ranks anyone who can take this seat, so it stays empty."
   }
 }
 
-fn drop(council: Council, round: Round, loser: Int, reason: Reason) -> Text {
+fn drop(council: Council, round: Round, earlier: [Round], loser: Int, reason: Reason) -> Text {
   name = name_of(council, loser)
-  tied = round.votes.keys().filter(number => votes_for(round, number) == votes_for(round, loser))
-  tie = "{locale.list(tied.map(number => name_of(council, number)))} are tied for last."
+  tie = narrowing(council, round, earlier, loser)
   match reason {
     :fewest_votes => "{name} has the fewest votes, and is dropped."
     :earlier_round(number) =>
       "{tie} Going back to round {number}, {name} was behind, and is dropped."
     :lot => "{tie} No earlier round settles it, so {name} is dropped by the lot."
   }
+}
+
+// Who is tied with the loser, and each earlier round that cleared some of them but left a tie.
+fn narrowing(council: Council, round: Round, earlier: [Round], loser: Int) -> Text {
+  var tied = level_with(loser, round.votes.keys(), round)
+  var text = "{names_of(council, tied)} are tied for last."
+  for index, past in reverse earlier {
+    behind = level_with(loser, tied, past)
+    if 1 < behind.size < tied.size {
+      text.add(" Going back to round {index + 1}, {names_of(council, behind)} were behind.")
+    }
+
+    tied = behind
+  }
+
+  text
+}
+
+fn level_with(loser: Int, candidates: [Int], round: Round) -> List<Int> {
+  candidates.filter(number => votes_for(round, number) == votes_for(round, loser))
+}
+
+fn names_of(council: Council, numbers: [Int]) -> Text {
+  locale.list(numbers.map(number => name_of(council, number)))
 }
 
 // Where the ballots of whoever was dropped in `previous` have gone.

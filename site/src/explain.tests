@@ -10,7 +10,7 @@ const names: [Str] = ["A", "B", "C", "D", "E", "F"]
 fn story(rounds: [Round]) -> List<Text> {
   var council = council_of(1, 1, names.map(_ => ""))
   for number, name in names { council.candidates[number].name = name }
-  rounds.map(round => outcome(council, round))
+  List.filled_by(rounds.size, index => outcome(council, rounds[index], rounds[..index]))
 }
 
 test "a tie that an earlier round narrows, and the lot settles, is told in both steps" {
@@ -58,7 +58,7 @@ test "a reader who checks each sentence about a drop finds it true, and no step 
       left = behind
     }
 
-    expect left.last() == loser
+    expect left.max() == loser
     lot = "No earlier round settles it, so {names[loser]} is dropped by the lot."
     expect sentences == if left.size > 1 { [lot] } else { [] }
   }

@@ -104,7 +104,7 @@ view CountDetail(election: Overview, count: Count, my_ranking: Ranking) {
           if @index > 0 {
             <p>{explain.transfer(@council, count.rounds[@index - 1], round)}</p>
           }
-          <p><strong>{explain.outcome(@council, round)}</strong></p>
+          <p><strong>{explain.outcome(@council, round, count.rounds[..@index])}</strong></p>
           if @is_following and not my_ranking.is_empty() {
             <p class="primary">{explain.own_ballot(@council, round, my_ranking)}</p>
             <p class="muted">{explain.own_ranking(@council, my_ranking)}</p>
