@@ -132,6 +132,26 @@ test "a member changes their mind, undoes that, and takes their ballot back" wit
   })
 }
 
+test "a member is asked before they leave a ranking that isn't cast" with test_tabs {
+  play(() => {
+    (scene, ann) = (opened(), member("ann"))
+    tab = ann.open_tab(scene.address())
+    for name in ["Cleo", "Ada"] { tab.click("Rank {name}") }
+
+    // A test's tab says no when it's asked.
+    match each(0..3) {
+      0 => tab.reload()
+      1 => tab.click("Sign out")
+      else => tab.click("Elections")
+    }
+
+    expect ranked(tab) == ["Cleo", "Ada"]
+    tab.click("Cast ballot")
+    tab.click("Elections")
+    expect tab.is_visible("You've voted")
+  })
+}
+
 test "a ballot is cast once, whatever the network does" with test_tabs {
   play(() => {
     (scene, ann) = (opened(), member("ann"))
