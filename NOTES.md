@@ -43,6 +43,7 @@ Each role can also do what those above it can.
 - A candidate with no employer is independent, and the cap doesn't apply to them. Entering "Independent" or "None" is the same as leaving the employer blank.
 - Everyone who can see an election sees how many ballots have been cast, even while voting is open.
 - Whoever is a member while voting is open may vote. A ballot still counts if its member later loses their vote or is disabled.
+- A ranking that isn't cast is never stored on the device, so the page asks before a member leaves it.
 - A deadline is optional, is at most a year away, and can be moved until it passes. Voting closes when it passes, and the secretary then starts the count. The secretary may also close the vote early.
 - Each seat's count starts afresh from all the ballots. A candidate wins with more than half of the ballots that still have a choice.
 - One candidate is dropped in each round, even if several have no votes. Being dropped for one seat doesn't rule them out for the next.

@@ -138,13 +138,8 @@ test "a member is asked before they leave a ranking that isn't cast" with test_t
     tab = ann.open_tab(scene.address())
     for name in ["Cleo", "Ada"] { tab.click("Rank {name}") }
 
-    // A test's tab says no when it's asked.
-    match each(0..3) {
-      0 => tab.reload()
-      1 => tab.click("Sign out")
-      else => tab.click("Elections")
-    }
-
+    // A test's tab says no when it's asked. Its `reload` skips the browser's own question.
+    tab.click(each("Sign out", "Elections"))
     expect ranked(tab) == ["Cleo", "Ada"]
     tab.click("Cast ballot")
     tab.click("Elections")

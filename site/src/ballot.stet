@@ -1,6 +1,7 @@
 // Where a member ranks the candidates.
 import calls
 import icons { Icon }
+import router
 import extra/sortable { Sortable }
 import widgets/dialog
 import widgets/toasts
@@ -17,6 +18,12 @@ var unsent = Map<Text, Ranking>()
 // `saved` is the ballot that the server has, and is empty if there's none.
 pub view Ballot(election: Overview, saved: Ranking) {
   live ranking = @unsent.get(election.id) else saved
+
+  task warn_before_leaving {
+    run while @ranking != saved
+
+    await router.ask_before_leaving("Your ranking isn't cast yet. Leave it for now?")
+  }
 
   <div class="with-aside">
     <section class="card stack">

@@ -21,6 +21,6 @@ view ElectionScreen(id: Text) at "/elections/{id}" in Shell {
       entries={@entries}
       may_manage={@me.may_manage}
     />
-    :open | :uncounted => <Poll election={@election} me={@me} my_ranking={@my_ranking}/>
+    :open | :uncounted => <Poll key={id} election={@election} me={@me} my_ranking={@my_ranking}/>
   }
 }
