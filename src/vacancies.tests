@@ -1,6 +1,6 @@
 import tasks
 import test_tabs { BrowserTab, css }
-import server/scenarios { kill, start, wait }
+import server/scenarios { becomes_true, kill, start, wait }
 import ./main { play }
 import ./record
 import ./scene { Scene, counted, drafted, member, opened }
@@ -181,9 +181,7 @@ test "a secretary records resignations until a seat stays empty" with test_tabs 
   play(() => {
     scene = counted()
     tab = scene.secretary.open_tab(scene.address())
-    tab.click("Update Ada")
-    tab.click("Record resignation")
-    tab.click("Record and recount")
+    record_resignation(tab, "Ada")
     expect tab.is_visible("Ben takes seat 1.") and tab.texts(css(".seat strong")) == ["Ben", "Cleo"]
     expect tab.has_text(css(".bench li", showing: "Ada"), "Resigned")
     expect tab.texts(css(".seat a")) == ["Won in a recount", "Won in round 1"]
@@ -193,9 +191,7 @@ test "a secretary records resignations until a seat stays empty" with test_tabs 
 
     scene.withdraw("Dev")
     scene.withdraw("Eva")
-    tab.click("Update Ben")
-    tab.click("Record resignation")
-    tab.click("Record and recount")
+    record_resignation(tab, "Ben")
     expect tab.is_visible("Seat 1 stays empty.")
     expect tab.texts(css(".seat strong")) == ["Empty", "Cleo"]
     expect tab.has_text(css("main"), "A seat stays empty")
@@ -283,6 +279,19 @@ test "a secretary says in a resignation who is joining that member's employer" w
       == "Ada resigned from seat 1, and Cleo's employer changed from Birch to Acme"
     tab.click("Dev wins seat 1")
     expect tab.is_visible("After Ada resigned") and tab.is_visible("Ben: ACME is at the cap")
+  })
+}
+
+test "a resignation is recorded once and its dialog closes, whatever the network does"
+    with test_tabs {
+  play(() => {
+    scene = counted()
+    tab = scene.secretary.open_tab("{scene.address()}{each("", "/candidates")}")
+    tab.set_network(each(:lost_request(1), :lost_reply(1), :repeat(5s)), only: "resign")
+    record_resignation(tab, "Ada")
+    expect becomes_true(45s, () => tab.is_visible("Ben takes seat 1."))
+    wait(45s)
+    expect scene.holders() == ["Ben", "Cleo"] and not tab.is_visible("Record and recount")
   })
 }
 
