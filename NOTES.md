@@ -8,6 +8,12 @@ The brief is silent on these. Each has the answer that the app gives today.
 3. **How is a tie broken?** By the latest earlier round for that seat in which the tied candidates differed, and then by a lot that's drawn and published when voting opens.
 4. **What if a sitting member changes jobs?** The secretary records it. If it would put the new employer over the cap, it's refused, and they or one of that employer's members has to resign. The app never picks who goes. If it's the latter, the secretary names the newcomer in that resignation, so that the recount counts them at their new employer.
 5. **What if nobody can take a seat?** It stays empty. The cap is never relaxed, and nobody is seated without a vote.
+6. **Should the list of members be fixed when voting opens?** It isn't. A secretary can give or take away a vote while voting is open, which can decide a seat, and the record doesn't show it. The alternatives are to fix the list at the opening, or to put each change on the record.
+7. **Should people choose the name that the record shows?** They do, and it shows their current one. So a secretary who takes another's name makes their own entries, even old ones, read as the other's, and a voter can do the same in the list of voters. The alternative is that names are unique, and that only an admin changes one.
+8. **Should a very small vote be published in full?** It is. With one voter, or a unanimous few, the rounds and the list of voters tell members how each voted. The alternative is to hide that list below some turnout.
+9. **What if two members change jobs at the same time?** Each change is judged and recounted by itself. So two members of employers at the cap can't swap, unless one is first recorded as independent, and an empty seat may be filled in between. The alternative is to record several changes before one recount.
+10. **Are "Acme" and "Acme Inc" one employer?** No, and nor are "Société" and "Societe", so each has its own cap. "Self-employed" and "N/A" are employers too, whose candidates share one. The secretary has to check the list of employers. The alternative is to pick each employer from a list that's kept for the project.
+11. **Should one admin be able to demote or disable all the others?** They can. The alternative is to need a second admin's consent.
 
 ## Rules that must always hold
 - A recount never unseats a sitting member. Someone leaves their seat only when their own resignation is recorded.
@@ -22,7 +28,7 @@ The brief is silent on these. Each has the answer that the app gives today.
 - Once voting opens, the seats, the cap, the list of candidates and the lot are fixed.
 - No seat has two holders, and someone who has resigned or withdrawn is never seated again.
 - Only a secretary changes an election, and the record of what they did after opening it is never rewritten.
-- An election opens with nothing decided. After that, whatever could decide a seat is on the record, and each entry is true.
+- An election opens with nothing decided. After that, each close, move of the deadline, change of employer, withdrawal and resignation is on the record, and each entry is true.
 
 ## Who may do what
 Each role can also do what those above it can.
@@ -50,4 +56,3 @@ Each role can also do what those above it can.
 - A resignation is recounted at once, and can't be undone. Two resignations are recounted in the order that they're recorded.
 - Empty seats are counted again after each resignation and each change of employer, lowest number first. So a successor may take a lower seat than the one that was just given up.
 - A candidate who holds no seat may withdraw, during the vote or after it. Ballots that rank them pass to their next choice.
-- Anyone can change the name that they go by. The record and the list of voters show their current one.

@@ -22,11 +22,11 @@ For any ballots and candidates (share/runoff.stet and share/council.stet):
 
 For every mutation, including any that's added later (src/state.stet). These are checked again on each save:
 - Nobody loses their seat unless their own resignation is recorded, and nobody takes one without a recorded count that names them as its winner. Nobody who has stepped down is seated again.
-- No employer goes over the cap, and no seat has two holders. The cap goes by a key, which is always worked out from the employer's name that people read.
+- No employer goes over the cap, by the jobs that have been recorded, and no seat has two holders. The cap goes by a key, which is always worked out from the employer's name that people read.
 - Each saved round adds up to the number of the election's saved ballots, and nothing is counted before the close.
 - Each account has one ballot in an election, which only it can change, and only while it's a member's. No ballot changes after voting closes, and voting never reopens.
 - Only a secretary changes an election. Once it opens, its seats, cap, list of candidates and lot are fixed, and its record only grows.
-- An election opens with nothing decided. After that, each close, move of the deadline, change of employer, withdrawal and resignation is on the record. Each entry is true of its change, and has its time and its secretary.
+- An election opens with nothing decided. After that, each close, move of the deadline, change of employer, withdrawal and resignation is on the record. Each entry is true of its change, and has its time and its secretary's account.
 
 These are proved for every mutation too, but aren't checked again, since that would mean reading the ballots (src/ballots.stet and src/saved_counts.stet):
 - Every saved ballot ranks one or more of its election's candidates, each once.
@@ -36,6 +36,7 @@ These are proved for every mutation too, but aren't checked again, since that wo
 For the calls that exist today:
 - A member's valid ballot isn't refused while voting is open, unless they've changed it on another device. It's saved just as they ranked it, and is sent back to them so.
 - A secretary isn't refused when they close the vote, or record that a member has resigned or that a candidate with no seat has withdrawn, unless their page is out of date. It's that person who steps down.
+- Nor are they refused when a member resigns so that another can join their employer. The recount then counts the newcomer at that employer.
 - The vote opens with the seats, the cap and the candidates that the secretary saw.
 - No query about elections, and no refusal of a ballot, depends on what another member's ballot says, except through the counts that have been saved (src/secrecy.stet).
 - To anyone below a secretary, each query about a draft answers as if there were no such election, and the list has no drafts.
@@ -48,15 +49,17 @@ The compiler also checks that just two functions can look inside a saved ballot 
 - The store can't see a request, so it's only of `cast` that a ballot is proved to be the one that was sent. A new query isn't proved to keep secrets until it's listed in src/secrecy.stet.
 
 ## What's checked or only tested
-- Which spellings get the same key, and that the lot is random, are only tested.
+- Which spellings get the same key or mean no employer, and that the lot is random, are only tested.
 - So are when a change of employer or of the deadline is accepted, a draft's limits, giving roles, and sending the record as it was saved. src/model.tests compares generated elections with the same ones on paper.
 - That only a secretary sets someone else's name is checked on each save.
 - That the other calls give away no ballot or draft, and that none gives away an email address, is tested by playing a scene twice with different secrets.
-- Nothing about the page is proved, including the words that it gives for a drop or a skip. Its tests read those and the figures back, and cover stale screens, lost replies, races and restarts.
+- Nothing about the page is proved, including the words that it gives for a drop or a skip. Its tests read those and the figures back, check the words for generated ties, and cover stale screens, lost replies, races and restarts.
 
 ## What it doesn't do
 - Ballots aren't anonymous to whoever runs the server, since each is saved with its member's id. And if very few people vote, the rounds can show how they voted.
-- It trusts the secretary about who is a member, where candidates work and who has resigned. Names that only look alike, as with a Cyrillic А for an A, are different employers. Any admin can demote or disable the other admins.
+- It trusts the secretary about who is a member, where candidates work and who has resigned. The record doesn't show who was given a vote or lost one, and the names in it are whatever people now call themselves. Any admin can demote or disable the other admins.
+- It matches the usual ways to type one employer's name, but not every look-alike. A secretary who writes lBM for IBM makes a second employer.
+- A ranking that isn't cast is lost with its tab. The page asks first, but a phone may not.
 - It sends no mail about an election, so announce the vote yourselves.
 
 ## The code
@@ -67,7 +70,7 @@ The compiler also checks that just two functions can look inside a saved ballot 
 ## Putting it online
 Stet's pages are experimental, and `stet doc KNOWN.pages` lists their known bugs.
 
-Back up before you deploy over a release that saved version 1 of `Election`, since that one can't read version 2. The upgrade works out the employers' keys again. If that shows a council to be over its cap, the new release won't start until a resignation has been recorded on the old one.
+Back up before you deploy over a release that saved version 1 or 2 of `Election`, since those can't read version 3. The upgrade works out the employers' keys again. If that shows a council to be over its cap, the new release won't start until a resignation has been recorded on the old one. An employer that an earlier release saved as "Independent" or "None" keeps its cap until a secretary clears it.
 
 After you change a saved type, run `stet accept`. For a hosting service, run `stet release --verify --target x86_64-linux-gnu` and then `stet deploy docker`, which adds a Dockerfile and out/backup. Ship everything in out/, and give it these settings. `stet doc DEPLOY BACKUPS` has the rest.
 - HOST=0.0.0.0 serves other machines, and PORT is 8080 by default. HOSTS lists the names that people call it by, separated by commas, such as notes.example.com or a router's nas.lan or nas.fritz.box. The server refuses any other, apart from an address or a local name such as localhost.
