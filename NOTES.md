@@ -3,17 +3,10 @@
 ## Open questions
 The brief is silent on these. Each has the answer that the app gives today.
 
-1. **Who is a member?** Anyone can create an account, but only as an observer. A secretary makes them a member, or invites them as one. The app can't tell if one person has two accounts, so that check is the secretary's.
-2. **Who is "everyone"?** Everyone with an account can read the rounds. A visitor who isn't signed in can't.
-3. **How is a tie broken?** By the latest earlier round for that seat in which the tied candidates differed, and then by a lot that's drawn and published when voting opens.
-4. **What if a sitting member changes jobs?** The secretary records it. If it would put the new employer over the cap, it's refused, and they or one of that employer's members has to resign. The app never picks who goes. If it's the latter, the secretary names the newcomer in that resignation, so that the recount counts them at their new employer.
-5. **What if nobody can take a seat?** It stays empty. The cap is never relaxed, and nobody is seated without a vote.
 6. **Should the list of members be fixed when voting opens?** It isn't. A secretary can give or take away a vote while voting is open, which can decide a seat, and the record doesn't show it. The alternatives are to fix the list at the opening, or to put each change on the record.
 7. **Should people choose the name that the record shows?** They do, and it shows their current one. So a secretary who takes another's name makes their own entries, even old ones, read as the other's, and a voter can do the same in the list of voters. The alternative is that names are unique, and that only an admin changes one.
-8. **Should a very small vote be published in full?** It is. With one voter, or a unanimous few, the rounds and the list of voters tell members how each voted. The alternative is to hide that list below some turnout.
 9. **What if two members change jobs at the same time?** Each change is judged and recounted by itself. So two members of employers at the cap can't swap, unless one is first recorded as independent, and an empty seat may be filled in between. The alternative is to record several changes before one recount.
 10. **Are "Acme" and "Acme Inc" one employer?** No, and nor are "Société" and "Societe", so each has its own cap. "Self-employed" and "N/A" are employers too, whose candidates share one. The secretary has to check the list of employers. The alternative is to pick each employer from a list that's kept for the project.
-11. **Should one admin be able to demote or disable all the others?** They can. The alternative is to need a second admin's consent.
 
 ## Rules that must always hold
 - A recount never unseats a sitting member. Someone leaves their seat only when their own resignation is recorded.
@@ -42,6 +35,9 @@ Each role can also do what those above it can.
 | Admin | Appoint secretaries and admins |
 
 ## Other rules
+- Anyone can create an account, but only as an observer. A secretary makes them a member, or invites them as one. The app can't tell if one person has two accounts, so that check is the secretary's.
+- Everyone with an account can read the rounds. A visitor who isn't signed in can't.
+- One admin can demote or disable all the others.
 - An election has 1 to 25 seats and up to 60 candidates. Its cap is from 1 to the number of seats.
 - Only secretaries see a draft, and only a draft can be deleted. It needs one candidate to open, and may have fewer candidates than seats.
 - A candidate is a name on a list, and needs no account. No two in an election have the same name.
@@ -53,6 +49,10 @@ Each role can also do what those above it can.
 - A deadline is optional, is at most a year away, and can be moved until it passes. Voting closes when it passes, and the secretary then starts the count. The secretary may also close the vote early.
 - Each seat's count starts afresh from all the ballots. A candidate wins with more than half of the ballots that still have a choice.
 - One candidate is dropped in each round, even if several have no votes. Being dropped for one seat doesn't rule them out for the next.
+- A tie is broken by the latest earlier round for that seat in which the tied candidates differed, and then by a lot that's drawn and published when voting opens.
+- If nobody can take a seat, it stays empty. The cap is never relaxed, and nobody is seated without a vote.
+- A very small vote is published in full. With one voter, or a unanimous few, the rounds and the list of voters tell members how each voted.
+- The secretary records a sitting member's change of job. If it would put the new employer over the cap, it's refused, and they or one of that employer's members has to resign. The app never picks who goes. If it's the latter, the secretary names the newcomer in that resignation, so that the recount counts them at their new employer.
 - A resignation is recounted at once, and can't be undone. Two resignations are recounted in the order that they're recorded.
 - Empty seats are counted again after each resignation and each change of employer, lowest number first. So a successor may take a lower seat than the one that was just given up.
 - A candidate who holds no seat may withdraw, during the vote or after it. Ballots that rank them pass to their next choice.
