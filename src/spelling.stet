@@ -19,6 +19,8 @@ pub fn match_key(name: Str) -> Text {
   unicode.name_key(key.replace("ı", "i").replace("i\u{307}", "i"))
 }
 
+pub fn is_same(name: Str, other: Str) -> Bool { match_key(name) == match_key(other) }
+
 fn keep(name: Str, is_kept: fn(Char) -> Bool) -> Text {
   var kept = ""
   for char in name.chars {

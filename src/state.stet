@@ -19,7 +19,7 @@ pub data Ballot { ranking: Ranking }
 
 pub type State {
   // By user id. Show these to others, and not email addresses.
-  pub names: store.Table<Text, UserName> = store.Table(),
+  pub names: store.Table<Text, UserName, store.InMemory, NameIndexes> = store.Table(),
   pub elections: store.Table<Text, Election> = store.Table(),  // by id
 
   // The key is the election and the member, so there's no room for a member's second ballot.
@@ -27,6 +27,18 @@ pub type State {
 }
 
 pub State is store.Tables
+
+// The keys aren't unique, since earlier releases let accounts share a name.
+pub data NameIndexes { match_key: store.Index<Text> }
+
+pub NameIndexes is store.Indexes<Text, UserName> {
+  fn add_keys(edit self, _id: Text, name: UserName) { @match_key.add(spelling.match_key(name)) }
+}
+
+// How many accounts have this name, however it's spelled.
+pub fn State.accounts_named(self, name: Str) -> Int {
+  @names.count_by(it => it.match_key, spelling.match_key(name))
+}
 
 pub const database = saved_state.Database<State>.new()
 
@@ -53,6 +65,14 @@ pub State is saved_state.Stored {
 
     only_own_name = names.all_changes(before.names, (member_id, _, _) => member_id == tx.user_id)
     tx.guard_rule("only a secretary can set someone else's name", only_own_name or is_secretary)
+
+    free_names = names.all_changes(before.names, (_, was, now) => {
+      name = now else return true
+      (was is some(former) and spelling.is_same(former, name)) or after.accounts_named(name) == 1
+    })
+
+    kept_free_names = tx.keeps_rule("no account takes a name that another holds", free_names)
+    proved require kept_free_names
 
     by_secretary = elections.all_changes(before.elections, (_, _, _) => is_secretary)
     kept_by_secretary = tx.keeps_rule("only a secretary changes an election", by_secretary)

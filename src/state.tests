@@ -48,6 +48,20 @@ test "only a secretary can set someone else's name" {
   expect broken_rule(State {}, "bo", :member, it => it.names.put("ann", "Ann")) != ""
 }
 
+test "no account takes a name that another holds" {
+  rule = "no account takes a name that another holds"
+  var before = State {}
+  for (id, name) in [("ann", "Ann"), ("wei", "Wei"), ("wei-2", "Wei")] {
+    before.names.put(id, name)
+  }
+
+  expect broken_rule(before, "sam", :admin, it => it.names.put(each("bo", "wei"), "ANN")) == rule
+  expect broken_rule(before, "sam", :admin, it => it.names.put("wei", each("WEI", "Wei Li"))) == ""
+  expect broken_rule(before, "sam", :admin, it => {
+    for id in ["bo", "cy"] { it.names.put(id, "Bo") }
+  }) == rule
+}
+
 test "only a secretary changes an election" {
   expect broken_rule(sample(:draft), "sam", :secretary, it => it.elections.remove("e")) == ""
   expect broken_rule(sample(:draft), "ann", :member, it => it.elections.remove("e"))
