@@ -22,6 +22,7 @@ The brief is silent on these. Each has the answer that the app gives today.
 - No seat has two holders, and someone who has resigned or withdrawn is never seated again.
 - Only a secretary changes an election, and the record of what they did after opening it is never rewritten.
 - An election opens with nothing decided. After that, each close, move of the deadline, change of employer, withdrawal and resignation is on the record, and each entry is true.
+- No account takes a name that another holds.
 
 ## Who may do what
 Each role can also do what those above it can.
@@ -42,6 +43,9 @@ Each role can also do what those above it can.
 - Only secretaries see a draft, and only a draft can be deleted. It needs one candidate to open, and may have fewer candidates than seats.
 - A candidate is a name on a list, and needs no account. No two in an election have the same name.
 - Names of candidates and employers match whatever their capitals, spacing, punctuation and symbols, apart from + and #. A Cyrillic or Greek letter counts as the Latin one that it looks like, and i, ı, I and İ count as one letter.
+- Accounts' names match in the same way. Joining, inviting or renaming under another account's name is refused at the name's field, even if that account is disabled or only invited. So is a name with nothing visible in it. Someone who joins is told once they've entered their code, so that a visitor can't look for names.
+- An account may respell its own name, and an address may be invited again under its name. Accounts that shared a name in an earlier release keep it until they change it.
+- An admin who is added by the server's settings gets the first free name of "Admin", "Admin 2", "Admin 3" and so on.
 - A candidate with no employer is independent, and the cap doesn't apply to them. Entering "Independent" or "None" is the same as leaving the employer blank.
 - Everyone who can see an election sees how many ballots have been cast, even while voting is open.
 - Whoever is a member while voting is open may vote. A ballot still counts if its member later loses their vote or is disabled.

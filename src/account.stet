@@ -4,6 +4,7 @@ import server/backend { Password, Session, User }
 import ../share/joining { anyone_may_join }
 import ./access
 import ./account_mail
+import ./names
 import ./roles { Role }
 import ./state { database, State }
 
@@ -22,10 +23,14 @@ export query me(user: User, db: State) -> Me {
   }
 }
 
-export mutation rename(user: User, edit db: State, name: Edit<UserName>) -> UserName {
-  new_name = name.over(db.names.get(user.id) else panic("every account is given a name"))
-  db.names.put(user.id, new_name)
-  new_name
+// A form can only show a refusal at a field if what it edits is a record.
+pub data Profile { name: UserName }
+
+export mutation rename(user: User, edit db: State, change: Edit<Profile>) -> Profile {
+  name = db.names.get(user.id) else panic("every account is given a name")
+  profile = change.over(Profile { name })
+  names.give(edit db, user.id, profile.name)
+  profile
 }
 
 // The page calls this twice: the first call mails a code, and the second brings it. Without that, a
@@ -44,7 +49,7 @@ export mutation join(
   if not anyone_may_join { fail calls.forbidden("You need an invitation to join.") }
   account_mail.check_can_send()
   backend.sign_up_with_code(edit session, email, password, code, database, (draft, user) => {
-    draft.state.names.insert(user.id, name)
+    names.give(edit draft.state, user.id, name)
   })
 }
 

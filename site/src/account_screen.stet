@@ -1,7 +1,7 @@
 // A user's own account.
 import editing { Draft }
 import widgets/toasts
-import ../../src/account { UserName }
+import ../../src/account { Profile, UserName }
 import ./layout { Field, Shell }
 import ./people_screen { duties }
 
@@ -20,7 +20,7 @@ view AccountScreen() at "/account" in Shell {
 }
 
 view NameForm(name: UserName) {
-  var draft = Draft.of(name)
+  var draft = Draft.of(Profile { name })
 
   <form
     class="card"
@@ -32,7 +32,7 @@ view NameForm(name: UserName) {
     }
   >
     <h2>"Name"</h2>
-    <Field label="Your name" value={edit @draft} required autocomplete="name"/>
+    <Field label="Your name" value={edit @draft.name} required autocomplete="name"/>
     <footer><button>"Save name"</button></footer>
   </form>
 }
