@@ -3,6 +3,7 @@ import test_tabs { BrowserTab, css, open_tab }
 import server/scenarios
 import ./account { joined }
 import ./main { play }
+import ./names { rename }
 import ./scene { counted, drafted, member, opened, voted }
 import ./elections
 import ./voting
@@ -174,6 +175,23 @@ test "the record lists what was done, newest first, and links to each count" wit
       == ["Seat 2 stays empty", "Ada wins seat 1", "Cleo wins seat 2"]
     tab.click("Seat 2 stays empty")
     expect tab.address() == "{scene.address()}/rounds?count=3"
+  })
+}
+
+// Who recorded each entry, oldest first.
+pub fn signatures(tab: BrowserTab) -> List<Text> {
+  lines = tab.texts(css(".timeline small")).reversed()
+  lines.map(line => Text(line.cut_text(" · recorded by ").1 else never))
+}
+
+test "a secretary's new name is shown beside the one that they closed the vote under"
+    with test_tabs {
+  play(() => {
+    scene = opened()
+    scene.close()
+    rename(scene.secretary, "Samira")
+    tab = joined("olga").open_tab("{scene.address()}/record")
+    expect signatures(tab) == ["sam (now Samira)", "sam (now Samira)"]
   })
 }
 
