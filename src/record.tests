@@ -195,6 +195,45 @@ test "a secretary's new name is shown beside the one that they closed the vote u
   })
 }
 
+test "every kind of entry keeps its secretary's name, whenever they're renamed" with test_tabs {
+  play(() => {
+    (scene, renamed_before) = (drafted(), each(0..7))
+    for step in 0..7 {
+      if step == renamed_before { rename(scene.secretary, "Samira") }
+      match step {
+        0 => {
+          scene.open()
+          scene.vote(scene.secretary, ["Ada", "Cleo"])
+        }
+        1 => {
+          change = Edit.of(none, some(Clock.now() + 1h))
+          _ = scene.secretary.send(Server.voting.move_deadline(scene.id, change))
+        }
+        2 => scene.withdraw("Eva")
+        3 => scene.close()
+        4 => scene.hire("Dev", "Delta")
+        5 => scene.make_room("Ada", joiner: "Cleo")
+        else => scene.resign("Cleo")
+      }
+    }
+
+    tab = joined("olga").open_tab("{scene.address()}/record")
+    expect signatures(tab) == List<Text>.filled_by(7, step => if step < renamed_before {
+      "sam (now Samira)"
+    } else {
+      "Samira"
+    })
+
+    rename(scene.secretary, "sam")
+    tab.reload()
+    expect signatures(tab) == List<Text>.filled_by(7, step => if step < renamed_before {
+      "sam"
+    } else {
+      "Samira (now sam)"
+    })
+  })
+}
+
 test "members see who voted, but only after the count" with test_tabs {
   play(() => {
     (scene, ann) = (opened(), member("ann"))
