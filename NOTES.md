@@ -4,7 +4,6 @@
 The brief is silent on these. Each has the answer that the app gives today.
 
 6. **Should the list of members be fixed when voting opens?** It isn't. A secretary can give or take away a vote while voting is open, which can decide a seat, and the record doesn't show it. The alternatives are to fix the list at the opening, or to put each change on the record.
-7. **Should people choose the name that the record shows?** They do, and it shows their current one. So a secretary who takes another's name makes their own entries, even old ones, read as the other's, and a voter can do the same in the list of voters. The alternative is that names are unique, and that only an admin changes one.
 9. **What if two members change jobs at the same time?** Each change is judged and recounted by itself. So two members of employers at the cap can't swap, unless one is first recorded as independent, and an empty seat may be filled in between. The alternative is to record several changes before one recount.
 10. **Are "Acme" and "Acme Inc" one employer?** No, and nor are "Société" and "Societe", so each has its own cap. "Self-employed" and "N/A" are employers too, whose candidates share one. The secretary has to check the list of employers. The alternative is to pick each employer from a list that's kept for the project.
 
@@ -22,7 +21,7 @@ The brief is silent on these. Each has the answer that the app gives today.
 - No seat has two holders, and someone who has resigned or withdrawn is never seated again.
 - Only a secretary changes an election, and the record of what they did after opening it is never rewritten.
 - An election opens with nothing decided. After that, each close, move of the deadline, change of employer, withdrawal and resignation is on the record, and each entry is true.
-- No account takes a name that another holds.
+- No rename changes who an entry says did something, and no account takes a name that another holds.
 
 ## Who may do what
 Each role can also do what those above it can.
@@ -46,6 +45,7 @@ Each role can also do what those above it can.
 - Accounts' names match in the same way. Joining, inviting or renaming under another account's name is refused at the name's field, even if that account is disabled or only invited. So is a name with nothing visible in it. Someone who joins is told once they've entered their code, so that a visitor can't look for names.
 - An account may respell its own name, and an address may be invited again under its name. Accounts that shared a name in an earlier release keep it until they change it.
 - An admin who is added by the server's settings gets the first free name of "Admin", "Admin 2", "Admin 3" and so on.
+- An entry keeps the names that its people had when it was made. If one has been renamed since, it reads "Sam (now Samira)". Entries from earlier releases, and "Who voted", show current names.
 - A candidate with no employer is independent, and the cap doesn't apply to them. Entering "Independent" or "None" is the same as leaving the employer blank.
 - Everyone who can see an election sees how many ballots have been cast, even while voting is open.
 - Whoever is a member while voting is open may vote. A ballot still counts if its member later loses their vote or is disabled.

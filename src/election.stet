@@ -3,6 +3,7 @@ import server/saved_state { Tx }
 import server/store
 import ../share/council { Candidate, Council, Count }
 import ./spelling
+import ./state { State }
 
 // A form shows the message that follows each `where`.
 pub type Title = Text
@@ -22,7 +23,13 @@ pub type Event =
   | made_room(candidate: Int, seat: Int, joiner: Int, from: Text?, to: Text?)
 
 // `counts` are those that the event led to.
-pub data Entry { at: Moment, secretary_id: Text, event: Event, counts: List<Count> = [] }
+pub data Entry {
+  at: Moment,
+  secretary_id: Text,
+  event: Event,
+  counts: List<Count> = [],
+  secretary_name: Text? = none,  // As it was at the time. Earlier releases didn't save it.
+}
 
 // When voting opens, the council's candidates are put in the order of the lot.
 pub data Election {
@@ -84,8 +91,15 @@ pub fn Election.takes_ballots(self, now: Moment) -> Bool {
   @stage is :voting and (@deadline is not some(deadline) or now < deadline)
 }
 
-pub fn Election.add_to_record(edit self, tx: Tx, event: Event, counts: List<Count> = []) {
-  @record.push(Entry { at: tx.now, secretary_id: tx.user_id, event, counts })
+pub fn Election.add_to_record(
+  edit self,
+  db: State,
+  tx: Tx,
+  event: Event,
+  counts: List<Count> = [],
+) {
+  secretary_name: Text? = db.names.get(tx.user_id)
+  @record.push(Entry { at: tx.now, secretary_id: tx.user_id, secretary_name, event, counts })
 }
 
 // ## What's always true of an election

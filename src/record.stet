@@ -8,8 +8,20 @@ import ./state { State }
 
 pub type Event = election.Event
 
+// What someone was called when an entry was made, and what they're called now if that's different.
+pub data Name { then: Text, now: Text? }
+
+fn name_from(saved: Text?, current: Str) -> Name {
+  // No rename changes who an entry names, and none is hidden.
+  claim if saved is some(name) { result.then == name }
+  claim (result.now else result.then) == current
+
+  then = saved else current
+  Name { then, now: if current == then { none } else { current } }
+}
+
 // `first_count` numbers the first of `counts`, among all of the election's, starting from 1.
-pub data Entry { at: Moment, secretary: Text, event: Event, counts: List<Count>, first_count: Int }
+pub data Entry { at: Moment, secretary: Name, event: Event, counts: List<Count>, first_count: Int }
 
 // Oldest first.
 export query entries(user: User, db: State, id: Text) -> List<Entry> {
@@ -23,7 +35,7 @@ fn as_shown(record: [election.Entry], secretaries: [Text]) -> List<Entry> {
   for index, saved in record {
     shown.push(Entry {
       at: saved.at,
-      secretary: secretaries[index],
+      secretary: name_from(saved.secretary_name, secretaries[index]),
       event: saved.event,
       counts: saved.counts,
       first_count,

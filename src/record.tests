@@ -218,19 +218,14 @@ test "every kind of entry keeps its secretary's name, whenever they're renamed" 
     }
 
     tab = joined("olga").open_tab("{scene.address()}/record")
-    expect signatures(tab) == List<Text>.filled_by(7, step => if step < renamed_before {
-      "sam (now Samira)"
-    } else {
-      "Samira"
-    })
+    (earlier, later) = (renamed_before, 7 - renamed_before)
+    expect signatures(tab)
+      == List<Text>.filled(earlier, "sam (now Samira)") + List<Text>.filled(later, "Samira")
 
     rename(scene.secretary, "sam")
     tab.reload()
-    expect signatures(tab) == List<Text>.filled_by(7, step => if step < renamed_before {
-      "sam"
-    } else {
-      "Samira (now sam)"
-    })
+    expect signatures(tab)
+      == List<Text>.filled(earlier, "sam") + List<Text>.filled(later, "Samira (now sam)")
   })
 }
 

@@ -106,6 +106,15 @@ pub State is saved_state.Stored {
     kept_truth = tx.keeps_rule("a new entry in the record is true", truth)
     proved require kept_truth
 
+    named = elections.all_changes(before.elections, (_, was, row) => {
+      now = row else return true
+      entry = now.record.get(was?.record.size else 0) else return true
+      entry.secretary_name == names.get(entry.secretary_id)
+    })
+
+    kept_named = tx.keeps_rule("a new entry has the names that its people go by", named)
+    proved require kept_named
+
     opens_afresh = elections.all_changes(before.elections, (_, was, row) => {
       is_opening = was is none or was?.stage == :draft
       row is not some(now) or now.stage is :draft or not is_opening or now.has_just_opened(tx)

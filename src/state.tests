@@ -158,6 +158,19 @@ test "a change adds one entry at most, with the secretary's own name and the tim
   expect broken == "a new entry in the record is true"
 }
 
+test "a new entry has the names that its people go by" {
+  var before = sample(:voting)
+  before.names.put("sam", "Sam")
+  name: Text? = each(some("Sam"), some("Admin"), none)
+  broken = broken_by(before, it => {
+    move_deadline(edit it, now + 1h)
+    it.record[1].secretary_name = name
+  })
+
+  expect broken
+    == if name == "Sam" { "" } else { "a new entry has the names that its people go by" }
+}
+
 // Opens a draft properly, and then makes one more edit.
 fn broken_by_opening(make_edit: fn(edit Election)) -> Text {
   broken_by(sample(:draft), it => {

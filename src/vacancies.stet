@@ -122,7 +122,7 @@ export mutation withdraw(
   }
 
   election.council.candidates[number].status = :withdrawn
-  election.add_to_record(tx, :withdrew(number))
+  election.add_to_record(db, tx, :withdrew(number))
   db.elections.put(id, election)
 }
 
@@ -163,9 +163,9 @@ export mutation change_employer(
 
 // Adds the event to the record, with a count for any seat that's empty once the vote has closed.
 fn recount_after(event: Event, edit election: Election, db: State, staff: Staff, tx: Tx, id: Str) {
-  if election.stage is not :counted { return election.add_to_record(tx, event) }
+  if election.stage is not :counted { return election.add_to_record(db, tx, event) }
   counts = access.count_ballots(db, staff, id, edit election.council)
-  election.add_to_record(tx, event, counts: counts)
+  election.add_to_record(db, tx, event, counts: counts)
 }
 
 // A candidate in an election that has opened.

@@ -40,7 +40,7 @@ Opening is backend.Change {
     lot.shuffle(edit election.council.candidates)
     election.stage = :voting
     election.deadline = @deadline
-    election.add_to_record(tx, :opened(@deadline))
+    election.add_to_record(db, tx, :opened(@deadline))
     db.elections.put(@id, election)
   }
 }
@@ -61,7 +61,7 @@ export mutation move_deadline(
   if deadline == election.deadline { return deadline }
   check_deadline(deadline, tx.now)
   election.deadline = deadline
-  election.add_to_record(tx, :moved_deadline(deadline))
+  election.add_to_record(db, tx, :moved_deadline(deadline))
   db.elections.put(id, election)
   deadline
 }
@@ -78,7 +78,7 @@ export mutation close(staff: Staff, edit db: State, edit tx: Tx, id: Text) {
   election.stage = :counted
   db.elections.put(id, election)
   counts = access.count_ballots(db, staff, id, edit election.council)
-  election.add_to_record(tx, :closed, counts: counts)
+  election.add_to_record(db, tx, :closed, counts: counts)
   db.elections.put(id, election)
 }
 

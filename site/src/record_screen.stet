@@ -2,7 +2,7 @@
 import locale
 import ../../share/council { Council }
 import ../../src/elections { Overview }
-import ../../src/record { Entry, Event }
+import ../../src/record { Entry, Event, Name }
 import ./election_header { ElectionHeader }
 import ./explain { headline, name_of }
 import ./layout { Shell }
@@ -30,13 +30,20 @@ view RecordScreen(id: Text) at "/elections/{id}/record" in Shell {
 view EntryItem(election: Overview, entry: Entry) {
   <li>
     <strong>{describe(election.council, entry.event)}</strong>
-    <small>"{locale.date_time(entry.at)} · recorded by {entry.secretary}"</small>
+    <small>"{locale.date_time(entry.at)} · recorded by " <Named name={entry.secretary}/></small>
     for i, count in entry.counts key i {
       <a href="/elections/{election.id}/rounds?count={entry.first_count + i}">
         {headline(election.council, count)}
       </a>
     }
   </li>
+}
+
+// People choose their names, so each is set apart from the record's own words. Otherwise one could
+// end in "(now Admin)", or turn the rest of its line right to left.
+view Named(name: Name) {
+  <bdi>{name.then}</bdi>
+  if name.now is some(now) { " (now " <bdi>{now}</bdi> ")" }
 }
 
 fn describe(council: Council, event: Event) -> Text {
