@@ -1,5 +1,5 @@
-import test_tabs { open_tab }
-import server/scenarios { TestClient, anonymous, checkpoint }
+import test_tabs { BrowserTab, css, in_row, open_tab }
+import server/scenarios { TestClient, anonymous, checkpoint, wait }
 import ./account { address_of, joined, mailed_code, signed_in }
 import ./main { play }
 import ./people
@@ -81,5 +81,25 @@ test "an admin can disable another, even the first, but not themselves" with sce
     ann.send(Server.people.set_disabled(id_of(ann, "admin"), true))
     expect first.send(Server.people.list()) fails e and e.kind is :signed_out
     expect ann.send(Server.people.set_disabled(ann_id, true)) fails e and e.kind is :forbidden
+  })
+}
+
+// ## A page that's out of date
+
+fn role_of(user: TestClient) -> Role { user.send(Server.account.me()).role }
+
+test "a late \"Give a vote\" doesn't undo a promotion" with scenarios, test_tabs {
+  play(() => {
+    ((ivy, _), (ann, _)) = (invited("Ivy", :observer), invited("ann", :admin))
+    (first, second) = (signed_in("admin").open_tab("/people"), ann.open_tab("/people"))
+    second.set_network(:offline)
+    first.click("Change ivy@example.com")
+    first.click("Make secretary")
+    second.click("Give ivy@example.com a vote")
+    second.set_network(:ok)
+    wait(3s)
+    expect role_of(ivy) == :secretary
+    expect second.is_visible("Ivy's role has changed to secretary, so nothing was saved.")
+    expect second.texts(css("tbody .badge")) == ["admin", "admin", "secretary"]
   })
 }
