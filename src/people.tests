@@ -103,3 +103,47 @@ test "a late \"Give a vote\" doesn't undo a promotion" with scenarios, test_tabs
     expect second.texts(css("tbody .badge")) == ["admin", "admin", "secretary"]
   })
 }
+
+fn invite_by_form(tab: BrowserTab, name: Str, email: Str, role: Role) {
+  tab.click("Invite someone")
+  tab.type("Their name", name)
+  tab.type("Their email", email)
+  tab.type("Their role", role.name)
+  tab.click("Invite")
+}
+
+// Inviting someone again sets their role too.
+test "either way to change a role works just if the page showed the true one"
+    with scenarios, test_tabs {
+  play(() => {
+    (admin, email) = (signed_in("admin"), address_of("Ivy"))
+    shown: Role = each(:observer, :member, :secretary)
+    actual: Role = each(:observer, :member, :secretary)
+    wanted = Role.all.first_where(it => it != shown and it != actual) else never
+    admin.send(Server.people.invite("Ivy", email, shown))
+
+    (stale, other) = (admin.open_tab("/people"), admin.open_tab("/people", browser: "other"))
+    stale.set_network(:offline)
+    if actual != shown {
+      other.click("Change {email}")
+      other.click("Make {actual.name}")
+    }
+
+    if each(true, false) {
+      stale.click("Change {email}")
+      stale.click("Make {wanted.name}")
+    } else {
+      invite_by_form(stale, "Ivy", "IVY@example.com", wanted)
+    }
+
+    stale.set_network(:ok)
+    wait(3s)
+    expected = if actual == shown { wanted } else { actual }
+    expect admin.send(Server.people.list()).map(it => it.role) == [:admin, expected]
+    expect stale.is_visible("Ivy's role has changed to {actual.name}, so nothing was saved.")
+      == (actual != shown)
+
+    if stale.is_visible("Cancel") { stale.click("Cancel") }
+    expect stale.texts(css("tbody .badge")) == ["admin", expected.name, "invited"]
+  })
+}
