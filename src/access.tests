@@ -10,7 +10,7 @@ import ./ballots
 import ./candidates
 import ./elections { Details }
 import ./main { play }
-import ./people { invited }
+import ./people { id_of, invited }
 import ./scene { Scene, drafted, member, new_draft, opened }
 import ./vacancies
 import ./voting
@@ -56,6 +56,7 @@ test "nobody else can tell how a member has voted while voting is open" {
       scene.hire("Ada", "Delta")
       scene.withdraw("Eva")
       for outsider in outsiders {
+        try_to_change_the_roll(outsider, "ann")
         try_to_edit(outsider, scene.id, scene.council())
         _ = outsider.post_call(Server.vacancies.resign(scene.id, Seen.of(scene.candidate("Ada"))))
       }
@@ -86,6 +87,7 @@ test "the count doesn't tell which of two members cast which ballot" {
     scene.resign(scene.holders()[0])
     scene.hire("Ada", "Delta")
     for outsider in outsiders {
+      try_to_change_the_roll(outsider, "ann")
       try_to_edit(outsider, scene.id, scene.council())
       try_to_run(outsider, scene.id, scene.council())
     }
@@ -115,6 +117,7 @@ test "only secretaries can tell who is listed in a draft" {
     })
 
     for outsider in outsiders {
+      try_to_change_the_roll(outsider, "ann")
       try_to_edit(outsider, scene.id, guess)
       try_to_run(outsider, scene.id, guess)
     }
@@ -135,6 +138,7 @@ test "only secretaries can tell what a member's email address is" {
 
     for outsider in outsiders {
       _ = outsider.post_call(Server.people.invite("Ann", "ann@example.com", :member))
+      try_to_change_the_roll(outsider, "bo")
       try_to_edit(outsider, scene.id, scene.council())
       try_to_run(outsider, scene.id, scene.council())
     }
@@ -166,6 +170,15 @@ fn try_to_run(outsider: TestClient, id: Text, guess: Council) {
   _ = outsider.post_call(Server.voting.close(id))
   _ = outsider.post_call(Server.vacancies.make_room(id, Seen.of(listed), guess.candidates[1].id))
   _ = outsider.post_call(Server.vacancies.resign(id, Seen.of(listed)))
+}
+
+fn try_to_change_the_roll(outsider: TestClient, name: Str) {
+  admin = signed_in("admin")
+  id = id_of(admin, name)
+  _ = outsider.post_call(Server.people.set_role(id, Seen.of(:member), :observer))
+  _ = outsider.post_call(Server.people.set_role(id, Seen.of(:observer), :member))
+  admin.send(Server.people.invite("Hana", "hana@example.com", :member))
+  _ = outsider.post_call(Server.people.withdraw(id_of(admin, "Hana")))
 }
 
 // The secret's own election is past most of those writes, so this lets each of them succeed.

@@ -4,6 +4,7 @@
 //
 // Nothing here sets a password or an address, since whoever can do that can sign in as anyone, and
 // read what's private to them. People choose their own passwords, by a link that's mailed to them.
+import calls { Seen }
 import fields
 import server/backend { After, Staff, Tx }
 import server/members
@@ -58,18 +59,30 @@ export query list(staff: Staff) -> List<Person> {
 
 // Adds a member, and mails them a link. Until they've used it, inviting them again sends a new one.
 // Checking the mail settings needs a port, which a transaction can't use. So this returns `After`,
-// and Invitation's `save` is the transaction.
-export mutation invite(_: Staff, name: UserName, email: Text, role: Role) -> After<Invitation, ()> {
+// and Invitation's `save` is the transaction. `shown_role` is the role that the page showed for
+// the address, if it showed one.
+export mutation invite(
+  _: Staff,
+  name: UserName,
+  email: Text,
+  role: Role,
+  shown_role: Role? = none,
+) -> After<Invitation, ()> {
   account_mail.check_can_send()
-  After(Invitation { name, email, role })
+  After(Invitation { name, email, role, shown_role })
 }
 
-data Invitation { name: UserName, email: Text, role: Role }
+data Invitation { name: UserName, email: Text, role: Role, shown_role: Role? }
 
 Invitation is backend.Change {
   fn save(self, staff: Staff, edit db: State, edit tx: Tx) {
     access.check_may_give(staff.role, @role)
     member = password_reset.invite(edit tx, @email, members.as_staff(staff), database)
+    is_invited_again = db.names.has(member.id)
+    if is_invited_again and member.role != @role.rank() {
+      check_role_shown(db, member, @shown_role)
+    }
+
     members.set_role(edit tx, member.id, @role.rank(), members.as_staff(staff), database)
     names.give(edit db, member.id, @name)
   }
@@ -81,9 +94,31 @@ export mutation withdraw(staff: Staff, edit db: State, edit tx: Tx, id: Text) {
   db.names.remove(id)
 }
 
-export mutation set_role(staff: Staff, edit _db: State, edit tx: Tx, id: Text, role: Role) {
+export mutation set_role(
+  staff: Staff,
+  edit db: State,
+  edit tx: Tx,
+  id: Text,
+  seen: Seen<Role>,
+  role: Role,
+) {
+  claim if succeeds {
+    (old tx).members.get(id) is some(was) and roles.with_rank(was.role) == seen.value
+  }
+
   access.check_may_give(staff.role, role)
+  member = tx.members.get(id) else fail calls.not_found("There's no such account.")
+  check_role_shown(db, member, seen.value)
   members.set_role(edit tx, id, role.rank(), members.as_staff(staff), database)
+}
+
+// Otherwise a page that's out of date could undo someone else's change.
+fn check_role_shown(db: State, member: members.Member, shown: Role?) {
+  role = roles.with_rank(member.role)
+  if shown != role {
+    name = account.name_of(db, member.id)
+    fail calls.invalid("{name}'s role has changed to {role.name}, so nothing was saved.")
+  }
 }
 
 // For someone who has left. They're signed out and can't sign in, and their rows stay.

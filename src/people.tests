@@ -1,4 +1,6 @@
-import test_tabs { BrowserTab, css, in_row, open_tab }
+import calls { Seen }
+import tasks
+import test_tabs { BrowserTab, css, open_tab }
 import server/scenarios { TestClient, anonymous, checkpoint, wait }
 import ./account { address_of, joined, mailed_code, signed_in }
 import ./main { play }
@@ -45,8 +47,9 @@ test "someone who joins has no vote until a secretary gives them one" with scena
   play(() => {
     (office, ann) = (invited("sam", :secretary).0.open_tab("/people"), joined("ann"))
     expect not ann.send(Server.account.me()).may_vote
-    expect ann.send(Server.people.set_role(id_of(signed_in("admin"), "ann"), :member)) fails e
-      and e.kind is :forbidden
+    expect ann.send(
+      Server.people.set_role(id_of(signed_in("admin"), "ann"), Seen.of(:observer), :member)
+    ) fails e and e.kind is :forbidden
 
     // Someone who is only invited can't vote yet.
     signed_in("admin").send(Server.people.invite("bo", "bo@example.com", :member))
@@ -63,14 +66,16 @@ test "a secretary can't appoint another, or change their equals or an admin" wit
     ((ann, _), _) = (invited("ann", :secretary), invited("bo", :secretary))
     for person in ann.send(Server.people.list()) {
       expect ann.send(Server.people.set_disabled(person.id, true)) fails e and e.kind is :forbidden
-      expect ann.send(Server.people.set_role(person.id, :member)) fails e and e.kind is :forbidden
+      expect ann.send(Server.people.set_role(person.id, Seen.of(person.role), :member)) fails e
+        and e.kind is :forbidden
     }
 
     (_, cy_id) = invited("cy")
     for role in [Role.secretary, Role.admin] {
       inviting = Server.people.invite("di", "di@example.com", role)
       expect ann.send(inviting) fails e and e.kind is :forbidden
-      expect ann.send(Server.people.set_role(cy_id, role)) fails e and e.kind is :forbidden
+      expect ann.send(Server.people.set_role(cy_id, Seen.of(:member), role)) fails e
+        and e.kind is :forbidden
     }
   })
 }
@@ -145,5 +150,31 @@ test "either way to change a role works just if the page showed the true one"
 
     if stale.is_visible("Cancel") { stale.click("Cancel") }
     expect stale.texts(css("tbody .badge")) == ["admin", expected.name, "invited"]
+  })
+}
+
+test "inviting someone whom the page didn't list can't change their role" with scenarios {
+  play(() => {
+    (admin, email) = (signed_in("admin"), address_of("Ivy"))
+    for _ in 0..2 { admin.send(Server.people.invite("Ivy", email, :secretary)) }
+    expect admin.send(Server.people.invite("Ivy", email, :member)) fails e and e.kind is :invalid
+    expect admin.send(Server.people.list()).map(it => it.role) == [:admin, :secretary]
+  })
+}
+
+test "of two admins who change one role at once, just one succeeds" with scenarios {
+  play(() => {
+    (ivy, id) = invited("Ivy", :observer)
+    (admins, wanted) =
+      ([signed_in("admin"), invited("ann", :admin).0], [Role.secretary, Role.member])
+    simulate(only: [], () => {
+      replies = tasks.map_index(2, i => {
+        admins[i].post_call(Server.people.set_role(id, Seen.of(:observer), wanted[i]))
+      })
+
+      accepted = replies.find_where(reply => reply.status() == 200) else never
+      expect role_of(ivy) == wanted[accepted]
+      expect replies[1 - accepted].contains("role has changed to {wanted[accepted].name}")
+    })
   })
 }

@@ -176,7 +176,7 @@ test "a ballot still counts after its member has lost their vote" {
   play(() => {
     (scene, (ann, ann_id)) = (opened(), invited("ann"))
     scene.vote(ann, ["Dev"])
-    scene.secretary.send(Server.people.set_role(ann_id, :observer))
+    scene.secretary.send(Server.people.set_role(ann_id, Seen.of(:member), :observer))
     scene.secretary.send(Server.people.set_disabled(ann_id, true))
     scene.close()
     expect scene.holders() == ["Dev", "empty"]

@@ -1,5 +1,6 @@
 // The secretaries' list of accounts, where they decide who has a vote. For anyone else the query is
 // refused, and they get the error page.
+import calls
 import icons { Icon }
 import extra/data_table { DataTable }
 import widgets/dialog
@@ -48,7 +49,7 @@ view PeopleScreen() at "/people" in Shell {
     }
   </DataTable>
   if @is_inviting {
-    <InviteDialog roles={@roles} on.close={@is_inviting = false}/>
+    <InviteDialog everyone={@everyone} roles={@roles} on.close={@is_inviting = false}/>
   }
 }
 
@@ -69,12 +70,14 @@ view RoleBadges(person: Person) {
 }
 
 view PersonActions(person: Person, roles: List<Role>) {
+  live decision = calls.deciding_on(person.role)
+
   <div class="row tight actions">
     if person.role is :observer and not person.is_disabled {
       <button
         class="small"
         aria-label="Give {person.email} a vote"
-        on.click={await Server.people.set_role(person.id, :member)}
+        on.click={await Server.people.set_role(person.id, @decision.seen, :member)}
       >
         "Give a vote"
       </button>
@@ -82,7 +85,7 @@ view PersonActions(person: Person, roles: List<Role>) {
     <menus.Menu class="ghost icon small" aria-label="Change {person.email}">
       view label() { <Icon name={icons.ellipsis}/> }
       for role in roles if role != person.role key role {
-        <menus.MenuItem on.click={Server.people.set_role(person.id, role)}>
+        <menus.MenuItem on.click={Server.people.set_role(person.id, @decision.seen, role)}>
           "Make {role.name}"
         </menus.MenuItem>
       }
@@ -98,10 +101,14 @@ view PersonActions(person: Person, roles: List<Role>) {
   </div>
 }
 
-view InviteDialog(roles: List<Role>, on.close) {
+view InviteDialog(everyone: List<Person>, roles: List<Role>, on.close) {
+  var email = ""
   var role = Role.member
+  live invitee =
+    copy everyone.first_where(it => it.is_invited and it.email.equals_no_case_ascii(@email.trim()))
 
   <dialog.Dialog aria-label="Invitation" on.close={on.close()}>
+    // allow(unchecked-edit): the only saved value is `shown_role`, which the server checks.
     <form
       on.submit={
         await Server.people.invite(form)
@@ -111,7 +118,18 @@ view InviteDialog(roles: List<Role>, on.close) {
     >
       <h2>"Send an invitation"</h2>
       <Field label="Their name" name="name" required autocomplete="off"/>
-      <Field label="Their email" name="email" type="email" required autocomplete="off"/>
+      <Field
+        label="Their email"
+        name="email"
+        type="email"
+        value={edit @email}
+        required
+        autocomplete="off"
+      />
+      if @invitee is some(invitee) {
+        <p role="status">"{invitee.name} is already invited, as {invitee.role.name}."</p>
+        <input type="hidden" name="shown_role" value={invitee.role.name}/>
+      }
       <label>
         "Their role"
         <select name="role" value={edit @role}>
