@@ -3,7 +3,6 @@
 ## Open questions
 The brief is silent on these. Each has the answer that the app gives today.
 
-6. **Should the list of members be fixed when voting opens?** It isn't. A secretary can give or take away a vote while voting is open, which can decide a seat, and the record doesn't show it. The alternatives are to fix the list at the opening, or to put each change on the record.
 9. **What if two members change jobs at the same time?** Each change is judged and recounted by itself. So two members of employers at the cap can't swap, unless one is first recorded as independent, and an empty seat may be filled in between. The alternative is to record several changes before one recount.
 10. **Are "Acme" and "Acme Inc" one employer?** No, and nor are "Société" and "Societe", so each has its own cap. "Self-employed" and "N/A" are employers too, whose candidates share one. The secretary has to check the list of employers. The alternative is to pick each employer from a list that's kept for the project.
 
@@ -21,6 +20,8 @@ The brief is silent on these. Each has the answer that the app gives today.
 - No seat has two holders, and someone who has resigned or withdrawn is never seated again.
 - Only a secretary changes an election, and the record of what they did after opening it is never rewritten.
 - An election opens with nothing decided. After that, each close, move of the deadline, change of employer, withdrawal and resignation is on the record, and each entry is true.
+- From an election's record, a reader can tell everyone who gained or lost a vote while it took ballots, and every such entry is true. The one exception is an admin who is added by the server's settings.
+- The record gives away nobody's ballot or address, nor whether they've voted.
 - No rename changes who an entry says did something, and no account takes a name that another holds.
 
 ## Who may do what
@@ -50,6 +51,8 @@ Each role can also do what those above it can.
 - A candidate with no employer is independent, and the cap doesn't apply to them. Entering "Independent" or "None" is the same as leaving the employer blank.
 - Everyone who can see an election sees how many ballots have been cast, even while voting is open.
 - Whoever is a member while voting is open may vote. A ballot still counts if its member later loses their vote or is disabled.
+- Someone has a vote if their role is member or higher and their account isn't disabled, even if they're only invited so far. When they gain or lose that, each election that's taking ballots gets one entry, which says who, which way, when and who did it. Drafts, elections past their deadline and counted ones get none.
+- Someone whose invitation is withdrawn stays on the record. The last name that it has for them stands as their current one.
 - A ranking that isn't cast is never stored on the device, so the page asks before a member leaves it.
 - A deadline is optional, is at most a year away, and can be moved until it passes. Voting closes when it passes, and the secretary then starts the count. The secretary may also close the vote early.
 - Each seat's count starts afresh from all the ballots. A candidate wins with more than half of the ballots that still have a choice.

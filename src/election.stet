@@ -2,6 +2,7 @@
 import server/saved_state { Tx }
 import server/store
 import ../share/council { Candidate, Council, Count }
+import ./roll
 import ./spelling
 import ./state { State }
 
@@ -21,6 +22,12 @@ pub type Event =
   | changed_employer(candidate: Int, from: Text?, to: Text?)
   // The candidate resigned, and another member joined their employer before the recount.
   | made_room(candidate: Int, seat: Int, joiner: Int, from: Text?, to: Text?)
+  // The entry's `voter` says who.
+  | gained_vote
+  | lost_vote
+
+// An account, and the name that it had at the time.
+pub data Voter { id: Text, name: Text }
 
 // `counts` are those that the event led to.
 pub data Entry {
@@ -29,6 +36,7 @@ pub data Entry {
   event: Event,
   counts: List<Count> = [],
   secretary_name: Text? = none,  // As it was at the time. Earlier releases didn't save it.
+  voter: Voter? = none,
 }
 
 // When voting opens, the council's candidates are put in the order of the lot.
@@ -98,8 +106,12 @@ pub fn Election.add_to_record(
   event: Event,
   counts: List<Count> = [],
 ) {
-  secretary_name: Text? = db.names.get(tx.user_id)
-  @record.push(Entry { at: tx.now, secretary_id: tx.user_id, secretary_name, event, counts })
+  @record.push(Entry { ..Entry.of(event, db, tx), counts })
+}
+
+// An entry that's signed by whoever is making this change.
+pub fn Entry.of(event: Event, db: State, tx: Tx) -> Entry {
+  Entry { at: tx.now, secretary_id: tx.user_id, secretary_name: db.names.get(tx.user_id), event }
 }
 
 // ## What's always true of an election
@@ -189,9 +201,14 @@ pub fn records_only_the_truth(before: Election, after: Election, tx: Tx) -> Bool
   entry = after.entry_since(before) else return true
   if after.record.size != before.record.size + 1 or not entry.is_signed_by(tx) { return false }
 
+  if entry.voter is some(voter) {
+    truth: Event = if roll.has_vote(tx.members, voter.id) { :gained_vote } else { :lost_vote }
+    return entry.event == truth and before.takes_ballots(tx.now)
+  }
+
   (was, now) = (before.council.candidates, after.council.candidates)
   match entry.event {
-    :opened(_) => false
+    :opened(_) | :gained_vote | :lost_vote => false
     :moved_deadline(deadline) => after.deadline == deadline and after.takes_ballots(tx.now)
     :closed => before.stage is :voting and after.stage is :counted
     :resigned(number, seat) => has_resigned(was, now, number, seat)

@@ -10,11 +10,13 @@ import server/compression
 import server/config
 import server/earlier_pages
 import server/http
+import server/members
 import server/private_rows
 import server/saved_state
 import ./access
 import ./ballots
 import ./people
+import ./roll
 import ./routes
 import ./secrecy
 import ./state { database }
@@ -24,6 +26,14 @@ claim never uses private_rows.read_as except [access.own_ranking, access.count_b
 
 // No other code can make a ballot, whether to save it or to compare it with a saved one.
 claim never uses private_rows.Private.new except [ballots.cast]
+
+// No other code can give or take away a vote, so none can leave that off the record.
+claim never uses members.set_role except [roll.change_account]
+claim never uses members.disable except [roll.change_account]
+claim never uses members.enable except [roll.change_account]
+claim never uses members.withdraw_invitation except [roll.change_account]
+claim never uses members.remove_account except [roll.change_account]
+claim never uses members.delete_account
 
 fn main() {
   system.private_file_modes()  // so that this machine's other users can't read what it saves

@@ -16,6 +16,7 @@ import ./account_mail
 import ./names
 import ./roles
 import ./roles { Role }
+import ./roll
 import ./state { database, State }
 
 // If the role went to whoever joined first, a stranger could take over a new server. If no admin
@@ -83,14 +84,14 @@ Invitation is backend.Change {
       check_role_shown(db, member, @shown_role)
     }
 
-    members.set_role(edit tx, member.id, @role.rank(), members.as_staff(staff), database)
     names.give(edit db, member.id, @name)
+    roll.change_account(staff, edit db, edit tx, member.id, :set_role(@role))
   }
 }
 
 // Removes someone who hasn't accepted, which ends their link and frees their address.
 export mutation withdraw(staff: Staff, edit db: State, edit tx: Tx, id: Text) {
-  members.withdraw_invitation(edit tx, id, members.as_staff(staff), database)
+  roll.change_account(staff, edit db, edit tx, id, :withdraw_invitation)
   db.names.remove(id)
 }
 
@@ -109,7 +110,7 @@ export mutation set_role(
   access.check_may_give(staff.role, role)
   member = tx.members.get(id) else fail calls.not_found("There's no such account.")
   check_role_shown(db, member, seen.value)
-  members.set_role(edit tx, id, role.rank(), members.as_staff(staff), database)
+  roll.change_account(staff, edit db, edit tx, id, :set_role(role))
 }
 
 // Otherwise a page that's out of date could undo someone else's change.
@@ -124,14 +125,10 @@ fn check_role_shown(db: State, member: members.Member, shown: Role?) {
 // For someone who has left. They're signed out and can't sign in, and their rows stay.
 export mutation set_disabled(
   staff: Staff,
-  edit _db: State,
+  edit db: State,
   edit tx: Tx,
   id: Text,
   is_disabled: Bool,
 ) {
-  if is_disabled {
-    members.disable(edit tx, id, members.as_staff(staff), database)
-  } else {
-    members.enable(edit tx, id, members.as_staff(staff), database)
-  }
+  roll.change_account(staff, edit db, edit tx, id, if is_disabled { :disable } else { :enable })
 }

@@ -4,7 +4,7 @@ import ../share/council { Count }
 import ./access
 import ./account
 import ./election
-import ./state { State }
+import ./state { State, UserName }
 
 pub type Event = election.Event
 
@@ -21,22 +21,39 @@ fn name_from(saved: Text?, current: Str) -> Name {
 }
 
 // `first_count` numbers the first of `counts`, among all of the election's, starting from 1.
-pub data Entry { at: Moment, secretary: Name, event: Event, counts: List<Count>, first_count: Int }
+pub data Entry {
+  at: Moment,
+  secretary: Name,
+  event: Event,
+  voter: Name?,  // Who gained or lost a vote.
+  counts: List<Count>,
+  first_count: Int,
+}
 
 // Oldest first.
 export query entries(user: User, db: State, id: Text) -> List<Entry> {
   record = access.election(db, user, id).record
-  as_shown(record, record.map(saved => account.name_of(db, saved.secretary_id)))
+  secretaries = record.map(saved => account.name_of(db, saved.secretary_id))
+  voter_names = record.map(saved => db.names.get(try saved.voter?.id))
+  as_shown(record, secretaries, voter_names)
 }
 
-// This isn't given the tables, so that src/secrecy.stet needn't look inside its loop.
-fn as_shown(record: [election.Entry], secretaries: [Text]) -> List<Entry> {
+// This isn't given the tables, so that src/secrecy.stet needn't look inside its loop. It gets the
+// current names of each entry's people instead.
+fn as_shown(
+  record: [election.Entry],
+  secretaries: [Text],
+  voter_names: [UserName?],
+) -> List<Entry> {
   var shown = List<Entry>(), first_count = 1
   for index, saved in record {
+    voter =
+      saved.voter.map(it => name_from(it.name, voter_names[index] else last_name_in(record, it.id)))
     shown.push(Entry {
       at: saved.at,
       secretary: name_from(saved.secretary_name, secretaries[index]),
       event: saved.event,
+      voter,
       counts: saved.counts,
       first_count,
     })
@@ -45,6 +62,12 @@ fn as_shown(record: [election.Entry], secretaries: [Text]) -> List<Entry> {
   }
 
   shown
+}
+
+// Someone whose invitation was withdrawn has no current name. This stands in for it, so that their
+// entries still read as one person's if they were renamed between them.
+fn last_name_in(record: [election.Entry], voter_id: Str) -> Text {
+  record.last_where(it => it.voter?.id == voter_id)?.voter?.name else panic("they're on the record")
 }
 
 // The names of those who voted, or none if the user may not see them.

@@ -168,6 +168,7 @@ test "the record lists what was done, newest first, and links to each count" wit
       "Voting closed, and the ballots were counted",
       "Eva withdrew",
       "The deadline was removed",
+      "ann gained a vote",
       "Voting opened, until Mar 2, 2027, 9:00 AM",
     ]
     expect tab.texts(css(".timeline small"))[0] == "Mar 1, 2027, 9:00 AM · recorded by sam"

@@ -39,7 +39,7 @@ pub spec fn are_of_saved_ballots(before: State, after: State) -> Bool {
 // employer is taken from the council that's saved.
 spec fn after_event(council: Council, event: Event, saved: Council) -> Council {
   match event {
-    :opened(_) | :moved_deadline(_) | :closed => council
+    :opened(_) | :moved_deadline(_) | :closed | :gained_vote | :lost_vote => council
     :resigned(number, _) => council.with_status(number, :resigned)
     :withdrew(number) => council.with_status(number, :withdrawn)
     :changed_employer(number, _, _) =>

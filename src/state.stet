@@ -109,7 +109,8 @@ pub State is saved_state.Stored {
     named = elections.all_changes(before.elections, (_, was, row) => {
       now = row else return true
       entry = now.record.get(was?.record.size else 0) else return true
-      entry.secretary_name == names.get(entry.secretary_id)
+      entry.secretary_name == name_during(before, after, entry.secretary_id)
+        and (entry.voter is not some(voter) or voter.name == name_during(before, after, voter.id))
     })
 
     kept_named = tx.keeps_rule("a new entry has the names that its people go by", named)
@@ -208,6 +209,11 @@ fn all_saved(before: State, after: State, rule: fn(Text, Election) -> Bool) -> B
   after.elections.all_changes(before.elections, (id, _, row) => {
     row is not some(saved) or rule(id, saved)
   })
+}
+
+// The name that a change leaves an account with, or the one that it had if it's being removed.
+fn name_during(before: State, after: State, id: Str) -> UserName? {
+  after.names.get(id) else before.names.get(id)
 }
 
 fn State.takes_ballots(self, election_id: Str, now: Moment) -> Bool {

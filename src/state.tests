@@ -2,7 +2,7 @@
 // a rule were weakened or removed.
 import ../share/council { Count, Employer, Status, council_of }
 import ../share/runoff { Round }
-import ./election { Entry, Event, Stage }
+import ./election { Entry, Event, Stage, Voter }
 
 const now = Moment.epoch() + 100h
 
@@ -136,6 +136,8 @@ test "a new entry in the record is true" {
     :withdrew(4),
     :changed_employer(3, "Cedar", "Oak"),
     :changed_employer(3, "Oak", "Cedar"),
+    :gained_vote,
+    :lost_vote,
   ]
   for lie in lies {
     expect broken_by(each(sample(:voting), with_one_member()), it => record(edit it, lie)) == rule
@@ -169,6 +171,24 @@ test "a new entry has the names that its people go by" {
 
   expect broken
     == if name == "Sam" { "" } else { "a new entry has the names that its people go by" }
+}
+
+// Records an event about Dee, who has a name but no account, and so no vote.
+fn broken_by_roll(take before: State, event: Event, name: Str = "Dee") -> Text {
+  before.names.put("dee", "Dee")
+  broken_by(before, it => {
+    record(edit it, event)
+    it.record[1].voter = Voter { id: "dee", name }
+  })
+}
+
+test "an entry about a vote is true, has its voter's name, and is made while ballots are taken" {
+  rule = "a new entry in the record is true"
+  expect broken_by_roll(sample(:voting), :lost_vote) == ""
+  expect broken_by_roll(sample(:voting), each(:gained_vote, :moved_deadline(none))) == rule
+  expect broken_by_roll(each(sample(:voting, now), sample(:counted)), :lost_vote) == rule
+  expect broken_by_roll(sample(:voting), :lost_vote, name: "Eve")
+    == "a new entry has the names that its people go by"
 }
 
 // Opens a draft properly, and then makes one more edit.

@@ -29,7 +29,10 @@ view RecordScreen(id: Text) at "/elections/{id}/record" in Shell {
 
 view EntryItem(election: Overview, entry: Entry) {
   <li>
-    <strong>{describe(election.council, entry.event)}</strong>
+    <strong>
+      if entry.voter is some(voter) { <Named name={voter}/> " " }
+      {describe(election.council, entry.event)}
+    </strong>
     <small>"{locale.date_time(entry.at)} · recorded by " <Named name={entry.secretary}/></small>
     for i, count in entry.counts key i {
       <a href="/elections/{election.id}/rounds?count={entry.first_count + i}">
@@ -57,6 +60,8 @@ fn describe(council: Council, event: Event) -> Text {
     :withdrew(number) => "{name_of(council, number)} withdrew"
     :changed_employer(number, from, to) =>
       "{name_of(council, number)}'s employer changed from {from else "none"} to {to else "none"}"
+    :gained_vote => "gained a vote"
+    :lost_vote => "lost a vote"
     :made_room(number, seat, joiner, from, to) => {
       resignation = describe(council, :resigned(number, seat))
       "{resignation}, and {describe(council, :changed_employer(joiner, from, to))}"
