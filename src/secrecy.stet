@@ -119,6 +119,22 @@ fn vote(
   })
 }
 
+// The record reads the same whether or not a member has voted.
+pub fn voting_changes_no_entry(
+  edit db: State,
+  user: User,
+  id: Text,
+  secret: (Text, Text),
+) -> ProofOnly<Bool> fails nothing {
+  claim result
+
+  proof maps_go_by_entries()
+  before = reply(() => record.entries(user, db, id))
+  db.ballots.remove(secret)
+  after = reply(() => record.entries(user, db, id))
+  proof_only(identical(before, after))
+}
+
 // To anyone below a secretary, a draft is the same as no election at all.
 pub fn draft_changes_no_query(
   edit db: State,
