@@ -1,53 +1,9 @@
 #!/usr/bin/env python3
 """Runs the largest election through the built server: 25 seats, 60 candidates and full ballots."""
-import http.client, json, os, random, re, subprocess, time, uuid
+import os, random, re
+from client import PASSWORD, Client, signed_in, start, wait_for
 
-PORT = int(os.environ["PORT"])
 MEMBERS = int(os.environ.get("MEMBERS", 20))
-PASSWORD = "a-long-password"
-
-
-class Client:
-    cookie = ""
-
-    def call(self, route, **arguments):
-        connection = http.client.HTTPConnection("127.0.0.1", PORT, timeout=30)
-        headers = {
-            "Content-Type": "application/json",
-            "Origin": f"http://127.0.0.1:{PORT}",
-            "Idempotency-Key": str(uuid.uuid4()),
-            "Cookie": self.cookie,
-        }
-        connection.request("POST", f"/_calls/{route}", json.dumps(arguments), headers)
-        reply = connection.getresponse()
-        body = reply.read()
-        assert reply.status == 200, (route, reply.status, body)
-        self.cookie = reply.getheader("Set-Cookie", self.cookie).split(";")[0]
-        return json.loads(body)
-
-
-def signed_in(address):
-    client = Client()
-    client.call("account/sign_in", email=address, password=PASSWORD)
-    return client
-
-
-def wait_for(find):
-    for _ in range(600):
-        try:
-            return find()
-        except (OSError, IndexError):
-            time.sleep(0.05)
-    return find()
-
-
-def start(**settings):
-    log = open("server.log", "a")
-    server = subprocess.Popen(
-        [os.environ["PROGRAM"]], env={"PORT": str(PORT), **settings}, stdout=log, stderr=log
-    )
-    wait_for(http.client.HTTPConnection("127.0.0.1", PORT).connect)
-    return server
 
 
 def mailed_codes():
@@ -56,8 +12,8 @@ def mailed_codes():
 
 def invite_members(admin):
     addresses = [f"member{number}@example.com" for number in range(MEMBERS)]
-    for address in addresses:
-        admin.call("people/invite", name=address, email=address, role="member")
+    for number, address in enumerate(addresses):
+        admin.call("people/invite", name=f"{number:語<100}", email=address, role="member")
     wait_for(lambda: mailed_codes()[MEMBERS - 1])
     for code in mailed_codes():
         Client().call("reset/set_password", code=code, password=PASSWORD)
@@ -90,7 +46,9 @@ def check_recounts(admin, id):
         assert len(members) == 25 and all(other in members for other in others)
         assert max(map(employers.count, employers)) <= 3
 
-    counts = [count for entry in admin.call("record/entries", id=id) for count in entry["counts"]]
+    entries = admin.call("record/entries", id=id)
+    assert [entry["event"] for entry in entries].count("gained_vote") == MEMBERS
+    counts = [count for entry in entries for count in entry["counts"]]
     assert len(counts) == 30
     for count in counts:
         for round in count["rounds"]:
