@@ -38,7 +38,7 @@ Each role can also do what those above it can.
 ## Other rules
 - Anyone can create an account, but only as an observer. A secretary makes them a member, or invites them as one. The app can't tell if one person has two accounts, so that check is the secretary's.
 - Everyone with an account can read the rounds. A visitor who isn't signed in can't.
-- A change of role is refused if the person's role is no longer the one that the page showed. The page says so, and shows the true role. That goes for inviting an address again with another role, too.
+- A change of role is refused if the person's role is no longer the one that the page showed. The page says so, and shows the true role. That goes for inviting an address again with another role, too. If someone else's change reaches an open page, the next press for that person is stopped once, in case it wasn't noticed.
 - One admin can demote or disable all the others.
 - An election has 1 to 25 seats and up to 60 candidates. Its cap is from 1 to the number of seats.
 - Only secretaries see a draft, and only a draft can be deleted. It needs one candidate to open, and may have fewer candidates than seats.

@@ -139,7 +139,7 @@ main > .seats { margin-bottom: 1.25rem }
 }
 .timeline strong { margin-top: -0.35rem }
 .timeline small { color: var(--muted-foreground) }
-.timeline bdi { padding-inline: 0.25em; border-radius: 0.25em; background: var(--muted) }
+.timeline bdi { padding-inline: 0.25em; border: 1px solid var(--border); border-radius: 0.25em; background: var(--muted) }
 .voters { columns: 9rem; margin: 0; padding: 0; list-style: none; line-height: 1.7; overflow-wrap: anywhere }
 
 /* How the count works */

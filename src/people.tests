@@ -109,6 +109,24 @@ test "a late \"Give a vote\" doesn't undo a promotion" with scenarios, test_tabs
   })
 }
 
+test "if a role changes under an open menu, the next press is stopped, once"
+    with scenarios, test_tabs {
+  play(() => {
+    ((ivy, id), (ann, _)) = (invited("Ivy", :observer), invited("ann", :admin))
+    tab = ann.open_tab("/people")
+    tab.click("Change ivy@example.com")
+    signed_in("admin").send(Server.people.set_role(id, Seen.of(:observer), :secretary))
+    wait(10s)
+    expect tab.texts(css("tbody .badge")) == ["admin", "admin", "secretary"]
+    tab.click("Make member")
+    expect role_of(ivy) == :secretary and tab.has_text(css("#notices"), "That wasn't saved")
+
+    tab.click("Change ivy@example.com")
+    tab.click("Make member")
+    expect role_of(ivy) == :member
+  })
+}
+
 fn invite_by_form(tab: BrowserTab, name: Str, email: Str, role: Role) {
   tab.click("Invite someone")
   tab.type("Their name", name)
@@ -139,6 +157,7 @@ test "either way to change a role works just if the page showed the true one"
       stale.click("Make {wanted.name}")
     } else {
       invite_by_form(stale, "Ivy", "IVY@example.com", wanted)
+      expect stale.is_visible("That address is already invited, as {shown.name}.")
     }
 
     stale.set_network(:ok)

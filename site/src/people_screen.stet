@@ -127,7 +127,7 @@ view InviteDialog(everyone: List<Person>, roles: List<Role>, on.close) {
         autocomplete="off"
       />
       if @invitee is some(invitee) {
-        <p role="status">"{invitee.name} is already invited, as {invitee.role.name}."</p>
+        <p role="status">"That address is already invited, as {invitee.role.name}."</p>
         <input type="hidden" name="shown_role" value={invitee.role.name}/>
       }
       <label>
