@@ -5,6 +5,7 @@ The brief is silent on these. Each has the answer that the app gives today.
 
 9. **What if two members change jobs at the same time?** Each change is judged and recounted by itself. So two members of employers at the cap can't swap, unless one is first recorded as independent, and an empty seat may be filled in between. The alternative is to record several changes before one recount.
 10. **Are "Acme" and "Acme Inc" one employer?** No, and nor are "Société" and "Societe", so each has its own cap. "Self-employed" and "N/A" are employers too, whose candidates share one. The secretary has to check the list of employers. The alternative is to pick each employer from a list that's kept for the project.
+11. **Should a name that's free ever be refused?** Only if nothing in it can be seen. So someone whose name is their email address has that on the record for good, and "Mal (now Admin)" is allowed, though the record outlines each name. A right-to-left mark can make "nimdA" look like "Admin". The alternative is to refuse addresses, brackets and such marks in names.
 
 ## Rules that must always hold
 - A recount never unseats a sitting member. Someone leaves their seat only when their own resignation is recorded.

@@ -5,7 +5,7 @@ A web app for electing a volunteer project's steering council. Members rank the 
 NOTES.md has the rules, who may do what, and the questions that the brief left open.
 
 ## Starting it
-It's written in Stet. Its tests and `stet run --watch` need Node 22.15 or later, and test/largest.py needs Python 3.
+It's written in Stet. Its tests and `stet run --watch` need Node 22.15 or later, and the scripts in test/ need Python 3.
 
     ADMIN_EMAIL=you@example.com ADMIN_PASSWORD=a-long-password stet run --watch
     stet prove && stet test --scripts
@@ -27,6 +27,8 @@ For every mutation, including any that's added later (src/state.stet). These are
 - Each account has one ballot in an election, which only it can change, and only while it's a member's. No ballot changes after voting closes, and voting never reopens.
 - Only a secretary changes an election. Once it opens, its seats, cap, list of candidates and lot are fixed, and its record only grows.
 - An election opens with nothing decided. After that, each close, move of the deadline, change of employer, withdrawal and resignation is on the record. Each entry is true of its change, and has its time and its secretary's account.
+- Each new entry is saved with the names that its people have at that moment. One about a vote is only added while the election takes ballots, and is right about whether its person now has one.
+- No account takes a name that matches another's. Accounts that already shared one may keep it.
 
 These are proved for every mutation too, but aren't checked again, since that would mean reading the ballots (src/ballots.stet and src/saved_counts.stet):
 - Every saved ballot ranks one or more of its election's candidates, each once.
@@ -38,10 +40,14 @@ For the calls that exist today:
 - A secretary isn't refused when they close the vote, or record that a member has resigned or that a candidate with no seat has withdrawn, unless their page is out of date. It's that person who steps down.
 - Nor are they refused when a member resigns so that another can join their employer. The recount then counts the newcomer at that employer.
 - The vote opens with the seats, the cap and the candidates that the secretary saw.
+- When a change of role, an invitation, its withdrawal, a disabling or an enabling gives someone a vote or takes it away, each election that's taking ballots gets one entry that says so, and no other election changes. If it does neither, none does (src/roll.stet).
+- A change from the list of people only succeeds if the person still has the role that the call says was shown.
+- A name isn't refused as taken if it's free, or is a respelling of the account's own.
+- The record's entries read the same whether or not a member has voted, apart from the counts in them.
 - No query about elections, and no refusal of a ballot, depends on what another member's ballot says, except through the counts that have been saved (src/secrecy.stet).
 - To anyone below a secretary, each query about a draft answers as if there were no such election, and the list has no drafts.
 
-The compiler also checks that just two functions can look inside a saved ballot as the server runs: the one that shows a member their own, and the one that counts. Only `cast` can make one.
+The compiler also checks that just two functions can look inside a saved ballot as the server runs: the one that shows a member their own, and the one that counts. Only `cast` can make one. And only the function that records a gained or lost vote can set a role, or disable, enable or remove an account.
 
 ## Where the proofs stop
 - They take Stet's store and sign-in on trust, including who the caller is. They say nothing of a call that panics, or of how long a reply takes.
@@ -50,27 +56,33 @@ The compiler also checks that just two functions can look inside a saved ballot 
 
 ## What's checked or only tested
 - Which spellings get the same key or mean no employer, and that the lot is random, are only tested.
-- So are when a change of employer or of the deadline is accepted, a draft's limits, giving roles, and sending the record as it was saved. src/model.tests compares generated elections with the same ones on paper.
+- So are when a change of employer or of the deadline is accepted, a draft's limits, when a change of role is accepted, the check on inviting someone again, a new admin's name, and sending the record with the names that were saved. src/model.tests compares generated elections with the same ones on paper.
+- The claims about the roll share the code's definition of having a vote. src/roll_model.tests has its own, and checks the records' words against it for generated changes to accounts.
+- test/upgrade.py starts the server on an earlier release's data, in which two accounts share a name.
 - That only a secretary sets someone else's name is checked on each save.
 - That the other calls give away no ballot or draft, and that none gives away an email address, is tested by playing a scene twice with different secrets.
 - Nothing about the page is proved, including the words that it gives for a drop or a skip. Its tests read those and the figures back, check the words for generated ties, and cover stale screens, lost replies, races and restarts.
 
 ## What it doesn't do
 - Ballots aren't anonymous to whoever runs the server, since each is saved with its member's id. And if very few people vote, the rounds can show how they voted.
-- It trusts the secretary about who is a member, where candidates work and who has resigned. The record doesn't show who was given a vote or lost one, and the names in it are whatever people now call themselves. Any admin can demote or disable the other admins.
+- It trusts the secretary about who is a member, where candidates work and who has resigned. Any admin can demote or disable the other admins.
+- An admin who is added by the server's settings gains a vote with no entry on the record. Nor does the record have the changes to the roll that an earlier release made, and that release's entries show whatever their secretary is now called.
+- A name is shown as it was typed, even if it's an email address. One that its holder has left is free for someone else, and look-alike names are only caught as far as employers' are.
 - It matches the usual ways to type one employer's name, but not every look-alike. A secretary who writes lBM for IBM makes a second employer.
 - A ranking that isn't cast is lost with its tab. The page asks first, but a phone may not.
 - It sends no mail about an election, so announce the vote yourselves.
 
 ## The code
 - share/ has the count, as plain functions. Start at runoff.stet, and then read council.stet.
-- src/ is the server. state.stet and election.stet have the data and its rules, saved_counts.stet ties the counts to the ballots, and access.stet says who may see and do what.
+- src/ is the server. state.stet and election.stet have the data and its rules, saved_counts.stet ties the counts to the ballots, roll.stet records who gains or loses a vote, and access.stet says who may see and do what.
 - site/ is the page, which starts in site/src/app.stet. It uses Stet's look, data_table, sortable, combobox, dialog, menus, tabs, toasts and icons. An election's sections are links and not widgets/tabs, so that each has an address. The bars are drawn by hand, since there's no part for charts.
 
 ## Putting it online
 Stet's pages are experimental, and `stet doc KNOWN.pages` lists their known bugs.
 
-Back up before you deploy over a release that saved version 1 or 2 of `Election`, since those can't read version 3. The upgrade works out the employers' keys again. If that shows a council to be over its cap, the new release won't start until a resignation has been recorded on the old one. An employer that an earlier release saved as "Independent" or "None" keeps its cap until a secretary clears it.
+Back up before you deploy, since earlier releases can't read the elections that this one saves. Over a release that saved version 1 or 2 of `Election`, the upgrade works out the employers' keys again. If that shows a council to be over its cap, the new release won't start until a resignation has been recorded on the old one. An employer that an earlier release saved as "Independent" or "None" keeps its cap until a secretary clears it.
+
+Each vote that's gained or lost saves every open election again, so invite a large membership before the vote opens. With the largest election, 4,000 such changes in a minute took 2.4 GB of disk until the store compacted it, within another minute.
 
 After you change a saved type, run `stet accept`. For a hosting service, run `stet release --verify --target x86_64-linux-gnu` and then `stet deploy docker`, which adds a Dockerfile and out/backup. Ship everything in out/, and give it these settings. `stet doc DEPLOY BACKUPS` has the rest.
 - HOST=0.0.0.0 serves other machines, and PORT is 8080 by default. HOSTS lists the names that people call it by, separated by commas, such as notes.example.com or a router's nas.lan or nas.fritz.box. The server refuses any other, apart from an address or a local name such as localhost.
