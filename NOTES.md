@@ -3,13 +3,14 @@
 ## Open questions
 The brief is silent on these. Each has the answer that the app gives today.
 
-9. **What if two members change jobs at the same time?** Each change is judged and recounted by itself. So two members of employers at the cap can't swap, unless one is first recorded as independent, and an empty seat may be filled in between. The alternative is to record several changes before one recount.
-10. **Are "Acme" and "Acme Inc" one employer?** No, and nor are "Société" and "Societe", so each has its own cap. "Self-employed" and "N/A" are employers too, whose candidates share one. The secretary has to check the list of employers. The alternative is to pick each employer from a list that's kept for the project.
-11. **Should a name that's free ever be refused?** Only if nothing in it can be seen. So someone whose name is their email address has that on the record for good, and "Mal (now Admin)" is allowed, though the record outlines each name. A right-to-left mark can make "nimdA" look like "Admin". The alternative is to refuse addresses, brackets and such marks in names.
+12. **Should an employer be refused for reading like a group?** No. Typing "Acme group" or "Birch (Acme group)" makes a new, unlinked employer with its own cap. A draft points it out, and the page sets a true group apart from the employer's name, but nothing warns of it after opening. The alternative is to refuse a name that matches the page's words for a group.
+13. **What if one of several changes that are recorded together changes nothing?** It's left off the record, and the rest are saved. The alternative is to refuse them all.
 
 ## Rules that must always hold
-- A recount never unseats a sitting member. Someone leaves their seat only when their own resignation is recorded.
-- No employer ever holds more seats than the cap, going by the names that people read.
+- A recount never unseats a sitting member. Someone leaves their seat only when their own resignation is recorded, whoever comes to own their employer.
+- No group of employers ever holds more seats than the cap, going by the names and the links that people read.
+- An employer has at most one owner, and never belongs to itself, however indirectly.
+- Changes that are recorded together are saved whole or not at all, and their order never affects who sits where.
 - In every round, the ballots that are counted and those with no choices left add up to the number cast.
 - Every count is of all of that election's saved ballots, and nobody takes a seat in any other way.
 - Once the ballots are counted, no seat is empty while a ballot ranks someone who could take it.
@@ -20,7 +21,7 @@ The brief is silent on these. Each has the answer that the app gives today.
 - Once voting opens, the seats, the cap, the list of candidates and the lot are fixed.
 - No seat has two holders, and someone who has resigned or withdrawn is never seated again.
 - Only a secretary changes an election, and the record of what they did after opening it is never rewritten.
-- An election opens with nothing decided. After that, each close, move of the deadline, change of employer, withdrawal and resignation is on the record, and each entry is true.
+- An election opens with nothing decided. After that, each close, move of the deadline, change of employer, change of owner, withdrawal and resignation is on the record, and each entry is true. None alters an earlier count.
 - From an election's record, a reader can tell everyone who gained or lost a vote while it took ballots, and every such entry is true. The one exception is an admin who is added by the server's settings.
 - The record gives away nobody's ballot or address, nor whether they've voted.
 - No rename changes who an entry says did something, and no account takes a name that another holds.
@@ -31,9 +32,9 @@ Each role can also do what those above it can.
 | Role | May |
 |-|-|
 | Visitor | Read how the count works, create an account, sign in |
-| Observer | Read each election that has opened: its candidates, council, rounds and record |
+| Observer | Read each election that has opened: its candidates, links, council, rounds and record |
 | Member | Vote, read their own ballot, and see who voted once the count is done |
-| Secretary | Prepare, open and close an election. Record resignations, withdrawals and changes of employer. Invite people, see their addresses, and give or take away a vote |
+| Secretary | Prepare, open and close an election. Link employers. Record resignations, withdrawals and changes of employer or owner. Invite people, see their addresses, and give or take away a vote |
 | Admin | Appoint secretaries and admins |
 
 ## Other rules
@@ -46,13 +47,18 @@ Each role can also do what those above it can.
 - A candidate is a name on a list, and needs no account. No two in an election have the same name.
 - Names of candidates and employers match whatever their capitals, spacing, punctuation and symbols, apart from + and #. A Cyrillic or Greek letter counts as the Latin one that it looks like, and i, ı, I and İ count as one letter.
 - Accounts' names match in the same way. Joining, inviting or renaming under another account's name is refused at the name's field, even if that account is disabled or only invited. So is a name with nothing visible in it. Someone who joins is told once they've entered their code, so that a visitor can't look for names.
+- An account's new name is refused if it has a character that sets the direction of text (U+202A to U+202E, U+2066 to U+2069), even as a respelling. An account that already has such a name may keep it. Addresses and brackets are allowed.
 - An account may respell its own name, and an address may be invited again under its name. Accounts that shared a name in an earlier release keep it until they change it.
 - An admin who is added by the server's settings gets the first free name of "Admin", "Admin 2", "Admin 3" and so on.
 - An entry keeps the names that its people had when it was made. If one has been renamed since, it reads "Sam (now Samira)". Entries from earlier releases, and "Who voted", show current names.
-- A candidate with no employer is independent, and the cap doesn't apply to them. Entering "Independent" or "None" is the same as leaving the employer blank.
+- A candidate with no employer is independent, and the cap doesn't apply to them. Entering "Independent", "None", "Self-employed", "Freelance" or "N/A" is the same as leaving the employer blank. Those match as names do, so "NA" does too. An employer that an earlier release saved under one of them keeps its cap until it's cleared or entered again.
+- In each election, a secretary can say that one employer belongs to another, and change or remove that link. Neither needs a candidate. An election has up to 100 links. A loop is refused, and so is a link to or from a word that means no employer.
+- Employers with the same top owner, and that owner, are one group, which is named after it and shares one cap. An unlinked employer is its own group, so "Acme" and "Acme Inc" have a cap each until they're linked. If the links spell a top owner in several ways, the group goes by the spelling in the first of them.
+- A draft's links are edited freely, and are among the terms that the secretary checks when opening. The draft points out any two employers in different groups where one's name begins with the other's, but may still open. That goes by how names match, and includes employers that are only in a link.
+- A candidate whose employer is in a link reads "Birch (Acme group)", or "Acme (Acme group)" at the top owner. A skip names the group as it was at that count.
 - Everyone who can see an election sees how many ballots have been cast, even while voting is open.
 - Whoever is a member while voting is open may vote. A ballot still counts if its member later loses their vote or is disabled.
-- Someone has a vote if their role is member or higher and their account isn't disabled, even if they're only invited so far. When they gain or lose that, each election that's taking ballots gets one entry, which says who, which way, when and who did it. Drafts, elections past their deadline and counted ones get none.
+- Someone has a vote if their role is member or higher and their account isn't disabled, even if they're only invited so far. The People page's total counts just those. When they gain or lose that, each election that's taking ballots gets one entry, which says who, which way, when and who did it. Drafts, elections past their deadline and counted ones get none.
 - Someone whose invitation is withdrawn stays on the record. The last name that it has for them stands as their current one.
 - A ranking that isn't cast is never stored on the device, so the page asks before a member leaves it.
 - A deadline is optional, is at most a year away, and can be moved until it passes. Voting closes when it passes, and the secretary then starts the count. The secretary may also close the vote early.
@@ -61,7 +67,10 @@ Each role can also do what those above it can.
 - A tie is broken by the latest earlier round for that seat in which the tied candidates differed, and then by a lot that's drawn and published when voting opens.
 - If nobody can take a seat, it stays empty. The cap is never relaxed, and nobody is seated without a vote.
 - A very small vote is published in full. With one voter, or a unanimous few, the rounds and the list of voters tell members how each voted.
-- The secretary records a sitting member's change of job. If it would put the new employer over the cap, it's refused, and they or one of that employer's members has to resign. The app never picks who goes. If it's the latter, the secretary names the newcomer in that resignation, so that the recount counts them at their new employer.
-- A resignation is recounted at once, and can't be undone. Two resignations are recounted in the order that they're recorded.
-- Empty seats are counted again after each resignation and each change of employer, lowest number first. So a successor may take a lower seat than the one that was just given up.
+- The secretary records a sitting member's change of job. If it would put the new employer's group over the cap, it's refused, and they or one of that group's members has to resign. The app never picks who goes. A resignation may name a member from outside the group who is joining the leaver's employer, so that the recount counts them there.
+- After opening, a secretary can record changes of employer, changes of owner and resignations together, with at most one for each candidate and each employer. They're one entry on the record, and one recount follows. Nobody sees whom it would seat before it's saved. A change of owner by itself is recorded in the same way.
+- Such a step is judged only by the council that it leaves, for loops and the number of links too. If a group would be over the cap, nothing is saved, and the page names each such group, its sitting members and how many must resign.
+- A step is refused whole if any change is invalid, if nothing would change, or if a candidate or a link that it changes is no longer as the page showed. A new spelling of an employer or an owner counts as a change. If someone else's change reaches the open form, the next press is stopped once.
+- A resignation is recounted at once, and can't be undone. Two that are recorded singly are recounted in that order.
+- Empty seats are counted again after each resignation, change of employer and change of owner, lowest number first. So a successor may take a lower seat than the one that was just given up.
 - A candidate who holds no seat may withdraw, during the vote or after it. Ballots that rank them pass to their next choice.
