@@ -65,13 +65,16 @@ table as_latin(letter: Char) -> Char {
   else       => letter
 }
 
-// A blank means that the candidate is independent, and so do the page's own words for that.
+// A blank means that the candidate is independent, and so do the usual words for that.
 pub fn employer_named(name: Str) -> Employer? {
   claim if result is some(employer) { has_true_key(employer) }
 
   shown: Text = unicode.trim(name)
   employer = Employer { name: shown, match_key: match_key(shown) }
-  if employer.match_key is "" | "independent" | "none" { none } else { employer }
+  match employer.match_key {
+    "" | "independent" | "none" | "selfemployed" | "freelance" | "na" => none
+    else => employer
+  }
 }
 
 // The cap goes by the keys, and people read the names, so each key has to be its name's.
@@ -89,7 +92,8 @@ expect match_key(each("Arçelik", "ARÇELİK", "ARÇELIK")) == "arçelik"
 expect match_key("İş Bankası") == match_key(each("İŞ BANKASI", "iş bankası"))
 expect match_key("Acme") != match_key("Acme Inc")
 expect employer_named(each("", " ", "\u{a0}")) is none
-expect employer_named("The Independent") is not none
+expect employer_named(each("Self-employed", "self employed", "FREELANCE", "N/A", "n/a")) is none
+expect employer_named(each("The Independent", "Freelancer.com", "NASA")) is not none
 expect employer_named(" Acme ")?.name == "Acme"
 
 test "every letter has the key of its capital, and every kind of space is ignored" {

@@ -118,7 +118,7 @@ test "nor by being typed on another keyboard" {
 
 test "candidates who are entered as Independent don't share a cap" {
   play(() => {
-    word = each("Independent", " independent", "None")
+    word = each("Independent", " independent", "None", "Self-employed", "Freelance", "N/A")
     scene = drafted(listed: [("Ada", word), ("Ben", word), ("Cleo", "Birch")])
     scene.open()
     scene.vote(member("ann"), ["Ada", "Ben", "Cleo"])
