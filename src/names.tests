@@ -50,6 +50,31 @@ test "a name that can't be seen is refused, and the one with the longest key isn
   })
 }
 
+test "a new name can't set the direction of text, even as a respelling or in an invitation" {
+  play(() => {
+    (admin, ann) = (signed_in("admin"), joined("ann"))
+    for mark in "\u{202a}\u{202b}\u{202c}\u{202d}\u{202e}\u{2066}\u{2067}\u{2068}\u{2069}".chars {
+      for name in ["{mark}nimdA", "an{mark}n"] {
+        expect rename(ann, name) fails e and e.field == "name" and e.message == turned
+      }
+
+      inviting = Server.people.invite("Hana{mark}", address_of("Hana"), :member)
+      expect admin.send(inviting) fails e and e.field == "name" and e.message == turned
+    }
+
+    for name in ["ann@example.com", "Mal (now Admin)", "שרה", "A\u{202f}B", "A\u{206a}C"] {
+      rename(ann, name)
+    }
+  })
+}
+
+test "an account that an earlier release let set the direction may keep its name" {
+  var db = State {}
+  db.names.put("mal", "\u{202e}nimdA")
+  expect give(edit db, "mal", "\u{202e}nimdA") succeeds
+  expect give(edit db, "mal", "\u{202e}NIMDA") fails _
+}
+
 test "of those who ask for one free name at once, just one gets it" {
   play(() => {
     (admin, ann, bo) = (signed_in("admin"), joined("ann"), joined("bo"))
@@ -84,9 +109,10 @@ test "an admin from the server's settings gets the first free name" {
 // ## Through the page
 
 const taken = "Someone else has that name. Add something to tell the two apart, such as a surname."
+const turned = "That name has a hidden character that sets the direction of text. Type it again."
 
-fn is_refused_at(tab: BrowserTab, field: Str) -> Bool {
-  tab.is_visible(taken) and tab.attribute(field, "aria-invalid") == "true"
+fn is_refused_at(tab: BrowserTab, field: Str, message: Str = taken) -> Bool {
+  tab.is_visible(message) and tab.attribute(field, "aria-invalid") == "true"
 }
 
 test "someone who joins under a taken name is told so, and their code still works" with test_tabs {
@@ -109,13 +135,17 @@ test "someone who joins under a taken name is told so, and their code still work
   })
 }
 
-test "a taken name is refused at its field on the account's page" with test_tabs {
+test "a taken name, or one that's turned around, is refused at its field on the account's page"
+    with test_tabs {
   play(() => {
     ann = joined("ann")
     tab = ann.open_tab("/account")
     tab.type("Your name", "admin")
     tab.click("Save name")
     expect is_refused_at(tab, "Your name") and name_of(ann) == "ann"
+    tab.type("Your name", "\u{202e}nimdA")
+    tab.click("Save name")
+    expect is_refused_at(tab, "Your name", message: turned) and name_of(ann) == "ann"
   })
 }
 
