@@ -19,7 +19,8 @@ test "an observer reads each round for the first seat" with test_tabs {
     tab = joined("olga").open_tab(counted().address())
     tab.click("Rounds")
     expect tab.is_visible("Ada wins seat 1") and not tab.is_visible("Follow my ballot")
-    expect bars(tab) == ["Ada 4", "Dev 2", "Cleo 2", "Eva 1", "Ben 0", "No choices left 0"]
+    expect bars(tab)
+      == ["Ada 4", "Dev 2", "Cleo 2", "Eva 1", "Ben (dropped) 0", "No choices left 0"]
     expect story(tab) == ["Nobody has a majority. Ben has the fewest votes, and is dropped."]
     expect tab.is_visible("5 needed to win")
     tab.click("Next round")
@@ -114,7 +115,7 @@ test "a tie that an earlier round settles is explained" with test_tabs {
     tab = scene.secretary.open_tab("{scene.address()}/rounds")
     tab.click("Round 2")
     expect story(tab)[1].ends_with("Going back to round 1, Ben was behind, and is dropped.")
-    expect tab.texts(css(".bars .loser")) == ["Ben 3 +1"]
+    expect tab.texts(css(".bars .loser")) == ["Ben (dropped) 3 +1"]
     tab.click("Round 3")
     expect tab.texts(css(".bars .winner")) == ["Ada 3"]
   })

@@ -22,12 +22,10 @@ pub view RoundChart(council: Council, count: Count, index: Size, ballots_cast: I
     for number in finishing_order(count) {
       name = explain.name_of(council, number)
       if @round.votes.get(number) is some(votes) {
-        <li
-          class.winner={@round.outcome == :elected(number)}
-          class.loser={@round.outcome is :dropped(loser, _) and loser == number}
-        >
+        is_dropped = @round.outcome is :dropped(loser, _) and loser == number
+        <li class.winner={@round.outcome == :elected(number)} class.loser={is_dropped}>
           <Bar
-            label={name}
+            label={if is_dropped { "{name} (dropped)" } else { name }}
             votes={votes}
             earlier={explain.votes_for(@previous, number)}
             scale={@scale}
