@@ -51,13 +51,17 @@ test "someone who joins has no vote until a secretary gives them one" with scena
       Server.people.set_role(id_of(signed_in("admin"), "ann"), Seen.of(:observer), :member)
     ) fails e and e.kind is :forbidden
 
-    // Someone who is only invited can't vote yet.
-    signed_in("admin").send(Server.people.invite("bo", "bo@example.com", :member))
+    // An invitee counts, as on the record, unless they're an observer or are disabled.
+    admin = signed_in("admin")
+    admin.send(Server.people.invite("bo", "bo@example.com", :member))
+    admin.send(Server.people.invite("cy", "cy@example.com", :observer))
+    admin.send(Server.people.invite("di", "di@example.com", :member))
+    admin.send(Server.people.set_disabled(id_of(admin, "di"), true))
     office.reload()
-    expect office.is_visible("2 people can vote. 1 observer can't.")
+    expect office.is_visible("3 people can vote. 1 observer can't.")
     office.click("Give ann@example.com a vote")
     expect ann.send(Server.account.me()).may_vote
-    expect office.is_visible("3 people can vote.")
+    expect office.is_visible("4 people can vote.")
   })
 }
 

@@ -54,9 +54,10 @@ view PeopleScreen() at "/people" in Shell {
 }
 
 fn head_count(everyone: [Person]) -> Text {
-  active = everyone.filter(person => not person.is_disabled and not person.is_invited)
-  observers = active.count(person => person.role is :observer)
-  voters = "{(active.size - observers).with_noun("person", "people")} can vote."
+  enabled = everyone.filter(person => not person.is_disabled)
+  members = enabled.count(person => person.role is not :observer)
+  observers = enabled.count(person => person.role is :observer and not person.is_invited)
+  voters = "{members.with_noun("person", "people")} can vote."
   if observers == 0 { return voters }
   "{voters} {observers.with_noun("observer", "observers")} can't."
 }
