@@ -1,5 +1,6 @@
 // The council's seats, and how the empty ones are filled. The first count and every recount are the
 // same function, since at first every seat is empty.
+import ./groups { Link }
 import ./runoff { Ranking, Round }
 
 // A form shows the message that follows each `where`.
@@ -19,12 +20,17 @@ pub data Candidate {
   status: Status = :available,
 }
 
-// `cap` is the most seats that one employer's people may hold. Ballots and rounds name a candidate
-// by their number, which is their place in `candidates`.
-pub data Council { seats: SeatCount, cap: SeatCount, candidates: List<Candidate> = [] }
+// `cap` is the most seats that the people of one group of employers may hold. Ballots and rounds
+// name a candidate by their number, which is their place in `candidates`.
+pub data Council {
+  seats: SeatCount,
+  cap: SeatCount,
+  candidates: List<Candidate> = [],
+  links: List<Link> = [],
+}
 
-// Why a candidate was left out of a count.
-pub type Skip = has_seat | resigned | withdrawn | at_cap(employer: Text)
+// Why a candidate was left out of a count. `at_cap` is for an employer that's in no link.
+pub type Skip = has_seat | resigned | withdrawn | at_cap(employer: Text) | group_at_cap(group: Text)
 
 // One count for one seat.
 pub data Count { seat: Int, skipped: Map<Int, Skip>, rounds: List<Round> }
@@ -33,8 +39,23 @@ pub fn Count.winner(self) -> Int? { runoff.winner(@rounds) }
 
 pub fn Candidate.is_sitting(self) -> Bool { @status is :sitting(_) }
 
-pub fn Candidate.works_for(self, match_key: Str) -> Bool {
-  @employer is some(employer) and employer.match_key == match_key
+// The key of this employer's group.
+pub fn Council.group_of(self, employer: Employer) -> Str {
+  groups.key_of(@links, employer.match_key)
+}
+
+// It's none if the employer is in no link.
+pub fn Council.group_name(self, employer: Employer) -> Text? {
+  groups.name_of(@links, employer.match_key)
+}
+
+// What a sentence calls whoever the cap applies to.
+pub fn Council.group_in_words(self, employer: Employer) -> Text {
+  if @group_name(employer) is some(group) { "the {group} group" } else { employer.name }
+}
+
+pub fn Council.works_in(self, group: Str, candidate: Candidate) -> Bool {
+  candidate.employer is some(employer) and @group_of(employer) == group
 }
 
 pub fn Council.holder(self, seat: Int) -> Candidate? {
@@ -45,17 +66,20 @@ pub fn Council.has_empty_seat(self) -> Bool {
   @candidates.count(candidate => candidate.is_sitting()) < @seats
 }
 
-pub fn Council.seats_held(self, match_key: Str) -> Int {
+// The seats of this employer's whole group.
+pub fn Council.seats_held(self, employer: Employer) -> Int {
   // The count and the rule about the cap both call this, so only this claim would notice a slip.
-  claim result
-    == @candidates.count(it => it.status is :sitting(_) and it.employer?.match_key == match_key)
+  claim result == @candidates.count(it => {
+    it.status is :sitting(_)
+      and it.employer is some(other)
+      and groups.key_of(@links, other.match_key) == groups.key_of(@links, employer.match_key)
+  })
 
-  @candidates.count(candidate => candidate.is_sitting() and candidate.works_for(match_key))
+  group = @group_of(employer)
+  @candidates.count(candidate => candidate.is_sitting() and @works_in(group, candidate))
 }
 
-pub fn Council.is_at_cap(self, employer: Employer) -> Bool {
-  @seats_held(employer.match_key) >= @cap
-}
+pub fn Council.is_at_cap(self, employer: Employer) -> Bool { @seats_held(employer) >= @cap }
 
 // Returns why this candidate can't take a seat now, or none if they can.
 pub fn Council.reason_to_skip(self, candidate: Candidate) -> Skip? {
@@ -64,7 +88,11 @@ pub fn Council.reason_to_skip(self, candidate: Candidate) -> Skip? {
     :resigned => :resigned
     :withdrawn => :withdrawn
     :available => if candidate.employer is some(employer) and @is_at_cap(employer) {
-      :at_cap(employer.name)
+      if @group_name(employer) is some(group) {
+        :group_at_cap(group)
+      } else {
+        :at_cap(employer.name)
+      }
     } else {
       none
     }
@@ -209,7 +237,12 @@ spec fn Council.is_true_skip(self, reason: Skip, candidate: Candidate) -> Bool {
     :at_cap(name) => candidate.status is :available
       and candidate.employer is some(employer)
       and employer.name == name
-      and @seats_held(employer.match_key) >= @cap
+      and @group_name(employer) is none
+      and @seats_held(employer) >= @cap
+    :group_at_cap(name) => candidate.status is :available
+      and candidate.employer is some(employer)
+      and @group_name(employer) == name
+      and @seats_held(employer) >= @cap
   }
 }
 
@@ -230,7 +263,7 @@ pub spec fn Count.accounts_for(self, ballots_cast: Int) -> Bool {
 pub fn Council.is_within_cap(self) -> Bool {
   @candidates.all(member => {
     not member.is_sitting()
-      or (member.employer is not some(employer) or @seats_held(employer.match_key) <= @cap)
+      or (member.employer is not some(employer) or @seats_held(employer) <= @cap)
   })
 }
 
@@ -247,6 +280,7 @@ pub fn Council.has_one_to_a_seat(self) -> Bool {
 pub spec fn only_seats_people(before: Council, after: Council) -> Bool {
   after.seats == before.seats
     and after.cap == before.cap
+    and after.links == before.links
     and after.candidates.size == before.candidates.size
     and every i, was in before.candidates {
       now = after.candidates[i]
@@ -257,7 +291,7 @@ pub spec fn only_seats_people(before: Council, after: Council) -> Bool {
 
 pub spec fn Council.may_be_seated(self, candidate: Candidate) -> Bool {
   candidate.status is :available
-    and if candidate.employer is some(employer) { @seats_held(employer.match_key) < @cap }
+    and if candidate.employer is some(employer) { @seats_held(employer) < @cap }
 }
 
 spec fn Council.has_nobody_left(self, ballots: [Ranking]) -> Bool {

@@ -1,3 +1,4 @@
+import ./groups { links_of }
 import ./runoff { Few, ballots_of, count_by_hand, without_repeats }
 
 // Each candidate is given by their employer, which is "" for an independent.
@@ -22,6 +23,15 @@ test "an employer that has reached the cap is skipped, however popular its peopl
   expect winners(counts) == [(1, 0), (2, 1), (3, 3)]
   expect counts[2].skipped.values() == [:has_seat, :has_seat, :at_cap("Acme")]
   expect counts[2].rounds[0].exhausted == 9
+}
+
+test "employers with one top owner share a cap, and a skip names their group" {
+  var council = council_of(3, 1, ["Cloud", "Oak", "Acme", "Birch", "Birch", ""])
+  council.links = links_of([("Cloud", "Inc"), ("Inc", "Acme"), ("Oak", "Acme")])
+  counts = council.fill_empty_seats([[0, 1, 2, 3, 4, 5]])
+  expect winners(counts) == [(1, 0), (2, 3), (3, 5)]
+  expect counts[2].skipped.values()
+    == [:has_seat, :group_at_cap("Acme"), :group_at_cap("Acme"), :has_seat, :at_cap("Birch")]
 }
 
 test "independents don't share a cap" {

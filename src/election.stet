@@ -1,7 +1,7 @@
 // An election, as it's saved.
 import server/saved_state { Tx }
 import server/store
-import ../share/council { Candidate, Council, Count }
+import ../share/council { Candidate, Council, Count, Employer }
 import ./roll
 import ./spelling
 import ./state { State }
@@ -123,9 +123,12 @@ pub fn Election.waits_for_the_close(self) -> Bool {
 }
 
 pub fn Election.has_true_keys(self) -> Bool {
-  @council.candidates.filter_map(candidate => copy candidate.employer).all(employer => {
-    not employer.match_key.is_empty() and employer.match_key == spelling.match_key(employer.name)
-  })
+  @council.candidates.filter_map(candidate => copy candidate.employer).all(is_keyed_by_name)
+    and @council.links.all(link => is_keyed_by_name(link.employer) and is_keyed_by_name(link.owner))
+}
+
+fn is_keyed_by_name(employer: Employer) -> Bool {
+  not employer.match_key.is_empty() and employer.match_key == spelling.match_key(employer.name)
 }
 
 pub fn Election.has_no_past_as_draft(self) -> Bool {
@@ -186,6 +189,7 @@ pub fn records_each_change(before: Election, after: Election) -> Bool {
   event = after.entry_since(before)?.event
   (after.stage == before.stage or event == :closed)
     and (after.deadline == before.deadline or event == :moved_deadline(after.deadline))
+    and after.council.links == before.council.links
     and every number, was in before.council.candidates {
       after.council.candidates.get(number) is some(now)
         and (now.employer == was.employer

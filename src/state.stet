@@ -4,6 +4,7 @@ import server/members
 import server/private_rows { Private }
 import server/saved_state { Tx }
 import server/store
+import ../share/groups
 import ../share/runoff { Ranking }
 import ./ballots { are_well_formed }
 import ./election { Election }
@@ -160,10 +161,13 @@ pub State is saved_state.Stored {
   // These run after every change too, and a release tests them on the rows that it starts with.
   fn invariants(before: State, after: State, edit checks: saved_state.Checks) {
     within_cap = all_saved(before, after, (_, saved) => saved.council.is_within_cap())
-    checks.guard_rule("no employer holds more seats than the cap", within_cap)
+    checks.guard_rule("no group holds more seats than the cap", within_cap)
 
     true_keys = all_saved(before, after, (_, saved) => saved.has_true_keys())
     checks.guard_rule("the cap goes by the employer's name that people read", true_keys)
+
+    sound_links = all_saved(before, after, (_, saved) => groups.are_sound(saved.council.links))
+    checks.guard_rule("an employer has one owner at most, and is in no loop", sound_links)
 
     one_to_a_seat = all_saved(before, after, (_, saved) => saved.council.has_one_to_a_seat())
     checks.guard_rule("each member has one of the seats to themselves", one_to_a_seat)
@@ -189,6 +193,10 @@ spec fn State.is_valid(self) -> Bool {
         and (every candidate in saved.council.candidates {
           if candidate.employer is some(employer) { spelling.has_true_key(employer) }
         })
+        and (every link in saved.council.links {
+          spelling.has_true_key(link.employer) and spelling.has_true_key(link.owner)
+        })
+        and groups.are_sound(saved.council.links)
         and saved.council.has_one_to_a_seat()
         and saved.waits_for_the_close()
         and saved.has_no_past_as_draft()

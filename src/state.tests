@@ -1,6 +1,7 @@
 // These tests break each rule on purpose. The mutations never do, so nothing else would notice if
 // a rule were weakened or removed.
 import ../share/council { Count, Employer, Status, council_of }
+import ../share/groups { links_of }
 import ../share/runoff { Round }
 import ./election { Entry, Event, Stage, Voter }
 
@@ -121,6 +122,7 @@ test "whatever could decide a seat is on the record" {
   expect broken_by(before, it => leave_cedar(edit it, none)) == rule
   expect broken_by(before, it => leave_cedar(edit it, :changed_employer(3, "Cedar", "Oak"))) == rule
 
+  expect broken_by_links(before, [("Birch", "Acme")]) == rule
   expect broken_by(before, it => it.deadline = now + 1h) == rule
   expect broken_by(sample(:voting), it => it.stage = :counted) == rule
 }
@@ -257,10 +259,15 @@ fn seat_winner(edit saved: Election, number: Int, seat: Int) {
   leave_cedar(edit saved, left_cedar, counts: counts)
 }
 
-test "no employer holds more seats than the cap" {
+test "no group holds more seats than the cap" {
   expect broken_by(with_one_member(), it => seat_winner(edit it, 2, seat: 2)) == ""
   expect broken_by(with_one_member(), it => seat_winner(edit it, 1, seat: 2))
-    == "no employer holds more seats than the cap"
+    == "no group holds more seats than the cap"
+
+  var linked = with_one_member()
+  _ = linked.elections.update("e", it => it.council.links = links_of([("Birch", "Acme")]))
+  expect broken_by(linked, it => seat_winner(edit it, 2, seat: 2))
+    == "no group holds more seats than the cap"
 }
 
 test "the cap goes by the employer's name that people read" {
@@ -270,6 +277,21 @@ test "the cap goes by the employer's name that people read" {
   expect broken_by(before, it => set_employer(edit it, "Acme", match_key: "acme2")) == rule
   expect broken_by(before, it => set_employer(edit it, "Birch", match_key: "acme")) == rule
   expect broken_by(before, it => set_employer(edit it, "", match_key: "")) == rule
+
+  var links = links_of([("Birch", "Acme")])
+  if each(false, true) { links[0].employer.name = "Oak" } else { links[0].owner.name = "Oak" }
+  expect broken_by(before, it => it.council.links = links) == rule
+}
+
+fn broken_by_links(before: State, pairs: [(Str, Str)]) -> Text {
+  broken_by(before, it => it.council.links = links_of(pairs))
+}
+
+test "an employer has one owner at most, and is in no loop" {
+  (rule, before) = ("an employer has one owner at most, and is in no loop", sample(:draft))
+  expect broken_by_links(before, [("Birch", "Acme"), ("Acme", "Oak")]) == ""
+  expect broken_by_links(before, [("Birch", "Acme"), each(("BIRCH", "Oak"), ("Acme", "Birch"))])
+    == rule
 }
 
 fn set_employer(edit saved: Election, name: Str, match_key: Str) {

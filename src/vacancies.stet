@@ -52,7 +52,8 @@ export mutation make_room(
       and seen.value.employer is some(employer)
       and candidate_in(old db, id, joiner_id) is some(joiner)
       and joiner.status is :sitting(_)
-      and joiner.employer?.match_key != employer.match_key)
+      and (old db).elections.row(id) is some(saved)
+      and not saved.council.works_in(saved.council.group_of(employer), joiner))
 
   claim if succeeds { candidate_in(db, id, seen.value.id)?.status == :resigned }
   claim if succeeds {
@@ -67,8 +68,10 @@ export mutation make_room(
 
   (joiner_number, _) = find_member(election.council, joiner_id)
   joiner = copy election.council.candidates[joiner_number]
-  if joiner.works_for(employer.match_key) {
-    fail calls.invalid("{joiner.name} already works for {employer.name}.")
+  if election.council.works_in(election.council.group_of(employer), joiner) {
+    fail calls.invalid(
+      "{joiner.name} already works for {election.council.group_in_words(employer)}."
+    )
   }
 
   spec was = election.council

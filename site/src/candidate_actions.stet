@@ -75,8 +75,8 @@ view ResignationDialog(council: Council, member: Candidate, seat: Int, on.record
         "Seat {seat} will be recounted at once from the original ballots. This can't be undone."
       </p>
       if member.employer is some(employer) and council.is_at_cap(employer) {
-        others =
-          council.candidates.filter(it => it.is_sitting() and not it.works_for(employer.match_key))
+        group = council.group_of(employer)
+        others = council.candidates.filter(it => it.is_sitting() and not council.works_in(group, it))
         if not others.is_empty() {
           <div>
             <label>

@@ -22,7 +22,7 @@ pub view CandidatesByEmployer(council: Council) {
     <h2>"Employers"</h2>
     <ul class="list employers">
       for employer in listed_in(council) key employer.match_key {
-        running = council.candidates.count(it => it.works_for(employer.match_key))
+        running = council.candidates.count(it => council.works_in(council.group_of(employer), it))
         <li>
           <div>{employer.name} <small>{running.with_noun("candidate", "candidates")}</small></div>
           if running > council.cap {
@@ -50,7 +50,7 @@ pub view SeatsByEmployer(council: Council) {
     <h2>"Seats by employer"</h2>
     <ul class="list employers">
       for employer in listed_in(council) key employer.match_key {
-        held = council.seats_held(employer.match_key)
+        held = council.seats_held(employer)
         <li>
           <div>{employer.name} <small>"{held} of {council.cap} allowed"</small></div>
           if council.is_at_cap(employer) { <span class="badge warning">"At the cap"</span> }

@@ -17,6 +17,7 @@ pub fn skip(reason: Skip) -> Text {
     :resigned => "resigned"
     :withdrawn => "withdrawn"
     :at_cap(employer) => "{employer} is at the cap"
+    :group_at_cap(group) => "the {group} group is at the cap"
   }
 }
 

@@ -131,7 +131,7 @@ view Skipped(council: Council, count: Count) {
     <div class="row tight skipped">
       <span class="muted">"Skipped"</span>
       for number, reason in count.skipped {
-        <span class="badge" class.warning={reason is :at_cap(_)}>
+        <span class="badge" class.warning={reason is :at_cap(_) | :group_at_cap(_)}>
           "{explain.name_of(council, number)}: {explain.skip(reason)}"
         </span>
       }
