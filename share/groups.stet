@@ -5,8 +5,21 @@ import ./council { Employer }
 // The employer belongs to the owner.
 pub data Link { employer: Employer, owner: Employer }
 
+pub data OwnerChange { employer: Employer, from: Employer?, to: Employer? }
+
+pub fn link_of(links: [Link], match_key: Str) -> read Link? {
+  links.first_where(link => link.employer.match_key == match_key)
+}
+
 pub fn owner_of(links: [Link], match_key: Str) -> read Employer? {
-  links.first_where(link => link.employer.match_key == match_key)?.owner
+  link_of(links, match_key)?.owner
+}
+
+// Adds, changes or removes one employer's link.
+pub fn with_owner(links: [Link], employer: Employer, owner: Employer?) -> List<Link> {
+  var changed = links.filter(link => link.employer.match_key < employer.match_key)
+  if owner is some(named) { changed.push(Link { employer, owner: named }) }
+  changed + links.filter(link => link.employer.match_key > employer.match_key)
 }
 
 // A group goes by its top owner's key. An employer with no owner is its own top owner.
@@ -31,12 +44,12 @@ pub fn name_of(links: [Link], match_key: Str) -> Text? {
   copy links.first_where(link => link.owner.match_key == top)?.owner.name
 }
 
-// Each employer has one owner at most, and a top owner.
-pub fn are_sound(links: [Link]) -> Bool { has_one_owner_each(links) and has_no_loop(links) }
+pub fn are_sound(links: [Link]) -> Bool { are_in_order(links) and has_no_loop(links) }
 
-fn has_one_owner_each(links: [Link]) -> Bool {
+// So an employer has one owner at most, and the list doesn't depend on which link was made first.
+pub fn are_in_order(links: [Link]) -> Bool {
   every j in 0..links.size {
-    every i in 0..j { links[i].employer.match_key != links[j].employer.match_key }
+    every i in 0..j { links[i].employer.match_key < links[j].employer.match_key }
   }
 }
 

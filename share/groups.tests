@@ -2,7 +2,9 @@ pub fn employer(name: Str) -> Employer { Employer { name, match_key: name.lower_
 
 // In each pair, the first belongs to the second.
 pub fn links_of(pairs: [(Str, Str)]) -> List<Link> {
-  pairs.map(((owned, owner)) => Link { employer: employer(owned), owner: employer(owner) })
+  pairs
+    .map(((owned, owner)) => Link { employer: employer(owned), owner: employer(owner) })
+    .sorted_by(link => copy link.employer.match_key)
 }
 
 test "a group has one name, which is its top owner's, and an unlinked employer has none" {
@@ -13,13 +15,13 @@ test "a group has one name, which is its top owner's, and an unlinked employer h
 }
 
 test "a chain of 100 links is one group, until it's closed into a loop" {
-  var links =
-    List.filled_by(100, it => Link { employer: employer("f{it}"), owner: employer("f{it + 1}") })
+  var links = List<Link>()
+  for it in 0..100 {
+    links = with_owner(links, employer("f{it}"), employer("f{it + 1}"))
+  }
 
-  if each(false, true) { links.reverse() }
   expect are_sound(links) and key_of(links, "f0") == "f100"
-  links.push(Link { employer: employer("f100"), owner: employer("f0") })
-  expect not are_sound(links)
+  expect not are_sound(with_owner(links, employer("f100"), employer("f0")))
 }
 
 type Firm = Int where 0 <= it <= 4

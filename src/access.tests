@@ -10,6 +10,7 @@ import ./ballots
 import ./candidates
 import ./elections { Details }
 import ./main { play }
+import ./owners
 import ./people { id_of, invited }
 import ./scene { Scene, drafted, member, new_draft, opened }
 import ./vacancies
@@ -158,6 +159,7 @@ fn try_to_edit(outsider: TestClient, id: Text, guess: Council) {
   listed = guess.candidates[0]
   renaming = Edit.of(Nominee.of(listed), Nominee { name: "Zed" })
   _ = outsider.post_call(Server.candidates.update(id, listed.id, renaming))
+  _ = outsider.post_call(Server.owners.set(id, Seen.of(guess.links), "Acme", "Delta"))
 }
 
 fn try_to_run(outsider: TestClient, id: Text, guess: Council) {
@@ -185,6 +187,9 @@ fn try_to_change_the_roll(outsider: TestClient, name: Str) {
 fn hold_another_election(staff: TestClient) {
   scene = new_draft(staff, listed: [("Ada", "Acme"), ("Ben", ""), ("Cleo", "Birch")])
   try_to_edit(staff, scene.id, scene.council())
+
+  // Without this removal, two_worlds tries so many new links that its replies outgrow a test.
+  scene.link("Acme", none)
   scene.open()
   scene.vote(staff, ["Zed", "Ben", "Cleo"])
   scene.withdraw("Ben")
@@ -199,6 +204,7 @@ const for_secretaries: List<Text> = [
   "/_calls/elections/update",
   "/_calls/elections/delete",
   "/_calls/candidates/*",
+  "/_calls/owners/*",
   "/_calls/voting/*",
   "/_calls/vacancies/*",
 ]

@@ -6,6 +6,7 @@ import ./account_mail
 import ./ballots
 import ./candidates
 import ./elections
+import ./owners
 import ./people
 import ./record
 import ./reset
@@ -26,6 +27,7 @@ pub fn add(edit router: backend.Router) {
   ballots.add_routes(edit router)
   candidates.add_routes(edit router)
   elections.add_routes(edit router)
+  owners.add_routes(edit router)
   people.add_routes(edit router)
   record.add_routes(edit router)
   reset.add_routes(edit router)

@@ -1,13 +1,15 @@
 // The election that most scenes begin with.
 import calls { Edit, Seen }
 import server/scenarios { TestClient }
-import ../share/council { Candidate, Council, SeatCount }
+import ../share/council { Candidate, Council, Count, SeatCount }
 import ../share/nominee { EmployerName, Nominee }
 import ../share/runoff { Ranking }
 import ./ballots
 import ./candidates
 import ./elections { Details }
+import ./owners
 import ./people { invited }
+import ./record { Entry }
 import ./vacancies
 import ./voting
 
@@ -50,6 +52,19 @@ pub fn Scene.open(self, deadline: Moment? = none) {
 pub fn Scene.address(self) -> Text { "/elections/{@id}" }
 
 pub fn Scene.council(self) -> Council { @secretary.send(Server.elections.one(@id)).council }
+
+// Gives an employer an owner, or none, in a draft.
+pub fn Scene.link(self, employer: EmployerName, owner: EmployerName?) {
+  @secretary.send(Server.owners.set(@id, Seen.of(@council().links), employer, owner))
+}
+
+pub fn Scene.links(self) -> List<Text> {
+  @council().links.map(link => "{link.employer.name} > {link.owner.name}")
+}
+
+pub fn Scene.entries(self) -> List<Entry> { @secretary.send(Server.record.entries(@id)) }
+
+pub fn Scene.counts(self) -> List<Count> { @entries().flat_map(entry => copy entry.counts) }
 
 pub fn Scene.candidate(self, name: Str) -> Candidate {
   copy (@council().candidates.first_where(it => it.name == name) else panic("not listed"))

@@ -1,0 +1,109 @@
+import server/scenarios
+import ./main { play }
+import ./people { invited }
+import ./scene { Scene, drafted, member }
+import ./voting
+
+with scenarios
+
+// Three of these employers are one company.
+pub fn acme_draft() -> Scene {
+  drafted(seats: 4, listed: [
+    ("Ada", "Acme"),
+    ("Ben", "Acme Inc"),
+    ("Cleo", "Acme Cloud"),
+    ("Dev", "Birch"),
+    ("Eva", "Self-employed"),
+    ("Finn", "Self-employed"),
+  ])
+}
+
+pub fn linked_draft() -> Scene {
+  scene = acme_draft()
+  scene.link("Acme Inc", "Acme")
+  scene.link("Acme Cloud", "ACME, Inc.")
+  scene
+}
+
+const acme_links: List<Text> = ["Acme Cloud > ACME, Inc.", "Acme Inc > Acme"]
+
+test "employers that are linked in a draft share one cap" {
+  play(() => {
+    scene = linked_draft()
+    scene.open()
+    scene.vote(member("ann"), ["Ada", "Ben", "Cleo", "Dev", "Eva", "Finn"])
+    scene.close()
+    expect scene.holders() == ["Ada", "Dev", "Eva", "Finn"]
+    for count in scene.counts()[1..] {
+      for number in scene.ranking(["Ben", "Cleo"]) {
+        expect count.skipped.get(number) == :group_at_cap("Acme")
+      }
+    }
+  })
+}
+
+test "a loop is refused, and so is a link to or from no employer" {
+  play(() => {
+    scene = linked_draft()
+    loop_refusal = "That would make a loop, in which an employer belongs to itself."
+    mistakes: List<(Str, Str, Str)> = [
+      ("Acme", "Acme Cloud", loop_refusal),
+      ("Birch", "birch", loop_refusal),
+      ("Birch", "Independent", `"Independent" means no employer, so it can't be linked.`),
+      (" n/a ", "Acme", `"n/a" means no employer, so it can't be linked.`),
+      ("Acme Inc", "None", `"None" means no employer, so it can't be linked.`),
+      ("Acme Inc", "\u{200b}", "Enter an employer's name."),
+      ("", "Acme", "Enter an employer's name."),
+    ]
+    for (employer, owner, message) in mistakes {
+      expect scene.link(employer, Text(owner)) fails e and e.message == message
+    }
+
+    expect member("ann").send(Server.owners.set(scene.id, Seen.of([]), "Birch", "Acme")) fails e
+      and e.kind is :forbidden
+    expect scene.links() == acme_links
+  })
+}
+
+test "a draft's link is changed or removed under any spelling, and leaves no record" {
+  play(() => {
+    scene = linked_draft()
+    scene.link("ACME CLOUD", "Holdco")
+    expect scene.links() == ["Acme Cloud > Holdco", "Acme Inc > Acme"]
+    scene.link("acme, inc", none)
+    expect scene.links() == ["Acme Cloud > Holdco"] and scene.entries().is_empty()
+
+    scene.open()
+    expect scene.link("Birch", "Acme") fails e
+      and e.message.starts_with("Voting has already opened")
+  })
+}
+
+test "a page that's behind can't open the vote or overwrite a link, but can add another" {
+  play(() => {
+    scene = linked_draft()
+    (sam, seen) = (scene.secretary, scene.council())
+    Scene { ..scene, secretary: invited("tess", :secretary).0 }.link("Birch", "Oak")
+    expect sam.send(Server.voting.open(scene.id, Seen.of(seen), none)) fails e
+      and e.code == "changed_elsewhere"
+    expect sam.send(Server.owners.set(scene.id, Seen.of(seen.links), "birch", "Acme")) fails e
+      and e.message == "Birch's owner has changed to Oak, so nothing was saved."
+
+    sam.send(Server.owners.set(scene.id, Seen.of(seen.links), "Elm", "Oak"))
+    expect scene.links() == acme_links + ["Birch > Oak", "Elm > Oak"]
+  })
+}
+
+test "the links stop at 100, and those can still be changed" {
+  play(() => {
+    scene = drafted()
+    for number in 1..=100 {
+      scene.secretary.send(Server.owners.set(scene.id, Seen.of([]), "F{number}", "Acme"))
+    }
+
+    expect scene.link("Birch", "Acme") fails e
+      and e.message == "An election can have up to 100 links."
+    scene.link("F1", "Birch")
+    expect scene.links().size == 100
+  })
+}
