@@ -1,3 +1,4 @@
+import test_tabs { css }
 import server/scenarios
 import ./main { play }
 import ./people { invited }
@@ -105,5 +106,56 @@ test "the links stop at 100, and those can still be changed" {
       and e.message == "An election can have up to 100 links."
     scene.link("F1", "Birch")
     expect scene.links().size == 100
+  })
+}
+
+// ## Through the page
+
+test "a member sees each candidate's group on the ballot, in the lists and in the skips"
+    with test_tabs {
+  play(() => {
+    (scene, ann) = (linked_draft(), member("ann"))
+    scene.link("Oak", "Pine")
+    scene.open()
+    tab = ann.open_tab(scene.address())
+    expect tab.is_visible("4 seats · at most 1 for one employer or group · 6 candidates")
+    expect tab.texts(css(".candidates .who")).sorted() == [
+      "Ada Acme (Acme group)",
+      "Ben Acme Inc (Acme group)",
+      "Cleo Acme Cloud (Acme group)",
+      "Dev Birch",
+      "Eva Independent",
+      "Finn Independent",
+    ]
+    tab.click("Rank Cleo")
+    expect tab.texts(css(".ranked .who")) == ["Cleo Acme Cloud (Acme group)"]
+    tab.click("Undo changes")
+
+    tab.click("Candidates")
+    expect tab.texts(css(".employers li")) == [
+      "Acme group Acme · Acme Cloud · Acme Inc 3 candidates Only 1 can sit",
+      "Birch 1 candidate",
+      "Pine group Oak · Pine 0 candidates",
+      "Independent 2 candidates No cap",
+    ]
+
+    scene.vote(ann, ["Cleo", "Ada", "Ben", "Dev", "Eva", "Finn"])
+    scene.close()
+    tab.visit(scene.address())
+    expect tab.texts(css(".seat small"))
+      == ["Acme Cloud (Acme group)", "Birch", "Independent", "Independent"]
+    expect tab.texts(css(".bench .badge")) == ["Group at the cap", "Group at the cap"]
+    expect tab.texts(css(".employers li")) == [
+      "Acme group Acme · Acme Cloud · Acme Inc 1 of 1 allowed At the cap",
+      "Birch 1 of 1 allowed At the cap",
+      "Pine group Oak · Pine 0 of 1 allowed",
+      "Independent 2 seats No cap",
+    ]
+
+    tab.visit("{scene.address()}/rounds?count=2")
+    expect tab.texts(css(".skipped .warning")).sorted()
+      == ["Ada: the Acme group is at the cap", "Ben: the Acme group is at the cap"]
+    tab.click("How it works")
+    expect tab.is_visible("Related employers share one cap")
   })
 }

@@ -5,7 +5,7 @@ import router
 import extra/sortable { Sortable }
 import widgets/dialog
 import widgets/toasts
-import ../../share/council { Candidate }
+import ../../share/council { Candidate, Council }
 import ../../share/runoff { Ranking }
 import ../../src/ballots
 import ../../src/elections { Overview }
@@ -34,6 +34,7 @@ pub view Ballot(election: Overview, saved: Ranking) {
       <ul class="list candidates">
         for number, candidate in election.council.candidates {
           <Choice
+            council={election.council}
             candidate={candidate}
             place={@ranking.find(number)}
             next_place={@ranking.size}
@@ -56,9 +57,9 @@ pub view Ballot(election: Overview, saved: Ranking) {
 }
 
 // Places on the ballot count from 0.
-view Choice(candidate: Candidate, place: Size?, next_place: Size, on.rank) {
+view Choice(council: Council, candidate: Candidate, place: Size?, next_place: Size, on.rank) {
   <li tabindex="-1">
-    <CandidateProfile candidate={candidate}>
+    <CandidateProfile council={council} candidate={candidate}>
       if candidate.status is :withdrawn {
         <span class="badge">"Withdrawn"</span>
       } else if place is some(index) {
@@ -99,7 +100,7 @@ view BallotPaper(election: Overview, saved: Ranking, ranking: Ranking, on.change
       <p class="empty">"Press Rank beside a candidate to begin."</p>
     } else {
       <RankedList
-        candidates={election.council.candidates}
+        council={election.council}
         ranking={ranking}
         on.change={on.change(value)}
       />
@@ -137,7 +138,7 @@ table progress(has_voted: Bool, is_changed: Bool) -> Str {
   true  | true  => "These changes aren't cast yet. Your earlier ballot still stands."
 }
 
-view RankedList(candidates: List<Candidate>, ranking: Ranking, on.change: Ranking) {
+view RankedList(council: Council, ranking: Ranking, on.change: Ranking) {
   fn move(step: sortable.Move<Int>) {
     var moved = copy ranking
     step.apply(edit moved, number => number)
@@ -148,17 +149,18 @@ view RankedList(candidates: List<Candidate>, ranking: Ranking, on.change: Rankin
     class="ranked"
     items={ranking}
     id={number => number}
-    name={number => copy candidates[number].name}
+    name={number => copy council.candidates[number].name}
     label="Your ranking"
     on.move={move(value)}
   >
     view row(number) {
+      candidate = council.candidates[number]
       <span class="place">"{(ranking.find(number) else 0) + 1}"</span>
-      <CandidateLine candidate={candidates[number]}>
-        if candidates[number].status is :withdrawn { <span class="badge">"Withdrawn"</span> }
+      <CandidateLine council={council} candidate={candidate}>
+        if candidate.status is :withdrawn { <span class="badge">"Withdrawn"</span> }
         <button
           class="ghost icon small"
-          aria-label="Remove {candidates[number].name}"
+          aria-label="Remove {candidate.name}"
           on.click={on.change(ranking.filter(other => other != number))}
         >
           <Icon name={icons.x}/>

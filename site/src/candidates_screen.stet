@@ -26,7 +26,7 @@ view CandidatesScreen(id: Text) at "/elections/{id}/candidates" in Shell {
         for number, candidate in @election.council.candidates {
           <li tabindex="-1">
             <span class="lot">"{number + 1}"</span>
-            <CandidateProfile candidate={candidate}>
+            <CandidateProfile council={@election.council} candidate={candidate}>
               if @election.phase is :counted or candidate.status is :withdrawn {
                 <Standing council={@election.council} candidate={candidate}/>
               }

@@ -8,7 +8,7 @@ import ../../src/record { Entry }
 import ./candidate_actions { CandidateActions }
 import ./election_header { ElectionHeader }
 import ./employers { SeatsByEmployer }
-import ./person { CandidateLine, employer_of }
+import ./person { CandidateLine, EmployerOf }
 
 pub view CouncilOverview(election: Overview, entries: List<Entry>, may_manage: Bool) {
   live council = election.council
@@ -43,7 +43,7 @@ pub view SeatList(council: Council, footer: view(Int, Candidate?)) {
         if holder is some(member) {
           <Avatar name={member.name} aria-hidden="true"/>
           <strong>{member.name}</strong>
-          <small>{employer_of(member)}</small>
+          <EmployerOf council={council} candidate={member}/>
         } else {
           <Icon name={icons.armchair} class="chair"/>
           <strong>"Empty"</strong>
@@ -89,7 +89,7 @@ view Bench(council: Council) {
     <ul class="list bench">
       for candidate in by_name(council.candidates) if not candidate.is_sitting() {
         <li>
-          <CandidateLine candidate={candidate}>
+          <CandidateLine council={council} candidate={candidate}>
             <Standing council={council} candidate={candidate}/>
           </CandidateLine>
         </li>
@@ -103,10 +103,10 @@ pub view Standing(council: Council, candidate: Candidate) {
     :sitting(seat) => <span class="badge primary">"Seat {seat}"</span>
     :resigned => <span class="badge">"Resigned"</span>
     :withdrawn => <span class="badge">"Withdrawn"</span>
-    :available => if council.reason_to_skip(candidate) is none {
-      <span class="badge success">"Eligible"</span>
-    } else {
-      <span class="badge warning">"Employer at the cap"</span>
+    :available => match council.reason_to_skip(candidate) {
+      none => <span class="badge success">"Eligible"</span>
+      some(:group_at_cap(_)) => <span class="badge warning">"Group at the cap"</span>
+      else => <span class="badge warning">"Employer at the cap"</span>
     }
   }
 }

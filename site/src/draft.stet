@@ -84,7 +84,7 @@ view DraftRow(election: Overview, candidate: Candidate) {
   }
 
   <li>
-    <CandidateProfile candidate={candidate}>
+    <CandidateProfile council={election.council} candidate={candidate}>
       <button class="ghost icon" aria-label="Edit {candidate.name}" on.click={@is_editing = true}>
         <Icon name={icons.pencil}/>
       </button>

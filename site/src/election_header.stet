@@ -52,5 +52,6 @@ pub view PhaseBadge(phase: Phase) {
 pub fn terms(council: Council) -> Text {
   seats = council.seats.with_noun("seat", "seats")
   candidates = council.candidates.size.with_noun("candidate", "candidates")
-  "{seats} · at most {council.cap} for one employer · {candidates}"
+  capped = if council.links.is_empty() { "employer" } else { "employer or group" }
+  "{seats} · at most {council.cap} for one {capped} · {candidates}"
 }

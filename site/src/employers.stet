@@ -1,17 +1,46 @@
-// How each employer stands against the cap.
+// How each group of employers stands against the cap.
 import locale
 import ../../share/council { Council, Employer }
 
-// Each employer comes once, as it's first spelled, in alphabetical order.
+// Each employer that has a candidate or a link comes once, as it's first spelled, in alphabetical
+// order.
 pub fn listed_in(council: Council) -> List<Employer> {
+  named = council.candidates.filter_map(candidate => copy candidate.employer)
+    + council.links.flat_map(link => [copy link.employer, copy link.owner])
+
   var found = List<Employer>()
-  for candidate in council.candidates {
-    employer = candidate.employer else continue
+  for employer in named {
     if not found.any(other => other.match_key == employer.match_key) { found.push(employer) }
   }
 
   locale.sort_by(edit found, employer => copy employer.name)
   found
+}
+
+// An employer that's in no link is a group of one, which goes by its own name.
+data Group { key id: Text, label: Text, employers: List<Employer> = [] }
+
+fn groups_in(council: Council) -> List<Group> {
+  var found = Map<Text, Group>()
+  for employer in listed_in(council) {
+    id = council.group_of(employer)
+    label = council.group_name(employer).map(name => "{name} group") else employer.name
+    found.get_or_insert(id, Group { id, label }).employers.push(employer)
+  }
+
+  var groups = found.values()
+  locale.sort_by(edit groups, group => copy group.label)
+  groups
+}
+
+view GroupLine(group: Group, figure: Str) {
+  <div>
+    {group.label}
+    if group.employers.size > 1 {
+      <small>{group.employers.map(employer => copy employer.name).join(" · ")}</small>
+    }
+    <small>{figure}</small>
+  </div>
 }
 
 // Shows the secretary and the voters which candidates share a cap.
@@ -21,10 +50,10 @@ pub view CandidatesByEmployer(council: Council) {
   <section class="card stack" aria-label="Employers">
     <h2>"Employers"</h2>
     <ul class="list employers">
-      for employer in listed_in(council) key employer.match_key {
-        running = council.candidates.count(it => council.works_in(council.group_of(employer), it))
+      for group in groups_in(council) {
+        running = council.candidates.count(it => council.works_in(group.id, it))
         <li>
-          <div>{employer.name} <small>{running.with_noun("candidate", "candidates")}</small></div>
+          <GroupLine group={group} figure={running.with_noun("candidate", "candidates")}/>
           if running > council.cap {
             <span class="badge warning">"Only {council.cap} can sit"</span>
           }
@@ -42,18 +71,18 @@ pub view CandidatesByEmployer(council: Council) {
   </section>
 }
 
-// Shows how close each employer is to the cap, with a dot for each seat that it may hold.
+// Shows how close each group is to the cap, with a dot for each seat that it may hold.
 pub view SeatsByEmployer(council: Council) {
   live independents = council.candidates.count(it => it.is_sitting() and it.employer is none)
 
   <section class="card stack" aria-label="Seats by employer">
     <h2>"Seats by employer"</h2>
     <ul class="list employers">
-      for employer in listed_in(council) key employer.match_key {
-        held = council.seats_held(employer)
+      for group in groups_in(council) {
+        held = council.seats_held(group.employers[0])
         <li>
-          <div>{employer.name} <small>"{held} of {council.cap} allowed"</small></div>
-          if council.is_at_cap(employer) { <span class="badge warning">"At the cap"</span> }
+          <GroupLine group={group} figure="{held} of {council.cap} allowed"/>
+          if held >= council.cap { <span class="badge warning">"At the cap"</span> }
           <span class="dots" aria-hidden="true">
             for dot in 0..council.cap { <i class.held={dot < held}></i> }
           </span>

@@ -1,24 +1,34 @@
 // A candidate, as every list shows them.
 import avatar { Avatar }
-import ../../share/council { Candidate }
+import ../../share/council { Candidate, Council }
 
-pub fn employer_of(candidate: Candidate) -> Text { candidate.employer?.name else "Independent" }
+// The group is set apart, so that an employer's own name can't pass for one.
+pub view EmployerOf(council: Council, candidate: Candidate) {
+  <small>
+    if candidate.employer is some(employer) {
+      {employer.name}
+      if council.group_name(employer) is some(group) { " " <span class="group">"({group} group)"</span> }
+    } else {
+      "Independent"
+    }
+  </small>
+}
 
 // The children go at the end of the row.
-pub view CandidateLine(candidate: Candidate, children: view()) {
+pub view CandidateLine(council: Council, candidate: Candidate, children: view()) {
   <div class="person">
     <Avatar name={candidate.name} aria-hidden="true"/>
     <div class="who">
       <strong>{candidate.name}</strong>
-      <small>{employer_of(candidate)}</small>
+      <EmployerOf council={council} candidate={candidate}/>
     </div>
     children()
   </div>
 }
 
-pub view CandidateProfile(candidate: Candidate, children: view()) {
+pub view CandidateProfile(council: Council, candidate: Candidate, children: view()) {
   <div class="profile">
-    <CandidateLine candidate={candidate}>children()</CandidateLine>
+    <CandidateLine council={council} candidate={candidate}>children()</CandidateLine>
     if not candidate.statement.is_empty() { <p class="statement">{candidate.statement}</p> }
   </div>
 }
