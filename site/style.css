@@ -73,6 +73,10 @@ main > .seats { margin-bottom: 1.25rem }
 .seat-footer { display: grid; justify-items: center; gap: 0.6rem; margin-top: auto; padding-top: 0.4rem; font-size: 0.875rem }
 .seat-footer dialog { text-align: start }
 .employers > li { align-items: center }
+.links > li { flex-wrap: nowrap; align-items: center; overflow-wrap: anywhere }
+.links b, .look-alikes b { font-weight: 600 }
+.look-alikes { display: grid; gap: 0.25rem; overflow-wrap: anywhere }
+.look-alikes > * { margin: 0 }
 .eyebrow { font-size: 0.75rem; font-weight: 600; letter-spacing: 0.06em; text-transform: uppercase; color: var(--muted-foreground) }
 .dots { display: flex; flex-wrap: wrap; justify-content: end; gap: 0.25rem; max-width: 8rem }
 .dots i { width: 0.8rem; height: 0.8rem; border: 1.5px solid var(--primary); border-radius: 50% }

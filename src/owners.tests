@@ -1,5 +1,5 @@
-import test_tabs { css }
-import server/scenarios
+import test_tabs { BrowserTab, css }
+import server/scenarios { wait }
 import ./main { play }
 import ./people { invited }
 import ./scene { Scene, drafted, member }
@@ -157,5 +157,61 @@ test "a member sees each candidate's group on the ballot, in the lists and in th
       == ["Ada: the Acme group is at the cap", "Ben: the Acme group is at the cap"]
     tab.click("How it works")
     expect tab.is_visible("Related employers share one cap")
+  })
+}
+
+fn add_link(tab: BrowserTab, employer: Str, owner: Str) {
+  tab.click("Add a link")
+  tab.type(css("dialog [name=employer]"), employer)
+  tab.type("Belongs to", owner)
+  tab.press("tab")  // This closes the suggestions, which cover the buttons.
+  tab.click("Save")
+}
+
+fn look_alikes(tab: BrowserTab) -> List<Text> { tab.texts(css("section .look-alikes li")) }
+
+test "a draft points out names that look related, until a secretary links them" with test_tabs {
+  play(() => {
+    scene = acme_draft()
+    tab = scene.secretary.open_tab(scene.address())
+    expect look_alikes(tab) == ["Acme and Acme Cloud", "Acme and Acme Inc"]
+    add_link(tab, "Acme Inc", "Acme")
+    expect look_alikes(tab) == ["Acme and Acme Cloud"]
+    add_link(tab, "Acme Cloud", "ACME, Inc.")
+    expect look_alikes(tab).is_empty()
+    expect tab.texts(css(".links li"))
+      == ["Acme Cloud belongs to ACME, Inc.", "Acme Inc belongs to Acme"]
+
+    add_link(tab, "Acme", "Acme Cloud")
+    expect tab.has_text(css("dialog"), "That would make a loop")
+      and tab.value("Belongs to") == "Acme Cloud"
+    tab.click("Cancel")
+
+    // An owner with no candidate is pointed out too, whatever its capitals.
+    tab.click("Change the owner of Acme Cloud")
+    tab.type("Belongs to", "BIRCHWOOD")
+    tab.click("Save")
+    expect look_alikes(tab) == ["Acme and Acme Cloud", "Birch and BIRCHWOOD"]
+    tab.click("Remove the owner of Acme Cloud")
+    expect scene.links() == ["Acme Inc > Acme"]
+
+    tab.click("Open voting")
+    expect tab.texts(css("dialog li")) == ["Acme Inc belongs to Acme", "Acme and Acme Cloud"]
+    tab.click("Open the vote")
+    expect tab.is_visible("Voting is open")
+  })
+}
+
+test "a link that another secretary adds stops the opening, until it has been seen" with test_tabs {
+  play(() => {
+    scene = linked_draft()
+    tab = scene.secretary.open_tab(scene.address())
+    tab.click("Open voting")
+    Scene { ..scene, secretary: invited("tess", :secretary).0 }.link("Birch", "Acme")
+    wait(each(0s, 20s))
+    tab.click("Open the vote")
+    expect scene.entries().is_empty() and tab.has_text(css("dialog"), "Birch belongs to Acme")
+    tab.click("Open the vote")
+    expect tab.is_visible("Voting is open")
   })
 }

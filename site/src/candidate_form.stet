@@ -61,22 +61,30 @@ view NomineeFields(edit nominee: Draft<Nominee>, council: Council) {
 }
 
 // This suggests the employers that are already listed, so that one isn't given a second name.
-pub view EmployerField(council: Council, text: Str, on.input: Text) {
+pub view EmployerField(
+  council: Council,
+  text: Str,
+  label: Str = "Employer",
+  hint: Str = "Leave this blank for someone who is independent.",
+  on.input: Text,
+  ...combobox.Combobox
+) {
   live names = employers.listed_in(council).map(employer => copy employer.name)
 
   <div>
     <label>
-      "Employer"
+      {label}
       <combobox.Combobox
         text={text}
         options={@names.filter(name => name != text and text_search.contains(name, text))}
         no_options=""
         on.input={on.input(value)}
         on.pick={on.input(value)}
+        ...
       >
         view row(name) { {name} }
       </combobox.Combobox>
     </label>
-    <small class="muted">"Leave this blank for someone who is independent."</small>
+    if not hint.is_empty() { <small class="muted">{hint}</small> }
   </div>
 }

@@ -11,6 +11,7 @@ import ./candidate_form { CandidateDialog, NewCandidateForm }
 import ./details_form { DetailsDialog }
 import ./election_header { ElectionHeader }
 import ./employers { CandidatesByEmployer }
+import ./owners_card { DraftOwners }
 import ./person { CandidateProfile }
 import ./voting_dialogs { OpeningDialog }
 
@@ -54,7 +55,8 @@ pub view DraftElection(election: Overview) {
     </section>
     <div class="stack">
       <NewCandidateForm election={election}/>
-      if not election.council.candidates.is_empty() {
+      <DraftOwners election={election}/>
+      if not (election.council.candidates.is_empty() and election.council.links.is_empty()) {
         <CandidatesByEmployer council={election.council}/>
       }
     </div>

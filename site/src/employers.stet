@@ -33,6 +33,22 @@ fn groups_in(council: Council) -> List<Group> {
   groups
 }
 
+// Each two employers in different groups where the second's name begins with the first's.
+pub fn look_alikes(council: Council) -> List<(Text, Text)> {
+  listed = listed_in(council)
+  groups = listed.map(employer => Text(council.group_of(employer)))
+  var pairs = List<(Text, Text)>()
+  for i, shorter in listed {
+    for j, longer in listed {
+      if longer.match_key.starts_with(shorter.match_key) and groups[i] != groups[j] {
+        pairs.push((shorter.name, longer.name))
+      }
+    }
+  }
+
+  pairs
+}
+
 view GroupLine(group: Group, figure: Str) {
   <div>
     {group.label}

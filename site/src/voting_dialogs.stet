@@ -6,6 +6,7 @@ import ../../src/elections { Overview }
 import ../../src/voting
 import ./election_header { terms }
 import ./layout { Field, FormButtons }
+import ./owners_card { LinkList, LookAlikes }
 
 const deadline_hint = "Optional, in your own time zone. No ballot is taken after it."
 
@@ -18,6 +19,11 @@ pub view OpeningDialog(council: Council, on.open: Moment?, on.close) {
       <p>
         "From now on, the seats, the cap and the list of candidates can't change. The lot that breaks ties is drawn now, and sets their order on the ballot."
       </p>
+      if not council.links.is_empty() {
+        <p>"These employers share a cap. Any later change of owner goes on the record."</p>
+        <LinkList links={council.links}/>
+      }
+      <LookAlikes council={council}/>
       if council.candidates.size < council.seats {
         <p class="alert warning">
           "There are fewer candidates than seats, so some will stay empty."
