@@ -132,17 +132,18 @@ main > .seats { margin-bottom: 1.25rem }
 
 /* The record */
 .timeline { margin: 0; padding: 0; list-style: none }
-.timeline li {
+.timeline > li {
   position: relative; display: grid; justify-items: start; gap: 0.15rem;
   margin-inline-start: 0.4rem; padding-block-end: 1.25rem; padding-inline-start: 1.25rem;
   border-inline-start: 2px solid var(--border); overflow-wrap: anywhere;
 }
-.timeline li:last-child { padding-block-end: 0; border-color: transparent }
-.timeline li::before {
+.timeline > li:last-child { padding-block-end: 0; border-color: transparent }
+.timeline > li::before {
   content: ""; position: absolute; inset-inline-start: calc(-0.4rem - 1px); top: 0;
   width: 0.8rem; height: 0.8rem; border-radius: 50%; background: var(--primary);
 }
 .timeline strong { margin-top: -0.35rem }
+.step { margin: 0; padding-inline-start: 1.25rem; list-style: disc }
 .timeline small { color: var(--muted-foreground) }
 .timeline bdi { padding-inline: 0.25em; border: 1px solid var(--border); border-radius: 0.25em; background: var(--muted) }
 .voters { columns: 9rem; margin: 0; padding: 0; list-style: none; line-height: 1.7; overflow-wrap: anywhere }

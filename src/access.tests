@@ -13,6 +13,7 @@ import ./main { play }
 import ./owners
 import ./people { id_of, invited }
 import ./scene { Scene, drafted, member, new_draft, opened }
+import ./steps
 import ./vacancies
 import ./voting
 
@@ -170,6 +171,7 @@ fn try_to_run(outsider: TestClient, id: Text, guess: Council) {
   _ = outsider.post_call(Server.vacancies.withdraw(id, Seen.of(listed)))
   _ = outsider.post_call(Server.vacancies.change_employer(id, listed.id, hiring))
   _ = outsider.post_call(Server.voting.close(id))
+  _ = outsider.post_call(Server.steps.record(id, Seen.of(guess), [:hire(1, "Delta")]))
   _ = outsider.post_call(Server.vacancies.make_room(id, Seen.of(listed), guess.candidates[1].id))
   _ = outsider.post_call(Server.vacancies.resign(id, Seen.of(listed)))
 }
@@ -196,6 +198,7 @@ fn hold_another_election(staff: TestClient) {
   scene.close()
   scene.make_room("Cleo", joiner: "Zed")
   scene.resign("Zed")
+  scene.record([scene.hiring("Ben", "Birch")])
 }
 
 const for_secretaries: List<Text> = [
@@ -205,6 +208,7 @@ const for_secretaries: List<Text> = [
   "/_calls/elections/delete",
   "/_calls/candidates/*",
   "/_calls/owners/*",
+  "/_calls/steps/*",
   "/_calls/voting/*",
   "/_calls/vacancies/*",
 ]
@@ -228,6 +232,7 @@ fn set_up_users(name: Str) -> Customer {
   open.vote(user, ["Dev"])
   closed.close()
   closed.resign("Ada")
+  closed.record([closed.resigning("Ben"), closed.hiring("Dev", "Delta"), :link("Delta", "Acme")])
   Customer {
     people: [user],
     staff: [copy admin, copy clerk],

@@ -2,6 +2,7 @@
 import server/saved_state { Tx }
 import server/store
 import ../share/council { Candidate, Council, Count, Employer }
+import ./changes { Change }
 import ./roll
 import ./spelling
 import ./state { State }
@@ -25,6 +26,8 @@ pub type Event =
   // The entry's `voter` says who.
   | gained_vote
   | lost_vote
+  // These were made as one step, before the recount. A change of owner by itself is one too.
+  | changed_together(List<Change>)
 
 // An account, and the name that it had at the time.
 pub data Voter { id: Text, name: Text }
@@ -189,11 +192,12 @@ pub fn records_each_change(before: Election, after: Election) -> Bool {
   event = after.entry_since(before)?.event
   (after.stage == before.stage or event == :closed)
     and (after.deadline == before.deadline or event == :moved_deadline(after.deadline))
-    and after.council.links == before.council.links
+    and changes.cover_links(step_in(event), before.council.links, after.council.links)
     and every number, was in before.council.candidates {
       after.council.candidates.get(number) is some(now)
         and (now.employer == was.employer
-          or employer_change_in(event) == (number, was.employer?.name, now.employer?.name))
+          or employer_change_in(event) == (number, was.employer?.name, now.employer?.name)
+          or step_in(event).has(:changed_employer(number, was.employer, now.employer)))
         and (was.status is not :available
           or now.status is :available | :sitting(_)
           or (now.status is :withdrawn and event == :withdrew(number)))
@@ -222,6 +226,11 @@ pub fn records_only_the_truth(before: Election, after: Election, tx: Tx) -> Bool
     :made_room(number, seat, joiner, from, to) => has_resigned(was, now, number, seat)
       and has_moved(was, now, joiner, from, to)
       and was.get(number)?.employer?.name == to
+    :changed_together(step) => not step.is_empty() and step.all(change => {
+      change.does_anything()
+        and change.starts_from(before.council)
+        and change.ends_in(after.council)
+    })
   }
 }
 
@@ -246,7 +255,8 @@ pub fn keeps_members(before: Election, after: Election) -> Bool {
       or status == was.status
       or (was.status is :sitting(seat)
         and status == :resigned
-        and resignation_in(event) == (number, seat))
+        and (resignation_in(event) == (number, seat)
+          or step_in(event).has(:resigned(number, seat))))
   }
 }
 
@@ -276,6 +286,11 @@ fn employer_change_in(event: Event?) -> (Int, Text?, Text?)? {
     :changed_employer(number, from, to) | :made_room(_, _, number, from, to) => (number, from, to)
     else => none
   }
+}
+
+// The changes that were recorded together, if any were.
+fn step_in(event: Event?) -> [Change] {
+  if event is some(:changed_together(step)) { step } else { [] }
 }
 
 fn Entry.is_signed_by(self, tx: Tx) -> Bool { @at == tx.now and @secretary_id == tx.user_id }

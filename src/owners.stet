@@ -50,11 +50,14 @@ fn linkable(name: Str) -> Employer {
     else fail calls.invalid("\"{unicode.trim(name)}\" means no employer, so it can't be linked.")
 }
 
-pub fn check_links(links: [Link]) {
-  if links.size > max_links {
+pub fn check_count(links: Int) {
+  if links > max_links {
     fail calls.invalid("An election can have up to {max_links} links.")
   }
+}
 
+pub fn check_links(links: [Link]) {
+  check_count(links.size)
   if not groups.has_no_loop(links) {
     fail calls.invalid("That would make a loop, in which an employer belongs to itself.")
   }

@@ -11,6 +11,7 @@ import ./people
 import ./record
 import ./reset
 import ./state { database }
+import ./steps
 import ./vacancies
 import ./voting
 
@@ -31,6 +32,7 @@ pub fn add(edit router: backend.Router) {
   people.add_routes(edit router)
   record.add_routes(edit router)
   reset.add_routes(edit router)
+  steps.add_routes(edit router)
   vacancies.add_routes(edit router)
   voting.add_routes(edit router)
   backend.add_sign_out(edit router, database)

@@ -3,6 +3,7 @@
 import server/private_rows { Private }
 import ../share/council { Council }
 import ../share/runoff { Ranking }
+import ./changes
 import ./election { Election, Event }
 import ./state { Ballot, State }
 
@@ -45,6 +46,7 @@ spec fn after_event(council: Council, event: Event, saved: Council) -> Council {
     :changed_employer(number, _, _) =>
       council.with_employer(number, saved.candidates.get(number)?.employer)
     :made_room(number, _, joiner, _, _) => council.with_room_made(number, joiner)
+    :changed_together(step) => changes.applied(council, step)
   }
 }
 

@@ -10,6 +10,7 @@ import ./elections { Details }
 import ./owners
 import ./people { invited }
 import ./record { Entry }
+import ./steps { Request }
 import ./vacancies
 import ./voting
 
@@ -139,6 +140,19 @@ pub fn Scene.hire(self, name: Str, employer: EmployerName) {
 pub fn Scene.make_room(self, leaver: Str, joiner: Str) {
   seen = Seen.of(@candidate(leaver))
   _ = @secretary.send(Server.vacancies.make_room(@id, seen, @candidate(joiner).id))
+}
+
+pub fn Scene.number(self, name: Str) -> Int { @ranking([name])[0] }
+
+pub fn Scene.resigning(self, name: Str) -> Request { :resign(@number(name)) }
+
+pub fn Scene.hiring(self, name: Str, employer: EmployerName) -> Request {
+  :hire(@number(name), employer)
+}
+
+// Records several changes as one step.
+pub fn Scene.record(self, requests: [Request]) {
+  _ = @secretary.send(Server.steps.record(@id, Seen.of(@council()), requests))
 }
 
 // Ada of Acme has the first seat, and Cleo of Birch the second.

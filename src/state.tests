@@ -1,8 +1,9 @@
 // These tests break each rule on purpose. The mutations never do, so nothing else would notice if
 // a rule were weakened or removed.
 import ../share/council { Count, Employer, Status, council_of }
-import ../share/groups { links_of }
+import ../share/groups { OwnerChange, employer, links_of }
 import ../share/runoff { Round }
+import ./changes { Change }
 import ./election { Entry, Event, Stage, Voter }
 
 const now = Moment.epoch() + 100h
@@ -347,6 +348,58 @@ test "both halves of making room are on the record, and true" {
   rule = "a new entry in the record is true"
   expect broken_by(before, it => step_down(edit it, truth)) == rule
   expect broken_by(before, it => leave_cedar(edit it, :made_room(0, 1, 3, "Cedar", none))) == rule
+}
+
+fn owner_change(name: Str, from: Str?, to: Str?) -> Change {
+  :changed_owner(OwnerChange {
+    employer: employer(name),
+    from: from.map(it => employer(it)),
+    to: to.map(it => employer(it)),
+  })
+}
+
+// Candidate 0 resigns, candidate 3 leaves Cedar, Birch is bought, Elm is sold on and Fir is let go.
+fn broken_by_step(recorded: List<Change>) -> Text {
+  var before = with_one_member()
+  _ = before.elections.update("e", it => it.council.links =
+    links_of([("Elm", "Oak"), ("Fir", "Oak")]))
+  broken_by(before, it => {
+    it.council.links = links_of([("Birch", "Acme"), ("Elm", "Acme")])
+    leave_cedar(edit it, none)
+    step_down(edit it, :changed_together(recorded))
+  })
+}
+
+test "each change in a step is on the record, and true" {
+  truth: List<Change> = [
+    :resigned(0, 1),
+    :changed_employer(3, employer("Cedar"), none),
+    owner_change("Birch", none, "Acme"),
+    owner_change("Elm", "Oak", "Acme"),
+    owner_change("Fir", "Oak", none),
+  ]
+  expect broken_by_step(truth) == ""
+  expect broken_by_step(truth[1..]) == "a recount never unseats a member, or brings one back"
+  for left_out in truth[1..] {
+    expect broken_by_step(truth.filter(it => it != left_out))
+      == "whatever could decide a seat is on the record"
+  }
+
+  lies: List<Change> = [
+    :resigned(1, 2),
+    :changed_employer(2, employer("Birch"), none),
+    :changed_employer(2, employer("Birch"), employer("Birch")),
+    :changed_employer(3, employer("Oak"), none),
+    owner_change("BIRCH", none, "Acme"),
+    owner_change("Birch", "Oak", "Acme"),
+    owner_change("Elm", none, "Acme"),
+    owner_change("Elm", "Oak", none),
+    owner_change("Fir", "Oak", "Acme"),
+    owner_change("Pine", none, none),
+  ]
+  rule = "a new entry in the record is true"
+  for lie in lies { expect broken_by_step(truth + [lie]) == rule }
+  expect broken_by(with_one_member(), it => record(edit it, :changed_together([]))) == rule
 }
 
 // Records a count in which one candidate has one vote.

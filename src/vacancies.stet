@@ -8,6 +8,7 @@ import ./candidates
 import ./election { Election, Event }
 import ./spelling
 import ./state { State }
+import ./steps
 
 pub data Successor { seat: Int, name: Text }
 
@@ -87,8 +88,8 @@ export mutation make_room(
 }
 
 // The winners of the counts in the record's latest entry.
-fn successors(election: Election) -> List<Successor> {
-  entry = election.record.last() else panic("the resignation has been recorded")
+pub fn successors(election: Election) -> List<Successor> {
+  entry = election.record.last() else panic("the change has been recorded")
   entry.counts.filter_map(count => {
     Successor { seat: count.seat, name: election.council.candidates[try count.winner()].name }
   })
@@ -152,6 +153,13 @@ export mutation change_employer(
   election.council.candidates[number].employer = employer
   prove identical(election.council, was.with_employer(number, employer))
   if not election.council.is_within_cap() {
+    // `make_room` can't help here if the leaver works for another of the group's employers.
+    if employer is some(named) and election.council.group_name(named) is not none {
+      fail calls.invalid(
+        "{steps.excess(election.council)} Use Record changes to save a resignation and this move together."
+      )
+    }
+
     mover = election.council.candidates[number].name
     fail calls.invalid(
       "That would put {name} over the cap, so {mover} or a member who works there has to resign. If it's one who works there, say in their resignation that {mover} is joining {name}."
@@ -165,7 +173,14 @@ export mutation change_employer(
 }
 
 // Adds the event to the record, with a count for any seat that's empty once the vote has closed.
-fn recount_after(event: Event, edit election: Election, db: State, staff: Staff, tx: Tx, id: Str) {
+pub fn recount_after(
+  event: Event,
+  edit election: Election,
+  db: State,
+  staff: Staff,
+  tx: Tx,
+  id: Str,
+) {
   if election.stage is not :counted { return election.add_to_record(db, tx, event) }
   counts = access.count_ballots(db, staff, id, edit election.council)
   election.add_to_record(db, tx, event, counts: counts)

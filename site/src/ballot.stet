@@ -99,11 +99,7 @@ view BallotPaper(election: Overview, saved: Ranking, ranking: Ranking, on.change
     if ranking.is_empty() {
       <p class="empty">"Press Rank beside a candidate to begin."</p>
     } else {
-      <RankedList
-        council={election.council}
-        ranking={ranking}
-        on.change={on.change(value)}
-      />
+      <RankedList council={election.council} ranking={ranking} on.change={on.change(value)}/>
     }
     <p
       role="status"

@@ -76,7 +76,8 @@ view ResignationDialog(council: Council, member: Candidate, seat: Int, on.record
       </p>
       if member.employer is some(employer) and council.is_at_cap(employer) {
         group = council.group_of(employer)
-        others = council.candidates.filter(it => it.is_sitting() and not council.works_in(group, it))
+        others =
+          council.candidates.filter(it => it.is_sitting() and not council.works_in(group, it))
         if not others.is_empty() {
           <div>
             <label>

@@ -67,7 +67,7 @@ pub view EmployerField(
   label: Str = "Employer",
   hint: Str = "Leave this blank for someone who is independent.",
   on.input: Text,
-  ...combobox.Combobox
+  ...combobox.Combobox,
 ) {
   live names = employers.listed_in(council).map(employer => copy employer.name)
 

@@ -24,7 +24,7 @@ pub view CouncilOverview(election: Overview, entries: List<Entry>, may_manage: B
   </SeatList>
   if @council.has_empty_seat() {
     <p class="alert warning">
-      "A seat stays empty when no ballot ranks anyone who could take it. It's counted again after each resignation or change of employer."
+      "A seat stays empty when no ballot ranks anyone who could take it. It's counted again after each resignation, change of employer or change of owner."
     </p>
   }
   <div class="with-aside">

@@ -19,7 +19,9 @@ pub view OwnersCard(links: List<Link>, buttons: view(Link), children: view()) {
       <p>"Employers with the same top owner, and that owner, share one cap."</p>
     </hgroup>
     if links.is_empty() { <p class="empty">"No employer belongs to another."</p> }
-    <LinkList links={links}>view buttons(link) { buttons(link) }</LinkList>
+    <LinkList links={links}>
+      view buttons(link) { buttons(link) }
+    </LinkList>
     children()
   </section>
 }
@@ -45,7 +47,10 @@ pub view DraftOwners(election: Overview) {
       <button
         class="ghost icon"
         aria-label="Change the owner of {link.employer.name}"
-        on.click={@edited = link; @is_editing = true}
+        on.click={
+          @edited = link
+          @is_editing = true
+        }
       >
         <Icon name={icons.pencil}/>
       </button>
@@ -58,7 +63,16 @@ pub view DraftOwners(election: Overview) {
       </button>
     }
     <LookAlikes council={election.council}/>
-    <div><button on.click={@edited = none; @is_editing = true}>"Add a link"</button></div>
+    <div>
+      <button
+        on.click={
+          @edited = none
+          @is_editing = true
+        }
+      >
+        "Add a link"
+      </button>
+    </div>
   </OwnersCard>
   if @is_editing {
     <LinkDialog

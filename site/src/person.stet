@@ -7,7 +7,9 @@ pub view EmployerOf(council: Council, candidate: Candidate) {
   <small>
     if candidate.employer is some(employer) {
       {employer.name}
-      if council.group_name(employer) is some(group) { " " <span class="group">"({group} group)"</span> }
+      if council.group_name(employer) is some(group) {
+        " " <span class="group">"({group} group)"</span>
+      }
     } else {
       "Independent"
     }

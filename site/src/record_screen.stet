@@ -1,6 +1,7 @@
 // What the secretaries have done in an election, and who voted in it.
 import locale
 import ../../share/council { Council }
+import ../../src/changes { Change }
 import ../../src/elections { Overview }
 import ../../src/record { Entry, Event, Name }
 import ./election_header { ElectionHeader }
@@ -33,6 +34,11 @@ view EntryItem(election: Overview, entry: Entry) {
       if entry.voter is some(voter) { <Named name={voter}/> " " }
       {describe(election.council, entry.event)}
     </strong>
+    if entry.event is :changed_together(step) and step.size > 1 {
+      <ul class="step">
+        for i, change in step key i { <li>{describe_change(election.council, change)}</li> }
+      </ul>
+    }
     <small>"{locale.date_time(entry.at)} · recorded by " <Named name={entry.secretary}/></small>
     for i, count in entry.counts key i {
       <a href="/elections/{election.id}/rounds?count={entry.first_count + i}">
@@ -66,6 +72,17 @@ fn describe(council: Council, event: Event) -> Text {
       resignation = describe(council, :resigned(number, seat))
       "{resignation}, and {describe(council, :changed_employer(joiner, from, to))}"
     }
+    :changed_together(step) if step.size == 1 => describe_change(council, step[0])
+    :changed_together(step) => "{step.size} changes were recorded together"
+  }
+}
+
+fn describe_change(council: Council, change: Change) -> Text {
+  match change {
+    :resigned(number, seat) => describe(council, :resigned(number, seat))
+    :changed_employer(number, from, to) =>
+      describe(council, :changed_employer(number, from?.name, to?.name))
+    :changed_owner(it) => "{it.employer.name}'s owner changed from {it.from?.name else "none"} to {it.to?.name else "none"}"
   }
 }
 

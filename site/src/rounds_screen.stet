@@ -71,6 +71,12 @@ fn occasion(council: Council, event: Event) -> Text {
     :resigned(number, _) | :made_room(number, _, _, _, _) =>
       "After {explain.name_of(council, number)} resigned"
     :changed_employer(number, _, _) => "After {explain.name_of(council, number)} changed employer"
+    :changed_together(step) if step.size > 1 => "After {step.size} changes"
+    :changed_together(step) => match step[0] {
+      :resigned(number, seat) => occasion(council, :resigned(number, seat))
+      :changed_employer(number, _, _) => occasion(council, :changed_employer(number, none, none))
+      :changed_owner(change) => "After {change.employer.name} changed owner"
+    }
     else => "First count"
   }
 }

@@ -1,0 +1,119 @@
+// Recording changes of employer, changes of owner and resignations as one step.
+import calls { Seen }
+import server/backend { Staff, Tx }
+import ../share/council { Candidate, Council }
+import ../share/nominee { EmployerName }
+import ./access
+import ./changes { Change, Subject }
+import ./owners
+import ./spelling
+import ./state { State }
+import ./vacancies { Successor }
+
+// A change as the secretary entered it. A candidate is given by their number.
+pub type Request =
+  | resign(candidate: Int)
+  | hire(candidate: Int, employer: EmployerName)
+  | link(employer: EmployerName, owner: EmployerName?)
+
+// Only what's being changed has to be as it is in `seen`. Returns whoever the recount seats.
+export mutation record(
+  staff: Staff,
+  edit db: State,
+  edit tx: Tx,
+  id: Text,
+  seen: Seen<Council>,
+  requests: List<Request>,
+) -> List<Successor> {
+  var election = access.published(db, staff, id)
+  step = changes_for(requests, election.council, seen.value)
+  election.council = judged(election.council, step)
+  vacancies.recount_after(:changed_together(step), edit election, db, staff, tx, id)
+  db.elections.put(id, election)
+  vacancies.successors(election)
+}
+
+// Leaves out any request for what's already so, since that would be an untrue entry.
+fn changes_for(requests: [Request], council: Council, shown: Council) -> List<Change> {
+  var step = List<Change>(), subjects = Set<Subject>()
+  for request in requests {
+    change = change_for(request, council, shown)
+    if subjects.has(change.subject()) {
+      fail calls.invalid("There's more than one change for {subject_name(change, council)}.")
+    }
+
+    subjects.add(change.subject())
+    if change.does_anything() { step.push(change) }
+  }
+
+  if step.is_empty() { fail calls.invalid("That changes nothing.") }
+  step
+}
+
+fn change_for(request: Request, council: Council, shown: Council) -> Change {
+  match request {
+    :resign(number) => {
+      member = as_shown(number, council, shown)
+      :sitting(seat) = member.status else fail calls.invalid("{member.name} doesn't hold a seat.")
+      :resigned(number, seat)
+    }
+    :hire(number, name) => :changed_employer(
+      number,
+      as_shown(number, council, shown).employer,
+      spelling.employer_named(name),
+    )
+    :link(name, owner) =>
+      :changed_owner(owners.change_named(name, owner, council.links, shown.links))
+  }
+}
+
+fn as_shown(number: Int, council: Council, shown: Council) -> Candidate {
+  candidate =
+    council.candidates.get(number) else fail calls.invalid("That candidate isn't on the list.")
+  if shown.candidates.get(number) != candidate {
+    fail calls.invalid(
+      "Someone else has recorded a change for {candidate.name}, so nothing was saved."
+    )
+  }
+
+  candidate
+}
+
+fn subject_name(change: Change, council: Council) -> Text {
+  match change {
+    :resigned(number, _) | :changed_employer(number, _, _) => council.candidates[number].name
+    :changed_owner(it) => it.employer.name
+  }
+}
+
+// Returns the council that a step leaves, which is all that it's judged by.
+fn judged(before: Council, step: [Change]) -> Council {
+  // This comes first, since it would take a long time to make thousands of links.
+  owners.check_count(step.count(it => it is :changed_owner(change) and change.to is not none))
+
+  council = changes.applied(before, step)
+  owners.check_links(council.links)
+  if not council.is_within_cap() { fail calls.invalid("{excess(council)} Nothing was saved.") }
+  council
+}
+
+// Names each group that's over the cap, and its members. They're in alphabetical order, so that
+// none looks picked.
+pub fn excess(council: Council) -> Text {
+  members =
+    council.candidates.filter(it => it.is_sitting()).sorted_by(it => spelling.match_key(it.name))
+  var sentences = List<Text>(), named = Set<Text>()
+  for member in members {
+    employer = member.employer else continue
+    group = council.group_of(employer)
+    names = members.filter(it => council.works_in(group, it)).map(it => copy it.name)
+    extra = names.size - council.cap
+    if extra <= 0 or named.has(group) { continue }
+    named.add(group)
+    listed = "{names[..names.size - 1].join(", ")} and {names[names.size - 1]}"
+    sentences.push("That would put {council.group_in_words(employer)} over the cap, with {listed}.")
+    sentences.push("{if extra == 1 { "One" } else { "{extra}" }} of them must resign.")
+  }
+
+  sentences.join(" ")
+}

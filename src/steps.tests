@@ -1,0 +1,210 @@
+import server/scenarios { kill, start }
+import ../share/council { SeatCount }
+import ./main { play }
+import ./people { invited }
+import ./scene { Scene, drafted, member }
+import ./ballots
+
+with scenarios
+
+// The one ballot ranks them all in this order.
+pub fn counted_in_order(listed: [(Str, Str)], seats: SeatCount, cap: SeatCount = 1) -> Scene {
+  scene = drafted(seats, cap, listed)
+  scene.open()
+  scene.vote(scene.secretary, listed.map(it => it.0))
+  scene.close()
+  scene
+}
+
+// Ada, Ben and Cleo have the three seats, with a cap of one.
+pub fn three_seated() -> Scene {
+  listed: [(Str, Str)] = [
+    ("Ada", "Acme"), ("Ben", "Birch"), ("Cleo", "Cedar"), ("Dev", "Birch"), ("Eva", "Elm"),
+    ("Finn", ""),
+  ]
+  counted_in_order(listed, seats: 3)
+}
+
+pub const takeover: Request = :link("Birch", "Acme")
+
+test "a takeover that breaks the cap is only saved with a resignation" {
+  play(() => {
+    scene = three_seated()
+    (council, entries) = (scene.council(), scene.entries())
+    expect scene.record([takeover]) fails e
+      and e.message
+        == "That would put the Acme group over the cap, with Ada and Ben. One of them must resign. Nothing was saved."
+    expect scene.council() == council and scene.entries() == entries
+
+    scene.record([takeover, scene.resigning("Ben")])
+    expect scene.holders() == ["Ada", "Eva", "Cleo"]
+    expect scene.entries().size == entries.size + 1 and scene.entries()[..entries.size] == entries
+    dev = scene.number("Dev")
+    expect scene.counts().map(count => count.skipped.get(dev))
+      == [none, none, :at_cap("Birch"), :group_at_cap("Acme")]
+  })
+}
+
+test "without the takeover, that resignation seats a colleague" {
+  play(() => {
+    scene = three_seated()
+    if each(false, true) { scene.resign("Ben") } else { scene.record([scene.resigning("Ben")]) }
+    expect scene.holders() == ["Ada", "Dev", "Cleo"]
+  })
+}
+
+test "two members swap jobs together, though neither can move alone" {
+  play(() => {
+    scene = three_seated()
+    swap = [scene.hiring("Ada", "Birch"), scene.hiring("Ben", "Acme")]
+    for half in swap {
+      expect scene.record([half]) fails e and e.message.contains("over the cap")
+    }
+
+    scene.record(swap)
+    expect scene.holders() == ["Ada", "Ben", "Cleo"] and scene.counts().size == 3
+    expect ["Ada", "Ben"].map(it => scene.candidate(it).employer?.name) == ["Birch", "Acme"]
+  })
+}
+
+test "a step is refused if what it changes isn't as the page showed, and only then" {
+  play(() => {
+    scene = three_seated()
+    (sam, seen) = (scene.secretary, Seen.of(scene.council()))
+    tess = Scene { ..scene, secretary: invited("tess", :secretary).0 }
+    tess.record([tess.hiring("Ben", "Elm"), :link("Oak", "Pine")])
+    for stale in [scene.hiring("Ben", "Acme"), scene.resigning("Ben"), :link("OAK", none)] {
+      step = Server.steps.record(scene.id, seen, [scene.hiring("Ada", "Birch"), stale])
+      expect sam.send(step) fails e and e.message.ends_with("so nothing was saved.")
+    }
+
+    expect scene.candidate("Ada").employer?.name == "Acme"
+    _ = sam.send(Server.steps.record(scene.id, seen, [
+      scene.hiring("Ada", "Birch"), :link("Fir", "Oak"),
+    ]))
+    expect scene.links() == ["Fir > Oak", "Oak > Pine"]
+  })
+}
+
+test "two who resign together are replaced lowest seat first, and singly in their order" {
+  play(() => {
+    scene = three_seated()
+    leavers: [Str] = each(["Ada", "Ben"], ["Ben", "Ada"])
+    if each(false, true) {
+      scene.record(leavers.map(name => scene.resigning(name)))
+      expect scene.holders() == ["Dev", "Eva", "Cleo"]
+    } else if leavers[0] == "Ada" {
+      for name in leavers { scene.resign(name) }
+      expect scene.holders() == ["Eva", "Dev", "Cleo"]
+    }
+  })
+}
+
+test "a single change of job goes by groups, even at an employer where nobody worked" {
+  play(() => {
+    scene = three_seated()
+    scene.record([:link("Oak", "Acme")])
+    expect scene.hire("Cleo", "Oak") fails e
+      and e.message.starts_with("That would put the Acme group over the cap, with Ada and Cleo.")
+    scene.hire("Ada", "Oak")
+    expect scene.hire("Cleo", "Acme") fails e and e.message.contains("the Acme group")
+
+    // Cleo takes Ada's place in the group, and Dev's employer still has Ben.
+    scene.make_room("Ada", joiner: "Cleo")
+    expect scene.holders() == ["Eva", "Ben", "Cleo"]
+  })
+}
+
+test "nobody makes room for a member who is already in their group" {
+  play(() => {
+    scene = counted_in_order([("Ada", "Acme"), ("Ben", "Birch")], seats: 2, cap: 2)
+    scene.record([takeover])
+    expect scene.make_room("Ada", joiner: "Ben") fails e
+      and e.message == "Ben already works for the Acme group."
+  })
+}
+
+test "a takeover during the vote counts nothing, and undoing it later fills the empty seat" {
+  play(() => {
+    (scene, ann) = (drafted(listed: [("Ada", "Acme"), ("Ben", "Birch")]), member("ann"))
+    expect scene.record([takeover]) fails e and e.message == "Voting hasn't opened yet."
+    scene.open()
+    scene.vote(ann, ["Ada", "Ben"])
+    scene.record([:link("Acme", "Holdco"), :link("Birch", "Holdco")])
+    expect scene.counts().is_empty()
+    expect ann.send(Server.ballots.mine(scene.id)) == scene.ranking(["Ada", "Ben"])
+
+    scene.close()
+    expect scene.holders() == ["Ada", "empty"]
+    scene.record([:link("Birch", none)])
+    expect scene.holders() == ["Ada", "Ben"]
+    kill()
+    start([])
+    expect scene.counts().map(count => count.skipped.get(scene.number("Ben")))
+      == [none, :group_at_cap("Holdco"), none]
+  })
+}
+
+test "one invalid change refuses them all, and so does a step that changes nothing" {
+  play(() => {
+    scene = three_seated()
+    (council, entries, valid) = (scene.council(), scene.entries(), scene.hiring("Eva", "Fir"))
+    mistakes: List<(List<Request>, Str)> = [
+      ([valid, scene.resigning("Dev")], "Dev doesn't hold a seat."),
+      ([valid, :resign(6)], "That candidate isn't on the list."),
+      ([valid, :hire(-1, "Oak")], "That candidate isn't on the list."),
+      ([valid, scene.hiring("Eva", "Elm")], "There's more than one change for Eva."),
+      (
+        [scene.hiring("Ada", "Oak"), scene.resigning("Ada")],
+        "There's more than one change for Ada.",
+      ),
+      ([valid, :link("Oak", "Elm"), :link("OAK", none)], "There's more than one change for OAK."),
+      ([valid, :link("Oak", "Elm"), :link("Elm", "Oak")], "That would make a loop"),
+      ([valid, :link("Oak", "Freelance")], `"Freelance" means no employer`),
+      ([], "That changes nothing."),
+      (
+        [scene.hiring("Ada", " Acme"), scene.hiring("Finn", "N/A"), :link("Oak", none)],
+        "That changes nothing.",
+      ),
+    ]
+    for (requests, message) in mistakes {
+      expect scene.record(requests) fails e and e.message.starts_with(message)
+    }
+
+    forged = Server.steps.record(scene.id, Seen.of(council), [valid])
+    expect scene.council() == council and scene.entries() == entries
+    expect member("ann").send(forged) fails e and e.kind is :forbidden
+
+    scene.record([scene.hiring("Ada", "Acme"), valid])
+    expect scene.entries().last()?.event is some(:changed_together(step)) and step.size == 1
+  })
+}
+
+test "loops and the number of links are judged by what a step leaves" {
+  play(() => {
+    scene = three_seated()
+    chain = List.filled_by(101, it => Request.link("F{it}", "F{it + 1}"))
+    too_many = "An election can have up to 100 links."
+    expect scene.record(chain) fails e and e.message == too_many
+    scene.record(chain[..100])
+    expect scene.record(chain[100..]) fails e and e.message == too_many
+    scene.record([:link("F100", "F0"), :link("F50", none)])
+    expect scene.links().size == 100 and scene.links().has("F100 > F0")
+  })
+}
+
+test "a refusal names each group that's over the cap, without those who are resigning" {
+  play(() => {
+    names: [Str] = ["Gus", "Finn", "Eva", "Dev", "Cleo", "Ben", "Ada"]
+    scene = counted_in_order(names.map(name => (name, name)), seats: 7)
+    var requests = ["Ben", "Cleo", "Dev"].map(it => Request.link(it, "Ada"))
+    requests += [scene.resigning("Ben"), scene.hiring("Eva", "Gus")]
+    expect scene.record(requests) fails e
+      and e.message
+        == [
+          "That would put the Ada group over the cap, with Ada, Cleo and Dev. 2 of them must resign.",
+          "That would put Gus over the cap, with Eva and Gus. One of them must resign.",
+          "Nothing was saved.",
+        ].join(" ")
+  })
+}
