@@ -82,6 +82,12 @@ main > .seats { margin-bottom: 1.25rem }
 .dots i { width: 0.8rem; height: 0.8rem; border: 1.5px solid var(--primary); border-radius: 50% }
 .dots .held { background: var(--primary) }
 
+/* Changes that are recorded together */
+.step-dialog { width: 42rem }
+.change { position: relative; display: grid; grid-template-columns: repeat(auto-fit, minmax(14rem, 1fr)); gap: 0.75rem; align-items: start }
+.change > button { position: absolute; inset-inline-end: 0; top: -2rem }
+.chosen > small { color: var(--muted-foreground); overflow-wrap: anywhere }
+
 /* The counts */
 .counts { display: grid; grid-template-columns: 14rem minmax(0, 1fr); gap: 1.5rem; align-items: start }
 .count { min-width: 0 }

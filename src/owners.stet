@@ -35,11 +35,10 @@ pub fn change_named(name: Str, owner: Text?, links: [Link], shown: [Link]) -> Ow
 
   // An employer that already has a link keeps its spelling, so that the record follows one name.
   employer = link?.employer else typed
-  if groups.owner_of(shown, employer.match_key) != link?.owner {
-    fail calls.invalid(
-      "{employer.name}'s owner has changed to {link?.owner.name else "none"}, so nothing was saved."
-    )
-  }
+  Seen.of(copy groups.owner_of(shown, employer.match_key)).check_unchanged(
+    link?.owner,
+    message: "{employer.name}'s owner has changed to {link?.owner.name else "none"}, so nothing was saved.",
+  )
 
   OwnerChange { employer, from: link?.owner, to }
 }

@@ -70,11 +70,10 @@ fn change_for(request: Request, council: Council, shown: Council) -> Change {
 fn as_shown(number: Int, council: Council, shown: Council) -> Candidate {
   candidate =
     council.candidates.get(number) else fail calls.invalid("That candidate isn't on the list.")
-  if shown.candidates.get(number) != candidate {
-    fail calls.invalid(
-      "Someone else has recorded a change for {candidate.name}, so nothing was saved."
-    )
-  }
+  Seen.of(copy shown.candidates.get(number)).check_unchanged(
+    candidate,
+    message: "Someone else has recorded a change for {candidate.name}, so nothing was saved.",
+  )
 
   candidate
 }

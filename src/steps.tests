@@ -1,5 +1,7 @@
-import server/scenarios { kill, start }
+import test_tabs { BrowserTab, css }
+import server/scenarios { becomes_true, kill, start, wait }
 import ../share/council { SeatCount }
+import ./account { joined }
 import ./main { play }
 import ./people { invited }
 import ./scene { Scene, drafted, member }
@@ -206,5 +208,153 @@ test "a refusal names each group that's over the cap, without those who are resi
           "That would put Gus over the cap, with Eva and Gus. One of them must resign.",
           "Nothing was saved.",
         ].join(" ")
+  })
+}
+
+// ## Through the page
+
+// Adds a change to the form, and fills in its fields.
+fn enter(tab: BrowserTab, kind: Str, values: [Str]) {
+  tab.click(kind)
+  for index, value in values {
+    tab.type(css(".change:last-of-type > div:nth-of-type({index + 1}) :is(input, select)"), value)
+    tab.press("tab")  // This closes the suggestions, which cover the buttons.
+  }
+}
+
+fn entered(tab: BrowserTab, change: Int) -> List<Text> {
+  [1, 2].map(it => tab.value(css(".change:nth-of-type({change}) > div:nth-of-type({it}) input")))
+}
+
+fn step_form(scene: Scene) -> BrowserTab {
+  tab = scene.secretary.open_tab(scene.address())
+  tab.click("Record changes")
+  tab
+}
+
+test "a secretary is told who is over the cap, adds a resignation, and all can read the step"
+    with test_tabs {
+  play(() => {
+    scene = three_seated()
+    tab = step_form(scene)
+    enter(tab, "Change of owner", ["Birch", "Acme"])
+    tab.click("Record them")
+    expect tab.has_text(
+      css("dialog"),
+      "the Acme group over the cap, with Ada and Ben. One of them must resign.",
+    )
+    expect entered(tab, 1) == ["Birch", "Acme"]
+
+    enter(tab, "Resignation", [])
+    expect tab.texts(css("option")) == ["Choose someone", "Ada", "Ben", "Cleo"]
+      and tab.value("Member") == ""
+    tab.type("Member", "Ben")
+    expect not tab.has_text(css("dialog"), "Eva")
+    tab.click("Record them")
+    expect tab.is_visible("That's on the record. Eva takes seat 2.")
+      and not tab.is_visible("Record them")
+
+    olga = joined("olga").open_tab(scene.address())
+    expect olga.texts(css(".seat strong")) == ["Ada", "Eva", "Cleo"]
+      and not olga.is_visible("Record changes")
+    olga.click("Record")
+    expect olga.texts(css(".timeline > li:first-child :is(strong, li, small, a)")) == [
+      "2 changes were recorded together",
+      "Birch's owner changed from none to Acme",
+      "Ben resigned from seat 2",
+      "Mar 1, 2027, 9:00 AM · recorded by sam",
+      "Eva wins seat 2",
+    ]
+    olga.click("Eva wins seat 2")
+    expect olga.is_visible("After 2 changes")
+      and olga.is_visible("Dev: the Acme group is at the cap")
+    olga.visit("{scene.address()}/rounds?count=3")
+    expect olga.is_visible("Dev: Birch is at the cap")
+  })
+}
+
+test "a swap is stopped if another secretary has moved one of the two" with test_tabs {
+  play(() => {
+    scene = three_seated()
+    tab = step_form(scene)
+    enter(tab, "Change of employer", ["Ada", "Birch"])
+    enter(tab, "Change of employer", ["Ben", "Acme"])
+    expect tab.texts(css(".chosen small")) == ["Acme", "Birch"]
+    Scene { ..scene, secretary: invited("tess", :secretary).0 }.hire("Ben", "Elm")
+    wait(each(0s, 20s))
+    tab.click("Record them")
+    expect scene.candidate("Ada").employer?.name == "Acme"
+      and tab.count(css("dialog .form-error")) == 1
+    expect tab.texts(css(".chosen small")) == ["Acme", "Elm"]
+
+    tab.click("Record them")
+    expect tab.texts(css(".seat small")) == ["Birch", "Acme", "Cedar"]
+  })
+}
+
+test "a step is recorded once and its form closes, whatever the network does" with test_tabs {
+  play(() => {
+    scene = three_seated()
+    tab = step_form(scene)
+    for name in ["Ben", "Cleo", "Ada"] { enter(tab, "Resignation", [name]) }
+    tab.click("Remove change 2")
+    tab.set_network(each(:lost_request(1), :lost_reply(1), :repeat(5s)), only: "steps")
+    tab.click("Record them")
+    expect becomes_true(
+      45s,
+      () => tab.is_visible("That's on the record. Dev takes seat 1. Eva takes seat 2."),
+    )
+    wait(45s)
+    expect scene.holders() == ["Dev", "Eva", "Cleo"] and not tab.is_visible("Record them")
+    expect scene.entries().count(entry => entry.event is :changed_together(_)) == 1
+  })
+}
+
+test "a secretary links employers during the vote, and removes a link after it" with test_tabs {
+  play(() => {
+    scene = drafted(listed: [("Ada", "Acme"), ("Ben", "Birch")])
+    scene.open()
+    scene.vote(scene.secretary, ["Ada", "Ben"])
+    tab = scene.secretary.open_tab("{scene.address()}/candidates")
+    tab.click("Record changes")
+    expect not tab.is_visible("Resignation")
+    enter(tab, "Change of owner", ["Acme", "x".repeat(101)])
+    tab.click("Record them")
+    expect tab.has_text(css("dialog"), "Keep each employer to 100 characters.")
+    tab.type("Now belongs to", "Holdco")
+    enter(tab, "Change of owner", ["Birch", "Holdco"])
+    tab.click("Record them")
+
+    olga = joined("olga").open_tab("{scene.address()}/candidates")
+    expect olga.texts(css(".links li")) == ["Acme belongs to Holdco", "Birch belongs to Holdco"]
+    expect not olga.is_visible("Change the owner of Birch")
+      and not olga.is_visible("Record changes")
+    olga.click("Record")
+    expect olga.texts(css(".step li"))
+      == ["Acme's owner changed from none to Holdco", "Birch's owner changed from none to Holdco"]
+
+    scene.close()
+    tab.reload()
+    tab.click("Change the owner of Birch")
+    expect entered(tab, 1) == ["Birch", "Holdco"] and tab.has_text(css("dialog"), "A seat is empty")
+    tab.type("Now belongs to", "")
+    tab.press("tab")
+    tab.click("Record them")
+    expect tab.is_visible("That's on the record. Ben takes seat 2.")
+    tab.click("Record")
+    expect tab.texts(css(".timeline strong"))[0] == "Birch's owner changed from Holdco to none"
+    tab.click("Ben wins seat 2")
+    expect tab.is_visible("After Birch changed owner")
+  })
+}
+
+test "a member who moves within a group still holds its one seat" with test_tabs {
+  play(() => {
+    scene = three_seated()
+    scene.record([:link("Oak", "Acme")])
+    scene.hire("Ada", "Oak")
+    tab = scene.secretary.open_tab(scene.address())
+    expect tab.texts(css(".employers li"))[0] == "Acme group Acme · Oak 1 of 1 allowed At the cap"
+    expect tab.texts(css(".seat small"))[0] == "Oak (Acme group)"
   })
 }

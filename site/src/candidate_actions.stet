@@ -8,7 +8,7 @@ import widgets/toasts
 import ../../share/council { Candidate, Council }
 import ../../share/nominee { EmployerName }
 import ../../src/elections { Overview }
-import ../../src/vacancies
+import ../../src/vacancies { Successor }
 import ./candidate_form { EmployerField }
 import ./layout { FormButtons }
 
@@ -24,9 +24,7 @@ pub view CandidateActions(election: Overview, candidate: Candidate) {
       await Server.vacancies.resign(election.id, @decision.seen)
     }
 
-    var news = successors.map(it => "{it.name} takes seat {it.seat}.")
-    if not successors.any(it => it.seat == seat) { news.push("Seat {seat} stays empty.") }
-    toasts.show(news.join(" "))
+    toasts.show(news(successors, [seat]))
   }
 
   action withdraw() {
@@ -62,6 +60,14 @@ pub view CandidateActions(election: Overview, candidate: Candidate) {
   if @is_editing {
     <EmployerDialog election={election} candidate={candidate} on.close={@is_editing = false}/>
   }
+}
+
+// Who has been seated, and which of the seats that were given up are still empty.
+pub fn news(successors: [Successor], vacated: [Int]) -> Text {
+  empty = vacated.filter(seat => not successors.any(it => it.seat == seat))
+  sentences = successors.map(it => "{it.name} takes seat {it.seat}.")
+    + empty.map(seat => "Seat {seat} stays empty.")
+  sentences.join(" ")
 }
 
 // `on.record` is given the id of the member who is joining this one's employer, if there is one.
@@ -121,12 +127,16 @@ view EmployerDialog(election: Overview, candidate: Candidate, on.close) {
         on.input={editing.enter(edit @draft, value)}
       />
       <p class="muted">"The change goes on the record, and applies to every count from now on."</p>
-      if election.phase is :counted and election.council.has_empty_seat() {
-        <p class="alert warning">
-          "A seat is empty, and will be recounted at once. Whoever wins it keeps it."
-        </p>
-      }
+      <RecountWarning election={election}/>
       <FormButtons submit="Record it" on.cancel={on.close()}/>
     </form>
   </dialog.Dialog>
+}
+
+pub view RecountWarning(election: Overview) {
+  if election.phase is :counted and election.council.has_empty_seat() {
+    <p class="alert warning">
+      "A seat is empty, and will be recounted at once. Whoever wins it keeps it."
+    </p>
+  }
 }

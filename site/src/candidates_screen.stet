@@ -6,14 +6,19 @@ import ./council_overview { Standing }
 import ./election_header { ElectionHeader }
 import ./employers { CandidatesByEmployer }
 import ./layout { Shell }
+import ./owners_card { RecordedOwners }
 import ./person { CandidateProfile }
+import ./step_dialog { RecordChangesButton }
 
 view CandidatesScreen(id: Text) at "/elections/{id}/candidates" in Shell {
   live election = await Server.elections.one(id)
   live me = await Server.account.me()
   live has_opened = @election.phase is not :draft
+  live may_record = @me.may_manage and @has_opened
 
-  <ElectionHeader election={@election}/>
+  <ElectionHeader election={@election}>
+    if @may_record { <RecordChangesButton election={@election}/> }
+  </ElectionHeader>
   <div class="with-aside">
     <section class="card stack">
       <hgroup>
@@ -30,7 +35,7 @@ view CandidatesScreen(id: Text) at "/elections/{id}/candidates" in Shell {
               if @election.phase is :counted or candidate.status is :withdrawn {
                 <Standing council={@election.council} candidate={candidate}/>
               }
-              if @me.may_manage and @has_opened {
+              if @may_record {
                 <CandidateActions election={@election} candidate={candidate}/>
               }
             </CandidateProfile>
@@ -38,6 +43,9 @@ view CandidatesScreen(id: Text) at "/elections/{id}/candidates" in Shell {
         }
       </ol>
     </section>
-    <CandidatesByEmployer council={@election.council}/>
+    <div class="stack">
+      <CandidatesByEmployer council={@election.council}/>
+      <RecordedOwners election={@election} may_record={@may_record}/>
+    </div>
   </div>
 }

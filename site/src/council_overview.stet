@@ -9,11 +9,14 @@ import ./candidate_actions { CandidateActions }
 import ./election_header { ElectionHeader }
 import ./employers { SeatsByEmployer }
 import ./person { CandidateLine, EmployerOf }
+import ./step_dialog { RecordChangesButton }
 
 pub view CouncilOverview(election: Overview, entries: List<Entry>, may_manage: Bool) {
   live council = election.council
 
-  <ElectionHeader election={election}/>
+  <ElectionHeader election={election}>
+    if may_manage { <RecordChangesButton election={election}/> }
+  </ElectionHeader>
   <SeatList council={@council}>
     view footer(seat, holder) {
       <DecidingCount id={election.id} entries={entries} seat={seat} is_empty={holder is none}/>

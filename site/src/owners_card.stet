@@ -1,4 +1,4 @@
-// Which employers belong to which, and how a secretary edits that in a draft.
+// Which employers belong to which, and how a secretary changes that.
 import calls
 import icons { Icon }
 import widgets/dialog
@@ -10,9 +10,10 @@ import ../../src/owners
 import ./candidate_form { EmployerField }
 import ./employers
 import ./layout { FormButtons }
+import ./step_dialog { StepDialog }
 
 // `buttons` draws whatever goes at the end of a link's row, and the children go under the list.
-pub view OwnersCard(links: List<Link>, buttons: view(Link), children: view()) {
+view OwnersCard(links: List<Link>, buttons: view(Link), children: view()) {
   <section class="card stack" aria-label="Owners">
     <hgroup>
       <h2>"Owners"</h2>
@@ -37,6 +38,26 @@ pub view LinkList(links: List<Link>, buttons: view(Link)) {
   </ul>
 }
 
+view ChangeButton(link: Link, ...button) {
+  <button class="ghost icon" aria-label="Change the owner of {link.employer.name}" ...>
+    <Icon name={icons.pencil}/>
+  </button>
+}
+
+// Once voting has opened, a change to a link goes on the record.
+pub view RecordedOwners(election: Overview, may_record: Bool) {
+  var edited: Link? = none
+
+  <OwnersCard links={election.council.links}>
+    view buttons(link) {
+      if may_record { <ChangeButton link={link} on.click={@edited = link}/> }
+    }
+  </OwnersCard>
+  if @edited is not none {
+    <StepDialog election={election} link={@edited} on.close={@edited = none}/>
+  }
+}
+
 pub view DraftOwners(election: Overview) {
   live decision = calls.deciding_on(election.council.links)
   var is_editing = false
@@ -44,16 +65,13 @@ pub view DraftOwners(election: Overview) {
 
   <OwnersCard links={election.council.links}>
     view buttons(link) {
-      <button
-        class="ghost icon"
-        aria-label="Change the owner of {link.employer.name}"
+      <ChangeButton
+        link={link}
         on.click={
           @edited = link
           @is_editing = true
         }
-      >
-        <Icon name={icons.pencil}/>
-      </button>
+      />
       <button
         class="ghost icon"
         aria-label="Remove the owner of {link.employer.name}"
@@ -104,6 +122,7 @@ view LinkDialog(council: Council, link: Link?, on.save: Typed, on.close) {
   var owner: Text = link?.owner.name else ""
 
   <dialog.Dialog aria-label="Link two employers" on.close={on.close()}>
+    // allow(unchecked-edit): `on.save` sends the links that were seen, which the server checks.
     <form
       on.submit={
         await on.save(form)
