@@ -2,6 +2,7 @@
 import server/scenarios { TestClient, kill, start }
 import ../share/runoff { Ranking, count_by_hand }
 import ./main { play }
+import ./steps { Request }
 import ./scene { Scene, member, opened, slate }
 
 type Voter = Int where 0 <= it <= 2
@@ -10,6 +11,15 @@ type Seat = Int where 0 <= it <= 1
 type Firm = Int where 0 <= it <= 3
 type Choices = List<Number> where it.size <= 5
 
+// One of the changes that are recorded together.
+type Part =
+  | resign(Seat)  // Its holder resigns.
+  | hire(Number, Firm)
+  | move(Seat, Firm)  // Its holder changes jobs.
+  | link(Firm, Firm)  // The second owns the first, and if it's blank, nobody does.
+
+type Parts = List<Part> where it.size <= 3
+
 type Step =
   | vote(Voter, Choices)
   | take_back(Voter)
@@ -17,6 +27,8 @@ type Step =
   | resign(Number)
   | hire(Number, Firm)
   | make_room(Seat)  // Its holder resigns, and the other seat's holder joins their employer.
+  | together(Parts)
+  | take_over(Firm, Firm)
   | crash
 
 type Steps = List<Step> where it.size <= 8
@@ -26,6 +38,7 @@ const firms: [Str] = ["", "acme", "birch", "cedar"]
 // There are two seats, with a cap of one.
 data Paper {
   employers: List<Text>,
+  owners: Map<Text, Text> = Map(),
   ballots: Map<Int, Ranking> = Map(),
   seats: List<Int?> = [none, none],
   gone: List<Int> = [],
@@ -33,8 +46,74 @@ data Paper {
 }
 
 fn Paper.has_seated_colleague(self, number: Int, employer: Str) -> Bool {
-  employer != ""
-    and @seats.any(it => it is some(other) and other != number and @employers[other] == employer)
+  employer != "" and @seats.any(it => {
+    it is some(other) and other != number and @top_owner(@employers[other]) == @top_owner(employer)
+  })
+}
+
+// It's none if the owners go round in a loop.
+fn Paper.top_owner(self, employer: Str) -> Text? {
+  var passed: List<Text> = [employer.lower_ascii()]
+  while @owners.get(passed[passed.size - 1]) is some(owner) {
+    if passed.has(owner) { return none }
+    passed.push(owner)
+  }
+
+  passed.pop()
+}
+
+// An empty seat stands for the first candidate who has none, who can move but can't resign.
+fn Paper.holder(self, seat: Seat) -> Int {
+  @seats[seat] else [0, 1, 2].first_where(it => not @seats.has(it)) else never
+}
+
+// Returns the election as these changes would leave it, or none if they're refused.
+fn Paper.after_parts(self, parts: [Part]) -> Paper? {
+  var after = copy self, named = List<Text>()
+  for part in parts {
+    match part {
+      :resign(seat) => {
+        number = try @seats[seat]
+        after.seats[seat] = none
+        after.gone.push(number)
+        named.push("{number}")
+      }
+      :hire(number, firm) => {
+        after.employers[number] = firms[firm]
+        named.push("{number}")
+      }
+      :move(seat, firm) => {
+        after.employers[@holder(seat)] = firms[firm]
+        named.push("{@holder(seat)}")
+      }
+      :link(firm, owner) => {
+        if firm == 0 { return none }
+        if owner == 0 {
+          _ = after.owners.swap_remove(firms[firm])
+        } else {
+          after.owners[firms[firm]] = firms[owner]
+        }
+
+        named.push(firms[firm])
+      }
+    }
+  }
+
+  has_loop = firms.any(firm => after.top_owner(firm) is none)
+  is_over_cap = after.seats.any(
+    it => it is some(member) and after.has_seated_colleague(member, after.employers[member])
+  )
+  if after == self or Set.of(named).size < named.size or has_loop or is_over_cap { return none }
+  after
+}
+
+fn Paper.request_for(self, part: Part) -> Request {
+  match part {
+    :resign(seat) => :resign(@holder(seat))
+    :hire(number, firm) => :hire(number, firms[firm])
+    :move(seat, firm) => :hire(@holder(seat), firms[firm])
+    :link(firm, owner) => :link(firms[firm], if owner == 0 { none } else { firms[owner] })
+  }
 }
 
 fn Paper.is_free(self, number: Int) -> Bool { not @seats.has(number) and not @gone.has(number) }
@@ -75,6 +154,8 @@ fn Paper.take_step(edit self, step: Step) -> Bool {
       @seats[seat] = none
       @gone.push(leaver)
     }
+    :together(parts) => self = @after_parts(parts) else return false
+    :take_over(firm, owner) => self = @after_parts([:link(firm, owner)]) else return false
     :crash => {}
   }
 
@@ -92,7 +173,7 @@ fn Paper.fill_seats(edit self) {
 }
 
 // Returns whether the server accepted the step. It has to refuse one in words, and not with a 500.
-fn send(step: Step, scene: Scene, voters: [TestClient], names: [Text]) -> Bool {
+fn send(step: Step, scene: Scene, voters: [TestClient], names: [Text], paper: Paper) -> Bool {
   {
     match step {
       :vote(voter, choices) => scene.vote(voters[voter], choices.map(it => names[it][..]))
@@ -105,6 +186,9 @@ fn send(step: Step, scene: Scene, voters: [TestClient], names: [Text]) -> Bool {
         if holders.has("empty") { return false }
         scene.make_room(holders[seat], joiner: holders[1 - seat])
       }
+      // The server gets them in the other order from the paper.
+      :together(parts) => scene.record(parts.reversed().map(part => paper.request_for(part)))
+      :take_over(firm, owner) => scene.record([paper.request_for(:link(firm, owner))])
       :crash => {
         kill()
         start([])
@@ -121,20 +205,22 @@ fn send(step: Step, scene: Scene, voters: [TestClient], names: [Text]) -> Bool {
 test "the server agrees with an election on paper" (while_open: Steps, after_close: Steps)
     with scenarios {
   set_time_limit(5m)
-  play(() => {
-    (scene, voters) = (opened(), [member("ann"), member("bo"), member("cy")])
+  play(() => {    (scene, voters) = (opened(), [member("ann"), member("bo"), member("cy")])
     listed = scene.council().candidates
     names = listed.map(it => copy it.name)
-    var paper = Paper { employers: listed.map(it => (it.employer?.name else "").lower_ascii()) }
+    var paper = Paper { employers: listed.map(it => Text(it.employer?.name else "")) }
 
     // Without these ballots, the seats would often be empty.
     first_votes: List<Step> = [:vote(0, [0, 1, 2, 3, 4]), :vote(1, [3, 1, 4])]
     for steps in [first_votes + while_open, [Step.crash] + after_close] {
       for step in steps {
-        expect send(step, scene, voters, names) == paper.take_step(step)
+        expect send(step, scene, voters, names, paper) == paper.take_step(step)
         expect scene.holders()
           == paper.seats.map(it => it.map(number => copy names[number]) else "empty")
         expect scene.ballots_cast() == paper.ballots.size
+        expect scene.links() == paper.owners.map((firm, owner) => "{firm} > {owner}").sorted()
+        expect scene.council().candidates.map(it => Text(it.employer?.name else ""))
+          == paper.employers
       }
 
       if not paper.is_closed { scene.close() }

@@ -1,3 +1,4 @@
+import tasks
 import test_tabs { BrowserTab, css }
 import server/scenarios { becomes_true, kill, start, wait }
 import ../share/council { SeatCount }
@@ -208,6 +209,45 @@ test "a refusal names each group that's over the cap, without those who are resi
           "That would put Gus over the cap, with Eva and Gus. One of them must resign.",
           "Nothing was saved.",
         ].join(" ")
+  })
+}
+
+test "of two steps at once that are each allowed, but not both, just one is saved" {
+  play(() => {
+    scene = three_seated()
+    (secretaries, seen) =
+      ([copy scene.secretary, invited("tess", :secretary).0], Seen.of(scene.council()))
+    rivals: List<List<Request>> = each(
+      [[:link("Oak", "Acme")], [scene.hiring("Cleo", "Oak")]],
+      [[:link("Oak", "Pine")], [:link("Pine", "Oak")]],
+      [[scene.resigning("Ada"), takeover], [scene.resigning("Ben"), takeover]],
+    )
+    simulate(only: [], () => {
+      replies = tasks.map_index(
+        2,
+        i => secretaries[i].post_call(Server.steps.record(scene.id, seen, rivals[i])),
+      )
+      expect replies.count(reply => reply.status() == 200) == 1
+      expect replies.all(reply => reply.status() < 500)
+      expect scene.entries().count(entry => entry.event is :changed_together(_)) == 1
+    })
+  })
+}
+
+test "a step is saved whole or not at all, even if the server crashes or its disk fails" {
+  play(() => {
+    scene = three_seated()
+    (council, entries) = (scene.council(), scene.entries())
+    step = Server.steps.record(scene.id, Seen.of(council), [takeover, scene.resigning("Ben")])
+    _ = simulate(() => scene.secretary.post_call(step))
+    kill()
+    start([])
+    if scene.entries() == entries {
+      expect scene.council() == council
+    } else {
+      expect scene.holders() == ["Ada", "Eva", "Cleo"] and scene.links() == ["Birch > Acme"]
+      expect scene.entries().size == entries.size + 1
+    }
   })
 }
 
