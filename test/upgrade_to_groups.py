@@ -1,0 +1,29 @@
+#!/usr/bin/env python3
+"""Starts the built server on data from the last release that had no links.
+
+In self_employed.zip, Ada and Ben were both counted as "Self-employed", so the second seat is empty.
+The admin's name is written right to left. shown.json has what that release sent of the election.
+"""
+import json, os, zipfile
+from client import signed_in, start
+
+zipfile.ZipFile(os.path.join(os.path.dirname(__file__), "self_employed.zip")).extractall()
+shown = json.load(open("shown.json"))
+server = start()
+try:
+    admin = signed_in("admin@example.com")
+    assert admin.call("account/me")["name"] == "\u202emaS"
+    id = admin.call("elections/list")[0]["id"]
+    assert admin.call("elections/one", id=id)["council"] == {**shown["council"], "links": []}
+    assert admin.call("record/entries", id=id) == shown["entries"]
+
+    ben = next(it for it in shown["council"]["candidates"] if it["name"] == "Ben")
+    clearing = {"was": "Self-employed", "now": ""}
+    admin.call("vacancies/change_employer", id=id, candidate_id=ben["id"], change=clearing)
+    candidates = admin.call("elections/one", id=id)["council"]["candidates"]
+    seats = {it["name"]: it["status"] for it in candidates}
+    assert seats == {"Ada": {"sitting": 1}, "Ben": {"sitting": 2}}
+    assert admin.call("record/entries", id=id)[:-1] == shown["entries"]
+finally:
+    server.kill()
+    server.wait()
