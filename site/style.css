@@ -85,6 +85,8 @@ main > .seats { margin-bottom: 1.25rem }
 /* Changes that are recorded together */
 .step-dialog { width: 42rem }
 .change { position: relative; display: grid; grid-template-columns: repeat(auto-fit, minmax(14rem, 1fr)); gap: 0.75rem; align-items: start }
+.change > legend { font-weight: 600 }
+.present-links > ul { max-height: 12rem; overflow-y: auto }
 .change > button { position: absolute; inset-inline-end: 0; top: -2rem }
 .chosen > small { color: var(--muted-foreground); overflow-wrap: anywhere }
 

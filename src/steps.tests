@@ -239,11 +239,11 @@ test "a step is saved whole or not at all, even if the server crashes or its dis
     scene = three_seated()
     (council, entries) = (scene.council(), scene.entries())
     step = Server.steps.record(scene.id, Seen.of(council), [takeover, scene.resigning("Ben")])
-    _ = simulate(() => scene.secretary.post_call(step))
+    reply = simulate(() => scene.secretary.post_call(step))
     kill()
     start([])
     if scene.entries() == entries {
-      expect scene.council() == council
+      expect scene.council() == council and reply.end is not :status(200)
     } else {
       expect scene.holders() == ["Ada", "Eva", "Cleo"] and scene.links() == ["Birch > Acme"]
       expect scene.entries().size == entries.size + 1
@@ -377,6 +377,8 @@ test "a secretary links employers during the vote, and removes a link after it" 
     tab.reload()
     tab.click("Change the owner of Birch")
     expect entered(tab, 1) == ["Birch", "Holdco"] and tab.has_text(css("dialog"), "A seat is empty")
+    expect tab.texts(css("dialog .links li"))
+      == ["Acme belongs to Holdco", "Birch belongs to Holdco"]
     tab.type("Now belongs to", "")
     tab.press("tab")
     tab.click("Record them")

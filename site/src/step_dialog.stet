@@ -12,6 +12,7 @@ import ./candidate_actions { RecountWarning, news }
 import ./candidate_form { EmployerField }
 import ./council_overview { by_name }
 import ./layout { FormButtons }
+import ./owners_card { LinkList }
 import ./person { EmployerOf }
 
 table Kind    | title: Str {
@@ -86,6 +87,12 @@ pub view StepDialog(election: Overview, link: Link? = none, on.close) {
           </button>
         }
       </div>
+      if @rows.any(row => row.kind is :owner) and not @council.links.is_empty() {
+        <div class="present-links">
+          <small class="muted">"The links before these changes"</small>
+          <LinkList links={@council.links}/>
+        </div>
+      }
       if @rows.any(row => row.kind is :resignation) {
         <p class="alert warning">
           "The empty seats will be recounted at once, lowest first. This can't be undone."

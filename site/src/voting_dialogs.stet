@@ -20,7 +20,7 @@ pub view OpeningDialog(council: Council, on.open: Moment?, on.close) {
         "From now on, the seats, the cap and the list of candidates can't change. The lot that breaks ties is drawn now, and sets their order on the ballot."
       </p>
       if not council.links.is_empty() {
-        <p>"These employers share a cap. Any later change of owner goes on the record."</p>
+        <p>"Linked employers share a cap. Any later change of owner goes on the record."</p>
         <LinkList links={council.links}/>
       }
       <LookAlikes council={council}/>
