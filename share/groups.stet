@@ -17,6 +17,17 @@ pub fn owner_of(links: [Link], match_key: Str) -> read Employer? {
 
 // Adds, changes or removes one employer's link.
 pub fn with_owner(links: [Link], employer: Employer, owner: Employer?) -> List<Link> {
+  claim every link: Link {
+    result.has(link)
+      == if link.employer.match_key == employer.match_key {
+        link.employer == employer and link.owner == owner
+      } else {
+        links.has(link)
+      }
+  }
+
+  claim if are_in_order(links) { are_in_order(result) }
+
   var changed = links.filter(link => link.employer.match_key < employer.match_key)
   if owner is some(named) { changed.push(Link { employer, owner: named }) }
   changed + links.filter(link => link.employer.match_key > employer.match_key)
@@ -31,7 +42,11 @@ pub fn key_of(links: [Link], match_key: Str) -> Str {
   for step in 0..links.size {
     invariant top == climbed(links, match_key, step)
 
-    owner = owner_of(links, top) else break
+    owner = owner_of(links, top) else {
+      proof stays_at_top(links, match_key, step, links.size)
+      break
+    }
+
     top = owner.match_key
   }
 
@@ -57,9 +72,53 @@ pub fn has_no_loop(links: [Link]) -> Bool {
   links.all(link => owner_of(links, key_of(links, link.employer.match_key)) is none)
 }
 
+// These three leave no choice of groups: an employer is with its owner, an employer that has no
+// owner heads its own group, and no other does.
+pub proof fn groups_follow_the_links(links: [Link], match_key: Str) {
+  require are_sound(links)
+  claim every link in links {
+    key_of(links, link.employer.match_key) == key_of(links, link.owner.match_key)
+  }
+
+  claim if links.all(link => link.employer.match_key != match_key) {
+    key_of(links, match_key) == match_key
+  }
+
+  claim links.all(link => link.employer.match_key != key_of(links, match_key))
+
+  prove every link in links {
+    key_of(links, link.employer.match_key) == key_of(links, link.owner.match_key)
+  } by {
+    follows_owner(links, link, links.size)
+    stays_at_top(links, link.employer.match_key, links.size, links.size + 1)
+  }
+
+  if links.all(link => link.employer.match_key != match_key) {
+    stays_at_top(links, match_key, 0, links.size)
+  }
+}
+
 // Where this many steps from owner to owner lead.
 spec fn climbed(links: [Link], match_key: Str, steps: Size) -> Str {
   if steps == 0 { return match_key }
   below = climbed(links, match_key, steps - 1)
-  if owner_of(links, below) is some(owner) { owner.match_key } else { below }
+  link = links.first_where(it => it.employer.match_key == below) else return below
+  link.owner.match_key
+}
+
+// Once an employer has no owner, more steps lead nowhere else.
+proof fn stays_at_top(links: [Link], match_key: Str, steps: Size, more: Size) {
+  require steps <= more
+  require links.all(link => link.employer.match_key != climbed(links, match_key, steps))
+  claim climbed(links, match_key, more) == climbed(links, match_key, steps)
+
+  if steps < more { stays_at_top(links, match_key, steps, more - 1) }
+}
+
+proof fn follows_owner(links: [Link], link: Link, steps: Size) {
+  require are_in_order(links), links.has(link), steps <= links.size
+  claim climbed(links, link.employer.match_key, steps + 1)
+    == climbed(links, link.owner.match_key, steps)
+
+  if steps > 0 { follows_owner(links, link, steps - 1) }
 }

@@ -1,5 +1,5 @@
 // Changes that are recorded together, and the council that they leave.
-import ../share/council { Council, Employer }
+import ../share/council { Candidate, Council, Employer }
 import ../share/groups { Link, OwnerChange }
 
 // A candidate is given by their number.
@@ -28,8 +28,14 @@ pub fn Change.does_anything(self) -> Bool {
 
 // The council before any recount. It may be over the cap, or have a loop.
 pub fn applied(before: Council, changes: [Change]) -> Council {
+  claim if is_step(changes, before) { lead_to(changes, before, result) }
+  claim if groups.are_in_order(before.links) { groups.are_in_order(result.links) }
+
   var council = copy before
-  for change in changes {
+  for done, change in changes {
+    invariant if is_step(changes, before) { lead_to(changes[..done], before, council) }
+    invariant if groups.are_in_order(before.links) { groups.are_in_order(council.links) }
+
     match change {
       :resigned(number, _) => council.candidates[number].status = :resigned
       :changed_employer(number, _, to) => council.candidates[number].employer = to
@@ -38,6 +44,70 @@ pub fn applied(before: Council, changes: [Change]) -> Council {
   }
 
   council
+}
+
+// Each change starts from this council, and no two have the same subject.
+pub spec fn is_step(changes: [Change], council: Council) -> Bool {
+  changes.all_distinct(change => change.subject())
+    and every change in changes { change.starts_from(council) }
+}
+
+// Each change has been made, and nothing else has.
+pub spec fn lead_to(changes: [Change], before: Council, after: Council) -> Bool {
+  after.seats == before.seats
+    and after.cap == before.cap
+    and after.candidates.size == before.candidates.size
+    and (every change in changes { change.ends_in(after) })
+    and (every number, was in before.candidates {
+      now = after.candidates[number]
+      now == Candidate { ..was, status: now.status, employer: now.employer }
+        and (now.status == was.status
+          or (was.status is :sitting(seat) and changes.has(:resigned(number, seat))))
+        and (now.employer == was.employer
+          or changes.has(:changed_employer(number, was.employer, now.employer)))
+    })
+    and (every link in before.links {
+      after.links.has(link) or are_about(changes, :employer(link.employer.match_key))
+    })
+    and every link in after.links {
+      (before.links.has(link) and not are_about(changes, :employer(link.employer.match_key)))
+        or changes.any(it => {
+          it is :changed_owner(change)
+            and change.employer == link.employer
+            and change.to == link.owner
+        })
+    }
+}
+
+// A step leads to just one council, whatever its order. The recount goes by nothing but that
+// council and the ballots.
+pub proof fn order_is_ignored(
+  before: Council,
+  one: [Change],
+  other: [Change],
+  a: Council,
+  b: Council,
+) {
+  require is_step(one, before), is_permutation(one, other)
+  require lead_to(one, before, a), groups.are_in_order(a.links)
+  require lead_to(other, before, b), groups.are_in_order(b.links)
+  claim identical(a, b)
+
+  prove every change in one { other.has(change) }
+  prove every change in other { one.has(change) }
+  prove every number, _ in before.candidates {
+    a.candidates[number].status == b.candidates[number].status
+  }
+
+  prove every number, _ in before.candidates {
+    a.candidates[number].employer == b.candidates[number].employer
+  }
+
+  prove a.candidates == b.candidates
+  prove every link in a.links { b.links.has(link) }
+  prove every link in b.links { a.links.has(link) }
+
+  same_members_sorted(a.links, b.links, (x, y) => x.employer.match_key < y.employer.match_key)
 }
 
 // ## What the record has to say

@@ -205,7 +205,8 @@ fn send(step: Step, scene: Scene, voters: [TestClient], names: [Text], paper: Pa
 test "the server agrees with an election on paper" (while_open: Steps, after_close: Steps)
     with scenarios {
   set_time_limit(5m)
-  play(() => {    (scene, voters) = (opened(), [member("ann"), member("bo"), member("cy")])
+  play(() => {
+    (scene, voters) = (opened(), [member("ann"), member("bo"), member("cy")])
     listed = scene.council().candidates
     names = listed.map(it => copy it.name)
     var paper = Paper { employers: listed.map(it => Text(it.employer?.name else "")) }

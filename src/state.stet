@@ -8,6 +8,7 @@ import ../share/groups
 import ../share/runoff { Ranking }
 import ./ballots { are_well_formed }
 import ./election { Election }
+import ./owners
 import ./roles { Role }
 import ./saved_counts
 import ./spelling
@@ -193,9 +194,7 @@ spec fn State.is_valid(self) -> Bool {
         and (every candidate in saved.council.candidates {
           if candidate.employer is some(employer) { spelling.has_true_key(employer) }
         })
-        and (every link in saved.council.links {
-          spelling.has_true_key(link.employer) and spelling.has_true_key(link.owner)
-        })
+        and owners.have_true_keys(saved.council.links)
         and groups.are_sound(saved.council.links)
         and saved.council.has_one_to_a_seat()
         and saved.waits_for_the_close()

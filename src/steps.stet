@@ -35,8 +35,23 @@ export mutation record(
 
 // Leaves out any request for what's already so, since that would be an untrue entry.
 fn changes_for(requests: [Request], council: Council, shown: Council) -> List<Change> {
+  claim if succeeds { changes.is_step(result, council) and not result.is_empty() }
+  claim if succeeds {
+    every change in result { change.does_anything() }
+  }
+
+  claim if succeeds and owners.have_true_keys(council.links) {
+    every change in result { has_true_keys(change) }
+  }
+
   var step = List<Change>(), subjects = Set<Subject>()
   for request in requests {
+    invariant changes.is_step(step, council)
+    invariant every it in step { subjects.has(it.subject()) and it.does_anything() }
+    invariant if owners.have_true_keys(council.links) {
+      every it in step { has_true_keys(it) }
+    }
+
     change = change_for(request, council, shown)
     if subjects.has(change.subject()) {
       fail calls.invalid("There's more than one change for {subject_name(change, council)}.")
@@ -51,6 +66,9 @@ fn changes_for(requests: [Request], council: Council, shown: Council) -> List<Ch
 }
 
 fn change_for(request: Request, council: Council, shown: Council) -> Change {
+  claim if succeeds { result.starts_from(council) }
+  claim if succeeds and owners.have_true_keys(council.links) { has_true_keys(result) }
+
   match request {
     :resign(number) => {
       member = as_shown(number, council, shown)
@@ -87,6 +105,10 @@ fn subject_name(change: Change, council: Council) -> Text {
 
 // Returns the council that a step leaves, which is all that it's judged by.
 fn judged(before: Council, step: [Change]) -> Council {
+  claim if succeeds and changes.is_step(step, before) and before.has_one_to_a_seat() {
+    result.has_one_to_a_seat()
+  }
+
   // This comes first, since it would take a long time to make thousands of links.
   owners.check_count(step.count(it => it is :changed_owner(change) and change.to is not none))
 
@@ -115,4 +137,13 @@ pub fn excess(council: Council) -> Text {
   }
 
   sentences.join(" ")
+}
+
+spec fn has_true_keys(change: Change) -> Bool {
+  match change {
+    :resigned(_, _) => true
+    :changed_employer(_, _, to) => if to is some(employer) { spelling.has_true_key(employer) }
+    :changed_owner(it) => spelling.has_true_key(it.employer)
+      and if it.to is some(owner) { spelling.has_true_key(owner) }
+  }
 }
