@@ -55,6 +55,14 @@ pub fn key_of(links: [Link], match_key: Str) -> Str {
 
 // The name of an employer's group, or none if the employer is in no link.
 pub fn name_of(links: [Link], match_key: Str) -> Text? {
+  claim if result is some(name) {
+    links.any(link => link.owner.match_key == key_of(links, match_key) and link.owner.name == name)
+  }
+
+  claim if result is none {
+    key_of(links, match_key) == match_key and links.all(link => link.owner.match_key != match_key)
+  }
+
   top = key_of(links, match_key)
   copy links.first_where(link => link.owner.match_key == top)?.owner.name
 }
@@ -100,6 +108,8 @@ pub proof fn groups_follow_the_links(links: [Link], match_key: Str) {
 
 // Where this many steps from owner to owner lead.
 spec fn climbed(links: [Link], match_key: Str, steps: Size) -> Str {
+  claim result == match_key or links.any(link => link.owner.match_key == result)
+
   if steps == 0 { return match_key }
   below = climbed(links, match_key, steps - 1)
   link = links.first_where(it => it.employer.match_key == below) else return below

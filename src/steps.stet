@@ -2,6 +2,7 @@
 import calls { Seen }
 import server/backend { Staff, Tx }
 import ../share/council { Candidate, Council }
+import ../share/groups
 import ../share/nominee { EmployerName }
 import ./access
 import ./changes { Change, Subject }
@@ -25,9 +26,31 @@ export mutation record(
   seen: Seen<Council>,
   requests: List<Request>,
 ) -> List<Successor> {
+  // All that was asked for is done, nobody else resigns, and nothing that's changed was unseen.
+  claim if succeeds {
+    (old db).elections.row(id) is some(was)
+      and db.elections.row(id) is some(now)
+      and (every request in requests { was_seen(request, seen.value, was.council) })
+      and (if groups.are_in_order(was.council.links) {
+        every request in requests { is_met(request, now.council) }
+      })
+      and every number, member in was.council.candidates {
+        if member.is_sitting() and not requests.has(:resign(number)) {
+          now.council.candidates[number].status == member.status
+        }
+      }
+  }
+
   var election = access.published(db, staff, id)
   step = changes_for(requests, election.council, seen.value)
+  spec before = election.council
   election.council = judged(election.council, step)
+  prove every request in requests {
+    if groups.are_in_order(before.links) { is_met(request, election.council) }
+  } by {
+    step_meets(request, step, before, election.council)
+  }
+
   vacancies.recount_after(:changed_together(step), edit election, db, staff, tx, id)
   db.elections.put(id, election)
   vacancies.successors(election)
@@ -36,6 +59,11 @@ export mutation record(
 // Leaves out any request for what's already so, since that would be an untrue entry.
 fn changes_for(requests: [Request], council: Council, shown: Council) -> List<Change> {
   claim if succeeds { changes.is_step(result, council) and not result.is_empty() }
+  claim if succeeds { stands_for(result, requests, council) }
+  claim if succeeds {
+    every request in requests { was_seen(request, shown, council) }
+  }
+
   claim if succeeds {
     every change in result { change.does_anything() }
   }
@@ -45,8 +73,13 @@ fn changes_for(requests: [Request], council: Council, shown: Council) -> List<Ch
   }
 
   var step = List<Change>(), subjects = Set<Subject>()
-  for request in requests {
+  for done, request in requests {
     invariant changes.is_step(step, council)
+    invariant stands_for(step, requests[..done], council)
+    invariant every it in requests[..done] {
+      was_seen(it, shown, council) and subjects.has(subject_of(it))
+    }
+
     invariant every it in step { subjects.has(it.subject()) and it.does_anything() }
     invariant if owners.have_true_keys(council.links) {
       every it in step { has_true_keys(it) }
@@ -66,7 +99,12 @@ fn changes_for(requests: [Request], council: Council, shown: Council) -> List<Ch
 }
 
 fn change_for(request: Request, council: Council, shown: Council) -> Change {
-  claim if succeeds { result.starts_from(council) }
+  claim if succeeds { result.starts_from(council) and is_for(result, request) }
+  claim if succeeds { was_seen(request, shown, council) }
+  claim if succeeds and not result.does_anything() and groups.are_in_order(council.links) {
+    is_met(request, council)
+  }
+
   claim if succeeds and owners.have_true_keys(council.links) { has_true_keys(result) }
 
   match request {
@@ -137,6 +175,71 @@ pub fn excess(council: Council) -> Text {
   }
 
   sentences.join(" ")
+}
+
+// ## What the claims mean
+
+spec fn is_met(request: Request, council: Council) -> Bool {
+  match request {
+    :resign(number) => council.candidates.get(number)?.status == :resigned
+    :hire(number, name) => council.candidates.get(number) is some(hired)
+      and hired.employer == spelling.employer_named(name)
+    :link(name, owner) => (owner is none
+        or council.links.any(link => link.employer.match_key == key_for(name)))
+      and every link in council.links {
+        if link.employer.match_key == key_for(name) {
+          owner is some(typed) and spelling.employer_named(typed) == link.owner
+        }
+      }
+  }
+}
+
+spec fn was_seen(request: Request, shown: Council, council: Council) -> Bool {
+  match subject_of(request) {
+    :candidate(number) => shown.candidates.get(number) == council.candidates.get(number)
+    :employer(match_key) =>
+      groups.owner_of(shown.links, match_key) == groups.owner_of(council.links, match_key)
+  }
+}
+
+spec fn subject_of(request: Request) -> Subject {
+  match request {
+    :resign(number) | :hire(number, _) => :candidate(number)
+    :link(name, _) => :employer(key_for(name))
+  }
+}
+
+spec fn key_for(name: Str) -> Text { spelling.employer_named(name)?.match_key else "" }
+
+// The step has a change for each request that isn't already met, and no others.
+spec fn stands_for(step: [Change], requests: [Request], council: Council) -> Bool {
+  (every change in step {
+    any request in requests { is_for(change, request) }
+  })
+    and every request in requests {
+      (any change in step { is_for(change, request) })
+        or ((every change in step { change.subject() != subject_of(request) })
+          and if groups.are_in_order(council.links) { is_met(request, council) })
+    }
+}
+
+spec fn is_for(change: Change, request: Request) -> Bool {
+  change.subject() == subject_of(request) and match request {
+    :resign(_) => change is :resigned(_, _)
+    :hire(_, name) => change is :changed_employer(_, _, to) and to == spelling.employer_named(name)
+    :link(_, owner) => change is :changed_owner(it) and match owner {
+      some(typed) => it.to is not none and it.to == spelling.employer_named(typed)
+      none => it.to is none
+    }
+  }
+}
+
+proof fn step_meets(request: Request, step: [Change], before: Council, after: Council) {
+  require changes.is_step(step, before), changes.lead_to(step, before, after)
+  require (any change in step { is_for(change, request) })
+    or ((every change in step { change.subject() != subject_of(request) })
+      and is_met(request, before))
+  claim is_met(request, after)
 }
 
 spec fn has_true_keys(change: Change) -> Bool {
