@@ -41,6 +41,8 @@
 .person { display: flex; align-items: center; gap: 0.625rem; width: 100%; min-width: 0 }
 .who { display: grid; flex: 1; min-width: 0; line-height: 1.3; overflow-wrap: anywhere }
 .who small { color: var(--muted-foreground) }
+/* A list would cut these off at one line, and hide the group or its employers. */
+.who small, .employers small { white-space: normal }
 .group { font-style: italic; color: var(--primary-text) }
 .profile { display: grid; gap: 0.375rem; width: 100%; min-width: 0 }
 .statement { margin-inline-start: 2.625rem; color: var(--muted-foreground); white-space: pre-line; overflow-wrap: anywhere }

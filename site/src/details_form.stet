@@ -52,7 +52,7 @@ view DetailsFields(edit details: Draft<Details>) {
   <Field label="Seats" type="number" value={edit @details.seats} required/>
   <Field
     label="Most seats for one employer"
-    hint="This cap doesn't apply to independent candidates."
+    hint="Linked employers share this cap. It doesn't apply to independent candidates."
     type="number"
     value={edit @details.cap}
     required

@@ -16,7 +16,7 @@ pub view Steps() {
       "Each seat's count starts from all of the ballots. It skips anyone who is already seated or has stepped down, and anyone whose employer has reached the cap."
     </Step>
     <Step title="Related employers share one cap">
-      "The secretary can say that one employer belongs to another. Employers with the same top owner, and that owner, are one group, which is named after it. The cap applies to the whole group. An employer with no link is a group by itself, and independent candidates have no cap."
+      "The secretary can say that one employer belongs to another. Employers with the same top owner, and that owner, are one group, which is named after it. The cap applies to the whole group. An employer with no link is a group by itself, and independent candidates have no cap. A takeover never unseats anyone, so one that would break the cap can only be recorded together with a resignation or another change that makes room."
     </Step>
     <Step title="A majority wins">
       "Each ballot counts for its highest choice who is still running. Whoever has more than half of the counted ballots takes the seat."
