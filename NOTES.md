@@ -3,7 +3,7 @@
 ## Open questions
 The brief is silent on these. Each has the answer that the app gives today.
 
-12. **Should an employer be refused for reading like a group?** No. Typing "Acme group" or "Birch (Acme group)" makes a new, unlinked employer with its own cap. A draft points it out, and the page sets a true group apart from the employer's name, but nothing warns of it after opening. The alternative is to refuse a name that matches the page's words for a group.
+12. **Should an employer be refused for reading like a group?** No. Typing "Acme group" or "Birch (Acme group)" makes a new, unlinked employer with its own cap. A draft points it out if Acme or Birch is listed, and the page sets a true group apart from the employer's name, but nothing warns of it after opening. The alternative is to refuse a name that matches the page's words for a group.
 13. **What if one of several changes that are recorded together changes nothing?** It's left off the record, and the rest are saved. The alternative is to refuse them all.
 
 ## Rules that must always hold
@@ -53,7 +53,7 @@ Each role can also do what those above it can.
 - An entry keeps the names that its people had when it was made. If one has been renamed since, it reads "Sam (now Samira)". Entries from earlier releases, and "Who voted", show current names.
 - A candidate with no employer is independent, and the cap doesn't apply to them. Entering "Independent", "None", "Self-employed", "Freelance" or "N/A" is the same as leaving the employer blank. Those match as names do, so "NA" does too. An employer that an earlier release saved under one of them keeps its cap until it's cleared or entered again.
 - In each election, a secretary can say that one employer belongs to another, and change or remove that link. Neither needs a candidate. An election has up to 100 links. A loop is refused, and so is a link to or from a word that means no employer.
-- Employers with the same top owner, and that owner, are one group, which is named after it and shares one cap. An unlinked employer is its own group, so "Acme" and "Acme Inc" have a cap each until they're linked. If the links spell a top owner in several ways, the group goes by the spelling in the first of them.
+- Employers with the same top owner, and that owner, are one group, which is named after it and shares one cap. An unlinked employer is its own group, so "Acme" and "Acme Inc" have a cap each until they're linked. If the links spell a top owner in several ways, the group goes by the spelling in the first of them that's listed.
 - A draft's links are edited freely, and are among the terms that the secretary checks when opening. The draft points out any two employers in different groups where one's name begins with the other's, but may still open. That goes by how names match, and includes employers that are only in a link.
 - A candidate whose employer is in a link reads "Birch (Acme group)", or "Acme (Acme group)" at the top owner. A skip names the group as it was at that count.
 - Everyone who can see an election sees how many ballots have been cast, even while voting is open.

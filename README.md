@@ -1,6 +1,6 @@
 # Council Seats and Vacancies
 
-A web app for electing a volunteer project's steering council. Members rank the candidates, and the seats are filled one at a time by instant runoff, skipping anyone whose employer has reached the cap. When a member resigns, the same ballots fill the seat. Everyone with an account can read each round, and a voter can follow their own ballot through them.
+A web app for electing a volunteer project's steering council. Members rank the candidates, and the seats are filled one at a time by instant runoff, skipping anyone whose employer has reached the cap. Employers that a secretary has linked share one cap, as a group. When a member resigns, the same ballots fill the seat, and a takeover and the resignations that it forces are recorded as one step. Everyone with an account can read each round, and a voter can follow their own ballot through them.
 
 NOTES.md has the rules, who may do what, and the questions that the brief left open.
 
@@ -10,23 +10,25 @@ It's written in Stet. Its tests and `stet run --watch` need Node 22.15 or later,
     ADMIN_EMAIL=you@example.com ADMIN_PASSWORD=a-long-password stet run --watch
     stet prove && stet test --scripts
 
-Open http://127.0.0.1:8081 and sign in as that admin. Under People, invite the members, or give a vote to those who have signed up. `stet run` prints the mail that it would send. Then start an election, list its candidates and open the vote.
+Open http://127.0.0.1:8081 and sign in as that admin. Under People, invite the members, or give a vote to those who have signed up. `stet run` prints the mail that it would send. Then start an election, list its candidates, link any related employers and open the vote. After that, Record changes is on the Candidates screen, and on the Council screen once it's counted.
 
 ## What's proved
-For any ballots and candidates (share/runoff.stet and share/council.stet):
+For any ballots and candidates (share/runoff.stet, share/council.stet and share/groups.stet):
 - In every round, the counted ballots and those with no choices left add up to the ballots that the count was given. Each ballot counts for its highest choice who is still running.
 - It takes more than half of the counted ballots to win. Until someone has that, one candidate with the fewest votes is dropped in each round.
 - A tie for last place goes against whoever was behind in the latest round that tells them apart, and then against whoever was drawn last. The reason that's saved for each drop is the true one.
 - The empty seats are counted for in order, each with the winners before it seated.
-- A count skips just those who are seated, have stepped down, or work for an employer that's at the cap, and saves the true reason for each.
+- A count skips just those who are seated, have stepped down, or work in a group that's at the cap, and saves the true reason for each. A group's name is its top owner's, as a link spells it.
+- Where the links have no loop, an employer is always in its owner's group, and each employer that has no owner heads a group of its own.
 
 For every mutation, including any that's added later (src/state.stet). These are checked again on each save:
 - Nobody loses their seat unless their own resignation is recorded, and nobody takes one without a recorded count that names them as its winner. Nobody who has stepped down is seated again.
-- No employer goes over the cap, by the jobs that have been recorded, and no seat has two holders. The cap goes by a key, which is always worked out from the employer's name that people read.
+- No group goes over the cap, by the jobs and links that have been recorded, and no seat has two holders. The cap goes by keys, which are always worked out from the names that people read, in links too.
+- An employer has one owner at most, and the links have no loop.
 - Each saved round adds up to the number of the election's saved ballots, and nothing is counted before the close.
 - Each account has one ballot in an election, which only it can change, and only while it's a member's. No ballot changes after voting closes, and voting never reopens.
 - Only a secretary changes an election. Once it opens, its seats, cap, list of candidates and lot are fixed, and its record only grows.
-- An election opens with nothing decided. After that, each close, move of the deadline, change of employer, withdrawal and resignation is on the record. Each entry is true of its change, and has its time and its secretary's account.
+- An election opens with nothing decided. After that, each close, move of the deadline, change of employer, change of owner, withdrawal and resignation is on the record. Each entry is true of its change, and has its time and its secretary's account.
 - Each new entry is saved with the names that its people have at that moment. One about a vote is only added while the election takes ballots, and is right about whether its person now has one.
 - No account takes a name that matches another's. Accounts that already shared one may keep it.
 
@@ -38,11 +40,13 @@ These are proved for every mutation too, but aren't checked again, since that wo
 For the calls that exist today:
 - A member's valid ballot isn't refused while voting is open, unless they've changed it on another device. It's saved just as they ranked it, and is sent back to them so.
 - A secretary isn't refused when they close the vote, or record that a member has resigned or that a candidate with no seat has withdrawn, unless their page is out of date. It's that person who steps down.
-- Nor are they refused when a member resigns so that another can join their employer. The recount then counts the newcomer at that employer.
-- The vote opens with the seats, the cap and the candidates that the secretary saw.
+- Nor are they refused when a member resigns so that another, from outside their group, can join their employer. The recount then counts the newcomer at that employer.
+- When changes are recorded together, every one of them is made, and each candidate and link that they name was as the call says it was shown. Every member whose resignation wasn't asked for keeps their seat (src/steps.stet).
+- The same changes, in any order, leave the same council for the recount (src/changes.stet).
+- The vote opens with the seats, the cap, the candidates and the links that the secretary saw.
 - When a change of role, an invitation, its withdrawal, a disabling or an enabling gives someone a vote or takes it away, each election that's taking ballots gets one entry that says so, and no other election changes. If it does neither, none does (src/roll.stet).
 - A change from the list of people only succeeds if the person still has the role that the call says was shown.
-- A name isn't refused as taken if it's free, or is a respelling of the account's own.
+- A name is refused just if it's taken, can't be seen, or is new and sets the direction of text. A respelling of the account's own doesn't count as taken.
 - The record's entries read the same whether or not a member has voted, apart from the counts in them.
 - No query about elections, and no refusal of a ballot, depends on what another member's ballot says, except through the counts that have been saved (src/secrecy.stet).
 - To anyone below a secretary, each query about a draft answers as if there were no such election, and the list has no drafts.
@@ -50,39 +54,39 @@ For the calls that exist today:
 The compiler also checks that just two functions can look inside a saved ballot as the server runs: the one that shows a member their own, and the one that counts. Only `cast` can make one. And only the function that records a gained or lost vote can set a role, or disable, enable or remove an account.
 
 ## Where the proofs stop
-- They take Stet's store and sign-in on trust, including who the caller is. They say nothing of a call that panics, or of how long a reply takes.
-- They cover this build's changes, starting from an empty store. Of the rows that another release saved, a start checks only `State.invariants`: the cap and its keys, the seats, each round's total, and that nothing was decided early.
+- They take Stet's store and sign-in on trust, including who the caller is, and that a change is saved whole or not at all. They say nothing of a call that panics, or of how long a reply takes.
+- They cover this build's changes, starting from an empty store. Of the rows that another release saved, a start checks only `State.invariants`: the cap and its keys, the links, the seats, each round's total, and that nothing was decided early.
 - The store can't see a request, so it's only of `cast` that a ballot is proved to be the one that was sent. A new query isn't proved to keep secrets until it's listed in src/secrecy.stet.
 
 ## What's checked or only tested
-- Which spellings get the same key or mean no employer, and that the lot is random, are only tested.
-- So are when a change of employer or of the deadline is accepted, a draft's limits, when a change of role is accepted, the check on inviting someone again, a new admin's name, and sending the record with the names that were saved. src/model.tests compares generated elections with the same ones on paper.
+- Which spellings get the same key or mean no employer, which characters set the direction of text, and that the lot is random, are only tested.
+- So are when a step, a link, a change of employer or a move of the deadline is accepted, who is named as over the cap, that a draft's link is saved as it was entered, the limits on candidates and links, when a change of role is accepted, the check on inviting someone again, a new admin's name, and sending the record with the names that were saved. src/model.tests compares generated elections with the same ones on paper, and sends each step's changes in the other order.
 - The claims about the roll share the code's definition of having a vote. src/roll_model.tests has its own, and checks the records' words against it for generated changes to accounts.
-- test/upgrade.py starts the server on an earlier release's data, in which two accounts share a name.
+- test/upgrade.py starts the server on an earlier release's data, in which two accounts share a name. test/upgrade_to_groups.py does so on the last release that had no links.
 - That only a secretary sets someone else's name is checked on each save.
 - That the other calls give away no ballot or draft, and that none gives away an email address, is tested by playing a scene twice with different secrets.
-- Nothing about the page is proved, including the words that it gives for a drop or a skip. Its tests read those and the figures back, check the words for generated ties, and cover stale screens, lost replies, races and restarts.
+- Nothing about the page is proved, including the words that it gives for a drop or a skip, and the names that a draft points out. Its tests read those and the figures back, check the words for generated ties, and cover stale screens, lost replies, races and restarts.
 
 ## What it doesn't do
 - Ballots aren't anonymous to whoever runs the server, since each is saved with its member's id. And if very few people vote, the rounds can show how they voted.
-- It trusts the secretary about who is a member, where candidates work and who has resigned. Any admin can demote or disable the other admins.
+- It trusts the secretary about who is a member, where candidates work, who owns whom and who has resigned. Any admin can demote or disable the other admins.
 - An admin who is added by the server's settings gains a vote with no entry on the record. Nor does the record have the changes to the roll that an earlier release made, and that release's entries show whatever their secretary is now called.
 - A name is shown as it was typed, even if it's an email address. One that its holder has left is free for someone else, and look-alike names are only caught as far as employers' are.
-- It matches the usual ways to type one employer's name, but not every look-alike. A secretary who writes lBM for IBM makes a second employer.
+- It matches the usual ways to type one employer's name, but not every look-alike. A secretary who writes lBM for IBM makes a second employer. Only a draft points out similar names, and links aren't carried from one election to the next.
 - A ranking that isn't cast is lost with its tab. The page asks first, but a phone may not.
 - It sends no mail about an election, so announce the vote yourselves.
 
 ## The code
-- share/ has the count, as plain functions. Start at runoff.stet, and then read council.stet.
-- src/ is the server. state.stet and election.stet have the data and its rules, saved_counts.stet ties the counts to the ballots, roll.stet records who gains or loses a vote, and access.stet says who may see and do what.
-- site/ is the page, which starts in site/src/app.stet. It uses Stet's look, data_table, sortable, combobox, dialog, menus, tabs, toasts and icons. An election's sections are links and not widgets/tabs, so that each has an address. The bars are drawn by hand, since there's no part for charts.
+- share/ has the count, as plain functions. Start at runoff.stet, and then read council.stet and groups.stet.
+- src/ is the server. state.stet and election.stet have the data and its rules, saved_counts.stet ties the counts to the ballots, steps.stet and changes.stet record several changes as one, roll.stet records who gains or loses a vote, and access.stet says who may see and do what.
+- site/ is the page, which starts in site/src/app.stet. It uses Stet's look, data_table, sortable, combobox, dialog, menus, tabs, toasts and icons. An election's sections are links and not widgets/tabs, so that each has an address. The links are a plain list and not extra/tree_view, since each is read and changed by itself, and nothing is opened or selected. The bars are drawn by hand, since there's no part for charts.
 
 ## Putting it online
 Stet's pages are experimental, and `stet doc KNOWN.pages` lists their known bugs.
 
-Back up before you deploy, since earlier releases can't read the elections that this one saves. Over a release that saved version 1 or 2 of `Election`, the upgrade works out the employers' keys again. If that shows a council to be over its cap, the new release won't start until a resignation has been recorded on the old one. An employer that an earlier release saved as "Independent" or "None" keeps its cap until a secretary clears it.
+Back up before you deploy, since earlier releases can't read the elections that this one saves. Over a release that saved version 1 or 2 of `Election`, the upgrade works out the employers' keys again. If that shows a council to be over its cap, the new release won't start until a resignation has been recorded on the old one. An employer that an earlier release saved as "Independent", "None", "Self-employed", "Freelance" or "N/A" keeps its cap until a secretary clears it.
 
-Each vote that's gained or lost saves every open election again, so invite a large membership before the vote opens. With the largest election, 4,000 such changes in a minute took 2.4 GB of disk until the store compacted it, within another minute.
+Each vote that's gained or lost saves every open election again, so invite a large membership before the vote opens. With the largest election, 4,000 such changes in a minute took 2.4 GB of disk until the store compacted it, within another minute. With the slowest links, which are one chain of 100 long names, each such change takes about 9 ms, and counting 25 seats takes about 0.4 s.
 
 After you change a saved type, run `stet accept`. For a hosting service, run `stet release --verify --target x86_64-linux-gnu` and then `stet deploy docker`, which adds a Dockerfile and out/backup. Ship everything in out/, and give it these settings. `stet doc DEPLOY BACKUPS` has the rest.
 - HOST=0.0.0.0 serves other machines, and PORT is 8080 by default. HOSTS lists the names that people call it by, separated by commas, such as notes.example.com or a router's nas.lan or nas.fritz.box. The server refuses any other, apart from an address or a local name such as localhost.
