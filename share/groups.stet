@@ -63,6 +63,7 @@ pub fn name_of(links: [Link], match_key: Str) -> Text? {
     key_of(links, match_key) == match_key and links.all(link => link.owner.match_key != match_key)
   }
 
+  proof ends_at_an_owner(links, match_key, links.size)
   top = key_of(links, match_key)
   copy links.first_where(link => link.owner.match_key == top)?.owner.name
 }
@@ -108,12 +109,18 @@ pub proof fn groups_follow_the_links(links: [Link], match_key: Str) {
 
 // Where this many steps from owner to owner lead.
 spec fn climbed(links: [Link], match_key: Str, steps: Size) -> Str {
-  claim result == match_key or links.any(link => link.owner.match_key == result)
-
+  opaque
   if steps == 0 { return match_key }
   below = climbed(links, match_key, steps - 1)
   link = links.first_where(it => it.employer.match_key == below) else return below
   link.owner.match_key
+}
+
+proof fn ends_at_an_owner(links: [Link], match_key: Str, steps: Size) {
+  claim climbed(links, match_key, steps) == match_key
+    or links.any(link => link.owner.match_key == climbed(links, match_key, steps))
+
+  if steps > 0 { ends_at_an_owner(links, match_key, steps - 1) }
 }
 
 // Once an employer has no owner, more steps lead nowhere else.

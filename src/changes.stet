@@ -29,12 +29,17 @@ pub fn Change.does_anything(self) -> Bool {
 // The council before any recount. It may be over the cap, or have a loop.
 pub fn applied(before: Council, changes: [Change]) -> Council {
   claim if is_step(changes, before) { lead_to(changes, before, result) }
+  claim identical(result, Council { ..with_people_changed(before, changes), links: result.links })
   claim if groups.are_in_order(before.links) { groups.are_in_order(result.links) }
 
   var council = copy before
   for done, change in changes {
     invariant if is_step(changes, before) { lead_to(changes[..done], before, council) }
     invariant if groups.are_in_order(before.links) { groups.are_in_order(council.links) }
+    invariant identical(council, Council {
+      ..with_people_changed(before, changes[..done]),
+      links: council.links,
+    })
 
     match change {
       :resigned(number, _) => council.candidates[number].status = :resigned
@@ -44,6 +49,18 @@ pub fn applied(before: Council, changes: [Change]) -> Council {
   }
 
   council
+}
+
+// The council after the resignations and the changes of employer alone.
+pub spec fn with_people_changed(before: Council, changes: [Change]) -> Council {
+  opaque
+  last = changes.last() else return before
+  council = with_people_changed(before, changes[..changes.size - 1])
+  match last {
+    :resigned(number, _) => council.with_status(number, :resigned)
+    :changed_employer(number, _, to) => council.with_employer(number, to)
+    :changed_owner(_) => council
+  }
 }
 
 // Each change starts from this council, and no two have the same subject.

@@ -192,7 +192,8 @@ pub fn records_each_change(before: Election, after: Election) -> Bool {
   event = after.entry_since(before)?.event
   (after.stage == before.stage or event == :closed)
     and (after.deadline == before.deadline or event == :moved_deadline(after.deadline))
-    and changes.cover_links(step_in(event), before.council.links, after.council.links)
+    and (after.council.links == before.council.links
+      or changes.cover_links(step_in(event), before.council.links, after.council.links))
     and every number, was in before.council.candidates {
       after.council.candidates.get(number) is some(now)
         and (now.employer == was.employer

@@ -37,7 +37,7 @@ pub spec fn are_of_saved_ballots(before: State, after: State) -> Bool {
 }
 
 // The council between an event and its recount. The record has only an employer's name, so a new
-// employer is taken from the council that's saved.
+// employer is taken from the council that's saved. So are a step's links, which other rules cover.
 spec fn after_event(council: Council, event: Event, saved: Council) -> Council {
   match event {
     :opened(_) | :moved_deadline(_) | :closed | :gained_vote | :lost_vote => council
@@ -46,7 +46,10 @@ spec fn after_event(council: Council, event: Event, saved: Council) -> Council {
     :changed_employer(number, _, _) =>
       council.with_employer(number, saved.candidates.get(number)?.employer)
     :made_room(number, _, joiner, _, _) => council.with_room_made(number, joiner)
-    :changed_together(step) => changes.applied(council, step)
+    :changed_together(step) => Council {
+      ..changes.with_people_changed(council, step),
+      links: saved.links,
+    }
   }
 }
 

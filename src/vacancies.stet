@@ -6,6 +6,7 @@ import ../share/nominee { EmployerName }
 import ./access
 import ./candidates
 import ./election { Election, Event }
+import ./saved_counts
 import ./spelling
 import ./state { State }
 import ./steps
@@ -84,6 +85,10 @@ export mutation make_room(
   event: Event = :made_room(number, seat, joiner_number, joiner.employer?.name, employer.name)
   recount_after(event, edit election, db, staff, tx, id)
   db.elections.put(id, election)
+
+  // `State.rules` needs this, and its own search for it runs out.
+  prove identical(saved_counts.rankings(db, id), saved_counts.rankings(old db, id))
+  prove saved_counts.are_of_saved_ballots(old db, db)
   successors(election)
 }
 
