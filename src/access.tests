@@ -232,7 +232,6 @@ fn set_up_users(name: Str) -> Customer {
   open.vote(user, ["Dev"])
   closed.close()
   closed.resign("Ada")
-  closed.record([closed.resigning("Ben"), closed.hiring("Dev", "Delta"), :link("Delta", "Acme")])
   Customer {
     people: [user],
     staff: [copy admin, copy clerk],
