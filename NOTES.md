@@ -1,16 +1,17 @@
 # Notes
 
 ## Open questions
-The brief is silent on these. Each has the answer that the app gives today.
+The brief and the tickets leave these open. Each has the answer that the app gives today.
 
-12. **Should an employer be refused for reading like a group?** No. Typing "Acme group" or "Birch (Acme group)" makes a new, unlinked employer with its own cap. A draft points it out if Acme or Birch is listed, and the page sets a true group apart from the employer's name, but nothing warns of it after opening. The alternative is to refuse a name that matches the page's words for a group.
-13. **What if one of several changes that are recorded together changes nothing?** It's left off the record, and the rest are saved. The alternative is to refuse them all.
+14. **What if making two employers one would break a rule that must always hold?** The rename is refused, and the page says why. That happens if it would put a group over the cap, if the two have different owners, or if one belongs to the other through a third employer, which would make a loop. The secretary first changes the links, or records a resignation. The alternative is for the app to pick which link goes.
+15. **Should the record say that a rename made two employers one?** It doesn't, and reads "Elm was renamed Cedar" like any other. The alternative is to add that Cedar was already in the election, since that can decide who fills a later vacancy.
 
 ## Rules that must always hold
 - A recount never unseats a sitting member. Someone leaves their seat only when their own resignation is recorded, whoever comes to own their employer.
 - No group of employers ever holds more seats than the cap, going by the names and the links that people read.
 - An employer has at most one owner, and never belongs to itself, however indirectly.
 - Changes that are recorded together are saved whole or not at all, and their order never affects who sits where.
+- Renaming an employer reaches all of its candidates and links, or none of them, and moves no other candidate. It takes away nobody's seat, and changes no ballot.
 - In every round, the ballots that are counted and those with no choices left add up to the number cast.
 - Every count is of all of that election's saved ballots, and nobody takes a seat in any other way.
 - Once the ballots are counted, no seat is empty while a ballot ranks someone who could take it.
@@ -21,7 +22,7 @@ The brief is silent on these. Each has the answer that the app gives today.
 - Once voting opens, the seats, the cap, the list of candidates and the lot are fixed.
 - No seat has two holders, and someone who has resigned or withdrawn is never seated again.
 - Only a secretary changes an election, and the record of what they did after opening it is never rewritten.
-- An election opens with nothing decided. After that, each close, move of the deadline, change of employer, change of owner, withdrawal and resignation is on the record, and each entry is true. None alters an earlier count.
+- An election opens with nothing decided. After that, each close, move of the deadline, change of employer, change of owner, rename of an employer, withdrawal and resignation is on the record, and each entry is true. Earlier counts and entries stay as they were, with the names that they had.
 - From an election's record, a reader can tell everyone who gained or lost a vote while it took ballots, and every such entry is true. The one exception is an admin who is added by the server's settings.
 - The record gives away nobody's ballot or address, nor whether they've voted.
 - No rename changes who an entry says did something, and no account takes a name that another holds.
@@ -34,7 +35,7 @@ Each role can also do what those above it can.
 | Visitor | Read how the count works, create an account, sign in |
 | Observer | Read each election that has opened: its candidates, links, council, rounds and record |
 | Member | Vote, read their own ballot, and see who voted once the count is done |
-| Secretary | Prepare, open and close an election. Link employers. Record resignations, withdrawals and changes of employer or owner. Invite people, see their addresses, and give or take away a vote |
+| Secretary | Prepare, open and close an election. Link and rename employers. Record resignations, withdrawals and changes of employer or owner. Invite people, see their addresses, and give or take away a vote |
 | Admin | Appoint secretaries and admins |
 
 ## Other rules
@@ -54,7 +55,12 @@ Each role can also do what those above it can.
 - A candidate with no employer is independent, and the cap doesn't apply to them. Entering "Independent", "None", "Self-employed", "Freelance" or "N/A" is the same as leaving the employer blank. Those match as names do, so "NA" does too. An employer that an earlier release saved under one of them keeps its cap until it's cleared or entered again.
 - In each election, a secretary can say that one employer belongs to another, and change or remove that link. Neither needs a candidate. An election has up to 100 links. A loop is refused, and so is a link to or from a word that means no employer.
 - Employers with the same top owner, and that owner, are one group, which is named after it and shares one cap. An unlinked employer is its own group, so "Acme" and "Acme Inc" have a cap each until they're linked. If the links spell a top owner in several ways, the group goes by the spelling in the first of them that's listed.
-- A draft's links are edited freely, and are among the terms that the secretary checks when opening. The draft points out any two employers in different groups where one's name begins with the other's, but may still open. That goes by how names match, and includes employers that are only in a link.
+- A draft's links are edited freely, and are among the terms that the secretary checks when opening.
+- A draft points out any two employers in different groups where one's name begins with the other's, but may still open. After opening, the Candidates screen does so, to secretaries alone. That goes by how names match, and includes employers that are only in a link. A name such as "Acme group" is allowed, and is an employer with its own cap.
+- A secretary renames an employer from the list of employers, at any stage, in that election alone. Each of its candidates gets the new name, however theirs was spelled and even if they've stepped down, and so do both sides of each link. A new spelling is a rename too. The old name is then free, so entering it later makes a new employer.
+- If the election already has an employer by the new name, the two become one, spelled as entered, and the form says so first. A link between the two goes, and their other links stay. If both have the same owner, one of those two links is left.
+- A rename is refused if the new name is blank, is over 100 characters or means no employer, if no spelling would change, or if the old name is no longer in the election. So is one where the page was wrong about whether two employers would become one. If someone else's change to the list of employers reaches the open form, the next press is stopped once.
+- After opening, a rename is one entry, such as "Birch was renamed Rowan". If the old name had several spellings, the entry has the one in its link to its owner, or else the one in the list of employers, but never the new name itself.
 - A candidate whose employer is in a link reads "Birch (Acme group)", or "Acme (Acme group)" at the top owner. A skip names the group as it was at that count.
 - Everyone who can see an election sees how many ballots have been cast, even while voting is open.
 - Whoever is a member while voting is open may vote. A ballot still counts if its member later loses their vote or is disabled.
@@ -70,7 +76,7 @@ Each role can also do what those above it can.
 - The secretary records a sitting member's change of job. If it would put the new employer's group over the cap, it's refused, and they or one of that group's members has to resign. The app never picks who goes. A resignation may name a member from outside the group who is joining the leaver's employer, so that the recount counts them there.
 - After opening, a secretary can record changes of employer, changes of owner and resignations together, with at most one for each candidate and each employer. They're one entry on the record, and one recount follows. Nobody sees whom it would seat before it's saved. A change of owner by itself is recorded in the same way.
 - Such a step is judged only by the council that it leaves, for loops and the number of links too. If a group would be over the cap, nothing is saved, and the page names each such group, its sitting members and how many must resign.
-- A step is refused whole if any change is invalid, if nothing would change, or if a candidate or a link that it changes is no longer as the page showed. A new spelling of an employer or an owner counts as a change. If someone else's change reaches the open form, the next press is stopped once.
+- A step is refused whole if any change is invalid, if nothing would change, or if a candidate or a link that it changes is no longer as the page showed. A change that does nothing, among real ones, is left off the record. A new spelling of an employer or an owner counts as a change. If someone else's change reaches the open form, the next press is stopped once.
 - A resignation is recounted at once, and can't be undone. Two that are recorded singly are recounted in that order.
-- Empty seats are counted again after each resignation, change of employer and change of owner, lowest number first. So a successor may take a lower seat than the one that was just given up.
+- Empty seats are counted again after each resignation, change of employer, change of owner and rename of an employer, lowest number first. So a successor may take a lower seat than the one that was just given up.
 - A candidate who holds no seat may withdraw, during the vote or after it. Ballots that rank them pass to their next choice.
