@@ -202,6 +202,22 @@ test "a draft points out names that look related, until a secretary links them" 
   })
 }
 
+test "after opening, only a secretary is shown the names that look related" with test_tabs {
+  play(() => {
+    scene = acme_draft()
+    scene.open()
+    if each(false, true) { scene.close() }
+    tab = scene.secretary.open_tab("{scene.address()}/candidates")
+    expect look_alikes(tab) == ["Acme and Acme Cloud", "Acme and Acme Inc"]
+    scene.record([:link("Acme Inc", "Acme")])
+    tab.reload()
+    expect look_alikes(tab) == ["Acme and Acme Cloud"]
+
+    ann = member("ann").open_tab("{scene.address()}/candidates")
+    expect ann.is_visible("Owners") and look_alikes(ann).is_empty()
+  })
+}
+
 test "a link that another secretary adds stops the opening, until it has been seen" with test_tabs {
   play(() => {
     scene = linked_draft()

@@ -52,6 +52,7 @@ pub view RecordedOwners(election: Overview, may_record: Bool) {
     view buttons(link) {
       if may_record { <ChangeButton link={link} on.click={@edited = link}/> }
     }
+    if may_record { <LookAlikes council={election.council}/> }
   </OwnersCard>
   if @edited is not none {
     <StepDialog election={election} link={@edited} on.close={@edited = none}/>
