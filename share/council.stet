@@ -39,6 +39,12 @@ pub fn Count.winner(self) -> Int? { runoff.winner(@rounds) }
 
 pub fn Candidate.is_sitting(self) -> Bool { @status is :sitting(_) }
 
+// Every mention of an employer, by a candidate and then by a link.
+pub fn Council.employers(self) -> List<Employer> {
+  @candidates.filter_map(candidate => copy candidate.employer)
+    + @links.flat_map(link => [copy link.employer, copy link.owner])
+}
+
 // The key of this employer's group.
 pub fn Council.group_of(self, employer: Employer) -> Str {
   groups.key_of(@links, employer.match_key)

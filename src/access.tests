@@ -12,6 +12,7 @@ import ./elections { Details }
 import ./main { play }
 import ./owners
 import ./people { id_of, invited }
+import ./renaming
 import ./scene { Scene, drafted, member, new_draft, opened }
 import ./steps
 import ./vacancies
@@ -161,6 +162,7 @@ fn try_to_edit(outsider: TestClient, id: Text, guess: Council) {
   renaming = Edit.of(Nominee.of(listed), Nominee { name: "Zed" })
   _ = outsider.post_call(Server.candidates.update(id, listed.id, renaming))
   _ = outsider.post_call(Server.owners.set(id, Seen.of(guess.links), "Acme", "Delta"))
+  _ = outsider.post_call(Server.renaming.rename(id, Seen.of(guess.employers()), "Birch", "Rowan"))
 }
 
 fn try_to_run(outsider: TestClient, id: Text, guess: Council) {
@@ -208,6 +210,7 @@ const for_secretaries: List<Text> = [
   "/_calls/elections/delete",
   "/_calls/candidates/*",
   "/_calls/owners/*",
+  "/_calls/renaming/*",
   "/_calls/steps/*",
   "/_calls/voting/*",
   "/_calls/vacancies/*",

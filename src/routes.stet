@@ -9,6 +9,7 @@ import ./elections
 import ./owners
 import ./people
 import ./record
+import ./renaming
 import ./reset
 import ./state { database }
 import ./steps
@@ -31,6 +32,7 @@ pub fn add(edit router: backend.Router) {
   owners.add_routes(edit router)
   people.add_routes(edit router)
   record.add_routes(edit router)
+  renaming.add_routes(edit router)
   reset.add_routes(edit router)
   steps.add_routes(edit router)
   vacancies.add_routes(edit router)

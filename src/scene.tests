@@ -10,6 +10,7 @@ import ./elections { Details }
 import ./owners
 import ./people { invited }
 import ./record { Entry }
+import ./renaming
 import ./steps { Request }
 import ./vacancies
 import ./voting
@@ -57,6 +58,10 @@ pub fn Scene.council(self) -> Council { @secretary.send(Server.elections.one(@id
 // Gives an employer an owner, or none, in a draft.
 pub fn Scene.link(self, employer: EmployerName, owner: EmployerName?) {
   @secretary.send(Server.owners.set(@id, Seen.of(@council().links), employer, owner))
+}
+
+pub fn Scene.rename(self, employer: EmployerName, new_name: EmployerName) {
+  @secretary.send(Server.renaming.rename(@id, Seen.of(@council().employers()), employer, new_name))
 }
 
 pub fn Scene.links(self) -> List<Text> {

@@ -5,11 +5,8 @@ import ../../share/council { Council, Employer }
 // Each employer that has a candidate or a link comes once, as it's first spelled, in alphabetical
 // order.
 pub fn listed_in(council: Council) -> List<Employer> {
-  named = council.candidates.filter_map(candidate => copy candidate.employer)
-    + council.links.flat_map(link => [copy link.employer, copy link.owner])
-
   var found = List<Employer>()
-  for employer in named {
+  for employer in council.employers() {
     if not found.any(other => other.match_key == employer.match_key) { found.push(employer) }
   }
 
