@@ -64,6 +64,11 @@ pub fn published(db: State, _: Staff, id: Str) -> Election {
   found
 }
 
+// An election in which a secretary may rename an employer.
+pub fn at_any_stage(db: State, _: Staff, id: Str) -> Election {
+  db.elections.get(id) else fail no_such_election()
+}
+
 fn no_such_election() -> calls.CallError { calls.not_found("There's no such election.") }
 
 // ## Ballots

@@ -3,6 +3,7 @@ import server/saved_state { Tx }
 import server/store
 import ../share/council { Candidate, Council, Count, Employer }
 import ./changes { Change }
+import ./renames { Rename }
 import ./roll
 import ./spelling
 import ./state { State }
@@ -28,6 +29,7 @@ pub type Event =
   | lost_vote
   // These were made as one step, before the recount. A change of owner by itself is one too.
   | changed_together(List<Change>)
+  | renamed(Rename)
 
 // An account, and the name that it had at the time.
 pub data Voter { id: Text, name: Text }
@@ -187,16 +189,19 @@ pub fn keeps_record(before: Election, after: Election) -> Bool {
 }
 
 // Whatever could decide a seat is on the record. `keeps_members` and `seats_only_winners` cover the
-// seats themselves.
+// seats themselves, and `records_only_the_truth` says just what a rename may change.
 pub fn records_each_change(before: Election, after: Election) -> Bool {
   event = after.entry_since(before)?.event
+  is_rename = event is some(:renamed(_))
   (after.stage == before.stage or event == :closed)
     and (after.deadline == before.deadline or event == :moved_deadline(after.deadline))
     and (after.council.links == before.council.links
+      or is_rename
       or changes.cover_links(step_in(event), before.council.links, after.council.links))
     and every number, was in before.council.candidates {
       after.council.candidates.get(number) is some(now)
         and (now.employer == was.employer
+          or is_rename
           or employer_change_in(event) == (number, was.employer?.name, now.employer?.name)
           or step_in(event).has(:changed_employer(number, was.employer, now.employer)))
         and (was.status is not :available
@@ -232,6 +237,7 @@ pub fn records_only_the_truth(before: Election, after: Election, tx: Tx) -> Bool
         and change.starts_from(before.council)
         and change.ends_in(after.council)
     })
+    :renamed(rename) => rename.leads(before.council, after.council)
   }
 }
 

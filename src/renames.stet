@@ -31,3 +31,59 @@ pub fn applied(before: Council, rename: Rename) -> Council {
   links = groups.with_owner(others, rename.to, rename.owners_in(before.links).first())
   Council { ..before, candidates, links }
 }
+
+// The council once its candidates' employers have been renamed, but not its links.
+pub spec fn with_people_renamed(before: Council, rename: Rename) -> Council {
+  Council {
+    ..before,
+    candidates: before.candidates.map(candidate => Candidate {
+      ..candidate,
+      employer: candidate.employer.map(it => rename.of(it)),
+    }),
+  }
+}
+
+// ## What the record has to say
+// `State.rules` holds every change to this, so it shares no code with `applied`.
+
+// The old name was in use, and the rename has reached all that it should and nothing else.
+pub fn Rename.leads(self, before: Council, after: Council) -> Bool {
+  @from != @to
+    and before.employers().has(@from)
+    and @turns_candidates(before.candidates, after.candidates)
+    and @turns_links(before.links, after.links)
+}
+
+fn Rename.turns(self, was: Employer, now: Employer) -> Bool {
+  if was.match_key == @from.match_key or was.match_key == @to.match_key {
+    now == @to
+  } else {
+    now == was
+  }
+}
+
+fn Rename.turns_candidates(self, before: [Candidate], after: [Candidate]) -> Bool {
+  after.size == before.size and every number, candidate in before {
+    match candidate.employer {
+      some(was) => after[number].employer is some(now) and @turns(was, now)
+      none => after[number].employer is none
+    }
+  }
+}
+
+// No link is new, and only one between the two has gone. If they had the same owner, either's
+// spelling of it stands for both.
+fn Rename.turns_links(self, before: [Link], after: [Link]) -> Bool {
+  after.all(now => before.any(was => @turns_link(was, now))) and before.all(was => {
+    (@turns(was.employer, @to) and @turns(was.owner, @to)) or after.any(now => {
+      @turns_link(was, now)
+        or (@turns(was.employer, @to)
+          and now.employer == @to
+          and now.owner.match_key == was.owner.match_key)
+    })
+  })
+}
+
+fn Rename.turns_link(self, was: Link, now: Link) -> Bool {
+  @turns(was.employer, now.employer) and @turns(was.owner, now.owner)
+}

@@ -1,7 +1,7 @@
 // Renaming an employer, in all of one election's candidates and links.
 import calls { Seen }
 import unicode
-import server/backend { Staff }
+import server/backend { Staff, Tx }
 import ../share/council { Council, Employer }
 import ../share/groups
 import ../share/nominee { EmployerName }
@@ -10,21 +10,28 @@ import ./owners
 import ./renames { Rename }
 import ./spelling
 import ./state { State }
+import ./steps
+import ./vacancies
 
 // `seen` is the employers that the page listed. It only has to be right about whether two of them
 // will become one.
 export mutation rename(
   staff: Staff,
   edit db: State,
+  edit tx: Tx,
   id: Text,
   seen: Seen<List<Employer>>,
   employer: EmployerName,
   new_name: EmployerName,
 ) {
-  var election = access.draft(db, staff, id)
+  var election = access.at_any_stage(db, staff, id)
   change = rename_for(employer, new_name, election.council)
   check_warned(change, election.council.employers(), seen.value)
   election.council = judged(election.council, change)
+  if election.stage is not :draft {
+    vacancies.recount_after(:renamed(change), edit election, db, staff, tx, id)
+  }
+
   db.elections.put(id, election)
 }
 
@@ -71,5 +78,11 @@ fn judged(before: Council, change: Rename) -> Council {
 
   council = renames.applied(before, change)
   owners.check_links(council.links)
+  if not council.is_within_cap() {
+    fail calls.invalid(
+      "{steps.excess(council)} First use Record changes to save that together with a link between the two employers."
+    )
+  }
+
   council
 }

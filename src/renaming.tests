@@ -1,7 +1,8 @@
-import server/scenarios
+import server/scenarios { kill, start }
 import ./main { play }
 import ./people { invited }
 import ./scene { Scene, drafted, member, new_draft }
+import ./steps { counted_in_order }
 
 with scenarios
 
@@ -15,6 +16,22 @@ fn birch_draft() -> Scene {
   scene.link("Birch", "Holdco")
   scene.link("Twig", "Birch")
   scene
+}
+
+// Ada, Ben and Cleo have the three seats, with a cap of one.
+fn birch_counted() -> Scene {
+  scene = birch_draft()
+  scene.open()
+  scene.vote(scene.secretary, listed.map(it => it.0))
+  scene.close()
+  scene
+}
+
+// The renames that are on the record.
+fn recorded(scene: Scene) -> List<Text> {
+  scene.entries().filter_map(entry => {
+    if entry.event is :renamed(it) { "{it.from.name} > {it.to.name}" } else { none }
+  })
 }
 
 // In the alphabetical order of their candidates.
@@ -60,6 +77,7 @@ test "when two become one, a link between them goes and their other links stay" 
     ]
     (from, to, links) = merges[each(0..6)]
     scene = birch_draft()
+    if each(false, true) { scene.open() }
     scene.rename(from, to)
     expect scene.links() == links
   })
@@ -99,8 +117,8 @@ test "a page that's behind is refused if it was wrong about two becoming one, an
 
 test "a rename needs a secretary, an employer that's there, and a new name that's a change" {
   play(() => {
-    scene = birch_draft()
-    council = scene.council()
+    scene = if each(false, true) { birch_counted() } else { birch_draft() }
+    (council, entries) = (scene.council(), scene.entries())
     mistakes: List<(Str, Str, Str)> = [
       ("Elm", "", "Enter the new name."),
       ("Elm", " \u{200b}", "Enter the new name."),
@@ -116,10 +134,72 @@ test "a rename needs a secretary, an employer that's there, and a new name that'
 
     forged = Server.renaming.rename(scene.id, Seen.of(council.employers()), "Elm", "Oak")
     expect member("ann").send(forged) fails e and e.kind is :forbidden
-    expect scene.council() == council
+    expect scene.council() == council and scene.entries() == entries
 
     scene.rename("Elm", "ELM")
     scene.rename("Birch", "Birch")
     expect employers(scene) == ["Acme", "Birch", "Cedar", "Birch", "ELM", ""]
+  })
+}
+
+test "after the count, a rename is one entry, and reaches those who have stepped down" {
+  play(() => {
+    scene = birch_counted()
+    scene.withdraw("Dev")
+    (entries, counts) = (scene.entries(), scene.counts())
+    scene.rename(each("Birch", "BIRCH"), "Rowan")
+    expect employers(scene) == ["Acme", "Rowan", "Cedar", "Rowan", "Elm", ""]
+    expect scene.links() == ["Rowan > Holdco", "Twig > Rowan"]
+    expect scene.holders() == ["Ada", "Ben", "Cleo"] and scene.counts() == counts
+    expect scene.entries()[..entries.size] == entries and scene.entries().size == entries.size + 1
+    expect recorded(scene) == ["Birch > Rowan"]
+  })
+}
+
+test "a rename that only mends one spelling names that spelling" {
+  play(() => {
+    scene = birch_counted()
+    scene.rename("Birch", "Birch")
+    expect recorded(scene) == ["BIRCH > Birch"]
+  })
+}
+
+test "a later count has a group's new name, and an earlier one keeps its old name" {
+  play(() => {
+    scene = birch_counted()
+    scene.rename("Holdco", "Summit")
+    scene.resign("Ada")
+    expect scene.holders() == ["Eva", "Ben", "Cleo"]
+    kill()
+    start([])
+    expect scene.counts().map(count => count.skipped.get(scene.number("Dev")))
+      == [none, none, :group_at_cap("Holdco"), :group_at_cap("Summit")]
+  })
+}
+
+test "a rename that would break the cap is refused, until a link and a resignation are recorded" {
+  play(() => {
+    scene = birch_counted()
+    (council, entries) = (scene.council(), scene.entries())
+    expect scene.rename("Acme", "Cedar") fails e
+      and e.message.starts_with("That would put Cedar over the cap, with Ada and Cleo. One of")
+    expect scene.rename(each("Twig", "Birch", "Holdco"), "Acme") fails e
+      and e.message.contains("group over the cap, with Ada and Ben.")
+    expect scene.council() == council and scene.entries() == entries
+
+    scene.record([:link("Acme", "Cedar"), scene.resigning("Ada")])
+    scene.rename("Acme", "Cedar")
+    expect scene.holders() == ["Eva", "Ben", "Cleo"]
+    expect scene.links() == ["Birch > Holdco", "Twig > Birch"]
+  })
+}
+
+test "an empty seat is counted again under the new name" {
+  play(() => {
+    scene = counted_in_order([("Ada", "Acme"), ("Ben", "Acme")], seats: 2)
+    scene.rename("Acme", "Apex")
+    expect scene.holders() == ["Ada", "empty"]
+    expect scene.counts().map(count => count.skipped.get(scene.number("Ben")))
+      == [none, :at_cap("Acme"), :at_cap("Apex")]
   })
 }

@@ -5,6 +5,7 @@ import ../share/council { Council }
 import ../share/runoff { Ranking }
 import ./changes
 import ./election { Election, Event }
+import ./renames
 import ./state { Ballot, State }
 
 // The rows of an election's ballots, in the order of their keys.
@@ -37,7 +38,8 @@ pub spec fn are_of_saved_ballots(before: State, after: State) -> Bool {
 }
 
 // The council between an event and its recount. The record has only an employer's name, so a new
-// employer is taken from the council that's saved. So are a step's links, which other rules cover.
+// employer is taken from the council that's saved. So are the links after a step or a rename,
+// which other rules cover.
 spec fn after_event(council: Council, event: Event, saved: Council) -> Council {
   match event {
     :opened(_) | :moved_deadline(_) | :closed | :gained_vote | :lost_vote => council
@@ -50,6 +52,7 @@ spec fn after_event(council: Council, event: Event, saved: Council) -> Council {
       ..changes.with_people_changed(council, step),
       links: saved.links,
     }
+    :renamed(rename) => Council { ..renames.with_people_renamed(council, rename), links: saved.links }
   }
 }
 

@@ -4,6 +4,7 @@ import ../share/council { Count, Employer, Status, council_of }
 import ../share/groups { OwnerChange, employer, links_of }
 import ../share/runoff { Round }
 import ./changes { Change }
+import ./renames { Rename }
 import ./election { Entry, Event, Stage, Voter }
 
 const now = Moment.epoch() + 100h
@@ -400,6 +401,58 @@ test "each change in a step is on the record, and true" {
   rule = "a new entry in the record is true"
   for lie in lies { expect broken_by_step(truth + [lie]) == rule }
   expect broken_by(with_one_member(), it => record(edit it, :changed_together([]))) == rule
+}
+
+// Acme, which has candidates 0 and 1, is renamed Yew. The edit then spoils that.
+fn broken_by_rename(spoil: fn(edit Election)) -> Text {
+  var before = with_one_member()
+  _ = before.elections.update("e", it => it.council.links =
+    links_of([("Acme", "Oak"), ("Elm", "ACME"), ("Fir", "Oak")]))
+  broken_by(before, it => {
+    for number in [0, 1] { it.council.candidates[number].employer = employer("Yew") }
+    it.council.links = links_of([("Yew", "Oak"), ("Elm", "Yew"), ("Fir", "Oak")])
+    record(edit it, renamed("Acme", "Yew"))
+    spoil(edit it)
+  })
+}
+
+fn renamed(from: Str, to: Str) -> Event {
+  :renamed(Rename { from: employer(from), to: employer(to) })
+}
+
+test "a rename is on the record, reaches all of its employer, and changes nothing else" {
+  expect broken_by_rename(_ => {}) == ""
+  expect broken_by_rename(it => it.record.truncate(1))
+    == "whatever could decide a seat is on the record"
+  expect broken_by_rename(it => it.council.candidates[0].status = each(:available, :resigned))
+    == "a recount never unseats a member, or brings one back"
+
+  rule = "a new entry in the record is true"
+  for (number, name) in [(1, "Acme"), (1, "YEW"), (2, "Yew")] {
+    expect broken_by_rename(it => it.council.candidates[number].employer = employer(name)) == rule
+  }
+
+  expect broken_by_rename(it => it.council.candidates[3].employer = none) == rule
+  wrong_links: List<List<(Str, Str)>> = [
+    [("Acme", "Oak"), ("Elm", "Yew"), ("Fir", "Oak")],
+    [("Yew", "Oak"), ("Elm", "ACME"), ("Fir", "Oak")],
+    [("Elm", "Yew"), ("Fir", "Oak")],
+    [("Yew", "Oak"), ("Fir", "Oak")],
+    [("Yew", "Oak"), ("Elm", "Yew")],
+    [("Yew", "Oak"), ("Elm", "Yew"), ("Fir", "OAK")],
+    [("Yew", "Oak"), ("Elm", "Yew"), ("Fir", "Oak"), ("Birch", "Oak")],
+  ]
+  for pairs in wrong_links {
+    expect broken_by_rename(it => it.council.links = links_of(pairs)) == rule
+  }
+
+  for lie in [renamed("acme", "Yew"), renamed("Birch", "Yew"), renamed("Acme", "Oak")] {
+    expect broken_by_rename(it => it.record[1].event = lie) == rule
+  }
+
+  for lie in [renamed("Birch", "Birch"), renamed("Pine", "Yew"), renamed("Birch", "Yew")] {
+    expect broken_by(with_one_member(), it => record(edit it, lie)) == rule
+  }
 }
 
 // Records a count in which one candidate has one vote.

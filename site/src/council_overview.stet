@@ -27,7 +27,7 @@ pub view CouncilOverview(election: Overview, entries: List<Entry>, may_manage: B
   </SeatList>
   if @council.has_empty_seat() {
     <p class="alert warning">
-      "A seat stays empty when no ballot ranks anyone who could take it. It's counted again after each resignation, change of employer or change of owner."
+      "A seat stays empty when no ballot ranks anyone who could take it. It's counted again after each resignation, change of employer, change of owner or rename of an employer."
     </p>
   }
   <div class="with-aside">

@@ -74,6 +74,7 @@ fn describe(council: Council, event: Event) -> Text {
     }
     :changed_together(step) if step.size == 1 => describe_change(council, step[0])
     :changed_together(step) => "{step.size} changes were recorded together"
+    :renamed(rename) => "{rename.from.name} was renamed {rename.to.name}"
   }
 }
 

@@ -77,6 +77,7 @@ fn occasion(council: Council, event: Event) -> Text {
       :changed_employer(number, _, _) => occasion(council, :changed_employer(number, none, none))
       :changed_owner(change) => "After {change.employer.name} changed owner"
     }
+    :renamed(rename) => "After {rename.from.name} was renamed {rename.to.name}"
     else => "First count"
   }
 }
