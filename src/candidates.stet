@@ -4,8 +4,8 @@ import unicode
 import server/backend { Staff, Tx }
 import ../share/council { Candidate }
 import ../share/nominee { Nominee }
+import ../share/spelling
 import ./access
-import ./spelling
 import ./state { State }
 
 const max_candidates = 60

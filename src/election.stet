@@ -2,10 +2,10 @@
 import server/saved_state { Tx }
 import server/store
 import ../share/council { Candidate, Council, Count, Employer }
+import ../share/spelling
 import ./changes { Change }
 import ./renames { Rename }
 import ./roll
-import ./spelling
 import ./state { State }
 
 // A form shows the message that follows each `where`.

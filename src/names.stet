@@ -1,6 +1,6 @@
 // The names that accounts go by. People tell who did what by these, so each has to be one person's.
 import error
-import ./spelling
+import ../share/spelling
 import ./state { State, UserName }
 
 // Names a new account, or renames one.

@@ -5,8 +5,8 @@ import server/backend { Staff }
 import ../share/council { Employer }
 import ../share/groups { Link, OwnerChange }
 import ../share/nominee { EmployerName }
+import ../share/spelling
 import ./access
-import ./spelling
 import ./state { State }
 
 const max_links = 100

@@ -5,10 +5,10 @@ import server/backend { Staff, Tx }
 import ../share/council { Council, Employer }
 import ../share/groups
 import ../share/nominee { EmployerName }
+import ../share/spelling
 import ./access
 import ./owners
 import ./renames { Rename }
-import ./spelling
 import ./state { State }
 import ./steps
 import ./vacancies

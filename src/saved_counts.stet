@@ -52,7 +52,10 @@ spec fn after_event(council: Council, event: Event, saved: Council) -> Council {
       ..changes.with_people_changed(council, step),
       links: saved.links,
     }
-    :renamed(rename) => Council { ..renames.with_people_renamed(council, rename), links: saved.links }
+    :renamed(rename) => Council {
+      ..renames.with_people_renamed(council, rename),
+      links: saved.links,
+    }
   }
 }
 

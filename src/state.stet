@@ -6,12 +6,12 @@ import server/saved_state { Tx }
 import server/store
 import ../share/groups
 import ../share/runoff { Ranking }
+import ../share/spelling
 import ./ballots { are_well_formed }
 import ./election { Election }
 import ./owners
 import ./roles { Role }
 import ./saved_counts
-import ./spelling
 
 // A form shows the message that follows each `where`.
 pub type UserName = Text

@@ -4,10 +4,10 @@ import server/backend { Staff, Tx }
 import ../share/council { Candidate, Council }
 import ../share/groups
 import ../share/nominee { EmployerName }
+import ../share/spelling
 import ./access
 import ./changes { Change, Subject }
 import ./owners
-import ./spelling
 import ./state { State }
 import ./vacancies { Successor }
 

@@ -3,11 +3,11 @@ import calls { Edit, Seen }
 import server/backend { Staff, Tx }
 import ../share/council { Candidate, Council }
 import ../share/nominee { EmployerName }
+import ../share/spelling
 import ./access
 import ./candidates
 import ./election { Election, Event }
 import ./saved_counts
-import ./spelling
 import ./state { State }
 import ./steps
 

@@ -1,7 +1,7 @@
 // Deciding when two names are the same. The cap depends on this, since an employer that counted as
 // two could hold twice the seats.
 import unicode
-import ../share/council { Employer }
+import ./council { Employer }
 
 // Names have the same key if they have the same letters and numbers, whatever their capitals,
 // spacing and punctuation, and whichever keyboard they came from.
