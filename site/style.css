@@ -75,6 +75,8 @@ main > .seats { margin-bottom: 1.25rem }
 .seat-footer { display: grid; justify-items: center; gap: 0.6rem; margin-top: auto; padding-top: 0.4rem; font-size: 0.875rem }
 .seat-footer dialog { text-align: start }
 .employers > li { align-items: center }
+.employers button { vertical-align: middle }
+.rename-dialog { overflow-wrap: anywhere }
 .links > li { flex-wrap: nowrap; align-items: center; overflow-wrap: anywhere }
 .links b, .look-alikes b { font-weight: 600 }
 .look-alikes { display: grid; gap: 0.25rem; overflow-wrap: anywhere }

@@ -1,4 +1,7 @@
-import server/scenarios { kill, start }
+import test_tabs { BrowserTab, css }
+import server/scenarios { becomes_true, kill, start, wait }
+import ./account { joined }
+import ./ballots
 import ./main { play }
 import ./people { invited }
 import ./scene { Scene, drafted, member, new_draft }
@@ -201,5 +204,200 @@ test "an empty seat is counted again under the new name" {
     expect scene.holders() == ["Ada", "empty"]
     expect scene.counts().map(count => count.skipped.get(scene.number("Ben")))
       == [none, :at_cap("Acme"), :at_cap("Apex")]
+  })
+}
+
+// ## Through the page
+
+fn candidates_tab(scene: Scene) -> BrowserTab {
+  scene.secretary.open_tab("{scene.address()}/candidates")
+}
+
+fn rename_in(tab: BrowserTab, employer: Str, new_name: Str) {
+  tab.click("Rename {employer}")
+  tab.type("New name", new_name)
+  tab.click("Rename")
+}
+
+fn warnings(tab: BrowserTab) -> List<Text> { tab.texts(css("dialog .warning")) }
+
+test "a secretary renames an employer from the list, and an observer reads that" with test_tabs {
+  play(() => {
+    scene = birch_counted()
+    scene.withdraw("Dev")
+    tab = candidates_tab(scene)
+
+    // The list has the spelling of whoever came first in the lot.
+    rename_in(
+      tab,
+      if scene.number("Ben") < scene.number("Dev") { "Birch" } else { "BIRCH" },
+      "Rowan",
+    )
+    expect tab.is_visible("That's on the record.") and not tab.is_visible("New name")
+
+    olga = joined("olga").open_tab("{scene.address()}/candidates")
+    expect olga.texts(css(".candidates .who")).sorted() == [
+      "Ada Acme",
+      "Ben Rowan (Holdco group)",
+      "Cleo Cedar",
+      "Dev Rowan (Holdco group)",
+      "Eva Elm",
+      "Finn Independent",
+    ]
+    expect olga.texts(css(".links li")) == ["Rowan belongs to Holdco", "Twig belongs to Rowan"]
+    expect olga.count(css(".employers button")) == 0
+    olga.click("Record")
+    expect olga.texts(css(".timeline > li:first-child :is(strong, small, a)"))
+      == ["Birch was renamed Rowan", "Mar 1, 2027, 9:00 AM · recorded by sam"]
+  })
+}
+
+test "the skips name a group as it was at each count" with test_tabs {
+  play(() => {
+    scene = birch_counted()
+    tab = candidates_tab(scene)
+    rename_in(tab, "Holdco", "Summit")
+    expect tab.texts(css(".candidates .who")).has("Ben Birch (Summit group)")
+    scene.resign("Ada")
+    kill()
+    start([])
+    for (count, group) in [(3, "Holdco"), (4, "Summit")] {
+      tab.visit("{scene.address()}/rounds?count={count}")
+      expect tab.texts(css(".skipped .warning")) == ["Dev: the {group} group is at the cap"]
+    }
+  })
+}
+
+test "the form says first that two employers will become one" with test_tabs {
+  play(() => {
+    scene = birch_counted()
+    tab = candidates_tab(scene)
+    tab.click("Rename Elm")
+    expect tab.value("New name") == "Elm"
+    for alone in ["ELM", "Cedar Inc", ""] {
+      tab.type("New name", alone)
+      expect warnings(tab).is_empty()
+    }
+
+    // The last begins with a Cyrillic letter.
+    for (typed, other) in [("hold-co", "Holdco"), ("\u{421}edar", "Cedar"), ("CEDAR", "Cedar")] {
+      tab.type("New name", typed)
+      expect warnings(tab) == ["Elm and {other} will become one employer, with one cap."]
+    }
+
+    tab.click("Rename")
+    expect tab.texts(css(".candidates .who")).filter(it => it.ends_with("CEDAR")).sorted()
+      == ["Cleo CEDAR", "Eva CEDAR"]
+    expect tab.texts(css(".employers li")).size == 4
+      and tab.texts(css(".employers li"))[1] == "CEDAR 2 candidates Only 1 can sit"
+    scene.resign("Ada")
+    expect scene.holders() == ["Finn", "Ben", "Cleo"]
+  })
+}
+
+test "an employer that's only in a link is renamed into its owner" with test_tabs {
+  play(() => {
+    tab = candidates_tab(birch_counted())
+    rename_in(tab, "Twig", "Birch")
+    expect tab.texts(css(".links li")) == ["Birch belongs to Holdco"]
+    expect tab.texts(css(".candidates .who")).filter(it => it.contains("group")).sorted()
+      == ["Ben Birch (Holdco group)", "Dev Birch (Holdco group)"]
+  })
+}
+
+test "the form says why a name is refused, or that the old one has gone" with test_tabs {
+  play(() => {
+    scene = birch_counted()
+    tab = candidates_tab(scene)
+    tab.click("Rename Elm")
+    mistakes: List<(Text, Text)> = [
+      ("", "Enter the new name."),
+      ("Freelance", `"Freelance" means no employer.`),
+      ("Elm", "That changes nothing."),
+      ("x".repeat(101), "Keep the employer to 100 characters."),
+    ]
+    for (new_name, message) in mistakes {
+      tab.type("New name", new_name)
+      tab.click("Rename")
+      expect tab.has_text(css("dialog"), message)
+    }
+
+    tab.type("New name", "ELM")
+    tab.click("Rename")
+    tab.click("Rename ELM")
+    tab.type("New name", "Fir")
+    Scene { ..scene, secretary: invited("tess", :secretary).0 }.rename("ELM", "Oak")
+
+    // If the change has reached the form, the first press is stopped without being sent.
+    if each(false, true) {
+      wait(20s)
+      tab.click("Rename")
+      expect tab.count(css("dialog .form-error")) == 1
+    }
+
+    tab.click("Rename")
+    expect tab.has_text(css("dialog"), "ELM is no longer in this election")
+    expect scene.candidate("Eva").employer?.name == "Oak"
+    expect recorded(scene) == ["Elm > ELM", "ELM > Oak"]
+  })
+}
+
+test "a name that someone else takes meanwhile stops the press, until that's seen" with test_tabs {
+  play(() => {
+    scene = birch_counted()
+    tab = candidates_tab(scene)
+    tab.click("Rename Elm")
+    tab.type("New name", "Oak")
+    Scene { ..scene, secretary: invited("tess", :secretary).0 }.rename("Cedar", "Oak")
+    wait(each(0s, 20s))
+    tab.click("Rename")
+    expect recorded(scene) == ["Cedar > Oak"]
+    expect warnings(tab) == ["Elm and Oak will become one employer, with one cap."]
+    tab.click("Rename")
+    expect recorded(scene) == ["Cedar > Oak", "Elm > Oak"]
+  })
+}
+
+test "a draft's list of employers mends a typo" with test_tabs {
+  play(() => {
+    scene = drafted(listed: [("Ada", "Acme"), ("Ben", "Amce"), ("Cleo", "Birch")])
+    tab = scene.secretary.open_tab(scene.address())
+    rename_in(tab, "Amce", "Acme")
+    expect tab.texts(css(".employers li"))
+      == ["Acme 2 candidates Only 1 can sit", "Birch 1 candidate"]
+    expect not tab.screen().contains("on the record")
+  })
+}
+
+test "a rename during the vote is recorded once, whatever the network does" with test_tabs {
+  play(() => {
+    (scene, ann) = (drafted(listed: [("Ada", "Acme"), ("Ben", "Birch")]), member("ann"))
+    scene.open()
+    scene.vote(ann, ["Ada", "Ben"])
+    tab = candidates_tab(scene)
+    tab.set_network(each(:lost_reply(1), :lost_request(1), :repeat(5s)), only: "renaming")
+    rename_in(tab, "Birch", "Acme group")
+    expect becomes_true(45s, () => tab.is_visible("That's on the record."))
+    wait(45s)
+    expect recorded(scene) == ["Birch > Acme group"] and not tab.is_visible("New name")
+    expect scene.counts().is_empty()
+    expect ann.send(Server.ballots.mine(scene.id)) == scene.ranking(["Ada", "Ben"])
+    expect tab.texts(css(".look-alikes li")) == ["Acme and Acme group"]
+
+    anns = ann.open_tab("{scene.address()}/candidates")
+    expect anns.texts(css(".employers li")) == ["Acme 1 candidate", "Acme group 1 candidate"]
+    expect anns.count(css(".look-alikes, .employers button")) == 0
+  })
+}
+
+test "the recount of an empty seat is listed under its rename" with test_tabs {
+  play(() => {
+    tab = candidates_tab(counted_in_order([("Ada", "Acme"), ("Ben", "Acme")], seats: 2))
+    tab.click("Rename Acme")
+    expect tab.has_text(css("dialog"), "A seat is empty")
+    tab.type("New name", "Apex")
+    tab.click("Rename")
+    tab.click("Rounds")
+    expect tab.texts(css(".count-list h3")) == ["First count", "After Acme was renamed Apex"]
   })
 }

@@ -44,7 +44,7 @@ view CandidatesScreen(id: Text) at "/elections/{id}/candidates" in Shell {
       </ol>
     </section>
     <div class="stack">
-      <CandidatesByEmployer council={@election.council}/>
+      <CandidatesByEmployer election={@election} may_rename={@me.may_manage}/>
       <RecordedOwners election={@election} may_record={@may_record}/>
     </div>
   </div>

@@ -57,7 +57,7 @@ pub view DraftElection(election: Overview) {
       <NewCandidateForm election={election}/>
       <DraftOwners election={election}/>
       if not (election.council.candidates.is_empty() and election.council.links.is_empty()) {
-        <CandidatesByEmployer council={election.council}/>
+        <CandidatesByEmployer election={election} may_rename/>
       }
     </div>
   </div>

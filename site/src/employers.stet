@@ -1,6 +1,9 @@
 // How each group of employers stands against the cap.
+import icons { Icon }
 import locale
 import ../../share/council { Council, Employer }
+import ../../src/elections { Overview }
+import ./rename_dialog { RenameDialog }
 
 // Each employer that has a candidate or a link comes once, as it's first spelled, in alphabetical
 // order.
@@ -46,29 +49,44 @@ pub fn look_alikes(council: Council) -> List<(Text, Text)> {
   pairs
 }
 
-view GroupLine(group: Group, figure: Str) {
+// `buttons` draws whatever follows an employer's name.
+view GroupLine(group: Group, figure: Str, buttons: view(Employer)) {
   <div>
     {group.label}
     if group.employers.size > 1 {
-      <small>{group.employers.map(employer => copy employer.name).join(" · ")}</small>
+      <small>
+        for i, employer in group.employers key employer.match_key {
+          if i > 0 { " · " }
+          {employer.name}
+          buttons(employer)
+        }
+      </small>
+    } else {
+      buttons(group.employers[0])
     }
     <small>{figure}</small>
   </div>
 }
 
 // Shows the secretary and the voters which candidates share a cap.
-pub view CandidatesByEmployer(council: Council) {
-  live independents = council.candidates.count(candidate => candidate.employer is none)
+pub view CandidatesByEmployer(election: Overview, may_rename: Bool) {
+  live council = election.council
+  live independents = @council.candidates.count(candidate => candidate.employer is none)
+  var renamed: Employer? = none
 
   <section class="card stack" aria-label="Employers">
     <h2>"Employers"</h2>
     <ul class="list employers">
-      for group in groups_in(council) {
-        running = council.candidates.count(it => council.works_in(group.id, it))
+      for group in groups_in(@council) {
+        running = @council.candidates.count(it => @council.works_in(group.id, it))
         <li>
-          <GroupLine group={group} figure={running.with_noun("candidate", "candidates")}/>
-          if running > council.cap {
-            <span class="badge warning">"Only {council.cap} can sit"</span>
+          <GroupLine group={group} figure={running.with_noun("candidate", "candidates")}>
+            view buttons(employer) {
+              if may_rename { <RenameButton employer={employer} on.click={@renamed = employer}/> }
+            }
+          </GroupLine>
+          if running > @council.cap {
+            <span class="badge warning">"Only {@council.cap} can sit"</span>
           }
         </li>
       }
@@ -82,6 +100,15 @@ pub view CandidatesByEmployer(council: Council) {
       }
     </ul>
   </section>
+  if @renamed is some(employer) {
+    <RenameDialog election={election} employer={employer} on.close={@renamed = none}/>
+  }
+}
+
+view RenameButton(employer: Employer, ...button) {
+  <button class="ghost icon small" aria-label="Rename {employer.name}" title="Rename" ...>
+    <Icon name={icons.pencil}/>
+  </button>
 }
 
 // Shows how close each group is to the cap, with a dot for each seat that it may hold.
