@@ -29,6 +29,7 @@ type Step =
   | make_room(Seat)  // Its holder resigns, and the other seat's holder joins their employer.
   | together(Parts)
   | take_over(Firm, Firm)
+  | rename(Firm, Firm)
   | crash
 
 type Steps = List<Step> where it.size <= 8
@@ -99,11 +100,33 @@ fn Paper.after_parts(self, parts: [Part]) -> Paper? {
     }
   }
 
-  has_loop = firms.any(firm => after.top_owner(firm) is none)
-  is_over_cap = after.seats.any(
-    it => it is some(member) and after.has_seated_colleague(member, after.employers[member])
-  )
-  if after == self or Set.of(named).size < named.size or has_loop or is_over_cap { return none }
+  if after == self or Set.of(named).size < named.size or after.breaks_a_rule() { return none }
+  after
+}
+
+fn Paper.breaks_a_rule(self) -> Bool {
+  has_loop = firms.any(firm => @top_owner(firm) is none)
+  is_over_cap =
+    @seats.any(it => it is some(member) and @has_seated_colleague(member, @employers[member]))
+  has_loop or is_over_cap
+}
+
+// Returns the election as a rename would leave it, or none if that's refused.
+fn Paper.after_rename(self, from: Str, to: Str) -> Paper? {
+  named = @employers.map(it => it.lower_ascii()) + @owners.keys() + @owners.values()
+  if from == "" or to == "" or not named.has(from) { return none }
+
+  var after = Paper { ..self, owners: Map() }
+  for edit employer in after.employers {
+    if [from, to].has(employer.lower_ascii()) { employer = to }
+  }
+
+  for firm, owner in @owners {
+    (below, above) = (firm.replace(from, to), owner.replace(from, to))
+    if below != above and after.owners.get_or_insert(below, above) != above { return none }
+  }
+
+  if after == self or after.breaks_a_rule() { return none }
   after
 }
 
@@ -156,6 +179,7 @@ fn Paper.take_step(edit self, step: Step) -> Bool {
     }
     :together(parts) => self = @after_parts(parts) else return false
     :take_over(firm, owner) => self = @after_parts([:link(firm, owner)]) else return false
+    :rename(from, to) => self = @after_rename(firms[from], firms[to]) else return false
     :crash => {}
   }
 
@@ -189,6 +213,7 @@ fn send(step: Step, scene: Scene, voters: [TestClient], names: [Text], paper: Pa
       // The server gets them in the other order from the paper.
       :together(parts) => scene.record(parts.reversed().map(part => paper.request_for(part)))
       :take_over(firm, owner) => scene.record([paper.request_for(:link(firm, owner))])
+      :rename(from, to) => scene.rename(firms[from], firms[to])
       :crash => {
         kill()
         start([])

@@ -1,5 +1,7 @@
+import tasks
 import test_tabs { BrowserTab, css }
 import server/scenarios { becomes_true, kill, start, wait }
+import ../share/groups { employer, links_of }
 import ./account { joined }
 import ./ballots
 import ./main { play }
@@ -204,6 +206,76 @@ test "an empty seat is counted again under the new name" {
     expect scene.holders() == ["Ada", "empty"]
     expect scene.counts().map(count => count.skipped.get(scene.number("Ben")))
       == [none, :at_cap("Acme"), :at_cap("Apex")]
+  })
+}
+
+// Each of five firms belongs to a later one, or to none, so there's no loop to begin with. The
+// links that are wanted are the old ones with the name replaced, less any repeat or link to itself.
+test "in every small tree of owners, a rename keeps the links, or is refused for good reason" {
+  for code in 0..5.pow(4) {
+    owned = [0, 1, 2, 3].map(it => (it, code / 5.pow(it) % 5)).filter(it => it.1 > it.0)
+    before = Council { seats: 1, cap: 1, links: links_between(owned) }
+    for from in 0..5 {
+      for to in 0..5 {
+        moved = owned.map(((below, above)) => {
+          (if below == from { to } else { below }, if above == from { to } else { above })
+        })
+
+        wanted = links_between(Set.of(moved.filter(it => it.0 != it.1)).into_list())
+        change = Rename { from: employer("{from}"), to: employer("{to}") }
+        if groups.are_sound(wanted) {
+          expect judged(before, change).links == wanted
+        } else {
+          expect judged(before, change) fails _
+        }
+      }
+    }
+  }
+}
+
+fn links_between(pairs: [(Int, Int)]) -> List<groups.Link> {
+  names: [Str] = ["0", "1", "2", "3", "4"]
+  links_of(pairs.map(((below, above)) => (names[below], names[above])))
+}
+
+test "of two renames at once that clash, just one is saved" {
+  play(() => {
+    scene = birch_counted()
+    (secretaries, seen) =
+      ([copy scene.secretary, invited("tess", :secretary).0], Seen.of(scene.council().employers()))
+    rivals: List<(Str, Str)> = each(
+      [("Birch", "Rowan"), ("Birch", "Oak")],
+      [("Elm", "Oak"), ("Cedar", "Oak")],
+      [("Elm", "Cedar"), ("Cedar", "Elm")],
+    )
+    simulate(only: [], () => {
+      replies = tasks.map_index(2, i => {
+        secretaries[i].post_call(Server.renaming.rename(scene.id, seen, rivals[i].0, rivals[i].1))
+      })
+
+      expect replies.all(reply => reply.status() < 500)
+      expect replies.count(reply => reply.status() == 200) == 1
+      (from, to) = rivals[if replies[0].status() == 200 { 0 } else { 1 }]
+      expect recorded(scene) == ["{from} > {to}"] and scene.holders() == ["Ada", "Ben", "Cleo"]
+    })
+  })
+}
+
+test "a rename is saved whole or not at all, even if the server crashes or its disk fails" {
+  play(() => {
+    scene = birch_counted()
+    (council, entries) = (scene.council(), scene.entries())
+    call = Server.renaming.rename(scene.id, Seen.of(council.employers()), "Birch", "Rowan")
+    reply = simulate(() => scene.secretary.post_call(call))
+    kill()
+    start([])
+    if scene.entries() == entries {
+      expect scene.council() == council and reply.end is not :status(200)
+    } else {
+      expect employers(scene) == ["Acme", "Rowan", "Cedar", "Rowan", "Elm", ""]
+      expect scene.links() == ["Rowan > Holdco", "Twig > Rowan"]
+      expect recorded(scene) == ["Birch > Rowan"]
+    }
   })
 }
 

@@ -2,7 +2,7 @@
 """Runs the slowest links through the built server: one chain of 100, whose names are long and alike.
 
 All 60 candidates work at the foot of it. The largest step then reverses the chain, and has a change
-for each candidate.
+for each candidate. Then both ends of the chain are renamed, and its foot becomes one with its owner.
 """
 import random
 from client import PASSWORD, signed_in, start
@@ -44,11 +44,27 @@ def check_largest_step(admin, id):
     assert len(entry["event"]["changed_together"]) == 161 and len(entry["counts"]) == 25
 
 
+def check_renames(admin, id):
+    for old, new, links in [(100, 101, 100), (101, 99, 99), (0, 102, 99)]:
+        before = council(admin, id)
+        seen = [link[side] for link in before["links"] for side in ("employer", "owner")]
+        admin.call("renaming/rename", id=id, seen=seen, employer=firm(old), new_name=firm(new))
+        after = council(admin, id)
+        assert len(after["links"]) == links
+        assert all(firm(old) not in (it["employer"]["name"], it["owner"]["name"]) for it in after["links"])
+        for was, now in zip(before["candidates"], after["candidates"]):
+            name = was["employer"]["name"]
+            assert now["employer"]["name"] == (firm(new) if name == firm(old) else name)
+            assert now["status"] == was["status"]
+
+
 random.seed(1)
 server = start(ADMIN_EMAIL="admin@example.com", ADMIN_PASSWORD=PASSWORD, SMTP="log")
 try:
     admin = signed_in("admin@example.com")
-    check_largest_step(admin, hold_election(admin))
+    id = hold_election(admin)
+    check_largest_step(admin, id)
+    check_renames(admin, id)
 finally:
     server.kill()
     server.wait()

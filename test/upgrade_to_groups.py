@@ -24,6 +24,12 @@ try:
     seats = {it["name"]: it["status"] for it in candidates}
     assert seats == {"Ada": {"sitting": 1}, "Ben": {"sitting": 2}}
     assert admin.call("record/entries", id=id)[:-1] == shown["entries"]
+
+    # Today that name means no employer, but Ada's can still be renamed.
+    admin.call("renaming/rename", id=id, seen=[], employer="Self-employed", new_name="Ada Ltd")
+    candidates = admin.call("elections/one", id=id)["council"]["candidates"]
+    assert [it["employer"]["name"] for it in candidates if it.get("employer")] == ["Ada Ltd"]
+    assert admin.call("record/entries", id=id)[:-2] == shown["entries"]
 finally:
     server.kill()
     server.wait()
