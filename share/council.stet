@@ -41,6 +41,13 @@ pub fn Candidate.is_sitting(self) -> Bool { @status is :sitting(_) }
 
 // Every mention of an employer, by a candidate and then by a link.
 pub fn Council.employers(self) -> List<Employer> {
+  // A rename and the rule about its entry both call this, so only this claim would notice a slip.
+  claim every employer: Employer {
+    result.has(employer)
+      == (@candidates.any(it => it.employer == employer)
+        or @links.any(link => link.employer == employer or link.owner == employer))
+  }
+
   @candidates.filter_map(candidate => copy candidate.employer)
     + @links.flat_map(link => [copy link.employer, copy link.owner])
 }

@@ -5,7 +5,7 @@ import ../share/groups { Link }
 pub data Rename { from: Employer, to: Employer }
 
 // An employer that already had the new name is respelled too, and the two become one.
-pub fn Rename.reaches(self, employer: Employer) -> Bool {
+fn Rename.reaches(self, employer: Employer) -> Bool {
   employer.match_key == @from.match_key or employer.match_key == @to.match_key
 }
 
@@ -20,16 +20,64 @@ pub fn Rename.owners_in(self, links: [Link]) -> List<Employer> {
 
 // The council before any recount. It may be over the cap, or have a loop.
 pub fn applied(before: Council, rename: Rename) -> Council {
+  claim identical(result, Council { ..with_people_renamed(before, rename), links: result.links })
+  claim if groups.are_in_order(before.links) { groups.are_in_order(result.links) }
+  claim rename.turns_candidates(before.candidates, result.candidates)
+  claim if rename.leaves_one_owner(before.links) { rename.turns_links(before.links, result.links) }
+
   candidates = before.candidates.map(candidate => Candidate {
     ..candidate,
     employer: candidate.employer.map(it => rename.of(it)),
   })
 
-  others = before.links
+  Council { ..before, candidates, links: relinked(before.links, rename) }
+}
+
+fn relinked(links: [Link], rename: Rename) -> List<Link> {
+  claim if groups.are_in_order(links) { groups.are_in_order(result) }
+  claim if rename.leaves_one_owner(links) { rename.turns_links(links, result) }
+
+  others = links
     .filter(link => not rename.reaches(link.employer))
     .map(link => Link { ..link, owner: rename.of(link.owner) })
-  links = groups.with_owner(others, rename.to, rename.owners_in(before.links).first())
-  Council { ..before, candidates, links }
+  owner = rename.owners_in(links).first()
+  relinked = groups.with_owner(others, rename.to, owner)
+
+  // No link is new, the other employers keep theirs, and the renamed one keeps its owner.
+  prove every now in relinked {
+    any was in links { rename.turns_link(was, now) }
+  }
+
+  prove every was in links {
+    if not rename.reaches(was.employer) {
+      any now in relinked { rename.turns_link(was, now) }
+    }
+  }
+
+  prove every was in links {
+    if rename.leaves_one_owner(links)
+        and rename.reaches(was.employer)
+        and not rename.reaches(was.owner) {
+      owner is some(kept)
+        and kept.match_key == was.owner.match_key
+        and relinked.has(Link { employer: rename.to, owner: kept })
+    }
+  }
+
+  relinked
+}
+
+pub spec fn Rename.leaves_one_owner(self, links: [Link]) -> Bool {
+  every a in links {
+    every b in links {
+      if @reaches(a.employer)
+          and not @reaches(a.owner)
+          and @reaches(b.employer)
+          and not @reaches(b.owner) {
+        a.owner.match_key == b.owner.match_key
+      }
+    }
+  }
 }
 
 // The council once its candidates' employers have been renamed, but not its links.

@@ -82,7 +82,9 @@ pub view CandidatesByEmployer(election: Overview, may_rename: Bool) {
         <li>
           <GroupLine group={group} figure={running.with_noun("candidate", "candidates")}>
             view buttons(employer) {
-              if may_rename { <RenameButton employer={employer} on.click={@renamed = employer}/> }
+              if may_rename {
+                <RenameButton employer={employer} on.click={@renamed = employer}/>
+              }
             }
           </GroupLine>
           if running > @council.cap {
