@@ -25,7 +25,7 @@ The brief and the tickets leave these open. Each has the answer that the app giv
 - An election opens with nothing decided. After that, each close, move of the deadline, change of employer, change of owner, rename of an employer, withdrawal and resignation is on the record, and each entry is true. Earlier counts and entries stay as they were, with the names that they had.
 - From an election's record, a reader can tell everyone who gained or lost a vote while it took ballots, and every such entry is true. The one exception is an admin who is added by the server's settings.
 - The record gives away nobody's ballot or address, nor whether they've voted.
-- No rename changes who an entry says did something, and no account takes a name that another holds.
+- No rename of an account changes who an entry says did something, and no account takes a name that another holds.
 
 ## Who may do what
 Each role can also do what those above it can.

@@ -1,6 +1,6 @@
 # Council Seats and Vacancies
 
-A web app for electing a volunteer project's steering council. Members rank the candidates, and the seats are filled one at a time by instant runoff, skipping anyone whose employer has reached the cap. Employers that a secretary has linked share one cap, as a group. When a member resigns, the same ballots fill the seat, and a takeover and the resignations that it forces are recorded as one step. Everyone with an account can read each round, and a voter can follow their own ballot through them.
+A web app for electing a volunteer project's steering council. Members rank the candidates, and the seats are filled one at a time by instant runoff, skipping anyone whose employer has reached the cap. Employers that a secretary has linked share one cap, as a group. When a member resigns, the same ballots fill the seat, and a takeover and the resignations that it forces are recorded as one step. An employer that changes its name, or was mistyped, is renamed in one go. Everyone with an account can read each round, and a voter can follow their own ballot through them.
 
 NOTES.md has the rules, who may do what, and the questions that the brief left open.
 
@@ -10,7 +10,7 @@ It's written in Stet. Its tests and `stet run --watch` need Node 22.15 or later,
     ADMIN_EMAIL=you@example.com ADMIN_PASSWORD=a-long-password stet run --watch
     stet prove && stet test --scripts
 
-Open http://127.0.0.1:8081 and sign in as that admin. Under People, invite the members, or give a vote to those who have signed up. `stet run` prints the mail that it would send. Then start an election, list its candidates, link any related employers and open the vote. After that, Record changes is on the Candidates screen, and on the Council screen once it's counted.
+Open http://127.0.0.1:8081 and sign in as that admin. Under People, invite the members, or give a vote to those who have signed up. `stet run` prints the mail that it would send. Then start an election, list its candidates, link any related employers and open the vote. After that, Record changes is on the Candidates screen, and on the Council screen once it's counted. To rename an employer, press the pencil beside it under Employers, in the draft or on the Candidates screen.
 
 ## What's proved
 For any ballots and candidates (share/runoff.stet, share/council.stet and share/groups.stet):
@@ -28,7 +28,7 @@ For every mutation, including any that's added later (src/state.stet). These are
 - Each saved round adds up to the number of the election's saved ballots, and nothing is counted before the close.
 - Each account has one ballot in an election, which only it can change, and only while it's a member's. No ballot changes after voting closes, and voting never reopens.
 - Only a secretary changes an election. Once it opens, its seats, cap, list of candidates and lot are fixed, and its record only grows.
-- An election opens with nothing decided. After that, each close, move of the deadline, change of employer, change of owner, withdrawal and resignation is on the record. Each entry is true of its change, and has its time and its secretary's account.
+- An election opens with nothing decided. After that, each close, move of the deadline, change of employer, change of owner, rename of an employer, withdrawal and resignation is on the record. Each entry is true of its change, and has its time and its secretary's account.
 - Each new entry is saved with the names that its people have at that moment. One about a vote is only added while the election takes ballots, and is right about whether its person now has one.
 - No account takes a name that matches another's. Accounts that already shared one may keep it.
 
@@ -43,6 +43,8 @@ For the calls that exist today:
 - Nor are they refused when a member resigns so that another, from outside their group, can join their employer. The recount then counts the newcomer at that employer.
 - When changes are recorded together, every one of them is made, and each candidate and link that they name was as the call says it was shown. Every member whose resignation wasn't asked for keeps their seat (src/steps.stet).
 - The same changes, in any order, leave the same council for the recount (src/changes.stet).
+- A rename gives the new name to every candidate at that employer, to any at an employer that already had the name, and to both sides of their links. No other candidate changes employer, no link is new, and the only link that's lost is one between the two. If they had the same owner, one link stands for both (src/renames.stet).
+- A rename takes away nobody's seat, and changes no ballot and no other election. It adds one entry after opening, and none to a draft (src/renaming.stet).
 - The vote opens with the seats, the cap, the candidates and the links that the secretary saw.
 - When a change of role, an invitation, its withdrawal, a disabling or an enabling gives someone a vote or takes it away, each election that's taking ballots gets one entry that says so, and no other election changes. If it does neither, none does (src/roll.stet).
 - A change from the list of people only succeeds if the person still has the role that the call says was shown.
@@ -60,33 +62,34 @@ The compiler also checks that just two functions can look inside a saved ballot 
 
 ## What's checked or only tested
 - Which spellings get the same key or mean no employer, which characters set the direction of text, and that the lot is random, are only tested.
-- So are when a step, a link, a change of employer or a move of the deadline is accepted, who is named as over the cap, that a draft's link is saved as it was entered, the limits on candidates and links, when a change of role is accepted, the check on inviting someone again, a new admin's name, and sending the record with the names that were saved. src/model.tests compares generated elections with the same ones on paper, and sends each step's changes in the other order.
+- So are when a step, a link, a rename, a change of employer or a move of the deadline is accepted, that two employers only become one if the page knew of both, which of an old name's spellings goes on the record, who is named as over the cap, that a draft's link is saved as it was entered, the limits on candidates and links, when a change of role is accepted, the check on inviting someone again, a new admin's name, and sending the record with the names that were saved. src/model.tests compares generated elections with the same ones on paper, and sends each step's changes in the other order.
 - The claims about the roll share the code's definition of having a vote. src/roll_model.tests has its own, and checks the records' words against it for generated changes to accounts.
 - test/upgrade.py starts the server on an earlier release's data, in which two accounts share a name. test/upgrade_to_groups.py does so on the last release that had no links.
 - That only a secretary sets someone else's name is checked on each save.
 - That the other calls give away no ballot or draft, and that none gives away an email address, is tested by playing a scene twice with different secrets.
-- Nothing about the page is proved, including the words that it gives for a drop or a skip, and the names that a draft points out. Its tests read those and the figures back, check the words for generated ties, and cover stale screens, lost replies, races and restarts.
+- Nothing about the page is proved, including the words that it gives for a drop or a skip, the similar names that it points out, and its warning that two employers will become one. Its tests read those and the figures back, check the words for generated ties, and cover stale screens, lost replies, races and restarts.
 
 ## What it doesn't do
 - Ballots aren't anonymous to whoever runs the server, since each is saved with its member's id. And if very few people vote, the rounds can show how they voted.
 - It trusts the secretary about who is a member, where candidates work, who owns whom and who has resigned. Any admin can demote or disable the other admins.
 - An admin who is added by the server's settings gains a vote with no entry on the record. Nor does the record have the changes to the roll that an earlier release made, and that release's entries show whatever their secretary is now called.
 - A name is shown as it was typed, even if it's an email address. One that its holder has left is free for someone else, and look-alike names are only caught as far as employers' are.
-- It matches the usual ways to type one employer's name, but not every look-alike. A secretary who writes lBM for IBM makes a second employer. Only a draft points out similar names, and links aren't carried from one election to the next.
+- It matches the usual ways to type one employer's name, but not every look-alike. A secretary who writes lBM for IBM makes a second employer. Only secretaries are shown similar names, and links aren't carried from one election to the next.
+- A rename that makes two employers one can only be undone by moving their candidates and links one by one.
 - A ranking that isn't cast is lost with its tab. The page asks first, but a phone may not.
 - It sends no mail about an election, so announce the vote yourselves.
 
 ## The code
-- share/ has the count, as plain functions. Start at runoff.stet, and then read council.stet and groups.stet.
-- src/ is the server. state.stet and election.stet have the data and its rules, saved_counts.stet ties the counts to the ballots, steps.stet and changes.stet record several changes as one, roll.stet records who gains or loses a vote, and access.stet says who may see and do what.
-- site/ is the page, which starts in site/src/app.stet. It uses Stet's look, data_table, sortable, combobox, dialog, menus, tabs, toasts and icons. An election's sections are links and not widgets/tabs, so that each has an address. The links are a plain list and not extra/tree_view, since each is read and changed by itself, and nothing is opened or selected. The bars are drawn by hand, since there's no part for charts.
+- share/ has the count, as plain functions. Start at runoff.stet, and then read council.stet and groups.stet. spelling.stet says which names match.
+- src/ is the server. state.stet and election.stet have the data and its rules, saved_counts.stet ties the counts to the ballots, steps.stet and changes.stet record several changes as one, renaming.stet and renames.stet rename an employer, roll.stet records who gains or loses a vote, and access.stet says who may see and do what.
+- site/ is the page, which starts in site/src/app.stet. It uses Stet's look, data_table, sortable, combobox, dialog, menus, tabs, toasts and icons. An election's sections are links and not widgets/tabs, so that each has an address. The links are a plain list and not extra/tree_view, since each is read and changed by itself, and nothing is opened or selected. A new name for an employer is typed in a plain field and not a combobox, whose suggestions would cover the warning that two will become one. The bars are drawn by hand, since there's no part for charts.
 
 ## Putting it online
 Stet's pages are experimental, and `stet doc KNOWN.pages` lists their known bugs.
 
-Back up before you deploy, since earlier releases can't read the elections that this one saves. Over a release that saved version 1 or 2 of `Election`, the upgrade works out the employers' keys again. If that shows a council to be over its cap, the new release won't start until a resignation has been recorded on the old one. An employer that an earlier release saved as "Independent", "None", "Self-employed", "Freelance" or "N/A" keeps its cap until a secretary clears it.
+Back up before you deploy, since earlier releases can't read the elections that this one saves. Over a release that saved version 1 or 2 of `Election`, the upgrade works out the employers' keys again. If that shows a council to be over its cap, the new release won't start until a resignation has been recorded on the old one. An employer that an earlier release saved as "Independent", "None", "Self-employed", "Freelance" or "N/A" keeps its cap until a secretary clears it, and can be renamed.
 
-Each vote that's gained or lost saves every open election again, so invite a large membership before the vote opens. With the largest election, 4,000 such changes in a minute took 2.4 GB of disk until the store compacted it, within another minute. With the slowest links, which are one chain of 100 long names, each such change takes about 9 ms, and counting 25 seats takes about 0.4 s.
+Each vote that's gained or lost saves every open election again, so invite a large membership before the vote opens. With the largest election, 4,000 such changes in a minute took 2.4 GB of disk until the store compacted it, within another minute. With the slowest links, which are one chain of 100 long names, each such change takes about 9 ms, a rename about 55 ms, and counting 25 seats about 0.4 s.
 
 After you change a saved type, run `stet accept`. For a hosting service, run `stet release --verify --target x86_64-linux-gnu` and then `stet deploy docker`, which adds a Dockerfile and out/backup. Ship everything in out/, and give it these settings. `stet doc DEPLOY BACKUPS` has the rest.
 - HOST=0.0.0.0 serves other machines, and PORT is 8080 by default. HOSTS lists the names that people call it by, separated by commas, such as notes.example.com or a router's nas.lan or nas.fritz.box. The server refuses any other, apart from an address or a local name such as localhost.
