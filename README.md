@@ -17,22 +17,22 @@ For any ballots and candidates (share/runoff.stet, share/council.stet and share/
 - In every round, the counted ballots and those with no choices left add up to the ballots that the count was given. Each ballot counts for its highest choice who is still running.
 - It takes more than half of the counted ballots to win. Until someone has that, one candidate with the fewest votes is dropped in each round.
 - A tie for last place goes against whoever was behind in the latest round that tells them apart, and then against whoever was drawn last. The reason that's saved for each drop is the true one.
-- The empty seats are counted for in order, each with the winners before it seated.
+- Empty seats are filled lowest first, and each winner is seated before the next count starts.
 - A count skips just those who are seated, have stepped down, or work in a group that's at the cap, and saves the true reason for each. A group's name is its top owner's, as a link spells it.
 - Where the links have no loop, an employer is always in its owner's group, and each employer that has no owner heads a group of its own.
 
-For every mutation, including any that's added later (src/state.stet). These are checked again on each save:
+For every call that saves a change, including any that's added later (src/state.stet). These are checked again on each save:
 - Nobody loses their seat unless their own resignation is recorded, and nobody takes one without a recorded count that names them as its winner. Nobody who has stepped down is seated again.
-- No group goes over the cap, by the jobs and links that have been recorded, and no seat has two holders. The cap goes by keys, which are always worked out from the names that people read, in links too.
+- No group goes over the cap, by the jobs and links that have been recorded, and no seat has two holders. The cap goes by the same names of employers that people read, beside candidates and in links.
 - An employer has one owner at most, and the links have no loop.
 - Each saved round adds up to the number of the election's saved ballots, and nothing is counted before the close.
-- Each account has one ballot in an election, which only it can change, and only while it's a member's. No ballot changes after voting closes, and voting never reopens.
+- Each account has one ballot in an election, which only it can change, and only while it's a member's. No ballot changes once the vote is counted, or while the server's clock is past the deadline. A counted vote never reopens, and a deadline can't be moved while that clock is past it.
 - Only a secretary changes an election. Once it opens, its seats, cap, list of candidates and lot are fixed, and its record only grows.
 - An election opens with nothing decided. After that, each close, move of the deadline, change of employer, change of owner, rename of an employer, withdrawal and resignation is on the record. Each entry is true of its change, and has its time and its secretary's account.
-- Each new entry is saved with the names that its people have at that moment. One about a vote is only added while the election takes ballots, and is right about whether its person now has one.
+- Each new entry is saved with the names that its people have at that moment. An entry that someone gained or lost a vote is only added while the election takes ballots, and is right about whether they now have one.
 - No account takes a name that matches another's. Accounts that already shared one may keep it.
 
-These are proved for every mutation too, but aren't checked again, since that would mean reading the ballots (src/ballots.stet and src/saved_counts.stet):
+These are proved for every such call too, but aren't checked again, since that would mean reading the ballots (src/ballots.stet and src/saved_counts.stet):
 - Every saved ballot ranks one or more of its election's candidates, each once.
 - Every count that's saved is the count of all of that election's saved ballots, by the rules above, and the council is just as those counts leave it.
 - Once the ballots are counted, a seat is only ever saved as empty if no ballot ranks anyone who could take it.
@@ -40,15 +40,16 @@ These are proved for every mutation too, but aren't checked again, since that wo
 For the calls that exist today:
 - A member's valid ballot isn't refused while voting is open, unless they've changed it on another device. It's saved just as they ranked it, and is sent back to them so.
 - A secretary isn't refused when they close the vote, or record that a member has resigned or that a candidate with no seat has withdrawn, unless their page is out of date. It's that person who steps down.
-- Nor are they refused when a member resigns so that another, from outside their group, can join their employer. The recount then counts the newcomer at that employer.
-- When changes are recorded together, every one of them is made, and each candidate and link that they name was as the call says it was shown. Every member whose resignation wasn't asked for keeps their seat (src/steps.stet).
+- Nor is a secretary refused when a member resigns so that another member, from outside the leaver's group, can join the leaver's employer. The recount then counts the newcomer at that employer.
+- When changes are recorded together, every one of them is made, and each candidate and link that they change was as the page showed. Every member whose resignation wasn't asked for keeps their seat (src/steps.stet).
 - The same changes, in any order, leave the same council for the recount (src/changes.stet).
-- A rename gives the new name to every candidate at that employer, to any at an employer that already had the name, and to both sides of their links. No other candidate changes employer, no link is new, and the only link that's lost is one between the two. If they had the same owner, one link stands for both (src/renames.stet).
+- Renaming an employer gives the new name to all of its candidates and links. No other candidate changes employer, and no link is added (src/renames.stet).
+- If another employer already has that name, the two become one. A link between them goes, and if they had the same owner, one link stands for both. No other link is lost.
 - A rename takes away nobody's seat, and changes no ballot and no other election. It adds one entry after opening, and none to a draft (src/renaming.stet).
-- The vote opens with the seats, the cap, the candidates and the links that the secretary saw.
+- The vote opens with the seats, the cap, the candidates and the links that the page showed.
 - When a change of role, an invitation, its withdrawal, a disabling or an enabling gives someone a vote or takes it away, each election that's taking ballots gets one entry that says so, and no other election changes. If it does neither, none does (src/roll.stet).
-- A change from the list of people only succeeds if the person still has the role that the call says was shown.
-- A name is refused just if it's taken, can't be seen, or is new and sets the direction of text. A respelling of the account's own doesn't count as taken.
+- A change of role from the list of people only succeeds if the person still has the role that the page showed. Disabling, enabling and withdrawing an invitation have no such check.
+- An account's name of up to 100 characters is refused just if it's taken, counts as blank, or is new and sets the direction of text. A respelling of the account's own doesn't count as taken. That joining, inviting and renaming all use this check is only tested.
 - The record's entries read the same whether or not a member has voted, apart from the counts in them.
 - No query about elections, and no refusal of a ballot, depends on what another member's ballot says, except through the counts that have been saved (src/secrecy.stet).
 - To anyone below a secretary, each query about a draft answers as if there were no such election, and the list has no drafts.
@@ -57,12 +58,19 @@ The compiler also checks that just two functions can look inside a saved ballot 
 
 ## Where the proofs stop
 - They take Stet's store and sign-in on trust, including who the caller is, and that a change is saved whole or not at all. They say nothing of a call that panics, or of how long a reply takes.
-- They cover this build's changes, starting from an empty store. Of the rows that another release saved, a start checks only `State.invariants`: the cap and its keys, the links, the seats, each round's total, and that nothing was decided early.
-- The store can't see a request, so it's only of `cast` that a ballot is proved to be the one that was sent. A new query isn't proved to keep secrets until it's listed in src/secrecy.stet.
+- They take the server's clock on trust too. Voting is meant never to reopen, but if the clock is set back past a deadline before the count, it does (REVIEWS.md).
+- "What the page showed" is what the page's call says that it showed. An employer that's typed into a change isn't checked against that, so a name that has just been renamed away makes a new employer, with its own cap.
+- They cover this build's changes, starting from an empty store. Of the rows that another release saved, a start checks only `State.invariants`: the cap and the names that it goes by, the links, the seats, each round's total, and that nothing was decided early.
+- That a ballot is saved as it was sent is proved of today's call, `cast`, and not of any that's added later. A new query isn't proved to keep secrets until it's listed in src/secrecy.stet.
 
 ## What's checked or only tested
-- Which spellings get the same key or mean no employer, which characters set the direction of text, and that the lot is random, are only tested.
-- So are when a step, a link, a rename, a change of employer or a move of the deadline is accepted, that two employers only become one if the page knew of both, which of an old name's spellings goes on the record, who is named as over the cap, that a draft's link is saved as it was entered, the limits on candidates and links, when a change of role is accepted, the check on inviting someone again, a new admin's name, and sending the record with the names that were saved. src/model.tests compares generated elections with the same ones on paper, and sends each step's changes in the other order.
+- Which spellings are the same name, mean no employer or count as blank is only tested, and so is which characters set the direction of text. A few invisible characters don't count as blank (REVIEWS.md).
+- These are only tested too:
+  - That the lot is random, and the limits on candidates and links.
+  - When a step, a link, a rename, a change of employer or a move of the deadline is accepted, and who is named as over the cap.
+  - That two employers only become one if the page knew of both, which of an old name's spellings goes on the record, and that a draft's link is saved as it was entered.
+  - When a change of role is accepted, the check on inviting someone again, a new admin's name, and that the record is sent with the names that were saved.
+- src/model.tests compares generated elections with the same ones on paper, and sends each step's changes in the other order.
 - The claims about the roll share the code's definition of having a vote. src/roll_model.tests has its own, and checks the records' words against it for generated changes to accounts.
 - test/upgrade.py starts the server on an earlier release's data, in which two accounts share a name. test/upgrade_to_groups.py does so on the last release that had no links.
 - That only a secretary sets someone else's name is checked on each save.
@@ -74,7 +82,7 @@ The compiler also checks that just two functions can look inside a saved ballot 
 - It trusts the secretary about who is a member, where candidates work, who owns whom and who has resigned. Any admin can demote or disable the other admins.
 - An admin who is added by the server's settings gains a vote with no entry on the record. Nor does the record have the changes to the roll that an earlier release made, and that release's entries show whatever their secretary is now called.
 - A name is shown as it was typed, even if it's an email address. One that its holder has left is free for someone else, and look-alike names are only caught as far as employers' are.
-- It matches the usual ways to type one employer's name, but not every look-alike. A secretary who writes lBM for IBM makes a second employer. Only secretaries are shown similar names, and links aren't carried from one election to the next.
+- It matches an employer's name whatever its capitals, spacing and punctuation, but not with an accent left off, nor every look-alike. A secretary who writes Telefonica for Telefónica, or lBM for IBM, makes a second employer, and isn't warned. Only secretaries are shown similar names, and links aren't carried from one election to the next.
 - A rename that makes two employers one can only be undone by moving their candidates and links one by one.
 - A ranking that isn't cast is lost with its tab. The page asks first, but a phone may not.
 - It sends no mail about an election, so announce the vote yourselves.
