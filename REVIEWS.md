@@ -35,3 +35,41 @@ I saw each of these. Most are gaps that README.md or NOTES.md names.
 5. **A rename that makes two employers one can decide a seat, and the record doesn't say that they became one** (NOTES.md, 15). After "Elm was renamed Cedar", Ada's seat went to Finn and not to Eva.
 6. **Disabling an account isn't stopped by a change of its role.** An admin opened member Bo's menu, Bo was made an admin elsewhere, and the first press on "Disable account" disabled him, even after the page had heard. NOTES.md says that "the next press for that person is stopped once", which may mean only a change of role.
 7. **"Who voted" can change after the count.** Bo voted, and then renamed himself Zed, and the list has Zed with no trace of Bo. Look-alikes such as "Aԁmin", with a Cyrillic ԁ, are accepted too.
+
+## 2027-01-09, at e5f6fe5
+Three more bugs, all in the page. I found none in the server. The code is as it was at the review above, so its findings stand, and I didn't repeat its model of the count.
+
+### What I tried
+- The built server in Chromium, with a mouse, a keyboard and a phone's emulation: filling in forms out of order, reordering a ballot, two secretaries at once, Back after signing out, and a second member signing in over the first one's ended session. No ballot leaked.
+- Deadlines that are half typed, impossible, or in the hour that daylight saving skips or repeats. Each was refused, or shown as it was saved.
+- Two admins demoting each other at once, 300 times, and never did both succeed. Also odd addresses, and an invitation that expires and is sent again.
+- Employers' names in nine scripts. Two more spellings fall in the earlier review's gap 3, and count as two employers: a Greek name in capitals, which drop their accents, and a Persian one typed on an Arabic keyboard.
+- 30 invitations with the mail relay down, then a kill and a restart, and three addresses that the relay refuses. The other 27 each came once, and their links worked.
+- The largest draft, in four-byte characters, opened from the page. With ten counted elections of 60 candidates and 25 seats, 300 reads of a record at once took 0.4 s.
+
+### Bugs
+**1. In Record changes, choosing the candidate erases the new employer that was typed, and the step is saved without that change.**
+- Input: 3 seats, a cap of 1, and one ballot for Ada (Acme), Ben (Birch), Cleo (Cedar), Eva (Elm) and Finn (independent), in that order. After the count, Sam adds a change of employer, types Acme, and then chooses Eva. He adds Ben's resignation, and presses "Record them". It's the same if he chooses Finn by mistake, types Acme, and then corrects Finn to Eva.
+- Right answer: Eva is at Acme and is skipped, and Finn takes seat 2, as happens if Sam chooses Eva before he types. Or else the form tells him that her row changes nothing.
+- What it did: the field went back to "Elm" as he chose her, with no message. The page said "That's on the record. Eva takes seat 2", and the record has only the resignation. Eva now sits beside her colleague Ada, and her move to Acme is refused until one of them resigns.
+
+**2. A page can bring back a ballot that the member has since replaced, and one press then overwrites the newer one.**
+- Input: Ann's ballot is Ada. On her laptop she ranks Ben and removes him again, and the page says "Cast". On her phone she replaces her ballot with Cleo. She goes back to the laptop, which has heard of that.
+- Right answer: the laptop shows Cleo, as cast, which it does if she never touched Ben. At the least, her next press is stopped once, as it is if she leaves Ben ranked.
+- What it did: it showed Ada, with "These changes aren't cast yet. Your earlier ballot still stands", though she had no changes waiting. Her ballot for Cleo wasn't shown. The first press on "Replace my ballot" saved Ada over it, with no warning.
+
+**3. On a phone, changing a ballot that's already cast pushes "Not cast yet" off the screen.**
+- Input: a 390 by 800 phone in Chromium's mobile emulation, and eight candidates with a sentence each. A member who has voted taps Rank beside the second candidate.
+- Right answer: "Not cast yet: go to your ballot" shows at the foot of the screen, as it does for a first ballot. It's the only sign in view that ranking isn't voting.
+- What it did: the page grew to 477 pixels wide, and that button and the bottom navigation were out of sight until she scrolled. All that she saw was "Your 2nd choice" and "1 ballot cast". On the ballot itself, the warning is cut off at "Your earlier ballot". At 1280 pixels it runs out of its card too.
+
+### For the owner to decide
+I saw each of these, and none is in the list above. The last three are gaps that README.md or NOTES.md names.
+1. **In a draft, "Add a link" silently replaces an employer's owner.** Birch belongs to Acme, and Sam adds that Birch belongs to Cedar. The first link goes with no warning, and with a cap of 1, Ada (Acme) and Ben (Birch) both get seats.
+2. **A resignation that names a joiner isn't stopped by a change to the joiner.** Sam answers "Yes, Ben" in Ada's resignation, and Tess then records that Ben has moved to Oak. Sam's first press moves him on to Acme. With a cap of 2, if Tess records the resignation of Acme's other member, the question vanishes from Sam's form, but Ben is still moved.
+3. **"Close the vote and count it?" isn't stopped by a new deadline.** While Sam had that question open, Tess set a deadline three weeks off. His question didn't mention it, and his first press closed the vote for good.
+4. **The record dates the close by the count.** With a deadline of 1 March and a count on 9 March, it reads "Voting closed, and the ballots were counted", on 9 March. A reader could think that ballots were taken for eight more days.
+5. **A ranking that isn't cast is easy to lose.** In a 1366 by 650 window with 20 candidates, "Cast ballot" is out of sight from the ninth choice, and "Not cast yet" from the tenth, until the foot of the page. If voting then closes, the ranking goes with no message. A member who agrees to "Leave it for now?" isn't asked again when they leave the site, and the list of elections says "You've voted" if they have an older ballot.
+6. **A duplicate account's ballot can't be taken out.** One person voted from three accounts. The secretary disabled one and made another an observer, and all three ballots were counted. The observer couldn't take theirs back either. Should a secretary be able to void a ballot, on the record?
+7. **An admin who is added by the server's settings can vote with no entry on the record,** so a member's only sign of them is "Admin 2" in "Who voted". Any admin can also disable the first one.
+8. **With one voter, every member can read their ballot** from the rounds and "Who voted". Nothing warns the secretary of that before the count.
