@@ -28,6 +28,14 @@ pub fn three_seated() -> Scene {
   counted_in_order(listed, seats: 3)
 }
 
+// The same three have the seats, and nobody else works with any of them.
+pub fn three_of_five_seated() -> Scene {
+  listed: [(Str, Str)] = [
+    ("Ada", "Acme"), ("Ben", "Birch"), ("Cleo", "Cedar"), ("Eva", "Elm"), ("Finn", ""),
+  ]
+  counted_in_order(listed, seats: 3)
+}
+
 pub const takeover: Request = :link("Birch", "Acme")
 
 test "a takeover that breaks the cap is only saved with a resignation" {
@@ -310,6 +318,46 @@ test "a secretary is told who is over the cap, adds a resignation, and all can r
       and olga.is_visible("Dev: the Acme group is at the cap")
     olga.visit("{scene.address()}/rounds?count=3")
     expect olga.is_visible("Dev: Birch is at the cap")
+  })
+}
+
+fn type_employer(tab: BrowserTab, text: Str) {
+  tab.type("New employer", text)
+  tab.press("tab")
+}
+
+test "a typed employer stays when the candidate is chosen or corrected" with test_tabs {
+  play(() => {
+    scene = three_of_five_seated()
+    tab = step_form(scene)
+    tab.click("Change of employer")
+    if each(false, true) { tab.type("Candidate", "Finn") }
+    type_employer(tab, "Acme")
+    tab.type("Candidate", "Eva")
+    expect tab.value("New employer") == "Acme"
+
+    enter(tab, "Resignation", ["Ben"])
+    tab.click("Record them")
+    expect scene.holders() == ["Ada", "Finn", "Cleo"]
+    expect scene.counts().last()?.skipped.get(scene.number("Eva")) == :at_cap("Acme")
+    tab.click("Record")
+    expect tab.texts(css(".step li"))
+      == ["Eva's employer changed from Elm to Acme", "Ben resigned from seat 2"]
+  })
+}
+
+test "an untouched employer follows the candidate, and a cleared one stays blank" with test_tabs {
+  play(() => {
+    scene = three_of_five_seated()
+    tab = step_form(scene)
+    enter(tab, "Change of employer", ["Ada"])
+    tab.type("Candidate", "Eva")
+    expect tab.value("New employer") == "Elm"
+    type_employer(tab, "")
+    tab.type("Candidate", "Cleo")
+    expect tab.value("New employer") == ""
+    tab.click("Record them")
+    expect scene.candidate("Cleo").employer is none
   })
 }
 
