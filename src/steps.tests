@@ -361,6 +361,61 @@ test "an untouched employer follows the candidate, and a cleared one stays blank
   })
 }
 
+// The form has two changes of employer, and then one of owner.
+type Side = Int where 0 <= it <= 1
+type Typed = Int where 0 <= it <= 2
+type Input = choose(row: Side, Side) | employer(row: Side, Typed) | link(field: Side, Side)
+type Inputs = List<Input> where it.size <= 6
+
+fn field_in(change: Int, field: Int) -> Text {
+  css(".change:nth-of-type({change + 1}) > div:nth-of-type({field + 1}) :is(input, select)")
+}
+
+test "in whatever order the form is filled in, it shows and saves what was entered" (inputs: Inputs)
+    with test_tabs {
+  set_time_limit(5m)
+  listed: [(Str, Str)] = [("Ada", "Acme"), ("Ben", "Birch"), ("Eva", "Elm"), ("Finn", "")]
+  texts: [Str] = ["", "Acme", "Oak"]
+  firms: [Str] = ["Fir", "Pine", "Yew", "Holdco"]
+  play(() => {
+    scene = drafted(listed: listed)
+    scene.open()
+    tab = scene.secretary.open_tab("{scene.address()}/candidates")
+    tab.click("Record changes")
+    for kind in ["employer", "employer", "owner"] { tab.click("Change of {kind}") }
+
+    // The last inputs leave no required field empty.
+    var chosen: List<Int?> = [none, none], typed: List<Text?> = [none, none]
+    var link: List<Text> = ["", ""], wanted: List<Text> = []
+    for input in inputs + [Input.choose(0, 0), :choose(1, 0), :link(0, 0), :link(1, 0)] {
+      match input {
+        :choose(row, which) => {
+          chosen[row] = 2 * row + which
+          tab.type(field_in(row, 0), listed[2 * row + which].0)
+        }
+        :employer(row, which) => {
+          typed[row] = texts[which]
+          tab.type(field_in(row, 1), "x")  // so that even a blank field is cleared
+          tab.type(field_in(row, 1), texts[which])
+        }
+        :link(field, which) => {
+          link[field] = firms[2 * field + which]
+          tab.type(field_in(2, field), link[field])
+        }
+      }
+
+      tab.press("tab")
+      wanted = [0, 1].map(row => typed[row] else chosen[row].map(it => Text(listed[it].1)) else "")
+      expect [0, 1].map(row => tab.value(field_in(row, 1))) == wanted and entered(tab, 3) == link
+    }
+
+    tab.click("Record them")
+    expect listed.map(it => Text(scene.candidate(it.0).employer?.name else ""))
+      == [wanted[0], "Birch", wanted[1], ""]
+    expect scene.links() == ["Fir > Yew"]
+  })
+}
+
 test "a swap is stopped if another secretary has moved one of the two" with test_tabs {
   play(() => {
     scene = three_seated()
