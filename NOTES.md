@@ -17,6 +17,7 @@ The brief and the tickets leave these open. Each has the answer that the app giv
 - Once the ballots are counted, no seat is empty while a ballot ranks someone who could take it.
 - Each member has one ballot in an election, and only they can cast, change or take it back.
 - A ballot ranks one or more candidates, each once, and is saved as its member sent it. It never counts for someone whom it doesn't rank.
+- What's saved is what the person entered.
 - No ballot is added, changed or removed once voting has closed, and voting never reopens.
 - Nobody can read another person's ballot in the app, and no votes are shown before the count.
 - Once voting opens, the seats, the cap, the list of candidates and the lot are fixed.
@@ -75,6 +76,7 @@ Each role can also do what those above it can.
 - A very small vote is published in full. With one voter, or a unanimous few, the rounds and the list of voters tell members how each voted.
 - The secretary records a sitting member's change of job. If it would put the new employer's group over the cap, it's refused, and they or one of that group's members has to resign. The app never picks who goes. A resignation may name a member from outside the group who is joining the leaver's employer, so that the recount counts them there.
 - After opening, a secretary can record changes of employer, changes of owner and resignations together, with at most one for each candidate and each employer. They're one entry on the record, and one recount follows. Nobody sees whom it would seat before it's saved. A change of owner by itself is recorded in the same way.
+- In a step's change of employer, the field shows the chosen candidate's employer until the secretary touches it. What they've typed or cleared then stays, whomever they choose.
 - Such a step is judged only by the council that it leaves, for loops and the number of links too. If a group would be over the cap, nothing is saved, and the page names each such group, its sitting members and how many must resign.
 - A step is refused whole if any change is invalid, if nothing would change, or if a candidate or a link that it changes is no longer as the page showed. A change that does nothing, among real ones, is left off the record. A new spelling of an employer or an owner counts as a change. If someone else's change reaches the open form, the next press is stopped once.
 - A resignation is recounted at once, and can't be undone. Two that are recorded singly are recounted in that order.

@@ -22,7 +22,22 @@ table Kind    | title: Str {
 }
 
 // One change, as it's being entered. Each kind uses only some of the fields.
-data Row { key id: Int, kind: Kind, candidate_id: Text = "", employer: Text = "", owner: Text = "" }
+data Row {
+  key id: Int,
+  kind: Kind,
+  candidate_id: Text = "",
+  typed_employer: Text? = none,  // It's none until the secretary touches that field.
+  owner: Text = "",
+}
+
+fn Row.candidate(self, council: Council) -> read Candidate? {
+  council.candidates.first_where(it => it.id == @candidate_id)
+}
+
+// What the employer's field shows, and so what's sent.
+fn Row.employer(self, council: Council) -> Text {
+  @typed_employer else @candidate(council)?.employer?.name else ""
+}
 
 pub view RecordChangesButton(election: Overview) {
   var is_open = false
@@ -39,7 +54,7 @@ pub view StepDialog(election: Overview, link: Link? = none, on.close) {
   live decision = calls.deciding_on(election.council)
   var last_id = 0
   var rows: List<Row> = if link is some(it) {
-    [Row { id: 0, kind: :owner, employer: it.employer.name, owner: it.owner.name }]
+    [Row { id: 0, kind: :owner, typed_employer: it.employer.name, owner: it.owner.name }]
   } else {
     []
   }
@@ -106,20 +121,15 @@ pub view StepDialog(election: Overview, link: Link? = none, on.close) {
 }
 
 view RowFields(council: Council, edit row: Row) {
-  live chosen = copy council.candidates.first_where(it => it.id == @row.candidate_id)
-
-  fn choose(id: Text) {
-    @row.candidate_id = id
-    @row.employer = council.candidates.first_where(it => it.id == id)?.employer?.name else ""
-  }
+  live chosen = copy @row.candidate(council)
 
   if @row.kind is :owner {
     <EmployerField
       council={council}
       hint=""
       required
-      text={@row.employer}
-      on.input={@row.employer = value}
+      text={@row.employer(council)}
+      on.input={@row.typed_employer = value}
     />
     <EmployerField
       council={council}
@@ -132,7 +142,7 @@ view RowFields(council: Council, edit row: Row) {
     <div class="chosen">
       <label>
         if @row.kind is :resignation { "Member" } else { "Candidate" }
-        <select required value={@row.candidate_id} on.change={choose(value)}>
+        <select required value={edit @row.candidate_id}>
           <option value="">"Choose someone"</option>
           for candidate in by_name(council.candidates) if is_offered(candidate, @row) {
             <option value={candidate.id}>{candidate.name}</option>
@@ -145,8 +155,8 @@ view RowFields(council: Council, edit row: Row) {
       <EmployerField
         council={council}
         label="New employer"
-        text={@row.employer}
-        on.input={@row.employer = value}
+        text={@row.employer(council)}
+        on.input={@row.typed_employer = value}
       />
     }
   }
@@ -160,10 +170,10 @@ fn is_offered(candidate: Candidate, row: Row) -> Bool {
 }
 
 fn request_in(row: Row, council: Council) -> Request {
+  employer = as_name(row.employer(council))
   match row.kind {
-    :owner =>
-      :link(as_name(row.employer), if row.owner.is_blank() { none } else { as_name(row.owner) })
-    :employer => :hire(number_in(row, council), as_name(row.employer))
+    :owner => :link(employer, if row.owner.is_blank() { none } else { as_name(row.owner) })
+    :employer => :hire(number_in(row, council), employer)
     :resignation => :resign(number_in(row, council))
   }
 }
