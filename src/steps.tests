@@ -262,7 +262,7 @@ test "a step is saved whole or not at all, even if the server crashes or its dis
 // ## Through the page
 
 // Adds a change to the form, and fills in its fields.
-fn enter(tab: BrowserTab, kind: Str, values: [Str]) {
+pub fn enter(tab: BrowserTab, kind: Str, values: [Str]) {
   tab.click(kind)
   for index, value in values {
     tab.type(css(".change:last-of-type > div:nth-of-type({index + 1}) :is(input, select)"), value)
@@ -274,7 +274,7 @@ fn entered(tab: BrowserTab, change: Int) -> List<Text> {
   [1, 2].map(it => tab.value(css(".change:nth-of-type({change}) > div:nth-of-type({it}) input")))
 }
 
-fn step_form(scene: Scene) -> BrowserTab {
+pub fn step_form(scene: Scene) -> BrowserTab {
   tab = scene.secretary.open_tab(scene.address())
   tab.click("Record changes")
   tab
