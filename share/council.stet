@@ -52,6 +52,12 @@ pub fn Council.employers(self) -> List<Employer> {
     + @links.flat_map(link => [copy link.employer, copy link.owner])
 }
 
+// Whether a candidate or a link has this employer, however it's spelled.
+pub fn Council.has_employer(self, match_key: Str) -> Bool {
+  @candidates.any(it => it.employer is some(employer) and employer.match_key == match_key)
+    or @links.any(it => it.employer.match_key == match_key or it.owner.match_key == match_key)
+}
+
 // The key of this employer's group.
 pub fn Council.group_of(self, employer: Employer) -> Str {
   groups.key_of(@links, employer.match_key)

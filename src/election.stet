@@ -276,6 +276,21 @@ pub fn seats_only_winners(before: Election, after: Election) -> Bool {
   }
 }
 
+// A name that was renamed away would have a cap of its own, so only a rename may bring it back.
+pub fn revives_no_old_name(before: Election, after: Election) -> Bool {
+  every i, entry in after.record {
+    entry.event is not :renamed(rename)
+      or rename.is_respelling()
+      or before.council.has_employer(rename.from.match_key)
+      or not after.council.has_employer(rename.from.match_key)
+      or any j in i..after.record.size {
+        after.record[j].event is :renamed(later)
+          and not later.is_respelling()
+          and later.to.match_key == rename.from.match_key
+      }
+  }
+}
+
 // What a change has added to the record, if anything.
 fn Election.entry_since(self, before: Election) -> read Entry? { @record.get(before.record.size) }
 

@@ -43,6 +43,7 @@ data Paper {
   ballots: Map<Int, Ranking> = Map(),
   seats: List<Int?> = [none, none],
   gone: List<Int> = [],
+  old_names: List<Text> = [],
   is_closed: Bool = false,
 }
 
@@ -80,15 +81,17 @@ fn Paper.after_parts(self, parts: [Part]) -> Paper? {
         named.push("{number}")
       }
       :hire(number, firm) => {
+        if @is_old(firm) { return none }
         after.employers[number] = firms[firm]
         named.push("{number}")
       }
       :move(seat, firm) => {
+        if @is_old(firm) { return none }
         after.employers[@holder(seat)] = firms[firm]
         named.push("{@holder(seat)}")
       }
       :link(firm, owner) => {
-        if firm == 0 { return none }
+        if firm == 0 or @is_old(firm) or @is_old(owner) { return none }
         if owner == 0 {
           _ = after.owners.swap_remove(firms[firm])
         } else {
@@ -103,6 +106,8 @@ fn Paper.after_parts(self, parts: [Part]) -> Paper? {
   if after == self or Set.of(named).size < named.size or after.breaks_a_rule() { return none }
   after
 }
+
+fn Paper.is_old(self, firm: Firm) -> Bool { @old_names.has(firms[firm]) }
 
 fn Paper.breaks_a_rule(self) -> Bool {
   has_loop = firms.any(firm => @top_owner(firm) is none)
@@ -127,6 +132,7 @@ fn Paper.after_rename(self, from: Str, to: Str) -> Paper? {
   }
 
   if after == self or after.breaks_a_rule() { return none }
+  after.old_names = (@old_names + [Text(from)]).filter(it => it != to)
   after
 }
 
@@ -167,6 +173,7 @@ fn Paper.take_step(edit self, step: Step) -> Bool {
       @gone.push(number)
     }
     :hire(number, firm) => {
+      if @is_old(firm) { return false }
       if @seats.has(number) and @has_seated_colleague(number, firms[firm]) { return false }
       @employers[number] = firms[firm]
     }

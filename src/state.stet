@@ -108,6 +108,10 @@ pub State is saved_state.Stored {
     kept_truth = tx.keeps_rule("a new entry in the record is true", truth)
     proved require kept_truth
 
+    old_names = all_opened(before, after, election.revives_no_old_name)
+    kept_old_names = tx.keeps_rule("only a rename brings back an employer's old name", old_names)
+    proved require kept_old_names
+
     named = elections.all_changes(before.elections, (_, was, row) => {
       now = row else return true
       entry = now.record.get(was?.record.size else 0) else return true

@@ -455,6 +455,40 @@ test "a rename is on the record, reaches all of its employer, and changes nothin
   }
 }
 
+// The record has these renames, and then a step gives Yew a candidate, an owner or a subsidiary.
+fn broken_by_yew(earlier: [(Str, Str)], is_listed: Bool = false) -> Text {
+  var before = sample(:voting)
+  _ = before.elections.update("e", it => {
+    for (from, to) in earlier { record(edit it, renamed(from, to)) }
+    if is_listed { it.council.candidates[0].employer = employer("YEW") }
+  })
+
+  change: Change = each(
+    :changed_employer(3, employer("Cedar"), employer("Yew")),
+    owner_change("Yew", none, "Acme"),
+    owner_change("Acme", none, "Yew"),
+  )
+  broken_by(before, it => {
+    it.council = changes.applied(it.council, [change])
+    record(edit it, :changed_together([change]))
+  })
+}
+
+test "only a rename brings back an employer's old name" {
+  rule = "only a rename brings back an employer's old name"
+  histories: List<(List<(Str, Str)>, Str)> = [
+    ([("YEW", "Birch")], rule),
+    ([("Oak", "Yew"), ("Yew", "Birch")], rule),
+    ([("Yew", "Birch"), ("Yew", "YEW")], rule),
+    ([("Yew", "Birch"), ("Oak", "Yew")], ""),
+    ([("Yew", "YEW")], ""),
+    ([("Oak", "Birch")], ""),
+  ]
+  (earlier, broken) = histories[each(0..6)]
+  is_listed = each(false, true)
+  expect broken_by_yew(earlier, is_listed: is_listed) == if is_listed { "" } else { broken }
+}
+
 // Records a count in which one candidate has one vote.
 fn add_count(edit saved: Election, exhausted: Int) {
   round = Round { votes: Map.of([0], it => (it, 1)), exhausted, outcome: :elected(0) }
