@@ -12,6 +12,7 @@ The brief and the tickets leave these open. Each has the answer that the app giv
 - An employer has at most one owner, and never belongs to itself, however indirectly.
 - Changes that are recorded together are saved whole or not at all, and their order never affects who sits where.
 - Renaming an employer reaches all of its candidates and links, or none of them, and moves no other candidate. It takes away nobody's seat, and changes no ballot.
+- After opening, a renamed employer never gains a second cap under its old name.
 - In every round, the ballots that are counted and those with no choices left add up to the number cast.
 - Every count is of all of that election's saved ballots, and nobody takes a seat in any other way.
 - Once the ballots are counted, no seat is empty while a ballot ranks someone who could take it.
@@ -58,10 +59,11 @@ Each role can also do what those above it can.
 - Employers with the same top owner, and that owner, are one group, which is named after it and shares one cap. An unlinked employer is its own group, so "Acme" and "Acme Inc" have a cap each until they're linked. If the links spell a top owner in several ways, the group goes by the spelling in the first of them that's listed.
 - A draft's links are edited freely, and are among the terms that the secretary checks when opening.
 - A draft points out any two employers in different groups where one's name begins with the other's, but may still open. After opening, the Candidates screen does so, to secretaries alone. That goes by how names match, and includes employers that are only in a link. A name such as "Acme group" is allowed, and is an employer with its own cap.
-- A secretary renames an employer from the list of employers, at any stage, in that election alone. Each of its candidates gets the new name, however theirs was spelled and even if they've stepped down, and so do both sides of each link. A new spelling is a rename too. The old name is then free, so entering it later makes a new employer.
+- A secretary renames an employer from the list of employers, at any stage, in that election alone. Each of its candidates gets the new name, however theirs was spelled and even if they've stepped down, and so do both sides of each link. A new spelling is a rename too.
 - If the election already has an employer by the new name, the two become one, spelled as entered, and the form says so first. A link between the two goes, and their other links stay. If both have the same owner, one of those two links is left.
 - A rename is refused if the new name is blank, is over 100 characters or means no employer, if no spelling would change, or if the old name is no longer in the election. So is one where the page was wrong about whether two employers would become one. If someone else's change to the list of employers reaches the open form, the next press is stopped once.
 - After opening, a rename is one entry, such as "Birch was renamed Rowan". If the old name had several spellings, the entry has the one in its link to its owner, or else the one in the list of employers, but never the new name itself.
+- A name that the record shows was renamed away is refused, in any matching spelling, in a change of employer and on either side of a change of owner. Nothing is saved, and the page says "Birch was renamed Rowan", with "(now Oak)" if that has been renamed since. A name that's in the election is never refused, and nor is a word that means no employer. Renaming an employer to the old name is allowed, and frees it. A respelling neither retires a name nor frees it, and a draft's renames leave the old name free.
 - A candidate whose employer is in a link reads "Birch (Acme group)", or "Acme (Acme group)" at the top owner. A skip names the group as it was at that count.
 - Everyone who can see an election sees how many ballots have been cast, even while voting is open.
 - Whoever is a member while voting is open may vote. A ballot still counts if its member later loses their vote or is disabled.

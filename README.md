@@ -25,6 +25,7 @@ For every call that saves a change, including any that's added later (src/state.
 - Nobody loses their seat unless their own resignation is recorded, and nobody takes one without a recorded count that names them as its winner. Nobody who has stepped down is seated again.
 - No group goes over the cap, by the jobs and links that have been recorded, and no seat has two holders. The cap goes by the same names of employers that people read, beside candidates and in links.
 - An employer has one owner at most, and the links have no loop.
+- A name that the record shows was renamed away, and that no candidate or link has, only comes back once an employer is renamed to it.
 - Each saved round adds up to the number of the election's saved ballots, and nothing is counted before the close.
 - Each account has one ballot in an election, which only it can change, and only while it's a member's. No ballot changes once the vote is counted, or while the server's clock is past the deadline. A counted vote never reopens, and a deadline can't be moved while that clock is past it.
 - Only a secretary changes an election. Once it opens, its seats, cap, list of candidates and lot are fixed, and its record only grows.
@@ -42,6 +43,7 @@ For the calls that exist today:
 - A secretary isn't refused when they close the vote, or record that a member has resigned or that a candidate with no seat has withdrawn, unless their page is out of date. It's that person who steps down.
 - Nor is a secretary refused when a member resigns so that another member, from outside the leaver's group, can join the leaver's employer. The recount then counts the newcomer at that employer.
 - When changes are recorded together, every one of them is made, and each candidate and link that they change was as the page showed. Every member whose resignation wasn't asked for keeps their seat (src/steps.stet).
+- The check for an old name refuses just those that were renamed away, haven't been renamed to since, and aren't in the election (src/old_names.stet). The words of the refusal are only tested.
 - The same changes, in any order, leave the same council for the recount (src/changes.stet).
 - Renaming an employer gives the new name to all of its candidates and links. No other candidate changes employer, and no link is added (src/renames.stet).
 - If another employer already has that name, the two become one. A link between them goes, and if they had the same owner, one link stands for both. No other link is lost.
@@ -59,7 +61,7 @@ The compiler also checks that just two functions can look inside a saved ballot 
 ## Where the proofs stop
 - They take Stet's store and sign-in on trust, including who the caller is, and that a change is saved whole or not at all. They say nothing of a call that panics, or of how long a reply takes.
 - They take the server's clock on trust too. Voting is meant never to reopen, but if the clock is set back past a deadline before the count, it does (REVIEWS.md).
-- "What the page showed" is what the page's call says that it showed. An employer that's typed into a change isn't checked against that, so a name that has just been renamed away makes a new employer, with its own cap.
+- "What the page showed" is what the page's call says that it showed.
 - They cover this build's changes, starting from an empty store. Of the rows that another release saved, a start checks only `State.invariants`: the cap and the names that it goes by, the links, the seats, each round's total, and that nothing was decided early.
 - That a ballot is saved as it was sent is proved of today's call, `cast`, and not of any that's added later. A new query isn't proved to keep secrets until it's listed in src/secrecy.stet.
 
@@ -72,7 +74,7 @@ The compiler also checks that just two functions can look inside a saved ballot 
   - When a change of role is accepted, the check on inviting someone again, a new admin's name, and that the record is sent with the names that were saved.
 - src/model.tests compares generated elections with the same ones on paper, and sends each step's changes in the other order.
 - The claims about the roll share the code's definition of having a vote. src/roll_model.tests has its own, and checks the records' words against it for generated changes to accounts.
-- test/upgrade.py starts the server on an earlier release's data, in which two accounts share a name. test/upgrade_to_groups.py does so on the last release that had no links.
+- test/upgrade.py starts the server on an earlier release's data, in which two accounts share a name. test/upgrade_to_groups.py does so on the last release that had no links, and test/upgrade_old_name.py on the last that left an old name free.
 - That only a secretary sets someone else's name is checked on each save.
 - That the other calls give away no ballot or draft, and that none gives away an email address, is tested by playing a scene twice with different secrets.
 - Nothing about the page is proved, including the words that it gives for a drop or a skip, the similar names that it points out, and its warning that two employers will become one. Its tests read those and the figures back, check the words for generated ties, and cover stale screens, lost replies, races and restarts.
@@ -83,13 +85,14 @@ The compiler also checks that just two functions can look inside a saved ballot 
 - An admin who is added by the server's settings gains a vote with no entry on the record. Nor does the record have the changes to the roll that an earlier release made, and that release's entries show whatever their secretary is now called.
 - A name is shown as it was typed, even if it's an email address. One that its holder has left is free for someone else, and look-alike names are only caught as far as employers' are.
 - It matches an employer's name whatever its capitals, spacing and punctuation, but not with an accent left off, nor every look-alike. A secretary who writes Telefonica for Telefónica, or lBM for IBM, makes a second employer, and isn't warned. Only secretaries are shown similar names, and links aren't carried from one election to the next.
+- A rename in a draft isn't on the record, so it leaves the old name free. Entering that name later, even after opening, makes a new employer with its own cap. An old name that an earlier release let back in keeps its own cap too, until a secretary renames or links it.
 - A rename that makes two employers one can only be undone by moving their candidates and links one by one.
 - A ranking that isn't cast is lost with its tab. The page asks first, but a phone may not.
 - It sends no mail about an election, so announce the vote yourselves.
 
 ## The code
 - share/ has the count, as plain functions. Start at runoff.stet, and then read council.stet and groups.stet. spelling.stet says which names match.
-- src/ is the server. state.stet and election.stet have the data and its rules, saved_counts.stet ties the counts to the ballots, steps.stet and changes.stet record several changes as one, renaming.stet and renames.stet rename an employer, roll.stet records who gains or loses a vote, and access.stet says who may see and do what.
+- src/ is the server. state.stet and election.stet have the data and its rules, saved_counts.stet ties the counts to the ballots, steps.stet and changes.stet record several changes as one, renaming.stet and renames.stet rename an employer, old_names.stet refuses the name that it had, roll.stet records who gains or loses a vote, and access.stet says who may see and do what.
 - site/ is the page, which starts in site/src/app.stet. It uses Stet's look, data_table, sortable, combobox, dialog, menus, tabs, toasts and icons. An election's sections are links and not widgets/tabs, so that each has an address. The links are a plain list and not extra/tree_view, since each is read and changed by itself, and nothing is opened or selected. A new name for an employer is typed in a plain field and not a combobox, whose suggestions would cover the warning that two will become one. The bars are drawn by hand, since there's no part for charts.
 
 ## Putting it online

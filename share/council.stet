@@ -58,6 +58,11 @@ pub fn Council.has_employer(self, match_key: Str) -> Bool {
     or @links.any(it => it.employer.match_key == match_key or it.owner.match_key == match_key)
 }
 
+// The refusal of an old name and the rule about one both call that, so neither would notice a slip.
+pub proof fn has_employer_misses_none(council: Council, match_key: Str) {
+  claim council.has_employer(match_key) == council.employers().any(it => it.match_key == match_key)
+}
+
 // The key of this employer's group.
 pub fn Council.group_of(self, employer: Employer) -> Str {
   groups.key_of(@links, employer.match_key)

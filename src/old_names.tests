@@ -18,6 +18,7 @@ fn as_tess(scene: Scene) -> Scene { Scene { ..scene, secretary: invited("tess", 
 test "an old name is refused in a change of employer, and on either side of a change of owner" {
   play(() => {
     scene = three_of_five_seated()
+    before_the_rename = scene.council()
     as_tess(scene).rename("Birch", "Rowan")
     if each(false, true) {
       kill()
@@ -115,9 +116,13 @@ test "Record changes says what an old name was renamed to, at every press" with 
     enter(tab, "Change of employer", ["Cleo", "BIRCH"])
     if opened is not :after { as_tess(scene).rename("Birch", "Rowan") }
     if opened is :before_heard { wait(20s) }
-    for _ in 0..2 {
+
+    // The press after the page hears of the rename is stopped, as for any change.
+    advice = " The election has changed since you opened this form, so check the rest too."
+    for is_stopped in [opened is :before_heard, opened is :before_unheard, false] {
       tab.click("Record them")
-      expect tab.texts(css("dialog .form-error")) == [refusal]
+      expect tab.texts(css("dialog .form-error"))
+        == [refusal + if is_stopped { advice } else { "" }]
     }
 
     expect scene.entries().last()?.event is some(:renamed(_))

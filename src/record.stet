@@ -4,6 +4,7 @@ import ../share/council { Count }
 import ./access
 import ./account
 import ./election
+import ./old_names
 import ./state { State, UserName }
 
 pub type Event = election.Event
@@ -68,6 +69,11 @@ fn as_shown(
 // entries still read as one person's if they were renamed between them.
 fn last_name_in(record: [election.Entry], voter_id: Str) -> Text {
   record.last_where(it => it.voter?.id == voter_id)?.voter?.name else panic("they're on the record")
+}
+
+// Refuses an employer's old name, in the same words as a change that had it.
+export query check_employers(user: User, db: State, id: Text, names: List<Text>) {
+  old_names.check_each(access.election(db, user, id), names)
 }
 
 // The names of those who voted, or none if the user may not see them.

@@ -7,11 +7,11 @@ pub data Rename { from: Employer, to: Employer }
 pub fn Rename.is_respelling(self) -> Bool { @from.match_key == @to.match_key }
 
 // An employer that already had the new name is respelled too, and the two become one.
-fn Rename.reaches(self, employer: Employer) -> Bool {
+pub fn Rename.reaches(self, employer: Employer) -> Bool {
   employer.match_key == @from.match_key or employer.match_key == @to.match_key
 }
 
-fn Rename.of(self, employer: Employer) -> Employer {
+pub fn Rename.of(self, employer: Employer) -> Employer {
   if @reaches(employer) { @to } else { employer }
 }
 

@@ -24,13 +24,14 @@ fn reply<T>(call: fn() -> T fails CallError | error.Error) -> Reply<T> {
 }
 
 // Each query about one election. Add a case for each new one.
-pub type Query = overview | own_ballot | entries | voters
+pub type Query = overview | own_ballot | entries | voters | check_employers(List<Text>)
 
 type Answer =
   | overview(Overview)
   | own_ballot(Ranking)
   | entries(List<record.Entry>)
   | voters(List<Text>?)
+  | check_employers(())
 
 fn ask(asked: Query, user: User, db: State, now: Now, id: Text) -> Reply<Answer> {
   reply(() => match asked {
@@ -38,6 +39,7 @@ fn ask(asked: Query, user: User, db: State, now: Now, id: Text) -> Reply<Answer>
     :own_ballot => Answer.own_ballot(ballots.mine(user, db, id))
     :entries => Answer.entries(record.entries(user, db, id))
     :voters => Answer.voters(record.voters(user, db, id))
+    :check_employers(names) => Answer.check_employers(record.check_employers(user, db, id, names))
   })
 }
 

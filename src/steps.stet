@@ -7,6 +7,8 @@ import ../share/nominee { EmployerName }
 import ../share/spelling
 import ./access
 import ./changes { Change, Subject }
+import ./election { Election, revives_no_old_name }
+import ./old_names
 import ./owners
 import ./state { State }
 import ./vacancies { Successor }
@@ -41,19 +43,43 @@ export mutation record(
       }
   }
 
-  var election = access.published(db, staff, id)
-  step = changes_for(requests, election.council, seen.value)
-  spec before = election.council
-  election.council = judged(election.council, step)
-  prove every request in requests {
-    if groups.are_in_order(before.links) { is_met(request, election.council) }
-  } by {
-    step_meets(request, step, before, election.council)
+  claim if succeeds {
+    (old db).elections.row(id) is some(was)
+      and db.elections.row(id) is some(now)
+      and revives_no_old_name(was, now)
   }
 
+  var election = access.published(db, staff, id)
+  check_names(election, requests)
+  step = changes_for(requests, election.council, seen.value)
+  spec before = election
+  election.council = judged(election.council, step)
+  prove every request in requests {
+    if groups.are_in_order(before.council.links) { is_met(request, election.council) }
+  } by {
+    step_meets(request, step, before.council, election.council)
+  }
+
+  proof step_adds_no_old_name(requests, step, before, election.council)
   vacancies.recount_after(:changed_together(step), edit election, db, staff, tx, id)
+  prove old_names.are_all_allowed(before, election.council)
   db.elections.put(id, election)
   vacancies.successors(election)
+}
+
+fn check_names(election: Election, requests: [Request]) {
+  claim succeeds == every request in requests { has_no_old_name(request, election) }
+
+  for request in requests {
+    match request {
+      :resign(_) => {}
+      :hire(_, name) => old_names.check(election, name)
+      :link(name, owner) => {
+        old_names.check(election, name)
+        if owner is some(typed) { old_names.check(election, typed) }
+      }
+    }
+  }
 }
 
 // Leaves out any request for what's already so, since that would be an untrue entry.
@@ -202,6 +228,17 @@ spec fn was_seen(request: Request, shown: Council, council: Council) -> Bool {
   }
 }
 
+spec fn has_no_old_name(request: Request, election: Election) -> Bool {
+  match request {
+    :resign(_) => true
+    :hire(_, name) => old_names.is_allowed(election, spelling.employer_named(name))
+    :link(name, owner) => old_names.is_allowed(election, spelling.employer_named(name))
+      and if owner is some(typed) {
+        old_names.is_allowed(election, spelling.employer_named(typed))
+      }
+  }
+}
+
 spec fn subject_of(request: Request) -> Subject {
   match request {
     :resign(number) | :hire(number, _) => :candidate(number)
@@ -227,10 +264,12 @@ spec fn is_for(change: Change, request: Request) -> Bool {
   change.subject() == subject_of(request) and match request {
     :resign(_) => change is :resigned(_, _)
     :hire(_, name) => change is :changed_employer(_, _, to) and to == spelling.employer_named(name)
-    :link(_, owner) => change is :changed_owner(it) and match owner {
-      some(typed) => it.to is not none and it.to == spelling.employer_named(typed)
-      none => it.to is none
-    }
+    :link(name, owner) => spelling.employer_named(name) is not none
+      and change is :changed_owner(it)
+      and match owner {
+        some(typed) => it.to is not none and it.to == spelling.employer_named(typed)
+        none => it.to is none
+      }
   }
 }
 
@@ -240,6 +279,30 @@ proof fn step_meets(request: Request, step: [Change], before: Council, after: Co
     or ((every change in step { change.subject() != subject_of(request) })
       and is_met(request, before))
   claim is_met(request, after)
+}
+
+proof fn step_adds_no_old_name(
+  requests: [Request],
+  step: [Change],
+  before: Election,
+  after: Council,
+) {
+  require every request in requests { has_no_old_name(request, before) }
+  require every change in step {
+    any request in requests { is_for(change, request) }
+  }
+
+  require changes.lead_to(step, before.council, after)
+  claim old_names.are_all_allowed(before, after)
+
+  prove every change in step {
+    match change {
+      :resigned(_, _) => true
+      :changed_employer(_, _, to) => old_names.is_allowed(before, to)
+      :changed_owner(it) =>
+        old_names.is_allowed(before, it.employer) and old_names.is_allowed(before, it.to)
+    }
+  }
 }
 
 spec fn has_true_keys(change: Change) -> Bool {

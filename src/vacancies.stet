@@ -7,6 +7,7 @@ import ../share/spelling
 import ./access
 import ./candidates
 import ./election { Election, Event }
+import ./old_names
 import ./saved_counts
 import ./state { State }
 import ./steps
@@ -150,7 +151,9 @@ export mutation change_employer(
   var election = access.published(db, staff, id)
   number = candidates.find(election.council.candidates, candidate_id)
   former = copy election.council.candidates[number].employer
-  employer = spelling.employer_named(change.over(former?.name else ""))
+  typed = change.over(former?.name else "")
+  old_names.check(election, typed)
+  employer = spelling.employer_named(typed)
   name: EmployerName = employer?.name else ""
   if employer == former { return name }
 

@@ -1,5 +1,5 @@
 // Where a secretary records changes of employer, changes of owner and resignations as one step.
-import calls
+import calls { CallError }
 import icons { Icon }
 import widgets/dialog
 import widgets/toasts
@@ -7,6 +7,7 @@ import ../../share/council { Candidate, Council }
 import ../../share/groups { Link }
 import ../../share/nominee { EmployerName }
 import ../../src/elections { Overview }
+import ../../src/record
 import ../../src/steps { Request }
 import ./candidate_actions { RecountWarning, news }
 import ./candidate_form { EmployerField }
@@ -64,10 +65,26 @@ pub view StepDialog(election: Overview, link: Link? = none, on.close) {
     @rows.push(Row { id: @last_id, kind })
   }
 
+  // A rename that has reached the form stops the press unsent, in words that don't mention it.
+  fn with_any_rename(stop: CallError) -> CallError {
+    names = @rows.flat_map(row => [row.employer(@council), copy row.owner])
+    await Server.record.check_employers(election.id, names) catch e {
+      if e.kind is :invalid {
+        advice = "The election has changed since you opened this form, so check the rest too."
+        return CallError { ..stop, message: "{e.message} {advice}" }
+      }
+    }
+
+    stop
+  }
+
   fn record() {
     requests = @rows.map(row => request_in(row, @council))
     vacated = requests.filter_map(request => seat_left(request, @council)).sorted()
-    successors = await Server.steps.record(election.id, @decision.seen, requests)
+    successors = await Server.steps.record(election.id, @decision.seen, requests) catch e {
+      fail if e.code == "changed_elsewhere" { await with_any_rename(e) } else { e }
+    }
+
     toasts.show("That's on the record. {news(successors, vacated)}".trim())
     on.close()
   }
