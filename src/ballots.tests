@@ -174,6 +174,65 @@ test "a slow request doesn't undo a newer ballot from another device" with test_
   })
 }
 
+test "a page with no changes waiting shows a ballot that's cast on another device" with test_tabs {
+  play(() => {
+    (scene, ann) = (opened(), member("ann"))
+    scene.vote(ann, ["Ada"])
+    laptop = ann.open_tab(scene.address())
+    laptop.click("Rank Ben")
+
+    // She takes the change back, or makes the same one on her phone.
+    if each(true, false) { laptop.click("Remove Ben") } else { scene.vote(ann, ["Ada", "Ben"]) }
+    wait(20s)
+    scene.vote(ann, ["Cleo"])
+    wait(20s)
+    expect ranked(laptop) == ["Cleo"] and not laptop.is_visible("Replace my ballot")
+    expect laptop.is_visible("Cast. You can change it until voting closes.")
+    laptop.click("Elections")
+    expect laptop.is_visible("You've voted") and laptop.browser_messages().is_empty()
+  })
+}
+
+test "changes that are waiting stay, and their first press doesn't replace a newer ballot"
+    with test_tabs {
+  play(() => {
+    (scene, ann) = (opened(), member("ann"))
+    scene.vote(ann, ["Ada"])
+    laptop = ann.open_tab(scene.address())
+    laptop.set_allowed(:dialogs, true)
+    laptop.click("Rank Ben")
+    looks_away = each(false, true)
+    if looks_away { laptop.click("Record") }
+    scene.vote(ann, ["Cleo"])
+    wait(each(0s, 20s))
+    if looks_away { laptop.click("Ballot") }
+
+    laptop.click("Replace my ballot")
+    expect ann.send(Server.ballots.mine(scene.id)) == scene.ranking(["Cleo"])
+    expect ranked(laptop) == ["Ada", "Ben"] and laptop.has_text(css("body"), "changed")
+    laptop.click("Replace my ballot")
+    expect ann.send(Server.ballots.mine(scene.id)) == scene.ranking(["Ada", "Ben"])
+  })
+}
+
+test "a change that's made while a ballot is being sent is kept, and can be cast" with test_tabs {
+  play(() => {
+    (scene, ann) = (opened(), member("ann"))
+    scene.vote(ann, ["Ada"])
+    tab = ann.open_tab(scene.address())
+    tab.click("Rank Ben")
+    tab.set_network(:late_request(5s))
+    tab.click("Replace my ballot")
+    (press, wanted) = each(("Remove Ben", ["Ada"][..]), ("Rank Eva", ["Ada", "Ben", "Eva"][..]))
+    tab.click(press)
+    wait(20s)
+    expect ann.send(Server.ballots.mine(scene.id)) == scene.ranking(["Ada", "Ben"])
+    tab.set_network(:ok)
+    tab.click("Replace my ballot")
+    expect ann.send(Server.ballots.mine(scene.id)) == scene.ranking(wanted)
+  })
+}
+
 test "a member whose ballot arrives after the deadline is told that it wasn't taken"
     with test_tabs {
   play(() => {
