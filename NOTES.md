@@ -18,7 +18,7 @@ The brief and the tickets leave these open. Each has the answer that the app giv
 - Once the ballots are counted, no seat is empty while a ballot ranks someone who could take it.
 - Each member has one ballot in an election, and only they can cast, change or take it back.
 - A ballot ranks one or more candidates, each once, and is saved as its member sent it. It never counts for someone whom it doesn't rank.
-- What's saved is what the person entered.
+- What's saved is what the person entered, and a ballot is never replaced unawares.
 - No ballot is added, changed or removed once voting has closed, and voting never reopens.
 - Nobody can read another person's ballot in the app, and no votes are shown before the count.
 - Once voting opens, the seats, the cap, the list of candidates and the lot are fixed.
@@ -69,6 +69,7 @@ Each role can also do what those above it can.
 - Whoever is a member while voting is open may vote. A ballot still counts if its member later loses their vote or is disabled.
 - Someone has a vote if their role is member or higher and their account isn't disabled, even if they're only invited so far. The People page's total counts just those. When they gain or lose that, each election that's taking ballots gets one entry, which says who, which way, when and who did it. Drafts, elections past their deadline and counted ones get none.
 - Someone whose invitation is withdrawn stays on the record. The last name that it has for them stands as their current one.
+- A page with no changes waiting shows the ballot that's cast, however it came to have none. Waiting changes stay if the ballot is changed on another device, and their next press is stopped once, even if the page was on another screen at the time.
 - A ranking that isn't cast is never stored on the device, so the page asks before a member leaves it.
 - A deadline is optional, is at most a year away, and can be moved until it passes. Voting closes when it passes, and the secretary then starts the count. The secretary may also close the vote early.
 - Each seat's count starts afresh from all the ballots. A candidate wins with more than half of the ballots that still have a choice.

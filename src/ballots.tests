@@ -209,7 +209,8 @@ test "changes that are waiting stay, and their first press doesn't replace a new
 
     laptop.click("Replace my ballot")
     expect ann.send(Server.ballots.mine(scene.id)) == scene.ranking(["Cleo"])
-    expect ranked(laptop) == ["Ada", "Ben"] and laptop.has_text(css("body"), "changed")
+    expect ranked(laptop) == ["Ada", "Ben"]
+      and laptop.has_text(css("body"), "Your ballot was changed on another device.")
     laptop.click("Replace my ballot")
     expect ann.send(Server.ballots.mine(scene.id)) == scene.ranking(["Ada", "Ben"])
   })

@@ -1,5 +1,5 @@
 // Where a member ranks the candidates.
-import calls
+import calls { Seen }
 import icons { Icon }
 import router
 import extra/sortable { Sortable }
@@ -11,13 +11,21 @@ import ../../src/ballots
 import ../../src/elections { Overview }
 import ./person { CandidateLine, CandidateProfile }
 
+// `replaces` is the ballot that was cast when the changes began, or when the member was last warned.
+data Unsent { ranking: Ranking, replaces: Ranking }
+
 // The rankings that haven't been cast, by election. They last through a look at another screen, and
 // are never stored on the device.
-var unsent = Map<Text, Ranking>()
+var unsent = Map<Text, Unsent>()
 
 // `saved` is the ballot that the server has, and is empty if there's none.
 pub view Ballot(election: Overview, saved: Ranking) {
-  live ranking = @unsent.get(election.id) else saved
+  live ranking = @unsent.get(election.id)?.ranking else saved
+
+  fn change_to(changed: Ranking) {
+    replaces = copy (@unsent.get(election.id)?.replaces else saved)
+    @unsent[election.id] = Unsent { ranking: changed, replaces }
+  }
 
   task warn_before_leaving {
     run while @ranking != saved
@@ -38,7 +46,7 @@ pub view Ballot(election: Overview, saved: Ranking) {
             candidate={candidate}
             place={@ranking.find(number)}
             next_place={@ranking.size}
-            on.rank={@unsent[election.id] = @ranking + [number]}
+            on.rank={change_to(@ranking + [number])}
           />
         }
       </ul>
@@ -51,7 +59,7 @@ pub view Ballot(election: Overview, saved: Ranking) {
       election={election}
       saved={saved}
       ranking={@ranking}
-      on.change={@unsent[election.id] = value}
+      on.change={change_to(value)}
     />
   </div>
 }
@@ -76,14 +84,33 @@ view Choice(council: Council, candidate: Candidate, place: Size?, next_place: Si
 view BallotPaper(election: Overview, saved: Ranking, ranking: Ranking, on.change: Ranking) {
   live decision = calls.deciding_on(saved)
   live is_changed = ranking != saved
+  var is_sending = false
+
+  // A ranking that's the same as the cast ballot would come back as a change once that's replaced.
+  task forget_what_is_cast {
+    run while @unsent.has(election.id) and not @is_changed and not @is_sending
+
+    @unsent.swap_remove(election.id)
+  }
 
   fn cast() {
-    sent = copy ranking
-    await Server.ballots.cast(election.id, @decision.seen, sent)
+    sent = copy (@unsent.get(election.id) else return)
+    @is_sending = true
+    await Server.ballots.cast(election.id, Seen.of(sent.replaces), sent.ranking) catch e {
+      @is_sending = false
+      if e.code == "changed_elsewhere" { may_replace(await Server.ballots.mine(election.id)) }
+      fail e
+    }
 
     // They may have gone on ranking while that was being sent.
-    @unsent.retain((id, latest) => id != election.id or latest != sent)
+    @is_sending = false
+    @unsent.retain((id, latest) => id != election.id or latest.ranking != sent.ranking)
+    may_replace(sent.ranking)
     toasts.show("Your ballot has been cast.", kind: :success)
+  }
+
+  fn may_replace(ballot: Ranking) {
+    if edit @unsent.get(election.id) is some(waiting) { waiting.replaces = ballot }
   }
 
   fn take_back() {
