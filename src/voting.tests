@@ -1,6 +1,6 @@
 import tasks
 import test_tabs { css }
-import server/scenarios { becomes_true, wait }
+import server/scenarios { becomes_true, kill, move_clock, start, wait }
 import ../share/nominee { Nominee }
 import ./account { joined }
 import ./elections { Details }
@@ -97,6 +97,35 @@ test "a deadline that has passed can't be moved" {
     moving = Server.voting.move_deadline(scene.id, Edit.of(some(deadline), none))
     expect scene.secretary.send(moving) fails e
       and e.message == "Voting has closed, and can't be opened again."
+  })
+}
+
+test "voting stays closed if the clock is set back past its deadline" with test_tabs {
+  play(() => {
+    deadline = Clock.now() + 1h
+    (scene, ann, bo) = (opened(seats: 1, deadline: deadline), member("ann"), member("bo"))
+    scene.vote(ann, ["Ada"])
+    entries = scene.entries()
+    wait(61m)
+    move_clock(-3m)
+
+    closed = "Voting has closed, so ballots can no longer be cast or changed."
+    moving = Server.voting.move_deadline(scene.id, Edit.of(some(deadline), some(deadline + 720h)))
+    for newcomer in ["cy", "dee"] {
+      expect scene.vote(ann, ["Cleo"]) fails e and e.message == closed
+      expect scene.take_back(ann) fails e and e.message == closed
+      expect scene.vote(bo, ["Cleo"]) fails e and e.message == closed
+      expect scene.secretary.send(moving) fails e
+        and e.message == "Voting has closed, and can't be opened again."
+      expect member(newcomer).open_tab(scene.address()).has_text(css("main"), "Voting has closed.")
+      expect scene.entries() == entries and scene.holders() == ["empty"]
+      kill()
+      start([])
+    }
+
+    tab = scene.secretary.open_tab(scene.address())
+    tab.click("Count the ballots")
+    expect tab.texts(css(".seat strong")) == ["Ada"]
   })
 }
 
