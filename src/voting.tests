@@ -129,6 +129,62 @@ test "voting stays closed if the clock is set back past its deadline" with test_
   })
 }
 
+type Hours = Int where 0 <= it <= 2
+
+type Happening =
+  | pass(Hours)
+  | set_forward(Hours)
+  | set_back(Hours)
+  | move_deadline(Hours?)  // It's for half an hour after that many from now, so never a close call.
+  | restart
+
+type Happenings = List<Happening> where it.size <= 6
+
+test "voting is closed just when the clock has ever passed a deadline" (happenings: Happenings) {
+  set_time_limit(5m)
+  play(() => {
+    var now = Clock.now(), deadline = some(Clock.now() + 30m), has_closed = false
+    (scene, ann) = (opened(deadline: deadline), member("ann"))
+    for index, happening in happenings + [Happening.set_back(2)] {
+      match happening {
+        :pass(hours) => {
+          wait(1h * hours)
+          now += 1h * hours
+        }
+        :set_forward(hours) => {
+          move_clock(1h * hours)
+          now += 1h * hours
+        }
+        :set_back(hours) => {
+          move_clock(-1h * hours)
+          now -= 1h * hours
+        }
+        :move_deadline(hours) => {
+          later = hours.map(it => now + 1h * it + 30m)
+          moving = Server.voting.move_deadline(scene.id, Edit.of(deadline, later))
+          expect (scene.secretary.post_call(moving).status() == 200) != has_closed
+          if not has_closed { deadline = later }
+        }
+        :restart => {
+          kill()
+          start([])
+        }
+      }
+
+      wait(3s)
+      if deadline is some(it) and it <= now { has_closed = true }
+      expect scene.secretary.send(Server.elections.one(scene.id)).phase
+        == if has_closed { :uncounted } else { :open }
+
+      (ballot, entries) = (ann.send(Server.ballots.mine(scene.id)), scene.entries())
+      casting = Server.ballots.cast(scene.id, Seen.of(ballot), [index % 5])
+      expect (ann.post_call(casting).status() == 200) != has_closed
+      scene.secretary.send(Server.people.invite("New {index}", "new{index}@example.com", :member))
+      expect (scene.entries() == entries) == has_closed
+    }
+  })
+}
+
 // ## Closing
 
 test "closing the vote fills the seats, and a member who is watching sees them" with test_tabs {
