@@ -19,11 +19,11 @@ The brief and the tickets leave these open. Each has the answer that the app giv
 - Each member has one ballot in an election, and only they can cast, change or take it back.
 - A ballot ranks one or more candidates, each once, and is saved as its member sent it. It never counts for someone whom it doesn't rank.
 - What's saved is what the person entered, and a ballot is never replaced unawares.
-- No ballot is added, changed or removed once voting has closed, and voting never reopens.
+- No ballot is added, changed or removed once voting has closed, and voting that has closed stays closed.
 - Nobody can read another person's ballot in the app, and no votes are shown before the count.
 - Once voting opens, the seats, the cap, the list of candidates and the lot are fixed.
 - No seat has two holders, and someone who has resigned or withdrawn is never seated again.
-- Only a secretary changes an election, and the record of what they did after opening it is never rewritten.
+- Only a secretary changes an election, apart from the server marking that its deadline has passed. The record of what they did after opening it is never rewritten.
 - An election opens with nothing decided. After that, each close, move of the deadline, change of employer, change of owner, rename of an employer, withdrawal and resignation is on the record, and each entry is true. Earlier counts and entries stay as they were, with the names that they had.
 - From an election's record, a reader can tell everyone who gained or lost a vote while it took ballots, and every such entry is true. The one exception is an admin who is added by the server's settings.
 - The record gives away nobody's ballot or address, nor whether they've voted.
@@ -71,7 +71,8 @@ Each role can also do what those above it can.
 - Someone whose invitation is withdrawn stays on the record. The last name that it has for them stands as their current one.
 - A page with no changes waiting shows the ballot that's cast, however it came to have none. Waiting changes stay if the ballot is changed on another device, and their next press is stopped once, even if the page was on another screen at the time.
 - A ranking that isn't cast is never stored on the device, so the page asks before a member leaves it.
-- A deadline is optional, is at most a year away, and can be moved until it passes. Voting closes when it passes, and the secretary then starts the count. The secretary may also close the vote early.
+- A deadline is optional, is at most a year away, and can be moved until it passes. Once the running server's clock has passed it, voting stays closed, even if the clock is set back or the server restarts. That adds no entry to the record, and the secretary still starts the count. The secretary may also close the vote early.
+- An open page shows that voting has closed when the deadline passes, and tells a member whose ranking wasn't cast in time.
 - Each seat's count starts afresh from all the ballots. A candidate wins with more than half of the ballots that still have a choice.
 - One candidate is dropped in each round, even if several have no votes. Being dropped for one seat doesn't rule them out for the next.
 - A tie is broken by the latest earlier round for that seat in which the tied candidates differed, and then by a lot that's drawn and published when voting opens.

@@ -27,8 +27,9 @@ For every call that saves a change, including any that's added later (src/state.
 - An employer has one owner at most, and the links have no loop.
 - A name that the record shows was renamed away, and that no candidate or link has, only comes back once an employer is renamed to it.
 - Each saved round adds up to the number of the election's saved ballots, and nothing is counted before the close.
-- Each account has one ballot in an election, which only it can change, and only while it's a member's. No ballot changes once the vote is counted, or while the server's clock is past the deadline. A counted vote never reopens, and a deadline can't be moved while that clock is past it.
-- Only a secretary changes an election. Once it opens, its seats, cap, list of candidates and lot are fixed, and its record only grows.
+- Each account has one ballot in an election, which only it can change, and only while it's a member's. No ballot changes once the vote is counted, while the server's clock is past the deadline, or once the server has marked the deadline as passed, whatever its clock then says.
+- A counted vote never reopens, and a deadline can't be moved while the clock is past it or once it's marked. It's only marked when the clock has reached it, and the mark is never taken off.
+- Only a secretary changes an election, apart from the server making that mark. Once it opens, its seats, cap, list of candidates and lot are fixed, and its record only grows.
 - An election opens with nothing decided. After that, each close, move of the deadline, change of employer, change of owner, rename of an employer, withdrawal and resignation is on the record. Each entry is true of its change, and has its time and its secretary's account.
 - Each new entry is saved with the names that its people have at that moment. An entry that someone gained or lost a vote is only added while the election takes ballots, and is right about whether they now have one.
 - No account takes a name that matches another's. Accounts that already shared one may keep it.
@@ -60,7 +61,7 @@ The compiler also checks that just two functions can look inside a saved ballot 
 
 ## Where the proofs stop
 - They take Stet's store and sign-in on trust, including who the caller is, and that a change is saved whole or not at all. They say nothing of a call that panics, or of how long a reply takes.
-- They take the server's clock on trust too. Voting is meant never to reopen, but if the clock is set back past a deadline before the count, it does (REVIEWS.md).
+- They take the server's clock on trust too. That the server does mark each deadline that passes is only tested, against generated waits, changes of the clock and restarts.
 - "What the page showed" is what the page's call says that it showed.
 - They cover this build's changes, starting from an empty store. Of the rows that another release saved, a start checks only `State.invariants`: the cap and the names that it goes by, the links, the seats, each round's total, and that nothing was decided early.
 - That a ballot is saved as it was sent is proved of today's call, `cast`, and not of any that's added later. A new query isn't proved to keep secrets until it's listed in src/secrecy.stet.
@@ -87,12 +88,14 @@ The compiler also checks that just two functions can look inside a saved ballot 
 - It matches an employer's name whatever its capitals, spacing and punctuation, but not with an accent left off, nor every look-alike. A secretary who writes Telefonica for Telefónica, or lBM for IBM, makes a second employer, and isn't warned. Only secretaries are shown similar names, and links aren't carried from one election to the next.
 - A rename in a draft isn't on the record, so it leaves the old name free. Entering that name later, even after opening, makes a new employer with its own cap. An old name that an earlier release let back in keeps its own cap too, until a secretary renames or links it.
 - A rename that makes two employers one can only be undone by moving their candidates and links one by one.
+- It can only keep voting closed once it has saved that the deadline passed. That's at the deadline, or within about 2 seconds if the clock jumps past it. If the server is down then, it's when it next starts, and if its disk is failing, within a minute of that being mended. A clock that's set back before then leaves voting open until the deadline comes again.
+- A clock that's wrongly ahead of a deadline closes that vote for good, even if it's then put right.
 - A ranking that isn't cast is lost with its tab. The page asks first, but a phone may not.
 - It sends no mail about an election, so announce the vote yourselves.
 
 ## The code
 - share/ has the count, as plain functions. Start at runoff.stet, and then read council.stet and groups.stet. spelling.stet says which names match.
-- src/ is the server. state.stet and election.stet have the data and its rules, saved_counts.stet ties the counts to the ballots, steps.stet and changes.stet record several changes as one, renaming.stet and renames.stet rename an employer, old_names.stet refuses the name that it had, roll.stet records who gains or loses a vote, and access.stet says who may see and do what.
+- src/ is the server. state.stet and election.stet have the data and its rules, saved_counts.stet ties the counts to the ballots, steps.stet and changes.stet record several changes as one, renaming.stet and renames.stet rename an employer, old_names.stet refuses the name that it had, roll.stet records who gains or loses a vote, voting.stet opens and closes the vote, and access.stet says who may see and do what.
 - site/ is the page, which starts in site/src/app.stet. It uses Stet's look, data_table, sortable, combobox, dialog, menus, tabs, toasts and icons. An election's sections are links and not widgets/tabs, so that each has an address. The links are a plain list and not extra/tree_view, since each is read and changed by itself, and nothing is opened or selected. A new name for an employer is typed in a plain field and not a combobox, whose suggestions would cover the warning that two will become one. The bars are drawn by hand, since there's no part for charts.
 
 ## Putting it online

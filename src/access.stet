@@ -94,6 +94,7 @@ pub spec fn may_vote_in(db: State, user: User, id: Str, now: Moment) -> Bool {
   user.role >= Role.member.rank()
     and db.elections.row(id) is some(saved)
     and saved.stage is :voting
+    and not saved.is_past_deadline
     and if saved.deadline is some(deadline) { now < deadline }
 }
 

@@ -1,6 +1,6 @@
 import tasks
 import test_tabs { BrowserTab, css }
-import server/scenarios { TestClient, anonymous, kill, start, wait }
+import server/scenarios { TestClient, anonymous, becomes_true, kill, start, wait }
 import ./account { joined }
 import ./main { play }
 import ./scene { Scene, drafted, member, opened }
@@ -314,13 +314,30 @@ test "a change that's made while a ballot is being sent is kept, and can be cast
 test "a member whose ballot arrives after the deadline is told that it wasn't taken"
     with test_tabs {
   play(() => {
-    (scene, ann) = (opened(deadline: Clock.now() + 10m), member("ann"))
+    deadline = Clock.now() + 10m
+    (scene, ann) = (opened(deadline: deadline), member("ann"))
     tab = ann.open_tab(scene.address())
     tab.click("Rank Ada")
-    wait(10m)
+    wait(deadline - 2s - Clock.now())
+    tab.set_network(:late_request(5s))
     tab.click("Cast ballot")
-    expect tab.has_text(css("body"), "Voting has closed, so ballots can no longer be cast")
+    expect becomes_true(10s, () => tab.has_text(css("body"), "Voting has closed, so ballots can no longer be cast"))
+    wait(20s)
     expect scene.ballots_cast() == 0
+  })
+}
+
+test "a member who is still ranking at the deadline is told that it wasn't cast" with test_tabs {
+  play(() => {
+    (scene, ann) = (opened(deadline: Clock.now() + 10m), member("ann"))
+    (has_voted, is_ranking) = (each(false, true), each(false, true))
+    if has_voted { scene.vote(ann, ["Ben"]) }
+    tab = ann.open_tab(scene.address())
+    if is_ranking { tab.click("Rank Ada") }
+    wait(11m)
+    standing = if has_voted { " Your earlier ballot still stands." } else { "" }
+    expect tab.has_text(css("main"), "Voting has closed.")
+    expect tab.texts(css("main .alert")) == if is_ranking { ["Your ranking wasn't cast in time.{standing}"] } else { [] }
   })
 }
 

@@ -51,6 +51,7 @@ pub data Election {
   stage: Stage = :draft,
   deadline: Moment? = none,
   record: List<Entry> = [],
+  is_past_deadline: Bool = false,  // This is saved, since the clock may be set back.
 }
 
 // An employer's key is saved, so whenever `spelling.match_key` changes, this needs a new version.
@@ -101,7 +102,14 @@ data ElectionV1 {
 pub ElectionV1 is store.Row
 
 pub fn Election.takes_ballots(self, now: Moment) -> Bool {
-  @stage is :voting and (@deadline is not some(deadline) or now < deadline)
+  @stage is :voting
+    and not @is_past_deadline
+    and (@deadline is not some(deadline) or now < deadline)
+}
+
+// When the server has to mark this election as past its deadline, if it still does.
+pub fn Election.due_at(self) -> Moment? {
+  if @stage is :voting and not @is_past_deadline { @deadline } else { none }
 }
 
 pub fn Election.add_to_record(
@@ -170,6 +178,14 @@ pub fn stays_closed(before: Election, after: Election, now: Moment) -> Bool {
   after.stage is not :draft
     and (before.stage is not :counted or after.stage is :counted)
     and (before.takes_ballots(now) or not after.takes_ballots(now))
+}
+
+// All that has changed is that a deadline which has passed is marked so.
+pub fn only_marks_deadline(before: Election?, after: Election?, now: Moment) -> Bool {
+  before is some(was)
+    and was.deadline is some(deadline)
+    and deadline <= now
+    and after == Election { ..was, is_past_deadline: true }
 }
 
 pub fn keeps_terms(before: Election, after: Election) -> Bool {

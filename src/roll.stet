@@ -5,7 +5,7 @@ import server/members { Members }
 import server/store
 import ./election { Election, Entry, Event, Voter }
 import ./roles { Role }
-import ./state { database, State }
+import ./state { database, ElectionIndexes, State }
 
 // An invitation counts, since its holder can accept it and vote with no more help from a secretary.
 pub fn has_vote(accounts: Members, id: Str) -> Bool {
@@ -34,7 +34,7 @@ pub fn change_account(staff: Staff, edit db: State, edit tx: Tx, id: Str, change
   add_to_open_records(edit db.elections, Entry { ..Entry.of(event, db, tx), voter })
 }
 
-fn add_to_open_records(edit elections: store.Table<Text, Election>, entry: Entry) {
+fn add_to_open_records(edit elections: store.Table<Text, Election, store.InMemory, ElectionIndexes>, entry: Entry) {
   claim every id: Text { has_had(entry, (old elections).row(id), elections.row(id)) }
 
   ids = elections.keys_in(:all)

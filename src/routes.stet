@@ -1,6 +1,7 @@
 // The server's routes.
 import server/backend
 import server/http
+import server/jobs
 import ./account
 import ./account_mail
 import ./ballots
@@ -40,6 +41,9 @@ pub fn add(edit router: backend.Router) {
   backend.add_sign_out(edit router, database)
   router.background(() => account_mail.send_codes(database))
   router.background(() => account_mail.send_links(database))
+  router.background(() => {
+    jobs.when_due(database, db => db.elections.times(it => it.deadline), voting.mark_deadline)
+  })
 }
 
 // Says who sent each request.

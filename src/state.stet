@@ -22,7 +22,9 @@ pub data Ballot { ranking: Ranking }
 pub type State {
   // By user id. Show these to others, and not email addresses.
   pub names: store.Table<Text, UserName, store.InMemory, NameIndexes> = store.Table(),
-  pub elections: store.Table<Text, Election> = store.Table(),  // by id
+
+  // By id.
+  pub elections: store.Table<Text, Election, store.InMemory, ElectionIndexes> = store.Table(),
 
   // The key is the election and the member, so there's no room for a member's second ballot.
   pub ballots: store.Table<(Text, Text), Private<Ballot>> = store.Table(),
@@ -35,6 +37,12 @@ pub data NameIndexes { match_key: store.Index<Text> }
 
 pub NameIndexes is store.Indexes<Text, UserName> {
   fn add_keys(edit self, _id: Text, name: UserName) { @match_key.add(spelling.match_key(name)) }
+}
+
+pub data ElectionIndexes { deadline: store.Due }
+
+pub ElectionIndexes is store.Indexes<Text, Election> {
+  fn add_keys(edit self, _id: Text, saved: Election) { @deadline.add(saved.due_at()) }
 }
 
 // How many accounts have this name, however it's spelled.
@@ -76,13 +84,25 @@ pub State is saved_state.Stored {
     kept_free_names = tx.keeps_rule("no account takes a name that another holds", free_names)
     proved require kept_free_names
 
-    by_secretary = elections.all_changes(before.elections, (_, _, _) => is_secretary)
+    by_secretary = elections.all_changes(before.elections, (_, was, now) => {
+      is_secretary or (tx.user_id == "" and election.only_marks_deadline(was, now, tx.now))
+    })
+
     kept_by_secretary = tx.keeps_rule("only a secretary changes an election", by_secretary)
     proved require kept_by_secretary
 
     closed = all_opened(before, after, (was, now) => election.stays_closed(was, now, tx.now))
     kept_closed = tx.keeps_rule("voting never reopens", closed)
     proved require kept_closed
+
+    marks = elections.all_changes(before.elections, (_, was, row) => {
+      now = row else return true
+      now.is_past_deadline == (was?.is_past_deadline else false)
+        or election.only_marks_deadline(was, now, tx.now)
+    })
+
+    kept_marks = tx.keeps_rule("a deadline is only marked once it has passed, and for good", marks)
+    proved require kept_marks
 
     terms = all_opened(before, after, election.keeps_terms)
     kept_terms = tx.keeps_rule("the seats, the cap, the candidates and the lot are fixed", terms)

@@ -80,6 +80,47 @@ test "voting never reopens" {
   expect broken_rule(sample(:voting), "sam", :secretary, it => it.elections.remove("e")) == rule
 }
 
+test "the server may mark a deadline that has passed, and change nothing else" {
+  rule = "only a secretary changes an election"
+  expect broken_by_server(sample(:voting, now), _ => {}) == ""
+  expect broken_by_server(sample(:voting, each(some(now + 1ms), none)), _ => {}) == rule
+  expect broken_by_server(sample(:voting, now), it => it.title = "Another") == rule
+  expect broken_rule(sample(:voting, now), "ann", :member, state => {
+    _ = state.elections.update("e", it => it.is_past_deadline = true)
+  }) == rule
+}
+
+// Marks the deadline with no caller, and then makes one more edit.
+fn broken_by_server(before: State, make_edit: fn(edit Election)) -> Text {
+  broken_rule(before, "", :observer, state => {
+    _ = state.elections.update("e", it => {
+      it.is_past_deadline = true
+      make_edit(edit it)
+    })
+  })
+}
+
+// Its deadline has passed, and the clock has since been set back by an hour.
+fn past_its_deadline() -> State {
+  var state = sample(:voting, now + 1h)
+  _ = state.elections.update("e", it => it.is_past_deadline = true)
+  state
+}
+
+test "a deadline is only marked once it has passed, and for good" {
+  rule = "a deadline is only marked once it has passed, and for good"
+  early = each(sample(:draft), sample(:voting), sample(:voting, now + 1ms))
+  expect broken_by(early, it => it.is_past_deadline = true) == rule
+  expect broken_by(sample(:voting, now), it => it.is_past_deadline = true) == ""
+
+  var marked = sample(:voting, now)
+  _ = marked.elections.update("e", it => it.is_past_deadline = true)
+  expect broken_by(marked, it => it.is_past_deadline = false) == rule
+  expect broken_by(past_its_deadline(), it => it.is_past_deadline = false) == "voting never reopens"
+  expect broken_by(past_its_deadline(), it => move_deadline(edit it, none))
+    == "a new entry in the record is true"
+}
+
 test "the seats, the cap, the candidates and the lot are fixed once voting opens" {
   rule = "the seats, the cap, the candidates and the lot are fixed"
   expect broken_by(sample(:draft), it => it.council.cap = 2) == ""
@@ -240,7 +281,7 @@ test "each member has one ballot, which only they can change" {
 
 test "ballots only change while voting is open" {
   rule = "ballots only change while voting is open"
-  var before = each(sample(:draft), sample(:voting, now), sample(:counted))
+  var before = each(sample(:draft), sample(:voting, now), past_its_deadline(), sample(:counted))
   put_ballot(edit before, "bo", "bo")
   expect broken_rule(before, "ann", :member, it => put_ballot(edit it, "ann", "ann")) == rule
   expect broken_rule(before, "bo", :member, it => it.ballots.remove(("e", "bo"))) == rule

@@ -1,4 +1,4 @@
-// How a secretary opens and closes the vote.
+// How a secretary opens and closes the vote, and how its deadline closes it.
 import calls { Edit, Seen }
 import random
 import server/backend { After, Staff, Tx }
@@ -64,6 +64,15 @@ export mutation move_deadline(
   election.add_to_record(db, tx, :moved_deadline(deadline))
   db.elections.put(id, election)
   deadline
+}
+
+// The server runs this when a deadline passes. Until then only the clock keeps ballots out.
+pub fn mark_deadline(edit db: State, edit tx: Tx, id: Str) {
+  var election = db.elections.get(id) else panic("a row that's due is there")
+  if election.due_at() is some(deadline) and deadline <= tx.now {
+    election.is_past_deadline = true
+    db.elections.put(id, election)
+  }
 }
 
 // Closes the vote, unless its deadline already has, and fills the seats.

@@ -129,6 +129,52 @@ test "voting stays closed if the clock is set back past its deadline" with test_
   })
 }
 
+test "a deadline that passed while the server was down closes voting for good once it starts" {
+  play(() => {
+    (scene, ann) = (opened(deadline: Clock.now() + 1h), member("ann"))
+    kill()
+    wait(2h)
+    start([])
+    wait(3s)
+    move_clock(-2h)
+    expect scene.vote(ann, ["Ada"]) fails e and e.message.starts_with("Voting has closed")
+  })
+}
+
+test "a deadline is marked even if the server crashes or its disk fails as it passes" {
+  play(() => {
+    deadline = Clock.now() + 1h
+    (scene, ann) = (opened(deadline: deadline), member("ann"))
+    wait(deadline - 1s - Clock.now())
+    simulate(() => wait(5s))
+    wait(2m)
+    move_clock(-1h)
+    expect scene.vote(ann, ["Ada"]) fails e and e.message.starts_with("Voting has closed")
+  })
+}
+
+test "a ballot, a move of the deadline and the deadline itself race, and leave one story" {
+  play(() => {
+    deadline = Clock.now() + 1h
+    (scene, ann) = (opened(deadline: deadline), member("ann"))
+    casting = Server.ballots.cast(scene.id, Seen.of([]), scene.ranking(["Eva"]))
+    moving = Server.voting.move_deadline(scene.id, Edit.of(some(deadline), none))
+    wait(deadline - each(0ms, 1ms, 5ms) - Clock.now())
+    simulate(only: [], () => {
+      replies = tasks.map_index(2, i => {
+        if i == 0 { ann.post_call(casting) } else { scene.secretary.post_call(moving) }
+      })
+
+      expect replies.all(reply => reply.status() == 200 or reply.contains("Voting has closed"))
+      wait(3s)
+      move_clock(-30m)
+      shown = ann.send(Server.elections.one(scene.id))
+      expect shown.has_voted == (replies[0].status() == 200)
+      expect (shown.phase is :open) == (replies[1].status() == 200)
+    })
+  })
+}
+
 type Hours = Int where 0 <= it <= 2
 
 type Happening =

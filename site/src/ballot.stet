@@ -64,6 +64,16 @@ pub view Ballot(election: Overview, saved: Ranking) {
   </div>
 }
 
+// The ballot goes from the page when the deadline passes, perhaps while its member is ranking.
+pub view MissedDeadline(election: Overview, saved: Ranking) {
+  if @unsent.get(election.id) is some(waiting) and waiting.ranking != saved {
+    <p class="alert warning" role="alert">
+      "Your ranking wasn't cast in time."
+      if not saved.is_empty() { " Your earlier ballot still stands." }
+    </p>
+  }
+}
+
 // Places on the ballot count from 0.
 view Choice(council: Council, candidate: Candidate, place: Size?, next_place: Size, on.rank) {
   <li tabindex="-1">

@@ -6,7 +6,7 @@ import ../../share/runoff { Ranking }
 import ../../src/account { Me }
 import ../../src/elections { Overview }
 import ../../src/voting
-import ./ballot { Ballot }
+import ./ballot { Ballot, MissedDeadline }
 import ./election_header { ElectionHeader }
 import ./voting_dialogs { DeadlineDialog }
 
@@ -37,6 +37,7 @@ pub view Poll(election: Overview, me: Me, my_ranking: Ranking) {
   </ElectionHeader>
   <PollFacts election={election}/>
   if election.phase is :uncounted {
+    <MissedDeadline election={election} saved={my_ranking}/>
     <p class="empty">
       "Voting has closed. The results will appear here when the secretary starts the count."
     </p>
