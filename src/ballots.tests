@@ -321,7 +321,10 @@ test "a member whose ballot arrives after the deadline is told that it wasn't ta
     wait(deadline - 2s - Clock.now())
     tab.set_network(:late_request(5s))
     tab.click("Cast ballot")
-    expect becomes_true(10s, () => tab.has_text(css("body"), "Voting has closed, so ballots can no longer be cast"))
+    expect becomes_true(
+      10s,
+      () => tab.has_text(css("body"), "Voting has closed, so ballots can no longer be cast"),
+    )
     wait(20s)
     expect scene.ballots_cast() == 0
   })
@@ -337,7 +340,8 @@ test "a member who is still ranking at the deadline is told that it wasn't cast"
     wait(11m)
     standing = if has_voted { " Your earlier ballot still stands." } else { "" }
     expect tab.has_text(css("main"), "Voting has closed.")
-    expect tab.texts(css("main .alert")) == if is_ranking { ["Your ranking wasn't cast in time.{standing}"] } else { [] }
+    expect tab.texts(css("main .alert"))
+      == if is_ranking { ["Your ranking wasn't cast in time.{standing}"] } else { [] }
   })
 }
 

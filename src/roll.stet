@@ -34,7 +34,10 @@ pub fn change_account(staff: Staff, edit db: State, edit tx: Tx, id: Str, change
   add_to_open_records(edit db.elections, Entry { ..Entry.of(event, db, tx), voter })
 }
 
-fn add_to_open_records(edit elections: store.Table<Text, Election, store.InMemory, ElectionIndexes>, entry: Entry) {
+fn add_to_open_records(
+  edit elections: store.Table<Text, Election, store.InMemory, ElectionIndexes>,
+  entry: Entry,
+) {
   claim every id: Text { has_had(entry, (old elections).row(id), elections.row(id)) }
 
   ids = elections.keys_in(:all)

@@ -11,7 +11,8 @@ import ../../src/ballots
 import ../../src/elections { Overview }
 import ./person { CandidateLine, CandidateProfile }
 
-// `replaces` is the ballot that was cast when the changes began, or when the member was last warned.
+// `replaces` is the ballot that was cast when the changes began, or when the member was last
+// warned.
 data Unsent { ranking: Ranking, replaces: Ranking }
 
 // The rankings that haven't been cast, by election. They last through a look at another screen, and
@@ -55,12 +56,7 @@ pub view Ballot(election: Overview, saved: Ranking) {
         <a class="button primary reminder" href="#ballot">"Not cast yet: go to your ballot"</a>
       }
     </section>
-    <BallotPaper
-      election={election}
-      saved={saved}
-      ranking={@ranking}
-      on.change={change_to(value)}
-    />
+    <BallotPaper election={election} saved={saved} ranking={@ranking} on.change={change_to(value)}/>
   </div>
 }
 
@@ -106,6 +102,8 @@ view BallotPaper(election: Overview, saved: Ranking, ranking: Ranking, on.change
   fn cast() {
     sent = copy (@unsent.get(election.id) else return)
     @is_sending = true
+
+    // allow(unchecked-edit): no refresh changes `replaces`.
     await Server.ballots.cast(election.id, Seen.of(sent.replaces), sent.ranking) catch e {
       @is_sending = false
       if e.code == "changed_elsewhere" { may_replace(await Server.ballots.mine(election.id)) }
