@@ -1,5 +1,5 @@
 import tasks
-import test_tabs { BrowserTab, css }
+import test_tabs { BoundingBox, BrowserTab, css }
 import server/scenarios { TestClient, anonymous, becomes_true, kill, start, wait }
 import ./account { joined }
 import ./main { play }
@@ -349,5 +349,60 @@ test "an observer isn't offered a ballot" with test_tabs {
   play(() => {
     tab = joined("mal").open_tab(opened().address())
     expect tab.has_text(css("main"), "Only members can vote.") and not tab.is_visible("Rank Ada")
+  })
+}
+
+// ## What's in view while a member ranks
+
+// The member has voted for this many of 20 candidates, from the top of the list down.
+fn long_ballot(width: Int, height: Int, voted_for: Int) -> (BrowserTab, List<Text>) {
+  names = List.filled_by(20, it => "Candidate {it + 1}")
+  (scene, ann) = (drafted(listed: names.map(it => (it[..], "Acme"))), member("ann"))
+  scene.open()
+  listed = scene.council().candidates.map(it => copy it.name)
+  if voted_for > 0 { scene.vote(ann, listed[..voted_for].map(it => it[..])) }
+  tab = ann.open_tab(scene.address())
+  tab.resize(width, height)
+  (tab, listed)
+}
+
+fn is_inside(inner: BoundingBox, outer: BoundingBox) -> Bool {
+  outer.x <= inner.x
+    and outer.y <= inner.y
+    and inner.x + inner.width <= outer.x + outer.width
+    and inner.y + inner.height <= outer.y + outer.height
+}
+
+// One of the matches is wholly in the window, and isn't under the bars at its top or bottom.
+fn is_in_view(tab: BrowserTab, width: Int, height: Int, target: Str) -> Bool {
+  window = BoundingBox { x: 0.0, y: 0.0, width: F64(width), height: F64(height) }
+  bars = tab.bounding_boxes(css(".shell > header, .shell > header > nav"))
+  tab.bounding_boxes(target)
+    .any(it => is_inside(it, window) and not bars.any(bar => bar.overlaps(it)))
+}
+
+const reminder = "Not cast yet: go to your ballot"
+
+test "the warning about a changed ballot fits its card, and the page fits a phone" with test_tabs {
+  play(() => {
+    width = each(390, 1280)
+    (tab, listed) = long_ballot(width, 800, voted_for: 1)
+    tab.click("Rank {listed[1]}")
+    expect not tab.overflows_horizontally(css("html"))
+    expect not tab.overflows_horizontally(css(".paper, .paper .status"))
+    expect is_inside(tab.bounding_box(css(".paper .status")), tab.bounding_box(css(".paper")))
+    if width == 390 { expect is_in_view(tab, width, 800, reminder) }
+  })
+}
+
+test "in a laptop's window, each of 20 choices leaves the warning and its button in view"
+    with test_tabs {
+  play(() => {
+    (tab, listed) = long_ballot(1366, 650, voted_for: 0)
+    for name in listed {
+      tab.click("Rank {name}")
+      expect is_in_view(tab, 1366, 650, css(".status", text: "Not cast yet."))
+      expect is_in_view(tab, 1366, 650, "Cast ballot")
+    }
   })
 }
