@@ -406,3 +406,40 @@ test "in a laptop's window, each of 20 choices leaves the warning and its button
     }
   })
 }
+
+table Screen            | width: Int | height: Int {
+  small_phone           | 320        | 568
+  phone                 | 390        | 800
+  phone_on_its_side     | 844        | 390
+  tablet                | 768        | 1024
+  narrowest_two_columns | 900        | 600
+  laptop                | 1366       | 650
+  desktop               | 1920       | 1080
+}
+
+type Place = Int where 0 <= it <= 19
+type Places = List<Place> where 1 <= it.size <= 4
+
+// Each press ranks that candidate, or removes them if they're ranked.
+test "on any screen, a ranking that isn't cast is announced in view, and leads to its button" (
+  screen: Screen,
+  voted_for: Place,
+  presses: Places,
+) with test_tabs {
+  set_time_limit(5m)
+  (width, height) = (screen.width, screen.height)
+  play(() => {
+    (tab, listed) = long_ballot(width, height, voted_for)
+    button = if voted_for == 0 { "Cast ballot" } else { "Replace my ballot" }
+    for place in presses {
+      name = listed[place]
+      tab.click(if ranked(tab).has(name) { "Remove {name}" } else { "Rank {name}" })
+      expect not tab.overflows_horizontally(css("html, .paper, .paper .status"))
+      if ranked(tab) == listed[..voted_for] { continue }
+
+      if is_in_view(tab, width, height, css(".reminder")) { tab.click(reminder) }
+      expect is_in_view(tab, width, height, css(".status.warning"))
+      expect is_in_view(tab, width, height, button)
+    }
+  })
+}
