@@ -70,6 +70,7 @@ Each role can also do what those above it can.
 - Someone has a vote if their role is member or higher and their account isn't disabled, even if they're only invited so far. The People page's total counts just those. When they gain or lose that, each election that's taking ballots gets one entry, which says who, which way, when and who did it. Drafts, elections past their deadline and counted ones get none.
 - Someone whose invitation is withdrawn stays on the record. The last name that it has for them stands as their current one.
 - A page with no changes waiting shows the ballot that's cast, however it came to have none. Waiting changes stay if the ballot is changed on another device, and their next press is stopped once, even if the page was on another screen at the time.
+- While a member ranks, something in view says that the ranking isn't cast, and is or leads to the button that casts it. That's so on a phone or a laptop, with no sideways scrolling.
 - A ranking that isn't cast is never stored on the device, so the page asks before a member leaves it.
 - A deadline is optional, is at most a year away, and can be moved until it passes. Once the running server's clock has passed it, voting stays closed, even if the clock is set back or the server restarts. That adds no entry to the record, and the secretary still starts the count. The secretary may also close the vote early.
 - An open page shows that voting has closed when the deadline passes, and tells a member whose ranking wasn't cast in time.

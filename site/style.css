@@ -51,6 +51,14 @@
 .facts { --gap: 0.25rem 1.5rem; color: var(--muted-foreground) }
 .facts > span { display: inline-flex; align-items: center; gap: 0.4rem }
 .paper { position: sticky; top: 5rem; scroll-margin-top: 5rem; border-top: 3px solid var(--primary) }
+.casting .status { white-space: normal }
+/* However long the ranking, the warning and its button stay in view. The bars, less the one on top,
+   are a phone's navigation. */
+.casting.waiting {
+  position: sticky; bottom: calc(var(--look-bars) - 3.25rem); z-index: 1;
+  padding-block: 0.75rem; background: var(--card); border-top: 1px solid var(--border);
+}
+html:has(.casting.waiting):has(.ranked :focus-visible) { scroll-padding-bottom: 12rem }
 .reminder { position: sticky; bottom: 4.5rem; width: 100%; box-shadow: 0 2px 12px #0004 }
 @media (width > 56rem) { .reminder { display: none } }
 .place { flex: none; width: 1.5rem; text-align: center; font: 600 1.2rem var(--font-heading); color: var(--primary-text) }

@@ -375,6 +375,7 @@ fn is_inside(inner: BoundingBox, outer: BoundingBox) -> Bool {
 
 // One of the matches is wholly in the window, and isn't under the bars at its top or bottom.
 fn is_in_view(tab: BrowserTab, width: Int, height: Int, target: Str) -> Bool {
+  if not tab.is_visible(target) { return false }
   window = BoundingBox { x: 0.0, y: 0.0, width: F64(width), height: F64(height) }
   bars = tab.bounding_boxes(css(".shell > header, .shell > header > nav"))
   tab.bounding_boxes(target)
@@ -440,6 +441,20 @@ test "on any screen, a ranking that isn't cast is announced in view, and leads t
       if is_in_view(tab, width, height, css(".reminder")) { tab.click(reminder) }
       expect is_in_view(tab, width, height, css(".status.warning"))
       expect is_in_view(tab, width, height, button)
+    }
+  })
+}
+
+test "the warning doesn't cover the row that the keyboard has reached" with test_tabs {
+  play(() => {
+    (tab, listed) = long_ballot(390, 800, voted_for: 19)
+    tab.click("Rank {listed[19]}")
+    tab.click(reminder)
+    for name in listed {
+      tab.press("tab")
+      expect tab.is_focused("Move {name}")
+      expect not tab.bounding_box("Move {name}").overlaps(tab.bounding_box(css(".casting")))
+      tab.press("tab")
     }
   })
 }

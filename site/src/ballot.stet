@@ -136,25 +136,27 @@ view BallotPaper(election: Overview, saved: Ranking, ranking: Ranking, on.change
     } else {
       <RankedList council={election.council} ranking={ranking} on.change={on.change(value)}/>
     }
-    <p
-      role="status"
-      class="status"
-      class.success={not saved.is_empty() and not @is_changed}
-      class.warning={@is_changed}
-    >
-      {progress(has_voted: not saved.is_empty(), is_changed: @is_changed)}
-    </p>
-    <div class="row">
-      if @is_changed or saved.is_empty() {
-        <button class="primary" disabled={ranking.is_empty()} on.click={await cast()}>
-          if saved.is_empty() { "Cast ballot" } else { "Replace my ballot" }
-        </button>
-      }
-      if @is_changed {
-        <button class="ghost" on.click={@unsent.swap_remove(election.id)}>"Undo changes"</button>
-      } else if not saved.is_empty() {
-        <button on.click={await take_back()}>"Take back my ballot"</button>
-      }
+    <div class="stack casting" class.waiting={@is_changed}>
+      <p
+        role="status"
+        class="status"
+        class.success={not saved.is_empty() and not @is_changed}
+        class.warning={@is_changed}
+      >
+        {progress(has_voted: not saved.is_empty(), is_changed: @is_changed)}
+      </p>
+      <div class="row">
+        if @is_changed or saved.is_empty() {
+          <button class="primary" disabled={ranking.is_empty()} on.click={await cast()}>
+            if saved.is_empty() { "Cast ballot" } else { "Replace my ballot" }
+          </button>
+        }
+        if @is_changed {
+          <button class="ghost" on.click={@unsent.swap_remove(election.id)}>"Undo changes"</button>
+        } else if not saved.is_empty() {
+          <button on.click={await take_back()}>"Take back my ballot"</button>
+        }
+      </div>
     </div>
     <small class="muted">
       "This ballot is counted for every seat, and again if someone resigns, so later choices matter. Nobody else can read it in this app."
