@@ -1,10 +1,9 @@
 # Notes
 
 ## Open questions
-The brief and the tickets leave these open. Each has the answer that the app gives today.
+The brief and the tickets leave this open. It has the answer that the app gives today.
 
-14. **What if making two employers one would break a rule that must always hold?** The rename is refused, and the page says why. That happens if it would put a group over the cap, if the two have different owners, or if one belongs to the other through a third employer, which would make a loop. The secretary first changes the links, or records a resignation. The alternative is for the app to pick which link goes.
-15. **Should the record say that a rename made two employers one?** It doesn't, and reads "Elm was renamed Cedar" like any other. The alternative is to add that Cedar was already in the election, since that can decide who fills a later vacancy.
+16. **What if the server's clock is wrongly ahead, and passes a deadline early?** Voting closes for good, since the app can't tell that from a deadline that has really passed. The secretary can count what was cast, or start a new election. The alternative is to let an admin reopen it on the record, but voting that has closed has to stay closed.
 
 ## Rules that must always hold
 - A recount never unseats a sitting member. Someone leaves their seat only when their own resignation is recorded, whoever comes to own their employer.
@@ -61,8 +60,9 @@ Each role can also do what those above it can.
 - A draft points out any two employers in different groups where one's name begins with the other's, but may still open. After opening, the Candidates screen does so, to secretaries alone. That goes by how names match, and includes employers that are only in a link. A name such as "Acme group" is allowed, and is an employer with its own cap.
 - A secretary renames an employer from the list of employers, at any stage, in that election alone. Each of its candidates gets the new name, however theirs was spelled and even if they've stepped down, and so do both sides of each link. A new spelling is a rename too.
 - If the election already has an employer by the new name, the two become one, spelled as entered, and the form says so first. A link between the two goes, and their other links stay. If both have the same owner, one of those two links is left.
+- Making two employers one is refused, and the page says why, if it would put a group over the cap, if the two have different owners, or if one belongs to the other through a third employer. The secretary first changes the links, or records a resignation.
 - A rename is refused if the new name is blank, is over 100 characters or means no employer, if no spelling would change, or if the old name is no longer in the election. So is one where the page was wrong about whether two employers would become one. If someone else's change to the list of employers reaches the open form, the next press is stopped once.
-- After opening, a rename is one entry, such as "Birch was renamed Rowan". If the old name had several spellings, the entry has the one in its link to its owner, or else the one in the list of employers, but never the new name itself.
+- After opening, a rename is one entry, such as "Birch was renamed Rowan", which doesn't say whether two employers became one. If the old name had several spellings, the entry has the one in its link to its owner, or else the one in the list of employers, but never the new name itself.
 - A name that the record shows was renamed away is refused, in any matching spelling, in a change of employer and on either side of a change of owner. Nothing is saved, and the page says "Birch was renamed Rowan", with "(now Oak)" if that has been renamed since. A name that's in the election is never refused, and nor is a word that means no employer. Renaming an employer to the old name is allowed, and frees it. A respelling neither retires a name nor frees it, and a draft's renames leave the old name free.
 - A candidate whose employer is in a link reads "Birch (Acme group)", or "Acme (Acme group)" at the top owner. A skip names the group as it was at that count.
 - Everyone who can see an election sees how many ballots have been cast, even while voting is open.

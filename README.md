@@ -78,7 +78,7 @@ The compiler also checks that just two functions can look inside a saved ballot 
 - test/upgrade.py starts the server on an earlier release's data, in which two accounts share a name. test/upgrade_to_groups.py does so on the last release that had no links, and test/upgrade_old_name.py on the last that left an old name free.
 - That only a secretary sets someone else's name is checked on each save.
 - That the other calls give away no ballot or draft, and that none gives away an email address, is tested by playing a scene twice with different secrets.
-- Nothing about the page is proved, including the words that it gives for a drop or a skip, the similar names that it points out, and its warning that two employers will become one. Its tests read those and the figures back, check the words for generated ties, and cover stale screens, lost replies, races and restarts.
+- Nothing about the page is proved, including the words that it gives for a drop or a skip, the similar names that it points out, and its warning that two employers will become one. Its tests read those and the figures back, check the words for generated ties, and cover stale screens, lost replies, races and restarts. They also generate the order in which Record changes is filled in, what a member does on two devices, and presses on seven sizes of screen, to see that the warning about an uncast ranking is in view. That's in Chromium, and not on a real phone.
 
 ## What it doesn't do
 - Ballots aren't anonymous to whoever runs the server, since each is saved with its member's id. And if very few people vote, the rounds can show how they voted.
