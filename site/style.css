@@ -24,6 +24,7 @@
 
 
 /* An election */
+h1 { overflow-wrap: anywhere }
 .election h2, .count h2 { font: 600 1.4rem var(--font-heading) }
 .election h2 a { color: inherit; text-decoration: none }
 .election h2 a:hover { text-decoration: underline }

@@ -1,8 +1,12 @@
 import tasks
 import test_tabs { BoundingBox, BrowserTab, css }
 import server/scenarios { TestClient, anonymous, becomes_true, kill, start, wait }
+import ../share/nominee { Nominee }
 import ./account { joined }
+import ./candidates
+import ./elections { Details }
 import ./main { play }
+import ./people { invited }
 import ./scene { Scene, drafted, member, opened }
 
 with scenarios
@@ -456,5 +460,24 @@ test "the warning doesn't cover the row that the keyboard has reached" with test
       expect not tab.bounding_box("Move {name}").overlaps(tab.bounding_box(css(".casting")))
       tab.press("tab")
     }
+  })
+}
+
+test "the longest title, name and statement don't widen a phone's ballot" with test_tabs {
+  play(() => {
+    (sam, word) = (invited("sam", :secretary).0, "W".repeat(100))
+    id = sam.send(Server.elections.create(Details { title: word }))
+    sam.send(Server.candidates.add(id, Nominee {
+      name: word,
+      employer: word,
+      statement: word.repeat(10),
+    }))
+
+    scene = Scene { secretary: sam, id }
+    scene.open()
+    tab = sam.open_tab(scene.address())
+    tab.resize(390, 800)
+    tab.click("Rank {word}")
+    expect not tab.overflows_horizontally(css("html"))
   })
 }
