@@ -44,7 +44,7 @@ For the calls that exist today:
 - A secretary isn't refused when they close the vote, or record that a member has resigned or that a candidate with no seat has withdrawn, unless their page is out of date. It's that person who steps down.
 - Nor is a secretary refused when a member resigns so that another member, from outside the leaver's group, can join the leaver's employer. The recount then counts the newcomer at that employer.
 - When changes are recorded together, every one of them is made, and each candidate and link that they change was as the page showed. Every member whose resignation wasn't asked for keeps their seat (src/steps.stet).
-- The check for an old name refuses just those that were renamed away, haven't been renamed to since, and aren't in the election (src/old_names.stet). The words of the refusal are only tested.
+- The check for an old name refuses just those that were renamed away, haven't been renamed to since, and aren't in the election (src/old_names.stet). It lets through any word that means no employer. What the refusal says is only tested.
 - The same changes, in any order, leave the same council for the recount (src/changes.stet).
 - Renaming an employer gives the new name to all of its candidates and links. No other candidate changes employer, and no link is added (src/renames.stet).
 - If another employer already has that name, the two become one. A link between them goes, and if they had the same owner, one link stands for both. No other link is lost.
