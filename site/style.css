@@ -62,6 +62,10 @@ h1 { overflow-wrap: anywhere }
 html:has(.casting.waiting):has(.ranked :focus-visible) { scroll-padding-bottom: 12rem }
 .reminder { position: sticky; bottom: 4.5rem; width: 100%; box-shadow: 0 2px 12px #0004 }
 @media (width > 56rem) { .reminder { display: none } }
+@media screen and (width > 56rem) {
+  /* The paper stays put as the page scrolls, so a row that's under the warning couldn't be reached. */
+  .ranked { max-height: max(8rem, 100dvh - 19rem); overflow-y: auto; margin: -4px; padding: 4px }
+}
 .place { flex: none; width: 1.5rem; text-align: center; font: 600 1.2rem var(--font-heading); color: var(--primary-text) }
 .ranked .avatar { display: none }
 

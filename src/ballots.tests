@@ -481,3 +481,27 @@ test "the longest title, name and statement don't widen a phone's ballot" with t
     expect not tab.overflows_horizontally(css("html"))
   })
 }
+
+test "in a laptop's window, each of 20 choices can be removed while the warning shows"
+    with test_tabs {
+  play(() => {
+    (tab, listed) = long_ballot(each(900, 1366), 600, voted_for: 0)
+    for name in listed {
+      tab.click("Rank {name}")
+      tab.click("Remove {name}")
+      tab.click("Rank {name}")
+    }
+
+    expect ranked(tab) == listed
+  })
+}
+
+test "a choice is dragged within a ranking that has to be scrolled" with test_tabs {
+  play(() => {
+    (tab, listed) = long_ballot(1366, 650, voted_for: 20)
+    tab.scroll_by(css(".ranked"), 0.0, 2000.0)
+    tab.drag("Move {listed[19]}", "Move {listed[18]}")
+    expect ranked(tab) == listed[..18] + [copy listed[19], copy listed[18]]
+    expect is_in_view(tab, 1366, 650, "Replace my ballot")
+  })
+}
