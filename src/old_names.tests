@@ -4,22 +4,20 @@ import tasks
 import test_tabs { css }
 import server/scenarios { kill, start, wait }
 import ./main { play }
-import ./people { invited }
 import ./renaming
-import ./scene { Scene, drafted }
-import ./steps { Request, enter, step_form, three_of_five_seated }
+import ./scene { drafted, three_seated }
+import ./step_form { enter }
+import ./steps { Request }
 
 with scenarios
 
 const refusal = "Birch was renamed Rowan, so nothing was saved."
 
-fn as_tess(scene: Scene) -> Scene { Scene { ..scene, secretary: invited("tess", :secretary).0 } }
-
 test "an old name is refused in a change of employer, and on either side of a change of owner" {
   play(() => {
-    scene = three_of_five_seated()
+    scene = three_seated(devs_employer: none)
     before_the_rename = scene.council()
-    as_tess(scene).rename("Birch", "Rowan")
+    scene.as_tess().rename("Birch", "Rowan")
     if each(false, true) {
       kill()
       start([])
@@ -45,7 +43,7 @@ test "an old name is refused in a change of employer, and on either side of a ch
 
 test "renaming an employer to an old name frees it" {
   play(() => {
-    scene = three_of_five_seated()
+    scene = three_seated(devs_employer: none)
     scene.rename("Elm", "Oak")
     scene.rename("Oak", "Elm")
     scene.hire("Eva", "")
@@ -57,7 +55,7 @@ test "renaming an employer to an old name frees it" {
 
 test "a respelling, or a rename in a draft, leaves the name free" {
   play(() => {
-    scene = three_of_five_seated()
+    scene = three_seated(devs_employer: none)
     scene.rename("Elm", "ELM")
     scene.hire("Eva", "")
     scene.hire("Finn", "Elm")
@@ -75,7 +73,7 @@ test "a respelling, or a rename in a draft, leaves the name free" {
 
 test "a refusal gives today's name too, if the employer has been renamed again" {
   play(() => {
-    scene = three_of_five_seated()
+    scene = three_seated(devs_employer: none)
     for (from, to) in [("Birch", "Rowan"), ("Rowan", "Oak"), ("Elm", "Rowan")] {
       scene.rename(from, to)
     }
@@ -87,8 +85,8 @@ test "a refusal gives today's name too, if the employer has been renamed again" 
 
 test "a move that races its employer's rename is either renamed too or refused" {
   play(() => {
-    scene = three_of_five_seated()
-    (tess, council) = (as_tess(scene).secretary, scene.council())
+    scene = three_seated(devs_employer: none)
+    (tess, council) = (scene.as_tess().secretary, scene.council())
     rename = Server.renaming.rename(scene.id, Seen.of(council.employers()), "Birch", "Rowan")
     move = Server.steps.record(scene.id, Seen.of(council), [scene.hiring("Eva", "Birch")])
     simulate(only: [], () => {
@@ -110,11 +108,11 @@ type Opened = after | before_unheard | before_heard
 
 test "Record changes says what an old name was renamed to, at every press" with test_tabs {
   play(() => {
-    (scene, opened) = (three_of_five_seated(), Opened.all[each(0..3)])
-    if opened is :after { as_tess(scene).rename("Birch", "Rowan") }
-    tab = step_form(scene)
+    (scene, opened) = (three_seated(devs_employer: none), Opened.all[each(0..3)])
+    if opened is :after { scene.as_tess().rename("Birch", "Rowan") }
+    tab = step_form.open(scene)
     enter(tab, "Change of employer", ["Cleo", "BIRCH"])
-    if opened is not :after { as_tess(scene).rename("Birch", "Rowan") }
+    if opened is not :after { scene.as_tess().rename("Birch", "Rowan") }
     if opened is :before_heard { wait(20s) }
 
     // The press after the page hears of the rename is stopped, as for any change.
@@ -131,14 +129,14 @@ test "Record changes says what an old name was renamed to, at every press" with 
 
 test "so does the form for one change of employer" with test_tabs {
   play(() => {
-    (scene, opened) = (three_of_five_seated(), Opened.all[each(0..3)])
-    if opened is :after { as_tess(scene).rename("Birch", "Rowan") }
+    (scene, opened) = (three_seated(devs_employer: none), Opened.all[each(0..3)])
+    if opened is :after { scene.as_tess().rename("Birch", "Rowan") }
     tab = scene.secretary.open_tab(scene.address())
     tab.click("Update Cleo")
     tab.click("Change employer")
     tab.type("Employer", "BIRCH")
     tab.press("tab")
-    if opened is not :after { as_tess(scene).rename("Birch", "Rowan") }
+    if opened is not :after { scene.as_tess().rename("Birch", "Rowan") }
     if opened is :before_heard { wait(20s) }
     for _ in 0..2 {
       tab.click("Record it")

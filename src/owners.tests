@@ -1,7 +1,6 @@
 import test_tabs { BrowserTab, css }
 import server/scenarios { wait }
 import ./main { play }
-import ./people { invited }
 import ./scene { Scene, drafted, member }
 import ./voting
 
@@ -84,7 +83,7 @@ test "a page that's behind can't open the vote or overwrite a link, but can add 
   play(() => {
     scene = linked_draft()
     (sam, seen) = (scene.secretary, scene.council())
-    Scene { ..scene, secretary: invited("tess", :secretary).0 }.link("Birch", "Oak")
+    scene.as_tess().link("Birch", "Oak")
     expect sam.send(Server.voting.open(scene.id, Seen.of(seen), none)) fails e
       and e.code == "changed_elsewhere"
     expect sam.send(Server.owners.set(scene.id, Seen.of(seen.links), "birch", "Acme")) fails e
@@ -223,7 +222,7 @@ test "a link that another secretary adds stops the opening, until it has been se
     scene = linked_draft()
     tab = scene.secretary.open_tab(scene.address())
     tab.click("Open voting")
-    Scene { ..scene, secretary: invited("tess", :secretary).0 }.link("Birch", "Acme")
+    scene.as_tess().link("Birch", "Acme")
     wait(each(0s, 20s))
     tab.click("Open the vote")
     expect scene.entries().is_empty() and tab.has_text(css("dialog"), "Birch belongs to Acme")

@@ -5,30 +5,14 @@ import ../share/groups { employer, links_of }
 import ./account { joined }
 import ./ballots
 import ./main { play }
-import ./people { invited }
-import ./scene { Scene, drafted, member, new_draft }
-import ./steps { counted_in_order }
+import ./scene { Scene, drafted, member, new_draft, three_seat_draft }
 
 with scenarios
 
-const listed: [(Str, Str)] = [
-  ("Ada", "Acme"), ("Ben", "Birch"), ("Cleo", "Cedar"), ("Dev", "BIRCH"), ("Eva", "Elm"),
-  ("Finn", ""),
-]
-
 fn birch_draft() -> Scene {
-  scene = drafted(seats: 3, listed: listed)
+  scene = three_seat_draft(devs_employer: "BIRCH")
   scene.link("Birch", "Holdco")
   scene.link("Twig", "Birch")
-  scene
-}
-
-// Ada, Ben and Cleo have the three seats, with a cap of one.
-fn birch_counted() -> Scene {
-  scene = birch_draft()
-  scene.open()
-  scene.vote(scene.secretary, listed.map(it => it.0))
-  scene.close()
   scene
 }
 
@@ -109,7 +93,7 @@ test "a page that's behind is refused if it was wrong about two becoming one, an
   play(() => {
     scene = birch_draft()
     (sam, seen) = (scene.secretary, Seen.of(scene.council().employers()))
-    Scene { ..scene, secretary: invited("tess", :secretary).0 }.rename("Cedar", "Oak")
+    scene.as_tess().rename("Cedar", "Oak")
     expect sam.send(Server.renaming.rename(scene.id, seen, "Elm", "Oak")) fails e
       and e.message == "Oak is now in this election, so nothing was saved."
     expect sam.send(Server.renaming.rename(scene.id, seen, "Elm", "Cedar")) fails e
@@ -122,7 +106,7 @@ test "a page that's behind is refused if it was wrong about two becoming one, an
 
 test "a rename needs a secretary, an employer that's there, and a new name that's a change" {
   play(() => {
-    scene = if each(false, true) { birch_counted() } else { birch_draft() }
+    scene = if each(false, true) { birch_draft().counted_in_order() } else { birch_draft() }
     (council, entries) = (scene.council(), scene.entries())
     mistakes: List<(Str, Str, Str)> = [
       ("Elm", "", "Enter the new name."),
@@ -149,7 +133,7 @@ test "a rename needs a secretary, an employer that's there, and a new name that'
 
 test "after the count, a rename is one entry, and reaches those who have stepped down" {
   play(() => {
-    scene = birch_counted()
+    scene = birch_draft().counted_in_order()
     scene.withdraw("Dev")
     (entries, counts) = (scene.entries(), scene.counts())
     scene.rename(each("Birch", "BIRCH"), "Rowan")
@@ -163,7 +147,7 @@ test "after the count, a rename is one entry, and reaches those who have stepped
 
 test "a rename that only mends one spelling names that spelling" {
   play(() => {
-    scene = birch_counted()
+    scene = birch_draft().counted_in_order()
     scene.rename("Birch", "Birch")
     expect recorded(scene) == ["BIRCH > Birch"]
   })
@@ -171,7 +155,7 @@ test "a rename that only mends one spelling names that spelling" {
 
 test "a later count has a group's new name, and an earlier one keeps its old name" {
   play(() => {
-    scene = birch_counted()
+    scene = birch_draft().counted_in_order()
     scene.rename("Holdco", "Summit")
     scene.resign("Ada")
     expect scene.holders() == ["Eva", "Ben", "Cleo"]
@@ -184,7 +168,7 @@ test "a later count has a group's new name, and an earlier one keeps its old nam
 
 test "a rename that would break the cap is refused, until a link and a resignation are recorded" {
   play(() => {
-    scene = birch_counted()
+    scene = birch_draft().counted_in_order()
     (council, entries) = (scene.council(), scene.entries())
     expect scene.rename("Acme", "Cedar") fails e
       and e.message.starts_with("That would put Cedar over the cap, with Ada and Cleo. One of")
@@ -201,7 +185,7 @@ test "a rename that would break the cap is refused, until a link and a resignati
 
 test "an empty seat is counted again under the new name" {
   play(() => {
-    scene = counted_in_order([("Ada", "Acme"), ("Ben", "Acme")], seats: 2)
+    scene = drafted(seats: 2, listed: [("Ada", "Acme"), ("Ben", "Acme")]).counted_in_order()
     scene.rename("Acme", "Apex")
     expect scene.holders() == ["Ada", "empty"]
     expect scene.counts().map(count => count.skipped.get(scene.number("Ben")))
@@ -240,9 +224,9 @@ fn links_between(pairs: [(Int, Int)]) -> List<groups.Link> {
 
 test "of two renames at once that clash, just one is saved" {
   play(() => {
-    scene = birch_counted()
+    scene = birch_draft().counted_in_order()
     (secretaries, seen) =
-      ([copy scene.secretary, invited("tess", :secretary).0], Seen.of(scene.council().employers()))
+      ([copy scene.secretary, scene.as_tess().secretary], Seen.of(scene.council().employers()))
     rivals: List<(Str, Str)> = each(
       [("Birch", "Rowan"), ("Birch", "Oak")],
       [("Elm", "Oak"), ("Cedar", "Oak")],
@@ -263,7 +247,7 @@ test "of two renames at once that clash, just one is saved" {
 
 test "a rename is saved whole or not at all, even if the server crashes or its disk fails" {
   play(() => {
-    scene = birch_counted()
+    scene = birch_draft().counted_in_order()
     (council, entries) = (scene.council(), scene.entries())
     call = Server.renaming.rename(scene.id, Seen.of(council.employers()), "Birch", "Rowan")
     reply = simulate(() => scene.secretary.post_call(call))
@@ -295,7 +279,7 @@ fn warnings(tab: BrowserTab) -> List<Text> { tab.texts(css("dialog .warning")) }
 
 test "a secretary renames an employer from the list, and an observer reads that" with test_tabs {
   play(() => {
-    scene = birch_counted()
+    scene = birch_draft().counted_in_order()
     scene.withdraw("Dev")
     tab = candidates_tab(scene)
 
@@ -326,7 +310,7 @@ test "a secretary renames an employer from the list, and an observer reads that"
 
 test "the skips name a group as it was at each count" with test_tabs {
   play(() => {
-    scene = birch_counted()
+    scene = birch_draft().counted_in_order()
     tab = candidates_tab(scene)
     rename_in(tab, "Holdco", "Summit")
     expect tab.texts(css(".candidates .who")).has("Ben Birch (Summit group)")
@@ -342,7 +326,7 @@ test "the skips name a group as it was at each count" with test_tabs {
 
 test "the form says first that two employers will become one" with test_tabs {
   play(() => {
-    scene = birch_counted()
+    scene = birch_draft().counted_in_order()
     tab = candidates_tab(scene)
     tab.click("Rename Elm")
     expect tab.value("New name") == "Elm"
@@ -369,7 +353,7 @@ test "the form says first that two employers will become one" with test_tabs {
 
 test "an employer that's only in a link is renamed into its owner" with test_tabs {
   play(() => {
-    tab = candidates_tab(birch_counted())
+    tab = candidates_tab(birch_draft().counted_in_order())
     rename_in(tab, "Twig", "Birch")
     expect tab.texts(css(".links li")) == ["Birch belongs to Holdco"]
     expect tab.texts(css(".candidates .who")).filter(it => it.contains("group")).sorted()
@@ -379,7 +363,7 @@ test "an employer that's only in a link is renamed into its owner" with test_tab
 
 test "the form says why a name is refused, or that the old one has gone" with test_tabs {
   play(() => {
-    scene = birch_counted()
+    scene = birch_draft().counted_in_order()
     tab = candidates_tab(scene)
     tab.click("Rename Elm")
     mistakes: List<(Text, Text)> = [
@@ -398,7 +382,7 @@ test "the form says why a name is refused, or that the old one has gone" with te
     tab.click("Rename")
     tab.click("Rename ELM")
     tab.type("New name", "Fir")
-    Scene { ..scene, secretary: invited("tess", :secretary).0 }.rename("ELM", "Oak")
+    scene.as_tess().rename("ELM", "Oak")
 
     // If the change has reached the form, the first press is stopped without being sent.
     if each(false, true) {
@@ -416,11 +400,11 @@ test "the form says why a name is refused, or that the old one has gone" with te
 
 test "a name that someone else takes meanwhile stops the press, until that's seen" with test_tabs {
   play(() => {
-    scene = birch_counted()
+    scene = birch_draft().counted_in_order()
     tab = candidates_tab(scene)
     tab.click("Rename Elm")
     tab.type("New name", "Oak")
-    Scene { ..scene, secretary: invited("tess", :secretary).0 }.rename("Cedar", "Oak")
+    scene.as_tess().rename("Cedar", "Oak")
     wait(each(0s, 20s))
     tab.click("Rename")
     expect recorded(scene) == ["Cedar > Oak"]
@@ -464,7 +448,9 @@ test "a rename during the vote is recorded once, whatever the network does" with
 
 test "the recount of an empty seat is listed under its rename" with test_tabs {
   play(() => {
-    tab = candidates_tab(counted_in_order([("Ada", "Acme"), ("Ben", "Acme")], seats: 2))
+    tab = candidates_tab(
+      drafted(seats: 2, listed: [("Ada", "Acme"), ("Ben", "Acme")]).counted_in_order()
+    )
     tab.click("Rename Acme")
     expect tab.has_text(css("dialog"), "A seat is empty")
     tab.type("New name", "Apex")

@@ -1,4 +1,4 @@
-// The election that most scenes begin with.
+// The elections that scenes begin with, and what a secretary and the members do in them.
 import calls { Edit, Seen }
 import server/scenarios { TestClient }
 import ../share/council { Candidate, Council, Count, SeatCount }
@@ -50,6 +50,9 @@ pub fn opened(seats: SeatCount = 2, deadline: Moment? = none) -> Scene {
 pub fn Scene.open(self, deadline: Moment? = none) {
   @secretary.send(Server.voting.open(@id, Seen.of(@council()), deadline))
 }
+
+// The same election, in the hands of a second secretary. Call this once in a scene.
+pub fn Scene.as_tess(self) -> Scene { Scene { ..self, secretary: invited("tess", :secretary).0 } }
 
 pub fn Scene.address(self) -> Text { "/elections/{@id}" }
 
@@ -165,4 +168,27 @@ pub fn counted() -> Scene {
   (scene, _) = voted()
   scene.close()
   scene
+}
+
+// Opens a draft, casts one ballot that ranks its candidates as they were listed, and counts that.
+pub fn Scene.counted_in_order(self) -> Scene {
+  names = @council().candidates.map(it => copy it.name)
+  @open()
+  @vote(@secretary, names.map(it => it[..]))
+  @close()
+  self
+}
+
+// There are three seats, with a cap of one. Dev works with Ben, at `devs_employer` as it's spelled
+// there. If that's none he doesn't stand, and no two candidates work together.
+pub fn three_seat_draft(devs_employer: Str? = "Birch") -> Scene {
+  var listed: List<(Str, Str)> = [("Ada", "Acme"), ("Ben", "Birch"), ("Cleo", "Cedar")]
+  if devs_employer is some(employer) { listed.push(("Dev", employer)) }
+  listed += [("Eva", "Elm"), ("Finn", "")]
+  drafted(seats: 3, listed: listed)
+}
+
+// Ada, Ben and Cleo have those three seats.
+pub fn three_seated(devs_employer: Str? = "Birch") -> Scene {
+  three_seat_draft(devs_employer).counted_in_order()
 }

@@ -1,42 +1,15 @@
 import tasks
 import test_tabs { BrowserTab, css }
 import server/scenarios { becomes_true, kill, start, wait }
-import ../share/council { SeatCount }
 import ./account { joined }
 import ./main { play }
-import ./people { invited }
-import ./scene { Scene, drafted, member }
+import ./scene { Scene, drafted, member, three_seated }
 import ./ballots
+import ./step_form { enter, entered, field_in }
 
 with scenarios
 
-// The one ballot ranks them all in this order.
-pub fn counted_in_order(listed: [(Str, Str)], seats: SeatCount, cap: SeatCount = 1) -> Scene {
-  scene = drafted(seats, cap, listed)
-  scene.open()
-  scene.vote(scene.secretary, listed.map(it => it.0))
-  scene.close()
-  scene
-}
-
-// Ada, Ben and Cleo have the three seats, with a cap of one.
-pub fn three_seated() -> Scene {
-  listed: [(Str, Str)] = [
-    ("Ada", "Acme"), ("Ben", "Birch"), ("Cleo", "Cedar"), ("Dev", "Birch"), ("Eva", "Elm"),
-    ("Finn", ""),
-  ]
-  counted_in_order(listed, seats: 3)
-}
-
-// The same three have the seats, and nobody else works with any of them.
-pub fn three_of_five_seated() -> Scene {
-  listed: [(Str, Str)] = [
-    ("Ada", "Acme"), ("Ben", "Birch"), ("Cleo", "Cedar"), ("Eva", "Elm"), ("Finn", ""),
-  ]
-  counted_in_order(listed, seats: 3)
-}
-
-pub const takeover: Request = :link("Birch", "Acme")
+const takeover: Request = :link("Birch", "Acme")
 
 test "a takeover that breaks the cap is only saved with a resignation" {
   play(() => {
@@ -82,7 +55,7 @@ test "a step is refused if what it changes isn't as the page showed, and only th
   play(() => {
     scene = three_seated()
     (sam, seen) = (scene.secretary, Seen.of(scene.council()))
-    tess = Scene { ..scene, secretary: invited("tess", :secretary).0 }
+    tess = scene.as_tess()
     tess.record([tess.hiring("Ben", "Elm"), :link("Oak", "Pine")])
     for stale in [scene.hiring("Ben", "Acme"), scene.resigning("Ben"), :link("OAK", none)] {
       step = Server.steps.record(scene.id, seen, [scene.hiring("Ada", "Birch"), stale])
@@ -128,7 +101,8 @@ test "a single change of job goes by groups, even at an employer where nobody wo
 
 test "nobody makes room for a member who is already in their group" {
   play(() => {
-    scene = counted_in_order([("Ada", "Acme"), ("Ben", "Birch")], seats: 2, cap: 2)
+    scene =
+      drafted(seats: 2, cap: 2, listed: [("Ada", "Acme"), ("Ben", "Birch")]).counted_in_order()
     scene.record([takeover])
     expect scene.make_room("Ada", joiner: "Ben") fails e
       and e.message == "Ben already works for the Acme group."
@@ -207,7 +181,7 @@ test "loops and the number of links are judged by what a step leaves" {
 test "a refusal names each group that's over the cap, without those who are resigning" {
   play(() => {
     names: [Str] = ["Gus", "Finn", "Eva", "Dev", "Cleo", "Ben", "Ada"]
-    scene = counted_in_order(names.map(name => (name, name)), seats: 7)
+    scene = drafted(seats: 7, listed: names.map(name => (name, name))).counted_in_order()
     var requests = ["Ben", "Cleo", "Dev"].map(it => Request.link(it, "Ada"))
     requests += [scene.resigning("Ben"), scene.hiring("Eva", "Gus")]
     expect scene.record(requests) fails e
@@ -224,7 +198,7 @@ test "of two steps at once that are each allowed, but not both, just one is save
   play(() => {
     scene = three_seated()
     (secretaries, seen) =
-      ([copy scene.secretary, invited("tess", :secretary).0], Seen.of(scene.council()))
+      ([copy scene.secretary, scene.as_tess().secretary], Seen.of(scene.council()))
     rivals: List<List<Request>> = each(
       [[:link("Oak", "Acme")], [scene.hiring("Cleo", "Oak")]],
       [[:link("Oak", "Pine")], [:link("Pine", "Oak")]],
@@ -261,37 +235,18 @@ test "a step is saved whole or not at all, even if the server crashes or its dis
 
 // ## Through the page
 
-// Adds a change to the form, and fills in its fields.
-pub fn enter(tab: BrowserTab, kind: Str, values: [Str]) {
-  tab.click(kind)
-  for index, value in values {
-    tab.type(css(".change:last-of-type > div:nth-of-type({index + 1}) :is(input, select)"), value)
-    tab.press("tab")  // This closes the suggestions, which cover the buttons.
-  }
-}
-
-fn entered(tab: BrowserTab, change: Int) -> List<Text> {
-  [1, 2].map(it => tab.value(css(".change:nth-of-type({change}) > div:nth-of-type({it}) input")))
-}
-
-pub fn step_form(scene: Scene) -> BrowserTab {
-  tab = scene.secretary.open_tab(scene.address())
-  tab.click("Record changes")
-  tab
-}
-
 test "a secretary is told who is over the cap, adds a resignation, and all can read the step"
     with test_tabs {
   play(() => {
     scene = three_seated()
-    tab = step_form(scene)
+    tab = step_form.open(scene)
     enter(tab, "Change of owner", ["Birch", "Acme"])
     tab.click("Record them")
     expect tab.has_text(
       css("dialog"),
       "the Acme group over the cap, with Ada and Ben. One of them must resign.",
     )
-    expect entered(tab, 1) == ["Birch", "Acme"]
+    expect entered(tab, 0) == ["Birch", "Acme"]
 
     enter(tab, "Resignation", [])
     expect tab.texts(css("option")) == ["Choose someone", "Ada", "Ben", "Cleo"]
@@ -328,8 +283,8 @@ fn type_employer(tab: BrowserTab, text: Str) {
 
 test "a typed employer stays when the candidate is chosen or corrected" with test_tabs {
   play(() => {
-    scene = three_of_five_seated()
-    tab = step_form(scene)
+    scene = three_seated(devs_employer: none)
+    tab = step_form.open(scene)
     tab.click("Change of employer")
     if each(false, true) { tab.type("Candidate", "Finn") }
     type_employer(tab, "Acme")
@@ -348,8 +303,8 @@ test "a typed employer stays when the candidate is chosen or corrected" with tes
 
 test "an untouched employer follows the candidate, and a cleared one stays blank" with test_tabs {
   play(() => {
-    scene = three_of_five_seated()
-    tab = step_form(scene)
+    scene = three_seated(devs_employer: none)
+    tab = step_form.open(scene)
     enter(tab, "Change of employer", ["Ada"])
     tab.type("Candidate", "Eva")
     expect tab.value("New employer") == "Elm"
@@ -366,10 +321,6 @@ type Side = Int where 0 <= it <= 1
 type Typed = Int where 0 <= it <= 2
 type Input = choose(row: Side, Side) | employer(row: Side, Typed) | link(field: Side, Side)
 type Inputs = List<Input> where it.size <= 6
-
-fn field_in(change: Int, field: Int) -> Text {
-  css(".change:nth-of-type({change + 1}) > div:nth-of-type({field + 1}) :is(input, select)")
-}
 
 test "in whatever order the form is filled in, it shows and saves what was entered" (inputs: Inputs)
     with test_tabs {
@@ -406,7 +357,7 @@ test "in whatever order the form is filled in, it shows and saves what was enter
 
       tab.press("tab")
       wanted = [0, 1].map(row => typed[row] else chosen[row].map(it => Text(listed[it].1)) else "")
-      expect [0, 1].map(row => tab.value(field_in(row, 1))) == wanted and entered(tab, 3) == link
+      expect [0, 1].map(row => tab.value(field_in(row, 1))) == wanted and entered(tab, 2) == link
     }
 
     tab.click("Record them")
@@ -419,11 +370,11 @@ test "in whatever order the form is filled in, it shows and saves what was enter
 test "a swap is stopped if another secretary has moved one of the two" with test_tabs {
   play(() => {
     scene = three_seated()
-    tab = step_form(scene)
+    tab = step_form.open(scene)
     enter(tab, "Change of employer", ["Ada", "Birch"])
     enter(tab, "Change of employer", ["Ben", "Acme"])
     expect tab.texts(css(".chosen small")) == ["Acme", "Birch"]
-    Scene { ..scene, secretary: invited("tess", :secretary).0 }.hire("Ben", "Elm")
+    scene.as_tess().hire("Ben", "Elm")
     wait(each(0s, 20s))
     tab.click("Record them")
     expect scene.candidate("Ada").employer?.name == "Acme"
@@ -438,7 +389,7 @@ test "a swap is stopped if another secretary has moved one of the two" with test
 test "a step is recorded once and its form closes, whatever the network does" with test_tabs {
   play(() => {
     scene = three_seated()
-    tab = step_form(scene)
+    tab = step_form.open(scene)
     for name in ["Ben", "Cleo", "Ada"] { enter(tab, "Resignation", [name]) }
     tab.click("Remove change 2")
     tab.set_network(each(:lost_request(1), :lost_reply(1), :repeat(5s)), only: "steps")
@@ -479,7 +430,7 @@ test "a secretary links employers during the vote, and removes a link after it" 
     scene.close()
     tab.reload()
     tab.click("Change the owner of Birch")
-    expect entered(tab, 1) == ["Birch", "Holdco"] and tab.has_text(css("dialog"), "A seat is empty")
+    expect entered(tab, 0) == ["Birch", "Holdco"] and tab.has_text(css("dialog"), "A seat is empty")
     expect tab.texts(css("dialog .links li"))
       == ["Acme belongs to Holdco", "Birch belongs to Holdco"]
     tab.type("Now belongs to", "")
