@@ -4,7 +4,7 @@ import server/scenarios { becomes_true, wait }
 import ./account { joined }
 import ./ballots
 import ./main { play }
-import ./scene { member, opened }
+import ./scene { Scene, member, new_draft, opened }
 
 with scenarios
 
@@ -66,6 +66,33 @@ test "a member is asked before they leave a ranking that isn't cast" with test_t
     tab.click("Elections")
     expect tab.is_visible("You've voted")
   })
+}
+
+test "a ranking that isn't cast stays with its own election" with test_tabs {
+  play(() => {
+    (first, ann) = (opened(), member("ann"))
+    second = new_draft(first.secretary)
+    second.open()
+    tab = ann.open_tab(first.address())
+    tab.set_allowed(:dialogs, true)
+    tab.click("Rank Ada")
+
+    go_to(tab, second)
+    expect ranked(tab).is_empty()
+    tab.click("Rank Cleo")
+    tab.click("Cast ballot")
+
+    go_to(tab, first)
+    expect ranked(tab) == ["Ada"] and tab.is_visible("Not cast yet.")
+    expect first.ballots_cast() == 0 and second.ballots_cast() == 1
+    expect ann.send(Server.ballots.mine(second.id)) == second.ranking(["Cleo"])
+  })
+}
+
+// This goes by the page's own links, since loading it again would lose what isn't cast.
+fn go_to(tab: BrowserTab, scene: Scene) {
+  tab.click("Elections")
+  tab.click(css("h2 a[href='{scene.address()}']"))
 }
 
 test "a ballot is cast once, whatever the network does" with test_tabs {

@@ -5,7 +5,7 @@ import ../share/groups { employer, links_of }
 import ./account { joined }
 import ./ballots
 import ./main { play }
-import ./scene { Scene, drafted, member, new_draft, three_seat_draft }
+import ./scene { Scene, drafted, member, new_draft, third_seat_empty, three_seat_draft }
 
 with scenarios
 
@@ -180,6 +180,14 @@ test "a rename that would break the cap is refused, until a link and a resignati
     scene.rename("Acme", "Cedar")
     expect scene.holders() == ["Eva", "Ben", "Cleo"]
     expect scene.links() == ["Birch > Holdco", "Twig > Birch"]
+  })
+}
+
+test "that refusal names both members, and says what to do first" {
+  play(() => {
+    expect third_seat_empty().rename("Birch", "Acme") fails e
+      and e.message
+        == "That would put Acme over the cap, with Ada and Cleo. One of them must resign. First use Record changes to save that together with a link between the two employers."
   })
 }
 

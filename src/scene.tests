@@ -192,3 +192,9 @@ pub fn three_seat_draft(devs_employer: Str? = "Birch") -> Scene {
 pub fn three_seated(devs_employer: Str? = "Birch") -> Scene {
   three_seat_draft(devs_employer).counted_in_order()
 }
+
+// With a cap of one, Ada and Cleo have two of three seats. Ben works with Ada, and Dev with Cleo.
+pub fn third_seat_empty() -> Scene {
+  listed: [(Str, Str)] = [("Ada", "Acme"), ("Ben", "Acme"), ("Cleo", "Birch"), ("Dev", "Birch")]
+  drafted(seats: 3, listed: listed).counted_in_order()
+}

@@ -269,6 +269,36 @@ test "after a deadline the secretary counts, and with no ballots the seats stay 
   })
 }
 
+test "what's recorded between the deadline and the count is saved, and counts nothing"
+    with test_tabs {
+  play(() => {
+    scene = drafted(seats: 1, listed: [("Ada", "Acme"), ("Ben", "Birch")])
+    scene.open(Clock.now() + 1h)
+    scene.vote(scene.secretary, ["Ada", "Ben"])
+    wait(61m)
+    scene.withdraw("Ada")
+    scene.rename("Birch", "Rowan")
+    expect scene.entries().map(it => copy it.event) is [:opened(_), :withdrew(_), :renamed(_)]
+    expect scene.counts().is_empty()
+
+    tab = scene.secretary.open_tab(scene.address())
+    expect tab.has_text(css("main"), "Voting has closed.")
+    tab.click("Count the ballots")
+    expect tab.texts(css(".seat :is(strong, small, a)")) == ["Ben", "Rowan", "Won in round 1"]
+  })
+}
+
+test "the page says so if every candidate has a seat, and if no employer has an owner"
+    with test_tabs {
+  play(() => {
+    scene = drafted(listed: [("Ada", "Acme"), ("Ben", "Birch")]).counted_in_order()
+    tab = scene.secretary.open_tab(scene.address())
+    expect tab.is_visible("Every candidate has a seat.")
+    tab.click("Candidates")
+    expect tab.is_visible("No employer belongs to another.")
+  })
+}
+
 test "only a secretary closes the vote, once, and no ballot changes afterward" {
   play(() => {
     (scene, ann) = (opened(), member("ann"))
