@@ -1,8 +1,10 @@
 """Starts the built server and calls it, for the scripts in this folder."""
-import http.client, json, os, subprocess, time, uuid
+import contextlib, http.client, json, os, subprocess, time, uuid, zipfile
 
 PORT = int(os.environ["PORT"])
 PASSWORD = "a-long-password"
+ADMIN = "admin@example.com"
+FIRST_START = {"ADMIN_EMAIL": ADMIN, "ADMIN_PASSWORD": PASSWORD, "SMTP": "log"}
 
 
 class Client:
@@ -39,10 +41,21 @@ def wait_for(find):
     return find()
 
 
-def start(**settings):
+@contextlib.contextmanager
+def serving(**settings):
+    """Runs the server on the data in this folder, and kills it at the end of the block."""
     log = open("server.log", "a")
     server = subprocess.Popen(
         [os.environ["PROGRAM"]], env={"PORT": str(PORT), **settings}, stdout=log, stderr=log
     )
-    wait_for(http.client.HTTPConnection("127.0.0.1", PORT).connect)
-    return server
+    try:
+        wait_for(http.client.HTTPConnection("127.0.0.1", PORT).connect)
+        yield
+    finally:
+        server.kill()
+        server.wait()
+
+
+def unpack(name):
+    """Puts an earlier release's data in this folder."""
+    zipfile.ZipFile(os.path.join(os.path.dirname(__file__), name)).extractall()

@@ -1,7 +1,7 @@
 #!/usr/bin/env python3
 """Runs the largest election through the built server: 25 seats, 60 candidates and full ballots."""
 import os, random, re
-from client import PASSWORD, Client, signed_in, start, wait_for
+from client import ADMIN, FIRST_START, PASSWORD, Client, serving, signed_in, wait_for
 
 MEMBERS = int(os.environ.get("MEMBERS", 20))
 
@@ -56,16 +56,10 @@ def check_recounts(admin, id):
 
 
 random.seed(1)
-server = start(ADMIN_EMAIL="admin@example.com", ADMIN_PASSWORD=PASSWORD, SMTP="log")
-try:
-    admin = signed_in("admin@example.com")
+with serving(**FIRST_START):
+    admin = signed_in(ADMIN)
     id = hold_election(admin)
 
-    # The recounts use ballots that have been read back from the disk.
-    server.kill()
-    server.wait()
-    server = start()
+# The recounts use ballots that have been read back from the disk.
+with serving():
     check_recounts(admin, id)
-finally:
-    server.kill()
-    server.wait()

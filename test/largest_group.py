@@ -5,7 +5,7 @@ All 60 candidates work at the foot of it. The largest step then reverses the cha
 for each candidate. Then both ends of the chain are renamed, and its foot becomes one with its owner.
 """
 import random
-from client import PASSWORD, signed_in, start
+from client import ADMIN, FIRST_START, serving, signed_in
 
 
 def firm(number):
@@ -59,12 +59,8 @@ def check_renames(admin, id):
 
 
 random.seed(1)
-server = start(ADMIN_EMAIL="admin@example.com", ADMIN_PASSWORD=PASSWORD, SMTP="log")
-try:
-    admin = signed_in("admin@example.com")
+with serving(**FIRST_START):
+    admin = signed_in(ADMIN)
     id = hold_election(admin)
     check_largest_step(admin, id)
     check_renames(admin, id)
-finally:
-    server.kill()
-    server.wait()

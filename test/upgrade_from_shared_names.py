@@ -1,20 +1,18 @@
 #!/usr/bin/env python3
 """Starts the built server on data from the last release that let accounts share a name.
 
-In two_weis.zip, two members are called Wei, and Admin has opened an election with one candidate.
+In shared_names.zip, two members are called Wei, and Admin has opened an election with one candidate.
 """
-import os, zipfile
-from client import signed_in, start
+from client import ADMIN, serving, signed_in, unpack
 
 
 def rename(client, old, new):
     client.call("account/rename", change={"was": {"name": old}, "now": {"name": new}})
 
 
-zipfile.ZipFile(os.path.join(os.path.dirname(__file__), "two_weis.zip")).extractall()
-server = start()
-try:
-    admin = signed_in("admin@example.com")
+unpack("shared_names.zip")
+with serving():
+    admin = signed_in(ADMIN)
     id = admin.call("elections/list")[0]["id"]
     weis = [signed_in("wei1@example.com"), signed_in("wei2@example.com")]
     for wei in weis:
@@ -30,6 +28,3 @@ try:
     rename(admin, "Admin", "Root")
     names = [entry["secretary"] for entry in admin.call("record/entries", id=id)]
     assert [(name["then"], name.get("now")) for name in names] == [("Root", None), ("Admin", "Root")]
-finally:
-    server.kill()
-    server.wait()

@@ -1,17 +1,16 @@
 #!/usr/bin/env python3
 """Starts the built server on data from the last release that had no links.
 
-In self_employed.zip, Ada and Ben were both counted as "Self-employed", so the second seat is empty.
+In no_links.zip, Ada and Ben were both counted as "Self-employed", so the second seat is empty.
 The admin's name is written right to left. shown.json has what that release sent of the election.
 """
-import json, os, zipfile
-from client import signed_in, start
+import json
+from client import ADMIN, serving, signed_in, unpack
 
-zipfile.ZipFile(os.path.join(os.path.dirname(__file__), "self_employed.zip")).extractall()
+unpack("no_links.zip")
 shown = json.load(open("shown.json"))
-server = start()
-try:
-    admin = signed_in("admin@example.com")
+with serving():
+    admin = signed_in(ADMIN)
     assert admin.call("account/me")["name"] == "\u202emaS"
     id = admin.call("elections/list")[0]["id"]
     assert admin.call("elections/one", id=id)["council"] == {**shown["council"], "links": []}
@@ -30,6 +29,3 @@ try:
     candidates = admin.call("elections/one", id=id)["council"]["candidates"]
     assert [it["employer"]["name"] for it in candidates if it.get("employer")] == ["Ada Ltd"]
     assert admin.call("record/entries", id=id)[:-2] == shown["entries"]
-finally:
-    server.kill()
-    server.wait()

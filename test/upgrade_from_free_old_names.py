@@ -1,11 +1,11 @@
 #!/usr/bin/env python3
 """Starts the built server on data from the last release that left a renamed employer's name free.
 
-In old_name.zip, the counted election has Birch renamed Rowan, and Eva then joining Birch. Another
-is past its deadline, and a third is open. shown.json has what that release sent of them.
+In free_old_names.zip, the counted election has Birch renamed Rowan, and Eva then joining Birch.
+Another is past its deadline, and a third is open. shown.json has what that release sent of them.
 """
-import json, os, zipfile
-from client import signed_in, start
+import json
+from client import ADMIN, serving, signed_in, unpack
 
 
 def hire(admin, id, name, employer):
@@ -15,11 +15,10 @@ def hire(admin, id, name, employer):
     return admin.call("vacancies/change_employer", id=id, candidate_id=hired["id"], change=change)
 
 
-zipfile.ZipFile(os.path.join(os.path.dirname(__file__), "old_name.zip")).extractall()
+unpack("free_old_names.zip")
 shown = json.load(open("shown.json"))
-server = start()
-try:
-    admin = signed_in("admin@example.com")
+with serving():
+    admin = signed_in(ADMIN)
     elections = admin.call("elections/list")
     assert elections == shown["elections"]
     assert [admin.call("record/entries", id=it["id"]) for it in elections] == shown["entries"]
@@ -33,6 +32,3 @@ try:
     except AssertionError as error:
         refusal = str(error)
     assert "Birch was renamed Rowan" in refusal, refusal
-finally:
-    server.kill()
-    server.wait()
