@@ -7,9 +7,10 @@ import ../share/nominee { EmployerName }
 import ../share/spelling
 import ./access
 import ./changes { Change, Subject }
-import ./election { Election, revives_no_old_name }
+import ./election { Election }
 import ./old_names
 import ./owners
+import ./record_rules { revives_no_old_name }
 import ./state { State }
 import ./vacancies { Successor }
 

@@ -1,0 +1,148 @@
+// What an election's record has to say. `State.rules` holds every change to these.
+import server/saved_state { Tx }
+import ../share/council { Candidate }
+import ./changes { Change }
+import ./election { Election, Event }
+import ./roll
+import ./state { State, UserName, all_opened }
+
+pub fn enforce(before: State, after: State, edit tx: Tx) {
+  record = all_opened(before, after, keeps_record)
+  kept_record = tx.keeps_rule("the record is never rewritten", record)
+  proved require kept_record
+
+  recorded = all_opened(before, after, records_each_change)
+  kept_recorded = tx.keeps_rule("whatever could decide a seat is on the record", recorded)
+  proved require kept_recorded
+
+  truth = all_opened(before, after, (was, now) => records_only_the_truth(was, now, tx))
+  kept_truth = tx.keeps_rule("a new entry in the record is true", truth)
+  proved require kept_truth
+
+  old_names = all_opened(before, after, revives_no_old_name)
+  kept_old_names = tx.keeps_rule("only a rename brings back an employer's old name", old_names)
+  proved require kept_old_names
+
+  named = records_current_names(before, after)
+  kept_named = tx.keeps_rule("a new entry has the names that its people go by", named)
+  proved require kept_named
+}
+
+fn keeps_record(before: Election, after: Election) -> Bool {
+  after.record.size >= before.record.size
+    and every i, entry in before.record { after.record[i] == entry }
+}
+
+// Whatever could decide a seat is on the record. src/election_rules.stet covers the seats
+// themselves, and `records_only_the_truth` says just what a rename may change.
+fn records_each_change(before: Election, after: Election) -> Bool {
+  event = after.entry_since(before)?.event
+  is_rename = event is some(:renamed(_))
+  (after.stage == before.stage or event == :closed)
+    and (after.deadline == before.deadline or event == :moved_deadline(after.deadline))
+    and (after.council.links == before.council.links
+      or is_rename
+      or changes.cover_links(step_in(event), before.council.links, after.council.links))
+    and every number, was in before.council.candidates {
+      after.council.candidates.get(number) is some(now)
+        and (now.employer == was.employer
+          or is_rename
+          or employer_change_in(event) == (number, was.employer?.name, now.employer?.name)
+          or step_in(event).has(:changed_employer(number, was.employer, now.employer)))
+        and (was.status is not :available
+          or now.status is :available | :sitting(_)
+          or (now.status is :withdrawn and event == :withdrew(number)))
+    }
+}
+
+// A change adds one entry at most, which says what happened, when, and who did it.
+fn records_only_the_truth(before: Election, after: Election, tx: Tx) -> Bool {
+  entry = after.entry_since(before) else return true
+  if after.record.size != before.record.size + 1 or not entry.is_signed_by(tx) { return false }
+
+  if entry.voter is some(voter) {
+    truth: Event = if roll.has_vote(tx.members, voter.id) { :gained_vote } else { :lost_vote }
+    return entry.event == truth and before.takes_ballots(tx.now)
+  }
+
+  (was, now) = (before.council.candidates, after.council.candidates)
+  match entry.event {
+    :opened(_) | :gained_vote | :lost_vote => false
+    :moved_deadline(deadline) => after.deadline == deadline and after.takes_ballots(tx.now)
+    :closed => before.stage is :voting and after.stage is :counted
+    :resigned(number, seat) => has_resigned(was, now, number, seat)
+    :withdrew(number) =>
+      was.get(number)?.status == :available and now.get(number)?.status == :withdrawn
+    :changed_employer(number, from, to) => has_moved(was, now, number, from, to)
+    :made_room(number, seat, joiner, from, to) => has_resigned(was, now, number, seat)
+      and has_moved(was, now, joiner, from, to)
+      and was.get(number)?.employer?.name == to
+    :changed_together(step) => not step.is_empty() and step.all(change => {
+      change.does_anything()
+        and change.starts_from(before.council)
+        and change.ends_in(after.council)
+    })
+    :renamed(rename) => rename.leads(before.council, after.council)
+  }
+}
+
+fn has_resigned(was: [Candidate], now: [Candidate], number: Int, seat: Int) -> Bool {
+  was.get(number)?.status == :sitting(seat) and now.get(number)?.status == :resigned
+}
+
+fn has_moved(was: [Candidate], now: [Candidate], number: Int, from: Text?, to: Text?) -> Bool {
+  was.get(number) is some(earlier)
+    and now.get(number) is some(later)
+    and earlier.employer?.name == from
+    and later.employer?.name == to
+}
+
+// A name that was renamed away would have a cap of its own, so only a rename may bring it back.
+pub fn revives_no_old_name(before: Election, after: Election) -> Bool {
+  every i, entry in after.record {
+    entry.event is not :renamed(rename)
+      or rename.is_respelling()
+      or before.council.has_employer(rename.from.match_key)
+      or not after.council.has_employer(rename.from.match_key)
+      or any j in i..after.record.size {
+        after.record[j].event is :renamed(later)
+          and not later.is_respelling()
+          and later.to.match_key == rename.from.match_key
+      }
+  }
+}
+
+fn records_current_names(before: State, after: State) -> Bool {
+  after.elections.all_changes(before.elections, (_, was, row) => {
+    now = row else return true
+    entry = now.record.get(was?.record.size else 0) else return true
+    entry.secretary_name == name_during(before, after, entry.secretary_id)
+      and (entry.voter is not some(voter) or voter.name == name_during(before, after, voter.id))
+  })
+}
+
+// The name that a change leaves an account with, or the one that it had if it's being removed.
+fn name_during(before: State, after: State, id: Str) -> UserName? {
+  after.names.get(id) else before.names.get(id)
+}
+
+// Who resigned, and from which seat.
+pub fn resignation_in(event: Event?) -> (Int, Int)? {
+  match try event {
+    :resigned(number, seat) | :made_room(number, seat, _, _, _) => (number, seat)
+    else => none
+  }
+}
+
+// Whose employer changed, from which and to which.
+fn employer_change_in(event: Event?) -> (Int, Text?, Text?)? {
+  match try event {
+    :changed_employer(number, from, to) | :made_room(_, _, number, from, to) => (number, from, to)
+    else => none
+  }
+}
+
+// The changes that were recorded together, if any were.
+pub fn step_in(event: Event?) -> [Change] {
+  if event is some(:changed_together(step)) { step } else { [] }
+}
