@@ -4,6 +4,7 @@ import server/store
 import ../share/council { Council, Count }
 import ../share/spelling
 import ./changes { Change }
+import ./earlier_elections { ElectionV2 }
 import ./renames { Rename }
 import ./state { State }
 
@@ -69,36 +70,6 @@ pub Election is store.Row {
     election
   }
 }
-
-// Its keys told names apart by their punctuation and by look-alike letters.
-data ElectionV2 {
-  title: Title,
-  council: Council,
-  stage: Stage = :draft,
-  deadline: Moment? = none,
-  record: List<Entry> = [],
-}
-
-pub ElectionV2 is store.Row {
-  version = 2
-
-  // The next upgrade works out the keys again.
-  fn upgrade(take earlier: ElectionV1) -> ElectionV2 {
-    ElectionV1 { title, council, stage, deadline, record } = take earlier
-    ElectionV2 { title, council, stage, deadline, record }
-  }
-}
-
-// Its keys told the Turkish İ and ı apart from i.
-data ElectionV1 {
-  title: Title,
-  council: Council,
-  stage: Stage = :draft,
-  deadline: Moment? = none,
-  record: List<Entry> = [],
-}
-
-pub ElectionV1 is store.Row
 
 pub fn Election.takes_ballots(self, now: Moment) -> Bool {
   @stage is :voting

@@ -1,4 +1,5 @@
 import ../share/council { Employer, council_of }
+import ./earlier_elections { ElectionV1, ElectionV2 }
 
 test "an election that was saved with the older keys gets today's, and keeps all else" {
   var council = council_of(2, 1, ["Arçelik", "", "Birch"])
