@@ -5,7 +5,7 @@ import ../share/council { Council, Count }
 import ../share/spelling
 import ./changes { Change }
 import ./earlier_elections { ElectionV2 }
-import ./renames { Rename }
+import ./renamed_council { Rename }
 import ./state { State }
 
 // A form shows the message that follows each `where`.

@@ -8,11 +8,11 @@ import ../share/nominee { EmployerName }
 import ../share/spelling
 import ./access
 import ./election { Election }
+import ./over_cap
 import ./owners
-import ./renames { Rename }
+import ./recounts { recount_after }
+import ./renamed_council { Rename }
 import ./state { State }
-import ./steps
-import ./vacancies
 
 // `seen` is the employers that the page listed. It only has to be right about whether two of them
 // will become one.
@@ -59,7 +59,7 @@ export mutation rename(
   election.council = judged(election.council, change)
   spec renamed = election.council
   if election.stage is not :draft {
-    vacancies.recount_after(:renamed(change), edit election, db, staff, tx, id)
+    recount_after(:renamed(change), edit election, db, staff, tx, id)
   }
 
   // A recount only seats people, so the rename still stands, and so do the invariants.
@@ -120,7 +120,7 @@ fn judged(before: Council, change: Rename) -> Council {
 
   claim if succeeds {
     identical(result, Council {
-      ..renames.with_people_renamed(before, change),
+      ..renamed_council.with_people_renamed(before, change),
       links: result.links,
     }) and result.is_within_cap()
   }
@@ -139,14 +139,9 @@ fn judged(before: Council, change: Rename) -> Council {
   }
 
   prove change.leaves_one_owner(before.links)
-  council = renames.applied(before, change)
+  council = renamed_council.applied(before, change)
   owners.check_links(council.links)
-  if not council.is_within_cap() {
-    fail calls.invalid(
-      "{steps.excess(council)} First use Record changes to save that together with a link between the two employers."
-    )
-  }
-
+  over_cap.check_rename(council)
   council
 }
 

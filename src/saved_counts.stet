@@ -5,7 +5,7 @@ import ../share/council { Council }
 import ../share/runoff { Ranking }
 import ./changes
 import ./election { Election, Event }
-import ./renames
+import ./renamed_council
 import ./state { Ballot, State }
 
 // The rows of an election's ballots, in the order of their keys.
@@ -53,7 +53,7 @@ spec fn after_event(council: Council, event: Event, saved: Council) -> Council {
       links: saved.links,
     }
     :renamed(rename) => Council {
-      ..renames.with_people_renamed(council, rename),
+      ..renamed_council.with_people_renamed(council, rename),
       links: saved.links,
     }
   }

@@ -4,7 +4,7 @@ import ../share/council { Count, Employer, Status, council_of }
 import ../share/groups { OwnerChange, employer, links_of }
 import ../share/runoff { Round }
 import ./changes { Change }
-import ./renames { Rename }
+import ./renamed_council { Rename }
 import ./election { Entry, Event, Stage, Voter }
 
 const now = Moment.epoch() + 100h

@@ -9,10 +9,11 @@ import ./access
 import ./changes { Change, Subject }
 import ./election { Election }
 import ./old_names
+import ./over_cap
 import ./owners
 import ./record_rules { revives_no_old_name }
+import ./recounts { Successor, recount_after, successors }
 import ./state { State }
-import ./vacancies { Successor }
 
 // A change as the secretary entered it. A candidate is given by their number.
 pub type Request =
@@ -62,10 +63,10 @@ export mutation record(
   }
 
   proof step_adds_no_old_name(requests, step, before, election.council)
-  vacancies.recount_after(:changed_together(step), edit election, db, staff, tx, id)
+  recount_after(:changed_together(step), edit election, db, staff, tx, id)
   prove old_names.are_all_allowed(before, election.council)
   db.elections.put(id, election)
-  vacancies.successors(election)
+  successors(election)
 }
 
 fn check_names(election: Election, requests: [Request]) {
@@ -179,29 +180,8 @@ fn judged(before: Council, step: [Change]) -> Council {
 
   council = changes.applied(before, step)
   owners.check_links(council.links)
-  if not council.is_within_cap() { fail calls.invalid("{excess(council)} Nothing was saved.") }
+  over_cap.check_step(council)
   council
-}
-
-// Names each group that's over the cap, and its members. They're in alphabetical order, so that
-// none looks picked.
-pub fn excess(council: Council) -> Text {
-  members =
-    council.candidates.filter(it => it.is_sitting()).sorted_by(it => spelling.match_key(it.name))
-  var sentences = List<Text>(), named = Set<Text>()
-  for member in members {
-    employer = member.employer else continue
-    group = council.group_of(employer)
-    names = members.filter(it => council.works_in(group, it)).map(it => copy it.name)
-    extra = names.size - council.cap
-    if extra <= 0 or named.has(group) { continue }
-    named.add(group)
-    listed = "{names[..names.size - 1].join(", ")} and {names[names.size - 1]}"
-    sentences.push("That would put {council.group_in_words(employer)} over the cap, with {listed}.")
-    sentences.push("{if extra == 1 { "One" } else { "{extra}" }} of them must resign.")
-  }
-
-  sentences.join(" ")
 }
 
 // ## What the claims mean

@@ -6,13 +6,12 @@ import ../share/nominee { EmployerName }
 import ../share/spelling
 import ./access
 import ./candidates
-import ./election { Election, Event }
+import ./election { Event }
 import ./old_names
+import ./over_cap
+import ./recounts { Successor, recount_after, successors }
 import ./saved_counts
 import ./state { State }
-import ./steps
-
-pub data Successor { seat: Int, name: Text }
 
 // Returns whoever the recount seats. It starts from the lowest empty seat, which may be another.
 export mutation resign(
@@ -93,14 +92,6 @@ export mutation make_room(
   successors(election)
 }
 
-// The winners of the counts in the record's latest entry.
-pub fn successors(election: Election) -> List<Successor> {
-  entry = election.record.last() else panic("the change has been recorded")
-  entry.counts.filter_map(count => {
-    Successor { seat: count.seat, name: election.council.candidates[try count.winner()].name }
-  })
-}
-
 // Returns a sitting member's number and seat.
 fn find_member(council: Council, candidate_id: Str) -> (Size, Int) {
   number = candidates.find(council.candidates, candidate_id)
@@ -160,38 +151,12 @@ export mutation change_employer(
   spec was = election.council
   election.council.candidates[number].employer = employer
   prove identical(election.council, was.with_employer(number, employer))
-  if not election.council.is_within_cap() {
-    // `make_room` can't help here if the leaver works for another of the group's employers.
-    if employer is some(named) and election.council.group_name(named) is not none {
-      fail calls.invalid(
-        "{steps.excess(election.council)} Use Record changes to save a resignation and this move together."
-      )
-    }
-
-    mover = election.council.candidates[number].name
-    fail calls.invalid(
-      "That would put {name} over the cap, so {mover} or a member who works there has to resign. If it's one who works there, say in their resignation that {mover} is joining {name}."
-    )
-  }
+  over_cap.check_move(election.council, number)
 
   event: Event = :changed_employer(number, former?.name, employer?.name)
   recount_after(event, edit election, db, staff, tx, id)
   db.elections.put(id, election)
   name
-}
-
-// Adds the event to the record, with a count for any seat that's empty once the vote has closed.
-pub fn recount_after(
-  event: Event,
-  edit election: Election,
-  db: State,
-  staff: Staff,
-  tx: Tx,
-  id: Str,
-) {
-  if election.stage is not :counted { return election.add_to_record(db, tx, event) }
-  counts = access.count_ballots(db, staff, id, edit election.council)
-  election.add_to_record(db, tx, event, counts: counts)
 }
 
 // A candidate in an election that has opened.

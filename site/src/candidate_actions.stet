@@ -8,7 +8,8 @@ import widgets/toasts
 import ../../share/council { Candidate, Council }
 import ../../share/nominee { EmployerName }
 import ../../src/elections { Overview }
-import ../../src/vacancies { Successor }
+import ../../src/recounts { Successor }
+import ../../src/vacancies
 import ./candidate_form { EmployerField }
 import ./layout { FormButtons }
 
