@@ -9,6 +9,7 @@ import ../../share/council { Candidate, Council }
 import ../../share/runoff { Ranking }
 import ../../src/ballots
 import ../../src/elections { Overview }
+import ./ordinals { ordinal }
 import ./person { CandidateLine, CandidateProfile }
 
 // `replaces` is the ballot that was cast when the changes began, or when the member was last
@@ -202,18 +203,3 @@ view RankedList(council: Council, ranking: Ranking, on.change: Ranking) {
     }
   </Sortable>
 }
-
-pub fn ordinal(number: Int) -> Text {
-  suffix = match number % 10 {
-    _ if 11 <= number % 100 <= 13 => "th"
-    1 => "st"
-    2 => "nd"
-    3 => "rd"
-    else => "th"
-  }
-
-  "{number}{suffix}"
-}
-
-expect [1, 2, 3, 4, 11, 12, 13, 21, 52].map(ordinal).join(" ")
-  == "1st 2nd 3rd 4th 11th 12th 13th 21st 52nd"

@@ -8,10 +8,10 @@ import widgets/toasts
 import ../../share/council { Candidate, Council }
 import ../../share/nominee { EmployerName }
 import ../../src/elections { Overview }
-import ../../src/recounts { Successor }
 import ../../src/vacancies
 import ./candidate_form { EmployerField }
 import ./layout { FormButtons }
+import ./recount_notices { RecountWarning, news }
 
 pub view CandidateActions(election: Overview, candidate: Candidate) {
   live decision = calls.deciding_on(candidate)
@@ -61,14 +61,6 @@ pub view CandidateActions(election: Overview, candidate: Candidate) {
   if @is_editing {
     <EmployerDialog election={election} candidate={candidate} on.close={@is_editing = false}/>
   }
-}
-
-// Who has been seated, and which of the seats that were given up are still empty.
-pub fn news(successors: [Successor], vacated: [Int]) -> Text {
-  empty = vacated.filter(seat => not successors.any(it => it.seat == seat))
-  sentences = successors.map(it => "{it.name} takes seat {it.seat}.")
-    + empty.map(seat => "Seat {seat} stays empty.")
-  sentences.join(" ")
 }
 
 // `on.record` is given the id of the member who is joining this one's employer, if there is one.
@@ -132,12 +124,4 @@ view EmployerDialog(election: Overview, candidate: Candidate, on.close) {
       <FormButtons submit="Record it" on.cancel={on.close()}/>
     </form>
   </dialog.Dialog>
-}
-
-pub view RecountWarning(election: Overview) {
-  if election.phase is :counted and election.council.has_empty_seat() {
-    <p class="alert warning">
-      "A seat is empty, and will be recounted at once. Whoever wins it keeps it."
-    </p>
-  }
 }

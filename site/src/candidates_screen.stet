@@ -2,12 +2,11 @@
 import ../../src/account
 import ../../src/elections
 import ./candidate_actions { CandidateActions }
-import ./council_overview { Standing }
 import ./election_header { ElectionHeader }
 import ./employers { CandidatesByEmployer }
 import ./layout { Shell }
 import ./owners_card { RecordedOwners }
-import ./person { CandidateProfile }
+import ./person { CandidateProfile, Standing }
 import ./step_dialog { RecordChangesButton }
 
 view CandidatesScreen(id: Text) at "/elections/{id}/candidates" in Shell {

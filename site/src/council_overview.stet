@@ -1,14 +1,13 @@
 // Who sits on the council now, and who could fill a vacancy.
 import avatar { Avatar }
 import icons { Icon }
-import locale
 import ../../share/council { Candidate, Council, Count }
 import ../../src/elections { Overview }
 import ../../src/record { Entry }
 import ./candidate_actions { CandidateActions }
 import ./election_header { ElectionHeader }
 import ./employers { SeatsByEmployer }
-import ./person { CandidateLine, EmployerOf }
+import ./person { CandidateLine, EmployerOf, Standing, by_name }
 import ./step_dialog { RecordChangesButton }
 
 pub view CouncilOverview(election: Overview, entries: List<Entry>, may_manage: Bool) {
@@ -99,23 +98,4 @@ view Bench(council: Council) {
       }
     </ul>
   </section>
-}
-
-pub view Standing(council: Council, candidate: Candidate) {
-  match candidate.status {
-    :sitting(seat) => <span class="badge primary">"Seat {seat}"</span>
-    :resigned => <span class="badge">"Resigned"</span>
-    :withdrawn => <span class="badge">"Withdrawn"</span>
-    :available => match council.reason_to_skip(candidate) {
-      none => <span class="badge success">"Eligible"</span>
-      some(:group_at_cap(_)) => <span class="badge warning">"Group at the cap"</span>
-      else => <span class="badge warning">"Employer at the cap"</span>
-    }
-  }
-}
-
-pub fn by_name(candidates: [Candidate]) -> List<Candidate> {
-  var sorted: List<Candidate> = copy candidates
-  locale.sort_by(edit sorted, candidate => copy candidate.name)
-  sorted
 }

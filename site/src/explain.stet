@@ -2,7 +2,7 @@
 import locale
 import ../../share/council { Council, Count, Skip }
 import ../../share/runoff { Ranking, Reason, Round }
-import ./ballot { ordinal }
+import ./ordinals { ordinal }
 
 pub fn name_of(council: Council, number: Int) -> Text { copy council.candidates[number].name }
 

@@ -1,5 +1,6 @@
-// A candidate, as every list shows them.
+// Candidates, as every list shows them.
 import avatar { Avatar }
+import locale
 import ../../share/council { Candidate, Council }
 
 // The group is set apart, so that an employer's own name can't pass for one.
@@ -33,4 +34,23 @@ pub view CandidateProfile(council: Council, candidate: Candidate, children: view
     <CandidateLine council={council} candidate={candidate}>children()</CandidateLine>
     if not candidate.statement.is_empty() { <p class="statement">{candidate.statement}</p> }
   </div>
+}
+
+pub view Standing(council: Council, candidate: Candidate) {
+  match candidate.status {
+    :sitting(seat) => <span class="badge primary">"Seat {seat}"</span>
+    :resigned => <span class="badge">"Resigned"</span>
+    :withdrawn => <span class="badge">"Withdrawn"</span>
+    :available => match council.reason_to_skip(candidate) {
+      none => <span class="badge success">"Eligible"</span>
+      some(:group_at_cap(_)) => <span class="badge warning">"Group at the cap"</span>
+      else => <span class="badge warning">"Employer at the cap"</span>
+    }
+  }
+}
+
+pub fn by_name(candidates: [Candidate]) -> List<Candidate> {
+  var sorted: List<Candidate> = copy candidates
+  locale.sort_by(edit sorted, candidate => copy candidate.name)
+  sorted
 }

@@ -7,9 +7,9 @@ import ../../share/nominee { EmployerName }
 import ../../share/spelling
 import ../../src/elections { Overview }
 import ../../src/renaming
-import ./candidate_actions { RecountWarning }
 import ./employers
 import ./layout { Field, FormButtons }
+import ./recount_notices { RecountWarning }
 
 // This is lazy because matching names needs Unicode's tables, which a voter shouldn't wait for.
 pub lazy view RenameDialog(election: Overview, employer: Employer, on.close) {

@@ -9,12 +9,11 @@ import ../../share/nominee { EmployerName }
 import ../../src/elections { Overview }
 import ../../src/record
 import ../../src/steps { Request }
-import ./candidate_actions { RecountWarning, news }
 import ./candidate_form { EmployerField }
-import ./council_overview { by_name }
 import ./layout { FormButtons }
 import ./owners_card { LinkList }
-import ./person { EmployerOf }
+import ./person { EmployerOf, by_name }
+import ./recount_notices { RecountWarning, news }
 
 table Kind    | title: Str {
   owner       | "Change of owner"
