@@ -1,6 +1,6 @@
 // A member who votes from both a laptop and a phone.
 import test_tabs { css }
-import server/scenarios { TestClient, wait }
+import server/scenarios { TestClient, becomes_true, wait }
 import ./ballot_page { ranked }
 import ./ballots
 import ./main { play }
@@ -61,6 +61,40 @@ test "changes that are waiting stay, and their first press doesn't replace a new
       and laptop.has_text(css("body"), "Your ballot was changed on another device.")
     laptop.click("Replace my ballot")
     expect ann.send(Server.ballots.mine(scene.id)) == scene.ranking(["Ada", "Ben"])
+  })
+}
+
+test "a cast that ends while the page is on another screen leaves no changes waiting"
+    with test_tabs {
+  play(() => {
+    (scene, ann) = (opened(), member("ann"))
+    laptop = ann.open_tab(scene.address())
+    laptop.set_allowed(:dialogs, true)
+    laptop.click("Rank Ada")
+    laptop.set_network(:late_request(5s), only: "cast")
+    laptop.click("Cast ballot")
+    laptop.click("Record")
+    expect becomes_true(20s, () => laptop.is_visible("Your ballot has been cast."))
+    scene.vote(ann, ["Cleo"])
+    wait(20s)
+    laptop.click("Ballot")
+    expect ranked(laptop) == ["Cleo"] and not laptop.is_visible("Undo changes")
+  })
+}
+
+test "the first press doesn't take back a ballot that another device has just replaced"
+    with test_tabs {
+  play(() => {
+    (scene, ann) = (opened(), member("ann"))
+    scene.vote(ann, ["Ada"])
+    laptop = ann.open_tab(scene.address())
+    scene.vote(ann, ["Cleo"])
+    wait(20s)
+    for ballots_left in [1, 0] {
+      laptop.click("Take back my ballot")
+      laptop.click("Take it back")
+      expect scene.ballots_cast() == ballots_left
+    }
   })
 }
 

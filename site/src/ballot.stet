@@ -1,36 +1,23 @@
 // Where a member ranks the candidates.
-import calls { Seen }
+import calls
 import icons { Icon }
 import router
 import extra/sortable { Sortable }
 import widgets/dialog
-import widgets/toasts
 import ../../share/council { Candidate, Council }
 import ../../share/runoff { Ranking }
 import ../../src/ballots
 import ../../src/elections { Overview }
 import ./ordinals { ordinal }
 import ./person { CandidateLine, CandidateProfile }
-
-// `replaces` is the ballot that was cast when the changes began, or when the member was last
-// warned.
-data Unsent { ranking: Ranking, replaces: Ranking }
-
-// The rankings that haven't been cast, by election. They last through a look at another screen, and
-// are never stored on the device.
-var unsent = Map<Text, Unsent>()
+import ./uncast_ranking { ranking_editor }
 
 // `saved` is the ballot that the server has, and is empty if there's none.
 pub view Ballot(election: Overview, saved: Ranking) {
-  live ranking = @unsent.get(election.id)?.ranking else saved
-
-  fn change_to(changed: Ranking) {
-    replaces = copy (@unsent.get(election.id)?.replaces else saved)
-    @unsent[election.id] = Unsent { ranking: changed, replaces }
-  }
+  live editor = ranking_editor(election.id, saved)
 
   task warn_before_leaving {
-    run while @ranking != saved
+    run while @editor.is_changed
 
     await router.ask_before_leaving("Your ranking isn't cast yet. Leave it for now?")
   }
@@ -46,24 +33,24 @@ pub view Ballot(election: Overview, saved: Ranking) {
           <Choice
             council={election.council}
             candidate={candidate}
-            place={@ranking.find(number)}
-            next_place={@ranking.size}
-            on.rank={change_to(@ranking + [number])}
+            place={@editor.shown.find(number)}
+            next_place={@editor.shown.size}
+            on.rank={@editor.change_to(@editor.shown + [number])}
           />
         }
       </ul>
       // On a phone the ballot is out of sight, and ranking could be mistaken for voting.
-      if @ranking != saved {
+      if @editor.is_changed {
         <a class="button primary reminder" href="#ballot">"Not cast yet: go to your ballot"</a>
       }
     </section>
-    <BallotPaper election={election} saved={saved} ranking={@ranking} on.change={change_to(value)}/>
+    <BallotPaper election={election} saved={saved} editor={@editor}/>
   </div>
 }
 
 // The ballot goes from the page when the deadline passes, perhaps while its member is ranking.
 pub view MissedDeadline(election: Overview, saved: Ranking) {
-  if @unsent.get(election.id) is some(waiting) and waiting.ranking != saved {
+  if uncast_ranking.has_changes(election.id, saved) {
     <p class="alert warning" role="alert">
       "Your ranking wasn't cast in time."
       if not saved.is_empty() { " Your earlier ballot still stands." }
@@ -88,72 +75,47 @@ view Choice(council: Council, candidate: Candidate, place: Size?, next_place: Si
   </li>
 }
 
-view BallotPaper(election: Overview, saved: Ranking, ranking: Ranking, on.change: Ranking) {
+view BallotPaper(election: Overview, saved: Ranking, editor: ranking_editor) {
   live decision = calls.deciding_on(saved)
-  live is_changed = ranking != saved
-  var is_sending = false
 
-  // A ranking that's the same as the cast ballot would come back as a change once that's replaced.
-  task forget_what_is_cast {
-    run while @unsent.has(election.id) and not @is_changed and not @is_sending
-
-    @unsent.swap_remove(election.id)
-  }
-
-  fn cast() {
-    sent = copy (@unsent.get(election.id) else return)
-    @is_sending = true
-
-    // allow(unchecked-edit): no refresh changes `replaces`.
-    await Server.ballots.cast(election.id, Seen.of(sent.replaces), sent.ranking) catch e {
-      @is_sending = false
-      if e.code == "changed_elsewhere" { may_replace(await Server.ballots.mine(election.id)) }
-      fail e
-    }
-
-    // They may have gone on ranking while that was being sent.
-    @is_sending = false
-    @unsent.retain((id, latest) => id != election.id or latest.ranking != sent.ranking)
-    may_replace(sent.ranking)
-    toasts.show("Your ballot has been cast.", kind: :success)
-  }
-
-  fn may_replace(ballot: Ranking) {
-    if edit @unsent.get(election.id) is some(waiting) { waiting.replaces = ballot }
-  }
-
+  // This is only offered while the page shows the cast ballot, with no changes waiting. So unlike a
+  // cast, it needs no memory of other screens, and `decision` stops it if that ballot has changed.
   fn take_back() {
     detail = "It won't be counted unless you cast another."
     if await dialog.confirm("Take back your ballot?", detail, accept: "Take it back") {
       await Server.ballots.take_back(election.id, @decision.seen)
-      @unsent.swap_remove(election.id)
+      editor.discard()
     }
   }
 
   <section id="ballot" class="card stack paper" aria-label="Your ballot">
     <h2>"Your ballot"</h2>
-    if ranking.is_empty() {
+    if editor.shown.is_empty() {
       <p class="empty">"Press Rank beside a candidate to begin."</p>
     } else {
-      <RankedList council={election.council} ranking={ranking} on.change={on.change(value)}/>
+      <RankedList
+        council={election.council}
+        ranking={editor.shown}
+        on.change={editor.change_to(value)}
+      />
     }
-    <div class="stack casting" class.waiting={@is_changed}>
+    <div class="stack casting" class.waiting={editor.is_changed}>
       <p
         role="status"
         class="status"
-        class.success={not saved.is_empty() and not @is_changed}
-        class.warning={@is_changed}
+        class.success={not saved.is_empty() and not editor.is_changed}
+        class.warning={editor.is_changed}
       >
-        {progress(has_voted: not saved.is_empty(), is_changed: @is_changed)}
+        {progress(has_voted: not saved.is_empty(), is_changed: editor.is_changed)}
       </p>
       <div class="row">
-        if @is_changed or saved.is_empty() {
-          <button class="primary" disabled={ranking.is_empty()} on.click={await cast()}>
+        if editor.is_changed or saved.is_empty() {
+          <button class="primary" disabled={editor.shown.is_empty()} on.click={await editor.cast()}>
             if saved.is_empty() { "Cast ballot" } else { "Replace my ballot" }
           </button>
         }
-        if @is_changed {
-          <button class="ghost" on.click={@unsent.swap_remove(election.id)}>"Undo changes"</button>
+        if editor.is_changed {
+          <button class="ghost" on.click={editor.discard()}>"Undo changes"</button>
         } else if not saved.is_empty() {
           <button on.click={await take_back()}>"Take back my ballot"</button>
         }
