@@ -2,10 +2,9 @@
 import server/saved_state { Tx }
 import server/store
 import ../share/council { Council, Count }
+import ../share/events { Event }
 import ../share/spelling
-import ./changes { Change }
 import ./earlier_elections { ElectionV2 }
-import ./renamed_council { Rename }
 import ./state { State }
 
 // A form shows the message that follows each `where`.
@@ -13,23 +12,6 @@ pub type Title = Text
   where not it.is_blank() and it.char_count() <= 100, "Enter a title of up to 100 characters."
 
 pub type Stage = draft | voting | counted
-
-// What a secretary has done. A candidate is given by their number, and an employer by its name.
-pub type Event =
-  | opened(deadline: Moment?)
-  | moved_deadline(deadline: Moment?)
-  | closed
-  | resigned(candidate: Int, seat: Int)
-  | withdrew(candidate: Int)
-  | changed_employer(candidate: Int, from: Text?, to: Text?)
-  // The candidate resigned, and another member joined their employer before the recount.
-  | made_room(candidate: Int, seat: Int, joiner: Int, from: Text?, to: Text?)
-  // The entry's `voter` says who.
-  | gained_vote
-  | lost_vote
-  // These were made as one step, before the recount. A change of owner by itself is one too.
-  | changed_together(List<Change>)
-  | renamed(Rename)
 
 // An account, and the name that it had at the time.
 pub data Voter { id: Text, name: Text }

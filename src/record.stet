@@ -1,13 +1,12 @@
 // An election's record, which has every count.
 import server/backend { User }
 import ../share/council { Count }
+import ../share/events { Event }
 import ./access
 import ./account
 import ./election
 import ./old_names
 import ./state { State, UserName }
-
-pub type Event = election.Event
 
 // What someone was called when an entry was made, and what they're called now if that's different.
 pub data Name { then: Text, now: Text? }

@@ -1,8 +1,9 @@
 // What an election's record has to say. `State.rules` holds every change to these.
 import server/saved_state { Tx }
+import ../share/changes { Change }
 import ../share/council { Candidate }
-import ./changes { Change }
-import ./election { Election, Event }
+import ../share/events { Event }
+import ./election { Election }
 import ./roll
 import ./state { State, UserName, all_opened }
 
@@ -62,6 +63,7 @@ fn records_only_the_truth(before: Election, after: Election, tx: Tx) -> Bool {
 
   if entry.voter is some(voter) {
     truth: Event = if roll.has_vote(tx.members, voter.id) { :gained_vote } else { :lost_vote }
+
     return entry.event == truth and before.takes_ballots(tx.now)
   }
 

@@ -1,7 +1,8 @@
 // The recount that follows a resignation, a change of employer or of owner, or a rename.
 import server/backend { Staff, Tx }
+import ../share/events { Event }
 import ./access
-import ./election { Election, Event }
+import ./election { Election }
 import ./state { State }
 
 pub data Successor { seat: Int, name: Text }

@@ -5,13 +5,13 @@ import server/backend { Staff, Tx }
 import ../share/council { Council, Employer }
 import ../share/groups
 import ../share/nominee { EmployerName }
+import ../share/renamed_council { Rename }
 import ../share/spelling
 import ./access
 import ./election { Election }
 import ./over_cap
 import ./owners
 import ./recounts { recount_after }
-import ./renamed_council { Rename }
 import ./state { State }
 
 // `seen` is the employers that the page listed. It only has to be right about whether two of them

@@ -3,7 +3,8 @@
 import server/backend { Staff, Tx }
 import server/members { Members }
 import server/store
-import ./election { Election, Entry, Event, Voter }
+import ../share/events { Event }
+import ./election { Election, Entry, Voter }
 import ./roles { Role }
 import ./state { database, ElectionIndexes, State }
 

@@ -140,7 +140,7 @@ test "a change of role that's refused adds no entry" {
 
 // ## Races and failures
 
-fn events(scene: Scene) -> List<record.Event> {
+fn events(scene: Scene) -> List<Event> {
   scene.secretary.send(Server.record.entries(scene.id)).map(it => copy it.event)
 }
 

@@ -1,11 +1,12 @@
 // How an election's saved counts follow from its saved ballots. `State.rules` has this proved for
 // every mutation. None of it is ever built, so it costs no time and shows nobody a ballot.
 import server/private_rows { Private }
+import ../share/changes
 import ../share/council { Council }
+import ../share/events { Event }
+import ../share/renamed_council
 import ../share/runoff { Ranking }
-import ./changes
-import ./election { Election, Event }
-import ./renamed_council
+import ./election { Election }
 import ./state { Ballot, State }
 
 // The rows of an election's ballots, in the order of their keys.

@@ -1,11 +1,12 @@
 // These tests break each rule on purpose. The mutations never do, so nothing else would notice if
 // a rule were weakened or removed.
+import ../share/changes { Change }
 import ../share/council { Count, Employer, Status, council_of }
+import ../share/events { Event }
 import ../share/groups { OwnerChange, employer, links_of }
+import ../share/renamed_council { Rename }
 import ../share/runoff { Round }
-import ./changes { Change }
-import ./renamed_council { Rename }
-import ./election { Entry, Event, Stage, Voter }
+import ./election { Entry, Stage, Voter }
 
 const now = Moment.epoch() + 100h
 

@@ -1,12 +1,12 @@
 // Recording changes of employer, changes of owner and resignations as one step.
 import calls { Seen }
 import server/backend { Staff, Tx }
+import ../share/changes { Change, Subject }
 import ../share/council { Candidate, Council }
 import ../share/groups
 import ../share/nominee { EmployerName }
 import ../share/spelling
 import ./access
-import ./changes { Change, Subject }
 import ./election { Election }
 import ./old_names
 import ./over_cap

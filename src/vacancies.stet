@@ -2,11 +2,11 @@
 import calls { Edit, Seen }
 import server/backend { Staff, Tx }
 import ../share/council { Candidate, Council }
+import ../share/events { Event }
 import ../share/nominee { EmployerName }
 import ../share/spelling
 import ./access
 import ./candidates
-import ./election { Event }
 import ./old_names
 import ./over_cap
 import ./recounts { Successor, recount_after, successors }

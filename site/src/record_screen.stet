@@ -1,9 +1,10 @@
 // What the secretaries have done in an election, and who voted in it.
 import locale
+import ../../share/changes { Change }
 import ../../share/council { Council }
-import ../../src/changes { Change }
+import ../../share/events { Event }
 import ../../src/elections { Overview }
-import ../../src/record { Entry, Event, Name }
+import ../../src/record { Entry, Name }
 import ./election_header { ElectionHeader }
 import ./explain { headline, name_of }
 import ./layout { Shell }

@@ -2,10 +2,11 @@
 import icons { Icon }
 import widgets/tabs
 import ../../share/council { Council, Count }
+import ../../share/events { Event }
 import ../../share/runoff { Ranking }
 import ../../src/ballots
 import ../../src/elections { Overview }
-import ../../src/record { Entry, Event }
+import ../../src/record { Entry }
 import ./election_header { ElectionHeader }
 import ./explain
 import ./layout { Shell }
