@@ -127,11 +127,10 @@ pub proof fn order_is_ignored(
   same_members_sorted(a.links, b.links, (x, y) => x.employer.match_key < y.employer.match_key)
 }
 
-// ## What the record has to say
-// `State.rules` holds every change to these.
+// ## What it means for one change to be made
 
 // This is how things stood before the change.
-pub fn Change.starts_from(self, council: Council) -> Bool {
+pub spec fn Change.starts_from(self, council: Council) -> Bool {
   match self {
     :resigned(number, seat) => council.candidates.get(number)?.status == :sitting(seat)
     :changed_employer(number, from, _) =>
@@ -141,7 +140,7 @@ pub fn Change.starts_from(self, council: Council) -> Bool {
 }
 
 // This is how they stand after it.
-pub fn Change.ends_in(self, council: Council) -> Bool {
+spec fn Change.ends_in(self, council: Council) -> Bool {
   match self {
     :resigned(number, _) => council.candidates.get(number)?.status == :resigned
     :changed_employer(number, _, to) =>
@@ -150,21 +149,13 @@ pub fn Change.ends_in(self, council: Council) -> Bool {
   }
 }
 
-fn has_owner(links: [Link], employer: Employer, owner: Employer?) -> Bool {
+pub fn has_owner(links: [Link], employer: Employer, owner: Employer?) -> Bool {
   match owner {
     some(named) => links.has(Link { employer, owner: named })
     none => links.all(link => link.employer.match_key != employer.match_key)
   }
 }
 
-// No link has come or gone unless there's a change for its employer.
-pub fn cover_links(changes: [Change], before: [Link], after: [Link]) -> Bool {
-  before.all(link => after.has(link) or are_about(changes, :employer(link.employer.match_key)))
-    and after.all(
-      link => before.has(link) or are_about(changes, :employer(link.employer.match_key))
-    )
-}
-
-fn are_about(changes: [Change], subject: Subject) -> Bool {
+spec fn are_about(changes: [Change], subject: Subject) -> Bool {
   changes.any(change => change.subject() == subject)
 }

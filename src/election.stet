@@ -2,7 +2,7 @@
 import server/saved_state { Tx }
 import server/store
 import ../share/council { Council, Count }
-import ../share/events { Event }
+import ../share/events { Event, Fact }
 import ../share/spelling
 import ./earlier_elections { ElectionV2 }
 import ./state { State }
@@ -71,6 +71,10 @@ pub fn Election.has_everyone_available(self) -> Bool {
 // What a change has added to the record, if anything.
 pub fn Election.entry_since(self, before: Election) -> read Entry? {
   @record.get(before.record.size)
+}
+
+pub fn Election.facts_since(self, before: Election) -> List<Fact> {
+  if @entry_since(before) is some(entry) { entry.event.facts() } else { [] }
 }
 
 pub fn Election.add_to_record(

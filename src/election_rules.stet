@@ -3,7 +3,6 @@
 import server/saved_state { Tx }
 import ./election { Election }
 import ./invariants
-import ./record_rules { resignation_in, step_in }
 import ./roles { Role }
 import ./state { State, all_changed, all_opened }
 
@@ -94,15 +93,14 @@ fn keeps_terms(before: Election, after: Election) -> Bool {
 // A member keeps their seat, unless this change records their own resignation. Whoever has stepped
 // down stays so.
 fn keeps_members(before: Election, after: Election) -> Bool {
-  event = after.entry_since(before)?.event
+  facts = after.facts_since(before)
   every number, was in before.council.candidates {
     status = after.council.candidates.get(number)?.status
     was.status is :available
       or status == was.status
       or (was.status is :sitting(seat)
         and status == :resigned
-        and (resignation_in(event) == (number, seat)
-          or step_in(event).has(:resigned(number, seat))))
+        and facts.has(:resigned(number, seat)))
   }
 }
 

@@ -1,8 +1,9 @@
 // What an election's record has to say. `State.rules` holds every change to these.
 import server/saved_state { Tx }
-import ../share/changes { Change }
-import ../share/council { Candidate }
-import ../share/events { Event }
+import ../share/changes
+import ../share/council { Council, Employer }
+import ../share/events { Event, Fact, Mention }
+import ../share/groups { Link }
 import ./election { Election }
 import ./roll
 import ./state { State, UserName, all_opened }
@@ -38,22 +39,39 @@ fn keeps_record(before: Election, after: Election) -> Bool {
 // themselves, and `records_only_the_truth` says just what a rename may change.
 fn records_each_change(before: Election, after: Election) -> Bool {
   event = after.entry_since(before)?.event
+  facts = after.facts_since(before)
   is_rename = event is some(:renamed(_))
   (after.stage == before.stage or event == :closed)
     and (after.deadline == before.deadline or event == :moved_deadline(after.deadline))
     and (after.council.links == before.council.links
       or is_rename
-      or changes.cover_links(step_in(event), before.council.links, after.council.links))
+      or cover_links(facts, before.council.links, after.council.links))
     and every number, was in before.council.candidates {
       after.council.candidates.get(number) is some(now)
         and (now.employer == was.employer
           or is_rename
-          or employer_change_in(event) == (number, was.employer?.name, now.employer?.name)
-          or step_in(event).has(:changed_employer(number, was.employer, now.employer)))
+          or facts.any(fact => is_move(fact, number, was.employer, now.employer)))
         and (was.status is not :available
           or now.status is :available | :sitting(_)
           or (now.status is :withdrawn and event == :withdrew(number)))
     }
+}
+
+fn is_move(fact: Fact, number: Int, was: Employer?, now: Employer?) -> Bool {
+  fact is :changed_employer(mover, from, to)
+    and mover == number
+    and fits(from, was)
+    and fits(to, now)
+}
+
+// No link has come or gone unless its employer's change of owner is among the facts.
+fn cover_links(facts: [Fact], before: [Link], after: [Link]) -> Bool {
+  before.all(link => after.has(link) or have_owner_of(facts, link.employer))
+    and after.all(link => before.has(link) or have_owner_of(facts, link.employer))
+}
+
+fn have_owner_of(facts: [Fact], employer: Employer) -> Bool {
+  facts.any(fact => fact is :changed_owner(it) and it.employer.match_key == employer.match_key)
 }
 
 // A change adds one entry at most, which says what happened, when, and who did it.
@@ -67,36 +85,42 @@ fn records_only_the_truth(before: Election, after: Election, tx: Tx) -> Bool {
     return entry.event == truth and before.takes_ballots(tx.now)
   }
 
+  if not entry.event.facts().all(fact => is_true(fact, before.council, after.council)) {
+    return false
+  }
+
+  // This is what each kind of event says besides its facts.
   (was, now) = (before.council.candidates, after.council.candidates)
   match entry.event {
     :opened(_) | :gained_vote | :lost_vote => false
     :moved_deadline(deadline) => after.deadline == deadline and after.takes_ballots(tx.now)
     :closed => before.stage is :voting and after.stage is :counted
-    :resigned(number, seat) => has_resigned(was, now, number, seat)
     :withdrew(number) =>
       was.get(number)?.status == :available and now.get(number)?.status == :withdrawn
-    :changed_employer(number, from, to) => has_moved(was, now, number, from, to)
-    :made_room(number, seat, joiner, from, to) => has_resigned(was, now, number, seat)
-      and has_moved(was, now, joiner, from, to)
-      and was.get(number)?.employer?.name == to
-    :changed_together(step) => not step.is_empty() and step.all(change => {
-      change.does_anything()
-        and change.starts_from(before.council)
-        and change.ends_in(after.council)
-    })
+    :resigned(_, _) | :changed_employer(_, _, _) => true
+    :made_room(leaver, _, _, _, joined) => was.get(leaver)?.employer?.name == joined
+    :changed_together(step) => not step.is_empty() and step.all(change => change.does_anything())
     :renamed(rename) => rename.leads(before.council, after.council)
   }
 }
 
-fn has_resigned(was: [Candidate], now: [Candidate], number: Int, seat: Int) -> Bool {
-  was.get(number)?.status == :sitting(seat) and now.get(number)?.status == :resigned
+fn is_true(fact: Fact, before: Council, after: Council) -> Bool {
+  match fact {
+    :resigned(number, seat) => before.candidates.get(number)?.status == :sitting(seat)
+      and after.candidates.get(number)?.status == :resigned
+    :changed_employer(number, from, to) => before.candidates.get(number) is some(was)
+      and after.candidates.get(number) is some(now)
+      and fits(from, was.employer)
+      and fits(to, now.employer)
+    :changed_owner(it) => changes.has_owner(before.links, it.employer, it.from)
+      and changes.has_owner(after.links, it.employer, it.to)
+  }
 }
 
-fn has_moved(was: [Candidate], now: [Candidate], number: Int, from: Text?, to: Text?) -> Bool {
-  was.get(number) is some(earlier)
-    and now.get(number) is some(later)
-    and earlier.employer?.name == from
-    and later.employer?.name == to
+// The entry has the employer's name, and its key too if it has any.
+fn fits(mention: Mention?, employer: Employer?) -> Bool {
+  mention?.name == employer?.name
+    and (mention?.match_key is none or mention?.match_key == employer?.match_key)
 }
 
 // A name that was renamed away would have a cap of its own, so only a rename may bring it back.
@@ -126,25 +150,4 @@ fn records_current_names(before: State, after: State) -> Bool {
 // The name that a change leaves an account with, or the one that it had if it's being removed.
 fn name_during(before: State, after: State, id: Str) -> UserName? {
   after.names.get(id) else before.names.get(id)
-}
-
-// Who resigned, and from which seat.
-pub fn resignation_in(event: Event?) -> (Int, Int)? {
-  match try event {
-    :resigned(number, seat) | :made_room(number, seat, _, _, _) => (number, seat)
-    else => none
-  }
-}
-
-// Whose employer changed, from which and to which.
-fn employer_change_in(event: Event?) -> (Int, Text?, Text?)? {
-  match try event {
-    :changed_employer(number, from, to) | :made_room(_, _, number, from, to) => (number, from, to)
-    else => none
-  }
-}
-
-// The changes that were recorded together, if any were.
-pub fn step_in(event: Event?) -> [Change] {
-  if event is some(:changed_together(step)) { step } else { [] }
 }

@@ -40,7 +40,8 @@ pub spec fn are_of_saved_ballots(before: State, after: State) -> Bool {
 
 // The council between an event and its recount. The record has only an employer's name, so a new
 // employer is taken from the council that's saved. So are the links after a step or a rename,
-// which other rules cover.
+// which other rules cover. This goes by each event as it's saved, and not by its facts, so that it
+// shares nothing with those rules.
 spec fn after_event(council: Council, event: Event, saved: Council) -> Council {
   match event {
     :opened(_) | :moved_deadline(_) | :closed | :gained_vote | :lost_vote => council

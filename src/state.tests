@@ -433,6 +433,7 @@ test "each change in a step is on the record, and true" {
     :changed_employer(2, employer("Birch"), none),
     :changed_employer(2, employer("Birch"), employer("Birch")),
     :changed_employer(3, employer("Oak"), none),
+    :changed_employer(3, Employer { name: "Cedar", match_key: "oak" }, none),
     owner_change("BIRCH", none, "Acme"),
     owner_change("Birch", "Oak", "Acme"),
     owner_change("Elm", none, "Acme"),

@@ -1,8 +1,7 @@
 // What the secretaries have done in an election, and who voted in it.
 import locale
-import ../../share/changes { Change }
 import ../../share/council { Council }
-import ../../share/events { Event }
+import ../../share/events { Event, Fact }
 import ../../src/elections { Overview }
 import ../../src/record { Entry, Name }
 import ./election_header { ElectionHeader }
@@ -35,9 +34,11 @@ view EntryItem(election: Overview, entry: Entry) {
       if entry.voter is some(voter) { <Named name={voter}/> " " }
       {describe(election.council, entry.event)}
     </strong>
-    if entry.event is :changed_together(step) and step.size > 1 {
+    if entry.event.is_step_of_several() {
       <ul class="step">
-        for i, change in step key i { <li>{describe_change(election.council, change)}</li> }
+        for i, fact in entry.event.facts() key i {
+          <li>{describe_fact(election.council, fact)}</li>
+        }
       </ul>
     }
     <small>"{locale.date_time(entry.at)} · recorded by " <Named name={entry.secretary}/></small>
@@ -63,27 +64,20 @@ fn describe(council: Council, event: Event) -> Text {
     :moved_deadline(none) => "The deadline was removed"
     :moved_deadline(some(deadline)) => "The deadline was moved to {locale.date_time(deadline)}"
     :closed => "Voting closed, and the ballots were counted"
-    :resigned(number, seat) => "{name_of(council, number)} resigned from seat {seat}"
     :withdrew(number) => "{name_of(council, number)} withdrew"
-    :changed_employer(number, from, to) =>
-      "{name_of(council, number)}'s employer changed from {from else "none"} to {to else "none"}"
     :gained_vote => "gained a vote"
     :lost_vote => "lost a vote"
-    :made_room(number, seat, joiner, from, to) => {
-      resignation = describe(council, :resigned(number, seat))
-      "{resignation}, and {describe(council, :changed_employer(joiner, from, to))}"
-    }
-    :changed_together(step) if step.size == 1 => describe_change(council, step[0])
-    :changed_together(step) => "{step.size} changes were recorded together"
     :renamed(rename) => "{rename.from.name} was renamed {rename.to.name}"
+    _ if event.is_step_of_several() => "{event.facts().size} changes were recorded together"
+    :resigned(..) | :changed_employer(..) | :made_room(..) | :changed_together(_) =>
+      event.facts().map(fact => describe_fact(council, fact)).join(", and ")
   }
 }
 
-fn describe_change(council: Council, change: Change) -> Text {
-  match change {
-    :resigned(number, seat) => describe(council, :resigned(number, seat))
-    :changed_employer(number, from, to) =>
-      describe(council, :changed_employer(number, from?.name, to?.name))
+fn describe_fact(council: Council, fact: Fact) -> Text {
+  match fact {
+    :resigned(number, seat) => "{name_of(council, number)} resigned from seat {seat}"
+    :changed_employer(number, from, to) => "{name_of(council, number)}'s employer changed from {from?.name else "none"} to {to?.name else "none"}"
     :changed_owner(it) => "{it.employer.name}'s owner changed from {it.from?.name else "none"} to {it.to?.name else "none"}"
   }
 }

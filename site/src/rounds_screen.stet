@@ -2,7 +2,7 @@
 import icons { Icon }
 import widgets/tabs
 import ../../share/council { Council, Count }
-import ../../share/events { Event }
+import ../../share/events { Event, Fact }
 import ../../share/runoff { Ranking }
 import ../../src/ballots
 import ../../src/elections { Overview }
@@ -69,17 +69,22 @@ view CountList(election: Overview, entries: List<Entry>, selected: Int) {
 
 fn occasion(council: Council, event: Event) -> Text {
   match event {
-    :resigned(number, _) | :made_room(number, _, _, _, _) =>
-      "After {explain.name_of(council, number)} resigned"
-    :changed_employer(number, _, _) => "After {explain.name_of(council, number)} changed employer"
-    :changed_together(step) if step.size > 1 => "After {step.size} changes"
-    :changed_together(step) => match step[0] {
-      :resigned(number, seat) => occasion(council, :resigned(number, seat))
-      :changed_employer(number, _, _) => occasion(council, :changed_employer(number, none, none))
-      :changed_owner(change) => "After {change.employer.name} changed owner"
-    }
+    :closed => "First count"
     :renamed(rename) => "After {rename.from.name} was renamed {rename.to.name}"
-    else => "First count"
+    _ if event.is_step_of_several() => "After {event.facts().size} changes"
+    // If a member made room, their resignation is the first fact.
+    :resigned(..) | :changed_employer(..) | :made_room(..) | :changed_together(_) =>
+      "After {in_brief(council, event.facts()[0])}"
+    :opened(_) | :moved_deadline(_) | :withdrew(_) | :gained_vote | :lost_vote =>
+      panic("no count follows such an event")
+  }
+}
+
+fn in_brief(council: Council, fact: Fact) -> Text {
+  match fact {
+    :resigned(number, _) => "{explain.name_of(council, number)} resigned"
+    :changed_employer(number, _, _) => "{explain.name_of(council, number)} changed employer"
+    :changed_owner(change) => "{change.employer.name} changed owner"
   }
 }
 
