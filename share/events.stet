@@ -61,3 +61,7 @@ fn by_name(name: Text?) -> Mention? { Mention { name: try name, match_key: none 
 fn in_full(employer: Employer?) -> Mention? {
   Mention { name: try employer?.name, match_key: employer?.match_key }
 }
+
+pub proof fn facts_leave_out_no_change(step: List<Change>) {
+  claim every change in step { Event.changed_together(step).facts().has(fact_in(change)) }
+}

@@ -1,7 +1,7 @@
 // Deciding when two names are the same. The cap depends on this, since an employer that counted as
 // two could hold twice the seats.
 import unicode
-import ./council { Employer }
+import ./council { Council, Employer }
 
 // Names have the same key if they have the same letters and numbers, whatever their capitals,
 // spacing and punctuation, and whichever keyboard they came from.
@@ -82,6 +82,13 @@ pub spec fn has_true_key(employer: Employer) -> Bool {
   opaque
   not employer.match_key.is_empty()
     and if match_key(employer.name) returns key { employer.match_key == key }
+}
+
+// The check that runs on each save, in src/invariants.stet, says this in its own words.
+pub spec fn has_true_keys(council: Council) -> Bool {
+  (every candidate in council.candidates {
+    if candidate.employer is some(employer) { has_true_key(employer) }
+  }) and every link in council.links { has_true_key(link.employer) and has_true_key(link.owner) }
 }
 
 expect match_key(each("Red Hat", " red  HAT ", "RedHat", "Red\u{a0}Hat", "Red\u{200b}Hat"))

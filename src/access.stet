@@ -139,7 +139,7 @@ pub fn voters_in(
 // other people's ballots, and it gives out nothing but the counts.
 pub fn count_ballots(db: State, _: Staff, election_id: Str, edit council: Council) -> List<Count> {
   require db.elections.get(election_id)?.stage == :counted
-  claim (old council).calls_for(result, saved_counts.rankings(db, election_id))
+  claim (old council).calls_for(result, saved_counts.rankings(db.ballots, election_id))
   claim council == (old council).after_counts(result)
   claim council.is_full() or saved_counts.has_nobody_left(council, db, election_id)
   claim every count in result { count.accounts_for(db.ballots.count_in(:under(election_id))) }
@@ -149,18 +149,18 @@ pub fn count_ballots(db: State, _: Staff, election_id: Str, edit council: Counci
     copy ballot.ranking
   })
 
-  prove rankings == saved_counts.rankings(db, election_id)
+  prove rankings == saved_counts.rankings(db.ballots, election_id)
   council.fill_empty_seats(rankings)
 }
 
 fn ballot_rows(db: State, election_id: Str) -> List<((Text, Text), Private<Ballot>)> {
-  claim identical(result, saved_counts.ballot_rows(db, election_id))
+  claim identical(result, saved_counts.ballot_rows(db.ballots, election_id))
   claim result.size == db.ballots.count_in(:under(election_id))
 
   rows = db.ballots.all().under(election_id).to_list()
 
   // Both lists are in the order of their keys, so it's enough that they have the same rows.
-  spec wanted = saved_counts.ballot_rows(db, election_id)
+  spec wanted = saved_counts.ballot_rows(db.ballots, election_id)
   prove db.ballots.entries().strictly_sorted((a, b) => a.0 < b.0)
   prove wanted.strictly_sorted((a, b) => a.0 < b.0)
   prove rows.strictly_sorted((a, b) => a.0 < b.0)

@@ -4,7 +4,6 @@ import ../share/council { Council, Employer }
 import ../share/groups
 import ../share/spelling
 import ./election { Election }
-import ./owners
 import ./state { State }
 
 pub fn enforce(before: State, after: State, edit checks: saved_state.Checks) {
@@ -37,10 +36,7 @@ pub spec fn all_hold(db: State) -> Bool {
   every id: Text {
     if db.elections.row(id) is some(saved) {
       saved.council.is_within_cap()
-        and (every candidate in saved.council.candidates {
-          if candidate.employer is some(employer) { spelling.has_true_key(employer) }
-        })
-        and owners.have_true_keys(saved.council.links)
+        and spelling.has_true_keys(saved.council)
         and groups.are_sound(saved.council.links)
         and saved.council.has_one_to_a_seat()
         and waits_for_the_close(saved)

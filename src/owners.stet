@@ -61,9 +61,3 @@ pub fn check_links(links: [Link]) {
     fail calls.invalid("That would make a loop, in which an employer belongs to itself.")
   }
 }
-
-pub spec fn have_true_keys(links: [Link]) -> Bool {
-  every link in links {
-    spelling.has_true_key(link.employer) and spelling.has_true_key(link.owner)
-  }
-}

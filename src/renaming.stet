@@ -66,7 +66,7 @@ export mutation rename(
   prove council.only_seats_people(renamed, election.council)
   prove election.council.is_within_cap()
   prove if before.council.has_one_to_a_seat() { election.council.has_one_to_a_seat() }
-  prove if has_true_keys(before.council) { has_true_keys(election.council) }
+  prove if spelling.has_true_keys(before.council) { spelling.has_true_keys(election.council) }
   prove made.leads(before.council, election.council)
   prove was_made(made, before, election)
   db.elections.put(id, election)
@@ -127,8 +127,8 @@ fn judged(before: Council, change: Rename) -> Council {
 
   claim if succeeds and groups.are_in_order(before.links) { groups.are_sound(result.links) }
   claim if succeeds and before.has_one_to_a_seat() { result.has_one_to_a_seat() }
-  claim if succeeds and has_true_keys(before) and spelling.has_true_key(change.to) {
-    has_true_keys(result)
+  claim if succeeds and spelling.has_true_keys(before) and spelling.has_true_key(change.to) {
+    spelling.has_true_keys(result)
   }
 
   owned_by = change.owners_in(before.links)
@@ -146,12 +146,6 @@ fn judged(before: Council, change: Rename) -> Council {
 }
 
 // ## What the claims mean
-
-spec fn has_true_keys(council: Council) -> Bool {
-  owners.have_true_keys(council.links) and every candidate in council.candidates {
-    if candidate.employer is some(employer) { spelling.has_true_key(employer) }
-  }
-}
 
 spec fn was_made(change: Rename, before: Election, after: Election) -> Bool {
   change.leads(before.council, after.council)

@@ -1,6 +1,7 @@
 // How an election's saved counts follow from its saved ballots. `State.rules` has this proved for
 // every mutation. None of it is ever built, so it costs no time and shows nobody a ballot.
 import server/private_rows { Private }
+import server/store
 import ../share/changes
 import ../share/council { Council }
 import ../share/events { Event }
@@ -9,13 +10,17 @@ import ../share/runoff { Ranking }
 import ./election { Election }
 import ./state { Ballot, State }
 
+type Ballots = store.Table<(Text, Text), Private<Ballot>>
+
 // The rows of an election's ballots, in the order of their keys.
-pub spec fn ballot_rows(db: State, election_id: Str) -> [((Text, Text), Private<Ballot>)] {
-  db.ballots.entries().filter(row => row.0.0 == election_id)
+pub spec fn ballot_rows(ballots: Ballots, election_id: Str) -> [((Text, Text), Private<Ballot>)] {
+  ballots.entries().filter(row => row.0.0 == election_id)
 }
 
-pub spec fn rankings(db: State, election_id: Str) -> [Ranking] {
-  ballot_rows(db, election_id).map(row => ranking_in(row.1))
+// This takes just the ballots, so that a proof sees at once that other changes leave it alone.
+pub spec fn rankings(ballots: Ballots, election_id: Str) -> [Ranking] {
+  opaque
+  ballot_rows(ballots, election_id).map(row => ranking_in(row.1))
 }
 
 pub spec fn ranking_in(stored: Private<Ballot>) -> Ranking {
@@ -32,7 +37,7 @@ pub spec fn are_of_saved_ballots(before: State, after: State) -> Bool {
         and now.record.get(was.record.size) is some(entry)
         and not entry.counts.is_empty() {
       council = after_event(was.council, entry.event, now.council)
-      council.calls_for(entry.counts, rankings(after, id))
+      council.calls_for(entry.counts, rankings(after.ballots, id))
         and now.council == council.after_counts(entry.counts)
     }
   }

@@ -3,6 +3,7 @@ import calls { Seen }
 import server/backend { Staff, Tx }
 import ../share/changes { Change, Subject }
 import ../share/council { Candidate, Council }
+import ../share/events
 import ../share/groups
 import ../share/nominee { EmployerName }
 import ../share/spelling
@@ -11,7 +12,7 @@ import ./election { Election }
 import ./old_names
 import ./over_cap
 import ./owners
-import ./record_rules { revives_no_old_name }
+import ./record_rules
 import ./recounts { Successor, recount_after, successors }
 import ./state { State }
 
@@ -45,10 +46,12 @@ export mutation record(
       }
   }
 
+  // This repeats a rule of the store, whose own search for a proof about this call runs out. A
+  // `prove` step isn't enough for it.
   claim if succeeds {
     (old db).elections.row(id) is some(was)
       and db.elections.row(id) is some(now)
-      and revives_no_old_name(was, now)
+      and record_rules.revives_no_old_name(was, now)
   }
 
   var election = access.published(db, staff, id)
@@ -63,6 +66,8 @@ export mutation record(
   }
 
   proof step_adds_no_old_name(requests, step, before, election.council)
+  proof step_keeps_true_keys(requests, step, before.council, election.council)
+  proof events.facts_leave_out_no_change(step)
   recount_after(:changed_together(step), edit election, db, staff, tx, id)
   prove old_names.are_all_allowed(before, election.council)
   db.elections.put(id, election)
@@ -96,10 +101,6 @@ fn changes_for(requests: [Request], council: Council, shown: Council) -> List<Ch
     every change in result { change.does_anything() }
   }
 
-  claim if succeeds and owners.have_true_keys(council.links) {
-    every change in result { has_true_keys(change) }
-  }
-
   var step = List<Change>(), subjects = Set<Subject>()
   for done, request in requests {
     invariant changes.is_step(step, council)
@@ -109,9 +110,6 @@ fn changes_for(requests: [Request], council: Council, shown: Council) -> List<Ch
     }
 
     invariant every it in step { subjects.has(it.subject()) and it.does_anything() }
-    invariant if owners.have_true_keys(council.links) {
-      every it in step { has_true_keys(it) }
-    }
 
     change = change_for(request, council, shown)
     if subjects.has(change.subject()) {
@@ -132,8 +130,6 @@ fn change_for(request: Request, council: Council, shown: Council) -> Change {
   claim if succeeds and not result.does_anything() and groups.are_in_order(council.links) {
     is_met(request, council)
   }
-
-  claim if succeeds and owners.have_true_keys(council.links) { has_true_keys(result) }
 
   match request {
     :resign(number) => {
@@ -247,6 +243,7 @@ spec fn is_for(change: Change, request: Request) -> Bool {
     :hire(_, name) => change is :changed_employer(_, _, to) and to == spelling.employer_named(name)
     :link(name, owner) => spelling.employer_named(name) is not none
       and change is :changed_owner(it)
+      and (it.from is not none or it.employer == spelling.employer_named(name))
       and match owner {
         some(typed) => it.to is not none and it.to == spelling.employer_named(typed)
         none => it.to is none
@@ -286,11 +283,17 @@ proof fn step_adds_no_old_name(
   }
 }
 
-spec fn has_true_keys(change: Change) -> Bool {
-  match change {
-    :resigned(_, _) => true
-    :changed_employer(_, _, to) => if to is some(employer) { spelling.has_true_key(employer) }
-    :changed_owner(it) => spelling.has_true_key(it.employer)
-      and if it.to is some(owner) { spelling.has_true_key(owner) }
+// Each employer in a step was typed, and so given its name's key, or else already had a link.
+proof fn step_keeps_true_keys(
+  requests: [Request],
+  step: [Change],
+  before: Council,
+  after: Council,
+) {
+  require every change in step {
+    any request in requests { is_for(change, request) }
   }
+
+  require changes.is_step(step, before), changes.lead_to(step, before, after)
+  claim if spelling.has_true_keys(before) { spelling.has_true_keys(after) }
 }

@@ -7,6 +7,7 @@ import ../share/nominee { EmployerName }
 import ../share/spelling
 import ./access
 import ./candidates
+import ./invariants
 import ./old_names
 import ./over_cap
 import ./recounts { Successor, recount_after, successors }
@@ -33,6 +34,7 @@ export mutation resign(
   spec was = election.council
   election.council.candidates[number].status = :resigned
   prove identical(election.council, was.with_status(number, :resigned))
+  prove if was.is_within_cap() { election.council.is_within_cap() }
   recount_after(:resigned(number, seat), edit election, db, staff, tx, id)
   db.elections.put(id, election)
   successors(election)
@@ -63,6 +65,10 @@ export mutation make_room(
       and candidate_in(db, id, joiner_id) == Candidate { ..joiner, employer: seen.value.employer }
   }
 
+  // `State.rules` needs these, and its own search for them runs out.
+  claim if succeeds { saved_counts.are_of_saved_ballots(old db, db) }
+  claim if succeeds and invariants.all_hold(old db) { invariants.all_hold(db) }
+
   var election = access.published(db, staff, id)
   (number, seat) = find_member(election.council, seen.value.id)
   seen.check_unchanged(election.council.candidates[number])
@@ -85,10 +91,6 @@ export mutation make_room(
   event: Event = :made_room(number, seat, joiner_number, joiner.employer?.name, employer.name)
   recount_after(event, edit election, db, staff, tx, id)
   db.elections.put(id, election)
-
-  // `State.rules` needs this, and its own search for it runs out.
-  prove identical(saved_counts.rankings(db, id), saved_counts.rankings(old db, id))
-  prove saved_counts.are_of_saved_ballots(old db, db)
   successors(election)
 }
 
