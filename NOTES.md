@@ -40,7 +40,7 @@ Accounts:
 
 Names:
 - Names of accounts, candidates and employers match whatever their capitals, spacing, punctuation and symbols, apart from + and #. The commonest Cyrillic and Greek look-alikes count as Latin letters, and i, ı, I and İ count as one letter. No two candidates in an election have matching names.
-- An account's new name is refused at its field if it counts as blank, sets the direction of text (U+202A to U+202E, U+2066 to U+2069), or matches another account's, even one that's disabled or only invited. Someone who joins is only told once they've entered their code, so that a visitor can't look for names. An account may respell its own name, or keep one that an earlier release allowed, and an address may be invited again under its name.
+- An account's new name is refused at its field if it counts as blank, sets the direction of text (U+202A to U+202E, U+2066 to U+2069), or matches another account's, even one that's disabled or only invited. Someone who joins is only told once they've entered their code, so that a visitor can't look for names. A name is shown as it's typed, even if it's an email address. An account may respell its own name, or keep one that an earlier release allowed, and an address may be invited again under its name.
 - If someone on the record has since been renamed, their entry reads "Sam (now Samira)". For someone whose invitation was withdrawn, the record's last name for them stands as their current one.
 
 Drafts:
@@ -49,7 +49,7 @@ Drafts:
 
 Employers and groups:
 - Entering "Independent", "None", "Self-employed", "Freelance" or "N/A", in any matching spelling, is the same as leaving the employer blank. Such a word can't be linked, or be an employer's new name.
-- Neither side of a link needs a candidate. A group is named after its top owner, as the first link that's listed spells it, and a candidate in one reads "Birch (Acme group)", or "Acme (Acme group)" at the top. A name such as "Acme group" is allowed, and is an employer with its own cap.
+- A link is for one election, and neither side of it needs a candidate. A group is named after its top owner, as the first link that's listed spells it, and a candidate in one reads "Birch (Acme group)", or "Acme (Acme group)" at the top. A name such as "Acme group" is allowed, and is an employer with its own cap.
 - Secretaries are shown any two employers in different groups where one's name begins with the other's, in a draft and on the Candidates screen. That doesn't stop the vote from opening.
 
 Renaming an employer:
@@ -62,7 +62,7 @@ Voting:
 - Everyone who can see an election sees how many ballots have been cast, even while voting is open.
 - A page with no changes waiting shows the ballot that's cast, however it came to have none. A ranking that isn't cast belongs to its election, and lasts through a look at other screens. It's never stored on the device, so the page asks before a member leaves it.
 - While a member ranks, something in view says that the ranking isn't cast, and is or leads to the button that casts it. That's so on a phone or a laptop, with no sideways scrolling.
-- A deadline is at most a year away, and can be moved until it passes. Its passing adds no entry and counts nothing. An open page then shows that voting has closed, and tells a member whose ranking wasn't cast in time.
+- A deadline is at most a year away, and can be moved until it passes. The secretary may close the vote sooner. A deadline's passing adds no entry and counts nothing. An open page then shows that voting has closed, and tells a member whose ranking wasn't cast in time.
 
 Counting:
 - One candidate is dropped in each round, even if several have no votes. Being dropped for one seat doesn't rule them out for the next.
@@ -76,5 +76,5 @@ Recording changes:
 - In that form, a new employer's field shows the chosen candidate's employer until the secretary touches it. What they've typed or cleared then stays, whomever they choose.
 
 A page that's behind:
-- A call is refused, with the reason, if what it changes is no longer as the page showed. That goes for a ballot, a person's role, even when they're invited again, a candidate, a link, and the terms on which the vote opens. A rename is refused if its old name has gone, or if the page was wrong about whether two employers would become one.
+- A call is refused, with the reason, if what it changes is no longer as the page showed. That goes for a ballot, a person's role, even when they're invited again, a candidate other than a resignation's joiner, a link, and the terms on which the vote opens. A rename is refused if its old name has gone, or if the page was wrong about whether two employers would become one.
 - If someone else's change reaches an open page, the next press is stopped once, in case it wasn't noticed. That goes for changing that person's role, renaming once the list of employers has changed, and Record changes. Changes to a ballot stay waiting if it's changed on another device, and their next press is stopped once, even if the page was on another screen at the time.

@@ -25,7 +25,7 @@ In this example, five people elect two of four candidates, and one winner then r
 1. **Invite the members.** Open http://127.0.0.1:8081, and sign in with that address and password. Under People, press "Invite someone" for each of Kim, Lee, Max and Noor, as members, with addresses such as kim@example.com. The app prints each mail in your terminal. Open each mail's link in a private window, and choose a password.
 2. **Make a draft.** Under Elections, press "New election". Give it a title, 2 seats and at most 1 seat for one employer, and press "Create draft". Add four candidates: Ada of Acme, Ben of Acme, Cleo of Birch, and Dev, whose employer you leave blank.
 3. **Open the vote.** Press "Open voting", and then "Open the vote". The deadline is optional.
-4. **Vote.** Each person signs in, presses "Vote now", presses Rank beside each of their choices in order, and presses "Cast ballot".
+4. **Vote.** Each person in turn signs in, presses "Vote now", presses Rank beside each of their choices in order, and presses "Cast ballot".
 
    | Voter | Ranking |
    |-|-|
@@ -83,20 +83,20 @@ The tests also compare generated elections with the same ones on paper, race cal
 **The clock.** A clock that's wrongly ahead of a deadline closes that vote for good, since the app can't tell that from a deadline that has really passed. The secretary can then count what was cast, or start a new election. Setting the clock back can't reopen voting once the server has marked the deadline. It does that within about 2 seconds, or else when it next starts, or within a minute of a failing disk being mended.
 
 ## Putting it online
-Stet's pages are experimental, so try a release before an election depends on it. For a hosting service, run `stet release --verify --target x86_64-linux-gnu` and then `stet deploy docker`, which adds a Dockerfile and out/backup. Ship everything in out/, and give it these settings:
+Stet's pages are experimental, so try a release before an election depends on it. `stet release --target x86_64-linux-gnu` builds the server, with its page, as out/main. If you have Stet's extra tools, add `--verify`, and then run `stet deploy docker`, which adds a Dockerfile for a hosting service, and out/backup. Ship everything in out/, and give it these settings:
 - HOST=0.0.0.0 serves other machines, and PORT is 8080 by default. HOSTS lists the names that people call it by, such as vote.example.com, with commas between them. The server refuses any other, apart from an address or a local name such as localhost.
 - STET_BEHIND_PROXY=https says that a proxy in front of it handles TLS. With no proxy, as on a local network, set it to `none`. Passwords and cookies then travel unencrypted.
 - DATA is the folder that it saves in, which has to be on a disk that lasts. After the first start, set DATA_THERE=1, so that it won't start empty if that disk is missing.
 - ADMIN_EMAIL and ADMIN_PASSWORD add an admin. Use an address that's yours, since its mail can reset the password. If no admin can sign in, a new address adds another.
 - SMTP is the mail relay's HOST:PORT, and SMTP_LOGIN is user:password@HOST if it needs a login. MAIL_FROM is the sender's address, and SITE_URL is where a mail's links lead.
 
-Back up DATA with `out/backup --from FOLDER --to NEW_FOLDER`, and never with cp. Do that before each deploy too, since an earlier release may not start on what a later one has saved.
+Back up DATA with `out/backup --from FOLDER --to NEW_FOLDER`. If you don't have that, stop the server and copy the folder, but never copy it while the server runs. Back up before each deploy too, since an earlier release may not start on what a later one has saved.
 
 An upgrade from version 1 or 2 of `Election` works out again which employers match. If that puts a council over its cap, the new release won't start until a resignation has been recorded on the old one. An employer that an earlier release saved as "Self-employed" or the like, or let back in under an old name, keeps its own cap until a secretary changes it.
 
 Invite a large membership before the vote opens, since each vote that's gained or lost saves every open election again. With the largest election, 4,000 such changes in a minute took 2.4 GB of disk until the store compacted it, within another minute.
 
 ## The code
-share/ has the count, as plain functions, so start at share/runoff.stet and share/council.stet. src/ is the server, whose tables and rules begin in src/state.stet. site/ is the page, which starts in site/src/app.stet. NOTES.md has the finer rules, and AGENTS.md has what to know before you change anything.
+share/ has the count and what an entry can say, as plain functions, so start at share/runoff.stet and share/council.stet. src/ is the server. Its tables are in src/state.stet, which leads to a file of rules for each of accounts, elections, the record and ballots. site/ is the page, which starts in site/src/app.stet. NOTES.md has the finer rules, and AGENTS.md has what to know before you change anything.
 
 The page uses Stet's look, data_table, sortable, combobox, dialog, menus, tabs, toasts and icons. An election's sections are links and not widgets/tabs, so that each has an address. The links between employers are a plain list and not extra/tree_view, since nothing in them is opened or selected. An employer's new name is typed in a plain field, since a combobox's suggestions would cover the warning that two will become one. The bars are drawn by hand, since there's no part for charts.

@@ -81,7 +81,6 @@ fn records_only_the_truth(before: Election, after: Election, tx: Tx) -> Bool {
 
   if entry.voter is some(voter) {
     truth: Event = if roll.has_vote(tx.members, voter.id) { :gained_vote } else { :lost_vote }
-
     return entry.event == truth and before.takes_ballots(tx.now)
   }
 
